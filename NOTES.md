@@ -1,0 +1,49 @@
+# Notes
+
+## Open questions
+The brief is silent on these. Each says what the program does today.
+
+- **What if two restrictions with the same priority disagree?** The stricter one wins, since a
+  wrong "yes" costs a fine and a wrong "no" costs a walk.
+- **May a manager publish a draft that they wrote?** Yes, so that a small office isn't stuck.
+- **Does the app know who holds which permit?** No. It answers for whichever permit is entered, and
+  it doesn't know whether a space is empty.
+- **Do residents need an account?** Not to look, since the rules are on the street's signs anyway.
+  They need one to save a stay.
+
+## Rules that always hold
+
+### Who may do what
+- A **visitor** may search for parking and read the published streets.
+- A **resident** is anyone who joins. They may also save stays and a usual permit, which nobody
+  else can see or change, not even a manager.
+- An **officer** may also read every draft, and write, submit and discard their own.
+- A **manager** may also publish a draft, send it back or discard it, keep the lists of streets and
+  permits, and see and change people's accounts.
+
+### The curb
+- Every meter of curb has one answer for a given permit and minute. The restriction in force with
+  the highest priority decides. Where none is in force, anyone may park.
+- A street is drawn as stretches with no gap or overlap. The rules are the same all along a
+  stretch, and differ from its neighbors'.
+- A stretch is offered if parking is allowed on every meter of it for every minute of the stay, and
+  never otherwise.
+
+### Drafts
+- A draft never affects residents' answers until a manager publishes it, and they can't tell that
+  it exists.
+- A street's rules change only when a manager publishes a submitted draft, and then by exactly what
+  that draft says.
+- A manager publishes what they saw. If the draft or its street has changed since, they're asked to
+  look again.
+- Publishing a draft never overwrites a change to a restriction that its author hasn't seen.
+- Only its author changes what a draft says, and not while it's waiting for a manager.
+- A published draft is the street's history, and is never changed or removed.
+- A street's length never changes, and no street or permit is ever removed.
+
+## Other rules that a user would notice
+- All times are London's, wherever the device is.
+- Meters and minutes include their start and not their end. A car that leaves at 08:30 is clear of
+  a restriction that starts at 08:30.
+- Hours that end at or before their start run into the next day, and belong to the day and date on
+  which they start. So 00:00 to 00:00 is all day.

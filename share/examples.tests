@@ -1,0 +1,28 @@
+// Short ways for tests to write times and restrictions.
+import time
+import ./clock { CalendarDate, ClockTime, Minute, Weekday }
+import ./schedule { Days, Schedule }
+
+pub const weekdays: Days = [:monday, :tuesday, :wednesday, :thursday, :friday]
+pub const every_day: Days = weekdays + [:saturday, :sunday]
+
+pub fn date(text: Str) -> CalendarDate {
+  CalendarDate.of(time.Date.parse(text) else panic("not a date")) else panic("a far-off year")
+}
+
+pub fn clock_time(text: Str) -> ClockTime {
+  ClockTime.of(time.TimeOfDay.parse(text) else panic("not a time")) else panic("has seconds")
+}
+
+// A time in March 2027, whose first day is a Monday.
+pub fn march(day: Int, time_text: Str) -> Minute {
+  clock.minute_at(date("2027-03-{day.zero_pad(2)}"), clock_time(time_text))
+}
+
+pub fn hours(days: Days, starts: Str, ends: Str) -> Schedule {
+  Schedule { days, starts: clock_time(starts), ends: clock_time(ends) }
+}
+
+pub fn between(usual: Schedule, first: Str, last: Str) -> Schedule {
+  Schedule { ..usual, first_date: date(first), last_date: date(last) }
+}

@@ -1,0 +1,72 @@
+// When a restriction is in force.
+import ./clock { CalendarDate, ClockTime, Day, Minute, Weekday, minutes_per_day }
+
+pub type Days = List<Weekday> where 1 <= it.size <= 7, "Choose at least one day."
+
+// On each of its days, a schedule runs from `starts` until the clock next shows `ends`, which may
+// be on the day after. A date that's none sets no limit.
+pub data Schedule {
+  days: Days,
+  starts: ClockTime,
+  ends: ClockTime,
+  first_date: CalendarDate? = none,
+  last_date: CalendarDate? = none,
+}
+
+pub fn Schedule.starts_on(self, day: Day) -> Bool {
+  if @first_date is some(first) and day < first.day_number() { return false }
+  if @last_date is some(last) and day > last.day_number() { return false }
+  @days.has(clock.weekday_of(day))
+}
+
+pub fn Schedule.is_in_force(self, minute: Minute) -> Bool {
+  claim result
+    == (@run_has(clock.day_of(minute), minute) or @run_has(clock.day_of(minute) - 1, minute))
+
+  (starts, ends) = (clock.minute_of_day(@starts), clock.minute_of_day(@ends))
+  (day, time) = (clock.day_of(minute), minute.floor_mod(minutes_per_day))
+  if starts < ends { return starts <= time < ends and @starts_on(day) }
+  (time >= starts and @starts_on(day)) or (time < ends and @starts_on(day - 1))
+}
+
+// Whether a run of the schedule starts on `day`, and lasts through `minute`.
+spec fn Schedule.run_has(self, day: Int, minute: Int) -> Bool {
+  starts = @starts.hour * 60 + @starts.minute
+  ends = @ends.hour * 60 + @ends.minute
+  last_day = if ends > starts { day } else { day + 1 }
+  @days.has(Weekday.all[(day + 3).floor_mod(7)])
+    and (if @first_date is some(first) { first.day_number() <= day })
+    and (if @last_date is some(last) { day <= last.day_number() })
+    and day * 1_440 + starts <= minute < last_day * 1_440 + ends
+}
+
+// Returns a later minute, before which the schedule neither starts nor ends. A search can skip to
+// it.
+pub fn Schedule.steady_until(self, minute: Minute) -> Minute {
+  claim result > minute
+  claim every later in minute..result { @is_in_force(later) == @is_in_force(minute) }
+
+  time = minute.floor_mod(minutes_per_day)
+  (starts, ends) = (clock.minute_of_day(@starts), clock.minute_of_day(@ends))
+  var next = minutes_per_day
+  if starts > time { next = starts }
+  if ends > time { next = min(next, ends) }
+  minute - time + next
+}
+
+// Whether it's never in force from this day on. Hours that run past midnight outlast their date.
+pub fn Schedule.has_ended(self, today: Day) -> Bool {
+  not @runs_from(if @runs_past_midnight() { today - 1 } else { today })
+}
+
+fn Schedule.runs_past_midnight(self) -> Bool { 0 < clock.minute_of_day(@ends) and @ends <= @starts }
+
+// A schedule that starts on none of its first seven days never does.
+fn Schedule.runs_from(self, day: Day) -> Bool {
+  first = max(day, @first_date?.day_number() else day)
+  for offset in 0..7 {
+    if @starts_on(first + offset) { return true }
+  }
+
+  false
+}

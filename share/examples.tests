@@ -1,6 +1,7 @@
 // Short ways for tests to write times and restrictions.
 import time
 import ./clock { CalendarDate, ClockTime, Minute, Weekday }
+import ./restriction { Allowed, Kind, Meter, Priority, Restriction, Rule, Span }
 import ./schedule { Days, Schedule }
 
 pub const weekdays: Days = [:monday, :tuesday, :wednesday, :thursday, :friday]
@@ -25,4 +26,24 @@ pub fn hours(days: Days, starts: Str, ends: Str) -> Schedule {
 
 pub fn between(usual: Schedule, first: Str, last: Str) -> Schedule {
   Schedule { ..usual, first_date: date(first), last_date: date(last) }
+}
+
+pub fn rule(kind: Kind, priority: Priority, schedule: Schedule, allows: Allowed) -> Rule {
+  Rule { kind, note: "", priority, schedule, allows }
+}
+
+pub fn along(start: Meter, end: Meter, what: Rule) -> Restriction {
+  Restriction { span: Span { start, end }, rule: what }
+}
+
+// The three restrictions that the brief imagines on one stretch.
+pub fn resident_hours() -> Rule {
+  rule(:permit_bay, 10, hours(weekdays, "08:30", "18:30"), :holders(["R1"]))
+}
+
+pub fn loading_period() -> Rule { rule(:loading, 50, hours(weekdays, "07:00", "10:00"), :nobody) }
+
+pub fn suspension() -> Rule {
+  dates = between(hours(every_day, "00:00", "00:00"), "2027-03-10", "2027-03-12")
+  rule(:suspension, 90, dates, :nobody)
 }

@@ -1,0 +1,110 @@
+// A restriction is a rule, and the meters of curb that it covers.
+import ./clock { Minute }
+import ./permit { PermitCode }
+import ./schedule { Schedule }
+
+pub const longest_street = 5_000
+
+pub type Meter = Int where 0 <= it <= longest_street, "Enter whole meters, from 0 to 5,000."
+
+// The meters from `start` up to, but not including, `end`.
+pub data Span { start: Meter, end: Meter } where start < end, "It has to end after it starts."
+
+pub fn Span.has(self, meter: Int) -> Bool { @start <= meter < @end }
+pub fn Span.length(self) -> Int { @end - @start }
+
+// A kind only names and colors a rule. It has no say in who may park.
+pub table Kind | label: Str {
+  permit_bay   | "Permit bay"
+  free_parking | "Free parking"
+  disabled_bay | "Disabled bay"
+  loading      | "Loading only"
+  no_waiting   | "No waiting"
+  suspension   | "Suspension"
+}
+
+pub type Priority = Int where 1 <= it <= 99, "Choose a priority from 1 to 99."
+pub type Note = Text where it.char_count() <= 80, "Keep the note to 80 characters."
+pub type Holders = List<PermitCode> where not it.is_empty(), "Choose at least one permit."
+pub type Allowed = nobody | holders(Holders) | everyone
+
+pub data Rule { kind: Kind, note: Note, priority: Priority, schedule: Schedule, allows: Allowed }
+pub data Restriction { span: Span, rule: Rule }
+
+// `permit` is none for a driver who has no permit.
+pub fn Rule.admits(self, permit: Str?) -> Bool {
+  claim result
+    == (@allows is :everyone
+      or (@allows is :holders(codes)
+        and permit is some(held)
+        and any code in codes { code == held }))
+
+  match @allows {
+    :nobody => false
+    :holders(codes) => permit is some(held) and codes.any(code => code == held)
+    :everyone => true
+  }
+}
+
+// Of two rules with the same priority, one that refuses the permit outranks one that admits it.
+fn Rule.weight(self, permit: Str?) -> Int {
+  2 * @priority + (if @admits(permit) { 0 } else { 1 })
+}
+
+// Returns the position of the rule that has the last word, or none if no rule is in force.
+pub fn deciding(rules: [Rule], permit: Str?, minute: Minute) -> Size? {
+  claim if result is some(at) {
+    at < rules.size and rules[at].schedule.is_in_force(minute) and every rule in rules {
+      if rule.schedule.is_in_force(minute) { rule.weight(permit) <= rules[at].weight(permit) }
+    }
+  } else {
+    every rule in rules { not rule.schedule.is_in_force(minute) }
+  }
+
+  var best: Size? = none
+  for at, rule in rules {
+    if not rule.schedule.is_in_force(minute) { continue }
+    if best is some(so_far) and rules[so_far].weight(permit) >= rule.weight(permit) { continue }
+    best = at
+  }
+
+  best
+}
+
+// Returns the position of the rule that forbids parking, or none if it's allowed.
+pub fn refusing(rules: [Rule], permit: Str?, minute: Minute) -> Size? {
+  claim (result is none) == permits_parking(rules, permit, minute)
+  claim if result is some(at) {
+    at < rules.size and rules[at].schedule.is_in_force(minute) and not rules[at].admits(permit)
+  }
+
+  at = try deciding(rules, permit, minute)
+  if rules[at].admits(permit) { none } else { at }
+}
+
+// Parking is allowed unless a rule that's in force refuses it, and no higher one is in force. This
+// doesn't depend on the rules' order, so there's only one answer.
+pub spec fn permits_parking(rules: [Rule], permit: Str?, minute: Int) -> Bool {
+  every rule in rules {
+    if rule.schedule.is_in_force(minute) and not rule.admits(permit) {
+      any higher in rules {
+        higher.priority > rule.priority and higher.schedule.is_in_force(minute)
+      }
+    }
+  }
+}
+
+// Returns a later minute, up to `limit`, before which no rule starts or ends.
+pub fn steady_until(rules: [Rule], minute: Minute, limit: Minute) -> Minute {
+  require minute < limit
+  claim minute < result <= limit
+  claim every rule in rules {
+    every later in minute..result {
+      rule.schedule.is_in_force(later) == rule.schedule.is_in_force(minute)
+    }
+  }
+
+  var until = limit
+  for rule in rules { until = min(until, rule.schedule.steady_until(minute)) }
+  until
+}

@@ -32,7 +32,7 @@ pub fn rule(kind: Kind, priority: Priority, schedule: Schedule, allows: Allowed)
   Rule { kind, note: "", priority, schedule, allows }
 }
 
-pub fn along(start: Meter, end: Meter, what: Rule) -> Restriction {
+pub fn covering(start: Meter, end: Meter, what: Rule) -> Restriction {
   Restriction { span: Span { start, end }, rule: what }
 }
 

@@ -1,0 +1,125 @@
+// Where a permit lets someone stay for a whole visit.
+import ./clock { Minute, Period, minutes_per_day }
+import ./restriction { Meter, Restriction, Rule, Span, permits_parking }
+import ./stretches { Stretch }
+
+// How long after a stay ends the search goes on, to say when the car would have to move.
+pub const look_ahead = 7 * minutes_per_day
+
+// The first minute at which parking is forbidden, and the rule that forbids it.
+pub data Refusal { minute: Minute, rule: Rule }
+
+pub type Verdict = offered(move_by: Refusal?) | refused(Refusal)
+
+pub data Answer { span: Span, verdict: Verdict }
+
+// The meaning of a street's restrictions. A permit may park unless one that refuses it covers that
+// meter and minute, and no higher one does.
+pub spec fn may_park(restrictions: [Restriction], permit: Str?, meter: Int, minute: Int) -> Bool {
+  every it in restrictions {
+    if applies(it, meter, minute) and not it.rule.admits(permit) {
+      any higher in restrictions {
+        higher.rule.priority > it.rule.priority and applies(higher, meter, minute)
+      }
+    }
+  }
+}
+
+spec fn applies(it: Restriction, meter: Int, minute: Int) -> Bool {
+  it.span.start <= meter < it.span.end and it.rule.schedule.is_in_force(minute)
+}
+
+pub spec fn may_stay(restrictions: [Restriction], permit: Str?, meter: Int, stay: Period) -> Bool {
+  every minute in stay.start..stay.end { may_park(restrictions, permit, meter, minute) }
+}
+
+// Answers for the whole street, in order. Neighbors that have the same verdict are joined.
+pub fn answers(
+  length: Meter,
+  restrictions: [Restriction],
+  permit: Str?,
+  stay: Period,
+) -> List<Answer> {
+  // Every meter has exactly one answer.
+  claim (result.last()?.span.end else 0) == length and (result.first()?.span.start else 0) == 0
+  claim every i in 1..result.size { result[i].span.start == result[i - 1].span.end }
+
+  // A meter is offered if parking is allowed for the entire stay, and only then.
+  claim every answer in result {
+    every meter in answer.span.start..answer.span.end {
+      (answer.verdict is :offered(_)) == may_stay(restrictions, permit, meter, stay)
+    }
+  }
+
+  var found = List<Answer>()
+  for stretch in stretches.along(length, restrictions) {
+    verdict = verdict_on(stretch, restrictions, permit, stay)
+    if found.last() is some(previous) and previous.verdict == verdict {
+      span = Span { start: previous.span.start, end: stretch.span.end }
+      found[found.size - 1].span = span
+    } else {
+      found.push(Answer { span: stretch.span, verdict })
+    }
+  }
+
+  found
+}
+
+fn verdict_on(
+  stretch: Stretch,
+  restrictions: [Restriction],
+  permit: Str?,
+  stay: Period,
+) -> Verdict {
+  proved require stretch.is_true_to(restrictions)
+  claim every meter in stretch.span.start..stretch.span.end {
+    (result is :offered(_)) == may_stay(restrictions, permit, meter, stay)
+  }
+
+  if first_refusal(stretch.rules, permit, stay) is some(refusal) { return :refused(refusal) }
+  :offered(first_refusal(stretch.rules, permit, Period {
+    start: stay.end,
+    end: stay.end + look_ahead,
+  }))
+}
+
+pub fn first_refusal(rules: [Rule], permit: Str?, period: Period) -> Refusal? {
+  claim if result is some(refusal) {
+    period.start <= refusal.minute < period.end
+      and not permits_parking(rules, permit, refusal.minute)
+  }
+
+  claim every minute in period.start..(result?.minute else period.end) {
+    permits_parking(rules, permit, minute)
+  }
+
+  var minute = period.start
+  while minute < period.end {
+    if restriction.refusing(rules, permit, minute) is some(at) {
+      return Refusal { minute, rule: rules[at] }
+    }
+
+    minute = restriction.steady_until(rules, minute, period.end)
+  }
+
+  none
+}
+
+// The harm to avoid is a fine. If one of the highest restrictions there is closes a meter for even
+// one minute of a stay, nothing else on the street can get that meter offered.
+pub proof fn a_closed_meter_is_never_offered(
+  length: Meter,
+  restrictions: [Restriction],
+  permit: Str?,
+  stay: Period,
+  closure: Restriction,
+  meter: Int,
+  minute: Int,
+) {
+  require restrictions.has(closure) and closure.rule.allows is :nobody
+  require every other in restrictions { other.rule.priority <= closure.rule.priority }
+  require applies(closure, meter, minute) and stay.start <= minute < stay.end
+  claim every answer in answers(length, restrictions, permit, stay) {
+    if answer.span.has(meter) { answer.verdict is :refused(_) }
+  }
+}

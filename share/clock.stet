@@ -13,13 +13,13 @@ pub type CalendarDate = time.Date where 2000 <= it.year <= 2199, "Check the year
 pub type ClockTime = time.TimeOfDay where it.second == 0 and it.ms == 0, "Leave out the seconds."
 
 pub table Weekday | short: Str {
-  monday    | "Mon"
-  tuesday   | "Tue"
-  wednesday | "Wed"
-  thursday  | "Thu"
-  friday    | "Fri"
-  saturday  | "Sat"
-  sunday    | "Sun"
+  monday          | "Mon"
+  tuesday         | "Tue"
+  wednesday       | "Wed"
+  thursday        | "Thu"
+  friday          | "Fri"
+  saturday        | "Sat"
+  sunday          | "Sun"
 }
 
 // The minutes from `start` up to, but not including, `end`.

@@ -41,7 +41,9 @@ pub fn resident_hours() -> Rule {
   rule(:permit_bay, 10, hours(weekdays, "08:30", "18:30"), :holders(["R1"]))
 }
 
-pub fn loading_period() -> Rule { rule(:loading, 50, hours(weekdays, "07:00", "10:00"), :nobody) }
+pub fn loading_period() -> Rule {
+  rule(:loading, 50, hours(weekdays, "07:00", "10:00"), :nobody)
+}
 
 pub fn suspension() -> Rule {
   dates = between(hours(every_day, "00:00", "00:00"), "2027-03-10", "2027-03-12")

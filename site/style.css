@@ -13,3 +13,9 @@
 .sign-in-again > .row { order: -1 }
 .sign-in-again::backdrop { background: var(--background) }
 fieldset[name=code] { display: contents }
+.landmark-fields { display: grid; grid-template-columns: 1fr 7rem auto; gap: .5rem; align-items: start }
+.landmark-fields input { width: 100% }
+
+.street-cards { display: grid; grid-template-columns: repeat(auto-fill, minmax(min(22rem, 100%), 1fr)); gap: 1rem }
+.street-card { color: inherit; text-decoration: none; margin: 0; align-content: start }
+.street-card:hover { border-color: var(--primary) }

@@ -13,6 +13,8 @@ test "each route keeps users apart" with scenarios {
     :shared("/_calls/account/join"),
     :shared("/_calls/reset/*"),
     :shared("/_calls/permits/list"),
+    :shared("/_calls/streets/list"),
+    :shared("/_calls/streets/one"),
   ])
 }
 
@@ -31,7 +33,10 @@ test "only a manager can tell what someone's email address is" with scenarios {
   })
 }
 
-const only_for_managers = "/_calls/people/* /_calls/permits/* except /_calls/permits/list"
+const only_for_managers = """
+  /_calls/people/* /_calls/permits/* /_calls/streets/*
+  except /_calls/permits/list /_calls/streets/list /_calls/streets/one
+  """
 
 // This is called for each of two users, on one server. If the test can't make an export work, it
 // prints a line to add here, and a release waits for that.
@@ -43,7 +48,10 @@ fn set_up_users(name: Str) -> Customer {
   Customer {
     people: [user],
     staff: [copy manager, copy officer],  // They may see every user's data.
-    staff_only: ["/_calls/people/*", "/_calls/permits/add", "/_calls/permits/rename"],
+    staff_only: [
+      "/_calls/people/*", "/_calls/permits/add", "/_calls/permits/rename", "/_calls/streets/add",
+      "/_calls/streets/describe", "/_calls/streets/to_describe",
+    ],
     refused: [(signed_out, "/_calls/account/my_name"), (officer, only_for_managers)],
     leavers: [(leaver, manager.new_call(Server.people.set_disabled(leaver_id, true)))],
   }

@@ -4,16 +4,20 @@ import server/members
 import server/saved_state
 import server/store
 import ../share/permit { Permit }
+import ../share/street { Details, Length }
 import ./roles { Role }
 
 // A form shows the message that follows each `where`.
 pub type UserName = Text
   where not it.is_blank() and it.char_count() <= 100, "Enter a name of up to 100 characters."
 
+pub data Street { details: Details, length: Length }
+
 pub type State {
   // By user id. Show these to others, and not email addresses.
   pub names: store.Table<Text, UserName> = store.Table(),
   pub permits: store.Table<Text, Permit> = store.Table(),  // by code
+  pub streets: store.Table<Text, Street> = store.Table(),  // by id
 }
 
 pub State is store.Tables
@@ -38,7 +42,7 @@ pub State is saved_state.Stored {
   // This runs after every change, whichever mutation, job or sign-up made it. If a rule is broken,
   // nothing is saved.
   fn rules(before: State, after: State, edit tx: saved_state.Tx) {
-    State { names, permits } = after
+    State { names, permits, streets } = after
     is_manager = tx.role >= Role.manager.rank()
 
     only_own_name = names.all_changes(before.names, (member_id, _, _) => member_id == tx.user_id)
@@ -47,5 +51,13 @@ pub State is saved_state.Stored {
     permits_kept =
       permits.all_changes(before.permits, (_, _, permit) => { is_manager and permit is not none })
     tx.guard_rule("only a manager changes permits, and none is removed", permits_kept)
+
+    streets_kept = streets.all_changes(before.streets, (_, old_street, new_street) => {
+      is_manager
+        and new_street is some(street)
+        and (old_street?.length else street.length) == street.length
+    })
+
+    tx.guard_rule("only a manager changes a street, which keeps its length", streets_kept)
   }
 }

@@ -1,10 +1,16 @@
 // These tests break each rule in `State.rules` on purpose. The mutations never do, so nothing else
 // would notice if a rule were weakened or removed.
+import ../share/street { Label }
 
 fn sample_state() -> State {
   var sample = State {}
   sample.permits.insert("R1", Permit { code: "R1", name: "Resident" })
+  sample.streets.insert("amwell", street_of(80))
   sample
+}
+
+fn street_of(length: Length, name: Label = "Amwell Street") -> Street {
+  Street { details: Details { name, side: "West side" }, length }
 }
 
 // Returns whether the rules let this person make this edit to the sample.
@@ -27,4 +33,12 @@ test "only a manager changes permits, and none is removed" {
   expect is_allowed("mo", :manager, db => db.permits.put("R1", renamed))
   expect not is_allowed("oli", :officer, db => db.permits.put("R1", renamed))
   expect not is_allowed("mo", :manager, db => db.permits.remove("R1"))
+}
+
+test "only a manager changes a street, which keeps its length" {
+  renamed = street_of(80, name: "Amwell Road")
+  expect is_allowed("mo", :manager, db => db.streets.put(each("amwell", "new"), renamed))
+  expect not is_allowed("oli", :officer, db => db.streets.put(each("amwell", "new"), renamed))
+  expect not is_allowed("mo", :manager, db => db.streets.put("amwell", street_of(90)))
+  expect not is_allowed("mo", :manager, db => db.streets.remove("amwell"))
 }

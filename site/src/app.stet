@@ -7,6 +7,8 @@ import ./people_screen
 import ./permits_screen
 import ./reset_screens
 import ./sign_in { SignInForm }
+import ./street_details_screen
+import ./streets_screen
 
 const config = site.Config {}
 

@@ -23,6 +23,7 @@ pub view Layout(children: view()) {
     <header>
       <a class="brand" href="/"><Icon name={icons.square_parking}/>"What the Curb Allows"</a>
       <nav>
+        <NavLink href="/streets" section="streets"><Icon name={icons.signpost}/>"Streets"</NavLink>
         if @me?.role == :manager {
           <NavLink href="/permits" section="permits"><Icon name={icons.ticket}/>"Permits"</NavLink>
           <NavLink href="/people" section="people"><Icon name={icons.users}/>"People"</NavLink>

@@ -1,0 +1,13 @@
+// What describes a street, apart from its restrictions. Each side of a road is a street of its own.
+import ./restriction { Meter }
+
+pub type Length = Meter where it >= 1, "Enter whole meters, from 1 to 5,000."
+
+pub type Label = Text
+  where not it.is_blank() and it.char_count() <= 60, "Enter up to 60 characters."
+
+// Something that a driver can see from the road, since the meters aren't painted on it.
+pub data Landmark { key id: Int, meter: Meter, name: Label }
+pub type Landmarks = List<Landmark> where it.size <= 30, "A street can have up to 30 landmarks."
+
+pub data Details { name: Label, side: Label, landmarks: Landmarks = [], is_hidden: Bool = false }

@@ -1,0 +1,73 @@
+// The list of streets, to which a manager can add.
+import icons { Icon }
+import router
+import text_search
+import widgets/dialog
+import ../../src/account
+import ../../src/streets { ShownStreet }
+import ./layout { Field, Wide }
+
+view StreetsScreen(edit search: Text = "") at "/streets" in Wide {
+  live all_streets = await Server.streets.list()
+  live me = await Server.account.me()
+  live matching = @all_streets.filter(it => text_search.contains(it.details.name, @search))
+  var is_adding = false
+
+  <title>"Streets"</title>
+  <header>
+    <hgroup><h1>"Streets"</h1><p>"The published rules, meter by meter."</p></hgroup>
+    if @me?.role == :manager {
+      <button class="primary" on.click={@is_adding = true}>
+        <Icon name={icons.plus}/>
+        "Add a street"
+      </button>
+    }
+  </header>
+  if @all_streets.is_empty() {
+    <p class="empty">"There are no streets yet."</p>
+  } else {
+    <input
+      type="search"
+      aria-label="Search streets"
+      placeholder="Search streets"
+      value={edit @search}
+    />
+    if @matching.is_empty() { <p class="empty">"No street has that name."</p> }
+  }
+  <div class="street-cards">
+    for street in @matching { <StreetCard street={street}/> }
+  </div>
+  if @is_adding { <NewStreetDialog on.close={@is_adding = false}/> }
+}
+
+view StreetCard(street: ShownStreet) {
+  <a class="card stack street-card" href="/streets/{street.id}">
+    <hgroup>
+      <h2>{street.details.name}</h2>
+      <p>"{street.details.side} · {street.length} m"</p>
+    </hgroup>
+  </a>
+}
+
+view NewStreetDialog(on.close) {
+  <dialog.Dialog aria-label="Add a street" on.close={on.close()}>
+    <form
+      on.submit={
+        id = await Server.streets.add(form)
+        router.push("/streets/{id}/details")
+      }
+    >
+      <h2>"Add a street"</h2>
+      <Field label="Name" name="name" placeholder="Amwell Street" required autofocus/>
+      <Field label="Side" name="side" placeholder="West side" required/>
+      <Field label="Length in meters" name="length" inputmode="numeric" required/>
+      <p class="muted">
+        "The length can't be changed later. Residents won't see the street until a draft for it is published."
+      </p>
+      <footer>
+        <button type="button" on.click={on.close()}>"Cancel"</button>
+        <button class="primary">"Add street"</button>
+      </footer>
+    </form>
+  </dialog.Dialog>
+}

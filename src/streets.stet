@@ -1,0 +1,73 @@
+// The streets, which a manager adds and describes.
+import calls { Edit }
+import unicode
+import server/backend { Staff, Tx, User }
+import ../share/street { Details, Label, Length }
+import ./access
+import ./state { State, Street }
+
+pub data ShownStreet { key id: Text, details: Details, length: Length }
+
+fn shown(id: Str, saved: Street) -> ShownStreet {
+  ShownStreet { id, details: saved.details, length: saved.length }
+}
+
+export query list(user: User?, db: State) -> List<ShownStreet> by anyone {
+  visible = db.streets.all().keys().filter(id => access.may_see_street(db, user, id))
+  visible.map(id => shown(id, access.street(db, user, id))).sorted_by(it => sort_key(it.details))
+}
+
+export query one(user: User?, db: State, id: Text) -> ShownStreet by anyone {
+  shown(id, access.street(db, user, id))
+}
+
+export query to_describe(staff: Staff, db: State, id: Text) -> ShownStreet {
+  access.check_manager(staff.role)
+  shown(id, access.any_street(db, staff, id))
+}
+
+export mutation add(
+  staff: Staff,
+  edit db: State,
+  edit tx: Tx,
+  name: Label,
+  side: Label,
+  length: Length,
+) -> Text {
+  access.check_manager(staff.role)
+  id = tx.new_id()
+  details = Details { name, side }
+  check_is_distinct(db, id, details)
+  db.streets.insert(id, Street { details, length })
+  id
+}
+
+export mutation describe(staff: Staff, edit db: State, id: Text, change: Edit<Details>) -> Details {
+  access.check_manager(staff.role)
+  saved = access.any_street(db, staff, id)
+  details = change.over(saved.details)
+  if details.landmarks.find_where(it => it.meter > saved.length) is some(at) {
+    message = "The street ends at {saved.length} m."
+    fail calls.invalid(message, field: "landmarks[{at}].meter")
+  }
+
+  check_is_distinct(db, id, details)
+  db.streets.put(id, Street { details, length: saved.length })
+  details
+}
+
+// A hidden street doesn't count, so that one with the wrong length can be replaced.
+fn check_is_distinct(db: State, id: Str, details: Details) {
+  if details.is_hidden { return }
+  for row in db.streets.all() {
+    other = row.value().details
+    if row.key() != id and not other.is_hidden and sort_key(other) == sort_key(details) {
+      fail calls.invalid("That side of {other.name} is already listed.", field: "side")
+    }
+  }
+}
+
+pub fn sort_key(details: Details) -> (Text, Text) { (plain(details.name), plain(details.side)) }
+
+// Neither case nor spacing tells two names apart.
+fn plain(name: Str) -> Text { unicode.name_key(name).words().list().join(" ") }

@@ -1,0 +1,60 @@
+import calls { Edit }
+import test_tabs { css }
+import server/scenarios { anonymous }
+import ../share/street { Landmark }
+import ./account { joined, signed_in }
+import ./main { play }
+import ./people { invited }
+
+with scenarios
+
+test "a manager adds a street, and marks landmarks that are on it" with test_tabs {
+  play(() => {
+    manager = signed_in("manager")
+    tab = manager.open_tab("/streets")
+    tab.click("Add a street")
+    tab.type("Name", "Amwell Street")
+    tab.type("Side", "West side")
+    tab.type("Length in meters", "80")
+    tab.click("Add street")
+    tab.click("Add a landmark")
+    tab.type("Landmark 1", "No. 12")
+    tab.type("Meter of landmark 1", "81")
+    tab.click("Save")
+    expect tab.has_text(css("form"), "The street ends at 80 m.")
+    tab.type("Meter of landmark 1", "80")
+    tab.click("Save")
+    expect manager.send(Server.streets.list())[0].details.landmarks
+      is [Landmark { meter: 80, name: "No. 12", .. }]
+    tab.visit("/streets")
+    expect tab.texts(css(".street-card hgroup p")) == ["West side · 80 m"]
+  })
+}
+
+test "a side of a street is listed once, however it's spelled, unless the first is hidden" {
+  play(() => {
+    manager = signed_in("manager")
+    id = manager.send(Server.streets.add("Amwell Street", "West side", 80))
+    again = Server.streets.add("amwell  street", "WEST SIDE", 90)
+    expect manager.send(again) fails e and e.message.contains("already listed")
+    details = manager.send(Server.streets.one(id)).details
+    hiding = Edit.of(details, Details { ..details, is_hidden: true })
+    _ = manager.send(Server.streets.describe(id, hiding))
+    _ = manager.send(again)
+  })
+}
+
+test "only a manager adds or describes a street, and only staff see one that isn't published" {
+  play(() => {
+    id = signed_in("manager").send(Server.streets.add("Amwell Street", "West side", 80))
+    (oli, _) = invited("oli", :officer)
+    details = oli.send(Server.streets.one(id)).details
+    expect oli.send(Server.streets.add("Mine", "East", 9)) fails e and e.kind is :forbidden
+    describing = Server.streets.describe(id, Edit.of(details, Details { name: "A", side: "B" }))
+    expect oli.send(describing) fails e and e.kind is :forbidden
+    for outsider in [joined("ann"), anonymous()] {
+      expect outsider.send(Server.streets.list()).is_empty()
+      expect outsider.send(Server.streets.one(id)) fails e and e.kind is :not_found
+    }
+  })
+}

@@ -1,0 +1,50 @@
+// A draft is a set of changes to a street's restrictions, and not a copy of them. So two officers
+// can work on one street, and publishing one draft doesn't undo the other.
+import ./restriction { Restriction }
+
+pub type Restrictions = Map<Text, Restriction>  // by id
+
+// `before` is what was published when the officer began, and is none for a restriction that they
+// add. `after` is none for one that they remove.
+pub data Change { before: Restriction?, after: Restriction? }
+pub type Changes = Map<Text, Change>  // by the restriction's id
+
+pub fn apply(published: Restrictions, changes: Changes) -> Restrictions {
+  claim every id: Text {
+    result.get(id)
+      == (if changes.get(id) is some(change) { change.after } else { published.get(id) })
+  }
+
+  var applied = copy published
+  for id, change in changes {
+    match change.after {
+      some(restriction) => applied[id] = restriction
+      none => _ = applied.swap_remove(id)
+    }
+  }
+
+  applied
+}
+
+// Whether another draft has been published meanwhile that changed this restriction too.
+pub fn Change.clashes(self, id: Str, published: Restrictions) -> Bool {
+  @before != published.get(id)
+}
+
+pub fn any_clash(published: Restrictions, changes: Changes) -> Bool {
+  claim result == (any id, change in changes { change.before != published.get(id) })
+
+  changes.any((id, change) => change.clashes(id, published))
+}
+
+// Notes what a restriction should become. A second change keeps the first one's `before`, so
+// editing again doesn't hide a clash.
+pub fn record(edit changes: Changes, published: Restrictions, id: Str, after: Restriction?) {
+  before = if changes.get(id) is some(earlier) {
+    copy earlier.before
+  } else {
+    copy published.get(id)
+  }
+
+  if before == after { _ = changes.swap_remove(id) } else { changes[id] = Change { before, after } }
+}

@@ -1,6 +1,8 @@
 // Who may do what. Queries and mutations ask these functions, and don't test the user themselves.
 import calls
 import server/backend { Staff, User }
+import server/private_rows
+import ./draft { Draft }
 import ./roles { Role }
 import ./state { State, Street }
 
@@ -25,4 +27,48 @@ pub fn street(db: State, user: User?, id: Str) -> Street {
 
 pub fn any_street(db: State, _staff: Staff, id: Str) -> Street {
   db.streets.get(id) else fail calls.not_found("That street isn't in the guide.")
+}
+
+// ## Drafts
+
+// Every officer and manager may read every draft. Only the server can make a `Staff`.
+pub fn draft(db: State, _staff: Staff, id: Str) -> Draft {
+  stored = db.drafts.get(id) else fail calls.not_found("That draft has been discarded.")
+  stored.read(private_rows.read_as(state.office)) else panic("drafts belong to the office")
+}
+
+pub type DraftAction = change | submit | take_back | discard | send_back | publish
+
+// Returns the draft if they may do `action` to it. Otherwise the page shows why they may not.
+pub fn draft_for(db: State, staff: Staff, id: Str, action: DraftAction) -> Draft {
+  saved = draft(db, staff, id)
+  if draft_refusal(staff, saved, action) is some(reason) { fail calls.forbidden(reason) }
+  saved
+}
+
+// The page asks this too, so it offers only what the server would allow.
+pub fn draft_refusal(staff: Staff, saved: Draft, action: DraftAction) -> Str? {
+  if saved.is_published() { return "That draft has already been published." }
+  draft_rules(
+    action,
+    is_author: saved.author_id == staff.id,
+    by_manager: is_manager(staff.role),
+    is_submitted: saved.stage is :submitted,
+  )
+}
+
+// The first row that matches wins.
+table draft_rules(
+  action: DraftAction,
+  is_author: Bool,
+  by_manager: Bool,
+  is_submitted: Bool,
+) -> Str? {
+  :change or :submit or :take_back | false | _     | _     => "Only its author can do that."
+  :change or :submit               | _     | _     | true  => "It's waiting for a manager. Take it back first."
+  :take_back                       | _     | _     | false => "It's no longer waiting for a manager."
+  :discard                         | false | false | _     => "Only its author or a manager can do that."
+  :send_back or :publish           | _     | false | _     => "Only a manager can do that."
+  :send_back or :publish           | _     | _     | false => "It isn't waiting for review. Its author has it."
+  _                                | _     | _     | _     => none
 }

@@ -49,7 +49,8 @@ fn set_up_users(name: Str) -> Customer {
     people: [user],
     staff: [copy manager, copy officer],  // They may see every user's data.
     staff_only: [
-      "/_calls/people/*", "/_calls/permits/add", "/_calls/permits/rename", "/_calls/streets/add",
+      "/_calls/people/*", "/_calls/drafting/*", "/_calls/drafts/*", "/_calls/drafting/*",
+      "/_calls/drafts/*", "/_calls/permits/add", "/_calls/permits/rename", "/_calls/streets/add",
       "/_calls/streets/describe", "/_calls/streets/to_describe",
     ],
     refused: [(signed_out, "/_calls/account/my_name"), (officer, only_for_managers)],

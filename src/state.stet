@@ -1,10 +1,13 @@
 // What the server saves, and the rules that it follows. Rows are held in memory, and each change is
 // synced to a log on disk before the reply is sent.
 import server/members
+import server/private_rows { Private }
 import server/saved_state
 import server/store
+import ../share/changes { Restrictions }
 import ../share/permit { Permit }
 import ../share/street { Details, Length }
+import ./draft { Draft }
 import ./roles { Role }
 
 // A form shows the message that follows each `where`.
@@ -13,14 +16,53 @@ pub type UserName = Text
 
 pub data Street { details: Details, length: Length }
 
+// This bounds the work of answering for one street.
+pub const most_restrictions = 60
+
+// A street's published restrictions, which are all that residents' answers come from.
+pub data Plan { restrictions: Restrictions, draft_id: Text, published_at: Moment }
+
+pub data DraftIndexes {
+  street: store.Index<Text>,
+  open: store.Index<Text>,  // by stage
+  published_at: store.Index<Moment>,
+}
+
+pub DraftIndexes is store.Indexes<Text, Private<Draft>> {
+  fn add_keys(edit self, _id: Text, stored: Private<Draft>) {
+    saved = stored.read_for_index(@street)
+    @street.add(saved.street_id)
+    match saved.stage {
+      :drafting | :sent_back(_) => @open.add("with its author")
+      :submitted => @open.add(submitted_key)
+      :published(_) => @published_at.add(saved.saved_at)
+    }
+  }
+}
+
+pub const submitted_key = "submitted"
+
+// Drafts belong to the office, and not to one person.
+pub const office = "office"
+
 pub type State {
   // By user id. Show these to others, and not email addresses.
   pub names: store.Table<Text, UserName> = store.Table(),
   pub permits: store.Table<Text, Permit> = store.Table(),  // by code
   pub streets: store.Table<Text, Street> = store.Table(),  // by id
+  pub plans: store.Table<Text, Plan> = store.Table(),      // by street id
+  pub drafts: store.Table<Text, Private<Draft>, store.InMemory, DraftIndexes> = store.Table(),
 }
 
 pub State is store.Tables
+
+pub fn State.published(self, street_id: Str) -> Restrictions {
+  @plans.get(street_id)?.restrictions else Restrictions()
+}
+
+pub fn State.save_draft(edit self, id: Str, saved: Draft, now: Moment) {
+  @drafts.put(id, Private(office, Draft { ..saved, revision: saved.revision + 1, saved_at: now }))
+}
 
 pub const database = saved_state.Database<State>.new()
 
@@ -42,7 +84,7 @@ pub State is saved_state.Stored {
   // This runs after every change, whichever mutation, job or sign-up made it. If a rule is broken,
   // nothing is saved.
   fn rules(before: State, after: State, edit tx: saved_state.Tx) {
-    State { names, permits, streets } = after
+    State { names, permits, streets, plans: _, drafts } = after
     is_manager = tx.role >= Role.manager.rank()
 
     only_own_name = names.all_changes(before.names, (member_id, _, _) => member_id == tx.user_id)
@@ -59,5 +101,19 @@ pub State is saved_state.Stored {
     })
 
     tx.guard_rule("only a manager changes a street, which keeps its length", streets_kept)
+
+    reader = private_rows.read_as(office)
+    drafts_in_step = drafts.all_changes(before.drafts, (_, old_row, new_row) => {
+      tx.role >= Role.officer.rank()
+        and (new_row?.owner else office) == office
+        and draft.is_allowed_step(
+          old_row?.read(reader),
+          new_row?.read(reader),
+          tx.user_id,
+          is_manager,
+        )
+    })
+
+    tx.guard_rule("a draft only takes the steps that its author or a manager may", drafts_in_step)
   }
 }

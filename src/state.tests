@@ -1,13 +1,31 @@
 // These tests break each rule in `State.rules` on purpose. The mutations never do, so nothing else
 // would notice if a rule were weakened or removed.
+import ../share/changes { Change, Changes }
+import ../share/examples { covering, suspension }
 import ../share/street { Label }
+import ./draft { Publication, Stage }
 
 fn sample_state() -> State {
   var sample = State {}
   sample.permits.insert("R1", Permit { code: "R1", name: "Resident" })
   sample.streets.insert("amwell", street_of(80))
+  put_draft(edit sample, "open", olis_draft(:drafting))
+  put_draft(edit sample, "waiting", olis_draft(:submitted))
+  put_draft(edit sample, "done", olis_draft(published()))
   sample
 }
+
+fn olis_draft(stage: Stage) -> Draft {
+  var works = Changes()
+  works["works"] = Change { before: none, after: covering(0, 9, suspension()) }
+  Draft { street_id: "amwell", title: "Works", author_id: "oli", changes: works, stage }
+}
+
+fn published() -> Stage {
+  :published(Publication { manager_id: "mo", replaced: Restrictions() })
+}
+
+fn put_draft(edit db: State, id: Str, saved: Draft) { db.save_draft(id, saved, Moment.epoch()) }
 
 fn street_of(length: Length, name: Label = "Amwell Street") -> Street {
   Street { details: Details { name, side: "West side" }, length }
@@ -41,4 +59,34 @@ test "only a manager changes a street, which keeps its length" {
   expect not is_allowed("oli", :officer, db => db.streets.put(each("amwell", "new"), renamed))
   expect not is_allowed("mo", :manager, db => db.streets.put("amwell", street_of(90)))
   expect not is_allowed("mo", :manager, db => db.streets.remove("amwell"))
+}
+
+test "only staff start a draft, in their own name, and not as published" {
+  expect is_allowed("oli", :officer, db => put_draft(edit db, "new", olis_draft(:drafting)))
+  expect not is_allowed("oli", :resident, db => put_draft(edit db, "new", olis_draft(:drafting)))
+  expect not is_allowed("mo", :manager, db => put_draft(edit db, "new", olis_draft(:drafting)))
+  expect not is_allowed("oli", :manager, db => put_draft(edit db, "new", olis_draft(published())))
+}
+
+test "only its author changes what a draft says, and not once it's submitted" {
+  emptied = Draft { ..olis_draft(each(:drafting, :submitted)), changes: Changes() }
+  expect is_allowed("oli", :officer, db => put_draft(edit db, "open", emptied))
+  expect not is_allowed("mo", :manager, db => put_draft(edit db, "open", emptied))
+  expect not is_allowed("oli", :manager, db => put_draft(edit db, "waiting", emptied))
+}
+
+test "only its author takes a draft back, and only a manager sends it back" {
+  (taken, sent) = (olis_draft(:drafting), olis_draft(:sent_back("No")))
+  expect is_allowed("oli", :officer, db => put_draft(edit db, "waiting", taken))
+  expect not is_allowed("pat", :officer, db => put_draft(edit db, "waiting", taken))
+  expect is_allowed("mo", :manager, db => put_draft(edit db, "waiting", sent))
+  expect not is_allowed("oli", :officer, db => put_draft(edit db, "waiting", sent))
+}
+
+test "its author or a manager discards a draft, but nobody touches one that's published" {
+  expect is_allowed("oli", :officer, db => db.drafts.remove("open"))
+  expect is_allowed("mo", :manager, db => db.drafts.remove("open"))
+  expect not is_allowed("pat", :officer, db => db.drafts.remove("open"))
+  expect not is_allowed("oli", :manager, db => db.drafts.remove("done"))
+  expect not is_allowed("oli", :manager, db => put_draft(edit db, "done", olis_draft(:drafting)))
 }

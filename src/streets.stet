@@ -8,7 +8,7 @@ import ./state { State, Street }
 
 pub data ShownStreet { key id: Text, details: Details, length: Length }
 
-fn shown(id: Str, saved: Street) -> ShownStreet {
+pub fn shown(id: Str, saved: Street) -> ShownStreet {
   ShownStreet { id, details: saved.details, length: saved.length }
 }
 

@@ -1,0 +1,152 @@
+// An officer's work on a draft. Nothing here touches what's published.
+import calls { Edit, Seen }
+import server/backend { Staff, Tx }
+import ../share/changes
+import ../share/clock { Weekday }
+import ../share/restriction { Holders, Restriction }
+import ../share/schedule { Days, Schedule }
+import ./access
+import ./draft { Draft, Title }
+import ./london
+import ./state { State, most_restrictions }
+
+export mutation start(
+  staff: Staff,
+  edit db: State,
+  edit tx: Tx,
+  street_id: Text,
+  title: Title,
+) -> Text {
+  _ = access.any_street(db, staff, street_id)
+  id = tx.new_id()
+  db.save_draft(id, Draft { street_id, title, author_id: tx.user_id }, tx.now)
+  id
+}
+
+export mutation retitle(
+  staff: Staff,
+  edit db: State,
+  edit tx: Tx,
+  id: Text,
+  title: Edit<Title>,
+) -> Title {
+  var saved = access.draft_for(db, staff, id, :change)
+  saved.title = title.over(saved.title)
+  db.save_draft(id, saved, tx.now)
+  saved.title
+}
+
+export mutation add_restriction(
+  staff: Staff,
+  edit db: State,
+  edit tx: Tx,
+  id: Text,
+  restriction: Restriction,
+) {
+  saved = access.draft_for(db, staff, id, :change)
+  if proposed(db, saved).size >= most_restrictions {
+    fail calls.invalid("A street can have {most_restrictions} restrictions. Remove one first.")
+  }
+
+  added = accepted(db, staff, saved, restriction, tx.now)
+  record(edit db, id, saved, tx.new_id(), added, tx.now)
+}
+
+export mutation change_restriction(
+  staff: Staff,
+  edit db: State,
+  edit tx: Tx,
+  id: Text,
+  restriction_id: Text,
+  change: Edit<Restriction>,
+) -> Restriction {
+  saved = access.draft_for(db, staff, id, :change)
+  typed = change.over(current(db, saved, restriction_id))
+  changed = accepted(db, staff, saved, typed, tx.now)
+  record(edit db, id, saved, restriction_id, changed, tx.now)
+  changed
+}
+
+export mutation remove_restriction(
+  staff: Staff,
+  edit db: State,
+  edit tx: Tx,
+  id: Text,
+  restriction_id: Text,
+  seen: Seen<Restriction>,
+) {
+  saved = access.draft_for(db, staff, id, :change)
+  seen.check_unchanged(current(db, saved, restriction_id))
+  record(edit db, id, saved, restriction_id, none, tx.now)
+}
+
+// Leaves a restriction as it's published now. That's also how a clash is settled.
+export mutation undo(staff: Staff, edit db: State, edit tx: Tx, id: Text, restriction_id: Text) {
+  var saved = access.draft_for(db, staff, id, :change)
+  _ = saved.changes.swap_remove(restriction_id)
+  db.save_draft(id, saved, tx.now)
+}
+
+fn proposed(db: State, saved: Draft) -> changes.Restrictions {
+  changes.apply(db.published(saved.street_id), saved.changes)
+}
+
+fn current(db: State, saved: Draft, restriction_id: Str) -> Restriction {
+  proposed(db, saved).get(restriction_id)
+    else fail calls.not_found("That restriction has been removed.")
+}
+
+fn record(
+  edit db: State,
+  id: Str,
+  take saved: Draft,
+  restriction_id: Str,
+  after: Restriction?,
+  now: Moment,
+) {
+  changes.record(edit saved.changes, db.published(saved.street_id), restriction_id, after)
+  db.save_draft(id, saved, now)
+}
+
+// Refuses a restriction that can't be meant. Otherwise it puts the days and permits in one order,
+// so that two rules that say the same thing are equal.
+fn accepted(
+  db: State,
+  staff: Staff,
+  saved: Draft,
+  take typed: Restriction,
+  now: Moment,
+) -> Restriction {
+  length = access.any_street(db, staff, saved.street_id).length
+  if typed.span.end > length {
+    fail calls.invalid("The street ends at {length} m.", field: "span.end")
+  }
+
+  check_dates(typed.rule.schedule, now)
+
+  days = Weekday.all.filter(day => typed.rule.schedule.days.has(day))
+  typed.rule.schedule.days = Days.of(days) else panic("it has the same days")
+  if typed.rule.note.is_blank() { typed.rule.note = "" }
+  if typed.rule.allows is :holders(codes) { typed.rule.allows = :holders(known_permits(db, codes)) }
+  typed
+}
+
+fn check_dates(schedule: Schedule, now: Moment) {
+  field = "rule.schedule.last_date"
+  if schedule.first_date is some(first) and schedule.last_date is some(last) and last < first {
+    fail calls.invalid("The last date can't be before the first.", field: field)
+  }
+
+  if schedule.has_ended(london.day_at(now)) {
+    fail calls.invalid("None of its days is still to come between those dates.", field: field)
+  }
+}
+
+fn known_permits(db: State, codes: Holders) -> Holders {
+  if codes.first_where(code => not db.permits.has(code)) is some(unknown) {
+    fail calls.invalid("There's no permit {unknown}.")
+  }
+
+  known = db.permits.all().values().map(permit => permit.code).filter(code => codes.has(code))
+  Holders.of(known) else panic("it has the same permits")
+}

@@ -1,0 +1,103 @@
+import server/scenarios
+import ../share/examples { between, covering, hours, resident_hours, rule, suspension, weekdays }
+import ./account { joined }
+import ./drafts
+import ./main { play }
+import ./office { open_office }
+import ./people { invited }
+
+with scenarios
+
+test "a restriction that can't be meant is refused, with the reason" {
+  play(() => {
+    office = open_office()
+    id = office.draft("Works", [])
+    for (restriction, reason) in [
+      (covering(70, 81, suspension()), "The street ends at 80 m."),
+      (dated("2027-03-12", "2027-03-10"), "The last date can't be before the first."),
+      (dated("2027-02-01", "2027-02-28"), "None of its days is still to come between those dates."),
+      (dated("2027-03-06", "2027-03-07"), "None of its days is still to come between those dates."),
+      (for_holders(weekdays, ["R1", "R9"]), "There's no permit R9."),
+    ] {
+      expect office.officer.send(Server.drafting.add_restriction(id, restriction)) fails e
+        and e.message == reason
+    }
+
+    office.officer.send(Server.drafting.add_restriction(id, dated("2027-02-01", "2027-03-01")))
+  })
+}
+
+fn dated(first: Str, last: Str) -> Restriction {
+  covering(
+    0,
+    9,
+    rule(:suspension, 90, between(hours(weekdays, "08:00", "10:00"), first, last), :nobody),
+  )
+}
+
+fn for_holders(days: Days, codes: Holders) -> Restriction {
+  covering(0, 9, rule(:permit_bay, 10, hours(days, "08:00", "10:00"), :holders(codes)))
+}
+
+test "days and permits are saved in one order, without repeats" {
+  play(() => {
+    office = open_office()
+    id = office.draft("Bay", [for_holders([:friday, :monday, :friday], ["R1", "B", "R1"])])
+    saved = office.officer.send(Server.drafts.one(id)).changes.values()
+    expect saved[0].after == for_holders([:monday, :friday], ["B", "R1"])
+  })
+}
+
+test "a street can't be given more restrictions than the limit" {
+  play(() => {
+    office = open_office()
+    id = office.draft("Many", List.filled(60, covering(0, 9, resident_hours())))
+    expect office.officer.send(
+      Server.drafting.add_restriction(id, covering(0, 9, suspension()))
+    ) fails e and e.message == "A street can have 60 restrictions. Remove one first."
+  })
+}
+
+test "a screen that's out of date can't overwrite or remove a restriction" {
+  play(() => {
+    office = open_office()
+    (was, now) = (covering(0, 9, resident_hours()), covering(0, 20, resident_hours()))
+    id = office.draft("Bay", [was])
+    bay = office.officer.send(Server.drafts.one(id)).changes.keys()[0]
+    _ = office.officer.send(Server.drafting.change_restriction(id, bay, Edit.of(was, now)))
+
+    late = Edit.of(was, covering(5, 9, resident_hours()))
+    expect office.officer.send(Server.drafting.change_restriction(id, bay, late)) fails e
+      and e.code == "changed_elsewhere"
+    expect office.officer.send(Server.drafting.remove_restriction(id, bay, Seen.of(was))) fails e
+      and e.code == "changed_elsewhere"
+  })
+}
+
+test "other staff can read a draft but not change it, and a resident can do neither" {
+  play(() => {
+    office = open_office()
+    bay = covering(0, 9, resident_hours())
+    id = office.draft("Bay", [bay])
+    for other in [invited("pat", :officer).0, copy office.manager] {
+      bay_id = other.send(Server.drafts.one(id)).changes.keys()[0]
+      for call in [
+        Server.drafting.add_restriction(id, bay),
+        Server.drafting.remove_restriction(id, bay_id, Seen.of(bay)),
+        Server.drafting.undo(id, bay_id),
+      ] {
+        expect other.send(call) fails e and e.message == "Only its author can do that."
+      }
+
+      expect other.send(Server.drafting.change_restriction(id, bay_id, Edit.of(bay, bay))) fails e
+        and e.kind is :forbidden
+      expect other.send(Server.drafting.retitle(id, Edit.of("Bay", "Mine"))) fails e
+        and e.kind is :forbidden
+    }
+
+    ann = joined("ann")
+    expect ann.send(Server.drafts.one(id)) fails e and e.kind is :forbidden
+    expect ann.send(Server.drafting.start(office.street_id, "Mine")) fails e
+      and e.kind is :forbidden
+  })
+}

@@ -16,8 +16,13 @@ pub fn check_manager(rank: Int) {
 
 // ## Streets
 
+// Until a street has a plan, its lack of restrictions doesn't mean that anyone may park there.
+pub fn is_public(db: State, street_id: Str) -> Bool {
+  db.plans.has(street_id) and db.streets.get(street_id)?.details.is_hidden == false
+}
+
 pub fn may_see_street(db: State, user: User?, id: Str) -> Bool {
-  is_staff(user) and db.streets.has(id)
+  is_staff(user) or is_public(db, id)
 }
 
 pub fn street(db: State, user: User?, id: Str) -> Street {

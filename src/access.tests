@@ -1,9 +1,16 @@
+import calls { Seen }
 import server/access_test { Customer }
-import server/scenarios { anonymous }
+import server/scenarios { TestClient, anonymous }
 import server/two_worlds
+import ../share/examples { covering, suspension }
+import ../share/street { Label }
 import ./account { joined, signed_in }
+import ./drafting
+import ./drafts
 import ./main { play }
 import ./people { invited }
+import ./review
+import ./streets
 
 // This fails if a user can see or change what's another's, or use what's only for staff. It finds
 // each export by itself, and lists those that are meant for everyone.
@@ -34,7 +41,7 @@ test "only a manager can tell what someone's email address is" with scenarios {
 }
 
 const only_for_managers = """
-  /_calls/people/* /_calls/permits/* /_calls/streets/*
+  /_calls/people/* /_calls/permits/* /_calls/streets/* /_calls/review/publish /_calls/review/send_back
   except /_calls/permits/list /_calls/streets/list /_calls/streets/one
   """
 
@@ -45,15 +52,32 @@ fn set_up_users(name: Str) -> Customer {
   expect signed_out.post("/_calls/sign_out", "").status() == 204
   ((officer, _), (leaver, leaver_id)) =
     (invited("officer-{name}", :officer), invited("left-{name}", :officer))
+  review_drafts(name, manager, officer)
   Customer {
     people: [user],
     staff: [copy manager, copy officer],  // They may see every user's data.
     staff_only: [
-      "/_calls/people/*", "/_calls/drafting/*", "/_calls/drafts/*", "/_calls/drafting/*",
-      "/_calls/drafts/*", "/_calls/permits/add", "/_calls/permits/rename", "/_calls/streets/add",
-      "/_calls/streets/describe", "/_calls/streets/to_describe",
+      "/_calls/people/*", "/_calls/drafting/*", "/_calls/drafts/*", "/_calls/review/*",
+      "/_calls/drafting/*", "/_calls/drafts/*", "/_calls/review/*", "/_calls/permits/add",
+      "/_calls/permits/rename", "/_calls/streets/add", "/_calls/streets/describe",
+      "/_calls/streets/to_describe",
     ],
     refused: [(signed_out, "/_calls/account/my_name"), (officer, only_for_managers)],
     leavers: [(leaver, manager.new_call(Server.people.set_disabled(leaver_id, true)))],
+  }
+}
+
+// The test can't make up a review that works, so this publishes one draft and sends another back.
+fn review_drafts(name: Str, manager: TestClient, officer: TestClient) {
+  label = Label.of("Street {name}") else panic("it's short")
+  street_id = manager.send(Server.streets.add(label, "West side", 80))
+  for is_approved in [false, true] {
+    id = officer.send(Server.drafting.start(street_id, "A draft"))
+    officer.send(Server.drafting.add_restriction(id, covering(0, 9, suspension())))
+    officer.send(Server.review.submit(Seen.of(officer.send(Server.drafts.one(id)).version)))
+    seen = Seen.of(manager.send(Server.drafts.one(id)).version)
+    manager.send(
+      if is_approved { Server.review.publish(seen) } else { Server.review.send_back(seen, "No") }
+    )
   }
 }

@@ -59,7 +59,7 @@ export query one(staff: Staff, db: State, id: Text) -> ShownDraft {
   ShownDraft {
     summary: summary(db, staff, id),
     version: version_of(db, id, saved),
-    street: streets.shown(saved.street_id, access.any_street(db, staff, saved.street_id)),
+    street: streets.shown(db, saved.street_id, access.any_street(db, staff, saved.street_id)),
     base: publication?.replaced else db.published(saved.street_id),
     changes: saved.changes,
     reason: if saved.stage is :sent_back(reason) { reason } else { none },

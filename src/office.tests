@@ -1,11 +1,15 @@
 // Most scenes start with a parking office that has two permits and one street.
+import calls { Seen }
 import server/scenarios { TestClient }
+import ../share/examples { covering, loading_period, resident_hours }
 import ../share/restriction { Restriction }
 import ./account { signed_in }
 import ./draft { Title }
 import ./drafting
+import ./drafts { Version }
 import ./people { invited }
 import ./permits
+import ./review
 import ./streets
 
 pub data Office { manager: TestClient, officer: TestClient, street_id: Text }
@@ -23,4 +27,25 @@ pub fn Office.draft(self, title: Title, additions: [Restriction]) -> Text {
   id = @officer.send(Server.drafting.start(@street_id, title))
   for added in additions { @officer.send(Server.drafting.add_restriction(id, added)) }
   id
+}
+
+// The draft as it is at this moment.
+pub fn Office.seen(self, id: Str) -> Seen<Version> {
+  Seen.of(@manager.send(Server.drafts.one(id)).version)
+}
+
+pub fn Office.submit(self, id: Str) { @officer.send(Server.review.submit(@seen(id))) }
+
+pub fn Office.submit_and_publish(self, id: Str) {
+  @submit(id)
+  @manager.send(Server.review.publish(@seen(id)))
+}
+
+pub fn Office.publish(self, additions: [Restriction]) {
+  @submit_and_publish(@draft("New rules", additions))
+}
+
+// Resident hours from 10 to 60 m, with a loading period from 30 to 40 m.
+pub fn usual_rules() -> List<Restriction> {
+  [covering(10, 60, resident_hours()), covering(30, 40, loading_period())]
 }

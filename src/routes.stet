@@ -8,6 +8,7 @@ import ./drafts
 import ./people
 import ./permits
 import ./reset
+import ./review
 import ./state { database }
 import ./streets
 
@@ -26,6 +27,7 @@ pub fn add(edit router: backend.Router) {
   people.add_routes(edit router)
   permits.add_routes(edit router)
   reset.add_routes(edit router)
+  review.add_routes(edit router)
   streets.add_routes(edit router)
   backend.add_sign_out(edit router, database)
   router.background(() => account_mail.send_codes(database))

@@ -22,6 +22,13 @@ pub const most_restrictions = 60
 // A street's published restrictions, which are all that residents' answers come from.
 pub data Plan { restrictions: Restrictions, draft_id: Text, published_at: Moment }
 
+fn Plan.results_from(self, reviewed: Draft, street_id: Str, replaced: Restrictions) -> Bool {
+  reviewed.stage is :submitted
+    and reviewed.street_id == street_id
+    and not changes.any_clash(replaced, reviewed.changes)
+    and @restrictions == changes.apply(replaced, reviewed.changes)
+}
+
 pub data DraftIndexes {
   street: store.Index<Text>,
   open: store.Index<Text>,  // by stage
@@ -84,7 +91,7 @@ pub State is saved_state.Stored {
   // This runs after every change, whichever mutation, job or sign-up made it. If a rule is broken,
   // nothing is saved.
   fn rules(before: State, after: State, edit tx: saved_state.Tx) {
-    State { names, permits, streets, plans: _, drafts } = after
+    State { names, permits, streets, plans, drafts } = after
     is_manager = tx.role >= Role.manager.rank()
 
     only_own_name = names.all_changes(before.names, (member_id, _, _) => member_id == tx.user_id)
@@ -115,5 +122,18 @@ pub State is saved_state.Stored {
     })
 
     tx.guard_rule("a draft only takes the steps that its author or a manager may", drafts_in_step)
+
+    plans_follow_drafts = plans.all_changes(before.plans, (street_id, _, new_plan) => {
+      is_manager
+        and new_plan is some(plan)
+        and before.drafts.get(plan.draft_id)?.read(reader) is some(reviewed)
+        and plan.results_from(reviewed, street_id, before.published(street_id))
+        and drafts.get(plan.draft_id)?.read(reader)?.is_published() == true
+    })
+
+    tx.guard_rule(
+      "a street's rules change only as a manager publishes a submitted draft",
+      plans_follow_drafts,
+    )
   }
 }

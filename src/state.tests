@@ -90,3 +90,27 @@ test "its author or a manager discards a draft, but nobody touches one that's pu
   expect not is_allowed("oli", :manager, db => db.drafts.remove("done"))
   expect not is_allowed("oli", :manager, db => put_draft(edit db, "done", olis_draft(:drafting)))
 }
+
+// Publishes one of Oli's drafts on a street, with none of the mutation's checks.
+fn force_publish(
+  edit db: State,
+  id: Str,
+  street_id: Str = "amwell",
+  applied: Changes = olis_draft(:drafting).changes,
+) {
+  restrictions = changes.apply(Restrictions(), applied)
+  db.plans.put(street_id, Plan { restrictions, draft_id: id, published_at: Moment.epoch() })
+  put_draft(edit db, id, olis_draft(published()))
+}
+
+test "a street's rules change only as a manager publishes a submitted draft" {
+  expect is_allowed("mo", :manager, db => force_publish(edit db, "waiting"))
+  expect not is_allowed("oli", :officer, db => force_publish(edit db, "waiting"))
+  expect not is_allowed("oli", :manager, db => force_publish(edit db, each("open", "done", "new")))
+  expect not is_allowed("mo", :manager, db => force_publish(edit db, "waiting", street_id: "other"))
+  expect not is_allowed("mo", :manager, db => force_publish(edit db, "waiting", applied: Changes()))
+  expect not is_allowed("mo", :manager, db => {
+    force_publish(edit db, "waiting")
+    put_draft(edit db, "waiting", olis_draft(:submitted))
+  })
+}

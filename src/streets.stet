@@ -2,28 +2,43 @@
 import calls { Edit }
 import unicode
 import server/backend { Staff, Tx, User }
+import ../share/restriction { Restriction }
 import ../share/street { Details, Label, Length }
 import ./access
 import ./state { State, Street }
 
-pub data ShownStreet { key id: Text, details: Details, length: Length }
+pub data ShownStreet {
+  key id: Text,
+  details: Details,
+  length: Length,
+  restrictions: List<Restriction>,  // The published ones.
+  published_at: Moment?,
+}
 
-pub fn shown(id: Str, saved: Street) -> ShownStreet {
-  ShownStreet { id, details: saved.details, length: saved.length }
+pub fn shown(db: State, id: Str, saved: Street) -> ShownStreet {
+  ShownStreet {
+    id,
+    details: saved.details,
+    length: saved.length,
+    restrictions: db.published(id).values(),
+    published_at: db.plans.get(id)?.published_at,
+  }
 }
 
 export query list(user: User?, db: State) -> List<ShownStreet> by anyone {
   visible = db.streets.all().keys().filter(id => access.may_see_street(db, user, id))
-  visible.map(id => shown(id, access.street(db, user, id))).sorted_by(it => sort_key(it.details))
+  visible
+    .map(id => shown(db, id, access.street(db, user, id)))
+    .sorted_by(it => sort_key(it.details))
 }
 
 export query one(user: User?, db: State, id: Text) -> ShownStreet by anyone {
-  shown(id, access.street(db, user, id))
+  shown(db, id, access.street(db, user, id))
 }
 
 export query to_describe(staff: Staff, db: State, id: Text) -> ShownStreet {
   access.check_manager(staff.role)
-  shown(id, access.any_street(db, staff, id))
+  shown(db, id, access.any_street(db, staff, id))
 }
 
 export mutation add(

@@ -1,0 +1,76 @@
+// A draft's way to the street: its author submits it, and a manager publishes it or sends it back.
+// Each step names the version that the person saw, and is refused if that's out of date.
+import calls { Seen }
+import server/backend { Staff, Tx }
+import ../share/changes
+import ./access { DraftAction }
+import ./draft { Draft, Publication, Reason }
+import ./drafts { Version }
+import ./state { Plan, State, most_restrictions }
+
+export mutation submit(staff: Staff, edit db: State, edit tx: Tx, seen: Seen<Version>) {
+  saved = as_seen(db, staff, seen, :submit)
+  check_publishable(db, saved)
+  db.save_draft(seen.value.id, Draft { ..saved, stage: :submitted }, tx.now)
+}
+
+export mutation take_back(staff: Staff, edit db: State, edit tx: Tx, seen: Seen<Version>) {
+  saved = as_seen(db, staff, seen, :take_back)
+  db.save_draft(seen.value.id, Draft { ..saved, stage: :drafting }, tx.now)
+}
+
+export mutation send_back(
+  staff: Staff,
+  edit db: State,
+  edit tx: Tx,
+  seen: Seen<Version>,
+  reason: Reason,
+) {
+  saved = as_seen(db, staff, seen, :send_back)
+  db.save_draft(seen.value.id, Draft { ..saved, stage: :sent_back(reason) }, tx.now)
+}
+
+export mutation discard(staff: Staff, edit db: State, seen: Seen<Version>) {
+  _ = as_seen(db, staff, seen, :discard)
+  db.drafts.remove(seen.value.id)
+}
+
+export mutation publish(staff: Staff, edit db: State, edit tx: Tx, seen: Seen<Version>) {
+  id = seen.value.id
+  saved = as_seen(db, staff, seen, :publish)
+  check_publishable(db, saved)
+
+  replaced = db.published(saved.street_id)
+  restrictions = changes.apply(replaced, saved.changes)
+  db.plans.put(saved.street_id, Plan { restrictions, draft_id: id, published_at: tx.now })
+  publication = Publication { manager_id: tx.user_id, replaced }
+  db.save_draft(id, Draft { ..saved, stage: :published(publication) }, tx.now)
+}
+
+fn as_seen(db: State, staff: Staff, seen: Seen<Version>, action: DraftAction) -> Draft {
+  saved = access.draft_for(db, staff, seen.value.id, action)
+  seen.check_unchanged(
+    drafts.version_of(db, seen.value.id, saved),
+    message: "This draft or its street has changed since you saw it. Look it over, and try again.",
+  )
+  saved
+}
+
+// Another draft may be published while this one waits, so this is checked again at publishing.
+fn check_publishable(db: State, saved: Draft) {
+  published = db.published(saved.street_id)
+  if changes.any_clash(published, saved.changes) {
+    fail calls.invalid(
+      "Another draft has since changed the same restriction. Its author has to undo that change here."
+    )
+  }
+
+  // An empty first draft says that the street has no restrictions.
+  if saved.changes.is_empty() and db.plans.has(saved.street_id) {
+    fail calls.invalid("This draft doesn't change anything.")
+  }
+
+  if changes.apply(published, saved.changes).size > most_restrictions {
+    fail calls.invalid("The street would have more than {most_restrictions} restrictions.")
+  }
+}

@@ -1,0 +1,151 @@
+import calls { Edit }
+import tasks
+import server/scenarios { anonymous, kill, start }
+import ../share/examples { covering, resident_hours, suspension }
+import ../share/restriction { Meter, Restriction }
+import ./drafting
+import ./main { play }
+import ./office { Office, open_office, usual_rules }
+import ./people { invited }
+import ./streets
+
+with scenarios
+
+// What a visitor finds on the street, in order along it.
+fn on_street(office: Office) -> List<Restriction> {
+  street = anonymous().send(Server.streets.one(office.street_id))
+  street.restrictions.sorted_by(it => it.span.start)
+}
+
+// Drafts a new end for the resident bay, which is the street's only restriction.
+fn draft_longer_bay(office: Office, end: Meter) -> Text {
+  id = office.draft("Longer bay", [])
+  base = office.officer.send(Server.drafts.one(id)).base
+  change = Edit.of(base.values()[0], covering(10, end, resident_hours()))
+  _ = office.officer.send(Server.drafting.change_restriction(id, base.keys()[0], change))
+  id
+}
+
+test "a street appears when its first draft is published, and is still there after a restart" {
+  play(() => {
+    office = open_office()
+    id = office.draft("First", usual_rules())
+    expect office.manager.send(Server.review.publish(office.seen(id))) fails e
+      and e.message == "It isn't waiting for review. Its author has it."
+    office.submit(id)
+    expect on_street(office) fails e and e.kind is :not_found
+    office.manager.send(Server.review.publish(office.seen(id)))
+    kill()
+    start([])
+    expect on_street(office) == usual_rules()
+  })
+}
+
+test "an officer can't publish or send back, or handle another's draft" {
+  play(() => {
+    (office, (pat, _)) = (open_office(), invited("pat", :officer))
+    id = office.draft("First", usual_rules())
+    expect pat.send(Server.review.submit(office.seen(id))) fails e and e.kind is :forbidden
+    office.submit(id)
+    seen = office.seen(id)
+    for call in [Server.review.publish(seen), Server.review.send_back(seen, "No")] {
+      expect office.officer.send(call) fails e and e.message == "Only a manager can do that."
+    }
+
+    for call in [Server.review.take_back(seen), Server.review.discard(seen)] {
+      expect pat.send(call) fails e and e.kind is :forbidden
+    }
+  })
+}
+
+test "a draft can't be changed while it waits, or once it's published" {
+  play(() => {
+    office = open_office()
+    id = office.draft("First", usual_rules())
+    adding = Server.drafting.add_restriction(id, covering(0, 9, suspension()))
+    office.submit(id)
+    expect office.officer.send(adding) fails e and e.message.contains("Take it back first")
+    office.manager.send(Server.review.publish(office.seen(id)))
+    expect office.officer.send(adding) fails e and e.message.contains("already been published")
+    expect office.manager.send(Server.review.discard(office.seen(id))) fails e
+      and e.message.contains("already been published")
+  })
+}
+
+test "a manager can't publish what they haven't seen" {
+  play(() => {
+    office = open_office()
+    id = office.draft("First", usual_rules())
+    office.submit(id)
+    seen = office.seen(id)
+    if each(true, false) {
+      office.officer.send(Server.review.take_back(seen))
+      office.officer.send(Server.drafting.add_restriction(id, covering(0, 9, suspension())))
+      office.submit(id)
+    } else {
+      office.publish([covering(0, 9, suspension())])
+    }
+
+    expect office.manager.send(Server.review.publish(seen)) fails e
+      and e.message.contains("has changed since you saw it")
+    office.manager.send(Server.review.publish(office.seen(id)))
+    expect on_street(office) == [covering(0, 9, suspension())] + usual_rules()
+  })
+}
+
+test "a draft doesn't overwrite a change that was published while it waited" {
+  play(() => {
+    office = open_office()
+    office.publish([covering(10, 60, resident_hours())])
+    (first, second) = (draft_longer_bay(office, 70), draft_longer_bay(office, 80))
+    office.submit(second)
+    office.submit_and_publish(first)
+    expect office.manager.send(Server.review.publish(office.seen(second))) fails e
+      and e.message.contains("changed the same restriction")
+    expect on_street(office) == [covering(10, 70, resident_hours())]
+  })
+}
+
+test "only a street's first draft may be empty, and two can't take it over the limit" {
+  play(() => {
+    office = open_office()
+    office.publish([])
+    expect office.submit(office.draft("Nothing", [])) fails e
+      and e.message == "This draft doesn't change anything."
+    one_more = office.draft("One more", [covering(0, 9, suspension())])
+    office.submit(one_more)
+    office.publish(List.filled(60, covering(0, 9, resident_hours())))
+    expect office.manager.send(Server.review.publish(office.seen(one_more))) fails e
+      and e.message == "The street would have more than 60 restrictions."
+  })
+}
+
+test "of several decisions that race, exactly one is made" {
+  play(() => {
+    simulate(only: [], () => {
+      office = open_office()
+      office.publish([covering(10, 60, resident_hours())])
+      ids = [draft_longer_bay(office, 70), draft_longer_bay(office, 80)]
+      for id in ids { office.submit(id) }
+      seen = [office.seen(ids[0]), office.seen(ids[1]), office.seen(ids[1])]
+      replies = tasks.map_index(3, i => office.manager.post_call(Server.review.publish(seen[i])))
+      expect replies.count(reply => reply.status() == 200) == 1
+      end = if replies[0].status() == 200 { 70 } else { 80 }
+      expect on_street(office).map(it => Int(it.span.end)) == [end]
+    })
+  })
+}
+
+test "a draft is published once, even if the server crashes or its disk fails" {
+  play(() => {
+    office = open_office()
+    id = office.draft("First", usual_rules())
+    office.submit(id)
+    publishing = Server.review.publish(office.seen(id))
+    same_call = office.manager.with_header("idempotency-key", "publish")
+    _ = simulate(() => same_call.post_call(publishing))
+    same_call.send(publishing)
+    expect on_street(office) == usual_rules()
+    expect office.manager.send(Server.drafts.list()).map(it => it.status) == [:published]
+  })
+}

@@ -1,5 +1,5 @@
 // A restriction is a rule, and the meters of curb that it covers.
-import ./clock { Minute }
+import ./clock { Day, Minute }
 import ./permit { PermitCode }
 import ./schedule { Schedule }
 
@@ -30,6 +30,10 @@ pub type Allowed = nobody | holders(Holders) | everyone
 
 pub data Rule { kind: Kind, note: Note, priority: Priority, schedule: Schedule, allows: Allowed }
 pub data Restriction { span: Span, rule: Rule }
+
+pub fn not_ended(restrictions: [Restriction], today: Day) -> List<Restriction> {
+  restrictions.filter(it => not it.rule.schedule.has_ended(today))
+}
 
 // `permit` is none for a driver who has no permit.
 pub fn Rule.admits(self, permit: Str?) -> Bool {

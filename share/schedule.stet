@@ -59,7 +59,9 @@ pub fn Schedule.has_ended(self, today: Day) -> Bool {
   not @runs_from(if @runs_past_midnight() { today - 1 } else { today })
 }
 
-fn Schedule.runs_past_midnight(self) -> Bool { 0 < clock.minute_of_day(@ends) and @ends <= @starts }
+pub fn Schedule.runs_past_midnight(self) -> Bool {
+  0 < clock.minute_of_day(@ends) and @ends <= @starts
+}
 
 // A schedule that starts on none of its first seven days never does.
 fn Schedule.runs_from(self, day: Day) -> Bool {

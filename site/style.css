@@ -19,3 +19,57 @@ fieldset[name=code] { display: contents }
 .street-cards { display: grid; grid-template-columns: repeat(auto-fill, minmax(min(22rem, 100%), 1fr)); gap: 1rem }
 .street-card { color: inherit; text-decoration: none; margin: 0; align-content: start }
 .street-card:hover { border-color: var(--primary) }
+.street-card > .badge { justify-self: start; align-self: start }
+
+/* Each kind of restriction has a color, and one for what's written on it. */
+.kind-permit_bay { --kind: #2563c9; --on-kind: white }
+.kind-free_parking { --kind: #15803d; --on-kind: white }
+.kind-disabled_bay { --kind: #0e7490; --on-kind: white }
+.kind-loading { --kind: #8b46d1; --on-kind: white }
+.kind-no_waiting { --kind: #f5c518; --on-kind: #221a00 }
+.kind-suspension { --kind: #e0521b; --on-kind: white }
+:root { --bare-curb: light-dark(#dde2e9, #566070); --asphalt: light-dark(#333a46, #232933) }
+
+/* The drawing of a street. */
+.curb { display: grid; gap: .25rem; font-size: .75rem; direction: ltr; print-color-adjust: exact }
+.bar, .axis, .landmarks { position: relative }
+.bar { height: 2.75rem }
+.piece { position: absolute; inset-block: 0; min-width: 2px; display: grid; overflow: hidden; container-type: inline-size }
+.bar > .piece { background: var(--bare-curb); border-inline: 1px solid var(--card); border-radius: 4px }
+.stretches i { background: var(--kind) }
+.stretches b {
+  position: absolute; inset: 0; margin: auto; width: 1.4rem; height: 1.4rem; display: grid; place-items: center;
+  border-radius: 50%; background: var(--card); color: var(--foreground);
+}
+.stretches .piece:has(b) { cursor: pointer }
+.stretches .selected { outline: 3px solid var(--foreground); z-index: 1 }
+.stretches .selected b { background: var(--foreground); color: var(--card) }
+@container (width < 1.5rem) { .piece > b { display: none } }
+.street-card .bar { height: 1.75rem }
+
+/* The scale is painted on the road. */
+.axis { height: 1.6rem; border-radius: 4px; background: var(--asphalt); color: #e8ebf0; font-variant-numeric: tabular-nums }
+.axis span { position: absolute; inset-block: 0; padding: .25rem; border-left: 1px solid #ffffff59; white-space: nowrap }
+.axis span:first-child, .axis span:last-child { border: 0; padding-inline: .4rem }
+.axis span:last-child { translate: -100% }
+
+.landmarks { height: 1.25rem; color: var(--muted-foreground) }
+.landmarks:has(.upper) { height: 2.4rem }
+.landmarks span {
+  position: absolute; bottom: 0; height: 1.25rem; padding-inline: .3rem; line-height: 1.1rem;
+  border-left: 1px solid; overflow: hidden; white-space: nowrap; text-overflow: ellipsis;
+}
+.landmarks .upper { height: 100% }
+.landmarks span:not(.upper) { z-index: 1 }
+.landmarks .leans-left { border-left: 0; border-right: 1px solid; text-align: right }
+
+.legend { display: flex; flex-wrap: wrap; gap: .25rem 1rem; padding: 0; list-style: none; font-size: .8rem; color: var(--muted-foreground) }
+.legend li { display: flex; align-items: center; gap: .4rem; margin: 0 }
+.legend i { width: .8rem; height: .8rem; border-radius: 3px; background: var(--kind, var(--bare-curb)) }
+
+.sign { display: flex; gap: .75rem; align-items: start; min-width: 0; overflow-wrap: anywhere }
+.sign > div { display: grid; line-height: 1.4 }
+.sign > div > :not(strong) { font-size: .875rem; color: var(--muted-foreground) }
+.emblem { flex: none; display: grid; place-items: center; width: 2.5rem; height: 2.5rem; border-radius: .5rem; font-size: 1.2rem; background: var(--kind); color: var(--on-kind) }
+.stretch-rules { align-content: start }
+[role=tablist] { overflow-x: auto; white-space: nowrap }

@@ -1,10 +1,12 @@
 // The streets, which a manager adds and describes.
 import calls { Edit }
 import unicode
-import server/backend { Staff, Tx, User }
+import server/backend { Now, Staff, Tx, User }
+import ../share/clock { Day }
 import ../share/restriction { Restriction }
 import ../share/street { Details, Label, Length }
 import ./access
+import ./london
 import ./state { State, Street }
 
 pub data ShownStreet {
@@ -35,6 +37,9 @@ export query list(user: User?, db: State) -> List<ShownStreet> by anyone {
 export query one(user: User?, db: State, id: Text) -> ShownStreet by anyone {
   shown(db, id, access.street(db, user, id))
 }
+
+// London's date, by which the page leaves out restrictions that have ended.
+export query today(_user: User?, now: Now) -> Day by anyone { london.day_at(now) }
 
 export query to_describe(staff: Staff, db: State, id: Text) -> ShownStreet {
   access.check_manager(staff.role)

@@ -1,9 +1,11 @@
 import calls { Edit }
-import test_tabs { css }
-import server/scenarios { anonymous }
+import test_tabs { BrowserTab, css }
+import server/scenarios { anonymous, wait }
+import ../share/examples { covering, suspension }
 import ../share/street { Landmark }
 import ./account { joined, signed_in }
 import ./main { play }
+import ./office { open_office, usual_rules }
 import ./people { invited }
 
 with scenarios
@@ -56,5 +58,41 @@ test "only a manager adds or describes a street, and only staff see one that isn
       expect outsider.send(Server.streets.list()).is_empty()
       expect outsider.send(Server.streets.one(id)) fails e and e.kind is :not_found
     }
+  })
+}
+
+// The label of each piece of a bar, and where it's drawn.
+pub fn drawn(tab: BrowserTab, bar: Str) -> List<Text> {
+  List.filled_by(tab.count(css("{bar} > .piece")), i => {
+    piece = css("{bar} > .piece:nth-child({i + 1})")
+    "{tab.attribute(piece, "aria-label") else ""} | {tab.attribute(piece, "style") else ""}"
+  })
+}
+
+test "a street is drawn to scale as stretches, each with its rules" with test_tabs {
+  play(() => {
+    office = open_office()
+    office.publish(usual_rules() + [covering(60, 80, suspension())])
+    tab = anonymous().open_tab("/streets")
+    tab.click(css(".street-card"))
+    expect drawn(tab, ".stretches") == [
+      "0–10 m: No restrictions | left: 0%; width: 12.5%;",
+      "10–30 m: Permit bay | left: 12.5%; width: 25%;",
+      "30–40 m: Loading only, Permit bay | left: 37.5%; width: 12.5%;",
+      "40–60 m: Permit bay | left: 50%; width: 25%;",
+      "60–80 m: Suspension | left: 75%; width: 25%;",
+    ]
+    expect tab.texts(css(".axis span")) == ["0", "20", "40", "60", "80 m"]
+
+    tab.click("C · 30–40 m")
+    expect tab.texts(css(".sign > div > *")) == [
+      "Loading only", "Mon–Fri, 07:00–10:00", "Nobody may park · Priority 50",
+      "Permit bay", "Mon–Fri, 08:30–18:30", "R1 permit holders only · Priority 10",
+    ]
+
+    tab.close()
+    wait(12 * 24h)
+    expect drawn(anonymous().open_tab("/streets/{office.street_id}"), ".stretches").last()
+      == "60–80 m: No restrictions | left: 75%; width: 25%;"
   })
 }

@@ -8,6 +8,7 @@ import ./permits_screen
 import ./reset_screens
 import ./sign_in { SignInForm }
 import ./street_details_screen
+import ./street_screen
 import ./streets_screen
 
 const config = site.Config {}

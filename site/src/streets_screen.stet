@@ -3,12 +3,17 @@ import icons { Icon }
 import router
 import text_search
 import widgets/dialog
+import ../../share/clock { Day }
+import ../../share/restriction
+import ../../share/stretches
 import ../../src/account
 import ../../src/streets { ShownStreet }
+import ./curb { Curb, Legend, StretchBar }
 import ./layout { Field, Wide }
 
 view StreetsScreen(edit search: Text = "") at "/streets" in Wide {
   live all_streets = await Server.streets.list()
+  live today = await Server.streets.today()
   live me = await Server.account.me()
   live matching = @all_streets.filter(it => text_search.contains(it.details.name, @search))
   var is_adding = false
@@ -35,17 +40,30 @@ view StreetsScreen(edit search: Text = "") at "/streets" in Wide {
     if @matching.is_empty() { <p class="empty">"No street has that name."</p> }
   }
   <div class="street-cards">
-    for street in @matching { <StreetCard street={street}/> }
+    for street in @matching { <StreetCard street={street} today={@today}/> }
   </div>
+  if not @matching.is_empty() {
+    <Legend restrictions={@matching.flat_map(it => it.restrictions)}/>
+  }
   if @is_adding { <NewStreetDialog on.close={@is_adding = false}/> }
 }
 
-view StreetCard(street: ShownStreet) {
+view StreetCard(street: ShownStreet, today: Day) {
+  live current = restriction.not_ended(street.restrictions, today)
+
   <a class="card stack street-card" href="/streets/{street.id}">
     <hgroup>
       <h2>{street.details.name}</h2>
       <p>"{street.details.side} · {street.length} m"</p>
     </hgroup>
+    if street.published_at is none {
+      <span class="badge warning">"Not published yet"</span>
+    } else {
+      <Curb length={street.length} landmarks={[]}>
+        <StretchBar length={street.length} stretches={stretches.along(street.length, @current)}/>
+      </Curb>
+    }
+    if street.details.is_hidden { <span class="badge">"Hidden from residents"</span> }
   </a>
 }
 

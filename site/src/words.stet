@@ -1,0 +1,89 @@
+// How times, places and rules are written on the page. Times are London's, so none of this uses the
+// device's time zone.
+import time
+import ../../share/clock { Day, Minute, Weekday }
+import ../../share/restriction { Allowed, Span }
+import ../../share/schedule { Schedule }
+import ../../share/street { Landmark }
+
+pub fn span(it: Span) -> Text { "{it.start}–{it.end} m" }
+
+fn day_and_month(date: time.Date) -> Text { "{date.day} {time.month_names[date.month - 1][..3]}" }
+
+pub fn date(it: time.Date) -> Text { "{day_and_month(it)} {it.year}" }
+
+pub fn day(it: Day) -> Text {
+  "{clock.weekday_of(it).short} {day_and_month(clock.date_of(it))}"
+}
+
+fn clock_time(it: time.TimeOfDay) -> Text { "{it.hour.zero_pad(2)}:{it.minute.zero_pad(2)}" }
+
+pub fn time_at(minute: Minute) -> Text { clock_time(clock.clock_of(minute)) }
+
+pub fn day_and_time(minute: Minute) -> Text { "{day(clock.day_of(minute))}, {time_at(minute)}" }
+
+// Three or more days in a row are written as a range, as they are on a sign.
+fn days(chosen: [Weekday]) -> Text {
+  var runs = List<List<Weekday>>()
+  for weekday in Weekday.all.filter(it => chosen.has(it)) {
+    if runs.last()?.last() is some(previous) and Int(previous) + 1 == Int(weekday) {
+      runs[runs.size - 1].push(weekday)
+    } else {
+      runs.push([weekday])
+    }
+  }
+
+  runs.map(run_of_days).join(", ")
+}
+
+fn run_of_days(run: List<Weekday>) -> Text {
+  match run.size {
+    7 => "Every day"
+    1 | 2 => run.map(it => Text(it.short)).join(", ")
+    else => "{run[0].short}–{run[run.size - 1].short}"
+  }
+}
+
+fn hours(it: Schedule) -> Text {
+  if clock.minute_of_day(it.starts) == 0 and it.ends == it.starts { return "all day" }
+  "{clock_time(it.starts)}–{clock_time(it.ends)}{if it.runs_past_midnight() { " next day" } else { "" }}"
+}
+
+pub fn schedule(it: Schedule) -> Text {
+  dates: Text = match (it.first_date, it.last_date) {
+    (none, none) => ""
+    (some(first), none) => ", from {date(first)}"
+    (none, some(last)) => ", until {date(last)}"
+    (some(first), some(last)) if first == last => ", on {date(first)}"
+    (some(first), some(last)) => ", {date(first)} to {date(last)}"
+  }
+
+  "{days(it.days)}, {hours(it)}{dates}"
+}
+
+pub fn allowed(it: Allowed) -> Text {
+  match it {
+    :nobody => "Nobody may park"
+    :holders(codes) => "{codes.map(code => Text(code)).join(", ")} permit holders only"
+    :everyone => "Anyone may park"
+  }
+}
+
+// Names the landmarks that are on a span, or else the nearest one.
+pub fn place(it: Span, landmarks: [Landmark]) -> Text? {
+  beside = landmarks.filter(mark => it.start <= mark.meter <= it.end).sorted_by(mark => mark.meter)
+  match beside {
+    [] => {
+      nearest = try landmarks.min_by(mark => max(it.start - mark.meter, mark.meter - it.end))
+      "Near {nearest.name}"
+    }
+    [only] => "By {only.name}"
+    [first, .., last] => "Past {first.name} and {last.name}"
+  }
+}
+
+// Stretches are lettered A to Z, and then AA, AB and so on.
+pub fn letter(position: Int) -> Text {
+  last: Text = "{Char(u8(position % 26) + 'A')}"
+  if position < 26 { last } else { letter(position / 26 - 1) + last }
+}

@@ -1,0 +1,24 @@
+import ../../share/examples { between, every_day, weekdays }
+
+test "a schedule reads as a sign does" {
+  expect schedule(examples.hours(weekdays, "08:30", "18:30")) == "Mon–Fri, 08:30–18:30"
+  expect schedule(examples.hours([:sunday, :monday, :saturday], "22:00", "06:00"))
+    == "Mon, Sat, Sun, 22:00–06:00 next day"
+  expect schedule(examples.hours([:monday, :tuesday, :wednesday, :friday], "18:00", "00:00"))
+    == "Mon–Wed, Fri, 18:00–00:00"
+  expect schedule(between(examples.hours(every_day, "00:00", "00:00"), "2027-12-30", "2028-01-02"))
+    == "Every day, all day, 30 Dec 2027 to 2 Jan 2028"
+}
+
+test "a span is placed by the landmarks on it, or else by the nearest" {
+  marks = [
+    Landmark { id: 1, meter: 50, name: "the school" },
+    Landmark { id: 2, meter: 10, name: "No. 2" },
+  ]
+  expect place(Span { start: 0, end: 50 }, marks) == "Past No. 2 and the school"
+  expect place(Span { start: 5, end: 20 }, marks) == "By No. 2"
+  expect place(Span { start: 25, end: 40 }, marks) == "Near the school"
+  expect place(Span { start: 25, end: 40 }, []) is none
+}
+
+expect [0, 25, 26, 52].map(letter) == ["A", "Z", "AA", "BA"]

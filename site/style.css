@@ -73,3 +73,19 @@ fieldset[name=code] { display: contents }
 .emblem { flex: none; display: grid; place-items: center; width: 2.5rem; height: 2.5rem; border-radius: .5rem; font-size: 1.2rem; background: var(--kind); color: var(--on-kind) }
 .stretch-rules { align-content: start }
 [role=tablist] { overflow-x: auto; white-space: nowrap }
+
+/* Whether parking is allowed, and how a draft would change that. */
+.allowed { --kind: light-dark(#bfe8cb, #1f5c38) }
+.forbidden { --kind: light-dark(#cdd3dc, #454e5c) }
+.gained { --kind: #15803d; color: white }
+.lost { --kind: repeating-linear-gradient(135deg, #c62828 0 6px, #ad1f1f 6px 12px); color: white }
+.bar > .piece:is(.allowed, .forbidden, .gained, .lost) { background: var(--kind) }
+.piece small { place-self: center; white-space: nowrap; font-size: .7rem; color: inherit }
+@container (width < 4.5rem) { .piece > small { display: none } }
+
+.days { display: grid; grid-template-columns: auto 1fr; gap: .25rem .75rem; align-items: center; font-size: .8rem; print-color-adjust: exact }
+.days .bar { height: 1.5rem }
+.days .hours { grid-column: 2; display: grid; grid-template-columns: repeat(4, 1fr); color: var(--muted-foreground); font-size: .7rem }
+.days .hours span { border-left: 1px solid; padding-left: .25rem }
+.week select { width: auto }
+.week .end { --gap: .25rem }

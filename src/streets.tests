@@ -96,3 +96,31 @@ test "a street is drawn to scale as stretches, each with its rules" with test_ta
       == "60–80 m: No restrictions | left: 75%; width: 25%;"
   })
 }
+
+// What a week's drawing says about one day, piece by piece.
+pub fn day_row(tab: BrowserTab, day: Str) -> List<Text> {
+  drawn(tab, `.week [aria-label="` + day + `"]`)
+}
+
+test "a stretch's week shows when the chosen permit may park" with test_tabs {
+  play(() => {
+    office = open_office()
+    office.publish(usual_rules() + [covering(30, 40, suspension())])
+    tab = anonymous().open_tab("/streets/{office.street_id}?meter=35")
+    expect day_row(tab, "Mon 1 Mar") == [
+      "00:00–07:00: May park | left: 0%; width: 29.16%;",
+      "07:00–10:00: May not park (Loading only) | left: 29.16%; width: 12.5%;",
+      "10:00–18:30: May not park (Permit bay) | left: 41.66%; width: 35.41%;",
+      "18:30–24:00: May park | left: 77.08%; width: 22.91%;",
+    ]
+    expect day_row(tab, "Sun 7 Mar") == ["00:00–24:00: May park | left: 0%; width: 100%;"]
+
+    tab.type("Permit for the week", "R1 · Resident")
+    expect day_row(tab, "Fri 5 Mar").last()
+      == "10:00–24:00: May park | left: 41.66%; width: 58.33%;"
+    expect tab.is_disabled("Earlier week")
+    tab.click("Later week")
+    expect day_row(tab, "Wed 10 Mar")
+      == ["00:00–24:00: May not park (Suspension) | left: 0%; width: 100%;"]
+  })
+}

@@ -6,10 +6,12 @@ import ../../share/restriction
 import ../../share/street { Landmark }
 import ../../share/stretches { Stretch }
 import ../../src/account
+import ../../src/permits
 import ../../src/streets { ShownStreet }
 import ./curb { Curb, Legend, StretchBar }
 import ./layout { Wide }
 import ./sign { Sign }
+import ./week { Week }
 import ./words
 
 // `meter` chooses the stretch, since a stretch's letter changes when a draft is published.
@@ -17,9 +19,12 @@ view StreetScreen(id: Text, edit meter: Int = 0) at "/streets/{id}" in Wide {
   live street = await Server.streets.one(id)
   live today = await Server.streets.today()
   live me = await Server.account.me()
+  live all_permits = await Server.permits.list()
   live current = restriction.not_ended(@street.restrictions, @today)
   live all_stretches = stretches.along(@street.length, @current)
   live selected = @all_stretches.find_where(it => it.span.has(@meter)) else 0
+  var permit: Text = week.no_permit
+  var first_day = @today
 
   fn select(position: Int) { @meter = @all_stretches[position].span.start }
 
@@ -61,6 +66,17 @@ view StreetScreen(id: Text, edit meter: Int = 0) at "/streets/{id}" in Wide {
     </tabs.Tabs>
     <tabs.Panel id="stretches" class="columns">
       <StretchRules stretch={@all_stretches[@selected]} landmarks={@street.details.landmarks}/>
+      <div class="wide">
+        rules = @all_stretches[@selected].rules
+        <Week
+          before={rules}
+          after={rules}
+          permits={@all_permits}
+          today={@today}
+          permit={edit @permit}
+          first_day={edit @first_day}
+        />
+      </div>
     </tabs.Panel>
   }
 }

@@ -1,7 +1,7 @@
 // How times, places and rules are written on the page. Times are London's, so none of this uses the
 // device's time zone.
 import time
-import ../../share/clock { Day, Minute, Weekday }
+import ../../share/clock { Day, Minute, Period, Weekday }
 import ../../share/restriction { Allowed, Span }
 import ../../share/schedule { Schedule }
 import ../../share/street { Landmark }
@@ -21,6 +21,11 @@ fn clock_time(it: time.TimeOfDay) -> Text { "{it.hour.zero_pad(2)}:{it.minute.ze
 pub fn time_at(minute: Minute) -> Text { clock_time(clock.clock_of(minute)) }
 
 pub fn day_and_time(minute: Minute) -> Text { "{day(clock.day_of(minute))}, {time_at(minute)}" }
+
+// The period is within one day.
+pub fn hours_of(it: Period) -> Text {
+  "{time_at(it.start)}–{if clock.day_of(it.end) > clock.day_of(it.start) { "24:00" } else { time_at(it.end) }}"
+}
 
 // Three or more days in a row are written as a range, as they are on a sign.
 fn days(chosen: [Weekday]) -> Text {

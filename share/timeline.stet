@@ -1,0 +1,59 @@
+// What one stretch allows as time passes, under two sets of rules at once. That's how a draft is
+// compared with what's published.
+import ./clock { Minute, Period }
+import ./restriction { Kind, Rule, permits_parking }
+
+// `before` and `after` are the kinds of rule that forbid parking, and none where it's allowed.
+pub data Run { period: Period, before: Kind?, after: Kind? }
+
+pub fn Run.is_lost(self) -> Bool { @before is none and @after is not none }
+pub fn Run.is_gained(self) -> Bool { @before is not none and @after is none }
+
+pub fn runs(before: [Rule], after: [Rule], permit: Str?, period: Period) -> List<Run> {
+  require period.start < period.end
+
+  // The runs follow one another through the whole period, and each is true for all its minutes.
+  claim result.first()?.period.start == period.start and result.last()?.period.end == period.end
+  claim every i in 1..result.size { result[i].period.start == result[i - 1].period.end }
+  claim every run in result {
+    every minute in run.period.start..run.period.end {
+      (run.before is none) == permits_parking(before, permit, minute)
+        and (run.after is none) == permits_parking(after, permit, minute)
+    }
+  }
+
+  var found = List<Run>(), start = period.start
+  while start < period.end {
+    run = starting_at(start, period.end, before, after, permit)
+    start = run.period.end
+    if found.last() is some(last) and last.before == run.before and last.after == run.after {
+      found[found.size - 1].period.end = start
+    } else {
+      found.push(run)
+    }
+  }
+
+  found
+}
+
+fn starting_at(start: Minute, limit: Minute, before: [Rule], after: [Rule], permit: Str?) -> Run {
+  require start < limit
+  claim result.period.start == start and start < result.period.end <= limit
+  claim every minute in start..result.period.end {
+    (result.before is none) == permits_parking(before, permit, minute)
+      and (result.after is none) == permits_parking(after, permit, minute)
+  }
+
+  end = restriction.steady_until(after, start, restriction.steady_until(before, start, limit))
+  Run {
+    period: Period { start, end },
+    before: refusing_kind(before, permit, start),
+    after: refusing_kind(after, permit, start),
+  }
+}
+
+fn refusing_kind(rules: [Rule], permit: Str?, minute: Minute) -> Kind? {
+  claim (result is none) == permits_parking(rules, permit, minute)
+
+  rules[try restriction.refusing(rules, permit, minute)].kind
+}

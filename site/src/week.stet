@@ -1,0 +1,103 @@
+// Seven days on one stretch, for one permit. Given two sets of rules, it marks where they differ.
+import icons { Icon }
+import ../../share/clock { Day, Period, minutes_per_day }
+import ../../share/permit { Permit }
+import ../../share/restriction { Rule }
+import ../../share/timeline { Run }
+import ./curb { percent }
+import ./words
+
+// A select holds this for a driver who has no permit. No code is in lower case.
+pub const no_permit = "none"
+
+pub fn held(choice: Str) -> Str? {
+  if choice == no_permit { none } else { choice }
+}
+
+pub view PermitOptions(permits: [Permit]) {
+  <option value={no_permit}>"No permit"</option>
+  for permit in permits {
+    <option value={permit.code}>"{permit.code} · {permit.name}"</option>
+  }
+}
+
+pub view Week(
+  before: [Rule],
+  after: [Rule],
+  permits: [Permit],
+  today: Day,
+  edit permit: Text,
+  edit first_day: Day,
+) {
+  <div class="stack week">
+    <div class="row">
+      <select aria-label="Permit for the week" value={edit @permit}>
+        <PermitOptions permits={permits}/>
+      </select>
+      <span class="row end">
+        <button
+          class="ghost icon"
+          aria-label="Earlier week"
+          disabled={@first_day <= today}
+          on.click={@first_day = max(today, @first_day - 7)}
+        >
+          <Icon name={icons.chevron_left}/>
+        </button>
+        "From {words.date(clock.date_of(@first_day))}"
+        <button class="ghost icon" aria-label="Later week" on.click={@first_day += 7}>
+          <Icon name={icons.chevron_right}/>
+        </button>
+      </span>
+    </div>
+    <div class="days">
+      for offset in 0..7 {
+        <DayRow before={before} after={after} permit={held(@permit)} day={@first_day + offset}/>
+      }
+      <div class="hours" aria-hidden="true">
+        for hour in [0, 6, 12, 18] { <span>"{hour.zero_pad(2)}:00"</span> }
+      </div>
+    </div>
+    <ul class="legend">
+      <li><i class="allowed"></i>"May park"</li>
+      <li><i class="forbidden"></i>"May not"</li>
+      if before != after {
+        <li><i class="gained"></i>"Newly allowed"</li>
+        <li><i class="lost"></i>"Newly forbidden"</li>
+      }
+    </ul>
+  </div>
+}
+
+view DayRow(before: [Rule], after: [Rule], permit: Str?, day: Day) {
+  live period = Period { start: clock.midnight(day), end: clock.midnight(day + 1) }
+
+  <span>{words.day(day)}</span>
+  <div class="bar" role="group" aria-label={words.day(day)}>
+    for run in timeline.runs(before, after, permit, @period) key run.period.start {
+      label: Text = "{words.hours_of(run.period)}: {outcome(run)}"
+      <div
+        class="piece {tone(run)}"
+        style.left="{percent(run.period.start - @period.start, minutes_per_day)}%"
+        style.width="{percent(run.period.end - run.period.start, minutes_per_day)}%"
+        role="img"
+        aria-label={label}
+        data-tip={label}
+      >
+        if run.after is some(kind) { <small>{kind.label}</small> }
+      </div>
+    }
+  </div>
+}
+
+fn tone(run: Run) -> Literal {
+  if run.is_lost() { return "lost" }
+  if run.is_gained() { return "gained" }
+  if run.after is none { "allowed" } else { "forbidden" }
+}
+
+fn outcome(run: Run) -> Text {
+  match run.after {
+    none => if run.is_gained() { "Newly allowed" } else { "May park" }
+    some(kind) => "{if run.is_lost() { "Newly forbidden" } else { "May not park" }} ({kind.label})"
+  }
+}

@@ -21,7 +21,7 @@ pub fn along(length: Meter, restrictions: [Restriction]) -> List<Stretch> {
 }
 
 // Two restrictions with the same rule may meet end to end, so a stretch can go on past an edge.
-fn starting_at(start: Meter, length: Meter, restrictions: [Restriction]) -> Stretch {
+pub fn starting_at(start: Meter, length: Meter, restrictions: [Restriction]) -> Stretch {
   require start < length
   claim result.span.start == start and result.span.end <= length
   claim result.is_true_to(restrictions) and result.rules == rules_at(restrictions, start)

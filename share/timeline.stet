@@ -15,34 +15,45 @@ pub fn runs(before: [Rule], after: [Rule], permit: Str?, period: Period) -> List
   // The runs follow one another through the whole period, and each is true for all its minutes.
   claim result.first()?.period.start == period.start and result.last()?.period.end == period.end
   claim every i in 1..result.size { result[i].period.start == result[i - 1].period.end }
-  claim every run in result {
-    every minute in run.period.start..run.period.end {
-      (run.before is none) == permits_parking(before, permit, minute)
-        and (run.after is none) == permits_parking(after, permit, minute)
-    }
-  }
+  claim every run in result { run.is_true_to(before, after, permit) }
 
   var found = List<Run>(), start = period.start
   while start < period.end {
     run = starting_at(start, period.end, before, after, permit)
     start = run.period.end
-    if found.last() is some(last) and last.before == run.before and last.after == run.after {
-      found[found.size - 1].period.end = start
-    } else {
-      found.push(run)
-    }
+    found.push(run)
   }
 
   found
 }
 
+spec fn Run.is_true_to(self, before: [Rule], after: [Rule], permit: Str?) -> Bool {
+  every minute in @period.start..@period.end {
+    (@before is none) == permits_parking(before, permit, minute)
+      and (@after is none) == permits_parking(after, permit, minute)
+  }
+}
+
+// A rule may start or end without changing either answer, so a run can go on past that.
 fn starting_at(start: Minute, limit: Minute, before: [Rule], after: [Rule], permit: Str?) -> Run {
   require start < limit
   claim result.period.start == start and start < result.period.end <= limit
-  claim every minute in start..result.period.end {
-    (result.before is none) == permits_parking(before, permit, minute)
-      and (result.after is none) == permits_parking(after, permit, minute)
+  claim result.is_true_to(before, after, permit)
+
+  var run = steady_from(start, limit, before, after, permit)
+  while run.period.end < limit {
+    next = steady_from(run.period.end, limit, before, after, permit)
+    if next.before != run.before or next.after != run.after { break }
+    run.period.end = next.period.end
   }
+
+  run
+}
+
+fn steady_from(start: Minute, limit: Minute, before: [Rule], after: [Rule], permit: Str?) -> Run {
+  require start < limit
+  claim result.period.start == start and start < result.period.end <= limit
+  claim result.is_true_to(before, after, permit)
 
   end = restriction.steady_until(after, start, restriction.steady_until(before, start, limit))
   Run {

@@ -41,10 +41,10 @@ fieldset[name=code] { display: contents }
   position: absolute; inset: 0; margin: auto; width: 1.4rem; height: 1.4rem; display: grid; place-items: center;
   border-radius: 50%; background: var(--card); color: var(--foreground);
 }
-.stretches .piece:has(b) { cursor: pointer }
+.stretches span { position: absolute; inset: 0; cursor: pointer }
 .stretches .selected { outline: 3px solid var(--foreground); z-index: 1 }
 .stretches .selected b { background: var(--foreground); color: var(--card) }
-@container (width < 1.5rem) { .piece > b { display: none } }
+@container (width < 1.5rem) { .piece b { display: none } }
 .street-card .bar { height: 1.75rem }
 
 /* The scale is painted on the road. */

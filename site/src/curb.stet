@@ -81,10 +81,12 @@ pub view StretchBar(length: Int, stretches: [Stretch], selected: Int? = none, on
         aria-label={label}
         data-tip={label}
         class.selected={selected == i}
-        on.click={on.select(i)}
       >
         for kind in kinds(stretch.rules) key kind { <i class="kind-{kind.name}"></i> }
-        if selected is not none { <b>{words.letter(i)}</b> }
+        // This is for a pointer. With a keyboard, the tabs under the drawing choose a stretch.
+        if selected is not none {
+          <span role="presentation" on.click={on.select(i)}><b>{words.letter(i)}</b></span>
+        }
       </Piece>
     }
   </div>

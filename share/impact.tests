@@ -1,0 +1,88 @@
+import ./examples {
+  between, covering, every_day, hours, loading_period, march, resident_hours, rule, suspension,
+}
+import ./schedule { Days }
+
+fn first_of_march() -> Day { clock.day_of(march(1, "00:00")) }
+
+test "only the meters whose rules change are listed" {
+  before = [covering(10, 60, resident_hours()), covering(30, 40, loading_period())]
+  after = [
+    covering(30, 40, loading_period()), covering(20, 50, resident_hours()),
+    covering(50, 70, resident_hours()),
+  ]
+  expect differences(80, before, after) == [
+    Difference { span: Span { start: 10, end: 20 }, before: [resident_hours()], after: [] },
+    Difference { span: Span { start: 60, end: 70 }, before: [], after: [resident_hours()] },
+  ]
+  expect differences(80, before, before.reversed()).is_empty()
+}
+
+fn change(before: [Rule], after: [Rule]) -> Difference {
+  Difference { span: Span { start: 0, end: 1 }, before, after }
+}
+
+test "a change is found however far off it starts, and one that's outranked has no effect" {
+  far_off = Rule {
+    ..suspension(),
+    schedule: between(suspension().schedule, "2150-01-01", "2150-01-01"),
+  }
+
+  expect change([], [far_off]).effect("R1", first_of_march())
+    == Effect { lost: clock.midnight(examples.date("2150-01-01").day_number()) }
+
+  closed = rule(:no_waiting, 99, hours(every_day, "00:00", "00:00"), :nobody)
+  expect change([closed], [closed, resident_hours()]).effect("R1", first_of_march()) == Effect {}
+  expect change([resident_hours()], []).effect("R1", first_of_march()) == Effect {}
+  expect change([resident_hours()], []).effect(none, first_of_march())
+    == Effect { gained: march(1, "08:30") }
+}
+
+type DayInMarch = Int where 1 <= it <= 31
+type Quarter = Int where 0 <= it <= 3
+
+data Sketch {
+  days: Days,
+  starts: Quarter,
+  ends: Quarter,
+  first: DayInMarch?,
+  last: DayInMarch?,
+  priority: Quarter,
+  is_open: Bool,
+}
+
+fn rule_from(it: Sketch) -> Rule {
+  var schedule =
+    hours(it.days, "{(it.starts * 6).zero_pad(2)}:00", "{(it.ends * 6).zero_pad(2)}:00")
+  schedule.first_date = it.first.map(day => examples.date("2027-03-{day.zero_pad(2)}"))
+  schedule.last_date = it.last.map(day => examples.date("2027-03-{day.zero_pad(2)}"))
+  rule(:permit_bay, it.priority + 1, schedule, if it.is_open { :everyone } else { :nobody })
+}
+
+test "skipping the weeks that repeat finds what trying every hour does" (
+  kept: Sketch,
+  removed: Sketch,
+  added: Sketch,
+) {
+  (before, after) = ([rule_from(kept), rule_from(removed)], [rule_from(kept), rule_from(added)])
+  every_hour = List.filled_by(60 * 24, hour => march(1, "00:00") + hour * 60)
+  expect change(before, after).effect(none, first_of_march()) == Effect {
+    lost: every_hour.first_where(it => is_open(before, it) and not is_open(after, it)),
+    gained: every_hour.first_where(it => is_open(after, it) and not is_open(before, it)),
+  }
+}
+
+fn is_open(rules: [Rule], minute: Minute) -> Bool {
+  restriction.refusing(rules, none, minute) is none
+}
+
+test "two restrictions are tied only if they meet, disagree and have the same priority" {
+  (bay, today) = (covering(0, 10, resident_hours()), first_of_march())
+  loading = Rule { ..loading_period(), priority: 10 }
+  expect are_tied(bay, covering(9, 20, loading), today)
+  expect not are_tied(bay, covering(10, 20, loading), today)
+  expect not are_tied(bay, covering(0, 10, loading_period()), today)
+  expect not are_tied(bay, covering(0, 10, resident_hours()), today)
+  early = Rule { ..loading, schedule: hours(every_day, "07:00", "08:30") }
+  expect not are_tied(bay, covering(0, 10, early), today)
+}

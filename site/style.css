@@ -89,3 +89,14 @@ fieldset[name=code] { display: contents }
 .days .hours span { border-left: 1px solid; padding-left: .25rem }
 .week select { width: auto }
 .week .end { --gap: .25rem }
+
+/* A draft beside what's published. */
+.before .bar { height: 1.75rem }
+.changed { position: relative; height: 1.25rem }
+.changed .piece { border: solid var(--foreground); border-width: 0 1px; background: color-mix(in srgb, var(--foreground) 12%, transparent); font-weight: 600 }
+@container (width >= 3.2rem) { .changed small { display: block } }
+.rule-change { flex-wrap: nowrap; align-items: start }
+.effects { display: grid; margin: 0; font-size: .875rem }
+.effects dt { font-weight: 600; color: var(--foreground) }
+.effects dd { margin: 0 }
+.effects dd + dt { margin-top: .5rem }

@@ -1,9 +1,11 @@
 // Drafts as staff see them.
-import server/backend { Staff }
+import server/backend { Now, Staff }
 import ../share/changes { Changes, Restrictions }
+import ../share/clock { Day }
 import ./access { DraftAction }
 import ./account
 import ./draft { Draft, Reason, Title }
+import ./london
 import ./state { State }
 import ./streets { ShownStreet }
 
@@ -33,6 +35,7 @@ pub data ShownDraft {
   street: ShownStreet,
   base: Restrictions,  // What its changes apply to.
   changes: Changes,
+  today: Day,       // A published draft is shown as of the day when it was published.
   reason: Reason?,  // Why it was sent back.
   publisher: Text?,
   actions: List<DraftAction>,  // What the user may do to it.
@@ -47,13 +50,17 @@ export query list(staff: Staff, db: State) -> List<Summary> {
   ids.map(id => summary(db, staff, id))
 }
 
+export query count_waiting(_staff: Staff, db: State) -> Int {
+  db.drafts.count_by(it => it.open, state.submitted_key)
+}
+
 // A street's open drafts and its whole history, newest first.
 export query for_street(staff: Staff, db: State, street_id: Text) -> List<Summary> {
   ids = db.drafts.all_with_key(it => it.street, street_id).keys()
   ids.map(id => summary(db, staff, id)).sorted_by(it => it.saved_at).reversed()
 }
 
-export query one(staff: Staff, db: State, id: Text) -> ShownDraft {
+export query one(staff: Staff, db: State, now: Now, id: Text) -> ShownDraft {
   saved = access.draft(db, staff, id)
   publication = if saved.stage is :published(it) { some(it) } else { none }
   ShownDraft {
@@ -62,6 +69,7 @@ export query one(staff: Staff, db: State, id: Text) -> ShownDraft {
     street: streets.shown(db, saved.street_id, access.any_street(db, staff, saved.street_id)),
     base: publication?.replaced else db.published(saved.street_id),
     changes: saved.changes,
+    today: london.day_at(if saved.is_published() { saved.saved_at } else { now }),
     reason: if saved.stage is :sent_back(reason) { reason } else { none },
     publisher: publication.map(it => account.name_of(db, it.manager_id)),
     actions: DraftAction.all.filter(action => access.draft_refusal(staff, saved, action) is none),

@@ -3,6 +3,8 @@ import calls { CallError }
 import site
 import ./layout { Narrow }
 import ./account_screen
+import ./draft_screen
+import ./drafts_screen
 import ./people_screen
 import ./permits_screen
 import ./reset_screens

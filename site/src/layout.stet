@@ -7,6 +7,7 @@ import widgets/menus
 import widgets/toasts
 import widgets/tooltips
 import ../../src/account { Profile }
+import ../../src/drafts
 import ./sign_in { SignInAgain }
 
 // Goes around every screen.
@@ -24,6 +25,7 @@ pub view Layout(children: view()) {
       <a class="brand" href="/"><Icon name={icons.square_parking}/>"What the Curb Allows"</a>
       <nav>
         <NavLink href="/streets" section="streets"><Icon name={icons.signpost}/>"Streets"</NavLink>
+        if @me?.role is some(:officer | :manager) { <DraftsLink/> }
         if @me?.role == :manager {
           <NavLink href="/permits" section="permits"><Icon name={icons.ticket}/>"Permits"</NavLink>
           <NavLink href="/people" section="people"><Icon name={icons.users}/>"People"</NavLink>
@@ -53,6 +55,18 @@ view NavLink(section: Str, children: view(), ...a) {
   <a aria-current={if (router.segments().first() else "") == section { "page" }} ...>
     children()
   </a>
+}
+
+view DraftsLink() {
+  live waiting = Server.drafts.count_waiting()
+
+  <NavLink href="/drafts" section="drafts">
+    <Icon name={icons.pencil_ruler}/>
+    "Drafts"
+    if @waiting is some(count) and count > 0 {
+      <span class="badge warning" data-tip="Awaiting review">"{count}"</span>
+    }
+  </NavLink>
 }
 
 view AccountMenu(profile: Profile) {

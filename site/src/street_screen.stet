@@ -9,6 +9,7 @@ import ../../src/account
 import ../../src/permits
 import ../../src/streets { ShownStreet }
 import ./curb { Curb, Legend, StretchBar }
+import ./drafts_screen { StartDraft, StreetDrafts }
 import ./layout { Wide }
 import ./sign { Sign }
 import ./week { Week }
@@ -19,6 +20,7 @@ view StreetScreen(id: Text, edit meter: Int = 0) at "/streets/{id}" in Wide {
   live street = await Server.streets.one(id)
   live today = await Server.streets.today()
   live me = await Server.account.me()
+  live is_staff = @me?.role is some(:officer | :manager)
   live all_permits = await Server.permits.list()
   live current = restriction.not_ended(@street.restrictions, @today)
   live all_stretches = stretches.along(@street.length, @current)
@@ -36,6 +38,7 @@ view StreetScreen(id: Text, edit meter: Int = 0) at "/streets/{id}" in Wide {
         <Icon name={icons.map_pin}/>"Edit details"
       </a>
     }
+    if @is_staff { <StartDraft street_id={id}/> }
   </header>
   if @street.published_at is none {
     <p class="empty">"Residents won't see this street until a draft for it is published."</p>
@@ -79,6 +82,7 @@ view StreetScreen(id: Text, edit meter: Int = 0) at "/streets/{id}" in Wide {
       </div>
     </tabs.Panel>
   }
+  if @is_staff { <StreetDrafts street_id={id}/> }
 }
 
 view StreetHeading(street: ShownStreet) {

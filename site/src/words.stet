@@ -20,7 +20,12 @@ fn clock_time(it: time.TimeOfDay) -> Text { "{it.hour.zero_pad(2)}:{it.minute.ze
 
 pub fn time_at(minute: Minute) -> Text { clock_time(clock.clock_of(minute)) }
 
-pub fn day_and_time(minute: Minute) -> Text { "{day(clock.day_of(minute))}, {time_at(minute)}" }
+// The year is left out if it's this one.
+pub fn day_and_time(minute: Minute, today: Day) -> Text {
+  year = clock.date_of(clock.day_of(minute)).year
+  in_year: Text = if year == clock.date_of(today).year { "" } else { " {year}" }
+  "{day(clock.day_of(minute))}{in_year}, {time_at(minute)}"
+}
 
 // The period is within one day.
 pub fn hours_of(it: Period) -> Text {

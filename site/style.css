@@ -100,3 +100,14 @@ fieldset[name=code] { display: contents }
 .effects dt { font-weight: 600; color: var(--foreground) }
 .effects dd { margin: 0 }
 .effects dd + dt { margin-top: .5rem }
+
+.restrictions > li { align-items: start; flex-wrap: wrap }
+.restrictions > li > .stack { --gap: .25rem; flex: 1 1 14rem }
+.restrictions .removed .sign { opacity: .65 }
+.restrictions .removed .sign strong { text-decoration: line-through }
+.restrictions > li > .badge { margin-top: .45rem }
+.row-buttons { --gap: 0; flex-wrap: nowrap }
+
+dialog.editor { width: 52rem }
+.preview { --gap: .5rem }
+.choices { display: flex; flex-wrap: wrap; gap: .25rem 1.25rem; border: 0; padding: 0; margin: 0 }

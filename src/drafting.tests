@@ -1,10 +1,12 @@
-import server/scenarios
+import test_tabs { css }
+import server/scenarios { wait }
 import ../share/examples { between, covering, hours, resident_hours, rule, suspension, weekdays }
 import ./account { joined }
 import ./drafts
 import ./main { play }
-import ./office { open_office }
+import ./office { open_office, usual_rules }
 import ./people { invited }
+import ./streets { drawn }
 
 with scenarios
 
@@ -99,5 +101,74 @@ test "other staff can read a draft but not change it, and a resident can do neit
     expect ann.send(Server.drafts.one(id)) fails e and e.kind is :forbidden
     expect ann.send(Server.drafting.start(office.street_id, "Mine")) fails e
       and e.kind is :forbidden
+  })
+}
+
+const listed = ".restrictions :is(.sign > div > *, .badge, small)"
+
+test "an officer adds a restriction, and sees the street change as they type" with test_tabs {
+  play(() => {
+    office = open_office()
+    tab = office.officer.open_tab("/drafts/{office.draft("Gas works", [])}")
+    tab.click("Add a restriction")
+    tab.type("Kind", "Suspension")
+    tab.type("From meter", "20")
+    tab.type("To meter", "81")
+    tab.click("Sat")
+    tab.click("Mon")
+    tab.type("Ends at", "06:00")
+    tab.type("First date", "2027-02-20")
+    tab.type("Last date", "2027-02-26")
+    tab.type("Note for residents", "Gas main")
+    tab.click("Add to draft")
+    expect tab.has_text(css("dialog"), "The street ends at 80 m.")
+    tab.type("To meter", "30")
+    tab.click("Add to draft")
+    expect tab.has_text(css("dialog"), "None of its days is still to come")
+    tab.type("Last date", "2027-03-09")
+    expect drawn(tab, ".preview .changed") == ["20–30 m changes | left: 25%; width: 12.5%;"]
+
+    tab.set_network(:lost_reply(1))
+    tab.click("Add to draft")
+    wait(20s)
+    expect tab.texts(css(listed)) == [
+      "Suspension, 20–30 m",
+      "Tue–Sat, 08:30–06:00 next day, 20 Feb 2027 to 9 Mar 2027",
+      "Nobody may park · Priority 90",
+      "Gas main",
+      "Added",
+    ]
+  })
+}
+
+test "an officer changes, removes and restores published restrictions" with test_tabs {
+  play(() => {
+    office = open_office()
+    office.publish(usual_rules())
+    tab = office.officer.open_tab("/drafts/{office.draft("Tidy up", [])}")
+    tab.click("Change Permit bay, 10–60 m")
+    tab.click("B · Business")
+    tab.type("Priority (highest wins)", "50")
+    tab.click("Save to draft")
+    expect tab.texts(css(listed))[..5] == [
+      "Permit bay, 10–60 m",
+      "Mon–Fri, 08:30–18:30",
+      "B, R1 permit holders only · Priority 50",
+      "It has the same priority as Loading only, 30–40 m. Where they disagree, parking is refused.",
+      "Changed",
+    ]
+
+    tab.click("Remove Loading only, 30–40 m")
+    expect tab.texts(css(".restrictions :is(.badge, small)")) == ["Changed", "Removed"]
+    tab.click("Undo Permit bay, 10–60 m")
+    expect tab.texts(css(".restrictions :is(strong, .badge)"))
+      == ["Loading only, 30–40 m", "Removed", "Permit bay, 10–60 m"]
+    expect tab.texts(css(".effects > *")) == [
+      "R1 permit holders",
+      "Gain parking, first on Mon 1 Mar, 07:00",
+      "Everyone else",
+      "Gain parking, first on Mon 1 Mar, 07:00",
+    ]
+    expect office.manager.open_tab(tab.address()).count(css(".restrictions button")) == 0
   })
 }

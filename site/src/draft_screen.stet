@@ -7,6 +7,7 @@ import ../../src/permits
 import ./comparison { BeforeAndAfter, Differences }
 import ./drafts_screen { StatusBadge }
 import ./layout { Wide }
+import ./restriction_list { RestrictionList }
 
 view DraftScreen(id: Text) at "/drafts/{id}" in Wide {
   live draft = await Server.drafts.one(id)
@@ -23,6 +24,7 @@ view DraftScreen(id: Text) at "/drafts/{id}" in Wide {
   <div class="card stack">
     <BeforeAndAfter street={@draft.street} before={@before} after={@after}/>
   </div>
+  <RestrictionList draft={@draft} permits={@all_permits}/>
   <section class="stack">
     <h2>
       if @draft.summary.status == :published { "What it changed" } else { "What it would change" }

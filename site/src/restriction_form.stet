@@ -1,0 +1,186 @@
+// The dialogs in which an officer adds or changes a restriction, and sees the street as they type.
+import editing { Draft }
+import time
+import widgets/dialog
+import ../../share/changes
+import ../../share/clock { Weekday }
+import ../../share/permit { Permit }
+import ../../share/restriction { Allowed, Kind, Priority, Restriction, Rule, Span }
+import ../../share/schedule { Schedule }
+import ../../src/drafting
+import ../../src/drafts { ShownDraft }
+import ./comparison { BeforeAndAfter }
+import ./layout { Field }
+
+// A new restriction starts out as resident hours along the whole street.
+fn suggestion(draft: ShownDraft, permits: [Permit]) -> Restriction {
+  schedule = Schedule {
+    days: [:monday, :tuesday, :wednesday, :thursday, :friday],
+    starts: time.TimeOfDay { hour: 8, minute: 30, second: 0, ms: 0 },
+    ends: time.TimeOfDay { hour: 18, minute: 30, second: 0, ms: 0 },
+  }
+
+  kind = Kind.permit_bay
+  rule = Rule {
+    kind,
+    note: "",
+    priority: usual_priority(kind),
+    schedule,
+    allows: usually_allowed(kind, permits),
+  }
+
+  Restriction { span: Span { start: 0, end: draft.street.length }, rule }
+}
+
+table usual_priority(kind: Kind) -> Priority {
+  :permit_bay   => 10
+  :free_parking => 20
+  :disabled_bay => 30
+  :loading      => 50
+  :no_waiting   => 70
+  :suspension   => 90
+}
+
+fn usually_allowed(kind: Kind, permits: [Permit]) -> Allowed {
+  match kind {
+    :free_parking => :everyone
+    :permit_bay | :disabled_bay if permits.first() is some(first) => :holders([first.code])
+    else => :nobody
+  }
+}
+
+pub view AddDialog(draft: ShownDraft, permits: [Permit], on.close) {
+  var typed = Draft.of(suggestion(draft, permits))
+
+  // Choosing a kind fills in what's usual for it.
+  fn follow_kind() {
+    kind = @typed.rule.kind.value() else return
+    @typed.rule.priority.set(usual_priority(kind))
+    @typed.rule.allows.set(usually_allowed(kind, permits))
+  }
+
+  <dialog.Dialog class="editor" aria-label="Add a restriction" on.close={on.close()}>
+    <form
+      edits={edit @typed}
+      key={draft.summary.id}
+      on.submit={
+        await Server.drafting.add_restriction(draft.summary.id, form)
+        await on.close()
+      }
+    >
+      <h2>"Add a restriction"</h2>
+      <Preview draft={draft} id="new" typed={@typed.value()}/>
+      <Fields typed={edit @typed} permits={permits} on.choose_kind={follow_kind()}/>
+      <footer>
+        <button type="button" on.click={on.close()}>"Cancel"</button>
+        <button class="primary">"Add to draft"</button>
+      </footer>
+    </form>
+  </dialog.Dialog>
+}
+
+pub view ChangeDialog(
+  draft: ShownDraft,
+  id: Text,
+  saved: Restriction,
+  permits: [Permit],
+  on.close,
+) {
+  var typed = Draft.of(saved)
+
+  <dialog.Dialog class="editor" aria-label="Change a restriction" on.close={on.close()}>
+    <form
+      edits={edit @typed}
+      key={id}
+      on.submit={
+        await Server.drafting.change_restriction(draft.summary.id, id, form)
+        await on.close()
+      }
+    >
+      <h2>"Change a restriction"</h2>
+      <Preview draft={draft} id={id} typed={@typed.value()}/>
+      <Fields typed={edit @typed} permits={permits}/>
+      <footer>
+        <button type="button" on.click={on.close()}>"Cancel"</button>
+        <button class="primary">"Save to draft"</button>
+      </footer>
+    </form>
+  </dialog.Dialog>
+}
+
+view Preview(draft: ShownDraft, id: Str, typed: Restriction?) {
+  <div class="stack preview">
+    <BeforeAndAfter
+      street={draft.street}
+      before={restriction.not_ended(draft.base.values(), draft.today)}
+      after={restriction.not_ended(with_typed(draft, id, typed), draft.today)}
+    />
+  </div>
+}
+
+// While what's typed doesn't make a restriction, the draft is drawn as it's saved.
+fn with_typed(draft: ShownDraft, id: Str, typed: Restriction?) -> List<Restriction> {
+  var proposed = changes.apply(draft.base, draft.changes)
+  if typed is some(it) { proposed[id] = it }
+  proposed.values()
+}
+
+view Fields(edit typed: Draft<Restriction>, permits: [Permit], on.choose_kind) {
+  <div class="fields">
+    <label>
+      "Kind"
+      <select value={edit @typed.rule.kind} on.change={on.choose_kind()}>
+        for kind in Kind.all key kind { <option value={kind}>{kind.label}</option> }
+      </select>
+    </label>
+    <Field label="From meter" inputmode="numeric" value={edit @typed.span.start} required/>
+    <Field label="To meter" inputmode="numeric" value={edit @typed.span.end} required/>
+    <Field
+      label="Priority (highest wins)"
+      inputmode="numeric"
+      value={edit @typed.rule.priority}
+      required
+    />
+  </div>
+  <ScheduleFields schedule={edit @typed.rule.schedule}/>
+  <div class="fields">
+    <label>
+      "Who may park"
+      <select value={edit @typed.rule.allows}>
+        <option value="nobody">"Nobody"</option>
+        <option value="holders">"Holders of certain permits"</option>
+        <option value="everyone">"Anyone"</option>
+      </select>
+    </label>
+    <Field label="Note for residents" placeholder="Optional" value={edit @typed.rule.note}/>
+  </div>
+  if @typed.rule.allows.holders.is_on() {
+    <fieldset class="choices">
+      <legend>"Permits"</legend>
+      for permit in permits {
+        <label>
+          <input type="checkbox" value={permit.code} checked={edit @typed.rule.allows.holders}/>
+          "{permit.code} · {permit.name}"
+        </label>
+      }
+    </fieldset>
+  }
+}
+
+view ScheduleFields(edit schedule: Draft<Schedule>) {
+  <fieldset class="choices">
+    <legend>"Days"</legend>
+    for day in Weekday.all key day {
+      <label><input type="checkbox" value={day} checked={edit @schedule.days}/>{day.short}</label>
+    }
+  </fieldset>
+  <div class="fields">
+    <Field label="Starts at" type="time" value={edit @schedule.starts} required/>
+    <Field label="Ends at" type="time" value={edit @schedule.ends} required/>
+    <Field label="First date" type="date" value={edit @schedule.first_date}/>
+    <Field label="Last date" type="date" value={edit @schedule.last_date}/>
+  </div>
+  <small class="muted">
+    "00:00 to 00:00 is all day. Leave the dates blank unless it's temporary."
+  </small>
+}

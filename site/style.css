@@ -111,3 +111,4 @@ fieldset[name=code] { display: contents }
 dialog.editor { width: 52rem }
 .preview { --gap: .5rem }
 .choices { display: flex; flex-wrap: wrap; gap: .25rem 1.25rem; border: 0; padding: 0; margin: 0 }
+.reason { white-space: pre-line; overflow-wrap: anywhere }

@@ -1,6 +1,7 @@
 import calls { Edit }
 import tasks
-import server/scenarios { anonymous, kill, start }
+import test_tabs { css }
+import server/scenarios { anonymous, kill, start, wait }
 import ../share/examples { covering, resident_hours, suspension }
 import ../share/restriction { Meter, Restriction }
 import ./drafting
@@ -147,5 +148,75 @@ test "a draft is published once, even if the server crashes or its disk fails" {
     same_call.send(publishing)
     expect on_street(office) == usual_rules()
     expect office.manager.send(Server.drafts.list()).map(it => it.status) == [:published]
+  })
+}
+
+test "a draft is sent back, renamed, submitted again and published, on two screens" with test_tabs {
+  play(() => {
+    office = open_office()
+    address: Text = "/drafts/{office.draft("First rules", usual_rules())}"
+    (author, manager) = (office.officer.open_tab(address), office.manager.open_tab(address))
+    author.click("Submit for review")
+    expect author.texts(css("main > header button:not(.icon)")) == ["Take back"]
+    manager.reload()
+    manager.click("Send back")
+    manager.type("What should change?", "Name the zone.")
+    manager.click("Send")
+
+    author.reload()
+    expect author.texts(css(".reason")) == ["A manager sent this back: Name the zone."]
+    author.click("More")
+    author.click("Rename")
+    author.type("Title", "Zone R1")
+    author.click("Save")
+    author.click("Submit for review")
+
+    manager.reload()
+    manager.click("Publish")
+    manager.set_network(:lost_reply(1))
+    manager.click("Publish now")
+    wait(10s)
+    expect manager.texts(css("main > header :is(h1, .badge, button)")) == ["Zone R1", "Published"]
+    expect anonymous().send(Server.streets.one(office.street_id)).restrictions == usual_rules()
+  })
+}
+
+test "a manager who is asked to confirm doesn't publish what has changed meanwhile" with test_tabs {
+  play(() => {
+    office = open_office()
+    id = office.draft("First rules", usual_rules())
+    office.submit(id)
+    tab = office.manager.open_tab("/drafts/{id}")
+    tab.click("Publish")
+    office.officer.send(Server.review.take_back(office.seen(id)))
+    office.officer.send(Server.drafting.add_restriction(id, covering(0, 80, suspension())))
+    office.submit(id)
+    wait(2s)
+    tab.click("Publish now")
+    expect tab.screen().contains("changed")
+    expect anonymous().send(Server.streets.list()).is_empty()
+  })
+}
+
+test "a clash is shown to the draft's author, who can discard the draft" with test_tabs {
+  play(() => {
+    office = open_office()
+    office.publish(usual_rules())
+    ids = [office.draft("One", []), office.draft("Other", [])]
+    (bay_id, bay) =
+      office.officer.send(Server.drafts.one(ids[0])).base.map((id, it) => (copy id, copy it))[0]
+    for id in ids {
+      office.officer.send(Server.drafting.remove_restriction(id, bay_id, Seen.of(bay)))
+    }
+
+    office.submit_and_publish(ids[0])
+
+    tab = office.officer.open_tab("/drafts/{ids[1]}")
+    expect tab.has_text(css(".restrictions"), "Another draft has since changed this restriction.")
+    tab.click("More")
+    tab.click("Discard draft")
+    tab.click("Discard")
+    expect tab.address() == "/drafts"
+      and tab.texts(css("tbody .badge")) == ["Published", "Published"]
   })
 }

@@ -5,6 +5,7 @@ import ../../share/restriction
 import ../../src/drafts { ShownDraft }
 import ../../src/permits
 import ./comparison { BeforeAndAfter, Differences }
+import ./draft_buttons { DraftButtons }
 import ./drafts_screen { StatusBadge }
 import ./layout { Wide }
 import ./restriction_list { RestrictionList }
@@ -17,7 +18,10 @@ view DraftScreen(id: Text) at "/drafts/{id}" in Wide {
     restriction.not_ended(changes.apply(@draft.base, @draft.changes).values(), @draft.today)
 
   <title>{@draft.summary.title}</title>
-  <header><DraftHeading draft={@draft}/></header>
+  <header><DraftHeading draft={@draft}/><DraftButtons draft={@draft}/></header>
+  if @draft.reason is some(reason) {
+    <p class="alert warning reason">"A manager sent this back: {reason}"</p>
+  }
   if @draft.street.published_at is none {
     <p class="alert">"This street isn't in the guide yet. Publishing a draft puts it there."</p>
   }

@@ -1,0 +1,123 @@
+// The steps that someone may take with a draft. The server says which those are.
+import calls
+import editing { Draft }
+import icons { Icon }
+import router
+import widgets/dialog
+import widgets/menus
+import widgets/toasts
+import ../../src/drafting
+import ../../src/drafts { ShownDraft, Summary }
+import ../../src/review
+import ./layout { Field }
+
+pub view DraftButtons(draft: ShownDraft) {
+  live decision = calls.deciding_on(draft.version)
+  var is_retitling = false
+  var is_sending_back = false
+
+  fn publish() {
+    detail: Text = "Residents' answers for {draft.summary.street} change at once."
+    if not await dialog.confirm(
+      "Publish “{draft.summary.title}”?",
+      detail: detail,
+      accept: "Publish now",
+    ) {
+      return
+    }
+
+    await Server.review.publish(@decision.seen)
+    toasts.show("Published. Residents now get these rules.", kind: :success)
+  }
+
+  fn discard() {
+    question: Text = "Discard “{draft.summary.title}”?"
+    if not await dialog.confirm(
+      question,
+      detail: "This can't be undone.",
+      accept: "Discard",
+      is_destructive: true,
+    ) {
+      return
+    }
+
+    await Server.review.discard(@decision.seen)
+    router.replace("/drafts")
+  }
+
+  <div class="row">
+    if draft.actions.has(:discard) {
+      <menus.Menu class="ghost icon" aria-label="More">
+        view label() { <Icon name={icons.ellipsis}/> }
+        if draft.actions.has(:change) {
+          <menus.MenuItem on.click={@is_retitling = true}>"Rename"</menus.MenuItem>
+        }
+        <menus.MenuItem on.click={await discard()}>"Discard draft"</menus.MenuItem>
+      </menus.Menu>
+    }
+    if draft.actions.has(:take_back) {
+      <button on.click={await Server.review.take_back(@decision.seen)}>"Take back"</button>
+    }
+    if draft.actions.has(:send_back) {
+      <button on.click={@is_sending_back = true}>"Send back"</button>
+    }
+    if draft.actions.has(:submit) {
+      <button class="primary" on.click={await Server.review.submit(@decision.seen)}>
+        "Submit for review"
+      </button>
+    }
+    if draft.actions.has(:publish) {
+      <button class="primary" on.click={await publish()}>"Publish"</button>
+    }
+  </div>
+  if @is_retitling {
+    <RetitleDialog summary={draft.summary} on.close={@is_retitling = false}/>
+  }
+  if @is_sending_back {
+    <SendBackDialog draft={draft} on.close={@is_sending_back = false}/>
+  }
+}
+
+view RetitleDialog(summary: Summary, on.close) {
+  var title = Draft.of(summary.title)
+
+  <dialog.Dialog aria-label="Rename the draft" on.close={on.close()}>
+    <form
+      edits={edit @title}
+      key={summary.id}
+      on.submit={
+        await Server.drafting.retitle(summary.id, form)
+        await on.close()
+      }
+    >
+      <h2>"Rename the draft"</h2>
+      <Field label="Title" value={edit @title} required autofocus/>
+      <footer>
+        <button type="button" on.click={on.close()}>"Cancel"</button>
+        <button class="primary">"Save"</button>
+      </footer>
+    </form>
+  </dialog.Dialog>
+}
+
+view SendBackDialog(draft: ShownDraft, on.close) {
+  live decision = calls.deciding_on(draft.version)
+
+  <dialog.Dialog aria-label="Send the draft back" on.close={on.close()}>
+    <form
+      on.submit={
+        await Server.review.send_back(@decision.seen, form)
+        await on.close()
+      }
+    >
+      <h2>"Send it back to {draft.summary.author}"</h2>
+      <label>
+        "What should change?" <textarea name="reason" rows="4" required autofocus></textarea>
+      </label>
+      <footer>
+        <button type="button" on.click={on.close()}>"Cancel"</button>
+        <button class="primary">"Send"</button>
+      </footer>
+    </form>
+  </dialog.Dialog>
+}

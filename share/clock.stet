@@ -12,6 +12,9 @@ pub type Day = Int
 pub type CalendarDate = time.Date where 2000 <= it.year <= 2199, "Check the year."
 pub type ClockTime = time.TimeOfDay where it.second == 0 and it.ms == 0, "Leave out the seconds."
 
+// A minute in those same years.
+pub type CalendarMinute = Minute where 15_778_080 <= it < 120_968_640, "Check the year."
+
 pub table Weekday | short: Str {
   monday          | "Mon"
   tuesday         | "Tue"

@@ -65,6 +65,10 @@ pub fn answers(
   found
 }
 
+pub fn meters_offered(found: [Answer]) -> Int {
+  found.sum(answer => if answer.verdict is :offered(_) { answer.span.length() } else { 0 })
+}
+
 fn verdict_on(
   stretch: Stretch,
   restrictions: [Restriction],

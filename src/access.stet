@@ -17,12 +17,13 @@ pub fn check_manager(rank: Int) {
 // ## Streets
 
 // Until a street has a plan, its lack of restrictions doesn't mean that anyone may park there.
-pub fn is_public(db: State, street_id: Str) -> Bool {
-  db.plans.has(street_id) and db.streets.get(street_id)?.details.is_hidden == false
+pub fn public_street(db: State, id: Str) -> Street? {
+  saved = try db.streets.get(id)
+  if db.plans.has(id) and not saved.details.is_hidden { saved } else { none }
 }
 
 pub fn may_see_street(db: State, user: User?, id: Str) -> Bool {
-  is_staff(user) or is_public(db, id)
+  is_staff(user) or public_street(db, id) is not none
 }
 
 pub fn street(db: State, user: User?, id: Str) -> Street {

@@ -20,6 +20,7 @@ test "each route keeps users apart" with scenarios {
     :shared("/_calls/account/join"),
     :shared("/_calls/reset/*"),
     :shared("/_calls/permits/list"),
+    :shared("/_calls/search/find"),
     :shared("/_calls/streets/list"),
     :shared("/_calls/streets/one"),
   ])

@@ -1,7 +1,7 @@
 // London's clocks, which every restriction and stay follows.
 import tzdata
-import zone { Zone }
-import ../share/clock { Day, Minute }
+import zone { LocalResult, LocalTime, Zone }
+import ../share/clock { Day, Minute, Period }
 
 fn london_zone() -> Zone { tzdata.load("Europe/London") else panic("tzdata has London") }
 
@@ -11,3 +11,22 @@ pub fn minute_at(moment: Moment) -> Minute {
 }
 
 pub fn day_at(moment: Moment) -> Day { clock.day_of(minute_at(moment)) }
+
+fn moments_at(minute: Minute) -> LocalResult {
+  london_zone().to_moment(LocalTime {
+    date: clock.date_of(clock.day_of(minute)),
+    time: clock.clock_of(minute),
+  })
+}
+
+pub fn is_skipped(minute: Minute) -> Bool { moments_at(minute) is :skipped(_, _) }
+
+// Every minute that the clocks may show during a stay. When they go back, an hour comes twice. A
+// stay that starts or ends in that hour could mean either, so it's taken to include the whole of
+// it.
+pub fn minutes_passed(stay: Period) -> Period {
+  var passed = stay
+  if moments_at(stay.start) is :ambiguous(_, _) { passed.start -= stay.start.floor_mod(60) }
+  if moments_at(stay.end) is :ambiguous(_, _) { passed.end += 60 - stay.end.floor_mod(60) }
+  passed
+}

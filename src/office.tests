@@ -1,8 +1,9 @@
 // Most scenes start with a parking office that has two permits and one street.
-import calls { Seen }
+import calls { Edit, Seen }
 import server/scenarios { TestClient }
 import ../share/examples { covering, loading_period, resident_hours }
 import ../share/restriction { Restriction }
+import ../share/street { Details }
 import ./account { signed_in }
 import ./draft { Title }
 import ./drafting
@@ -43,6 +44,14 @@ pub fn Office.submit_and_publish(self, id: Str) {
 
 pub fn Office.publish(self, additions: [Restriction]) {
   @submit_and_publish(@draft("New rules", additions))
+}
+
+pub fn Office.hide_street(self) {
+  details = @manager.send(Server.streets.one(@street_id)).details
+  _ = @manager.send(Server.streets.describe(@street_id, Edit.of(details, Details {
+    ..details,
+    is_hidden: true,
+  })))
 }
 
 // Resident hours from 10 to 60 m, with a loading period from 30 to 40 m.

@@ -9,6 +9,7 @@ import ./people
 import ./permits
 import ./reset
 import ./review
+import ./search
 import ./state { database }
 import ./streets
 
@@ -28,6 +29,7 @@ pub fn add(edit router: backend.Router) {
   permits.add_routes(edit router)
   reset.add_routes(edit router)
   review.add_routes(edit router)
+  search.add_routes(edit router)
   streets.add_routes(edit router)
   backend.add_sign_out(edit router, database)
   router.background(() => account_mail.send_codes(database))

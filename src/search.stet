@@ -1,0 +1,78 @@
+// A driver's question: where may this permit park for this stay? It's answered from published plans
+// alone, even for staff.
+import text_search
+import server/backend { Now, User }
+import ../share/clock { CalendarMinute, Minute, Period, minutes_per_day }
+import ../share/parking { Answer }
+import ../share/street { Details, Length }
+import ./access
+import ./london
+import ./state { State }
+import ./streets
+
+pub data StreetAnswers { key id: Text, details: Details, length: Length, answers: List<Answer> }
+
+// `streets` has only the best few, and the totals count them all.
+pub data Found { streets: List<StreetAnswers>, searched: Int, with_space: Int, meters: Int }
+
+// A mistake isn't a refusal, so that the form stays on the screen to be put right.
+pub type Outcome = found(Found) | mistake(Text)
+
+pub data Search { permit: Text?, stay: Period, now: Minute, outcome: Outcome }
+
+const longest_stay_in_days = 31
+const most_shown = 20
+
+// With no times, it answers for the next two hours.
+export query find(
+  _user: User?,
+  db: State,
+  now: Now,
+  permit: Text?,
+  start: CalendarMinute?,
+  end: CalendarMinute?,
+  street_name: Text,
+) -> Search by anyone {
+  minute = london.minute_at(now)
+  stay = Period { start: start else minute, end: end else london.minute_at(now + 2h) }
+  outcome: Outcome = match mistake_in(db, permit, stay, minute) {
+    some(message) => :mistake(message)
+    none => :found(on_streets(db, permit, london.minutes_passed(stay), street_name))
+  }
+
+  Search { permit, stay, now: minute, outcome }
+}
+
+pub fn mistake_in(db: State, permit: Str?, stay: Period, now: Minute) -> Text? {
+  if permit is some(code) and not db.permits.has(code) { return "That permit isn't in the guide." }
+  if stay.end <= stay.start { return "You have to leave after you arrive." }
+  if london.minutes_passed(stay).end <= now { return "That stay is already over." }
+  if stay.end - stay.start > longest_stay_in_days * minutes_per_day {
+    return "A stay can last up to {longest_stay_in_days} days."
+  }
+
+  if london.is_skipped(stay.start) or london.is_skipped(stay.end) {
+    return "The clocks go forward that night, and skip the time that you entered."
+  }
+
+  none
+}
+
+fn on_streets(db: State, permit: Str?, stay: Period, name: Str) -> Found {
+  all = db.plans.all().keys().filter_map(id => on_street(db, id, permit, stay, name))
+  best_first =
+    all.sorted_by(it => (-parking.meters_offered(it.answers), streets.sort_key(it.details)))
+  Found {
+    streets: best_first[..min(all.size, most_shown)],
+    searched: all.size,
+    with_space: all.count(it => parking.meters_offered(it.answers) > 0),
+    meters: all.sum(it => parking.meters_offered(it.answers)),
+  }
+}
+
+fn on_street(db: State, id: Str, permit: Str?, stay: Period, name: Str) -> StreetAnswers? {
+  street = try access.public_street(db, id)
+  if not text_search.contains(street.details.name, name) { return none }
+  answers = parking.answers(street.length, db.published(id).values(), permit, stay)
+  StreetAnswers { id, details: street.details, length: street.length, answers }
+}

@@ -112,3 +112,19 @@ dialog.editor { width: 52rem }
 .preview { --gap: .5rem }
 .choices { display: flex; flex-wrap: wrap; gap: .25rem 1.25rem; border: 0; padding: 0; margin: 0 }
 .reason { white-space: pre-line; overflow-wrap: anywhere }
+
+/* The search form stays beside its results where there's room. */
+.finder { display: grid; grid-template-columns: minmax(0, 1fr); gap: 1.5rem; align-items: start }
+@media (width >= 56rem) {
+  .finder { grid-template-columns: 21rem minmax(0, 1fr) }
+  .finder > form { position: sticky; top: 5rem }
+}
+.search fieldset { display: grid; grid-template-columns: minmax(0, 4fr) minmax(0, 3fr); gap: .5rem; border: 0; padding: 0; margin: 0; align-items: start }
+.search :is(input, select), .search > button { width: 100% }
+.presets { --gap: .4rem }
+.bar > .offered { background: #15803d; color: white }
+.answers { height: 2.25rem }
+.answers b { place-self: center; display: grid; font-size: 1rem }
+.answers .forbidden b { color: var(--muted-foreground) }
+.result > header { flex-wrap: nowrap; align-items: start }
+.result h3 a { color: inherit; text-decoration: none }

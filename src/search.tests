@@ -1,8 +1,11 @@
-import server/scenarios { TestClient, anonymous, kill, start }
+import test_tabs { css, role }
+import server/scenarios { TestClient, anonymous, kill, start, wait }
 import ../share/examples { clock_time, covering, date, every_day, hours, march, rule, suspension }
+import ../share/street { Label }
 import ./main { play }
-import ./office { open_office, usual_rules }
+import ./office { Office, open_office, usual_rules }
 import ./review
+import ./streets { drawn }
 
 with scenarios
 
@@ -74,5 +77,73 @@ test "when the clocks go back, a time that comes twice is answered for both" {
       expect offered(anonymous(), none, midnight, midnight + 75).has((0, 10)) == is_offered
       expect offered(anonymous(), none, midnight + 110, midnight + 180).has((0, 10)) == is_offered
     }
+  })
+}
+
+test "a resident enters a permit and a stay, and sees where to park and when to move"
+    with test_tabs {
+  play(() => {
+    office = open_office()
+    office.publish(usual_rules())
+    tab = anonymous().open_tab("/")
+    expect tab.texts(css(".totals > *"))
+      == ["30 m of curb on 1 street", "No permit · Mon 1 Mar, 09:00 to 11:00"]
+
+    tab.type("Your permit", "R1 · Resident")
+    tab.type("Arrive at", "18:00")
+    tab.type("Leave on", "2027-03-02")
+    tab.type("Leave at", "07:01")
+    tab.click(role(:button, "Find parking"))
+    expect tab.texts(css(".totals > *"))
+      == ["70 m of curb on 1 street", "Permit R1 · Mon 1 Mar, 18:00 to Tue 2 Mar, 07:01"]
+    expect tab.texts(css(".result .badge")) == ["70 of 80 m"]
+    expect drawn(tab, ".answers") == [
+      "0–30 m: May park | left: 0%; width: 37.5%;",
+      "30–40 m: May not | left: 37.5%; width: 12.5%;",
+      "40–80 m: May park | left: 50%; width: 50%;",
+    ]
+    tab.click("Where you can't park, and why")
+    expect tab.texts(css(".refusals :is(a, small)"))
+      == ["30–40 m", "Loading only on Tue 2 Mar, 07:00. Nobody may park."]
+
+    tab.type("Your permit", "B · Business")
+    tab.click("The weekend")
+    expect tab.value("Leave on") == "2027-03-08"
+    expect tab.texts(css(".offers :is(a, small)")) == [
+      "0–10 m", "No need to move for a week afterward",
+      "10–30 m", "Move by Mon 8 Mar, 08:30 (Permit bay)",
+      "40–60 m", "Move by Mon 8 Mar, 08:30 (Permit bay)",
+      "60–80 m", "No need to move for a week afterward",
+    ]
+
+    office.publish([
+      covering(0, 80, rule(:no_waiting, 70, hours([:sunday], "23:59", "00:00"), :nobody)),
+    ])
+    wait(2s)
+    expect tab.texts(css(".totals h2")) == ["There's nowhere for the whole stay"]
+    tab.type("Leave on", "2027-03-04")
+    tab.click(role(:button, "Find parking"))
+    expect tab.is_visible("You have to leave after you arrive.") and tab.count(css(".result")) == 0
+  })
+}
+
+test "the streets with the most room come first, and any other is found by name" with test_tabs {
+  play(() => {
+    office = open_office()
+    for length in 1..=22 {
+      street_id = office.manager.send(
+        Server.streets.add(Label("Road & {length}"), "North side", Length(length))
+      )
+      Office { ..office, street_id }.publish([covering(0, 1, examples.resident_hours())])
+    }
+
+    tab = anonymous().open_tab("/")
+    expect tab.texts(css(".totals h2")) == ["231 m of curb on 21 streets"]
+    names = tab.texts(css(".result h3"))
+    expect names.size == 20 and names[0] == "Road & 22" and names[19] == "Road & 3"
+    tab.type("Street", "road & 2")
+    tab.click(role(:button, "Find parking"))
+    expect tab.texts(css(".result h3")).has("Road & 2")
+      and not tab.texts(css(".result h3")).has("Road & 3")
   })
 }

@@ -8,6 +8,7 @@ import ./drafts_screen
 import ./people_screen
 import ./permits_screen
 import ./reset_screens
+import ./search_screen
 import ./sign_in { SignInForm }
 import ./street_details_screen
 import ./street_screen

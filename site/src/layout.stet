@@ -24,6 +24,7 @@ pub view Layout(children: view()) {
     <header>
       <a class="brand" href="/"><Icon name={icons.square_parking}/>"What the Curb Allows"</a>
       <nav>
+        <NavLink href="/" section=""><Icon name={icons.search}/>"Find"</NavLink>
         <NavLink href="/streets" section="streets"><Icon name={icons.signpost}/>"Streets"</NavLink>
         if @me?.role is some(:officer | :manager) { <DraftsLink/> }
         if @me?.role == :manager {

@@ -27,6 +27,15 @@ pub fn day_and_time(minute: Minute, today: Day) -> Text {
   "{day(clock.day_of(minute))}{in_year}, {time_at(minute)}"
 }
 
+pub fn period(it: Period, today: Day) -> Text {
+  is_one_day = clock.day_of(it.start) == clock.day_of(it.end)
+  "{day_and_time(it.start, today)} to {if is_one_day { time_at(it.end) } else { day_and_time(it.end, today) }}"
+}
+
+pub fn holder(permit: Str?) -> Text {
+  if permit is some(code) { "Permit {code}" } else { "No permit" }
+}
+
 // The period is within one day.
 pub fn hours_of(it: Period) -> Text {
   "{time_at(it.start)}–{if clock.day_of(it.end) > clock.day_of(it.start) { "24:00" } else { time_at(it.end) }}"

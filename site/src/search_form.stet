@@ -1,0 +1,110 @@
+// Where a driver enters a permit and a stay. The search is kept in the address.
+import icons { Icon }
+import router
+import ../../share/clock { CalendarDate, ClockTime, Minute, Period }
+import ../../share/permit { Permit }
+import ../../src/search { Search }
+import ./layout { Field }
+import ./week { PermitOptions }
+
+pub fn address(permit: Str, stay: Period, street: Str) -> Href {
+  "/?permit={permit}&start={stay.start}&end={stay.end}&street={street}"
+}
+
+fn ask(
+  permit: Text,
+  street: Text,
+  arrive_on: CalendarDate,
+  arrive_at: ClockTime,
+  leave_on: CalendarDate,
+  leave_at: ClockTime,
+) {
+  stay = Period {
+    start: clock.minute_at(arrive_on, arrive_at),
+    end: clock.minute_at(leave_on, leave_at),
+  }
+
+  router.push(address(permit, stay, street))
+}
+
+table Preset | label: Str {
+  two_hours  | "Next 2 hours"
+  overnight  | "Overnight"
+  tomorrow   | "Tomorrow, 9 to 5"
+  weekend    | "The weekend"
+}
+
+// A preset that has already begun starts now.
+fn Preset.stay(self, now: Minute) -> Period {
+  today = clock.day_of(now)
+  (start, end) = match self {
+    :two_hours => (now, now + 120)
+    :overnight if now < at(today, 6) => (now, at(today, 8))
+    :overnight => (at(today, 19), at(today + 1, 8))
+    :tomorrow => (at(today + 1, 9), at(today + 1, 17))
+    :weekend => (at(clock.monday_of(today) + 4, 19), at(clock.monday_of(today) + 7, 8))
+  }
+
+  Period { start: max(start, now), end }
+}
+
+fn at(day: clock.Day, hour: Int) -> Minute { clock.midnight(day) + hour * 60 }
+
+pub view SearchForm(search: Search, street: Str, permits: [Permit]) {
+  var permit: Text = search.permit else week.no_permit
+  var name: Text = street
+
+  <form class="card search" on.submit={ask(@permit, @name, form)}>
+    <label>
+      "Your permit"
+      <select value={edit @permit}><PermitOptions permits={permits}/></select>
+    </label>
+    <fieldset>
+      <Field
+        label="Arrive on"
+        type="date"
+        name="arrive_on"
+        value={clock.date_of(clock.day_of(search.stay.start))}
+        required
+      />
+      <Field
+        label="at"
+        aria-label="Arrive at"
+        type="time"
+        name="arrive_at"
+        value={clock.clock_of(search.stay.start)}
+        required
+      />
+    </fieldset>
+    <fieldset>
+      <Field
+        label="Leave on"
+        type="date"
+        name="leave_on"
+        value={clock.date_of(clock.day_of(search.stay.end))}
+        required
+      />
+      <Field
+        label="at"
+        aria-label="Leave at"
+        type="time"
+        name="leave_at"
+        value={clock.clock_of(search.stay.end)}
+        required
+      />
+    </fieldset>
+    <div class="row presets">
+      for preset in Preset.all key preset {
+        <button
+          type="button"
+          class="small"
+          on.click={router.push(address(@permit, preset.stay(search.now), @name))}
+        >
+          {preset.label}
+        </button>
+      }
+    </div>
+    <Field label="Street" type="search" placeholder="Any street" value={edit @name}/>
+    <button class="primary"><Icon name={icons.search}/>"Find parking"</button>
+  </form>
+}

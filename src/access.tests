@@ -43,6 +43,7 @@ test "only a manager can tell what someone's email address is" with scenarios {
 
 const only_for_managers = """
   /_calls/people/* /_calls/permits/* /_calls/streets/* /_calls/review/publish /_calls/review/send_back
+  /_calls/sample/*
   except /_calls/permits/list /_calls/streets/list /_calls/streets/one /_calls/streets/today
   """
 
@@ -59,7 +60,7 @@ fn set_up_users(name: Str) -> Customer {
     staff: [copy manager, copy officer],  // They may see every user's data.
     staff_only: [
       "/_calls/people/*", "/_calls/drafting/*", "/_calls/drafts/*", "/_calls/review/*",
-      "/_calls/permits/add",
+      "/_calls/sample/*", "/_calls/permits/add",
       "/_calls/permits/rename", "/_calls/streets/add", "/_calls/streets/describe",
       "/_calls/streets/to_describe",
     ],

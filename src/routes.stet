@@ -9,6 +9,7 @@ import ./people
 import ./permits
 import ./reset
 import ./review
+import ./sample
 import ./search
 import ./state { database }
 import ./streets
@@ -29,6 +30,7 @@ pub fn add(edit router: backend.Router) {
   permits.add_routes(edit router)
   reset.add_routes(edit router)
   review.add_routes(edit router)
+  sample.add_routes(edit router)
   search.add_routes(edit router)
   streets.add_routes(edit router)
   backend.add_sign_out(edit router, database)

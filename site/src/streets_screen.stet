@@ -10,6 +10,7 @@ import ../../src/account
 import ../../src/streets { ShownStreet }
 import ./curb { Curb, Legend, StretchBar }
 import ./layout { Field, Wide }
+import ../../src/sample
 
 view StreetsScreen(edit search: Text = "") at "/streets" in Wide {
   live all_streets = await Server.streets.list()
@@ -29,7 +30,19 @@ view StreetsScreen(edit search: Text = "") at "/streets" in Wide {
     }
   </header>
   if @all_streets.is_empty() {
-    <p class="empty">"There are no streets yet."</p>
+    <div class="empty">
+      <p>"There are no streets yet."</p>
+      if @me?.role == :manager {
+        <button
+          on.click={
+            await Server.sample.load()
+            router.push("/drafts")
+          }
+        >
+          "Load sample streets"
+        </button>
+      }
+    </div>
   } else {
     <input
       type="search"

@@ -55,9 +55,9 @@ pub fn Difference.named_permits(self) -> List<PermitCode> {
 // The first minutes at which parking would be newly forbidden, and newly allowed.
 pub data Effect { lost: Minute? = none, gained: Minute? = none }
 
-pub fn Difference.effect(self, permit: Str?, today: Day) -> Effect {
+pub fn Difference.effect(self, permit: Str?, now: Minute) -> Effect {
   var found = Effect {}
-  for period in telling_periods(@before + @after, today) {
+  for period in telling_periods(@before + @after, now) {
     for run in timeline.runs(@before, @after, permit, period) {
       if run.is_lost() and found.lost is none { found.lost = run.period.start }
       if run.is_gained() and found.gained is none { found.gained = run.period.start }
@@ -68,7 +68,7 @@ pub fn Difference.effect(self, permit: Str?, today: Day) -> Effect {
 }
 
 // Whether the two ever meet with the same priority and disagree, so that neither simply wins.
-pub fn are_tied(first: Restriction, second: Restriction, today: Day) -> Bool {
+pub fn are_tied(first: Restriction, second: Restriction, now: Minute) -> Bool {
   if first.rule.priority != second.rule.priority or first.rule.allows == second.rule.allows {
     return false
   }
@@ -78,23 +78,23 @@ pub fn are_tied(first: Restriction, second: Restriction, today: Day) -> Bool {
   // A rule that admits nobody refuses parking exactly when it's in force.
   (one, other) =
     ([Rule { ..first.rule, allows: :nobody }], [Rule { ..second.rule, allows: :nobody }])
-  telling_periods([first.rule, second.rule], today).any(period => {
+  telling_periods([first.rule, second.rule], now).any(period => {
     timeline.runs(one, other, none, period)
       .any(run => run.before is not none and run.after is not none)
   })
 }
 
 // Rules repeat weekly until one reaches its first or last date. So whatever they ever do, they
-// first do within a week of today or of such a date. The eighth day is for hours that run past
+// first do within a week of now or of such a date. The eighth day is for hours that run past
 // midnight.
-fn telling_periods(rules: [Rule], today: Day) -> List<Period> {
-  var days: List<Day> = [today]
+fn telling_periods(rules: [Rule], now: Minute) -> List<Period> {
+  var days: List<Day> = [clock.day_of(now)]
   for rule in rules {
     if rule.schedule.first_date is some(first) { days.push(first.day_number()) }
     if rule.schedule.last_date is some(last) { days.push(last.day_number() + 1) }
   }
 
-  var periods = List<Period>(), covered = clock.midnight(today)
+  var periods = List<Period>(), covered = now
   for day in days.sorted() {
     period = Period { start: max(covered, clock.midnight(day)), end: clock.midnight(day + 8) }
     if period.start >= period.end { continue }

@@ -3,7 +3,7 @@ import ./examples {
 }
 import ./schedule { Days }
 
-fn first_of_march() -> Day { clock.day_of(march(1, "00:00")) }
+fn first_of_march() -> Minute { march(1, "00:00") }
 
 test "only the meters whose rules change are listed" {
   before = [covering(10, 60, resident_hours()), covering(30, 40, loading_period())]
@@ -36,6 +36,12 @@ test "a change is found however far off it starts, and one that's outranked has 
   expect change([resident_hours()], []).effect("R1", first_of_march()) == Effect {}
   expect change([resident_hours()], []).effect(none, first_of_march())
     == Effect { gained: march(1, "08:30") }
+}
+
+test "hours that have passed today aren't counted, but those of next week are" {
+  mondays = Rule { ..loading_period(), schedule: hours([:monday], "07:00", "10:00") }
+  expect change([], [mondays]).effect(none, march(1, "09:59")) == Effect { lost: march(1, "09:59") }
+  expect change([], [mondays]).effect(none, march(1, "10:00")) == Effect { lost: march(8, "07:00") }
 }
 
 type DayInMarch = Int where 1 <= it <= 31
@@ -77,12 +83,12 @@ fn is_open(rules: [Rule], minute: Minute) -> Bool {
 }
 
 test "two restrictions are tied only if they meet, disagree and have the same priority" {
-  (bay, today) = (covering(0, 10, resident_hours()), first_of_march())
+  (bay, now) = (covering(0, 10, resident_hours()), first_of_march())
   loading = Rule { ..loading_period(), priority: 10 }
-  expect are_tied(bay, covering(9, 20, loading), today)
-  expect not are_tied(bay, covering(10, 20, loading), today)
-  expect not are_tied(bay, covering(0, 10, loading_period()), today)
-  expect not are_tied(bay, covering(0, 10, resident_hours()), today)
+  expect are_tied(bay, covering(9, 20, loading), now)
+  expect not are_tied(bay, covering(10, 20, loading), now)
+  expect not are_tied(bay, covering(0, 10, loading_period()), now)
+  expect not are_tied(bay, covering(0, 10, resident_hours()), now)
   early = Rule { ..loading, schedule: hours(every_day, "07:00", "08:30") }
-  expect not are_tied(bay, covering(0, 10, early), today)
+  expect not are_tied(bay, covering(0, 10, early), now)
 }

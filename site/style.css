@@ -24,7 +24,7 @@ fieldset[name=code] { display: contents }
 /* Each kind of restriction has a color, and one for what's written on it. */
 .kind-permit_bay { --kind: #2563c9; --on-kind: white }
 .kind-free_parking { --kind: #15803d; --on-kind: white }
-.kind-disabled_bay { --kind: #0e7490; --on-kind: white }
+.kind-disabled_bay { --kind: #4cc9e6; --on-kind: #04242c }
 .kind-loading { --kind: #8b46d1; --on-kind: white }
 .kind-no_waiting { --kind: #f5c518; --on-kind: #221a00 }
 .kind-suspension { --kind: #e0521b; --on-kind: white }
@@ -72,6 +72,7 @@ fieldset[name=code] { display: contents }
 .sign > div > :not(strong) { font-size: .875rem; color: var(--muted-foreground) }
 .emblem { flex: none; display: grid; place-items: center; width: 2.5rem; height: 2.5rem; border-radius: .5rem; font-size: 1.2rem; background: var(--kind); color: var(--on-kind) }
 .stretch-rules { align-content: start }
+.columns:has(> .stretch-rules) { --column-width: 21rem; gap: 1.5rem 2.5rem }
 [role=tablist] { overflow-x: auto; white-space: nowrap }
 
 /* Whether parking is allowed, and how a draft would change that. */
@@ -106,7 +107,8 @@ fieldset[name=code] { display: contents }
 .restrictions .removed .sign { opacity: .65 }
 .restrictions .removed .sign strong { text-decoration: line-through }
 .restrictions > li > .badge { margin-top: .45rem }
-.row-buttons { --gap: 0; flex-wrap: nowrap }
+.restrictions .stack > :is(small, .was) { margin-left: 3.25rem }
+.row-buttons { margin-left: auto; --gap: 0; flex-wrap: nowrap }
 
 dialog.editor { width: 52rem }
 .preview { --gap: .5rem }
@@ -126,5 +128,10 @@ dialog.editor { width: 52rem }
 .answers { height: 2.25rem }
 .answers b { place-self: center; display: grid; font-size: 1rem }
 .answers .forbidden b { color: var(--muted-foreground) }
-.result > header { flex-wrap: nowrap; align-items: start }
+.result { gap: .5rem }
+.result > header { flex-wrap: nowrap; align-items: baseline; margin: 0 }
+.result hgroup { display: flex; flex-wrap: wrap; align-items: baseline; gap: 0 .6rem }
+.result h3 { font-size: 1.1rem }
+.result details, .was { border: 0; font-size: .875rem }
+.result summary, .was summary { padding-block: .25rem; color: var(--muted-foreground); width: fit-content; gap: .5rem }
 .result h3 a { color: inherit; text-decoration: none }

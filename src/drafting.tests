@@ -158,6 +158,10 @@ test "an officer changes, removes and restores published restrictions" with test
       "Changed",
     ]
 
+    tab.click("As it was")
+    expect tab.texts(css(".was .sign > div > *"))
+      == ["Permit bay, 10–60 m", "Mon–Fri, 08:30–18:30", "R1 permit holders only · Priority 10"]
+
     tab.click("Remove Loading only, 30–40 m")
     expect tab.texts(css(".restrictions :is(.badge, small)")) == ["Changed", "Removed"]
     tab.click("Undo Permit bay, 10–60 m")
@@ -165,9 +169,9 @@ test "an officer changes, removes and restores published restrictions" with test
       == ["Loading only, 30–40 m", "Removed", "Permit bay, 10–60 m"]
     expect tab.texts(css(".effects > *")) == [
       "R1 permit holders",
-      "Gain parking, first on Mon 1 Mar, 07:00",
+      "Parking gained, first on Mon 1 Mar, 09:00",
       "Everyone else",
-      "Gain parking, first on Mon 1 Mar, 07:00",
+      "Parking gained, first on Tue 2 Mar, 07:00",
     ]
     expect office.manager.open_tab(tab.address()).count(css(".restrictions button")) == 0
   })

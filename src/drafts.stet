@@ -1,7 +1,7 @@
 // Drafts as staff see them.
 import server/backend { Now, Staff }
 import ../share/changes { Changes, Restrictions }
-import ../share/clock { Day }
+import ../share/clock { Minute }
 import ./access { DraftAction }
 import ./account
 import ./draft { Draft, Reason, Title }
@@ -12,7 +12,7 @@ import ./streets { ShownStreet }
 pub table Status | label: Str {
   drafting       | "Drafting"
   submitted      | "Awaiting review"
-  sent_back      | "Sent back"
+  sent_back      | "Needs changes"
   published      | "Published"
 }
 
@@ -35,7 +35,7 @@ pub data ShownDraft {
   street: ShownStreet,
   base: Restrictions,  // What its changes apply to.
   changes: Changes,
-  today: Day,       // A published draft is shown as of the day when it was published.
+  now: Minute,      // A published draft is shown as of when it was published.
   reason: Reason?,  // Why it was sent back.
   publisher: Text?,
   actions: List<DraftAction>,  // What the user may do to it.
@@ -69,7 +69,7 @@ export query one(staff: Staff, db: State, now: Now, id: Text) -> ShownDraft {
     street: streets.shown(db, saved.street_id, access.any_street(db, staff, saved.street_id)),
     base: publication?.replaced else db.published(saved.street_id),
     changes: saved.changes,
-    today: london.day_at(if saved.is_published() { saved.saved_at } else { now }),
+    now: london.minute_at(if saved.is_published() { saved.saved_at } else { now }),
     reason: if saved.stage is :sent_back(reason) { reason } else { none },
     publisher: publication.map(it => account.name_of(db, it.manager_id)),
     actions: DraftAction.all.filter(action => access.draft_refusal(staff, saved, action) is none),

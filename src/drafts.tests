@@ -26,9 +26,9 @@ test "a draft shows which meters would change, for whom, and from when" with tes
     expect tab.texts(css(".rule-change :is(strong, .badge)")) == ["Suspension", "Comes in"]
     expect tab.texts(css(".effects > *")) == [
       "R1 permit holders",
-      "Lose parking, first on Wed 10 Mar, 00:00",
+      "Parking lost, first on Wed 10 Mar, 00:00",
       "Everyone else",
-      "Lose parking, first on Wed 10 Mar, 00:00",
+      "Parking lost, first on Wed 10 Mar, 00:00",
     ]
     expect day_row(tab, "Fri 12 Mar")
       == ["00:00–24:00: Newly forbidden (Suspension) | left: 0%; width: 100%;"]
@@ -51,7 +51,7 @@ test "a published draft goes on showing what it changed at the time" with test_t
     tab = account.signed_in("manager").open_tab("/drafts/{id}")
     expect drawn(tab, ".changed") == ["50–70 m changes | left: 62.5%; width: 25%;"]
     expect tab.texts(css(".effects > *"))
-      == ["Everyone", "Lose parking, first on Wed 10 Mar, 00:00"]
+      == ["Everyone", "Parking lost, first on Wed 10 Mar, 00:00"]
   })
 }
 

@@ -64,7 +64,7 @@ fn streets(today: Day) -> List<Sample> {
     Sample {
       title: "Resident hours, deliveries and gas works",
       street: street("Bellfounder Street", "West side", 140, [
-        (0, "Candle Lane"), (42, "No. 12"), (74, "The bakery"), (140, "Alder Grove"),
+        (0, "Candle Lane"), (42, "No. 12"), (74, "Bakery"), (140, "Alder Grove"),
       ]),
       restrictions: [
         on(0, 10, :no_waiting, 70, all_day, :nobody),
@@ -77,7 +77,7 @@ fn streets(today: Day) -> List<Sample> {
     Sample {
       title: "Shared bays and the Saturday market",
       street: street("Candle Lane", "North side", 90, [
-        (0, "Bellfounder Street"), (30, "The pharmacy"), (68, "Market square"),
+        (0, "Bellfounder Street"), (30, "Pharmacy"), (68, "Market square"),
       ]),
       restrictions: [
         on(
@@ -103,7 +103,7 @@ fn streets(today: Day) -> List<Sample> {
     Sample {
       title: "School hours and zone 2 bays",
       street: street("Alder Grove", "South side", 200, [
-        (20, "No. 3"), (95, "School gate"), (170, "The park"),
+        (20, "No. 3"), (95, "School gate"), (170, "Alder Park"),
       ]),
       restrictions: [
         on(0, 150, :permit_bay, 10, controlled, :holders(["R2"])),

@@ -1,6 +1,6 @@
 // What a draft would change on its street, drawn and in words.
 import widgets/tabs
-import ../../share/clock { Day }
+import ../../share/clock { Day, Minute }
 import ../../share/impact { Difference, Effect }
 import ../../share/permit { Permit }
 import ../../share/restriction { Restriction }
@@ -46,7 +46,7 @@ pub view Differences(
   before: [Restriction],
   after: [Restriction],
   permits: [Permit],
-  today: Day,
+  now: Minute,
 ) {
   live differences = impact.differences(street.length, before, after)
   var meter = 0
@@ -68,7 +68,7 @@ pub view Differences(
       }
     </tabs.Tabs>
     <tabs.Panel id="differences" class="columns">
-      <OneDifference key={difference} difference={difference} permits={permits} today={today}/>
+      <OneDifference key={difference} difference={difference} permits={permits} now={now}/>
     </tabs.Panel>
   } else {
     <p class="empty">"The rules are the same on every meter."</p>
@@ -78,13 +78,13 @@ pub view Differences(
 // Drivers whose permit the rules name, or else everyone else, for whom `permit` is `no_permit`.
 data Drivers { key permit: Text, name: Text, effect: Effect }
 
-fn affected(difference: Difference, today: Day) -> List<Drivers> {
+fn affected(difference: Difference, now: Minute) -> List<Drivers> {
   named = difference.named_permits().map(code => {
-    Drivers { permit: code, name: "{code} permit holders", effect: difference.effect(code, today) }
+    Drivers { permit: code, name: "{code} permit holders", effect: difference.effect(code, now) }
   })
 
   name = if named.is_empty() { "Everyone" } else { "Everyone else" }
-  named + [Drivers { permit: week.no_permit, name, effect: difference.effect(none, today) }]
+  named + [Drivers { permit: week.no_permit, name, effect: difference.effect(none, now) }]
 }
 
 fn first_change(effect: Effect) -> Day? {
@@ -92,11 +92,12 @@ fn first_change(effect: Effect) -> Day? {
 }
 
 // The week starts out showing the first drivers who are affected, from the day on which they are.
-view OneDifference(difference: Difference, permits: [Permit], today: Day) {
-  live groups = affected(difference, today)
+view OneDifference(difference: Difference, permits: [Permit], now: Minute) {
+  live today = clock.day_of(now)
+  live groups = affected(difference, now)
   live first_affected = @groups.first_where(it => it.effect != Effect {})
   var permit: Text = @first_affected?.permit else week.no_permit
-  var first_day = first_change(@first_affected?.effect else Effect {}) else today
+  var first_day = first_change(@first_affected?.effect else Effect {}) else @today
 
   <div class="stack stretch-rules">
     for i, rule in difference.after if not difference.before.has(rule) key i {
@@ -113,10 +114,10 @@ view OneDifference(difference: Difference, permits: [Permit], today: Day) {
       for group in @groups {
         <dt>{group.name}</dt>
         if group.effect.lost is some(minute) {
-          <dd class="danger">"Lose parking, first on {words.day_and_time(minute, today)}"</dd>
+          <dd class="danger">"Parking lost, first on {words.day_and_time(minute, @today)}"</dd>
         }
         if group.effect.gained is some(minute) {
-          <dd class="success">"Gain parking, first on {words.day_and_time(minute, today)}"</dd>
+          <dd class="success">"Parking gained, first on {words.day_and_time(minute, @today)}"</dd>
         }
         if group.effect == Effect {} { <dd class="muted">"No change"</dd> }
       }
@@ -132,7 +133,7 @@ view OneDifference(difference: Difference, permits: [Permit], today: Day) {
       before={difference.before}
       after={difference.after}
       permits={permits}
-      today={today}
+      today={@today}
       permit={edit @permit}
       first_day={edit @first_day}
     />

@@ -9,13 +9,16 @@ import ./draft_buttons { DraftButtons }
 import ./drafts_screen { StatusBadge }
 import ./layout { Wide }
 import ./restriction_list { RestrictionList }
+import ../../share/clock
 
 view DraftScreen(id: Text) at "/drafts/{id}" in Wide {
   live draft = await Server.drafts.one(id)
   live all_permits = await Server.permits.list()
-  live before = restriction.not_ended(@draft.base.values(), @draft.today)
-  live after =
-    restriction.not_ended(changes.apply(@draft.base, @draft.changes).values(), @draft.today)
+  live before = restriction.not_ended(@draft.base.values(), clock.day_of(@draft.now))
+  live after = restriction.not_ended(
+    changes.apply(@draft.base, @draft.changes).values(),
+    clock.day_of(@draft.now),
+  )
 
   <title>{@draft.summary.title}</title>
   <header><DraftHeading draft={@draft}/><DraftButtons draft={@draft}/></header>
@@ -38,7 +41,7 @@ view DraftScreen(id: Text) at "/drafts/{id}" in Wide {
       before={@before}
       after={@after}
       permits={@all_permits}
-      today={@draft.today}
+      now={@draft.now}
     />
   </section>
 }

@@ -112,8 +112,8 @@ view Preview(draft: ShownDraft, id: Str, typed: Restriction?) {
   <div class="stack preview">
     <BeforeAndAfter
       street={draft.street}
-      before={restriction.not_ended(draft.base.values(), draft.today)}
-      after={restriction.not_ended(with_typed(draft, id, typed), draft.today)}
+      before={restriction.not_ended(draft.base.values(), clock.day_of(draft.now))}
+      after={restriction.not_ended(with_typed(draft, id, typed), clock.day_of(draft.now))}
     />
   </div>
 }

@@ -2,6 +2,7 @@
 import calls
 import icons { Icon }
 import ../../share/changes
+import ../../share/clock
 import ../../share/impact
 import ../../share/permit { Permit }
 import ../../share/restriction { Restriction }
@@ -60,6 +61,9 @@ pub view RestrictionList(draft: ShownDraft, permits: [Permit]) {
         <li class.removed={row.fate == :removed}>
           <div class="stack">
             <Sign rule={row.restriction.rule} place={words.span(row.restriction.span)}/>
+            if row.fate == :changed and draft.changes.get(row.id)?.before is some(was) {
+              <Was restriction={was}/>
+            }
             <Warnings draft={draft} row={row} proposed={@proposed.values()}/>
           </div>
           <FateBadge draft={draft} row={row}/>
@@ -84,8 +88,17 @@ pub view RestrictionList(draft: ShownDraft, permits: [Permit]) {
   }
 }
 
+view Was(restriction: Restriction) {
+  <details class="was">
+    <summary>"As it was"</summary>
+    <Sign rule={restriction.rule} place={words.span(restriction.span)}/>
+  </details>
+}
+
 view FateBadge(draft: ShownDraft, row: Row) {
-  if row.restriction.rule.schedule.has_ended(draft.today) { <span class="badge">"Ended"</span> }
+  if row.restriction.rule.schedule.has_ended(clock.day_of(draft.now)) {
+    <span class="badge">"Ended"</span>
+  }
   match row.fate {
     :kept => {}
     :added => <span class="badge success">"Added"</span>
@@ -101,7 +114,7 @@ view Warnings(draft: ShownDraft, row: Row, proposed: [Restriction]) {
     </small>
   }
   if row.fate is :added | :changed
-      and proposed.first_where(it => impact.are_tied(it, row.restriction, draft.today))
+      and proposed.first_where(it => impact.are_tied(it, row.restriction, draft.now))
         is some(other) {
     <small class="warning">
       "It has the same priority as {other.rule.kind.label}, {words.span(other.span)}. Where they disagree, parking is refused."

@@ -65,6 +65,14 @@ pub fn answers(
   found
 }
 
+// The answers for part of a street, cut to fit it.
+pub fn within(found: [Answer], part: Span) -> List<Answer> {
+  found.filter_map(answer => {
+    (start, end) = (max(answer.span.start, part.start), min(answer.span.end, part.end))
+    if start < end { Answer { ..answer, span: Span { start, end } } } else { none }
+  })
+}
+
 pub fn meters_offered(found: [Answer]) -> Int {
   found.sum(answer => if answer.verdict is :offered(_) { answer.span.length() } else { 0 })
 }

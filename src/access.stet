@@ -4,7 +4,7 @@ import server/backend { Staff, User }
 import server/private_rows
 import ./draft { Draft }
 import ./roles { Role }
-import ./state { State, Street }
+import ./state { Resident, State, Street }
 
 fn is_staff(user: User?) -> Bool { user is some(member) and member.role >= Role.officer.rank() }
 
@@ -33,6 +33,14 @@ pub fn street(db: State, user: User?, id: Str) -> Street {
 
 pub fn any_street(db: State, _staff: Staff, id: Str) -> Street {
   db.streets.get(id) else fail calls.not_found("That street isn't in the guide.")
+}
+
+// ## Residents
+
+// Not even a manager can read someone else's.
+pub fn resident(db: State, user: User) -> Resident {
+  stored = db.residents.get(user.id) else return Resident {}
+  stored.read(private_rows.read_as(user.id)) else panic("it's saved under its owner's id")
 }
 
 // ## Drafts

@@ -12,6 +12,7 @@ import ./review
 import ./sample
 import ./search
 import ./state { database }
+import ./stays
 import ./streets
 
 // To keep one user from filling the server, add `calls_per_tenant` (`stet doc OVERLOAD`).
@@ -32,6 +33,7 @@ pub fn add(edit router: backend.Router) {
   review.add_routes(edit router)
   sample.add_routes(edit router)
   search.add_routes(edit router)
+  stays.add_routes(edit router)
   streets.add_routes(edit router)
   backend.add_sign_out(edit router, database)
   router.background(() => account_mail.send_codes(database))

@@ -59,7 +59,10 @@ pub fn mistake_in(db: State, permit: Str?, stay: Period, now: Minute) -> Text? {
 }
 
 fn on_streets(db: State, permit: Str?, stay: Period, name: Str) -> Found {
-  all = db.plans.all().keys().filter_map(id => on_street(db, id, permit, stay, name))
+  ids = db.streets.all()
+    .keys()
+    .filter(id => text_search.contains(db.streets.get(id)?.details.name else "", name))
+  all = ids.filter_map(id => on_street(db, id, permit, stay))
   best_first =
     all.sorted_by(it => (-parking.meters_offered(it.answers), streets.sort_key(it.details)))
   Found {
@@ -70,9 +73,8 @@ fn on_streets(db: State, permit: Str?, stay: Period, name: Str) -> Found {
   }
 }
 
-fn on_street(db: State, id: Str, permit: Str?, stay: Period, name: Str) -> StreetAnswers? {
+pub fn on_street(db: State, id: Str, permit: Str?, stay: Period) -> StreetAnswers? {
   street = try access.public_street(db, id)
-  if not text_search.contains(street.details.name, name) { return none }
   answers = parking.answers(street.length, db.published(id).values(), permit, stay)
   StreetAnswers { id, details: street.details, length: street.length, answers }
 }

@@ -5,7 +5,8 @@ import server/private_rows { Private }
 import server/saved_state
 import server/store
 import ../share/changes { Restrictions }
-import ../share/permit { Permit }
+import ../share/permit { Permit, PermitCode }
+import ../share/stay { Stay }
 import ../share/street { Details, Length }
 import ./draft { Draft }
 import ./roles { Role }
@@ -28,6 +29,9 @@ fn Plan.results_from(self, reviewed: Draft, street_id: Str, replaced: Restrictio
     and not changes.any_clash(replaced, reviewed.changes)
     and @restrictions == changes.apply(replaced, reviewed.changes)
 }
+
+// Stays tell where someone's car will be, so only they can read this.
+pub data Resident { usual_permit: PermitCode? = none, stays: List<Stay> = [] }
 
 pub data DraftIndexes {
   street: store.Index<Text>,
@@ -59,6 +63,7 @@ pub type State {
   pub streets: store.Table<Text, Street> = store.Table(),  // by id
   pub plans: store.Table<Text, Plan> = store.Table(),      // by street id
   pub drafts: store.Table<Text, Private<Draft>, store.InMemory, DraftIndexes> = store.Table(),
+  pub residents: store.Table<Text, Private<Resident>> = store.Table(),  // by user id
 }
 
 pub State is store.Tables
@@ -69,6 +74,10 @@ pub fn State.published(self, street_id: Str) -> Restrictions {
 
 pub fn State.save_draft(edit self, id: Str, saved: Draft, now: Moment) {
   @drafts.put(id, Private(office, Draft { ..saved, revision: saved.revision + 1, saved_at: now }))
+}
+
+pub fn State.save_resident(edit self, user_id: Str, saved: Resident) {
+  @residents.put(user_id, Private(user_id, saved))
 }
 
 pub const database = saved_state.Database<State>.new()
@@ -91,11 +100,17 @@ pub State is saved_state.Stored {
   // This runs after every change, whichever mutation, job or sign-up made it. If a rule is broken,
   // nothing is saved.
   fn rules(before: State, after: State, edit tx: saved_state.Tx) {
-    State { names, permits, streets, plans, drafts } = after
+    State { names, permits, streets, plans, drafts, residents } = after
     is_manager = tx.role >= Role.manager.rank()
 
     only_own_name = names.all_changes(before.names, (member_id, _, _) => member_id == tx.user_id)
     tx.guard_rule("only a manager can set someone else's name", only_own_name or is_manager)
+
+    only_own_stays = residents.all_changes(before.residents, (user_id, _, row) => {
+      user_id == tx.user_id and (row?.owner else user_id) == user_id
+    })
+
+    tx.guard_rule("nobody changes someone else's stays or usual permit", only_own_stays)
 
     permits_kept =
       permits.all_changes(before.permits, (_, _, permit) => { is_manager and permit is not none })

@@ -1,0 +1,85 @@
+import server/scenarios { TestClient, anonymous, wait }
+import ../share/clock { CalendarMinute }
+import ../share/examples { between, covering, every_day, hours, march, rule, suspension }
+import ../share/restriction { Meter, Span }
+import ./account { joined }
+import ./main { play }
+import ./office { Office, open_office, usual_rules }
+
+with scenarios
+
+pub fn stay_on(office: Office, first: Meter, last: Meter, from: Minute, to: Minute) -> Stay {
+  span = Span { start: first, end: last }
+  Stay {
+    street_id: office.street_id,
+    span,
+    permit: "R1",
+    start: CalendarMinute(from),
+    end: CalendarMinute(to),
+  }
+}
+
+fn standing(who: TestClient) -> List<Bool> {
+  who.send(Server.stays.mine()).stays.map(it => it.is_allowed)
+}
+
+test "only a stay that's offered can be saved, and saving it twice keeps one" {
+  play(() => {
+    (office, ann) = (open_office(), joined("ann"))
+    (from, to) = (march(2, "09:00"), march(2, "12:00"))
+    good = stay_on(office, 10, 30, from, to)
+    expect ann.send(Server.stays.save(good)) fails e and e.message.contains("isn't offered")
+    office.publish(usual_rules())
+    for bad in [
+      stay_on(office, 10, 31, from, to),
+      stay_on(office, 60, 81, from, to),
+      Stay { ..good, permit: none },
+    ] {
+      expect ann.send(Server.stays.save(bad)) fails e and e.message.contains("isn't offered")
+    }
+
+    past = stay_on(office, 10, 30, march(1, "07:00"), march(1, "08:00"))
+    expect ann.send(Server.stays.save(past)) fails e and e.message.contains("already over")
+    expect anonymous().send(Server.stays.save(good)) fails e and e.kind is :signed_out
+    ann.send(Server.stays.save(good))
+    ann.send(Server.stays.save(good))
+    expect standing(ann) == [true] and standing(office.manager).is_empty()
+  })
+}
+
+test "a saved stay is spoiled by publishing and not by a draft, and goes when it's over" {
+  play(() => {
+    (office, ann) = (open_office(), joined("ann"))
+    office.publish(usual_rules())
+    ann.send(Server.stays.save(stay_on(office, 10, 30, march(9, "18:00"), march(10, "08:00"))))
+    ann.send(Server.stays.save(stay_on(office, 10, 30, march(1, "08:00"), march(1, "12:00"))))
+    this_morning = between(hours(every_day, "08:00", "09:00"), "2027-03-01", "2027-03-01")
+    id = office.draft("Works", [
+      covering(29, 50, suspension()),
+      covering(0, 80, rule(:suspension, 90, this_morning, :nobody)),
+    ])
+    expect standing(ann) == [true, true]
+    office.submit_and_publish(id)
+    expect standing(ann) == [true, false]
+    office.hide_street()
+    expect standing(ann) == [false, false]
+    wait(3h)
+    expect standing(ann) == [false]
+  })
+}
+
+test "there's a limit on stays, toward which those that are over don't count" {
+  play(() => {
+    (office, ann) = (open_office(), joined("ann"))
+    office.publish([])
+    noon = march(1, "12:00")
+    for hour in 0..30 {
+      ann.send(Server.stays.save(stay_on(office, 0, 5, noon, noon + 60 * hour + 1)))
+    }
+
+    another = stay_on(office, 5, 9, noon, noon + 600)
+    expect ann.send(Server.stays.save(another)) fails e and e.message.contains("30 stays")
+    wait(3h + 1m)
+    ann.send(Server.stays.save(another))
+  })
+}

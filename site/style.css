@@ -135,3 +135,7 @@ dialog.editor { width: 52rem }
 .result details, .was { border: 0; font-size: .875rem }
 .result summary, .was summary { padding-block: .25rem; color: var(--muted-foreground); width: fit-content; gap: .5rem }
 .result h3 a { color: inherit; text-decoration: none }
+.offers:empty { display: none }
+.stay .answers { border-radius: 4px; background: color-mix(in srgb, var(--bare-curb) 35%, transparent) }
+.stay .answers .forbidden { --kind: #c62828 }
+.stay .answers .forbidden b { color: white }

@@ -2,6 +2,7 @@
 import calls
 import server/backend { Staff, User }
 import server/private_rows
+import ../share/permit { PermitCode }
 import ./draft { Draft }
 import ./roles { Role }
 import ./state { Resident, State, Street }
@@ -42,6 +43,8 @@ pub fn resident(db: State, user: User) -> Resident {
   stored = db.residents.get(user.id) else return Resident {}
   stored.read(private_rows.read_as(user.id)) else panic("it's saved under its owner's id")
 }
+
+pub fn usual_permit(db: State, user: User?) -> PermitCode? { resident(db, try user).usual_permit }
 
 // ## Drafts
 

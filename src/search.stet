@@ -18,6 +18,8 @@ pub data Found { streets: List<StreetAnswers>, searched: Int, with_space: Int, m
 // A mistake isn't a refusal, so that the form stays on the screen to be put right.
 pub type Outcome = found(Found) | mistake(Text)
 
+pub type PermitChoice = usual | chosen(Text?)
+
 pub data Search { permit: Text?, stay: Period, now: Minute, outcome: Outcome }
 
 const longest_stay_in_days = 31
@@ -25,14 +27,19 @@ const most_shown = 20
 
 // With no times, it answers for the next two hours.
 export query find(
-  _user: User?,
+  user: User?,
   db: State,
   now: Now,
-  permit: Text?,
+  choice: PermitChoice,
   start: CalendarMinute?,
   end: CalendarMinute?,
   street_name: Text,
 ) -> Search by anyone {
+  permit: Text? = match choice {
+    :usual => access.usual_permit(db, user)
+    :chosen(code) => code
+  }
+
   minute = london.minute_at(now)
   stay = Period { start: start else minute, end: end else london.minute_at(now + 2h) }
   outcome: Outcome = match mistake_in(db, permit, stay, minute) {

@@ -10,7 +10,9 @@ import ./streets { drawn }
 with scenarios
 
 fn ask(who: TestClient, permit: Text?, from: Minute, to: Minute) -> Outcome {
-  who.send(Server.search.find(permit, CalendarMinute(from), CalendarMinute(to), "")).outcome
+  who.send(
+    Server.search.find(:chosen(permit), CalendarMinute(from), CalendarMinute(to), "")
+  ).outcome
 }
 
 // The meters that are offered on every street.

@@ -25,6 +25,11 @@ export query mine(user: User, db: State, now: Now) -> MyStays {
   MyStays { stays: stays.map(it => checked(db, it, minute)), now: minute }
 }
 
+// This is none for a visitor.
+export query saved(user: User?, db: State) -> List<Stay>? by anyone {
+  access.resident(db, try user).stays
+}
+
 export mutation save(user: User, edit db: State, edit tx: Tx, stay: Stay) {
   now = london.minute_at(tx.now)
   if search.mistake_in(db, stay.permit, stay.period(), now) is some(message) {
@@ -51,7 +56,7 @@ export mutation remove(user: User, edit db: State, stay: Stay) {
 }
 
 export query usual_permit(user: User?, db: State) -> PermitCode? by anyone {
-  access.resident(db, try user).usual_permit
+  access.usual_permit(db, user)
 }
 
 export mutation set_usual_permit(user: User, edit db: State, permit: PermitCode?) {

@@ -1,3 +1,4 @@
+import test_tabs { css }
 import server/scenarios { TestClient, anonymous, wait }
 import ../share/clock { CalendarMinute }
 import ../share/examples { between, covering, every_day, hours, march, rule, suspension }
@@ -81,5 +82,41 @@ test "there's a limit on stays, toward which those that are over don't count" {
     expect ann.send(Server.stays.save(another)) fails e and e.message.contains("30 stays")
     wait(3h + 1m)
     ann.send(Server.stays.save(another))
+  })
+}
+
+test "a resident saves a stay, and is warned when a suspension spoils part of it" with test_tabs {
+  play(() => {
+    office = open_office()
+    office.publish(usual_rules())
+    tab = joined("ann").open_tab("/stays")
+    tab.type("Your usual permit", "R1 · Resident")
+    tab.click("Find")
+    tab.click("Tomorrow, 9 to 5")
+    expect tab.texts(css(".totals p")) == ["Permit R1 · Tue 2 Mar, 09:00 to 17:00"]
+    tab.click("Save Amwell Street, 40–80 m")
+    tab.click("Saved")
+    expect tab.texts(css(".stay :is(h3, .badge, li a)"))
+      == ["Tue 2 Mar, 09:00 to 17:00", "Allowed", "40–80 m"]
+    expect tab.count(css("nav .badge")) == 0
+
+    office.publish([
+      covering(70, 80, rule(:suspension, 90, hours(every_day, "16:59", "18:00"), :nobody)),
+    ])
+    wait(2s)
+    expect tab.texts(css("nav .badge")) == ["1"]
+    expect tab.texts(css(".stay :is(.badge, li a, li small)")) == [
+      "Check this",
+      "40–70 m",
+      "No need to move for a week afterward",
+      "70–80 m",
+      "Suspension on Tue 2 Mar, 16:59. Nobody may park.",
+    ]
+
+    tab.click("70–80 m")
+    expect tab.value("Permit for the week") == "R1" and tab.is_visible("Rules for 70–80 m")
+    tab.back()
+    tab.click("Remove the stay from Tue 2 Mar, 09:00 to 17:00")
+    expect tab.count(css(".stay")) == 0 and tab.count(css("nav .badge")) == 0
   })
 }

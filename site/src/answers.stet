@@ -1,13 +1,20 @@
 // One street's answers for a stay: drawn along the curb, and then in words.
 import icons { Icon }
-import ../../share/clock { Day }
+import widgets/toasts
+import ../../share/clock { CalendarMinute, Day }
 import ../../share/parking { Answer, Refusal }
-import ../../src/search { StreetAnswers }
+import ../../share/permit { PermitCode }
+import ../../share/stay { Stay }
+import ../../src/search { Search, StreetAnswers }
+import ../../src/stays
 import ./curb { Curb, Piece }
+import ./week { no_permit }
 import ./words
 
-pub view StreetResult(street: StreetAnswers, today: Day) {
+// `saved` is the user's stays, and none for a visitor.
+pub view StreetResult(street: StreetAnswers, search: Search, saved: List<Stay>?) {
   live meters = parking.meters_offered(street.answers)
+  live today = clock.day_of(search.now)
 
   <article class="card stack result">
     <header class="row">
@@ -21,29 +28,63 @@ pub view StreetResult(street: StreetAnswers, today: Day) {
         <span class="badge success end">"{@meters} of {street.length} m"</span>
       }
     </header>
-    <Curb length={street.length} landmarks={street.details.landmarks}>
-      <div class="bar answers">
-        for answer in street.answers key answer.span.start {
-          <AnswerPiece answer={answer} length={street.length}/>
-        }
-      </div>
-    </Curb>
-    if @meters > 0 {
-      <ul class="list offers">
-        for answer in street.answers key answer.span.start {
-          if answer.verdict is :offered(move_by) {
-            <li>
-              <div>
-                <Place street={street} answer={answer}/>
-                <small>{deadline(move_by, today)}</small>
-              </div>
-            </li>
+    <AnswerBar street={street}/>
+    <ul class="list offers">
+      for answer in street.answers key answer.span.start {
+        :offered(move_by) = answer.verdict else continue
+        <li>
+          <div>
+            <Place street={street} answer={answer} permit={search.permit}/>
+            <small>{deadline(move_by, @today)}</small>
+          </div>
+          if saved is some(stays) and stay_for(street, answer, search) is some(stay) {
+            <SaveButton stay={stay} name={street.details.name} is_saved={stays.has(stay)}/>
           }
-        }
-      </ul>
+        </li>
+      }
+    </ul>
+    if @meters < street.length {
+      <Refusals street={street} permit={search.permit} today={@today}/>
     }
-    if @meters < street.length { <Refusals street={street} today={today}/> }
   </article>
+}
+
+fn stay_for(street: StreetAnswers, answer: Answer, search: Search) -> Stay? {
+  Stay {
+    street_id: street.id,
+    span: answer.span,
+    permit: PermitCode.of(search.permit else ""),
+    start: try CalendarMinute.of(search.stay.start),
+    end: try CalendarMinute.of(search.stay.end),
+  }
+}
+
+view SaveButton(stay: Stay, name: Str, is_saved: Bool) {
+  if is_saved {
+    <a class="button ghost small" href="/stays"><Icon name={icons.bookmark_check}/>"Saved"</a>
+  } else {
+    <button
+      class="small"
+      aria-label="Save {name}, {words.span(stay.span)}"
+      on.click={
+        await Server.stays.save(stay)
+        toasts.show("Saved to My stays.", kind: :success)
+      }
+    >
+      <Icon name={icons.bookmark}/>
+      "Save"
+    </button>
+  }
+}
+
+pub view AnswerBar(street: StreetAnswers) {
+  <Curb length={street.length} landmarks={street.details.landmarks}>
+    <div class="bar answers">
+      for answer in street.answers key answer.span.start {
+        <AnswerPiece answer={answer} length={street.length}/>
+      }
+    </div>
+  </Curb>
 }
 
 view AnswerPiece(answer: Answer, length: Int) {
@@ -64,14 +105,16 @@ view AnswerPiece(answer: Answer, length: Int) {
   </Piece>
 }
 
-view Place(street: StreetAnswers, answer: Answer) {
+pub view Place(street: StreetAnswers, answer: Answer, permit: Str?) {
   <span>
-    <a href="/streets/{street.id}?meter={answer.span.start}">{words.span(answer.span)}</a>
+    <a href="/streets/{street.id}?meter={answer.span.start}&permit={permit else no_permit}">
+      {words.span(answer.span)}
+    </a>
     if words.place(answer.span, street.details.landmarks) is some(place) { " · {place}" }
   </span>
 }
 
-view Refusals(street: StreetAnswers, today: Day) {
+view Refusals(street: StreetAnswers, permit: Str?, today: Day) {
   <details>
     <summary>"Where you can't park, and why"</summary>
     <ul class="list refusals">
@@ -79,7 +122,7 @@ view Refusals(street: StreetAnswers, today: Day) {
         if answer.verdict is :refused(refusal) {
           <li>
             <div>
-              <Place street={street} answer={answer}/>
+              <Place street={street} answer={answer} permit={permit}/>
               <small>{reason(refusal, today)}</small>
             </div>
           </li>

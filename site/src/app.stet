@@ -10,6 +10,7 @@ import ./permits_screen
 import ./reset_screens
 import ./search_screen
 import ./sign_in { SignInForm }
+import ./stays_screen
 import ./street_details_screen
 import ./street_screen
 import ./streets_screen

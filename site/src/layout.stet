@@ -8,6 +8,7 @@ import widgets/toasts
 import widgets/tooltips
 import ../../src/account { Profile }
 import ../../src/drafts
+import ../../src/stays
 import ./sign_in { SignInAgain }
 
 // Goes around every screen.
@@ -26,6 +27,7 @@ pub view Layout(children: view()) {
       <nav>
         <NavLink href="/" section=""><Icon name={icons.search}/>"Find"</NavLink>
         <NavLink href="/streets" section="streets"><Icon name={icons.signpost}/>"Streets"</NavLink>
+        if @me is not none { <StaysLink/> }
         if @me?.role is some(:officer | :manager) { <DraftsLink/> }
         if @me?.role == :manager {
           <NavLink href="/permits" section="permits"><Icon name={icons.ticket}/>"Permits"</NavLink>
@@ -56,6 +58,19 @@ view NavLink(section: Str, children: view(), ...a) {
   <a aria-current={if (router.segments().first() else "") == section { "page" }} ...>
     children()
   </a>
+}
+
+view StaysLink() {
+  live mine = Server.stays.mine()
+  live spoiled = @mine.map(it => it.stays.count(checked => not checked.is_allowed)) else 0
+
+  <NavLink href="/stays" section="stays">
+    <Icon name={icons.bookmark}/>
+    "My stays"
+    if @spoiled > 0 {
+      <span class="badge danger" data-tip="No longer allowed">"{@spoiled}"</span>
+    }
+  </NavLink>
 }
 
 view DraftsLink() {

@@ -1,20 +1,27 @@
 // The front page, where anyone can ask where to park.
 import ../../share/clock { CalendarMinute }
+import ../../share/stay { Stay }
 import ../../src/permits
-import ../../src/search { Found, Search }
+import ../../src/search { Found, PermitChoice, Search }
+import ../../src/stays
 import ./answers { StreetResult }
 import ./layout { Wide }
 import ./search_form { SearchForm }
 import ./week
 import ./words
 
+fn choice(permit: Text?) -> PermitChoice {
+  :chosen(week.held(permit else return :usual).map(it => Text(it)))
+}
+
 view SearchScreen(
-  permit: Text = "none",
+  permit: Text?,
   start: CalendarMinute?,
   end: CalendarMinute?,
   street: Text = "",
 ) at "/" in Wide {
-  live search = await Server.search.find(week.held(permit).map(it => Text(it)), start, end, street)
+  live search = await Server.search.find(choice(permit), start, end, street)
+  live saved = await Server.stays.saved()
   live all_permits = await Server.permits.list()
 
   <title>"Find parking"</title>
@@ -37,6 +44,7 @@ view SearchScreen(
         :found(found) => <Results
           search={@search}
           found={found}
+          saved={@saved}
           is_filtered={not street.is_blank()}
         />
       }
@@ -44,7 +52,7 @@ view SearchScreen(
   </div>
 }
 
-view Results(search: Search, found: Found, is_filtered: Bool) {
+view Results(search: Search, found: Found, saved: List<Stay>?, is_filtered: Bool) {
   live today = clock.day_of(search.now)
 
   if found.searched == 0 {
@@ -66,7 +74,14 @@ view Results(search: Search, found: Found, is_filtered: Bool) {
       </h2>
       <p>"{words.holder(search.permit)} · {words.period(search.stay, @today)}"</p>
     </hgroup>
-    for street in found.streets { <StreetResult street={street} today={@today}/> }
+    for street in found.streets {
+      <StreetResult street={street} search={search} saved={saved}/>
+    }
+    if saved is none {
+      <p class="muted">
+        <a href="/sign-in">"Sign in"</a> " to save a stay, and see if new rules spoil it."
+      </p>
+    }
     if found.searched > found.streets.size {
       <p class="muted">
         "These are the {found.streets.size} of {found.searched} streets with the most room. Enter a name to find another."

@@ -7,6 +7,7 @@ import ../../share/street { Landmark }
 import ../../share/stretches { Stretch }
 import ../../src/account
 import ../../src/permits
+import ../../src/stays
 import ../../src/streets { ShownStreet }
 import ./curb { Curb, Legend, StretchBar }
 import ./drafts_screen { StartDraft, StreetDrafts }
@@ -16,16 +17,17 @@ import ./week { Week }
 import ./words
 
 // `meter` chooses the stretch, since a stretch's letter changes when a draft is published.
-view StreetScreen(id: Text, edit meter: Int = 0) at "/streets/{id}" in Wide {
+view StreetScreen(id: Text, edit meter: Int = 0, permit: Text?) at "/streets/{id}" in Wide {
   live street = await Server.streets.one(id)
   live today = await Server.streets.today()
   live me = await Server.account.me()
   live is_staff = @me?.role is some(:officer | :manager)
   live all_permits = await Server.permits.list()
+  live usual = await Server.stays.usual_permit()
   live current = restriction.not_ended(@street.restrictions, @today)
   live all_stretches = stretches.along(@street.length, @current)
   live selected = @all_stretches.find_where(it => it.span.has(@meter)) else 0
-  var permit: Text = week.no_permit
+  var week_permit: Text = permit else @usual else week.no_permit
   var first_day = @today
 
   fn select(position: Int) { @meter = @all_stretches[position].span.start }
@@ -76,7 +78,7 @@ view StreetScreen(id: Text, edit meter: Int = 0) at "/streets/{id}" in Wide {
           after={rules}
           permits={@all_permits}
           today={@today}
-          permit={edit @permit}
+          permit={edit @week_permit}
           first_day={edit @first_day}
         />
       </div>

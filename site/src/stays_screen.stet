@@ -1,0 +1,98 @@
+// A resident's saved stays, each checked against the rules as they are now.
+import icons { Icon }
+import widgets/toasts
+import ../../share/clock { Day }
+import ../../share/permit { PermitCode }
+import ../../src/permits
+import ../../src/stays { CheckedStay }
+import ./answers { AnswerBar, Place }
+import ./layout { Narrow }
+import ./search_form
+import ./week { PermitOptions }
+import ./words
+
+view StaysScreen() at "/stays" in Narrow {
+  live mine = await Server.stays.mine()
+  live usual = await Server.stays.usual_permit()
+  live all_permits = await Server.permits.list()
+
+  fn choose(choice: Text) {
+    await Server.stays.set_usual_permit(PermitCode.of(choice))
+    toasts.show("Searches will start with that.", kind: :success)
+  }
+
+  <title>"My stays"</title>
+  <hgroup>
+    <h1>"My stays"</h1>
+    <p>"If new rules spoil a stay, it's marked here. Saving one doesn't reserve a space."</p>
+  </hgroup>
+  if @mine.stays.is_empty() {
+    <p class="empty">
+      <span>"You have no stays to come. " <a href="/">"Find parking"</a> " and save one."</span>
+    </p>
+  }
+  for checked in @mine.stays key checked.stay {
+    <StayCard checked={checked} today={clock.day_of(@mine.now)}/>
+  }
+  <section>
+    <label>
+      "Your usual permit"
+      <select value={Text(@usual else week.no_permit)} on.change={await choose(value)}>
+        <PermitOptions permits={@all_permits}/>
+      </select>
+    </label>
+  </section>
+}
+
+view StayCard(checked: CheckedStay, today: Day) {
+  live stay = checked.stay
+  live times = words.period(@stay.period(), today)
+
+  <article class="card stack result stay">
+    <header class="row">
+      <hgroup><h3>{@times}</h3><p>{words.holder(@stay.permit)}</p></hgroup>
+      if checked.is_allowed {
+        <span class="badge success end">"Allowed"</span>
+      } else {
+        <span class="badge danger end">"Check this"</span>
+      }
+    </header>
+    if checked.street is some(street) {
+      <p>"{street.details.name}, {street.details.side}"</p>
+      <AnswerBar street={street}/>
+      <ul class="list">
+        for answer in street.answers key answer.span.start {
+          <li>
+            <div>
+              <Place street={street} answer={answer} permit={@stay.permit}/>
+              match answer.verdict {
+                :offered(move_by) => <small>{answers.deadline(move_by, today)}</small>
+                :refused(refusal) => <small class="danger">{answers.reason(refusal, today)}</small>
+              }
+            </div>
+          </li>
+        }
+      </ul>
+    } else {
+      <p class="danger">"That street is no longer in the guide, so go by its signs."</p>
+    }
+    <div class="row">
+      if not checked.is_allowed {
+        <a
+          class="button small"
+          href={search_form.address(@stay.permit else week.no_permit, @stay.period(), "")}
+        >
+          "Find somewhere else"
+        </a>
+      }
+      <button
+        class="ghost small end"
+        aria-label="Remove the stay from {@times}"
+        on.click={await Server.stays.remove(@stay)}
+      >
+        <Icon name={icons.trash_2}/>
+        "Remove"
+      </button>
+    </div>
+  </article>
+}

@@ -6,6 +6,12 @@
 /* A form's fields, side by side where there's room. */
 .fields { display: grid; grid-template-columns: repeat(auto-fit, minmax(10rem, 1fr)); gap: 1rem; align-items: start }
 
+form.card:not(.sign-in) { max-width: none }
+form > p, .result > p { margin: 0 }
+.list small.danger { color: light-dark(#b71c1c, #ff8a80) }
+.list small.warning { color: light-dark(#8a5300, #f5c518) }
+nav .badge.danger { background: #c62828; color: white }
+
 .sign-in { width: 100%; max-width: 24rem; margin-inline: auto }
 .signed-out { visibility: hidden }
 .sign-in-again { width: 26rem; border: 0; background: none; box-shadow: none }
@@ -95,7 +101,7 @@ fieldset[name=code] { display: contents }
 .before .bar { height: 1.75rem }
 .changed { position: relative; height: 1.25rem }
 .changed .piece { border: solid var(--foreground); border-width: 0 1px; background: color-mix(in srgb, var(--foreground) 12%, transparent); font-weight: 600 }
-@container (width >= 3.2rem) { .changed small { display: block } }
+@container (width >= 3.9rem) { .changed small { display: block } }
 .rule-change { flex-wrap: nowrap; align-items: start }
 .effects { display: grid; margin: 0; font-size: .875rem }
 .effects dt { font-weight: 600; color: var(--foreground) }
@@ -111,6 +117,7 @@ fieldset[name=code] { display: contents }
 .row-buttons { margin-left: auto; --gap: 0; flex-wrap: nowrap }
 
 dialog.editor { width: 52rem }
+.editor .fields { grid-template-columns: repeat(auto-fit, minmax(8.75rem, 1fr)) }
 .preview { --gap: .5rem }
 .choices { display: flex; flex-wrap: wrap; gap: .25rem 1.25rem; border: 0; padding: 0; margin: 0 }
 .reason { white-space: pre-line; overflow-wrap: anywhere }

@@ -1,6 +1,6 @@
 // Who may do what. Queries and mutations ask these functions, and don't test the user themselves.
 import calls
-import server/backend { Staff, User }
+import server/backend { Staff, Tx, User }
 import server/private_rows
 import ../share/permit { PermitCode }
 import ./draft { Draft }
@@ -57,19 +57,22 @@ pub fn draft(db: State, _staff: Staff, id: Str) -> Draft {
 pub type DraftAction = change | submit | take_back | discard | send_back | publish
 
 // Returns the draft if they may do `action` to it. Otherwise the page shows why they may not.
-pub fn draft_for(db: State, staff: Staff, id: Str, action: DraftAction) -> Draft {
+pub fn draft_for(db: State, staff: Staff, tx: Tx, id: Str, action: DraftAction) -> Draft {
   saved = draft(db, staff, id)
-  if draft_refusal(staff, saved, action) is some(reason) { fail calls.forbidden(reason) }
+  if draft_refusal(tx.user_id, tx.role, saved, action) is some(reason) {
+    fail calls.forbidden(reason)
+  }
+
   saved
 }
 
 // The page asks this too, so it offers only what the server would allow.
-pub fn draft_refusal(staff: Staff, saved: Draft, action: DraftAction) -> Str? {
+pub fn draft_refusal(user_id: Str, rank: Int, saved: Draft, action: DraftAction) -> Str? {
   if saved.is_published() { return "That draft has already been published." }
   draft_rules(
     action,
-    is_author: saved.author_id == staff.id,
-    by_manager: is_manager(staff.role),
+    is_author: saved.author_id == user_id,
+    by_manager: is_manager(rank),
     is_submitted: saved.stage is :submitted,
   )
 }

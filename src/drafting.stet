@@ -19,7 +19,7 @@ export mutation start(
 ) -> Text {
   _ = access.any_street(db, staff, street_id)
   id = tx.new_id()
-  db.save_draft(id, Draft { street_id, title, author_id: tx.user_id }, tx.now)
+  db.add_draft(id, Draft { street_id, title, author_id: tx.user_id }, tx.now)
   id
 }
 
@@ -30,7 +30,7 @@ export mutation retitle(
   id: Text,
   title: Edit<Title>,
 ) -> Title {
-  var saved = access.draft_for(db, staff, id, :change)
+  var saved = access.draft_for(db, staff, tx, id, :change)
   saved.title = title.over(saved.title)
   db.save_draft(id, saved, tx.now)
   saved.title
@@ -43,7 +43,7 @@ export mutation add_restriction(
   id: Text,
   restriction: Restriction,
 ) {
-  saved = access.draft_for(db, staff, id, :change)
+  saved = access.draft_for(db, staff, tx, id, :change)
   if proposed(db, saved).size >= most_restrictions {
     fail calls.invalid("A street can have {most_restrictions} restrictions. Remove one first.")
   }
@@ -60,7 +60,7 @@ export mutation change_restriction(
   restriction_id: Text,
   change: Edit<Restriction>,
 ) -> Restriction {
-  saved = access.draft_for(db, staff, id, :change)
+  saved = access.draft_for(db, staff, tx, id, :change)
   typed = change.over(current(db, saved, restriction_id))
   changed = accepted(db, staff, saved, typed, tx.now)
   record(edit db, id, saved, restriction_id, changed, tx.now)
@@ -75,14 +75,14 @@ export mutation remove_restriction(
   restriction_id: Text,
   seen: Seen<Restriction>,
 ) {
-  saved = access.draft_for(db, staff, id, :change)
+  saved = access.draft_for(db, staff, tx, id, :change)
   seen.check_unchanged(current(db, saved, restriction_id))
   record(edit db, id, saved, restriction_id, none, tx.now)
 }
 
 // Leaves a restriction as it's published now. That's also how a clash is settled.
 export mutation undo(staff: Staff, edit db: State, edit tx: Tx, id: Text, restriction_id: Text) {
-  var saved = access.draft_for(db, staff, id, :change)
+  var saved = access.draft_for(db, staff, tx, id, :change)
   _ = saved.changes.swap_remove(restriction_id)
   db.save_draft(id, saved, tx.now)
 }

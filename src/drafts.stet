@@ -72,7 +72,9 @@ export query one(staff: Staff, db: State, now: Now, id: Text) -> ShownDraft {
     now: london.minute_at(if saved.is_published() { saved.saved_at } else { now }),
     reason: if saved.stage is :sent_back(reason) { reason } else { none },
     publisher: publication.map(it => account.name_of(db, it.manager_id)),
-    actions: DraftAction.all.filter(action => access.draft_refusal(staff, saved, action) is none),
+    actions: DraftAction.all.filter(
+      action => access.draft_refusal(staff.id, staff.role, saved, action) is none
+    ),
   }
 }
 

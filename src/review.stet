@@ -9,13 +9,13 @@ import ./drafts { Version }
 import ./state { Plan, State, most_restrictions }
 
 export mutation submit(staff: Staff, edit db: State, edit tx: Tx, seen: Seen<Version>) {
-  saved = as_seen(db, staff, seen, :submit)
+  saved = as_seen(db, staff, tx, seen, :submit)
   check_publishable(db, saved)
   db.save_draft(seen.value.id, Draft { ..saved, stage: :submitted }, tx.now)
 }
 
 export mutation take_back(staff: Staff, edit db: State, edit tx: Tx, seen: Seen<Version>) {
-  saved = as_seen(db, staff, seen, :take_back)
+  saved = as_seen(db, staff, tx, seen, :take_back)
   db.save_draft(seen.value.id, Draft { ..saved, stage: :drafting }, tx.now)
 }
 
@@ -26,18 +26,18 @@ export mutation send_back(
   seen: Seen<Version>,
   reason: Reason,
 ) {
-  saved = as_seen(db, staff, seen, :send_back)
+  saved = as_seen(db, staff, tx, seen, :send_back)
   db.save_draft(seen.value.id, Draft { ..saved, stage: :sent_back(reason) }, tx.now)
 }
 
-export mutation discard(staff: Staff, edit db: State, seen: Seen<Version>) {
-  _ = as_seen(db, staff, seen, :discard)
+export mutation discard(staff: Staff, edit db: State, edit tx: Tx, seen: Seen<Version>) {
+  _ = as_seen(db, staff, tx, seen, :discard)
   db.drafts.remove(seen.value.id)
 }
 
 export mutation publish(staff: Staff, edit db: State, edit tx: Tx, seen: Seen<Version>) {
   id = seen.value.id
-  saved = as_seen(db, staff, seen, :publish)
+  saved = as_seen(db, staff, tx, seen, :publish)
   check_publishable(db, saved)
 
   replaced = db.published(saved.street_id)
@@ -47,8 +47,8 @@ export mutation publish(staff: Staff, edit db: State, edit tx: Tx, seen: Seen<Ve
   db.save_draft(id, Draft { ..saved, stage: :published(publication) }, tx.now)
 }
 
-fn as_seen(db: State, staff: Staff, seen: Seen<Version>, action: DraftAction) -> Draft {
-  saved = access.draft_for(db, staff, seen.value.id, action)
+fn as_seen(db: State, staff: Staff, tx: Tx, seen: Seen<Version>, action: DraftAction) -> Draft {
+  saved = access.draft_for(db, staff, tx, seen.value.id, action)
   seen.check_unchanged(
     drafts.version_of(db, seen.value.id, saved),
     message: "This draft or its street has changed since you saw it. Look it over, and try again.",

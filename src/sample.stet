@@ -3,6 +3,7 @@
 import calls
 import time
 import server/backend { Staff, Tx }
+import server/private_rows
 import ../share/changes { Change, Changes }
 import ../share/clock { CalendarDate, ClockTime, Day }
 import ../share/permit { Permit }
@@ -25,23 +26,43 @@ export mutation load(staff: Staff, edit db: State, edit tx: Tx) {
   }
 
   for sample in streets(london.day_at(tx.now)) {
-    street_id = tx.new_id()
-    db.streets.insert(street_id, sample.street)
-    var changes = Changes()
-    for added in sample.restrictions {
-      changes[tx.new_id()] = Change { before: none, after: added }
+    invariant every id: Text {
+      identical(db.drafts.row(id), (old db).drafts.row(id))
+        or ((old db).drafts.row(id) is none and is_submitted_by(db, id, tx.user_id))
     }
 
-    submitted = Draft {
-      street_id,
-      title: sample.title,
-      author_id: tx.user_id,
-      changes,
-      stage: :submitted,
-    }
-
-    db.save_draft(tx.new_id(), submitted, tx.now)
+    add(edit db, edit tx, sample)
   }
+}
+
+spec fn is_submitted_by(db: State, id: Text, user_id: Str) -> Bool {
+  db.drafts.row(id)?.read(private_rows.read_as(state.office)) is some(saved)
+    and saved.author_id == user_id
+    and saved.stage is :submitted
+}
+
+fn add(edit db: State, edit tx: Tx, sample: Sample) {
+  (street_id, id) = (tx.new_id(), tx.new_id())
+  db.streets.insert(street_id, sample.street)
+  changes = additions(id, sample.restrictions)
+  submitted = Draft {
+    street_id,
+    title: sample.title,
+    author_id: tx.user_id,
+    changes,
+    stage: :submitted,
+  }
+
+  db.add_draft(id, submitted, tx.now)
+}
+
+fn additions(draft_id: Str, restrictions: [Restriction]) -> Changes {
+  var changes = Changes()
+  for i, added in restrictions {
+    changes["{draft_id}-{i}"] = Change { before: none, after: added }
+  }
+
+  changes
 }
 
 const permits: List<Permit> = [

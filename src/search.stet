@@ -2,10 +2,12 @@
 // alone, even for staff.
 import text_search
 import server/backend { Now, User }
+import server/private_rows { Private }
 import ../share/clock { CalendarMinute, Minute, Period, minutes_per_day }
 import ../share/parking { Answer }
 import ../share/street { Details, Length }
 import ./access
+import ./draft { Draft }
 import ./london
 import ./state { State }
 import ./streets
@@ -84,4 +86,21 @@ pub fn on_street(db: State, id: Str, permit: Str?, stay: Period) -> StreetAnswer
   street = try access.public_street(db, id)
   answers = parking.answers(street.length, db.published(id).values(), permit, stay)
   StreetAnswers { id, details: street.details, length: street.length, answers }
+}
+
+// Nothing calls this. Its proof shows that no draft, whatever it says and at whatever stage it is,
+// makes a difference to a street's answers.
+pub fn ignores_drafts(
+  edit db: State,
+  id: Text,
+  any_draft: Private<Draft>,
+  street_id: Text,
+  permit: Text?,
+  stay: Period,
+) -> Bool fails nothing {
+  claim result
+
+  before = on_street(db, street_id, permit, stay)
+  db.drafts.put(id, any_draft)
+  before == on_street(db, street_id, permit, stay)
 }

@@ -10,6 +10,7 @@ import ../share/stay { Stay }
 import ../share/street { Details, Length }
 import ./draft { Draft }
 import ./roles { Role }
+import ./rules { Actor }
 
 // A form shows the message that follows each `where`.
 pub type UserName = Text
@@ -22,13 +23,6 @@ pub const most_restrictions = 60
 
 // A street's published restrictions, which are all that residents' answers come from.
 pub data Plan { restrictions: Restrictions, draft_id: Text, published_at: Moment }
-
-fn Plan.results_from(self, reviewed: Draft, street_id: Str, replaced: Restrictions) -> Bool {
-  reviewed.stage is :submitted
-    and reviewed.street_id == street_id
-    and not changes.any_clash(replaced, reviewed.changes)
-    and @restrictions == changes.apply(replaced, reviewed.changes)
-}
 
 // Stays tell where someone's car will be, so only they can read this.
 pub data Resident { usual_permit: PermitCode? = none, stays: List<Stay> = [] }
@@ -72,6 +66,10 @@ pub fn State.published(self, street_id: Str) -> Restrictions {
   @plans.get(street_id)?.restrictions else Restrictions()
 }
 
+pub fn State.add_draft(edit self, id: Str, new: Draft, now: Moment) {
+  @drafts.insert(id, Private(office, Draft { ..new, saved_at: now }))
+}
+
 pub fn State.save_draft(edit self, id: Str, saved: Draft, now: Moment) {
   @drafts.put(id, Private(office, Draft { ..saved, revision: saved.revision + 1, saved_at: now }))
 }
@@ -100,55 +98,45 @@ pub State is saved_state.Stored {
   // This runs after every change, whichever mutation, job or sign-up made it. If a rule is broken,
   // nothing is saved.
   fn rules(before: State, after: State, edit tx: saved_state.Tx) {
-    State { names, permits, streets, plans, drafts, residents } = after
-    is_manager = tx.role >= Role.manager.rank()
-
-    only_own_name = names.all_changes(before.names, (member_id, _, _) => member_id == tx.user_id)
-    tx.guard_rule("only a manager can set someone else's name", only_own_name or is_manager)
-
-    only_own_stays = residents.all_changes(before.residents, (user_id, _, row) => {
-      user_id == tx.user_id and (row?.owner else user_id) == user_id
-    })
-
-    tx.guard_rule("nobody changes someone else's stays or usual permit", only_own_stays)
-
-    permits_kept =
-      permits.all_changes(before.permits, (_, _, permit) => { is_manager and permit is not none })
-    tx.guard_rule("only a manager changes permits, and none is removed", permits_kept)
-
-    streets_kept = streets.all_changes(before.streets, (_, old_street, new_street) => {
-      is_manager
-        and new_street is some(street)
-        and (old_street?.length else street.length) == street.length
-    })
-
-    tx.guard_rule("only a manager changes a street, which keeps its length", streets_kept)
-
+    // A new table has to be listed here, as a reminder that it needs a rule.
+    State { names: _, permits: _, streets: _, plans: _, drafts: _, residents: _ } = after
+    actor = Actor { id: tx.user_id, rank: tx.role }
     reader = private_rows.read_as(office)
-    drafts_in_step = drafts.all_changes(before.drafts, (_, old_row, new_row) => {
-      tx.role >= Role.officer.rank()
-        and (new_row?.owner else office) == office
-        and draft.is_allowed_step(
-          old_row?.read(reader),
-          new_row?.read(reader),
-          tx.user_id,
-          is_manager,
-        )
-    })
 
-    tx.guard_rule("a draft only takes the steps that its author or a manager may", drafts_in_step)
-
-    plans_follow_drafts = plans.all_changes(before.plans, (street_id, _, new_plan) => {
-      is_manager
-        and new_plan is some(plan)
-        and before.drafts.get(plan.draft_id)?.read(reader) is some(reviewed)
-        and plan.results_from(reviewed, street_id, before.published(street_id))
-        and drafts.get(plan.draft_id)?.read(reader)?.is_published() == true
-    })
-
-    tx.guard_rule(
-      "a street's rules change only as a manager publishes a submitted draft",
-      plans_follow_drafts,
+    names_kept = tx.keeps_rule(
+      "only a manager can set someone else's name",
+      rules.for_names(before, after, actor),
     )
+    proved require names_kept
+
+    stays_kept = tx.keeps_rule(
+      "nobody changes someone else's stays or usual permit",
+      rules.for_residents(before, after, actor),
+    )
+    proved require stays_kept
+
+    permits_kept = tx.keeps_rule(
+      "only a manager changes permits, and none is removed",
+      rules.for_permits(before, after, actor),
+    )
+    proved require permits_kept
+
+    streets_kept = tx.keeps_rule(
+      "only a manager changes a street, which keeps its length",
+      rules.for_streets(before, after, actor),
+    )
+    proved require streets_kept
+
+    drafts_kept = tx.keeps_rule(
+      "a draft only takes the steps that its author or a manager may",
+      rules.for_drafts(before, after, actor, reader),
+    )
+    proved require drafts_kept
+
+    plans_kept = tx.keeps_rule(
+      "a street's rules change only as a manager publishes a submitted draft",
+      rules.for_plans(before, after, actor, reader),
+    )
+    proved require plans_kept
   }
 }

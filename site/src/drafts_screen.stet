@@ -111,6 +111,7 @@ view StartDialog(street_id: Text, on.close) {
   live all_streets = Server.streets.list()
 
   <dialog.Dialog aria-label="Start a draft" on.close={on.close()}>
+    // allow(unchecked-edit): The street is only a suggestion, and a new draft replaces nothing.
     <form
       on.submit={
         id = await Server.drafting.start(form)

@@ -50,7 +50,7 @@ fn usually_allowed(kind: Kind, permits: [Permit]) -> Allowed {
 }
 
 pub view AddDialog(draft: ShownDraft, permits: [Permit], on.close) {
-  var typed = Draft.of(suggestion(draft, permits))
+  var typed = Draft<Restriction>.blank().preset((edit new) => new.set(suggestion(draft, permits)))
 
   // Choosing a kind fills in what's usual for it.
   fn follow_kind() {

@@ -1,0 +1,62 @@
+// What any change to the saved data has to respect, whichever mutation makes it.
+import server/private_rows { Reader }
+import ../share/changes
+import ./draft
+import ./roles { Role }
+import ./state { State, office }
+
+// Who is making the change.
+pub data Actor { id: Text, rank: Int }
+
+fn Actor.is_manager(self) -> Bool { @rank >= Role.manager.rank() }
+
+pub fn for_names(before: State, after: State, actor: Actor) -> Bool {
+  actor.is_manager() or after.names.all_changes(before.names, (id, _, _) => id == actor.id)
+}
+
+pub fn for_residents(before: State, after: State, actor: Actor) -> Bool {
+  after.residents.all_changes(before.residents, (id, _, row) => {
+    id == actor.id and (row?.owner else id) == id
+  })
+}
+
+pub fn for_permits(before: State, after: State, actor: Actor) -> Bool {
+  after.permits.all_changes(before.permits, (_, _, permit) => {
+    actor.is_manager() and permit is not none
+  })
+}
+
+pub fn for_streets(before: State, after: State, actor: Actor) -> Bool {
+  after.streets.all_changes(before.streets, (_, old_street, new_street) => {
+    actor.is_manager()
+      and new_street is some(street)
+      and (old_street?.length else street.length) == street.length
+  })
+}
+
+pub fn for_drafts(before: State, after: State, actor: Actor, reader: Reader) -> Bool {
+  after.drafts.all_changes(before.drafts, (_, old_row, new_row) => {
+    actor.rank >= Role.officer.rank()
+      and (new_row?.owner else office) == office
+      and draft.is_allowed_step(
+        old_row?.read(reader),
+        new_row?.read(reader),
+        actor.id,
+        actor.is_manager(),
+      )
+  })
+}
+
+pub fn for_plans(before: State, after: State, actor: Actor, reader: Reader) -> Bool {
+  after.plans.all_changes(before.plans, (street_id, _, new_plan) => {
+    replaced = before.published(street_id)
+    actor.is_manager()
+      and new_plan is some(plan)
+      and before.drafts.get(plan.draft_id)?.read(reader) is some(reviewed)
+      and reviewed.stage is :submitted
+      and reviewed.street_id == street_id
+      and not changes.any_clash(replaced, reviewed.changes)
+      and plan.restrictions == changes.apply(replaced, reviewed.changes)
+      and after.drafts.get(plan.draft_id)?.read(reader)?.is_published() == true
+  })
+}

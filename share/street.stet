@@ -11,3 +11,5 @@ pub data Landmark { key id: Int, meter: Meter, name: Label }
 pub type Landmarks = List<Landmark> where it.size <= 30, "A street can have up to 30 landmarks."
 
 pub data Details { name: Label, side: Label, landmarks: Landmarks = [], is_hidden: Bool = false }
+
+pub fn Details.full_name(self) -> Text { "{@name}, {@side}" }

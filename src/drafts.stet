@@ -84,11 +84,10 @@ pub fn version_of(db: State, id: Str, saved: Draft) -> Version {
 
 fn summary(db: State, staff: Staff, id: Str) -> Summary {
   saved = access.draft(db, staff, id)
-  details = access.any_street(db, staff, saved.street_id).details
   Summary {
     id,
     title: saved.title,
-    street: "{details.name}, {details.side}",
+    street: access.any_street(db, staff, saved.street_id).details.full_name(),
     author: account.name_of(db, saved.author_id),
     status: match saved.stage {
       :drafting => :drafting

@@ -74,6 +74,13 @@ test "staff start and list drafts, and a resident is offered none of that" with 
       == ["Film crew", "Awaiting review", "Gas works", "Drafting", "New rules", "Published"]
     expect office.manager.open_tab("/streets").texts(css("nav .badge")) == ["1"]
 
+    tab.click("Start a draft")
+    tab.type("Title", "Skip")
+    tab.type("On which street", "amw")
+    tab.press("enter")
+    tab.click("Start")
+    expect tab.texts(css("main hgroup :is(h1, a)")) == ["Skip", "Amwell Street, West side"]
+
     outsider = joined("ann").open_tab("/streets/{office.street_id}")
     expect not outsider.screen().contains("raft")
   })

@@ -194,7 +194,7 @@ test "a manager who is asked to confirm doesn't publish what has changed meanwhi
     wait(2s)
     tab.click("Publish now")
     expect tab.screen().contains("changed")
-    expect anonymous().send(Server.streets.list()).is_empty()
+    expect anonymous().send(Server.streets.list("")).streets.is_empty()
   })
 }
 

@@ -1,6 +1,5 @@
 // A driver's question: where may this permit park for this stay? It's answered from published plans
 // alone, even for staff.
-import text_search
 import server/backend { Now, User }
 import server/private_rows { Private }
 import ../share/clock { CalendarMinute, Minute, Period, minutes_per_day }
@@ -68,10 +67,7 @@ pub fn mistake_in(db: State, permit: Str?, stay: Period, now: Minute) -> Text? {
 }
 
 fn on_streets(db: State, permit: Str?, stay: Period, name: Str) -> Found {
-  ids = db.streets.all()
-    .keys()
-    .filter(id => text_search.contains(db.streets.get(id)?.details.name else "", name))
-  all = ids.filter_map(id => on_street(db, id, permit, stay))
+  all = streets.with_name(db, name).filter_map(id => on_street(db, id, permit, stay))
   best_first =
     all.sorted_by(it => (-parking.meters_offered(it.answers), streets.sort_key(it.details)))
   Found {

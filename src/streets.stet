@@ -1,5 +1,6 @@
 // The streets, which a manager adds and describes.
 import calls { Edit }
+import text_search
 import unicode
 import server/backend { Now, Staff, Tx, User }
 import ../share/clock { Day }
@@ -27,11 +28,26 @@ pub fn shown(db: State, id: Str, saved: Street) -> ShownStreet {
   }
 }
 
-export query list(user: User?, db: State) -> List<ShownStreet> by anyone {
-  visible = db.streets.all().keys().filter(id => access.may_see_street(db, user, id))
-  visible
-    .map(id => shown(db, id, access.street(db, user, id)))
-    .sorted_by(it => sort_key(it.details))
+// `total` counts all the streets that match, of which only the first are sent.
+pub data Listing { streets: List<ShownStreet>, total: Int }
+
+const most_listed = 30
+
+export query list(user: User?, db: State, name: Text) -> Listing by anyone {
+  visible = with_name(db, name).filter(id => access.may_see_street(db, user, id))
+  in_order = visible.map(id => (sort_key(access.street(db, user, id).details), copy id)).sorted()
+  first = in_order[..min(visible.size, most_listed)]
+  Listing {
+    streets: first.map(((_, id)) => shown(db, id, access.street(db, user, id))),
+    total: visible.size,
+  }
+}
+
+// The ids of the streets that match a search, whether or not they're public.
+pub fn with_name(db: State, name: Str) -> List<Text> {
+  db.streets.all().to_list().filter_map(((id, street)) => {
+    if text_search.contains(street.details.full_name(), name) { copy id } else { none }
+  })
 }
 
 export query one(user: User?, db: State, id: Text) -> ShownStreet by anyone {

@@ -26,7 +26,7 @@ test "a manager adds a street, and marks landmarks that are on it" with test_tab
     expect tab.has_text(css("form"), "The street ends at 80 m.")
     tab.type("Meter of landmark 1", "80")
     tab.click("Save")
-    expect manager.send(Server.streets.list())[0].details.landmarks
+    expect manager.send(Server.streets.list("")).streets[0].details.landmarks
       is [Landmark { meter: 80, name: "No. 12", .. }]
     tab.visit("/streets")
     expect tab.texts(css(".street-card hgroup p")) == ["West side · 80 m"]
@@ -55,7 +55,7 @@ test "only a manager adds or describes a street, and only staff see one that isn
     describing = Server.streets.describe(id, Edit.of(details, Details { name: "A", side: "B" }))
     expect oli.send(describing) fails e and e.kind is :forbidden
     for outsider in [joined("ann"), anonymous()] {
-      expect outsider.send(Server.streets.list()).is_empty()
+      expect outsider.send(Server.streets.list("")).streets.is_empty()
       expect outsider.send(Server.streets.one(id)) fails e and e.kind is :not_found
     }
   })
@@ -122,5 +122,21 @@ test "a stretch's week shows when the chosen permit may park" with test_tabs {
     tab.click("Later week")
     expect day_row(tab, "Wed 10 Mar")
       == ["00:00–24:00: May not park (Suspension) | left: 0%; width: 100%;"]
+  })
+}
+
+test "a long list of streets is cut short, and the rest are found by name" with test_tabs {
+  play(() => {
+    manager = signed_in("manager")
+    for number in reverse 10..42 {
+      _ = manager.send(Server.streets.add(Label("Road {number}"), "West side", 80))
+    }
+
+    tab = manager.open_tab("/streets")
+    expect tab.texts(css(".street-card h2")) == List.filled_by(30, i => Text("Road {i + 10}"))
+    expect tab.is_visible("These are the first 30 of 32 streets. Search to find another.")
+    tab.type("Search streets", "road 41")
+    expect tab.texts(css(".street-card h2")) == ["Road 41"]
+    expect anonymous().send(Server.streets.list("")).total == 0
   })
 }

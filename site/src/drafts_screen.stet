@@ -3,11 +3,13 @@ import fields
 import icons { Icon }
 import router
 import extra/data_table { DataTable }
+import widgets/combobox
 import widgets/dialog
 import widgets/relative_time { RelativeTime }
 import ../../src/drafts { Status, Summary }
-import ../../src/streets
+import ../../src/streets { ShownStreet }
 import ./layout { Field, Wide }
+import ../../src/draft { Title }
 import ../../src/drafting
 
 data DraftRow {
@@ -96,46 +98,61 @@ pub view StreetDrafts(street_id: Text) {
   }
 }
 
-pub view StartDraft(street_id: Text = "") {
+// The dialog asks which street it's for, unless that's given.
+pub view StartDraft(street_id: Text? = none) {
   var is_open = false
+
+  fn start(on_street: Text, title: Title) {
+    id = await Server.drafting.start(on_street, title)
+    router.push("/drafts/{id}")
+  }
 
   <button class="primary" on.click={@is_open = true}>
     <Icon name={icons.pencil_ruler}/>"Start a draft"
   </button>
   if @is_open {
-    <StartDialog street_id={street_id} on.close={@is_open = false}/>
+    <dialog.Dialog aria-label="Start a draft" on.close={@is_open = false}>
+      <form
+        on.submit={if street_id is some(id) { await start(id, form) } else { await start(form) }}
+      >
+        <h2>"Start a draft"</h2>
+        <Field
+          label="Title"
+          name="title"
+          placeholder="Suspension for gas works"
+          required
+          autofocus
+        />
+        if street_id is none { <StreetField/> }
+        <footer>
+          <button type="button" on.click={@is_open = false}>"Cancel"</button>
+          <button class="primary">"Start"</button>
+        </footer>
+      </form>
+    </dialog.Dialog>
   }
 }
 
-view StartDialog(street_id: Text, on.close) {
-  live all_streets = Server.streets.list()
+// A hidden street may have the same name as the one that replaced it.
+fn option(street: ShownStreet) -> combobox.Option {
+  mark: Text = if street.details.is_hidden { " (hidden)" } else { "" }
+  combobox.Option { value: street.id, label: street.details.full_name() + mark }
+}
 
-  <dialog.Dialog aria-label="Start a draft" on.close={on.close()}>
-    // allow(unchecked-edit): The street is only a suggestion, and a new draft replaces nothing.
-    <form
-      on.submit={
-        id = await Server.drafting.start(form)
-        router.push("/drafts/{id}")
-      }
-    >
-      <h2>"Start a draft"</h2>
-      <Field label="Title" name="title" placeholder="Suspension for gas works" required autofocus/>
-      if @all_streets is some(choices) {
-        <label>
-          "Street"
-          <select name="street_id" value={street_id} required>
-            <option value="">"Choose a street"</option>
-            for it in choices {
-              <option value={it.id}>"{it.details.name}, {it.details.side}"</option>
-            }
-          </select>
-          if choices.is_empty() { <small>"A manager has to add a street first."</small> }
-        </label>
-      }
-      <footer>
-        <button type="button" on.click={on.close()}>"Cancel"</button>
-        <button class="primary" disabled={@all_streets is none}>"Start"</button>
-      </footer>
-    </form>
-  </dialog.Dialog>
+view StreetField() {
+  var typed = ""
+  live listing = Server.streets.list(@typed)
+  live options = @listing.map(found => found.streets.map(option))
+
+  <label>
+    "On which street"
+    <combobox.SearchableSelect
+      name="on_street"
+      options={@options}
+      mode={:auto_highlight}
+      no_options="No street has that name. A manager can add it."
+      on.search={@typed = value}
+      required
+    />
+  </label>
 }

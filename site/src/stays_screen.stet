@@ -58,7 +58,7 @@ view StayCard(checked: CheckedStay, today: Day) {
       }
     </header>
     if checked.street is some(street) {
-      <p>"{street.details.name}, {street.details.side}"</p>
+      <p>{street.details.full_name()}</p>
       <AnswerBar street={street}/>
       <ul class="list">
         for answer in street.answers key answer.span.start {

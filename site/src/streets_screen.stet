@@ -1,7 +1,6 @@
 // The list of streets, to which a manager can add.
 import icons { Icon }
 import router
-import text_search
 import widgets/dialog
 import ../../share/clock { Day }
 import ../../share/restriction
@@ -13,10 +12,10 @@ import ./layout { Field, Wide }
 import ../../src/sample
 
 view StreetsScreen(edit search: Text = "") at "/streets" in Wide {
-  live all_streets = await Server.streets.list()
+  live listing = await Server.streets.list(@search)
   live today = await Server.streets.today()
   live me = await Server.account.me()
-  live matching = @all_streets.filter(it => text_search.contains(it.details.name, @search))
+  live matching = @listing.streets
   var is_adding = false
 
   <title>"Streets"</title>
@@ -29,7 +28,7 @@ view StreetsScreen(edit search: Text = "") at "/streets" in Wide {
       </button>
     }
   </header>
-  if @all_streets.is_empty() {
+  if @matching.is_empty() and @search.is_empty() {
     <div class="empty">
       <p>"There are no streets yet."</p>
       if @me?.role == :manager {
@@ -57,6 +56,11 @@ view StreetsScreen(edit search: Text = "") at "/streets" in Wide {
   </div>
   if not @matching.is_empty() {
     <Legend restrictions={@matching.flat_map(it => it.restrictions)}/>
+  }
+  if @listing.total > @matching.size {
+    <p class="muted">
+      "These are the first {@matching.size} of {@listing.total} streets. Search to find another."
+    </p>
   }
   if @is_adding { <NewStreetDialog on.close={@is_adding = false}/> }
 }

@@ -51,6 +51,8 @@ export query find(
   Search { permit, stay, now: minute, outcome }
 }
 
+export query minute_now(_user: User?, now: Now) -> Minute by anyone { london.minute_at(now) }
+
 pub fn mistake_in(db: State, permit: Str?, stay: Period, now: Minute) -> Text? {
   if permit is some(code) and not db.permits.has(code) { return "That permit isn't in the guide." }
   if stay.end <= stay.start { return "You have to leave after you arrive." }

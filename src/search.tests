@@ -149,3 +149,13 @@ test "the streets with the most room come first, and any other is found by name"
       and not tab.texts(css(".result h3")).has("Road & 3")
   })
 }
+
+test "a screen that has been open for hours still knows when the next two are" with test_tabs {
+  play(() => {
+    open_office().publish([])
+    tab = anonymous().open_tab("/")
+    wait(5h)
+    tab.click("Next 2 hours")
+    expect tab.texts(css(".totals p")) == ["No permit · Mon 1 Mar, 14:00 to 16:00"]
+  })
+}

@@ -54,6 +54,12 @@ pub view SearchForm(search: Search, street: Str, permits: [Permit]) {
   var permit: Text = search.permit else week.no_permit
   var name: Text = street
 
+  // The screen may have been open for hours, so this asks what the time is.
+  fn choose(preset: Preset) {
+    now = await Server.search.minute_now()
+    router.push(address(@permit, preset.stay(now), @name))
+  }
+
   <form class="card search" on.submit={ask(@permit, @name, form)}>
     <label>
       "Your permit"
@@ -95,13 +101,7 @@ pub view SearchForm(search: Search, street: Str, permits: [Permit]) {
     </fieldset>
     <div class="row presets">
       for preset in Preset.all key preset {
-        <button
-          type="button"
-          class="small"
-          on.click={router.push(address(@permit, preset.stay(search.now), @name))}
-        >
-          {preset.label}
-        </button>
+        <button type="button" class="small" on.click={await choose(preset)}>{preset.label}</button>
       }
     </div>
     <Field label="Street" type="search" placeholder="Any street" value={edit @name}/>

@@ -10,6 +10,8 @@ The brief is silent on these. Each says what the program does today.
   it doesn't know whether a space is empty.
 - **Do residents need an account?** Not to look, since the rules are on the street's signs anyway.
   They need one to save a stay.
+- **Are there longest stays, payments or bank holidays?** Not as such. An officer can lift a
+  restriction for a holiday with a higher one that allows anyone on that date.
 
 ## Rules that always hold
 
@@ -30,8 +32,7 @@ The brief is silent on these. Each says what the program does today.
   never otherwise.
 
 ### Drafts
-- A draft never affects residents' answers until a manager publishes it, and they can't tell that
-  it exists.
+- A draft never affects residents' answers until a manager publishes it, and they can't read it.
 - A street's rules change only when a manager publishes a submitted draft, and then by exactly what
   that draft says.
 - A manager publishes what they saw. If the draft or its street has changed since, they're asked to
@@ -47,3 +48,20 @@ The brief is silent on these. Each says what the program does today.
   a restriction that starts at 08:30.
 - Hours that end at or before their start run into the next day, and belong to the day and date on
   which they start. So 00:00 to 00:00 is all day.
+- A restriction that has ended is left out of the drawings, and stays in a draft's list until an
+  officer removes it. One with no day still to come can't be added.
+- A street has up to 60 restrictions, 30 landmarks and 5,000 meters. Each side of a road is a street
+  of its own.
+- A street is in the guide once a draft for it is published, unless a manager hides it. Only a
+  street's first draft may be empty, which says that it has no restrictions.
+- Two drafts for one street can both be published, unless they change the same restriction. Then the
+  later one's author has to undo that change, and may make it again.
+- A search is for up to 31 days, and can't be for a stay that's over. It shows the 20 streets with
+  the most room, and looks a week past the stay for when the car would have to move.
+- When the clocks go back, a stay that starts or ends in the hour that comes twice is taken to
+  include all of that hour. When they go forward, a stay can't start or end in the skipped hour, and
+  one that spans it is checked as if the hour were there.
+- A resident can save up to 30 stays, each of which has to be offered at the time. Saving reserves
+  nothing. What's left of a stay is checked whenever it's shown, and no mail is sent if it's spoiled.
+- The sample streets can only be loaded into a guide that has none. They can be hidden afterward,
+  but not removed.

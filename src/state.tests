@@ -46,6 +46,12 @@ test "only a manager can set someone else's name" {
   expect is_allowed("bo", :manager, db => db.names.put("ann", "Ann"))
 }
 
+test "nobody changes someone else's stays or usual permit" {
+  expect is_allowed("ann", :resident, db => db.save_resident("ann", Resident {}))
+  expect not is_allowed("mo", :manager, db => db.save_resident("ann", Resident {}))
+  expect not is_allowed("ann", :resident, db => db.residents.put("ann", Private("bo", Resident {})))
+}
+
 test "only a manager changes permits, and none is removed" {
   renamed = Permit { code: "R1", name: "Zone 1" }
   expect is_allowed("mo", :manager, db => db.permits.put("R1", renamed))

@@ -173,6 +173,8 @@ test "an officer changes, removes and restores published restrictions" with test
       "Everyone else",
       "Parking gained, first on Tue 2 Mar, 07:00",
     ]
+    expect tab.texts(css(".rule-change :is(strong, .badge)")) == ["Loading only", "Goes"]
+    expect tab.count(css(".days .gained")) == 5 and tab.count(css(".days .lost")) == 0
     expect office.manager.open_tab(tab.address()).count(css(".restrictions button")) == 0
   })
 }

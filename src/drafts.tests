@@ -32,6 +32,7 @@ test "a draft shows which meters would change, for whom, and from when" with tes
     ]
     expect day_row(tab, "Fri 12 Mar")
       == ["00:00–24:00: Newly forbidden (Suspension) | left: 0%; width: 100%;"]
+    expect tab.count(css(".days .lost")) == 3 and tab.count(css(".days .gained")) == 0
     tab.type("Permit for the week", "No permit")
     expect day_row(tab, "Fri 12 Mar")[1]
       == "08:30–18:30: May not park (Suspension) | left: 35.41%; width: 41.66%;"

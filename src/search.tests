@@ -104,6 +104,8 @@ test "a resident enters a permit and a stay, and sees where to park and when to 
       "30–40 m: May not | left: 37.5%; width: 12.5%;",
       "40–80 m: May park | left: 50%; width: 50%;",
     ]
+    expect tab.attribute(css(".answers .forbidden"), "aria-label") == "30–40 m: May not"
+    expect tab.texts(css(".answers .offered")) == ["P", "P"]
     tab.click("Where you can't park, and why")
     expect tab.texts(css(".refusals :is(a, small)"))
       == ["30–40 m", "Loading only on Tue 2 Mar, 07:00. Nobody may park."]

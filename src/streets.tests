@@ -2,7 +2,7 @@ import calls { Edit }
 import test_tabs { BrowserTab, css }
 import server/scenarios { anonymous, wait }
 import ../share/examples { covering, suspension }
-import ../share/street { Landmark }
+import ../share/street { Landmark, Landmarks }
 import ./account { joined, signed_in }
 import ./main { play }
 import ./office { open_office, usual_rules }
@@ -113,6 +113,8 @@ test "a stretch's week shows when the chosen permit may park" with test_tabs {
       "10:00–18:30: May not park (Permit bay) | left: 41.66%; width: 35.41%;",
       "18:30–24:00: May park | left: 77.08%; width: 22.91%;",
     ]
+    expect tab.texts(css(`[aria-label="Mon 1 Mar"] .forbidden`)) == ["Loading only", "Permit bay"]
+    expect tab.count(css(`[aria-label="Mon 1 Mar"] .allowed`)) == 2
     expect day_row(tab, "Sun 7 Mar") == ["00:00–24:00: May park | left: 0%; width: 100%;"]
 
     tab.type("Permit for the week", "R1 · Resident")
@@ -138,5 +140,27 @@ test "a long list of streets is cut short, and the rest are found by name" with 
     tab.type("Search streets", "road 41")
     expect tab.texts(css(".street-card h2")) == ["Road 41"]
     expect anonymous().send(Server.streets.list("")).total == 0
+  })
+}
+
+test "each landmark's label starts or ends at its meter" with test_tabs {
+  play(() => {
+    office = open_office()
+    office.publish([])
+    details = office.manager.send(Server.streets.one(office.street_id)).details
+    marks: Landmarks = [
+      Landmark { id: 1, meter: 60, name: "School" },
+      Landmark { id: 2, meter: 8, name: "No. 2" },
+    ]
+    _ = office.manager.send(Server.streets.describe(office.street_id, Edit.of(details, Details {
+      ..details,
+      landmarks: marks,
+    })))
+
+    tab = anonymous().open_tab("/streets/{office.street_id}")
+    expect tab.attribute(css(".landmarks :not(.leans-left)", text: "No. 2"), "style")
+      == "left: 10%; width: 50%;"
+    expect tab.attribute(css(".landmarks .leans-left", text: "School"), "style")
+      == "left: 25%; width: 50%;"
   })
 }

@@ -61,6 +61,8 @@ The brief is silent on these. Each says what the program does today.
 - When the clocks go back, a stay that starts or ends in the hour that comes twice is taken to
   include all of that hour. When they go forward, a stay can't start or end in the skipped hour, and
   one that spans it is checked as if the hour were there.
+- The list of drafts has every open one and the last 20 that were published. A street's page has its
+  whole history.
 - A resident can save up to 30 stays, each of which has to be offered at the time. Saving reserves
   nothing. What's left of a stay is checked whenever it's shown, and no mail is sent if it's spoiled.
 - The sample streets can only be loaded into a guide that has none. They can be hidden afterward,

@@ -20,7 +20,7 @@ share/ works out the answers, src/ is the server, and site/ is the page.
 - A street's stretches cover it with no gap or overlap. Each has just the rules of its meters, and differs from its neighbors (share/stretches.stet).
 - Comparing two sets of restrictions finds every meter whose rules differ, with the right rules on each side (share/impact.stet). A day's timeline is right about whether parking is allowed at each minute (share/timeline.stet). Leaving out restrictions that have ended, who is first affected and when, and the warning about equal priorities are only tested.
 - Adding or changing a draft makes no difference to the answers that are worked out for a street (`ignores_drafts` in src/search.stet). That the whole reply to a resident stays the same is only tested.
-- A street's published rules change only when a manager publishes a submitted draft, by exactly what it says, and never over a restriction that has changed since its author took it up. Only its author changes what a draft says, and not while it's submitted or once it's published. Only a manager changes streets and permits, and nobody changes another's stays. These hold for every mutation, and are also checked as each is saved (src/rules.stet).
+- A street's published rules change only when a manager publishes a submitted draft, by exactly what it says, and never over a restriction that differs from the one that the draft remembers. That it remembers what its author saw is only tested. Only its author changes what a draft says, and not while it's submitted or once it's published. Only a manager changes streets and permits, and nobody changes another's stays. The proved rules hold for every mutation, and are also checked as each is saved (src/rules.stet).
 
 The proofs take Stet's store and its calendar on trust.
 

@@ -84,7 +84,7 @@ fieldset[name=code] { display: contents }
 /* Whether parking is allowed, and how a draft would change that. */
 .allowed { --kind: light-dark(#bfe8cb, #1f5c38) }
 .forbidden { --kind: light-dark(#cdd3dc, #454e5c) }
-.gained { --kind: #15803d; color: white }
+.gained { --kind: repeating-linear-gradient(45deg, #22c55e 0 6px, #16a34a 6px 12px) }
 .lost { --kind: repeating-linear-gradient(135deg, #c62828 0 6px, #ad1f1f 6px 12px); color: white }
 .bar > .piece:is(.allowed, .forbidden, .gained, .lost) { background: var(--kind) }
 .piece small { place-self: center; white-space: nowrap; font-size: .7rem; color: inherit }
@@ -116,6 +116,7 @@ fieldset[name=code] { display: contents }
 .restrictions .stack > :is(small, .was) { margin-left: 3.25rem }
 .row-buttons { margin-left: auto; --gap: 0; flex-wrap: nowrap }
 
+dialog label :has(> [role=combobox]), dialog [role=combobox] { width: 100% }
 dialog.editor { width: 52rem }
 .editor .fields { grid-template-columns: repeat(auto-fit, minmax(8.75rem, 1fr)) }
 .preview { --gap: .5rem }

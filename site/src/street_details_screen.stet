@@ -30,7 +30,9 @@ view StreetDetailsScreen(id: Text) at "/streets/{id}/details" in Narrow {
     </div>
     <hgroup>
       <h2>"Landmarks"</h2>
-      <p>"Junctions, house numbers and shops help a driver to find the right stretch."</p>
+      <p>
+        "Junctions, house numbers and shops help a driver to find a stretch. Give each one's meter."
+      </p>
     </hgroup>
     for i, landmark in @details.landmarks {
       <LandmarkFields

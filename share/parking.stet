@@ -33,6 +33,46 @@ pub spec fn may_stay(restrictions: [Restriction], permit: Str?, meter: Int, stay
   every minute in stay.start..stay.end { may_park(restrictions, permit, meter, minute) }
 }
 
+// Whether all that a driver is told about this meter is so: that they may stay and until when, or
+// that they may not and why. The page promises a week, so this doesn't go by `look_ahead`.
+pub spec fn Verdict.is_true_at(
+  self,
+  restrictions: [Restriction],
+  permit: Str?,
+  meter: Int,
+  stay: Period,
+) -> Bool {
+  week_later = stay.end + 7 * 24 * 60
+  match self {
+    :refused(refusal) => stay.start <= refusal.minute < stay.end
+      and refusal.is_first_from(stay.start, restrictions, permit, meter)
+    :offered(some(move_by)) => may_stay(restrictions, permit, meter, stay)
+      and stay.end <= move_by.minute < week_later
+      and move_by.is_first_from(stay.end, restrictions, permit, meter)
+    :offered(none) => may_stay(restrictions, permit, meter, stay) and every minute: Minute {
+      if stay.end <= minute < week_later { may_park(restrictions, permit, meter, minute) }
+    }
+  }
+}
+
+// Parking is allowed from `start` until the refusal's minute. Its rule then applies on this meter,
+// refuses the permit, and is outranked by none.
+pub spec fn Refusal.is_first_from(
+  self,
+  start: Minute,
+  restrictions: [Restriction],
+  permit: Str?,
+  meter: Int,
+) -> Bool {
+  (every minute in start..@minute { may_park(restrictions, permit, meter, minute) })
+    and not may_park(restrictions, permit, meter, @minute)
+    and not @rule.admits(permit)
+    and (any it in restrictions { applies(it, meter, @minute) and it.rule == @rule })
+    and every it in restrictions {
+      if applies(it, meter, @minute) { it.rule.priority <= @rule.priority }
+    }
+}
+
 // Answers for the whole street, in order. Neighbors that have the same verdict are joined.
 pub fn answers(
   length: Meter,
@@ -48,6 +88,13 @@ pub fn answers(
   claim every answer in result {
     every meter in answer.span.start..answer.span.end {
       (answer.verdict is :offered(_)) == may_stay(restrictions, permit, meter, stay)
+    }
+  }
+
+  // The time to move by, and the reason for a refusal, are right on each of its meters.
+  claim every answer in result {
+    every meter in answer.span.start..answer.span.end {
+      answer.verdict.is_true_at(restrictions, permit, meter, stay)
     }
   }
 
@@ -86,6 +133,7 @@ fn verdict_on(
   proved require stretch.is_true_to(restrictions)
   claim every meter in stretch.span.start..stretch.span.end {
     (result is :offered(_)) == may_stay(restrictions, permit, meter, stay)
+      and result.is_true_at(restrictions, permit, meter, stay)
   }
 
   if first_refusal(stretch.rules, permit, stay) is some(refusal) { return :refused(refusal) }
@@ -99,6 +147,7 @@ pub fn first_refusal(rules: [Rule], permit: Str?, period: Period) -> Refusal? {
   claim if result is some(refusal) {
     period.start <= refusal.minute < period.end
       and not permits_parking(rules, permit, refusal.minute)
+      and refusal.rule.forbids(rules, permit, refusal.minute)
   }
 
   claim every minute in period.start..(result?.minute else period.end) {
@@ -133,5 +182,26 @@ pub proof fn a_closed_meter_is_never_offered(
   require applies(closure, meter, minute) and stay.start <= minute < stay.end
   claim every answer in answers(length, restrictions, permit, stay) {
     if answer.span.has(meter) { answer.verdict is :refused(_) }
+  }
+}
+
+// Nor is a driver fined for staying on until they were told to move, or for the week after their
+// stay if they were told that there's no need.
+pub proof fn a_driver_is_told_to_move_before_a_meter_closes(
+  length: Meter,
+  restrictions: [Restriction],
+  permit: Str?,
+  stay: Period,
+  closure: Restriction,
+  meter: Int,
+  minute: Int,
+) {
+  require restrictions.has(closure) and not closure.rule.admits(permit)
+  require every other in restrictions { other.rule.priority <= closure.rule.priority }
+  require applies(closure, meter, minute) and stay.end <= minute < stay.end + 7 * 24 * 60
+  claim every answer in answers(length, restrictions, permit, stay) {
+    if answer.span.has(meter) and answer.verdict is :offered(move_by) {
+      move_by is some(refusal) and refusal.minute <= minute
+    }
   }
 }

@@ -38,6 +38,14 @@ test "an answer says why it's refused, or when the car has to move" {
   ]
 }
 
+test "a driver is told to move for a rule that starts in the last minute of the week after" {
+  works = [covering(0, 9, suspension())]
+  end = march(3, "00:00")
+  expect answers(9, works, none, Period { start: end - 60, end })[0].verdict == :offered(none)
+  expect answers(9, works, none, Period { start: end - 60, end: end + 1 })[0].verdict
+    == :offered(Refusal { minute: march(10, "00:00"), rule: suspension() })
+}
+
 // ## A plain model
 // It paints each restriction's hours onto a calendar, and shares no code with the search. There
 // are few meters, priorities and times, so that they often coincide.
@@ -61,7 +69,7 @@ data Sketch {
 // The model's unit of time is six hours, counted from the start of March.
 fn slots_of(sketch: Sketch) -> List<Int> {
   var slots = List<Int>()
-  for day in (sketch.first else 1)..=(sketch.last else 20) {
+  for day in (sketch.first else 1)..=(sketch.last else 24) {
     if not sketch.days.has(Weekday.all[(day - 1) % 7]) { continue }
     var slot = (day - 1) * 4 + sketch.starts
     loop {
@@ -74,12 +82,15 @@ fn slots_of(sketch: Sketch) -> List<Int> {
   slots
 }
 
-fn model_allows(sketches: [Sketch], meter: Int, slot: Int) -> Bool {
+// The sketches that keep permit A off this meter, which is none if it may park.
+fn model_refusers(sketches: [Sketch], meter: Int, slot: Int) -> List<Sketch> {
   in_force =
     sketches.filter(it => it.start <= meter <= it.start + it.length and slots_of(it).has(slot))
   top = in_force.map(it => it.priority).max()
-  in_force.all(it => it.priority != top or it.admits_a)
+  in_force.filter(it => it.priority == top and not it.admits_a)
 }
+
+fn start_of(slot: Int) -> Minute { march(1, "00:00") + slot * 360 }
 
 fn restriction_from(sketch: Sketch) -> Restriction {
   var schedule =
@@ -104,14 +115,26 @@ test "the answers agree with a plain model" (
   extra: Few,
 ) {
   sketches = drawn[..min(drawn.size, 6)]
-  slots = List.filled_by(extra * 2 + 1, i => (day - 1) * 4 + quarter + i)
-  start = march(1, "00:00") + slots[0] * 360
-  found =
-    answers(8, sketches.map(restriction_from), "A", Period { start, end: start + slots.size * 360 })
+  first_slot = (day - 1) * 4 + quarter
+  end_slot = first_slot + extra * 2 + 1
+  stay = Period { start: start_of(first_slot), end: start_of(end_slot) }
+  found = answers(8, sketches.map(restriction_from), "A", stay)
+  with_week_after = List.filled_by(end_slot - first_slot + 7 * 4, i => first_slot + i)
   for meter in 0..8 {
-    expect found
-        .filter(answer => answer.span.has(meter))
-        .map(answer => answer.verdict is :offered(_))
-      == [slots.all(slot => model_allows(sketches, meter, slot))]
+    [answer] = found.filter(it => it.span.has(meter)) else panic("it hasn't just one answer")
+    closes =
+      with_week_after.first_where(slot => not model_refusers(sketches, meter, slot).is_empty())
+    expect (answer.verdict is :offered(_)) == ((closes else end_slot) >= end_slot)
+
+    told = match answer.verdict {
+      :offered(move_by) => move_by
+      :refused(refusal) => some(refusal)
+    }
+
+    expect told?.minute == closes.map(start_of)
+    if told is some(refusal) and closes is some(slot) {
+      expect model_refusers(sketches, meter, slot)
+        .any(it => restriction_from(it).rule == refusal.rule)
+    }
   }
 }

@@ -78,12 +78,20 @@ pub fn deciding(rules: [Rule], permit: Str?, minute: Minute) -> Size? {
 // Returns the position of the rule that forbids parking, or none if it's allowed.
 pub fn refusing(rules: [Rule], permit: Str?, minute: Minute) -> Size? {
   claim (result is none) == permits_parking(rules, permit, minute)
-  claim if result is some(at) {
-    at < rules.size and rules[at].schedule.is_in_force(minute) and not rules[at].admits(permit)
-  }
+  claim if result is some(at) { at < rules.size and rules[at].forbids(rules, permit, minute) }
 
   at = try deciding(rules, permit, minute)
   if rules[at].admits(permit) { none } else { at }
+}
+
+// Whether this is one of the rules, is in force with none above it, and refuses the permit.
+pub spec fn Rule.forbids(self, rules: [Rule], permit: Str?, minute: Int) -> Bool {
+  rules.has(self)
+    and @schedule.is_in_force(minute)
+    and not @admits(permit)
+    and every other in rules {
+      if other.schedule.is_in_force(minute) { other.priority <= @priority }
+    }
 }
 
 // Parking is allowed unless a rule that's in force refuses it, and no higher one is in force. This

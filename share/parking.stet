@@ -1,5 +1,5 @@
 // Where a permit lets someone stay for a whole visit.
-import ./clock { Minute, Period, minutes_per_day }
+import ./clock { Day, Minute, Period, minutes_per_day }
 import ./restriction { Meter, Restriction, Rule, Span, permits_parking }
 import ./stretches { Stretch }
 
@@ -204,4 +204,18 @@ pub proof fn a_driver_is_told_to_move_before_a_meter_closes(
       move_by is some(refusal) and refusal.minute <= minute
     }
   }
+}
+
+// The page leaves out restrictions that have ended, and the search doesn't. From that day on, it
+// makes no difference to who may park.
+pub proof fn leaving_out_what_has_ended_changes_nothing(
+  restrictions: [Restriction],
+  today: Day,
+  permit: Str?,
+  meter: Int,
+  minute: Minute,
+) {
+  require minute >= today * 1_440
+  claim may_park(restriction.not_ended(restrictions, today), permit, meter, minute)
+    == may_park(restrictions, permit, meter, minute)
 }

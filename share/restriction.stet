@@ -32,6 +32,15 @@ pub data Rule { kind: Kind, note: Note, priority: Priority, schedule: Schedule, 
 pub data Restriction { span: Span, rule: Rule }
 
 pub fn not_ended(restrictions: [Restriction], today: Day) -> List<Restriction> {
+  claim every it in result { restrictions.has(it) }
+
+  // It never hides a restriction that's still to come in force.
+  claim every it in restrictions {
+    every minute: Minute {
+      if minute >= today * 1_440 and it.rule.schedule.is_in_force(minute) { result.has(it) }
+    }
+  }
+
   restrictions.filter(it => not it.rule.schedule.has_ended(today))
 }
 

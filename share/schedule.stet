@@ -14,6 +14,8 @@ pub data Schedule {
 }
 
 pub fn Schedule.starts_on(self, day: Day) -> Bool {
+  claim result == @has_run_on(day)
+
   if @first_date is some(first) and day < first.day_number() { return false }
   if @last_date is some(last) and day > last.day_number() { return false }
   @days.has(clock.weekday_of(day))
@@ -31,13 +33,21 @@ pub fn Schedule.is_in_force(self, minute: Minute) -> Bool {
 
 // Whether a run of the schedule starts on `day`, and lasts through `minute`.
 spec fn Schedule.run_has(self, day: Int, minute: Int) -> Bool {
-  starts = @starts.hour * 60 + @starts.minute
-  ends = @ends.hour * 60 + @ends.minute
-  last_day = if ends > starts { day } else { day + 1 }
+  @has_run_on(day) and day * 1_440 + @starts.hour * 60 + @starts.minute <= minute < @run_end(day)
+}
+
+spec fn Schedule.has_run_on(self, day: Int) -> Bool {
   @days.has(Weekday.all[(day + 3).floor_mod(7)])
     and (if @first_date is some(first) { first.day_number() <= day })
     and (if @last_date is some(last) { day <= last.day_number() })
-    and day * 1_440 + starts <= minute < last_day * 1_440 + ends
+}
+
+// The minute at which a run that starts on `day` is over.
+spec fn Schedule.run_end(self, day: Int) -> Int {
+  starts = @starts.hour * 60 + @starts.minute
+  ends = @ends.hour * 60 + @ends.minute
+  last_day = if ends > starts { day } else { day + 1 }
+  last_day * 1_440 + ends
 }
 
 // Returns a later minute, before which the schedule neither starts nor ends. A search can skip to
@@ -56,6 +66,13 @@ pub fn Schedule.steady_until(self, minute: Minute) -> Minute {
 
 // Whether it's never in force from this day on. Hours that run past midnight outlast their date.
 pub fn Schedule.has_ended(self, today: Day) -> Bool {
+  claim result == not any day: Day { @has_run_on(day) and @run_end(day) > today * 1_440 }
+  claim if result {
+    every minute: Minute {
+      if minute >= today * 1_440 { not @is_in_force(minute) }
+    }
+  }
+
   not @runs_from(if @runs_past_midnight() { today - 1 } else { today })
 }
 
@@ -65,9 +82,21 @@ pub fn Schedule.runs_past_midnight(self) -> Bool {
 
 // A schedule that starts on none of its first seven days never does.
 fn Schedule.runs_from(self, day: Day) -> Bool {
+  claim result == any later: Day { later >= day and @has_run_on(later) }
+
   first = max(day, @first_date?.day_number() else day)
   for offset in 0..7 {
+    invariant every earlier in first..first + offset { not @has_run_on(earlier) }
+
     if @starts_on(first + offset) { return true }
+  }
+
+  // Any later run would have had one on the same weekday of the first week.
+  prove every later: Day {
+    if later >= day { not @has_run_on(later) }
+  } by {
+    prove not @has_run_on(first + (later - first).floor_mod(7))
+    prove (first + (later - first).floor_mod(7) + 3).floor_mod(7) == (later + 3).floor_mod(7)
   }
 
   false

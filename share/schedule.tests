@@ -31,3 +31,23 @@ test "a schedule has ended once its last run is over" {
   expect not by_night.has_ended(twelfth + 1) and by_night.has_ended(twelfth + 2)
   expect not hours([:sunday], "10:00", "11:00").has_ended(twelfth)
 }
+
+test "hours that end at midnight don't outlast their date, but a minute more does" {
+  twelfth = clock.day_of(march(12, "00:00"))
+  for (starts, ends, is_over) in [
+    ("18:00", "00:00", true),
+    ("18:00", "00:01", false),
+    ("18:00", "18:00", false),
+    ("18:00", "18:01", true),
+  ] {
+    once = between(hours(every_day, starts, ends), "2027-03-12", "2027-03-12")
+    expect once.has_ended(twelfth + 1) == is_over
+  }
+}
+
+test "a schedule whose first run is years off hasn't ended, unless it will never have one" {
+  today = clock.day_of(march(1, "00:00"))
+  sundays = hours([:sunday], "10:00", "11:00")
+  expect not between(sundays, "2199-12-23", "2199-12-29").has_ended(today)
+  expect between(sundays, "2199-12-23", "2199-12-28").has_ended(today)
+}

@@ -40,6 +40,17 @@ pub fn any_clash(published: Restrictions, changes: Changes) -> Bool {
 // Notes what a restriction should become. A second change keeps the first one's `before`, so
 // editing again doesn't hide a clash.
 pub fn record(edit changes: Changes, published: Restrictions, id: Str, after: Restriction?) {
+  spec first_seen = remembered(old changes, published, id)
+  claim if changes.get(id) is some(change) {
+    change.before == first_seen and change.after == after and after != first_seen
+  } else {
+    after == first_seen
+  }
+
+  claim every other: Text {
+    other == id or changes.get(other) == (old changes).get(other)
+  }
+
   before = if changes.get(id) is some(earlier) {
     copy earlier.before
   } else {
@@ -47,4 +58,28 @@ pub fn record(edit changes: Changes, published: Restrictions, id: Str, after: Re
   }
 
   if before == after { _ = changes.swap_remove(id) } else { changes[id] = Change { before, after } }
+}
+
+// The restriction as it was when a draft first changed it, or as it is now if it hasn't.
+pub spec fn remembered(changes: Changes, published: Restrictions, id: Str) -> Restriction? {
+  if changes.get(id) is some(change) { change.before } else { published.get(id) }
+}
+
+// The harm to avoid is losing a colleague's work. An officer changes a restriction, a colleague's
+// different version of it is published, and the officer edits theirs again. Whatever they typed,
+// their draft then either can't be published or leaves the colleague's version alone.
+pub fn keeps_a_colleagues_change(
+  edit changes: Changes,
+  seen: Restrictions,
+  since: Restrictions,
+  id: Text,
+  first_edit: Restriction?,
+  second_edit: Restriction?,
+) -> Bool fails nothing {
+  claim result
+
+  if changes.has(id) or first_edit == seen.get(id) or since.get(id) == seen.get(id) { return true }
+  record(edit changes, seen, id, first_edit)
+  record(edit changes, since, id, second_edit)
+  any_clash(since, changes) or apply(since, changes).get(id) == since.get(id)
 }

@@ -1,7 +1,7 @@
 // An officer's work on a draft. Nothing here touches what's published.
 import calls { Edit, Seen }
 import server/backend { Staff, Tx }
-import ../share/changes
+import ../share/changes { Change }
 import ../share/clock { Weekday }
 import ../share/restriction { Holders, Restriction }
 import ../share/schedule { Days, Schedule }
@@ -43,13 +43,17 @@ export mutation add_restriction(
   id: Text,
   restriction: Restriction,
 ) {
-  saved = access.draft_for(db, staff, tx, id, :change)
+  // An addition can't replace anything.
+  claim every any_id: Text { newly_replaced(old db, db, id, any_id) is none }
+
+  var saved = access.draft_for(db, staff, tx, id, :change)
   if proposed(db, saved).size >= most_restrictions {
     fail calls.invalid("A street can have {most_restrictions} restrictions. Remove one first.")
   }
 
   added = accepted(db, staff, saved, restriction, tx.now)
-  record(edit db, id, saved, tx.new_id(), added, tx.now)
+  saved.changes[tx.new_id()] = Change { before: none, after: added }
+  db.save_draft(id, saved, tx.now)
 }
 
 export mutation change_restriction(
@@ -60,6 +64,14 @@ export mutation change_restriction(
   restriction_id: Text,
   change: Edit<Restriction>,
 ) -> Restriction {
+  // If the draft may now replace a version that it couldn't before, the officer's form showed that
+  // version, since `over` refuses any other.
+  claim every any_id: Text {
+    if newly_replaced(old db, db, id, any_id) is some(version) {
+      any_id == restriction_id and change.over(version) returns _
+    }
+  }
+
   saved = access.draft_for(db, staff, tx, id, :change)
   typed = change.over(current(db, saved, restriction_id))
   changed = accepted(db, staff, saved, typed, tx.now)
@@ -75,6 +87,12 @@ export mutation remove_restriction(
   restriction_id: Text,
   seen: Seen<Restriction>,
 ) {
+  claim every any_id: Text {
+    if newly_replaced(old db, db, id, any_id) is some(version) {
+      any_id == restriction_id and version == seen.value
+    }
+  }
+
   saved = access.draft_for(db, staff, tx, id, :change)
   seen.check_unchanged(current(db, saved, restriction_id))
   record(edit db, id, saved, restriction_id, none, tx.now)
@@ -85,6 +103,12 @@ export mutation undo(staff: Staff, edit db: State, edit tx: Tx, id: Text, restri
   var saved = access.draft_for(db, staff, tx, id, :change)
   _ = saved.changes.swap_remove(restriction_id)
   db.save_draft(id, saved, tx.now)
+}
+
+// The version of a restriction that the draft may be published over, if it couldn't be before.
+spec fn newly_replaced(before: State, after: State, id: Str, restriction_id: Str) -> Restriction? {
+  version = after.draft(id)?.changes.get(restriction_id)?.before
+  if version == before.draft(id)?.changes.get(restriction_id)?.before { none } else { version }
 }
 
 fn proposed(db: State, saved: Draft) -> changes.Restrictions {
@@ -104,6 +128,13 @@ fn record(
   after: Restriction?,
   now: Moment,
 ) {
+  proved require identical(db.draft(id), some(saved))
+  claim every any_id: Text {
+    if newly_replaced(old db, db, id, any_id) is some(version) {
+      any_id == restriction_id and proposed(old db, old saved).get(restriction_id) == version
+    }
+  }
+
   changes.record(edit saved.changes, db.published(saved.street_id), restriction_id, after)
   db.save_draft(id, saved, now)
 }

@@ -107,6 +107,25 @@ test "a draft doesn't overwrite a change that was published while it waited" {
   })
 }
 
+test "an officer can't change or remove a restriction that was republished since they saw it" {
+  play(() => {
+    office = open_office()
+    office.publish([covering(10, 60, resident_hours())])
+    id = office.draft("Late", [])
+    base = office.officer.send(Server.drafts.one(id)).base
+    (bay_id, shown) = (base.keys()[0], base.values()[0])
+    office.submit_and_publish(draft_longer_bay(office, 70))
+
+    late = Edit.of(shown, covering(0, 60, resident_hours()))
+    expect office.officer.send(Server.drafting.change_restriction(id, bay_id, late)) fails e
+      and e.code == "changed_elsewhere"
+    expect office.officer.send(
+      Server.drafting.remove_restriction(id, bay_id, Seen.of(shown))
+    ) fails e and e.code == "changed_elsewhere"
+    expect office.officer.send(Server.drafts.one(id)).changes.is_empty()
+  })
+}
+
 test "only a street's first draft may be empty, and two can't take it over the limit" {
   play(() => {
     office = open_office()

@@ -3,7 +3,6 @@
 import calls
 import time
 import server/backend { Staff, Tx }
-import server/private_rows
 import ../share/changes { Change, Changes }
 import ../share/clock { CalendarDate, ClockTime, Day }
 import ../share/permit { Permit }
@@ -36,9 +35,7 @@ export mutation load(staff: Staff, edit db: State, edit tx: Tx) {
 }
 
 spec fn is_submitted_by(db: State, id: Text, user_id: Str) -> Bool {
-  db.drafts.row(id)?.read(private_rows.read_as(state.office)) is some(saved)
-    and saved.author_id == user_id
-    and saved.stage is :submitted
+  db.draft(id) is some(saved) and saved.author_id == user_id and saved.stage is :submitted
 }
 
 fn add(edit db: State, edit tx: Tx, sample: Sample) {

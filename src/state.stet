@@ -66,6 +66,11 @@ pub fn State.published(self, street_id: Str) -> Restrictions {
   @plans.get(street_id)?.restrictions else Restrictions()
 }
 
+// For claims, which may look inside any draft.
+pub spec fn State.draft(self, id: Str) -> Draft? {
+  @drafts.row(id)?.read(private_rows.read_as(office))
+}
+
 pub fn State.add_draft(edit self, id: Str, new: Draft, now: Moment) {
   @drafts.insert(id, Private(office, Draft { ..new, saved_at: now }))
 }

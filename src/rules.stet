@@ -60,3 +60,25 @@ pub fn for_plans(before: State, after: State, actor: Actor, reader: Reader) -> B
       and after.drafts.get(plan.draft_id)?.read(reader)?.is_published() == true
   })
 }
+
+// The reverse of the rule above. A street's history is drawn from these records.
+pub fn for_publications(
+  before: State,
+  after: State,
+  actor: Actor,
+  now: Moment,
+  reader: Reader,
+) -> Bool {
+  after.drafts.all_changes(before.drafts, (id, _, new_row) => {
+    saved = new_row?.read(reader) else return true
+    :published(publication) = saved.stage else return true
+    replaced = before.published(saved.street_id)
+    publication.manager_id == actor.id
+      and publication.replaced == replaced
+      and saved.saved_at == now
+      and after.plans.get(saved.street_id) is some(plan)
+      and plan.draft_id == id
+      and plan.published_at == now
+      and plan.restrictions == changes.apply(replaced, saved.changes)
+  })
+}

@@ -143,5 +143,11 @@ pub State is saved_state.Stored {
       rules.for_plans(before, after, actor, reader),
     )
     proved require plans_kept
+
+    publications_kept = tx.keeps_rule(
+      "a published draft has changed its street, and records what it replaced, when and by whom",
+      rules.for_publications(before, after, actor, tx.now, reader),
+    )
+    proved require publications_kept
   }
 }

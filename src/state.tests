@@ -1,7 +1,8 @@
 // These tests break each rule in `State.rules` on purpose. The mutations never do, so nothing else
 // would notice if a rule were weakened or removed.
 import ../share/changes { Change, Changes }
-import ../share/examples { covering, suspension }
+import ../share/examples { covering, resident_hours, suspension }
+import ../share/restriction { Meter }
 import ../share/street { Label }
 import ./draft { Publication, Stage }
 
@@ -21,8 +22,8 @@ fn olis_draft(stage: Stage) -> Draft {
   Draft { street_id: "amwell", title: "Works", author_id: "oli", changes: works, stage }
 }
 
-fn published() -> Stage {
-  :published(Publication { manager_id: "mo", replaced: Restrictions() })
+fn published(manager_id: Str = "mo", replaced: Restrictions = Restrictions()) -> Stage {
+  :published(Publication { manager_id, replaced })
 }
 
 fn put_draft(edit db: State, id: Str, saved: Draft) { db.save_draft(id, saved, Moment.epoch()) }
@@ -33,11 +34,15 @@ fn street_of(length: Length, name: Label = "Amwell Street") -> Street {
 
 // Returns whether the rules let this person make this edit to the sample.
 fn is_allowed(user_id: Str, role: Role, make_edit: fn(edit State)) -> Bool {
-  before = sample_state()
+  broken_by(sample_state(), user_id, role, make_edit) is none
+}
+
+// The error that names the first rule that this edit breaks.
+fn broken_by(before: State, user_id: Str, role: Role, make_edit: fn(edit State)) -> Text? {
   var after = copy before, tx = saved_state.fake_tx(user_id, Moment.epoch(), role.rank())
   make_edit(edit after)
   saved_state.run_rules(before, after, edit tx)
-  tx.broken_rule is none
+  tx.broken_rule.map(broken => Text("{broken}"))
 }
 
 test "only a manager can set someone else's name" {
@@ -119,4 +124,73 @@ test "a street's rules change only as a manager publishes a submitted draft" {
     force_publish(edit db, "waiting")
     put_draft(edit db, "waiting", olis_draft(:submitted))
   })
+}
+
+// A state in which the street already has a bay, so that there's something to replace.
+fn with_bay(end: Meter) -> State {
+  var db = sample_state(), restrictions = Restrictions()
+  restrictions["bay"] = covering(10, end, resident_hours())
+  db.plans.put("amwell", Plan { restrictions, draft_id: "done", published_at: Moment.epoch() })
+  db
+}
+
+// Publishes the waiting draft as the mutation would.
+fn publish_waiting(edit db: State) {
+  replaced = db.published("amwell")
+  stored = db.drafts.get("waiting") else panic("it's there")
+  saved = stored.read(private_rows.read_as(office)) else panic("it's the office's")
+  restrictions = changes.apply(replaced, saved.changes)
+  db.plans.put("amwell", Plan { restrictions, draft_id: "waiting", published_at: Moment.epoch() })
+  put_draft(edit db, "waiting", Draft { ..saved, stage: published(replaced: replaced) })
+}
+
+fn with_longer_bay(stage: Stage, remembered_end: Meter) -> Draft {
+  var saved = olis_draft(stage)
+  saved.changes["bay"] = Change {
+    before: covering(10, remembered_end, resident_hours()),
+    after: covering(10, 80, resident_hours()),
+  }
+
+  saved
+}
+
+test "a draft isn't published over a restriction that differs from the one that it remembers" {
+  for (end, is_clash) in [(60, false), (70, true)] {
+    var before = with_bay(Meter(end))
+    before.drafts.put("waiting", Private(office, with_longer_bay(:submitted, 60)))
+    broken = broken_by(before, "mo", :manager, db => publish_waiting(edit db))
+    expect broken?.contains("a street's rules change only") == if is_clash { true } else { none }
+  }
+}
+
+type Lie =
+  | street_unchanged
+  | second_draft
+  | other_manager
+  | nothing_replaced
+  | draft_time
+  | plan_time
+
+test "a published draft has changed its street, and its record is true" {
+  var before = with_bay(60)
+  before.drafts.put("also waiting", Private(office, olis_draft(:submitted)))
+  expect broken_by(before, "mo", :manager, db => publish_waiting(edit db)) is none
+
+  (replaced, later) = (before.published("amwell"), Moment.epoch() + 1s)
+  truthful = olis_draft(published(replaced: replaced))
+  for lie in Lie.all {
+    broken = broken_by(before, "mo", :manager, db => {
+      publish_waiting(edit db)
+      match lie {
+        :street_unchanged => db.plans = copy before.plans
+        :second_draft => put_draft(edit db, "also waiting", truthful)
+        :other_manager => put_draft(edit db, "waiting", olis_draft(published("max", replaced)))
+        :nothing_replaced => put_draft(edit db, "waiting", olis_draft(published()))
+        :draft_time => db.save_draft("waiting", truthful, later)
+        :plan_time => _ = db.plans.update("amwell", plan => { plan.published_at = later })
+      }
+    })
+
+    expect broken?.contains("a published draft has changed its street") == true
+  }
 }

@@ -2,6 +2,7 @@
 import server/backend { Now, Staff }
 import ../share/changes { Changes, Restrictions }
 import ../share/clock { Minute }
+import ../share/street { Details }
 import ./access { DraftAction }
 import ./account
 import ./draft { Draft, Reason, Title }
@@ -18,7 +19,7 @@ pub table Status | label: Str {
 
 // All that a decision about a draft depends on. `edition` is the last draft that was published for
 // its street.
-pub data Version { key id: Text, revision: Int, edition: Text? }
+pub data Version { key id: Text, revision: Int, edition: Text?, street: Details? }
 
 pub data Summary {
   key id: Text,
@@ -79,7 +80,12 @@ export query one(staff: Staff, db: State, now: Now, id: Text) -> ShownDraft {
 }
 
 pub fn version_of(db: State, id: Str, saved: Draft) -> Version {
-  Version { id, revision: saved.revision, edition: db.plans.get(saved.street_id)?.draft_id }
+  Version {
+    id,
+    revision: saved.revision,
+    edition: db.plans.get(saved.street_id)?.draft_id,
+    street: db.streets.get(saved.street_id)?.details,
+  }
 }
 
 fn summary(db: State, staff: Staff, id: Str) -> Summary {

@@ -4,6 +4,7 @@ import test_tabs { css }
 import server/scenarios { anonymous, kill, start, wait }
 import ../share/examples { covering, resident_hours, suspension }
 import ../share/restriction { Meter, Restriction }
+import ../share/street { Details }
 import ./drafting
 import ./main { play }
 import ./office { Office, open_office, usual_rules }
@@ -91,6 +92,22 @@ test "a manager can't publish what they haven't seen" {
       and e.message.contains("has changed since you saw it")
     office.manager.send(Server.review.publish(office.seen(id)))
     expect on_street(office) == [covering(0, 9, suspension())] + usual_rules()
+  })
+}
+
+test "a manager is asked to look again if the street has been renamed since they saw the draft" {
+  play(() => {
+    office = open_office()
+    id = office.draft("First", usual_rules())
+    office.submit(id)
+    seen = office.seen(id)
+    details = office.manager.send(Server.streets.one(office.street_id)).details
+    other_side = Edit.of(details, Details { ..details, side: "East side" })
+    _ = office.manager.send(Server.streets.describe(office.street_id, other_side))
+
+    expect office.manager.send(Server.review.publish(seen)) fails e
+      and e.message.contains("has changed since you saw it")
+    office.manager.send(Server.review.publish(office.seen(id)))
   })
 }
 

@@ -37,6 +37,28 @@ pub fn any_clash(published: Restrictions, changes: Changes) -> Bool {
   changes.any((id, change) => change.clashes(id, published))
 }
 
+pub fn only_adds(changes: Changes) -> Bool { changes.all((_, change) => change.before is none) }
+
+// A clash is found by a change's `before`, so editing a draft mustn't bring that up to date. A new
+// change has what's published, or none if it's an addition.
+pub fn still_remembers(earlier: Changes, later: Changes, published: Restrictions) -> Bool {
+  later.all((id, change) => match earlier.get(id) {
+    some(first) => change.before == first.before
+    none => change.before is none or change.before == published.get(id)
+  })
+}
+
+// An addition replaces nothing, so it clashes with any restriction that has its id.
+pub fn add(edit changes: Changes, id: Str, added: Restriction) {
+  require not changes.has(id)
+  claim changes.get(id) == Change { before: none, after: added }
+  claim every other: Text {
+    other == id or changes.get(other) == (old changes).get(other)
+  }
+
+  changes[id] = Change { before: none, after: added }
+}
+
 // Notes what a restriction should become. A second change keeps the first one's `before`, so
 // editing again doesn't hide a clash.
 pub fn record(edit changes: Changes, published: Restrictions, id: Str, after: Restriction?) {

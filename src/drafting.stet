@@ -1,7 +1,7 @@
 // An officer's work on a draft. Nothing here touches what's published.
 import calls { Edit, Seen }
 import server/backend { Staff, Tx }
-import ../share/changes { Change }
+import ../share/changes
 import ../share/clock { Weekday }
 import ../share/restriction { Holders, Restriction }
 import ../share/schedule { Days, Schedule }
@@ -43,16 +43,13 @@ export mutation add_restriction(
   id: Text,
   restriction: Restriction,
 ) {
-  // An addition can't replace anything.
-  claim every any_id: Text { newly_replaced(old db, db, id, any_id) is none }
-
   var saved = access.draft_for(db, staff, tx, id, :change)
   if proposed(db, saved).size >= most_restrictions {
     fail calls.invalid("A street can have {most_restrictions} restrictions. Remove one first.")
   }
 
   added = accepted(db, staff, saved, restriction, tx.now)
-  saved.changes[tx.new_id()] = Change { before: none, after: added }
+  changes.add(edit saved.changes, tx.new_id(), added)
   db.save_draft(id, saved, tx.now)
 }
 

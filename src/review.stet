@@ -6,6 +6,7 @@ import ../share/changes
 import ./access { DraftAction }
 import ./draft { Draft, Publication, Reason }
 import ./drafts { Version }
+import ./roles { Role }
 import ./state { Plan, State, most_restrictions }
 
 export mutation submit(staff: Staff, edit db: State, edit tx: Tx, seen: Seen<Version>) {
@@ -36,6 +37,9 @@ export mutation discard(staff: Staff, edit db: State, edit tx: Tx, seen: Seen<Ve
 }
 
 export mutation publish(staff: Staff, edit db: State, edit tx: Tx, seen: Seen<Version>) {
+  claim succeeds == (tx.role >= Role.manager.rank() and is_ready(old db, seen.value))
+  claim if succeeds { db.draft(seen.value.id)?.stage is some(:published(_)) }
+
   id = seen.value.id
   saved = as_seen(db, staff, tx, seen, :publish)
   check_publishable(db, saved)
@@ -45,6 +49,19 @@ export mutation publish(staff: Staff, edit db: State, edit tx: Tx, seen: Seen<Ve
   db.plans.put(saved.street_id, Plan { restrictions, draft_id: id, published_at: tx.now })
   publication = Publication { manager_id: tx.user_id, replaced }
   db.save_draft(id, Draft { ..saved, stage: :published(publication) }, tx.now)
+}
+
+// The draft is waiting, neither it nor its street has changed since this version, and it fits.
+spec fn is_ready(db: State, version: Version) -> Bool {
+  saved = db.draft(version.id) else return false
+  published = db.published(saved.street_id)
+  saved.stage is :submitted
+    and saved.revision == version.revision
+    and db.plans.row(saved.street_id)?.draft_id == version.edition
+    and db.streets.row(saved.street_id)?.details == version.street
+    and (every id, change in saved.changes { change.before == published.get(id) })
+    and (saved.changes.size > 0 or version.edition is none)
+    and changes.apply(published, saved.changes).size <= 60
 }
 
 fn as_seen(db: State, staff: Staff, tx: Tx, seen: Seen<Version>, action: DraftAction) -> Draft {

@@ -47,6 +47,24 @@ pub fn for_drafts(before: State, after: State, actor: Actor, reader: Reader) -> 
   })
 }
 
+// A decision names the revision that was seen, so no two versions of a draft may share one.
+pub fn for_revisions(before: State, after: State, reader: Reader) -> Bool {
+  after.drafts.all_changes(before.drafts, (_, old_row, new_row) => {
+    earlier = old_row?.read(reader) else return true
+    later = new_row?.read(reader) else return true
+    later.revision > earlier.revision
+  })
+}
+
+// A new draft can only start out with additions, since nobody has been shown a restriction in it.
+pub fn for_remembered(before: State, after: State, reader: Reader) -> Bool {
+  after.drafts.all_changes(before.drafts, (_, old_row, new_row) => {
+    later = new_row?.read(reader) else return true
+    earlier = old_row?.read(reader) else return changes.only_adds(later.changes)
+    changes.still_remembers(earlier.changes, later.changes, before.published(earlier.street_id))
+  })
+}
+
 pub fn for_plans(before: State, after: State, actor: Actor, reader: Reader) -> Bool {
   after.plans.all_changes(before.plans, (street_id, _, new_plan) => {
     replaced = before.published(street_id)

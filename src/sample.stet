@@ -3,7 +3,7 @@
 import calls
 import time
 import server/backend { Staff, Tx }
-import ../share/changes { Change, Changes }
+import ../share/changes { Change, Changes, only_adds }
 import ../share/clock { CalendarDate, ClockTime, Day }
 import ../share/permit { Permit }
 import ../share/restriction { Allowed, Kind, Meter, Note, Priority, Restriction, Rule, Span }
@@ -25,20 +25,29 @@ export mutation load(staff: Staff, edit db: State, edit tx: Tx) {
   }
 
   for sample in streets(london.day_at(tx.now)) {
-    invariant every id: Text {
-      identical(db.drafts.row(id), (old db).drafts.row(id))
-        or ((old db).drafts.row(id) is none and is_submitted_by(db, id, tx.user_id))
-    }
+    invariant only_gained_drafts(old db, db, tx.user_id)
 
     add(edit db, edit tx, sample)
   }
 }
 
-spec fn is_submitted_by(db: State, id: Text, user_id: Str) -> Bool {
-  db.draft(id) is some(saved) and saved.author_id == user_id and saved.stage is :submitted
+spec fn only_gained_drafts(before: State, after: State, user_id: Str) -> Bool {
+  every id: Text {
+    identical(after.drafts.row(id), before.drafts.row(id))
+      or (before.drafts.row(id) is none and is_new_from(after, id, user_id))
+  }
+}
+
+spec fn is_new_from(db: State, id: Text, user_id: Str) -> Bool {
+  db.draft(id) is some(saved)
+    and saved.author_id == user_id
+    and saved.stage is :submitted
+    and only_adds(saved.changes)
 }
 
 fn add(edit db: State, edit tx: Tx, sample: Sample) {
+  claim only_gained_drafts(old db, db, tx.user_id)
+
   (street_id, id) = (tx.new_id(), tx.new_id())
   db.streets.insert(street_id, sample.street)
   changes = additions(id, sample.restrictions)
@@ -54,6 +63,8 @@ fn add(edit db: State, edit tx: Tx, sample: Sample) {
 }
 
 fn additions(draft_id: Str, restrictions: [Restriction]) -> Changes {
+  claim only_adds(result)
+
   var changes = Changes()
   for i, added in restrictions {
     changes["{draft_id}-{i}"] = Change { before: none, after: added }

@@ -138,6 +138,18 @@ pub State is saved_state.Stored {
     )
     proved require drafts_kept
 
+    revisions_kept = tx.keeps_rule(
+      "each change to a draft raises its revision",
+      rules.for_revisions(before, after, reader),
+    )
+    proved require revisions_kept
+
+    remembered_kept = tx.keeps_rule(
+      "a draft remembers each restriction as it was when the draft first changed it",
+      rules.for_remembered(before, after, reader),
+    )
+    proved require remembered_kept
+
     plans_kept = tx.keeps_rule(
       "a street's rules change only as a manager publishes a submitted draft",
       rules.for_plans(before, after, actor, reader),

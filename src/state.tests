@@ -10,9 +10,9 @@ fn sample_state() -> State {
   var sample = State {}
   sample.permits.insert("R1", Permit { code: "R1", name: "Resident" })
   sample.streets.insert("amwell", street_of(80))
-  put_draft(edit sample, "open", olis_draft(:drafting))
-  put_draft(edit sample, "waiting", olis_draft(:submitted))
-  put_draft(edit sample, "done", olis_draft(published()))
+  sample.add_draft("open", olis_draft(:drafting), Moment.epoch())
+  sample.add_draft("waiting", olis_draft(:submitted), Moment.epoch())
+  sample.add_draft("done", olis_draft(published()), Moment.epoch())
   sample
 }
 
@@ -193,4 +193,29 @@ test "a published draft has changed its street, and its record is true" {
 
     expect broken?.contains("a published draft has changed its street") == true
   }
+}
+
+test "each change to a draft raises its revision" {
+  renamed = Draft { ..olis_draft(:drafting), title: "Gas works", revision: each(0, -1) }
+  expect is_allowed("oli", :officer, db => put_draft(edit db, "open", Draft {
+    ..renamed,
+    revision: 0,
+  }))
+
+  expect not is_allowed("oli", :officer, db => db.drafts.put("open", Private(office, renamed)))
+}
+
+test "a draft remembers each restriction as it was when the draft first changed it" {
+  var before = with_bay(70)
+  (out_of_date, up_to_date) = (with_longer_bay(:drafting, 60), with_longer_bay(:drafting, 70))
+  expect broken_by(before, "oli", :officer, db => put_draft(edit db, "open", up_to_date)) is none
+  expect broken_by(before, "oli", :officer, db => put_draft(edit db, "open", out_of_date))
+      is some(why)
+    and why.contains("remembers each restriction")
+
+  before.drafts.put("open", Private(office, out_of_date))
+  expect broken_by(before, "oli", :officer, db => put_draft(edit db, "open", out_of_date)) is none
+  expect broken_by(before, "oli", :officer, db => put_draft(edit db, "open", up_to_date))
+      is some(why)
+    and why.contains("remembers each restriction")
 }

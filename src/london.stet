@@ -25,6 +25,9 @@ pub fn is_skipped(minute: Minute) -> Bool { moments_at(minute) is :skipped(_, _)
 // stay that starts or ends in that hour could mean either, so it's taken to include the whole of
 // it.
 pub fn minutes_passed(stay: Period) -> Period {
+  // Whatever tzdata says, no minute that was entered is left out, and it adds an hour at most.
+  claim stay.start - 60 < result.start <= stay.start and stay.end <= result.end <= stay.end + 60
+
   var passed = stay
   if moments_at(stay.start) is :ambiguous(_, _) { passed.start -= stay.start.floor_mod(60) }
   if moments_at(stay.end) is :ambiguous(_, _) { passed.end += 60 - stay.end.floor_mod(60) }

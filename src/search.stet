@@ -41,8 +41,9 @@ export query find(
     :chosen(code) => code
   }
 
-  minute = london.minute_at(now)
-  stay = Period { start: start else minute, end: end else london.minute_at(now + 2h) }
+  soon = two_hours_from(now)
+  minute = soon.start
+  stay = Period { start: start else soon.start, end: end else soon.end }
   outcome: Outcome = match mistake_in(db, permit, stay, minute) {
     some(message) => :mistake(message)
     none => :found(on_streets(db, permit, london.minutes_passed(stay), street_name))
@@ -51,7 +52,12 @@ export query find(
   Search { permit, stay, now: minute, outcome }
 }
 
-export query minute_now(_user: User?, now: Now) -> Minute by anyone { london.minute_at(now) }
+// The page can't add the two hours itself, since the clocks may change in them.
+export query next_two_hours(_user: User?, now: Now) -> Period by anyone { two_hours_from(now) }
+
+fn two_hours_from(now: Moment) -> Period {
+  Period { start: london.minute_at(now), end: london.minute_at(now + 2h) }
+}
 
 pub fn mistake_in(db: State, permit: Str?, stay: Period, now: Minute) -> Text? {
   if permit is some(code) and not db.permits.has(code) { return "That permit isn't in the guide." }

@@ -161,3 +161,16 @@ test "a screen that has been open for hours still knows when the next two are" w
     expect tab.texts(css(".totals p")) == ["No permit · Mon 1 Mar, 14:00 to 16:00"]
   })
 }
+
+test "the next two hours are two hours, on the night that the clocks go forward" with test_tabs {
+  play(() => {
+    open_office().publish([])
+    wait(26 * 24h + 14h + 30m)
+    tab = anonymous().open_tab("/")
+    tab.click("Next 2 hours")
+    expect tab.texts(css(".totals p")) == ["No permit · Sat 27 Mar, 23:30 to Sun 28 Mar, 02:30"]
+    wait(1h)
+    tab.click("Next 2 hours")
+    expect tab.texts(css(".totals p")) == ["No permit · Sun 28 Mar, 00:30 to 03:30"]
+  })
+}

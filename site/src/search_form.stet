@@ -35,10 +35,11 @@ table Preset | label: Str {
 }
 
 // A preset that has already begun starts now.
-fn Preset.stay(self, now: Minute) -> Period {
+fn Preset.stay(self, next_two_hours: Period) -> Period {
+  now = next_two_hours.start
   today = clock.day_of(now)
   (start, end) = match self {
-    :two_hours => (now, now + 120)
+    :two_hours => (now, next_two_hours.end)
     :overnight if now < at(today, 6) => (now, at(today, 8))
     :overnight => (at(today, 19), at(today + 1, 8))
     :tomorrow => (at(today + 1, 9), at(today + 1, 17))
@@ -56,8 +57,8 @@ pub view SearchForm(search: Search, street: Str, permits: [Permit]) {
 
   // The screen may have been open for hours, so this asks what the time is.
   fn choose(preset: Preset) {
-    now = await Server.search.minute_now()
-    router.push(address(@permit, preset.stay(now), @name))
+    soon = await Server.search.next_two_hours()
+    router.push(address(@permit, preset.stay(soon), @name))
   }
 
   <form class="card search" on.submit={ask(@permit, @name, form)}>

@@ -73,6 +73,28 @@ pub spec fn Refusal.is_first_from(
     }
 }
 
+// The answers follow one another from meter `start` to `end`, so each of those has exactly one.
+pub spec fn tile(found: [Answer], start: Int, end: Int) -> Bool {
+  (found.first()?.span.start else end) == start
+    and (found.last()?.span.end else start) == end
+    and every i in 1..found.size { found[i].span.start == found[i - 1].span.end }
+}
+
+// Each answer is true of all its meters, and offers them just if the whole stay is allowed.
+pub spec fn are_true(
+  found: [Answer],
+  restrictions: [Restriction],
+  permit: Str?,
+  stay: Period,
+) -> Bool {
+  every answer in found {
+    every meter in answer.span.start..answer.span.end {
+      (answer.verdict is :offered(_)) == may_stay(restrictions, permit, meter, stay)
+        and answer.verdict.is_true_at(restrictions, permit, meter, stay)
+    }
+  }
+}
+
 // Answers for the whole street, in order. Neighbors that have the same verdict are joined.
 pub fn answers(
   length: Meter,

@@ -36,6 +36,22 @@ export query find(
   end: CalendarMinute?,
   street_name: Text,
 ) -> Search by anyone {
+  // It answers the question that was asked, unless that has a mistake.
+  claim succeeds
+    and (if choice is :chosen(code) { result.permit == code })
+    and (if start is some(entered) { result.stay.start == entered })
+    and (if end is some(entered) { result.stay.end == entered })
+    and (result.outcome is :found(_))
+      == (mistake_in(db, result.permit, result.stay, result.now) is none)
+
+  claim if succeeds and result.outcome is :found(found) {
+    result.stay.start < result.stay.end and every street in found.streets {
+      street.is_true_to(db, result.permit, london.minutes_passed(result.stay))
+    }
+  }
+
+  claim if succeeds and result.outcome is :found(found) { found.is_complete(db, street_name) }
+
   permit: Text? = match choice {
     :usual => access.usual_permit(db, user)
     :chosen(code) => code
@@ -60,6 +76,13 @@ fn two_hours_from(now: Moment) -> Period {
 }
 
 pub fn mistake_in(db: State, permit: Str?, stay: Period, now: Minute) -> Text? {
+  claim (result is none)
+    == ((if permit is some(code) { db.permits.row(code) is not none })
+      and stay.start < stay.end <= stay.start + 31 * 24 * 60
+      and london.minutes_passed(stay).end > now
+      and not london.is_skipped(stay.start)
+      and not london.is_skipped(stay.end))
+
   if permit is some(code) and not db.permits.has(code) { return "That permit isn't in the guide." }
   if stay.end <= stay.start { return "You have to leave after you arrive." }
   if london.minutes_passed(stay).end <= now { return "That stay is already over." }
@@ -75,6 +98,9 @@ pub fn mistake_in(db: State, permit: Str?, stay: Period, now: Minute) -> Text? {
 }
 
 fn on_streets(db: State, permit: Str?, stay: Period, name: Str) -> Found {
+  claim every street in result.streets { street.is_true_to(db, permit, stay) }
+  claim result.is_complete(db, name)
+
   all = streets.with_name(db, name).filter_map(id => on_street(db, id, permit, stay))
   best_first =
     all.sorted_by(it => (-parking.meters_offered(it.answers), streets.sort_key(it.details)))
@@ -87,9 +113,36 @@ fn on_streets(db: State, permit: Str?, stay: Period, name: Str) -> Found {
 }
 
 pub fn on_street(db: State, id: Str, permit: Str?, stay: Period) -> StreetAnswers? {
+  claim (result is not none) == is_in_guide(db, id)
+  claim if result is some(it) { it.id == id and it.is_true_to(db, permit, stay) }
+
   street = try access.public_street(db, id)
   answers = parking.answers(street.length, db.published(id).values(), permit, stay)
   StreetAnswers { id, details: street.details, length: street.length, answers }
+}
+
+pub spec fn is_in_guide(db: State, id: Str) -> Bool {
+  db.plans.row(id) is not none and db.streets.row(id)?.details.is_hidden == false
+}
+
+// These are the answers for every meter of a street that's in the guide, by its published rules.
+pub spec fn StreetAnswers.is_true_to(self, db: State, permit: Str?, stay: Period) -> Bool {
+  db.streets.row(@id) is some(street)
+    and db.plans.row(@id) is some(plan)
+    and not street.details.is_hidden
+    and @details == street.details
+    and @length == street.length
+    and parking.tile(@answers, 0, street.length)
+    and parking.are_true(@answers, plan.restrictions.values(), permit, stay)
+}
+
+// A street with that name is only left out if it isn't in the guide, or if 20 others are shown.
+spec fn Found.is_complete(self, db: State, name: Str) -> Bool {
+  @streets.size == 20 or every id: Text {
+    if is_in_guide(db, id) and streets.is_named(db, id, name) {
+      any it in @streets { it.id == id }
+    }
+  }
 }
 
 // Nothing calls this. Its proof shows that no draft, whatever it says and at whatever stage it is,

@@ -45,9 +45,17 @@ export query list(user: User?, db: State, name: Text) -> Listing by anyone {
 
 // The ids of the streets that match a search, whether or not they're public.
 pub fn with_name(db: State, name: Str) -> List<Text> {
+  claim every id: Text {
+    if is_named(db, id, name) { result.has(id) }
+  }
+
   db.streets.all().to_list().filter_map(((id, street)) => {
     if text_search.contains(street.details.full_name(), name) { copy id } else { none }
   })
+}
+
+pub spec fn is_named(db: State, id: Str, name: Str) -> Bool {
+  db.streets.row(id) is some(street) and text_search.contains(street.details.full_name(), name)
 }
 
 export query one(user: User?, db: State, id: Text) -> ShownStreet by anyone {

@@ -136,13 +136,42 @@ pub fn answers(
 
 // The answers for part of a street, cut to fit it.
 pub fn within(found: [Answer], part: Span) -> List<Answer> {
-  found.filter_map(answer => {
+  claim every cut in result {
+    any whole in found {
+      whole.verdict == cut.verdict
+        and whole.span.start <= cut.span.start
+        and cut.span.end <= whole.span.end
+    }
+  }
+
+  // Each meter of the part has one answer, as far as the street goes.
+  spec length = found.last()?.span.end else 0
+  claim if tile(found, 0, length) { tile(result, part.start, length.clamp(part.start, part.end)) }
+
+  var cuts = List<Answer>()
+  for at, answer in found {
+    invariant if tile(found, 0, length) {
+      tile(cuts, part.start, (found[..at].last()?.span.end else 0).clamp(part.start, part.end))
+    }
+
     (start, end) = (max(answer.span.start, part.start), min(answer.span.end, part.end))
-    if start < end { Answer { ..answer, span: Span { start, end } } } else { none }
-  })
+    if start < end { cuts.push(Answer { ..answer, span: Span { start, end } }) }
+  }
+
+  cuts
 }
 
 pub fn meters_offered(found: [Answer]) -> Int {
+  claim (result > 0) == any answer in found { answer.verdict is :offered(_) }
+
+  // It only comes to all the meters that are answered for if every one of them is offered.
+  spec start = found.first()?.span.start else 0
+  spec end = found.last()?.span.end else 0
+  claim if tile(found, start, end) {
+    result <= end - start
+      and (result == end - start) == every answer in found { answer.verdict is :offered(_) }
+  }
+
   found.sum(answer => if answer.verdict is :offered(_) { answer.span.length() } else { 0 })
 }
 
@@ -186,6 +215,41 @@ pub fn first_refusal(rules: [Rule], permit: Str?, period: Period) -> Refusal? {
   }
 
   none
+}
+
+// What `tile` comes to: no meter is missed, none is answered twice, and none is outside.
+pub proof fn each_meter_has_one_answer(found: [Answer], start: Int, end: Int) {
+  require tile(found, start, end)
+  claim every meter in start..end {
+    any answer in found { answer.span.start <= meter < answer.span.end }
+  }
+
+  claim every answer in found { start <= answer.span.start and answer.span.end <= end }
+  claim every j in 0..found.size {
+    every i in 0..j { found[i].span.end <= found[j].span.start }
+  }
+
+  if found.last() is some(last) {
+    each_meter_has_one_answer(found[..found.size - 1], start, last.span.start)
+  }
+}
+
+// So counting the meters that are offered tells whether a stay is allowed on all of a span.
+pub proof fn all_meters_are_offered_just_if_allowed(
+  found: [Answer],
+  span: Span,
+  end: Int,
+  restrictions: [Restriction],
+  permit: Str?,
+  stay: Period,
+) {
+  require tile(found, span.start, end) and end <= span.end
+  require are_true(found, restrictions, permit, stay)
+  claim (meters_offered(found) == span.length())
+    == (end == span.end
+      and every meter in span.start..span.end { may_stay(restrictions, permit, meter, stay) })
+
+  each_meter_has_one_answer(found, span.start, end)
 }
 
 // The harm to avoid is a fine. If one of the highest restrictions there is closes a meter for even

@@ -46,6 +46,15 @@ test "a driver is told to move for a rule that starts in the last minute of the 
     == :offered(Refusal { minute: march(10, "00:00"), rule: suspension() })
 }
 
+test "answers are cut to fit a part of the street, and only offered meters are counted" {
+  found = answers(80, street(), "R1", Period { start: march(5, "09:30"), end: march(5, "12:00") })
+  expect meters_offered(found) == 70
+  part = within(found, Span { start: 25, end: 50 })
+  expect part.map(it => "{it.span.start}-{it.span.end}") == ["25-30", "30-40", "40-50"]
+  expect meters_offered(part) == 15
+  expect within(found, Span { start: 80, end: 90 }).is_empty()
+}
+
 // ## A plain model
 // It paints each restriction's hours onto a calendar, and shares no code with the search. There
 // are few meters, priorities and times, so that they often coincide.

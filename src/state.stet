@@ -66,9 +66,13 @@ pub fn State.published(self, street_id: Str) -> Restrictions {
   @plans.get(street_id)?.restrictions else Restrictions()
 }
 
-// For claims, which may look inside any draft.
+// These two are for claims, which may look inside any row.
 pub spec fn State.draft(self, id: Str) -> Draft? {
   @drafts.row(id)?.read(private_rows.read_as(office))
+}
+
+pub spec fn State.resident(self, user_id: Str) -> Resident? {
+  @residents.row(user_id)?.read(private_rows.read_as(user_id))
 }
 
 pub fn State.add_draft(edit self, id: Str, new: Draft, now: Moment) {
@@ -80,6 +84,8 @@ pub fn State.save_draft(edit self, id: Str, saved: Draft, now: Moment) {
 }
 
 pub fn State.save_resident(edit self, user_id: Str, saved: Resident) {
+  claim identical(@resident(user_id), some(saved))
+
   @residents.put(user_id, Private(user_id, saved))
 }
 

@@ -20,9 +20,28 @@ const most_stays = 30
 
 // The stays that aren't over, soonest first.
 export query mine(user: User, db: State, now: Now) -> MyStays {
+  claim if succeeds {
+    result.now == london.minute_at(now) and every it in result.stays {
+      it.is_true_to(db, result.now) and stays_of(db, user.id).has(it.stay)
+    }
+  }
+
+  // A stay that's still going on can't drop out of the list, and take its warning with it.
+  claim succeeds and every stay in stays_of(db, user.id) {
+    if london.minutes_passed(stay.period()).end > result.now {
+      any it in result.stays { it.stay == stay }
+    }
+  }
+
   minute = london.minute_at(now)
   stays = to_come(access.resident(db, user).stays, minute).sorted_by(it => it.start)
-  MyStays { stays: stays.map(it => checked(db, it, minute)), now: minute }
+  prove every stay in stays_of(db, user.id) {
+    if london.minutes_passed(stay.period()).end > minute { stays.has(stay) }
+  }
+
+  shown = stays.map(it => checked(db, it, minute))
+  prove every i in 0..stays.size { shown[i].stay == stays[i] }
+  MyStays { stays: shown, now: minute }
 }
 
 // This is none for a visitor.
@@ -31,6 +50,10 @@ export query saved(user: User?, db: State) -> List<Stay>? by anyone {
 }
 
 export mutation save(user: User, edit db: State, edit tx: Tx, stay: Stay) {
+  claim if succeeds {
+    is_allowed(old db, stay, london.minute_at(tx.now)) and stays_of(db, user.id).has(stay)
+  }
+
   now = london.minute_at(tx.now)
   if search.mistake_in(db, stay.permit, stay.period(), now) is some(message) {
     fail calls.invalid(message)
@@ -46,7 +69,9 @@ export mutation save(user: User, edit db: State, edit tx: Tx, stay: Stay) {
     fail calls.invalid("You can save {most_stays} stays. Remove one first.")
   }
 
+  prove resident.stays.has(stay)
   db.save_resident(user.id, resident)
+  prove stays_of(db, user.id) == resident.stays
 }
 
 export mutation remove(user: User, edit db: State, stay: Stay) {
@@ -69,16 +94,71 @@ export mutation set_usual_permit(user: User, edit db: State, permit: PermitCode?
   db.save_resident(user.id, resident)
 }
 
+spec fn stays_of(db: State, user_id: Str) -> [Stay] { db.resident(user_id)?.stays else [] }
+
+// Whether the street is in the guide, and its published rules allow every meter of the stay for
+// all that's left of it.
+spec fn is_allowed(db: State, stay: Stay, now: Minute) -> Bool {
+  search.is_in_guide(db, stay.street_id)
+    and db.streets.row(stay.street_id) is some(street)
+    and db.plans.row(stay.street_id) is some(plan)
+    and stay.span.end <= street.length
+    and every meter in stay.span.start..stay.span.end {
+      parking.may_stay(plan.restrictions.values(), stay.permit, meter, what_is_left(stay, now))
+    }
+}
+
+spec fn what_is_left(stay: Stay, now: Minute) -> Period {
+  london.minutes_passed(Period {
+    start: if now > stay.start { now } else { stay.start },
+    end: stay.end,
+  })
+}
+
+// The badge is right, and so are the reasons and the times to move by that are listed under it.
+spec fn CheckedStay.is_true_to(self, db: State, now: Minute) -> Bool {
+  @is_allowed == is_allowed(db, @stay, now) and match @street {
+    none => not search.is_in_guide(db, @stay.street_id)
+    some(street) => db.plans.row(@stay.street_id) is some(plan)
+      and parking.tile(
+        street.answers,
+        @stay.span.start,
+        street.length.clamp(@stay.span.start, @stay.span.end),
+      )
+      and parking.are_true(
+        street.answers,
+        plan.restrictions.values(),
+        @stay.permit,
+        what_is_left(@stay, now),
+      )
+  }
+}
+
 fn to_come(stays: [Stay], now: Minute) -> List<Stay> {
+  claim every stay in stays {
+    if london.minutes_passed(stay.period()).end > now { result.has(stay) }
+  }
+
   stays.filter(it => london.minutes_passed(it.period()).end > now)
 }
 
 // Minutes that have passed can no longer earn a fine, so only the rest of the stay is checked.
 fn checked(db: State, stay: Stay, now: Minute) -> CheckedStay {
+  claim result.stay == stay and result.is_true_to(db, now)
+
   rest = london.minutes_passed(Period { start: max(stay.start, now), end: stay.end })
   var street = search.on_street(db, stay.street_id, stay.permit, rest)
     else return CheckedStay { stay, street: none, is_allowed: false }
   street.answers = parking.within(street.answers, stay.span)
+  proof parking.all_meters_are_offered_just_if_allowed(
+    street.answers,
+    stay.span,
+    street.length.clamp(stay.span.start, stay.span.end),
+    db.published(stay.street_id).values(),
+    stay.permit,
+    rest,
+  )
+
   CheckedStay {
     stay,
     is_allowed: parking.meters_offered(street.answers) == stay.span.length(),

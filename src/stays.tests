@@ -120,3 +120,22 @@ test "a resident saves a stay, and is warned when a suspension spoils part of it
     expect tab.count(css(".stay")) == 0 and tab.count(css("nav .badge")) == 0
   })
 }
+
+test "in the hour that comes twice, a stay is still shown, and checked for all of that hour" {
+  play(() => {
+    office = open_office()
+    office.publish([])
+    one_am = clock.minute_at(examples.date("2027-10-31"), examples.clock_time("01:00"))
+    joined("ann").send(Server.stays.save(stay_on(office, 0, 10, one_am - 60, one_am + 30)))
+    office.publish([
+      covering(9, 20, rule(:no_waiting, 9, hours(every_day, "01:05", "01:10"), :nobody)),
+    ])
+
+    // The clocks show 01:45 for the first time, so both 01:05 and 01:30 are still to come again.
+    wait(243 * 24h + 15h + 45m)
+    ann = account.signed_in("ann")
+    expect ann.send(Server.stays.mine()).now == one_am + 45 and standing(ann) == [false]
+    wait(1h + 15m)
+    expect standing(ann).is_empty()
+  })
+}

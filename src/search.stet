@@ -1,12 +1,10 @@
 // A driver's question: where may this permit park for this stay? It's answered from published plans
 // alone, even for staff.
 import server/backend { Now, User }
-import server/private_rows { Private }
 import ../share/clock { CalendarMinute, Minute, Period, minutes_per_day }
 import ../share/parking { Answer }
 import ../share/street { Details, Length }
 import ./access
-import ./draft { Draft }
 import ./london
 import ./state { State }
 import ./streets
@@ -143,21 +141,4 @@ spec fn Found.is_complete(self, db: State, name: Str) -> Bool {
       any it in @streets { it.id == id }
     }
   }
-}
-
-// Nothing calls this. Its proof shows that no draft, whatever it says and at whatever stage it is,
-// makes a difference to a street's answers.
-pub fn ignores_drafts(
-  edit db: State,
-  id: Text,
-  any_draft: Private<Draft>,
-  street_id: Text,
-  permit: Text?,
-  stay: Period,
-) -> Bool fails nothing {
-  claim result
-
-  before = on_street(db, street_id, permit, stay)
-  db.drafts.put(id, any_draft)
-  before == on_street(db, street_id, permit, stay)
 }

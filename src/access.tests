@@ -72,12 +72,25 @@ test "a resident can't tell what a draft says, or that it changes anything" with
 test "not even a manager can tell where a resident will park" with scenarios {
   set_time_limit(5m)
   two_worlds.run(play, worlds => {
-    (office, ann, bo) = (published_office(), joined("ann"), joined("bo"))
-    _ = worlds.secretly(owner: ann, outsiders: [bo, office.manager, anonymous()], () => {
-      ann.send(Server.stays.set_usual_permit("R1"))
-      ann.post_call(Server.stays.save(noon_stay(office.street_id)))
-    })
+    (manager, ann, bo) = (signed_in("manager"), joined("ann"), joined("bo"))
+    outsiders = [copy bo, copy manager, anonymous()]
+    manager.send(Server.permits.add("R1", "Resident"))
+    _ = worlds.secretly(
+      owner: ann,
+      outsiders: outsiders,
+      () => ann.post_call(Server.stays.set_usual_permit("R1")),
+    )
 
+    // The sample can only be loaded before there's a street to stay on.
+    manager.send(Server.sample.load())
+    street_id = manager.send(Server.streets.add("New Road", "West side", 80))
+    office = Office { manager, officer: invited("oli", :officer).0, street_id }
+    office.publish(usual_rules())
+    _ = worlds.secretly(
+      owner: ann,
+      outsiders: outsiders,
+      () => ann.post_call(Server.stays.save(noon_stay(street_id))),
+    )
     try_hard_writes(office, [bo, office.manager])
   })
 }

@@ -159,16 +159,42 @@ test "only a street's first draft may be empty, and two can't take it over the l
 
 test "of several decisions that race, exactly one is made" {
   play(() => {
+    office = open_office()
+    office.publish([covering(10, 60, resident_hours())])
+    ids = [draft_longer_bay(office, 70), draft_longer_bay(office, 80)]
+    for id in ids { office.submit(id) }
+    seen = [office.seen(ids[0]), office.seen(ids[1]), office.seen(ids[1])]
     simulate(only: [], () => {
-      office = open_office()
-      office.publish([covering(10, 60, resident_hours())])
-      ids = [draft_longer_bay(office, 70), draft_longer_bay(office, 80)]
-      for id in ids { office.submit(id) }
-      seen = [office.seen(ids[0]), office.seen(ids[1]), office.seen(ids[1])]
       replies = tasks.map_index(3, i => office.manager.post_call(Server.review.publish(seen[i])))
       expect replies.count(reply => reply.status() == 200) == 1
       end = if replies[0].status() == 200 { 70 } else { 80 }
       expect on_street(office).map(it => Int(it.span.end)) == [end]
+    })
+  })
+}
+
+test "a draft that's taken back just as it's published ends up one or the other" {
+  play(() => {
+    office = open_office()
+    office.publish([covering(10, 60, resident_hours())])
+    id = draft_longer_bay(office, 70)
+    office.submit(id)
+    seen = office.seen(id)
+    simulate(only: [], () => {
+      were_made = tasks.map_index(2, i => {
+        (who, call) = if i == 0 {
+          (office.manager, Server.review.publish(seen))
+        } else {
+          (office.officer, Server.review.take_back(seen))
+        }
+
+        who.post_call(call).status() == 200
+      })
+
+      expect were_made[0] != were_made[1]
+      expect office.manager.send(Server.drafts.one(id)).summary.status
+        == if were_made[0] { :published } else { :drafting }
+      expect on_street(office).map(it => Int(it.span.end)) == [if were_made[0] { 70 } else { 60 }]
     })
   })
 }

@@ -2,7 +2,7 @@ import test_tabs { css }
 import server/scenarios { TestClient, anonymous, wait }
 import ../share/clock { CalendarMinute }
 import ../share/examples { between, covering, every_day, hours, march, rule, suspension }
-import ../share/restriction { Meter, Span }
+import ../share/restriction { Meter, Rule, Span }
 import ./account { joined }
 import ./main { play }
 import ./office { Office, open_office, usual_rules }
@@ -137,5 +137,26 @@ test "in the hour that comes twice, a stay is still shown, and checked for all o
     expect ann.send(Server.stays.mine()).now == one_am + 45 and standing(ann) == [false]
     wait(1h + 15m)
     expect standing(ann).is_empty()
+  })
+}
+
+test "a saved stay says when to move, and a spoiled one leads to the same search" with test_tabs {
+  play(() => {
+    (office, ann) = (open_office(), joined("ann"))
+    office.publish(usual_rules())
+    ann.send(Server.stays.save(stay_on(office, 30, 35, march(1, "18:00"), march(2, "06:00"))))
+    tab = ann.open_tab("/stays")
+    expect tab.texts(css(".stay :is(.success, li small)"))
+      == ["Allowed", "Move by Tue 2 Mar, 07:00 (Loading only)"]
+
+    works = rule(:suspension, 90, hours(every_day, "05:00", "06:00"), :nobody)
+    office.publish([covering(0, 80, Rule { ..works, note: "Gas main" })])
+    wait(2s)
+    expect tab.texts(css(".stay .danger"))
+      == ["Check this", "Suspension on Tue 2 Mar, 05:00. Nobody may park. “Gas main”"]
+    tab.click("Find somewhere else")
+    expect tab.texts(css(".totals p")) == ["Permit R1 · Mon 1 Mar, 18:00 to Tue 2 Mar, 06:00"]
+    expect tab.texts(css(".result .badge")) == ["Nowhere"]
+      and tab.count(css(".result .success")) == 0
   })
 }

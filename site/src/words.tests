@@ -1,4 +1,4 @@
-import ../../share/examples { between, every_day, weekdays }
+import ../../share/examples { between, every_day, march, weekdays }
 
 test "a schedule reads as a sign does" {
   expect schedule(examples.hours(weekdays, "08:30", "18:30")) == "Mon–Fri, 08:30–18:30"
@@ -19,6 +19,12 @@ test "a span is placed by the landmarks on it, or else by the nearest" {
   expect place(Span { start: 5, end: 20 }, marks) == "By No. 2"
   expect place(Span { start: 25, end: 40 }, marks) == "Near the school"
   expect place(Span { start: 25, end: 40 }, []) is none
+}
+
+test "a time has its year, unless that's this one" {
+  today = clock.day_of(march(1, "09:00"))
+  expect day_and_time(march(2, "07:05"), today) == "Tue 2 Mar, 07:05"
+  expect day_and_time(march(2, "07:05") + 366 * 1_440, today) == "Thu 2 Mar 2028, 07:05"
 }
 
 expect [0, 25, 26, 52].map(letter) == ["A", "Z", "AA", "BA"]

@@ -1,0 +1,89 @@
+// People go by a drawing's colors and positions before its words, so these read those back.
+import calls { Edit, Seen }
+import test_tabs { BrowserTab, css }
+import server/scenarios { anonymous }
+import ../share/examples { covering, suspension }
+import ../share/street { Details, Landmark, Landmarks }
+import ./drafting
+import ./drafts
+import ./main { play }
+import ./office { open_office, usual_rules }
+import ./streets
+
+with scenarios
+
+// An attribute of each element that `parent` has, in order.
+fn each_child(tab: BrowserTab, parent: Str, name: Str, inside: Str = "") -> List<Text> {
+  List.filled_by(tab.count(css("{parent} > * {inside}")), i => {
+    tab.attribute(css("{parent} > :nth-child({i + 1}) {inside}"), name) else ""
+  })
+}
+
+test "a stretch's stripes, its signs and the legend have the colors of their kinds" with test_tabs {
+  play(() => {
+    office = open_office()
+    office.publish(usual_rules())
+    tab = anonymous().open_tab("/streets/{office.street_id}?meter=35")
+    expect tab.attribute(css(".stretches .selected"), "aria-label")
+      == "30–40 m: Loading only, Permit bay"
+    expect tab.count(css(".stretches .selected > .kind-loading:first-child + .kind-permit_bay"))
+      == 1
+    expect tab.count(css(".stretches i")) == 4
+      and tab.count(css(".stretches .kind-permit_bay")) == 3
+    expect tab.texts(css(".sign.kind-loading strong")) == ["Loading only"]
+    expect tab.texts(css(".sign.kind-permit_bay strong")) == ["Permit bay"]
+    expect tab.texts(css(".card > .legend li")) == ["Permit bay", "Loading only", "No restrictions"]
+    expect each_child(tab, ".card > .legend", "class", inside: "i")
+      == ["kind-permit_bay", "kind-loading", ""]
+    expect each_child(tab, ".axis", "style")
+      == ["left: 0%;", "left: 25%;", "left: 50%;", "left: 75%;", "left: 100%;"]
+  })
+}
+
+test "what a draft adds is green, and what it takes away is red" with test_tabs {
+  play(() => {
+    office = open_office()
+    office.publish([usual_rules()[1]])
+    id = office.draft("Works", [covering(30, 40, suspension())])
+    base = office.officer.send(Server.drafts.one(id)).base
+    office.officer.send(
+      Server.drafting.remove_restriction(id, base.keys()[0], Seen.of(base.values()[0]))
+    )
+
+    tab = office.manager.open_tab("/drafts/{id}")
+    expect tab.texts(css("main .success"))
+      == ["Added", "Comes in", "Parking gained, first on Mon 1 Mar, 09:00"]
+    expect tab.texts(css("main .danger"))
+      == ["Removed", "Goes", "Parking lost, first on Wed 10 Mar, 00:00"]
+    expect tab.texts(css(".week .legend li"))
+      == ["May park", "May not", "Newly allowed", "Newly forbidden"]
+    expect each_child(tab, ".week .legend", "class", inside: "i")
+      == ["allowed", "forbidden", "gained", "lost"]
+  })
+}
+
+test "landmarks that are close take turns in two rows, and stop short of each other"
+    with test_tabs {
+  play(() => {
+    office = open_office()
+    office.publish([])
+    details = office.manager.send(Server.streets.one(office.street_id)).details
+    marks: Landmarks = [
+      Landmark { id: 1, meter: 0, name: "A" },
+      Landmark { id: 2, meter: 4, name: "B" },
+      Landmark { id: 3, meter: 8, name: "C" },
+      Landmark { id: 4, meter: 76, name: "D" },
+    ]
+    change = Edit.of(details, Details { ..details, landmarks: marks })
+    _ = office.manager.send(Server.streets.describe(office.street_id, change))
+
+    tab = anonymous().open_tab("/streets/{office.street_id}")
+    expect tab.texts(css(".landmarks .upper")) == ["B", "D"]
+    expect each_child(tab, ".landmarks", "style") == [
+      "left: 0%; width: 10%;",
+      "left: 5%; width: 45%;",
+      "left: 10%; width: 50%;",
+      "left: 50%; width: 45%;",
+    ]
+  })
+}

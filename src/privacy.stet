@@ -54,12 +54,7 @@ pub fn saving_ignores_drafts(
 ) -> ProofOnly<Bool> fails nothing {
   claim result
 
-  var other = with_draft(copy db, id, any_draft)
-  first = reply(() => stays.save(user, edit db, edit tx, stay))
-
-  // allow(lost-edit): this is the same call in another world, which is only compared.
-  second = reply(() => stays.save(user, edit other, edit tx, stay))
-  proof_only(identical(first, second) and db.resident(user.id) == other.resident(user.id))
+  saves_alike(edit db, with_draft(copy db, id, any_draft), user, edit tx, stay)
 }
 
 // A resident's stays and usual permit make no difference to what anyone else is told.
@@ -77,7 +72,22 @@ pub fn ignores_others_stays(
   same_reply(db, with_resident(copy db, owner_id, any_stays), user, now, query)
 }
 
-// That goes for the staff's own screens too.
+// So saving a stay doesn't reveal that someone else means to park there.
+pub fn saving_ignores_others_stays(
+  edit db: State,
+  owner_id: Text,
+  any_stays: Private<Resident>?,
+  user: User,
+  edit tx: Tx,
+  stay: Stay,
+) -> ProofOnly<Bool> fails nothing {
+  claim result
+
+  if user.id == owner_id { return proof_only(true) }
+  saves_alike(edit db, with_resident(copy db, owner_id, any_stays), user, edit tx, stay)
+}
+
+// Nor do the staff's own screens depend on anyone's stays.
 pub fn staff_queries_ignore_stays(
   db: State,
   owner_id: Text,
@@ -112,6 +122,20 @@ fn same_reply(db: State, other: State, user: User?, now: Now, query: Query) -> P
     :my_name if user is some(member) => agree(db, other, it => account.my_name(member, it))
     :my_stays | :my_name => proof_only(true)  // A visitor is turned away before these run.
   }
+}
+
+fn saves_alike(
+  edit db: State,
+  take other: State,
+  user: User,
+  edit tx: Tx,
+  stay: Stay,
+) -> ProofOnly<Bool> {
+  first = reply(() => stays.save(user, edit db, edit tx, stay))
+
+  // allow(lost-edit): this is the same call in another world, which is only compared.
+  second = reply(() => stays.save(user, edit other, edit tx, stay))
+  proof_only(identical(first, second) and db.resident(user.id) == other.resident(user.id))
 }
 
 fn agree<T, E>(db: State, other: State, ask: fn(State) -> T fails E) -> ProofOnly<Bool> {

@@ -55,7 +55,9 @@ view StreetsScreen(edit search: Text = "") at "/streets" in Wide {
     for street in @matching { <StreetCard street={street} today={@today}/> }
   </div>
   if not @matching.is_empty() {
-    <Legend restrictions={@matching.flat_map(it => restriction.not_ended(it.restrictions, @today))}/>
+    <Legend
+      restrictions={@matching.flat_map(it => restriction.not_ended(it.restrictions, @today))}
+    />
   }
   if @listing.total > @matching.size {
     <p class="muted">

@@ -29,17 +29,21 @@ The brief is silent on these. Each says what the program does today.
 - A street is drawn as stretches with no gap or overlap. The rules are the same all along a
   stretch, and differ from its neighbors'.
 - A stretch is offered if parking is allowed on every meter of it for every minute of the stay, and
-  never otherwise.
+  never otherwise. A saved stay is marked as allowed on the same terms, for what's left of it.
+- A time to move by, or a refusal, gives the first minute at which parking is forbidden, and a rule
+  that forbids it.
+- A drawing never leaves out a restriction that's still to come in force.
 
 ### Drafts
 - A draft never affects residents' answers until a manager publishes it, and they can't read it.
 - A street's rules change only when a manager publishes a submitted draft, and then by exactly what
   that draft says.
-- A manager publishes what they saw. If the draft or its street has changed since, they're asked to
-  look again.
+- A manager publishes what they saw. If the draft, or its street's rules or details, have changed
+  since, they're asked to look again.
 - Publishing a draft never overwrites a change to a restriction that its author hasn't seen.
 - Only its author changes what a draft says, and not while it's waiting for a manager.
-- A published draft is the street's history, and is never changed or removed.
+- A published draft is the street's history. It records what it replaced, when and by whom, and is
+  never changed or removed.
 - A street's length never changes, and no street or permit is ever removed.
 
 ## Other rules that a user would notice
@@ -60,7 +64,7 @@ The brief is silent on these. Each says what the program does today.
   the most room, and looks a week past the stay for when the car would have to move.
 - When the clocks go back, a stay that starts or ends in the hour that comes twice is taken to
   include all of that hour. When they go forward, a stay can't start or end in the skipped hour, and
-  one that spans it is checked as if the hour were there.
+  one that spans it is checked as if the hour were there. A time to move by can fall in either hour.
 - The list of drafts has every open one and the last 20 that were published. A street's page has its
   whole history.
 - A resident can save up to 30 stays, each of which has to be offered at the time. Saving reserves

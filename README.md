@@ -16,18 +16,38 @@ Open http://127.0.0.1:8081 and sign in, which makes you the manager. Under Stree
 share/ works out the answers, src/ is the server, and site/ is the page.
 
 ## What's proved
-- Given a street's restrictions, a permit and a stay, every meter gets exactly one answer. It's offered if parking is allowed for every minute of the stay, and otherwise refused (share/parking.stet). Turning the times that were entered into those minutes, as when the clocks change, is only tested. So are the reason and the time to move by that come with an answer.
-- A street's stretches cover it with no gap or overlap. Each has just the rules of its meters, and differs from its neighbors (share/stretches.stet).
-- Comparing two sets of restrictions finds every meter whose rules differ, with the right rules on each side (share/impact.stet). A day's timeline is right about whether parking is allowed at each minute (share/timeline.stet). Leaving out restrictions that have ended, who is first affected and when, and the warning about equal priorities are only tested.
-- Adding or changing a draft makes no difference to the answers that are worked out for a street (`ignores_drafts` in src/search.stet). That the whole reply to a resident stays the same is only tested.
-- A street's published rules change only when a manager publishes a submitted draft, by exactly what it says, and never over a restriction that differs from the one that the draft remembers. That it remembers what its author saw is only tested. Only its author changes what a draft says, and not while it's submitted or once it's published. Only a manager changes streets and permits, and nobody changes another's stays. The proved rules hold for every mutation, and are also checked as each is saved (src/rules.stet).
+Each point ends with where its proof stops. All of them take Stet's store and its calendar on trust.
 
-The proofs take Stet's store and its calendar on trust.
+**Answers**
+- A search gives every meter of each street that it shows exactly one answer, by that street's published rules. A meter is offered if parking is allowed for every minute of the stay, and otherwise refused (share/parking.stet, src/search.stet). Which minutes a stay takes in when the clocks change is only tested, though none that was entered is ever left out. So is filling in a usual permit or the current time.
+- "Move by" is the first minute after the stay at which parking is forbidden, and "No need to move" means that there's none for a week. A refusal gives the first forbidden minute of the stay. Either names a rule that's in force on that meter then, refuses the permit, and has none above it. Putting those into words is only tested.
+- A search that has no mistake is answered. It shows no hidden or unpublished street, and leaves out no other that matches unless it shows 20. Which 20, their order and the totals are only tested.
+- A saved stay is marked "Allowed" just when its street is in the guide and all its meters are allowed for all that's left of it. Only such a stay can be saved, and it's listed until it's over (src/stays.stet). That a good stay is accepted, and that saving or removing one keeps the others, is only tested.
+
+**Drawings**
+- A street's stretches cover it with no gap or overlap. Each has just the rules of its meters, and differs from its neighbors (share/stretches.stet).
+- A restriction counts as ended just when none of its hours falls on that day or later, so leaving it out changes nobody's answer from then on (share/schedule.stet, share/parking.stet). That each screen passes the right day is only tested.
+- Comparing two sets of restrictions finds every meter whose rules differ, with the right rules on each side (share/impact.stet). A day's timeline is right about whether parking is allowed at each minute (share/timeline.stet). The kind of rule that it names, who is first affected and when, and the warning about equal priorities are only tested.
+
+**Drafts**
+- A street's published rules change only when a manager publishes a submitted draft, and by exactly what it says. In turn, a draft that's marked as published has changed its street, and records truly what it replaced, when, and who published it.
+- Only its author changes what a draft says, and not while it's submitted or once it's published. That it then says what they typed is only tested.
+- A draft is never published over a restriction that differs from the one that it remembers, and no edit changes what it remembers, short of undoing that change. What it remembers is the version that came with the officer's change or removal (share/changes.stet, src/drafting.stet).
+- Publishing succeeds just when a manager names the current version of a submitted draft and of its street, and the draft has no clash, isn't needlessly empty and fits the limit (src/review.stet). Each change to a draft gives it a new version. Here and above, that the page sends the version that it showed is only tested.
+- Only a manager changes streets and permits, none is removed, and a street keeps its length. Nobody changes another's stays.
+
+The rules about how saved data may change are proved for every mutation, and are also checked as each is saved (src/rules.stet). They don't look at rows that an earlier release saved.
+
+**Secrets** (src/privacy.stet)
+- Adding, changing or discarding a draft makes no difference to the reply to a search, to the streets, to saved stays or to saving one, even in a refusal.
+- A resident's stays and usual permit make no difference to those replies for anyone else, or to the staff's replies about drafts and streets.
+- These cover the calls that the file lists, and not how long a reply takes. The other mutations and the list of people are only tested.
 
 ## What's only tested
-- Who can read what. Residents can't read drafts, and nobody can read another's stays. The compiler does check that only src/access.stet and the rules can unlock those rows.
-- That a manager publishes the version that they saw, even with races, lost replies and crashes.
-- The search's order and totals, the rechecking of saved stays, the accounts, and everything that the page draws.
+- Who may call what, such as that a resident can't open a draft. The compiler does check that only src/access.stet and the rules can unlock a draft or someone's stays.
+- London's clocks. src/london.tests compares them with the law at every change from 2000 to 2199, and checks that a stay takes in every minute that they show during it.
+- Races, lost replies and crashes. src/office_model.tests also compares two officers' work, in any order, with a plain model.
+- The accounts, and everything that the page draws. The tests read back its words, positions and classes. Nothing checks which color site/style.css gives a class.
 - Size. test/borough.sh searches 501 streets for a 31-day stay, which took about 0.13 seconds when it was written.
 
 ## Parts of Stet's that it doesn't use

@@ -48,6 +48,20 @@ test "only a stay that's offered can be saved, and saving it twice keeps one" {
   })
 }
 
+test "removing a stay or choosing a usual permit keeps the other stays" {
+  play(() => {
+    (office, ann) = (open_office(), joined("ann"))
+    office.publish([])
+    (from, to) = (march(2, "09:00"), march(2, "12:00"))
+    (removed, kept) = (stay_on(office, 0, 5, from, to), stay_on(office, 5, 10, from, to))
+    for stay in [removed, kept] { ann.send(Server.stays.save(stay)) }
+    ann.send(Server.stays.set_usual_permit("B"))
+    ann.send(Server.stays.remove(removed))
+    expect ann.send(Server.stays.mine()).stays.map(it => it.stay) == [kept]
+    expect ann.send(Server.stays.usual_permit()) == "B"
+  })
+}
+
 test "a saved stay is spoiled by publishing and not by a draft, and goes when it's over" {
   play(() => {
     (office, ann) = (open_office(), joined("ann"))

@@ -282,3 +282,22 @@ test "a clash is shown to the draft's author, who can discard the draft" with te
       and tab.texts(css("tbody .badge")) == ["Published", "Published"]
   })
 }
+
+test "a manager isn't told that residents get the rules of a street that has been replaced"
+    with test_tabs {
+  play(() => {
+    office = open_office()
+    office.publish([])
+    id = office.draft("Gas works", [covering(0, 80, suspension())])
+    office.submit(id)
+    office.hide_street()
+    street_id = office.manager.send(Server.streets.add("Amwell Street", "West side", 90))
+    Office { ..office, street_id }.publish([])
+
+    tab = office.manager.open_tab("/drafts/{id}")
+    tab.click("Publish")
+    tab.click("Publish now")
+    expect not tab.screen().contains("Residents now get these rules.")
+    expect tab.is_visible("Published. Residents won't get these rules while the street is hidden.")
+  })
+}

@@ -301,3 +301,29 @@ test "a manager isn't told that residents get the rules of a street that has bee
     expect tab.is_visible("Published. Residents won't get these rules while the street is hidden.")
   })
 }
+
+test "wherever a draft names its street, it says just when residents can't see that street"
+    with test_tabs {
+  play(() => {
+    office = open_office()
+    if each(true, false) { office.publish([]) }
+    if each(true, false) { office.hide_street() }
+    id = office.draft("Gas works", [covering(0, 80, suspension())])
+    office.submit(id)
+
+    tab = office.manager.open_tab("/drafts")
+    var said: List<Text> = [tab.texts(css("tbody tr"))[0]]
+    tab.click("Gas works")
+    said.push(tab.texts(css("main hgroup"))[0])
+    said.push(tab.texts(css("main > .alert")).join(" "))
+    tab.click("Publish")
+    said.push(tab.texts(css("dialog"))[0])
+    tab.click("Publish now")
+    said.push(tab.screen().lines().first_where(line => line.starts_with("Published.")) else "")
+
+    is_unseen = anonymous().send(Server.streets.list("")).total == 0
+    expect said.map(words => words.contains("hidden")) == List.filled(5, is_unseen)
+    expect said.any(words => words.contains("puts it there") or words.contains("at once"))
+      == not is_unseen
+  })
+}

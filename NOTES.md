@@ -58,6 +58,7 @@ The brief is silent on these. Each says what the program does today.
   of its own.
 - A street is in the guide once a draft for it is published, unless a manager hides it. Only a
   street's first draft may be empty, which says that it has no restrictions.
+- A hidden street's drafts can still be published, and each says that residents won't get its rules.
 - Two drafts for one street can both be published, unless they change the same restriction. Then the
   later one's author has to undo that change, and may make it again.
 - A search is for up to 31 days, and can't be for a stay that's over. It shows the 20 streets with

@@ -13,3 +13,8 @@ pub type Landmarks = List<Landmark> where it.size <= 30, "A street can have up t
 pub data Details { name: Label, side: Label, landmarks: Landmarks = [], is_hidden: Bool = false }
 
 pub fn Details.full_name(self) -> Text { "{@name}, {@side}" }
+
+// Staff also see hidden streets, and one may have the same name as the street that replaced it.
+pub fn Details.name_for_staff(self) -> Text {
+  if @is_hidden { "{@full_name()} (hidden)" } else { @full_name() }
+}

@@ -93,7 +93,7 @@ fn summary(db: State, staff: Staff, id: Str) -> Summary {
   Summary {
     id,
     title: saved.title,
-    street: access.any_street(db, staff, saved.street_id).details.full_name(),
+    street: access.any_street(db, staff, saved.street_id).details.name_for_staff(),
     author: account.name_of(db, saved.author_id),
     status: match saved.stage {
       :drafting => :drafting

@@ -11,13 +11,20 @@ import ../../src/drafts { ShownDraft, Summary }
 import ../../src/review
 import ./layout { Field }
 
+const unseen = "Residents won't get these rules while the street is hidden."
+
 pub view DraftButtons(draft: ShownDraft) {
   live decision = calls.deciding_on(draft.version)
   var is_retitling = false
   var is_sending_back = false
 
   fn publish() {
-    detail: Text = "Residents' answers for {draft.summary.street} change at once."
+    (detail, outcome): (Text, Text) = if draft.street.details.is_hidden {
+      (unseen, unseen)
+    } else {
+      ("Residents' answers for {draft.summary.street} change at once.", "Residents now get these rules.")
+    }
+
     if not await dialog.confirm(
       "Publish “{draft.summary.title}”?",
       detail: detail,
@@ -27,7 +34,7 @@ pub view DraftButtons(draft: ShownDraft) {
     }
 
     await Server.review.publish(@decision.seen)
-    toasts.show("Published. Residents now get these rules.", kind: :success)
+    toasts.show("Published. {outcome}", kind: :success)
   }
 
   fn discard() {

@@ -25,7 +25,9 @@ view DraftScreen(id: Text) at "/drafts/{id}" in Wide {
   if @draft.reason is some(reason) {
     <p class="alert warning reason">"A manager sent this back: {reason}"</p>
   }
-  if @draft.street.published_at is none {
+  if @draft.street.details.is_hidden {
+    <p class="alert warning">"This street is hidden, so residents get none of its rules."</p>
+  } else if @draft.street.published_at is none {
     <p class="alert">"This street isn't in the guide yet. Publishing a draft puts it there."</p>
   }
   <div class="card stack">

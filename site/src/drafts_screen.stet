@@ -133,10 +133,8 @@ pub view StartDraft(street_id: Text? = none) {
   }
 }
 
-// A hidden street may have the same name as the one that replaced it.
 fn option(street: ShownStreet) -> combobox.Option {
-  mark: Text = if street.details.is_hidden { " (hidden)" } else { "" }
-  combobox.Option { value: street.id, label: street.details.full_name() + mark }
+  combobox.Option { value: street.id, label: street.details.name_for_staff() }
 }
 
 view StreetField() {

@@ -5,8 +5,9 @@ import ../share/examples { covering, suspension }
 import ../share/street { Landmark, Landmarks }
 import ./account { joined, signed_in }
 import ./main { play }
-import ./office { open_office, usual_rules }
+import ./office { Office, open_office, usual_rules }
 import ./people { invited }
+import ./search
 
 with scenarios
 
@@ -162,5 +163,22 @@ test "each landmark's label starts or ends at its meter" with test_tabs {
       == "left: 10%; width: 50%;"
     expect tab.attribute(css(".landmarks .leans-left", text: "School"), "style")
       == "left: 25%; width: 50%;"
+  })
+}
+
+test "a street is found, and isn't listed twice, when its name is typed as a phone would" {
+  play(() => {
+    manager = signed_in("manager")
+    street_id = manager.send(Server.streets.add("St John's Street", "West side", 80))
+    Office { manager, officer: manager, street_id }.publish([])
+    for typed in ["St John's Street ", "St. Johns", "St John's Street West"] {
+      expect anonymous().send(Server.search.find(:usual, none, none, typed)).outcome
+          is :found(found)
+        and found.searched == 1
+      expect anonymous().send(Server.streets.list(typed)).total == 1
+    }
+
+    expect manager.send(Server.streets.add("St John’s Street", "West side", 80)) fails e
+      and e.message.contains("already listed")
   })
 }

@@ -182,3 +182,58 @@ test "a street is found, and isn't listed twice, when its name is typed as a pho
       and e.message.contains("already listed")
   })
 }
+
+// None of these is part of another.
+table Word | plain: Str | fancy: Str {
+  saint    | "st"       | "St."
+  johns    | "john's"   | "John’s"
+  marys    | "marys"    | "MARY'S"
+  cafe     | "cafe"     | "Café"
+  twelve   | "12"       | "(12)"
+}
+
+table Gap    | text: Str {
+  space      | " "
+  spaces     | "  "
+  hard_space | "\u{a0}"
+  comma      | ", "
+  hyphen     | "-"
+}
+
+data Written { word: Word, is_fancy: Bool, gap: Gap }
+type Spelling = List<Written> where 1 <= it.size <= 3
+
+fn spelled(spelling: Spelling) -> Label {
+  Label(
+    spelling
+      .map(it => "{if it.is_fancy { it.word.fancy } else { it.word.plain }}{it.gap.text}")
+      .join("")
+  )
+}
+
+test "only a name's words decide whether a street is found, or is already listed" (
+  saved: Spelling,
+  typed: Spelling,
+) {
+  var db = State {}
+  db.streets.insert("saved", Street {
+    details: Details { name: spelled(saved), side: "North" },
+    length: 9,
+  })
+
+  (words, wanted) = (saved.map(it => it.word), typed.map(it => it.word))
+
+  var is_part = false
+  for at in 0..words.size {
+    if words[at..min(at + wanted.size, words.size)] == wanted { is_part = true }
+  }
+
+  expect with_name(db, spelled(typed)).has("saved") == is_part
+
+  var is_listed = false
+  check_is_distinct(db, "new", Details { name: spelled(typed), side: "north " }) catch _ {
+    is_listed = true
+  }
+
+  expect is_listed == (words == wanted)
+}

@@ -1,5 +1,5 @@
 // Publishes 500 ordinary streets and one that's as long and as crowded as a street can be. Then it
-// checks a 31-day search, before and after the server is killed.
+// checks a 31-day search, before and after the server is killed, and a visitor's longest text.
 import assert from "node:assert/strict";
 import { spawn } from "node:child_process";
 import { once } from "node:events";
@@ -62,6 +62,17 @@ async function checkSearch() {
   assert.equal(found.streets[0].details.name, "Long Road");
 }
 
+// The quickest of three tries, in milliseconds.
+async function timeLongName() {
+  let quickest = Infinity;
+  for (const _ of numbers(3)) {
+    const began = performance.now();
+    await call("search/find", { choice: "usual", street_name: "É".repeat(900_000) });
+    quickest = Math.min(quickest, performance.now() - began);
+  }
+  return quickest;
+}
+
 const numbers = count => [...Array(count).keys()];
 const residents = { holders: ["R1"] };
 const ordinary = [
@@ -74,9 +85,12 @@ try {
   await call("account/sign_in", manager);
   await call("permits/add", { code: "R1", name: "Resident" });
   await publish("Long Road", 5_000, numbers(60).map(i => restriction(i, 5_000 - i, i, residents)));
+  const withOneStreet = await timeLongName();
   await Promise.all(numbers(10).map(async worker => {
     for (const i of numbers(50)) await publish(`Road ${worker * 50 + i}`, 200, ordinary);
   }));
+  const withAll = await timeLongName();
+  assert.ok(withAll < 10 * withOneStreet + 200, `A long name took ${withAll} ms, up from ${withOneStreet}.`);
   await checkSearch();
   await kill();
   await start();

@@ -1,5 +1,6 @@
 // Publishes 500 ordinary streets and one that's as long and as crowded as a street can be. Then it
-// checks a 31-day search, before and after the server is killed, and a visitor's longest text.
+// checks that a visitor's longest texts cost no more than with one street, and checks a 31-day
+// search, before and after the server is killed.
 import assert from "node:assert/strict";
 import { spawn } from "node:child_process";
 import { once } from "node:events";
@@ -23,14 +24,14 @@ async function kill() {
   await once(server, "exit");
 }
 
-async function call(name, args) {
+async function call(name, args, status = 200) {
   const reply = await fetch(`http://127.0.0.1:${port}/_calls/${name}`, {
     method: "POST",
     headers: { "content-type": "application/json", cookie },
     body: JSON.stringify(args),
   });
   const text = await reply.text();
-  assert.equal(reply.status, 200, `${name}: ${text}`);
+  assert.equal(reply.status, status, `${name}: ${text}`);
   cookie ||= reply.headers.getSetCookie().map(line => line.split(";")[0]).join("; ");
   return JSON.parse(text);
 }
@@ -62,15 +63,26 @@ async function checkSearch() {
   assert.equal(found.streets[0].details.name, "Long Road");
 }
 
-// The quickest of three tries, in milliseconds.
-async function timeLongName() {
-  let quickest = Infinity;
-  for (const _ of numbers(3)) {
+// Each text that a visitor can send to a query, as long as a request can hold.
+const longCalls = ["É", "a", "r ", "o’"].flatMap(piece => {
+  const text = piece.repeat(1_800_000 / Buffer.byteLength(piece));
+  return [
+    [`search/find by "${piece}"`, "search/find", { choice: "usual", street_name: text }],
+    [`search/find for "${piece}"`, "search/find", { choice: { chosen: text }, street_name: "" }],
+    [`streets/list by "${piece}"`, "streets/list", { name: text }],
+    [`streets/one at "${piece}"`, "streets/one", { id: text }, 404],
+  ];
+});
+
+// The quickest of three tries at each, in milliseconds.
+async function timeLongCalls() {
+  const times = new Map();
+  for (const [label, name, args, status] of [...longCalls, ...longCalls, ...longCalls]) {
     const began = performance.now();
-    await call("search/find", { choice: "usual", street_name: "É".repeat(900_000) });
-    quickest = Math.min(quickest, performance.now() - began);
+    await call(name, args, status);
+    times.set(label, Math.min(times.get(label) ?? Infinity, Math.round(performance.now() - began)));
   }
-  return quickest;
+  return times;
 }
 
 const numbers = count => [...Array(count).keys()];
@@ -85,12 +97,12 @@ try {
   await call("account/sign_in", manager);
   await call("permits/add", { code: "R1", name: "Resident" });
   await publish("Long Road", 5_000, numbers(60).map(i => restriction(i, 5_000 - i, i, residents)));
-  const withOneStreet = await timeLongName();
+  const withOneStreet = await timeLongCalls();
   await Promise.all(numbers(10).map(async worker => {
     for (const i of numbers(50)) await publish(`Road ${worker * 50 + i}`, 200, ordinary);
   }));
-  const withAll = await timeLongName();
-  assert.ok(withAll < 10 * withOneStreet + 200, `A long name took ${withAll} ms, up from ${withOneStreet}.`);
+  const slower = [...await timeLongCalls()].filter(([label, ms]) => ms > 10 * withOneStreet.get(label) + 200);
+  assert.deepEqual(slower, [], "A long text mustn't be read again for each street.");
   await checkSearch();
   await kill();
   await start();

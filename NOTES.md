@@ -56,6 +56,8 @@ The brief is silent on these. Each says what the program does today.
   officer removes it. One with no day still to come can't be added.
 - A street has up to 60 restrictions, 30 landmarks and 5,000 meters. Each side of a road is a street
   of its own.
+- Street names are compared by their words, so case, accents, spacing and punctuation make no
+  difference to a search. Two streets can't have the same name and side, unless one is hidden.
 - A street is in the guide once a draft for it is published, unless a manager hides it. Only a
   street's first draft may be empty, which says that it has no restrictions.
 - A hidden street's drafts can still be published, and each says that residents won't get its rules.

@@ -1,7 +1,6 @@
 // The streets, which a manager adds and describes.
 import calls { Edit }
 import text_search
-import unicode
 import server/backend { Now, Staff, Tx, User }
 import ../share/clock { Day }
 import ../share/restriction { Restriction }
@@ -49,13 +48,14 @@ pub fn with_name(db: State, name: Str) -> List<Text> {
     if is_named(db, id, name) { result.has(id) }
   }
 
+  wanted = plain(name)  // Anyone can send a very long name, so it's only read once.
   db.streets.all().to_list().filter_map(((id, street)) => {
-    if text_search.contains(street.details.full_name(), name) { copy id } else { none }
+    if plain(street.details.full_name()).contains(wanted) { copy id } else { none }
   })
 }
 
 pub spec fn is_named(db: State, id: Str, name: Str) -> Bool {
-  db.streets.row(id) is some(street) and text_search.contains(street.details.full_name(), name)
+  db.streets.row(id) is some(street) and plain(street.details.full_name()).contains(plain(name))
 }
 
 export query one(user: User?, db: State, id: Text) -> ShownStreet by anyone {
@@ -113,5 +113,16 @@ fn check_is_distinct(db: State, id: Str, details: Details) {
 
 pub fn sort_key(details: Details) -> (Text, Text) { (plain(details.name), plain(details.side)) }
 
-// Neither case nor spacing tells two names apart.
-fn plain(name: Str) -> Text { unicode.name_key(name).words().list().join(" ") }
+// Only their words tell two names apart, and not case, accents, spacing or punctuation.
+fn plain(name: Str) -> Text {
+  var spaced = ""
+  for letter in text_search.fold(name).chars {
+    match letter {
+      '\'' => {}  // "John's" is also written "Johns".
+      '!'..='/' | ':'..='@' | '['..='`' | '{'..='~' => spaced.push(' ')
+      else => spaced.push_char(letter)
+    }
+  }
+
+  spaced.words().list().join(" ")
+}

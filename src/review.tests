@@ -124,6 +124,23 @@ test "a draft doesn't overwrite a change that was published while it waited" {
   })
 }
 
+test "an officer who types back a version that has since been replaced doesn't lose that edit" {
+  play(() => {
+    office = open_office()
+    first = covering(10, 60, resident_hours())
+    office.publish([first])
+    id = draft_longer_bay(office, 70)
+    office.submit_and_publish(draft_longer_bay(office, 50))
+
+    bay_id = office.officer.send(Server.drafts.one(id)).changes.keys()[0]
+    back = Edit.of(covering(10, 70, resident_hours()), first)
+    expect office.officer.send(Server.drafting.change_restriction(id, bay_id, back)) == first
+    shown = office.officer.send(Server.drafts.one(id))
+    expect changes.apply(shown.base, shown.changes).values() == [first]
+    expect office.submit(id) fails e and e.message.contains("changed the same restriction")
+  })
+}
+
 test "an officer can't change or remove a restriction that was republished since they saw it" {
   play(() => {
     office = open_office()

@@ -62,6 +62,9 @@ pub fn add(edit changes: Changes, id: Str, added: Restriction) {
 // Notes what a restriction should become. A second change keeps the first one's `before`, so
 // editing again doesn't hide a clash.
 pub fn record(edit changes: Changes, published: Restrictions, id: Str, after: Restriction?) {
+  // The draft then says what was asked for, whatever has been published meanwhile.
+  claim apply(published, changes).get(id) == after
+
   spec first_seen = remembered(old changes, published, id)
   claim if changes.get(id) is some(change) {
     change.before == first_seen and change.after == after and after != first_seen

@@ -69,6 +69,9 @@ export mutation change_restriction(
     }
   }
 
+  // The officer is told truly what their draft now says.
+  claim if succeeds { says(db, id, restriction_id, result) }
+
   saved = access.draft_for(db, staff, tx, id, :change)
   typed = change.over(current(db, saved, restriction_id))
   changed = accepted(db, staff, saved, typed, tx.now)
@@ -90,6 +93,8 @@ export mutation remove_restriction(
     }
   }
 
+  claim if succeeds { says(db, id, restriction_id, none) }
+
   saved = access.draft_for(db, staff, tx, id, :change)
   seen.check_unchanged(current(db, saved, restriction_id))
   record(edit db, id, saved, restriction_id, none, tx.now)
@@ -106,6 +111,13 @@ export mutation undo(staff: Staff, edit db: State, edit tx: Tx, id: Text, restri
 spec fn newly_replaced(before: State, after: State, id: Str, restriction_id: Str) -> Restriction? {
   version = after.draft(id)?.changes.get(restriction_id)?.before
   if version == before.draft(id)?.changes.get(restriction_id)?.before { none } else { version }
+}
+
+// Whether the draft would leave a restriction like this.
+spec fn says(db: State, id: Str, restriction_id: Str, wanted: Restriction?) -> Bool {
+  saved = db.draft(id) else return false
+  if saved.changes.get(restriction_id) is some(change) { return change.after == wanted }
+  db.plans.row(saved.street_id)?.restrictions.get(restriction_id) == wanted
 }
 
 fn proposed(db: State, saved: Draft) -> changes.Restrictions {
@@ -126,6 +138,7 @@ fn record(
   now: Moment,
 ) {
   proved require identical(db.draft(id), some(saved))
+  claim says(db, id, restriction_id, after)
   claim every any_id: Text {
     if newly_replaced(old db, db, id, any_id) is some(version) {
       any_id == restriction_id and proposed(old db, old saved).get(restriction_id) == version

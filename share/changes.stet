@@ -60,16 +60,17 @@ pub fn add(edit changes: Changes, id: Str, added: Restriction) {
 }
 
 // Notes what a restriction should become. A second change keeps the first one's `before`, so
-// editing again doesn't hide a clash.
+// editing again doesn't hide a clash. Putting it back by hand is no change, unless there's a clash.
 pub fn record(edit changes: Changes, published: Restrictions, id: Str, after: Restriction?) {
   // The draft then says what was asked for, whatever has been published meanwhile.
   claim apply(published, changes).get(id) == after
 
   spec first_seen = remembered(old changes, published, id)
+  spec is_put_back = after == first_seen and after == published.get(id)
   claim if changes.get(id) is some(change) {
-    change.before == first_seen and change.after == after and after != first_seen
+    change.before == first_seen and change.after == after and not is_put_back
   } else {
-    after == first_seen
+    is_put_back
   }
 
   claim every other: Text {
@@ -82,7 +83,11 @@ pub fn record(edit changes: Changes, published: Restrictions, id: Str, after: Re
     copy published.get(id)
   }
 
-  if before == after { _ = changes.swap_remove(id) } else { changes[id] = Change { before, after } }
+  if after == before and after == published.get(id) {
+    _ = changes.swap_remove(id)
+  } else {
+    changes[id] = Change { before, after }
+  }
 }
 
 // The restriction as it was when a draft first changed it, or as it is now if it hasn't.

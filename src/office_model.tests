@@ -42,7 +42,7 @@ fn Model.proposed(self, who: Who, place: Int) -> Int {
 fn Model.wish(edit self, who: Who, place: Int, wants: Int) {
   saw = @wishes[who].get(place)?.saw else @lengths[place]
   _ = @wishes[who].swap_remove(place)
-  if wants != saw { @wishes[who][place] = Wish { saw, wants } }
+  if wants != saw or wants != @lengths[place] { @wishes[who][place] = Wish { saw, wants } }
 }
 
 fn Model.may_publish(self, who: Who) -> Bool {
@@ -146,6 +146,6 @@ test "drafts and answers agree with a plain model" (steps: Steps) with scenarios
 test "a clash stands through another edit, and is settled by undoing the change" with scenarios {
   play(() => check_against_model([
     :resize(0, 0, 3), :add(0), each(:resize(1, 0, 1), :remove(1, 0)), :publish(1), :publish(0),
-    :resize(0, 0, 1), :publish(0), :crash, :undo(0, 0), :resize(0, 0, 3), :publish(0),
+    :resize(0, 0, each(1, 2)), :publish(0), :crash, :undo(0, 0), :resize(0, 0, 3), :publish(0),
   ]))
 }

@@ -19,21 +19,18 @@ pub view DraftButtons(draft: ShownDraft) {
   var is_sending_back = false
 
   fn publish() {
-    (detail, outcome): (Text, Text) = if draft.street.details.is_hidden {
-      (unseen, unseen)
-    } else {
-      ("Residents' answers for {draft.summary.street} change at once.", "Residents now get these rules.")
-    }
-
+    is_hidden = draft.street.details.is_hidden
+    effect: Text = "Residents' answers for {draft.summary.street} change at once."
     if not await dialog.confirm(
       "Publish “{draft.summary.title}”?",
-      detail: detail,
+      detail: if is_hidden { unseen } else { effect },
       accept: "Publish now",
     ) {
       return
     }
 
     await Server.review.publish(@decision.seen)
+    outcome = if is_hidden { unseen } else { "Residents now get these rules." }
     toasts.show("Published. {outcome}", kind: :success)
   }
 

@@ -344,3 +344,24 @@ test "wherever a draft names its street, it says just when residents can't see t
       == not is_unseen
   })
 }
+
+test "a manager doesn't send back a draft that was put right while they were reading"
+    with test_tabs {
+  play(() => {
+    office = open_office()
+    id = office.draft("First rules", usual_rules())
+    office.submit(id)
+    tab = office.manager.open_tab("/drafts/{id}")
+    office.officer.send(Server.review.take_back(office.seen(id)))
+    office.officer.send(Server.drafting.add_restriction(id, covering(0, 80, suspension())))
+    office.submit(id)
+    wait(3s)
+
+    tab.click("Send back")
+    tab.type("What should change?", "Add the suspension.")
+    tab.click("Send")
+    expect office.manager.send(Server.drafts.one(id)).summary.status == :submitted
+    expect tab.has_text(css("dialog"), "this has changed since you opened it")
+    expect tab.value("What should change?") == "Add the suspension."
+  })
+}

@@ -1,6 +1,6 @@
 import calls { Edit }
 import tasks
-import test_tabs { css }
+import test_tabs { BrowserTab, css }
 import server/scenarios { anonymous, kill, start, wait }
 import ../share/examples { covering, resident_hours, suspension }
 import ../share/restriction { Meter, Restriction }
@@ -363,5 +363,40 @@ test "a manager doesn't send back a draft that was put right while they were rea
     expect office.manager.send(Server.drafts.one(id)).summary.status == :submitted
     expect tab.has_text(css("dialog"), "this has changed since you opened it")
     expect tab.value("What should change?") == "Add the suspension."
+  })
+}
+
+type Decision = submit | take_back | send_back | discard | publish
+
+fn decide(tab: BrowserTab, decision: Decision) {
+  match decision {
+    :submit => tab.click("Submit for review")
+    :take_back => tab.click("Take back")
+    :send_back => {
+      if tab.count(css("textarea")) == 0 { tab.click("Send back") }
+      tab.type("What should change?", "Name the zone.")
+      tab.click("Send")
+    }
+    :discard => for label in ["More", "Discard draft", "Discard"] { tab.click(label) }
+    :publish => for label in ["Publish", "Publish now"] { tab.click(label) }
+  }
+}
+
+test "every decision is stopped once if the draft's street changed while it was shown"
+    with test_tabs {
+  play(() => {
+    office = open_office()
+    own = Office { ..office, officer: office.manager }  // A manager's own draft has every button.
+    (id, decision) = (own.draft("First rules", usual_rules()), each(Decision.all))
+    if decision != :submit { own.submit(id) }
+    tab = office.manager.open_tab("/drafts/{id}")
+    office.publish([covering(0, 9, suspension())])
+    wait(3s)
+
+    before = office.manager.send(Server.drafts.list())
+    decide(tab, decision)
+    expect office.manager.send(Server.drafts.list()) == before
+    decide(tab, decision)
+    expect office.manager.send(Server.drafts.list()) != before
   })
 }

@@ -39,7 +39,7 @@ The brief is silent on these. Each says what the program does today.
 - A street's rules change only when a manager publishes a submitted draft, and then by exactly what
   that draft says.
 - A manager publishes what they saw. If the draft, or its street's rules or details, have changed
-  since, they're asked to look again.
+  since, they're asked to look again. So is anyone who makes any other decision about a draft.
 - Publishing a draft never overwrites a change to a restriction that its author hasn't seen.
 - Only its author changes what a draft says, and not while it's waiting for a manager.
 - A published draft is the street's history. It records what it replaced, when and by whom, and is

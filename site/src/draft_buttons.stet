@@ -1,5 +1,5 @@
 // The steps that someone may take with a draft. The server says which those are.
-import calls
+import calls { Seen }
 import editing { Draft }
 import icons { Icon }
 import router
@@ -7,7 +7,7 @@ import widgets/dialog
 import widgets/menus
 import widgets/toasts
 import ../../src/drafting
-import ../../src/drafts { ShownDraft, Summary }
+import ../../src/drafts { ShownDraft, Summary, Version }
 import ../../src/review
 import ./layout { Field }
 
@@ -78,7 +78,11 @@ pub view DraftButtons(draft: ShownDraft) {
     <RetitleDialog summary={draft.summary} on.close={@is_retitling = false}/>
   }
   if @is_sending_back {
-    <SendBackDialog draft={draft} on.close={@is_sending_back = false}/>
+    <SendBackDialog
+      author={draft.summary.author}
+      seen={@decision.seen}
+      on.close={@is_sending_back = false}
+    />
   }
 }
 
@@ -104,17 +108,16 @@ view RetitleDialog(summary: Summary, on.close) {
   </dialog.Dialog>
 }
 
-view SendBackDialog(draft: ShownDraft, on.close) {
-  live decision = calls.deciding_on(draft.version)
-
+// It's given `seen`, since a decision that began here would miss a change from before it opened.
+view SendBackDialog(author: Str, seen: Seen<Version>, on.close) {
   <dialog.Dialog aria-label="Send the draft back" on.close={on.close()}>
     <form
       on.submit={
-        await Server.review.send_back(@decision.seen, form)
+        await Server.review.send_back(seen, form)
         await on.close()
       }
     >
-      <h2>"Send it back to {draft.summary.author}"</h2>
+      <h2>"Send it back to {author}"</h2>
       <label>
         "What should change?" <textarea name="reason" rows="4" required autofocus></textarea>
       </label>

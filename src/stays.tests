@@ -174,3 +174,20 @@ test "a saved stay says when to move, and a spoiled one leads to the same search
       and tab.count(css(".result .success")) == 0
   })
 }
+
+test "a resident who has to move is offered curb whose restriction is already over" with test_tabs {
+  play(() => {
+    (office, ann) = (open_office(), joined("ann"))
+    office.publish([covering(10, 80, examples.loading_period())])
+    ann.send(Server.stays.save(stay_on(office, 0, 10, march(1, "09:00"), march(2, "06:00"))))
+    wait(3h)
+    office.publish([
+      covering(0, 10, rule(:suspension, 90, hours(every_day, "13:00", "18:00"), :nobody)),
+    ])
+
+    tab = ann.open_tab("/stays")
+    tab.click("Find somewhere else")
+    expect tab.texts(css(".totals > *"))
+      == ["70 m of curb on 1 street", "Permit R1 · Mon 1 Mar, 12:00 to Tue 2 Mar, 06:00"]
+  })
+}

@@ -191,3 +191,34 @@ test "a resident who has to move is offered curb whose restriction is already ov
       == ["70 m of curb on 1 street", "Permit R1 · Mon 1 Mar, 12:00 to Tue 2 Mar, 06:00"]
   })
 }
+
+test "at any time, the search for somewhere else offers just what would be marked as allowed"
+    with test_tabs {
+  play(() => {
+    (office, ann) = (open_office(), joined("ann"))
+    office.publish([])
+
+    // The stays end in the hour that comes twice, and each part of the street closes at another
+    // time.
+    one_am = clock.minute_at(examples.date("2027-10-31"), examples.clock_time("01:00"))
+    var closures = List<restriction.Restriction>()
+    for i, (starts, ends) in [
+      ("00:00", "00:00"), ("22:00", "23:00"), ("00:10", "00:20"), ("01:05", "01:10"),
+      ("03:00", "04:00"),
+    ] {
+      (first, last) = (Meter(i * 16), Meter(i * 16 + 16))
+      ann.send(Server.stays.save(stay_on(office, first, last, one_am - 180, one_am + 30)))
+      closures.push(
+        covering(first, last, rule(:no_waiting, 9, hours(every_day, starts, ends), :nobody))
+      )
+    }
+
+    office.publish(closures)
+    until_one_am = 243 * 24h + 15h
+    wait(until_one_am + 1m * each(-240, -121, -120, -1, 15, 45, 75))
+    tab = account.signed_in("ann").open_tab("/stays")
+    allowed = tab.texts(css(".stay:has(.badge.success) li a"))
+    tab.click(css(".stay:first-of-type a.button"))
+    expect tab.texts(css(".offers div a")) == allowed and allowed.has("64–80 m")
+  })
+}

@@ -72,5 +72,6 @@ The brief is silent on these. Each says what the program does today.
   whole history.
 - A resident can save up to 30 stays, each of which has to be offered at the time. Saving reserves
   nothing. What's left of a stay is checked whenever it's shown, and no mail is sent if it's spoiled.
+  "Find somewhere else" searches for what's left of it.
 - The sample streets can only be loaded into a guide that has none. They can be hidden afterward,
   but not removed.

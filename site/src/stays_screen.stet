@@ -1,7 +1,7 @@
 // A resident's saved stays, each checked against the rules as they are now.
 import icons { Icon }
 import widgets/toasts
-import ../../share/clock { Day }
+import ../../share/clock { Minute, Period }
 import ../../share/permit { PermitCode }
 import ../../src/permits
 import ../../src/stays { CheckedStay }
@@ -32,7 +32,7 @@ view StaysScreen() at "/stays" in Narrow {
     </p>
   }
   for checked in @mine.stays key checked.stay {
-    <StayCard checked={checked} today={clock.day_of(@mine.now)}/>
+    <StayCard checked={checked} now={@mine.now}/>
   }
   <section>
     <label>
@@ -44,9 +44,16 @@ view StaysScreen() at "/stays" in Narrow {
   </section>
 }
 
-view StayCard(checked: CheckedStay, today: Day) {
+// In the hour that comes twice, the clock can be past the end of a stay that isn't over. A search
+// for its last minute then takes in all of that hour.
+fn still_to_come(stay: Period, now: Minute) -> Period {
+  Period { start: max(stay.start, min(now, stay.end - 1)), end: stay.end }
+}
+
+view StayCard(checked: CheckedStay, now: Minute) {
   live stay = checked.stay
-  live times = words.period(@stay.period(), today)
+  live today = clock.day_of(now)
+  live times = words.period(@stay.period(), @today)
 
   <article class="card stack result stay">
     <header class="row">
@@ -66,8 +73,8 @@ view StayCard(checked: CheckedStay, today: Day) {
             <div>
               <Place street={street} answer={answer} permit={@stay.permit}/>
               match answer.verdict {
-                :offered(move_by) => <small>{answers.deadline(move_by, today)}</small>
-                :refused(refusal) => <small class="danger">{answers.reason(refusal, today)}</small>
+                :offered(move_by) => <small>{answers.deadline(move_by, @today)}</small>
+                :refused(refusal) => <small class="danger">{answers.reason(refusal, @today)}</small>
               }
             </div>
           </li>
@@ -80,7 +87,11 @@ view StayCard(checked: CheckedStay, today: Day) {
       if not checked.is_allowed {
         <a
           class="button small"
-          href={search_form.address(@stay.permit else week.no_permit, @stay.period(), "")}
+          href={search_form.address(
+            @stay.permit else week.no_permit,
+            still_to_come(@stay.period(), now),
+            "",
+          )}
         >
           "Find somewhere else"
         </a>

@@ -174,3 +174,15 @@ test "the next two hours are two hours, on the night that the clocks go forward"
     expect tab.texts(css(".totals p")) == ["No permit · Sun 28 Mar, 00:30 to 03:30"]
   })
 }
+
+test "a preset that's chosen again puts back a time that was typed since" with test_tabs {
+  play(() => {
+    open_office().publish([])
+    tab = anonymous().open_tab("/")
+    tab.click("Tomorrow, 9 to 5")
+    tab.type("Leave at", "20:00")
+    tab.click("Tomorrow, 9 to 5")
+    expect tab.texts(css(".totals p")) == ["No permit · Tue 2 Mar, 09:00 to 17:00"]
+    expect tab.value("Leave at") == "17:00"
+  })
+}

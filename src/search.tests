@@ -186,3 +186,32 @@ test "a preset that's chosen again puts back a time that was typed since" with t
     expect tab.value("Leave at") == "17:00"
   })
 }
+
+test "after any search, the form shows the question that was answered" with test_tabs {
+  play(() => {
+    open_office().publish([])
+    entries: List<(Str, Str)> = [
+      ("Arrive on", "2027-03-03"), ("Arrive at", "07:00"), ("Leave on", "2027-03-09"),
+      ("Leave at", "20:00"), ("Your permit", "B · Business"), ("Street", "amwell"),
+    ]
+
+    tab = anonymous().open_tab("/")
+    press: Text = each(
+      "Next 2 hours",
+      "Overnight",
+      "Tomorrow, 9 to 5",
+      "The weekend",
+      role(:button, "Find parking"),
+    )
+    tab.click(press)
+    for (field, typed) in entries {
+      tab.type(field, typed)
+      tab.click(press)
+      afresh = anonymous().open_tab(tab.address())
+      expect entries.map(it => tab.value(it.0)) == entries.map(it => afresh.value(it.0))
+      afresh.close()
+    }
+
+    expect tab.value("Your permit") == "B" and tab.value("Street") == "amwell"
+  })
+}

@@ -55,9 +55,13 @@ pub view SearchForm(search: Search, street: Str, permits: [Permit]) {
   var permit: Text = search.permit else week.no_permit
   var name: Text = street
 
+  // The times start afresh at each preset, even one that leaves the address as it was.
+  var presets_chosen = 0
+
   // The screen may have been open for hours, so this asks what the time is.
   fn choose(preset: Preset) {
     soon = await Server.search.next_two_hours()
+    @presets_chosen += 1
     router.push(address(@permit, preset.stay(soon), @name))
   }
 
@@ -66,7 +70,7 @@ pub view SearchForm(search: Search, street: Str, permits: [Permit]) {
       "Your permit"
       <select value={edit @permit}><PermitOptions permits={permits}/></select>
     </label>
-    <fieldset>
+    <fieldset key={@presets_chosen}>
       <Field
         label="Arrive on"
         type="date"
@@ -83,7 +87,7 @@ pub view SearchForm(search: Search, street: Str, permits: [Permit]) {
         required
       />
     </fieldset>
-    <fieldset>
+    <fieldset key={@presets_chosen}>
       <Field
         label="Leave on"
         type="date"

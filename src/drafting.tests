@@ -6,6 +6,7 @@ import ./drafts
 import ./main { play }
 import ./office { open_office, usual_rules }
 import ./people { invited }
+import ./permits
 import ./streets { drawn }
 
 with scenarios
@@ -176,5 +177,18 @@ test "an officer changes, removes and restores published restrictions" with test
     expect tab.texts(css(".rule-change :is(strong, .badge)")) == ["Loading only", "Goes"]
     expect tab.count(css(".days .gained")) == 5 and tab.count(css(".days .lost")) == 0
     expect office.manager.open_tab(tab.address()).count(css(".restrictions button")) == 0
+  })
+}
+
+test "a disabled bay isn't given to business permits unless the officer says so" with test_tabs {
+  play(() => {
+    office = open_office()
+    office.manager.send(Server.permits.add("BLUE", "Blue Badge"))
+    tab = office.officer.open_tab("/drafts/{office.draft("Disabled bay", [])}")
+    tab.click("Add a restriction")
+    tab.type("Kind", "Disabled bay")
+    tab.click("BLUE · Blue Badge")
+    tab.click("Add to draft")
+    expect tab.texts(css(listed))[2] == "BLUE permit holders only · Priority 30"
   })
 }

@@ -1,6 +1,7 @@
 import test_tabs { css }
 import server/scenarios { wait }
 import ../share/examples { between, covering, hours, resident_hours, rule, suspension, weekdays }
+import ../share/restriction { Kind }
 import ./account { joined }
 import ./drafts
 import ./main { play }
@@ -190,5 +191,26 @@ test "a disabled bay isn't given to business permits unless the officer says so"
     tab.click("BLUE · Blue Badge")
     tab.click("Add to draft")
     expect tab.texts(css(listed))[2] == "BLUE permit holders only · Priority 30"
+  })
+}
+
+test "a new restriction of any kind is drawn as it's typed, and names only permits that were ticked"
+    with test_tabs {
+  play(() => {
+    office = open_office()
+    id = office.draft("Bays", [])
+    tab = office.officer.open_tab("/drafts/{id}")
+    tab.click("Add a restriction")
+    if each([none] + Kind.all.map(it => some(it))) is some(kind) { tab.type("Kind", kind.label) }
+    tab.type("To meter", "20")
+    expect drawn(tab, ".preview .changed") == ["0–20 m changes | left: 0%; width: 25%;"]
+
+    tab.type("Who may park", "Holders of certain permits")
+    tab.click("Add to draft")
+    expect tab.texts(css("dialog .field-error")) == ["Choose at least one permit."]
+    tab.click("R1 · Resident")
+    tab.click("Add to draft")
+    added = office.officer.send(Server.drafts.one(id)).changes.values()
+    expect added.map(it => it.after?.rule.allows) == [some(:holders(["R1"]))]
   })
 }

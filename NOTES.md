@@ -54,6 +54,7 @@ The brief is silent on these. Each says what the program does today.
   which they start. So 00:00 to 00:00 is all day.
 - A restriction that has ended is left out of the drawings, and stays in a draft's list until an
   officer removes it. One with no day still to come can't be added.
+- Choosing a new restriction's kind fills in its priority and who may park, but never a permit.
 - A street has up to 60 restrictions, 30 landmarks and 5,000 meters. Each side of a road is a street
   of its own.
 - Street names are compared by their words, so case, accents, spacing and punctuation make no

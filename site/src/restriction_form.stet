@@ -5,31 +5,40 @@ import widgets/dialog
 import ../../share/changes
 import ../../share/clock { Weekday }
 import ../../share/permit { Permit }
-import ../../share/restriction { Allowed, Kind, Priority, Restriction, Rule, Span }
+import ../../share/restriction { Kind, Priority, Restriction, Rule, Span }
 import ../../share/schedule { Schedule }
+import ../../share/street { Length }
 import ../../src/drafting
 import ../../src/drafts { ShownDraft }
 import ./comparison { BeforeAndAfter }
 import ./layout { Field }
 
 // A new restriction starts out as resident hours along the whole street.
-fn suggestion(draft: ShownDraft, permits: [Permit]) -> Restriction {
-  schedule = Schedule {
+fn suggest(edit new: Draft<Restriction>, length: Length) {
+  new.span.set(Span { start: 0, end: length })
+  new.rule.kind.set(:permit_bay)
+  new.rule.schedule.set(Schedule {
     days: [:monday, :tuesday, :wednesday, :thursday, :friday],
     starts: time.TimeOfDay { hour: 8, minute: 30, second: 0, ms: 0 },
     ends: time.TimeOfDay { hour: 18, minute: 30, second: 0, ms: 0 },
-  }
+  })
 
-  kind = Kind.permit_bay
-  rule = Rule {
-    kind,
-    note: "",
-    priority: usual_priority(kind),
-    schedule,
-    allows: usually_allowed(kind, permits),
-  }
+  follow_kind(edit new.rule)
+}
 
-  Restriction { span: Span { start: 0, end: draft.street.length }, rule }
+// Fills in what's usual for the kind. Only the officer knows which permits a bay is for.
+fn follow_kind(edit rule: Draft<Rule>) {
+  kind = rule.kind.value() else return
+  rule.priority.set(usual_priority(kind))
+  match kind {
+    :free_parking => rule.allows.set(:everyone)
+    :permit_bay | :disabled_bay => {
+      // A case can only be chosen with a valid value, so its permit is then taken out.
+      rule.allows.set(:holders(["ANY"]))
+      rule.allows.holders.clear()
+    }
+    :loading | :no_waiting | :suspension => rule.allows.set(:nobody)
+  }
 }
 
 table usual_priority(kind: Kind) -> Priority {
@@ -41,23 +50,15 @@ table usual_priority(kind: Kind) -> Priority {
   :suspension   => 90
 }
 
-fn usually_allowed(kind: Kind, permits: [Permit]) -> Allowed {
-  match kind {
-    :free_parking => :everyone
-    :permit_bay | :disabled_bay if permits.first() is some(first) => :holders([first.code])
-    else => :nobody
-  }
+// A bay is drawn before its permits are chosen.
+fn to_draw(take typed: Draft<Restriction>) -> Restriction? {
+  if typed.rule.allows.value() is none { typed.rule.allows.set(:nobody) }
+  typed.value()
 }
 
 pub view AddDialog(draft: ShownDraft, permits: [Permit], on.close) {
-  var typed = Draft<Restriction>.blank().preset((edit new) => new.set(suggestion(draft, permits)))
-
-  // Choosing a kind fills in what's usual for it.
-  fn follow_kind() {
-    kind = @typed.rule.kind.value() else return
-    @typed.rule.priority.set(usual_priority(kind))
-    @typed.rule.allows.set(usually_allowed(kind, permits))
-  }
+  var typed =
+    Draft<Restriction>.blank().preset((edit new) => suggest(edit new, draft.street.length))
 
   <dialog.Dialog class="editor" aria-label="Add a restriction" on.close={on.close()}>
     <form
@@ -69,8 +70,8 @@ pub view AddDialog(draft: ShownDraft, permits: [Permit], on.close) {
       }
     >
       <h2>"Add a restriction"</h2>
-      <Preview draft={draft} id="new" typed={@typed.value()}/>
-      <Fields typed={edit @typed} permits={permits} on.choose_kind={follow_kind()}/>
+      <Preview draft={draft} id="new" typed={to_draw(copy @typed)}/>
+      <Fields typed={edit @typed} permits={permits} on.choose_kind={follow_kind(edit @typed.rule)}/>
       <footer>
         <button type="button" on.click={on.close()}>"Cancel"</button>
         <button class="primary">"Add to draft"</button>

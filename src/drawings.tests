@@ -87,3 +87,27 @@ test "landmarks that are close take turns in two rows, and stop short of each ot
     ]
   })
 }
+
+test "all that the landmarks' tooltips say can be read with only a keyboard" with test_tabs {
+  play(() => {
+    office = open_office()
+    details = office.manager.send(Server.streets.one(office.street_id)).details
+    marks: Landmarks = [
+      Landmark { id: 1, meter: 42, name: "No. 12" },
+      Landmark { id: 2, meter: 3, name: "The Worshipful Company of Bellfounders" },
+      Landmark { id: 3, meter: 4, name: "Bakery" },
+    ]
+    change = Edit.of(details, Details { ..details, landmarks: marks })
+    _ = office.manager.send(Server.streets.describe(office.street_id, change))
+
+    // An officer needs them before the street is published, to write its first draft.
+    is_published = each(true, false)
+    if is_published { office.publish([]) }
+    tab = office.officer.open_tab("/streets/{office.street_id}")
+    tab.press_in(css("summary", text: "Landmarks"), "enter")
+    listed = tab.texts(css("details li"))
+    expect listed
+      == ["The Worshipful Company of Bellfounders, at 3 m", "Bakery, at 4 m", "No. 12, at 42 m"]
+    if is_published { expect each_child(tab, ".landmarks", "data-tip") == listed }
+  })
+}

@@ -40,7 +40,7 @@ view Landmarks(length: Int, landmarks: [Landmark]) {
         class.leans-left={leans_left}
         style.left="{percent(if leans_left { mark.meter - room } else { mark.meter }, length)}%"
         style.width="{percent(room, length)}%"
-        data-tip="{mark.name}, at {mark.meter} m"
+        data-tip={words.landmark(mark)}
       >
         {mark.name}
       </span>

@@ -84,6 +84,9 @@ view StreetScreen(id: Text, edit meter: Int = 0, permit: Text?) at "/streets/{id
       </div>
     </tabs.Panel>
   }
+  if not @street.details.landmarks.is_empty() {
+    <LandmarkList landmarks={@street.details.landmarks}/>
+  }
   if @is_staff { <StreetDrafts street_id={id}/> }
 }
 
@@ -96,6 +99,16 @@ view StreetHeading(street: ShownStreet) {
       if street.details.is_hidden { " · Hidden from residents" }
     </p>
   </hgroup>
+}
+
+// The drawing may cut a name short, and its tooltips need a pointer.
+view LandmarkList(landmarks: [Landmark]) {
+  <details>
+    <summary>"Landmarks"</summary>
+    <ul>
+      for i, mark in landmarks.sorted_by(it => it.meter) key i { <li>{words.landmark(mark)}</li> }
+    </ul>
+  </details>
 }
 
 view StretchRules(stretch: Stretch, landmarks: [Landmark]) {

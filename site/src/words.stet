@@ -88,6 +88,8 @@ pub fn allowed(it: Allowed) -> Text {
   }
 }
 
+pub fn landmark(it: Landmark) -> Text { "{it.name}, at {it.meter} m" }
+
 // Names the landmarks that are on a span, or else the nearest one.
 pub fn place(it: Span, landmarks: [Landmark]) -> Text? {
   beside = landmarks.filter(mark => it.start <= mark.meter <= it.end).sorted_by(mark => mark.meter)

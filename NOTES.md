@@ -12,6 +12,20 @@ The brief is silent on these. Each says what the program does today.
   They need one to save a stay.
 - **Are there longest stays, payments or bank holidays?** Not as such. An officer can lift a
   restriction for a holiday with a higher one that allows anyone on that date.
+- **Should a resident be mailed when new rules spoil a saved stay?** They aren't, so someone who
+  has parked and doesn't open the app can still be fined.
+- **What should "Move by" say on the nights that the clocks change?** It gives the time on the sign.
+  In March that can be 01:30, which never comes, and the rule starts as the clocks jump to 02:00. In
+  October it means the first 01:30, and doesn't say so. It could name the last safe minute instead.
+- **Should a manager be stopped if they opened a draft before it was submitted?** Their screen
+  follows the author's edits, and Publish appears with the last of them. Only later changes stop it,
+  so they may publish an edit that they didn't notice. Stopping them would cost a second press.
+- **Should removing or undoing a restriction in a draft ask first?** It takes one press, and what the
+  officer had typed for that restriction is gone.
+- **Should one caller's share of the server be limited?** It isn't. An open page asks again every
+  two seconds, so with 500 streets about ten open 31-day searches fill a core, and they need no
+  account. So does one resident with 30 such stays on a street that has 60 overlapping restrictions.
+  `calls_per_tenant` in src/routes.stet is the place to start, but people may share an address.
 
 ## Rules that always hold
 
@@ -41,7 +55,8 @@ The brief is silent on these. Each says what the program does today.
 - A manager publishes what they saw. If the draft, or its street's rules or details, have changed
   since, they're asked to look again. So is anyone who makes any other decision about a draft.
 - Publishing a draft never overwrites a change to a restriction that its author hasn't seen.
-- Only its author changes what a draft says, and not while it's waiting for a manager.
+- Only its author changes what a draft says, and not while it's waiting for a manager. An edit that's
+  accepted is never dropped.
 - A published draft is the street's history. It records what it replaced, when and by whom, and is
   never changed or removed.
 - A street's length never changes, and no street or permit is ever removed.
@@ -64,6 +79,8 @@ The brief is silent on these. Each says what the program does today.
 - A hidden street's drafts can still be published, and each says that residents won't get its rules.
 - Two drafts for one street can both be published, unless they change the same restriction. Then the
   later one's author has to undo that change, and may make it again.
+- Until times are entered, the front page answers for the next two hours, which move with the clock.
+  So a minute after a stay is saved from there, the page offers to save the later one.
 - A search is for up to 31 days, and can't be for a stay that's over. It shows the 20 streets with
   the most room, and looks a week past the stay for when the car would have to move.
 - When the clocks go back, a stay that starts or ends in the hour that comes twice is taken to

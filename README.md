@@ -21,7 +21,7 @@ Each point ends with where its proof stops. All of them take Stet's store and it
 **Answers**
 - A search gives every meter of each street that it shows exactly one answer, by that street's published rules. A meter is offered if parking is allowed for every minute of the stay, and otherwise refused (share/parking.stet, src/search.stet). Which minutes a stay takes in when the clocks change is only tested, though none that was entered is ever left out. So is filling in a usual permit or the current time.
 - "Move by" is the first minute after the stay at which parking is forbidden, and "No need to move" means that there's none for a week. A refusal gives the first forbidden minute of the stay. Either names a rule that's in force on that meter then, refuses the permit, and has none above it. Putting those into words is only tested.
-- A search that has no mistake is answered. It shows no hidden or unpublished street, and leaves out no other that matches unless it shows 20. Which 20, their order and the totals are only tested.
+- A search that has no mistake is answered. It shows no hidden or unpublished street, and leaves out no other that matches unless it shows 20. Which names match, which 20 are shown, their order and the totals are only tested.
 - A saved stay is marked "Allowed" just when its street is in the guide and all its meters are allowed for all that's left of it. Only such a stay can be saved, and it's listed until it's over (src/stays.stet). That a good stay is accepted, and that saving or removing one keeps the others, is only tested.
 
 **Drawings**
@@ -31,7 +31,7 @@ Each point ends with where its proof stops. All of them take Stet's store and it
 
 **Drafts**
 - A street's published rules change only when a manager publishes a submitted draft, and by exactly what it says. In turn, a draft that's marked as published has changed its street, and records truly what it replaced, when, and who published it.
-- Only its author changes what a draft says, and not while it's submitted or once it's published. That it then says what they typed is only tested.
+- Only its author changes what a draft says, and not while it's submitted or once it's published. After they change or remove a restriction, it says just what they were told was saved. That what's saved is what they typed, there or in an addition, is only tested.
 - A draft is never published over a restriction that differs from the one that it remembers, and no edit changes what it remembers, short of undoing that change. What it remembers is the version that came with the officer's change or removal (share/changes.stet, src/drafting.stet).
 - Publishing succeeds just when a manager names the current version of a submitted draft and of its street, and the draft has no clash, isn't needlessly empty and fits the limit (src/review.stet). Each change to a draft gives it a new version. Here and above, that the page sends the version that it showed is only tested.
 - Only a manager changes streets and permits, none is removed, and a street keeps its length. Nobody changes another's stays.
@@ -48,7 +48,7 @@ The rules about how saved data may change are proved for every mutation, and are
 - London's clocks. src/london.tests compares them with the law at every change from 2000 to 2199, and checks that a stay takes in every minute that they show during it.
 - Races, lost replies and crashes. src/office_model.tests also compares two officers' work, in any order, with a plain model.
 - The accounts, and everything that the page draws. The tests read back its words, positions and classes. Nothing checks which color site/style.css gives a class.
-- Size. test/borough.sh searches 501 streets for a 31-day stay, which took about 0.13 seconds when it was written.
+- Size. test/borough.sh searches 501 streets for a 31-day stay, which took 0.13 to 0.25 seconds when it was written. It also checks that a very long name costs no more with that many streets.
 
 ## Parts of Stet's that it doesn't use
 - diff_view compares text, and a draft's changes are meters and hours.

@@ -158,6 +158,15 @@ fn accepted(
   take typed: Restriction,
   now: Moment,
 ) -> Restriction {
+  // This also spares the proofs of src/rules.stet from looking inside.
+  spec was = old typed.rule
+  claim if succeeds {
+    result.span == old typed.span
+      and result.rule.kind == was.kind
+      and result.rule.priority == was.priority
+      and result.rule.schedule == Schedule { ..was.schedule, days: result.rule.schedule.days }
+  }
+
   length = access.any_street(db, staff, saved.street_id).length
   if typed.span.end > length {
     fail calls.invalid("The street ends at {length} m.", field: "span.end")

@@ -1,4 +1,5 @@
 // A manager's screen follows other people's changes, but that doesn't mean that they've read them.
+import calls { Edit, Seen }
 import test_tabs { BrowserTab, css, role }
 import server/scenarios { anonymous, wait }
 import ../share/examples { covering, march, suspension }
@@ -6,8 +7,10 @@ import ./drafts
 import ./main { play }
 import ./office { Office, open_office, usual_rules }
 import ./people { invited }
+import ./review
 import ./search { offered }
 import ./streets
+import ../share/street { Details, Label }
 import ./drafting
 
 with scenarios, test_tabs
@@ -52,7 +55,7 @@ test "a manager who opened a draft before it was submitted is told of its street
     office = open_office()
     id = office.draft("First rules", usual_rules())
     tab = office.manager.open_tab("/drafts/{id}")
-    Office { ..office, manager: invited("max", :manager).0 }.publish([covering(0, 9, suspension())])
+    with_colleagues(office).publish([covering(0, 9, suspension())])
     office.submit(id)
 
     expect not publishes(office, tab, id)
@@ -86,5 +89,153 @@ test "a manager's own edits don't stop them" {
     tab.click("Submit for review")
     expect publishes(office, tab, id)
     expect published_spans(office) == [(0, 80), (10, 60), (30, 40)]
+  })
+}
+
+// What someone else does while the manager has the draft open.
+table Event          | is_a_change: Bool {
+  nothing            | false
+  save_as_it_was     | false
+  work_elsewhere     | false
+  add                | true
+  resize             | true
+  remove             | true
+  retitle            | true
+  add_and_undo       | true
+  publish_another    | true
+  rename_street      | true
+  rename_and_restore | true
+  hide_street        | true
+}
+
+// `office` has the people who do it, and the draft is with its author.
+fn happen(office: Office, id: Str, event: Event) {
+  author = office.officer
+  added = author.send(Server.drafts.one(id)).changes
+  (bay_id, bay) = (added.keys()[0], usual_rules()[0])
+  match event {
+    :nothing => {}
+    :save_as_it_was =>
+      _ = author.send(Server.drafting.change_restriction(id, bay_id, Edit.of(bay, bay)))
+    :work_elsewhere => {
+      office.submit(office.draft("Not yet published", [bay]))
+      street_id = office.manager.send(Server.streets.add("Amwell Street", "East side", 80))
+      Office { ..office, street_id }.publish([bay])
+    }
+    :add => author.send(Server.drafting.add_restriction(id, covering(0, 80, suspension())))
+    :resize => {
+      longer = Edit.of(bay, covering(10, 61, bay.rule))
+      _ = author.send(Server.drafting.change_restriction(id, bay_id, longer))
+    }
+    :remove => author.send(Server.drafting.remove_restriction(id, bay_id, Seen.of(bay)))
+    :retitle => _ = author.send(Server.drafting.retitle(id, Edit.of("First rules", "Zone R1")))
+    :add_and_undo => {
+      happen(office, id, :add)
+      newest = author.send(Server.drafts.one(id)).changes.keys()[added.size]
+      author.send(Server.drafting.undo(id, newest))
+    }
+    :publish_another => office.publish([covering(0, 9, suspension())])
+    :rename_street => rename_street(office, "River Street")
+    :rename_and_restore => for name in ["River Street", "Amwell Street"] {
+      rename_street(office, Label(name))
+      wait(3s)
+    }
+    :hide_street => office.hide_street()
+  }
+}
+
+fn rename_street(office: Office, name: Label) {
+  details = office.manager.send(Server.streets.one(office.street_id)).details
+  change = Edit.of(details, Details { ..details, name })
+  _ = office.manager.send(Server.streets.describe(office.street_id, change))
+}
+
+fn with_colleagues(office: Office) -> Office {
+  Office { ..office, manager: invited("max", :manager).0 }
+}
+
+type Opened = drafting | sent_back | submitted
+
+test "whenever it was opened, publishing is stopped once just if someone else changed something" {
+  set_time_limit(3m)
+  play(() => {
+    office = open_office()
+    (others, id) = (with_colleagues(office), office.draft("First rules", usual_rules()))
+    opened = each(Opened.all)
+    if opened != :drafting { others.submit(id) }
+    if opened == :sent_back {
+      others.manager.send(Server.review.send_back(others.seen(id), "No"))
+    }
+
+    tab = office.manager.open_tab("/drafts/{id}")
+
+    // A hidden tab gets everything at once, when it's shown again. A street that has its old name
+    // back by then has no trace of the other.
+    (event, is_hidden) = (each(Event.all), each(false, true))
+    if is_hidden and event != :rename_and_restore { tab.hide() }
+    if opened == :submitted {
+      others.officer.send(Server.review.take_back(others.seen(id)))
+    }
+
+    happen(others, id, event)
+    wait(3s)
+    others.submit(id)
+    tab.show()
+
+    // Taking a draft back from under a manager is itself a change.
+    is_stopped = event.is_a_change or opened == :submitted
+    if is_stopped { expect not publishes(office, tab, id) }
+    expect publishes(office, tab, id)
+  })
+}
+
+test "a manager's own work on a draft doesn't hide someone else's change to its street" {
+  set_time_limit(2m)
+  play(() => {
+    office = open_office()
+    id = Office { ..office, officer: office.manager }.draft("First rules", usual_rules())
+    tab = office.manager.open_tab("/drafts/{id}")
+    others = with_colleagues(office)
+    event: Event = each(:publish_another, :rename_street, :hide_street)
+
+    // It comes with the answer to their own save, or else a while before that.
+    if each(true, false) {
+      tab.set_network(:late_request(1s))
+      add_a_suspension(tab)
+      happen(others, id, event)
+      tab.set_network(:ok)
+    } else {
+      happen(others, id, event)
+      wait(each(3s, 11m))
+      tab.click("Remove Loading only, 30–40 m")
+    }
+
+    wait(3s)
+    tab.click("Submit for review")
+    if not tab.is_visible("Publish") { tab.click("Submit for review") }
+    expect not publishes(office, tab, id)
+    expect publishes(office, tab, id)
+  })
+}
+
+test "each further change stops a manager again, and a try that never arrived tells them nothing" {
+  play(() => {
+    office = open_office()
+    (others, id) = (with_colleagues(office), office.draft("First rules", usual_rules()))
+    tab = office.manager.open_tab("/drafts/{id}")
+    happen(others, id, :add)
+    others.submit(id)
+    wait(3s)
+    tab.set_network(:offline)
+    tab.click("Publish")
+    tab.click("Publish now")
+    wait(1m)
+    tab.set_network(:ok)
+    wait(1m)
+    expect not publishes(office, tab, id)
+
+    happen(others, id, each(:publish_another, :rename_street))
+    expect not publishes(office, tab, id)
+    expect publishes(office, tab, id)
   })
 }

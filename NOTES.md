@@ -17,9 +17,6 @@ The brief is silent on these. Each says what the program does today.
 - **What should "Move by" say on the nights that the clocks change?** It gives the time on the sign.
   In March that can be 01:30, which never comes, and the rule starts as the clocks jump to 02:00. In
   October it means the first 01:30, and doesn't say so. It could name the last safe minute instead.
-- **Should a manager be stopped if they opened a draft before it was submitted?** Their screen
-  follows the author's edits, and Publish appears with the last of them. Only later changes stop it,
-  so they may publish an edit that they didn't notice. Stopping them would cost a second press.
 - **Should removing or undoing a restriction in a draft ask first?** It takes one press, and what the
   officer had typed for that restriction is gone.
 - **Should one caller's share of the server be limited?** It isn't. An open page asks again every
@@ -54,6 +51,8 @@ The brief is silent on these. Each says what the program does today.
   that draft says.
 - A manager publishes what they saw. If the draft, or its street's rules or details, have changed
   since, they're asked to look again. So is anyone who makes any other decision about a draft.
+- A manager never publishes a change that someone else made while the draft was open on their screen
+  without first being told.
 - Publishing a draft never overwrites a change to a restriction that its author hasn't seen.
 - Only its author changes what a draft says, and not while it's waiting for a manager. An edit that's
   accepted is never dropped.
@@ -76,6 +75,11 @@ The brief is silent on these. Each says what the program does today.
   difference to a search. Two streets can't have the same name and side, unless one is hidden.
 - A street is in the guide once a draft for it is published, unless a manager hides it. Only a
   street's first draft may be empty, which says that it has no restrictions.
+- If someone else changes a draft's title or restrictions, or its street's rules or details, after a
+  manager has opened it at any stage, their next try at publishing is stopped once. That's so even
+  if the change has been undone, or has already stopped another decision. A draft that's taken back
+  and submitted again stops them too. A first submission doesn't, and nor do their own edits on that
+  screen. Reloading the page counts as opening it afresh.
 - A hidden street's drafts can still be published, and each says that residents won't get its rules.
 - Two drafts for one street can both be published, unless they change the same restriction. Then the
   later one's author has to undo that change, and may make it again.

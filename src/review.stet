@@ -9,6 +9,10 @@ import ./drafts { Version }
 import ./roles { Role }
 import ./state { Plan, State, most_restrictions }
 
+// The page stops other decisions with the same words.
+const unread_message =
+  "That wasn't saved, because this has changed since you opened it. Please check it and try again."
+
 export mutation submit(staff: Staff, edit db: State, edit tx: Tx, seen: Seen<Version>) {
   saved = as_seen(db, staff, tx, seen, :submit)
   check_publishable(db, saved)
@@ -36,12 +40,25 @@ export mutation discard(staff: Staff, edit db: State, edit tx: Tx, seen: Seen<Ve
   db.drafts.remove(seen.value.id)
 }
 
-export mutation publish(staff: Staff, edit db: State, edit tx: Tx, seen: Seen<Version>) {
-  claim succeeds == (tx.role >= Role.manager.rank() and is_ready(old db, seen.value))
+// The page sets `has_unread_change` if it has drawn someone else's change that the manager hasn't
+// been told of.
+export mutation publish(
+  staff: Staff,
+  edit db: State,
+  edit tx: Tx,
+  seen: Seen<Version>,
+  has_unread_change: Bool = false,
+) {
+  claim succeeds
+    == (tx.role >= Role.manager.rank() and is_ready(old db, seen.value) and not has_unread_change)
   claim if succeeds { db.draft(seen.value.id)?.stage is some(:published(_)) }
 
   id = seen.value.id
   saved = as_seen(db, staff, tx, seen, :publish)
+  if has_unread_change {
+    fail calls.invalid(unread_message).with_code("changed_elsewhere")
+  }
+
   check_publishable(db, saved)
 
   replaced = db.published(saved.street_id)

@@ -239,3 +239,37 @@ test "each further change stops a manager again, and a try that never arrived te
     expect publishes(office, tab, id)
   })
 }
+
+test "a change that the server is the first to report stops a manager only once" {
+  play(() => {
+    office = open_office()
+    (others, id) = (with_colleagues(office), office.draft("First rules", usual_rules()))
+    tab = office.manager.open_tab("/drafts/{id}")
+    happen(others, id, each(:nothing, :add))
+    others.submit(id)
+    wait(3s)
+    tab.click("Publish")
+    tab.set_network(:late_request(1s))
+    tab.click("Publish now")
+    happen(others, id, :publish_another)
+    tab.set_network(:ok)
+    wait(3s)
+    expect published_spans(office) == [(0, 9)] and tab.has_text(role(:alert), "has changed since")
+    expect publishes(office, tab, id)
+  })
+}
+
+test "a manager who has just been stopped can send the draft back at once" {
+  play(() => {
+    office = open_office()
+    (others, id) = (with_colleagues(office), office.draft("First rules", usual_rules()))
+    others.submit(id)
+    tab = office.manager.open_tab("/drafts/{id}")
+    happen(others, id, :publish_another)
+    expect not publishes(office, tab, id)
+    tab.click("Send back")
+    tab.type("What should change?", "Mind the suspension.")
+    tab.click("Send")
+    expect tab.texts(css("main > header .badge")) == ["Needs changes"]
+  })
+}

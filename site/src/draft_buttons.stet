@@ -10,11 +10,13 @@ import ../../src/drafting
 import ../../src/drafts { ShownDraft, Summary, Version }
 import ../../src/review
 import ./layout { Field }
+import ./unread
 
 const unseen = "Residents won't get these rules while the street is hidden."
 
 pub view DraftButtons(draft: ShownDraft) {
   live decision = calls.deciding_on(draft.version)
+  live watch = unread.watching(draft)
   var is_retitling = false
   var is_sending_back = false
 
@@ -29,7 +31,12 @@ pub view DraftButtons(draft: ShownDraft) {
       return
     }
 
-    await Server.review.publish(@decision.seen)
+    // The server does the refusing, so that one try settles both `decision` and `watch`.
+    await Server.review.publish(@decision.seen, @watch.has_unread_change) catch refusal {
+      if refusal.code == "changed_elsewhere" { await @watch.mark_told() }
+      fail refusal
+    }
+
     outcome = if is_hidden { unseen } else { "Residents now get these rules." }
     toasts.show("Published. {outcome}", kind: :success)
   }

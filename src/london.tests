@@ -4,9 +4,9 @@ import ../share/clock { CalendarMinute }
 import ../share/examples { date }
 
 // Both count minutes in UTC.
-data Summer { start: Int, end: Int }
+pub data Summer { start: Int, end: Int }
 
-fn summer_of(year: Int) -> Summer {
+pub fn summer_of(year: Int) -> Summer {
   Summer { start: last_sunday("{year}-03-31") + 60, end: last_sunday("{year}-10-31") + 60 }
 }
 
@@ -15,7 +15,7 @@ fn last_sunday(last_date: Str) -> Int {
   (day - (day - 3) % 7) * 1_440  // Day 3 was a Sunday.
 }
 
-fn Summer.shown(self, utc: Int) -> Minute {
+pub fn Summer.shown(self, utc: Int) -> Minute {
   if @start <= utc < @end { utc + 60 } else { utc }
 }
 

@@ -14,9 +14,6 @@ The brief is silent on these. Each says what the program does today.
   restriction for a holiday with a higher one that allows anyone on that date.
 - **Should a resident be mailed when new rules spoil a saved stay?** They aren't, so someone who
   has parked and doesn't open the app can still be fined.
-- **What should "Move by" say on the nights that the clocks change?** It gives the time on the sign.
-  In March that can be 01:30, which never comes, and the rule starts as the clocks jump to 02:00. In
-  October it means the first 01:30, and doesn't say so. It could name the last safe minute instead.
 - **Should removing or undoing a restriction in a draft ask first?** It takes one press, and what the
   officer had typed for that restriction is gone.
 - **Should one caller's share of the server be limited?** It isn't. An open page asks again every
@@ -43,6 +40,7 @@ The brief is silent on these. Each says what the program does today.
   never otherwise. A saved stay is marked as allowed on the same terms, for what's left of it.
 - A time to move by, or a refusal, gives the first minute at which parking is forbidden, and a rule
   that forbids it.
+- The time shown to move by is never later than the published rules allow.
 - A drawing never leaves out a restriction that's still to come in force.
 
 ### Drafts
@@ -89,7 +87,10 @@ The brief is silent on these. Each says what the program does today.
   the most room, and looks a week past the stay for when the car would have to move.
 - When the clocks go back, a stay that starts or ends in the hour that comes twice is taken to
   include all of that hour. When they go forward, a stay can't start or end in the skipped hour, and
-  one that spans it is checked as if the hour were there. A time to move by can fall in either hour.
+  one that spans it is checked as if the hour were there.
+- A time to move by in the skipped hour is shown as "01:00, when the clocks go forward". One in the
+  hour that comes twice is followed by ", before the clocks go back". A refusal's reason gives the
+  time on the sign.
 - The list of drafts has every open one and the last 20 that were published. A street's page has its
   whole history.
 - A resident can save up to 30 stays, each of which has to be offered at the time. Saving reserves

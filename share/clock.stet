@@ -28,6 +28,9 @@ pub table Weekday | short: Str {
 // The minutes from `start` up to, but not including, `end`.
 pub data Period { start: Minute, end: Minute }
 
+// Each has the start of the hour that's skipped, or that comes twice.
+pub type ClockChange = forward(Minute) | back(Minute)
+
 pub fn day_of(minute: Minute) -> Day { minute.floor_div(minutes_per_day) }
 pub fn midnight(day: Day) -> Minute { day * minutes_per_day }
 pub fn minute_of_day(clock: time.TimeOfDay) -> Int { clock.hour * 60 + clock.minute }

@@ -1,7 +1,7 @@
 // London's clocks, which every restriction and stay follows.
 import tzdata
 import zone { LocalResult, LocalTime, Zone }
-import ../share/clock { Day, Minute, Period }
+import ../share/clock { ClockChange, Day, Minute, Period }
 
 fn london_zone() -> Zone { tzdata.load("Europe/London") else panic("tzdata has London") }
 
@@ -20,6 +20,20 @@ fn moments_at(minute: Minute) -> LocalResult {
 }
 
 pub fn is_skipped(minute: Minute) -> Bool { moments_at(minute) is :skipped(_, _) }
+
+// The first change on any day that the period touches. London's are always at 01:00.
+pub fn change_around(period: Period) -> ClockChange? {
+  for day in clock.day_of(period.start)..=clock.day_of(period.end) {
+    one_am = clock.midnight(day) + 60
+    match moments_at(one_am) {
+      :skipped(_, _) => return :forward(one_am)
+      :ambiguous(_, _) => return :back(one_am)
+      else => {}
+    }
+  }
+
+  none
+}
 
 // Every minute that the clocks may show during a stay. When they go back, an hour comes twice. A
 // stay that starts or ends in that hour could mean either, so it's taken to include the whole of

@@ -39,6 +39,26 @@ test "the clocks change when the law says, in every year that can be entered" {
   }
 }
 
+test "a period is given the change on any day that it touches, and no other, in every year" {
+  for year in 2000..=2199 {
+    summer = summer_of(year)
+    changes: List<(Minute, ClockChange)> = [
+      (summer.start, :forward(summer.start)),
+      (summer.end, :back(summer.end)),
+    ]
+    for (hour, change) in changes {
+      (midnight, week) = (hour - 60, 7 * 1_440)
+      for start in [midnight - week, hour, midnight + 1_439] {
+        expect change_around(Period { start, end: start + week }) == change
+      }
+
+      for start in [midnight - week - 1, midnight + 1_440] {
+        expect change_around(Period { start, end: start + week }) is none
+      }
+    }
+  }
+}
+
 // A car arrives and leaves at these minutes of UTC, and its driver enters what the clocks show.
 fn check_covers(summer: Summer, arrives: Int, leaves: Int) {
   passed = minutes_passed(Period { start: summer.shown(arrives), end: summer.shown(leaves) })

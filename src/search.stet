@@ -1,7 +1,7 @@
 // A driver's question: where may this permit park for this stay? It's answered from published plans
 // alone, even for staff.
 import server/backend { Now, User }
-import ../share/clock { CalendarMinute, Minute, Period, minutes_per_day }
+import ../share/clock { CalendarMinute, ClockChange, Minute, Period, minutes_per_day }
 import ../share/parking { Answer }
 import ../share/street { Details, Length }
 import ./access
@@ -19,7 +19,13 @@ pub type Outcome = found(Found) | mistake(Text)
 
 pub type PermitChoice = usual | chosen(Text?)
 
-pub data Search { permit: Text?, stay: Period, now: Minute, outcome: Outcome }
+pub data Search {
+  permit: Text?,
+  stay: Period,
+  now: Minute,
+  outcome: Outcome,
+  clock_change: ClockChange?,
+}
 
 const longest_stay_in_days = 31
 const most_shown = 20
@@ -63,7 +69,12 @@ export query find(
     none => :found(on_streets(db, permit, london.minutes_passed(stay), street_name))
   }
 
-  Search { permit, stay, now: minute, outcome }
+  Search { permit, stay, now: minute, outcome, clock_change: clock_change_after(stay) }
+}
+
+// The page needs this to word a time to move by, which may fall in the hour of the change.
+pub fn clock_change_after(stay: Period) -> ClockChange? {
+  london.change_around(Period { start: stay.end, end: stay.end + parking.look_ahead })
 }
 
 // The page can't add the two hours itself, since the clocks may change in them.

@@ -2,7 +2,7 @@
 // published rules each time that it's shown, so a new suspension is noticed.
 import calls
 import server/backend { Now, Tx, User }
-import ../share/clock { Minute, Period }
+import ../share/clock { ClockChange, Minute, Period }
 import ../share/parking
 import ../share/permit { PermitCode }
 import ../share/stay { Stay }
@@ -12,7 +12,12 @@ import ./search { StreetAnswers }
 import ./state { State }
 
 // `street` has only the answers for the stay's meters. It's none if the street has been hidden.
-pub data CheckedStay { stay: Stay, street: StreetAnswers?, is_allowed: Bool }
+pub data CheckedStay {
+  stay: Stay,
+  street: StreetAnswers?,
+  is_allowed: Bool,
+  clock_change: ClockChange?,
+}
 
 pub data MyStays { stays: List<CheckedStay>, now: Minute }
 
@@ -148,7 +153,7 @@ fn checked(db: State, stay: Stay, now: Minute) -> CheckedStay {
 
   rest = london.minutes_passed(Period { start: max(stay.start, now), end: stay.end })
   var street = search.on_street(db, stay.street_id, stay.permit, rest)
-    else return CheckedStay { stay, street: none, is_allowed: false }
+    else return CheckedStay { stay, street: none, is_allowed: false, clock_change: none }
   street.answers = parking.within(street.answers, stay.span)
   proof parking.all_meters_are_offered_just_if_allowed(
     street.answers,
@@ -163,5 +168,6 @@ fn checked(db: State, stay: Stay, now: Minute) -> CheckedStay {
     stay,
     is_allowed: parking.meters_offered(street.answers) == stay.span.length(),
     street,
+    clock_change: search.clock_change_after(stay.period()),
   }
 }

@@ -1,7 +1,7 @@
 // One street's answers for a stay: drawn along the curb, and then in words.
 import icons { Icon }
 import widgets/toasts
-import ../../share/clock { CalendarMinute, Day }
+import ../../share/clock { CalendarMinute, ClockChange, Day }
 import ../../share/parking { Answer, Refusal }
 import ../../share/permit { PermitCode }
 import ../../share/stay { Stay }
@@ -35,7 +35,7 @@ pub view StreetResult(street: StreetAnswers, search: Search, saved: List<Stay>?)
         <li>
           <div>
             <Place street={street} answer={answer} permit={search.permit}/>
-            <small>{deadline(move_by, @today)}</small>
+            <small>{deadline(move_by, search.clock_change, @today)}</small>
           </div>
           if saved is some(stays) and stay_for(street, answer, search) is some(stay) {
             <SaveButton stay={stay} name={street.details.name} is_saved={stays.has(stay)}/>
@@ -132,9 +132,9 @@ view Refusals(street: StreetAnswers, permit: Str?, today: Day) {
   </details>
 }
 
-pub fn deadline(move_by: Refusal?, today: Day) -> Text {
+pub fn deadline(move_by: Refusal?, change: ClockChange?, today: Day) -> Text {
   refusal = move_by else return "No need to move for a week afterward"
-  "Move by {words.day_and_time(refusal.minute, today)} ({refusal.rule.kind.label})"
+  "Move by {words.time_to_move(refusal.minute, change, today)} ({refusal.rule.kind.label})"
 }
 
 pub fn reason(refusal: Refusal, today: Day) -> Text {

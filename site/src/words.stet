@@ -1,7 +1,7 @@
 // How times, places and rules are written on the page. Times are London's, so none of this uses the
 // device's time zone.
 import time
-import ../../share/clock { Day, Minute, Period, Weekday }
+import ../../share/clock { ClockChange, Day, Minute, Period, Weekday }
 import ../../share/restriction { Allowed, Span }
 import ../../share/schedule { Schedule }
 import ../../share/street { Landmark }
@@ -25,6 +25,16 @@ pub fn day_and_time(minute: Minute, today: Day) -> Text {
   year = clock.date_of(clock.day_of(minute)).year
   in_year: Text = if year == clock.date_of(today).year { "" } else { " {year}" }
   "{day(clock.day_of(minute))}{in_year}, {time_at(minute)}"
+}
+
+// A time in the skipped hour never comes, and its rule starts as the clocks jump. One in the hour
+// that comes twice means the first.
+pub fn time_to_move(minute: Minute, change: ClockChange?, today: Day) -> Text {
+  match change {
+    some(:forward(hour)) if hour <= minute < hour + 60 => "{day_and_time(hour, today)}, when the clocks go forward"
+    some(:back(hour)) if hour <= minute < hour + 60 => "{day_and_time(minute, today)}, before the clocks go back"
+    else => day_and_time(minute, today)
+  }
 }
 
 pub fn period(it: Period, today: Day) -> Text {

@@ -1,8 +1,14 @@
 // One press mustn't lose what an officer has typed into a draft.
+import calls { Edit, Seen }
 import test_tabs { BrowserTab, css }
-import server/scenarios
+import server/scenarios { wait }
+import ../share/changes
+import ../share/examples { covering, loading_period }
+import ../share/restriction { Meter, Restriction }
+import ./drafting
+import ./drafts
 import ./main { play }
-import ./office { open_office, usual_rules }
+import ./office { Office, open_office, usual_rules }
 
 with scenarios, test_tabs
 
@@ -47,5 +53,95 @@ test "an officer is asked before undoing a change, but not about an untouched re
     tab.click("Undo Loading only, 30–45 m")
     tab.click("Undo")
     expect listed(tab) == as_published
+  })
+}
+
+// What a draft has done to its street's only restriction. It clashes if another has changed that.
+type History = untouched | added | added_and_changed | changed | removed | clashing
+
+fn draft_with(office: Office, history: History) -> Text {
+  loading = [covering(30, 40, loading_period())]
+  is_added = history is :added | :added_and_changed
+  if not is_added { office.publish(loading) }
+  id = office.draft("Loading", if is_added { loading } else { [] })
+  if history is :added_and_changed | :changed | :clashing { resize(office, id, 45) }
+  if history == :removed {
+    base = office.officer.send(Server.drafts.one(id)).base
+    office.officer.send(Server.drafting.remove_restriction(id, base.keys()[0], Seen.of(loading[0])))
+  }
+
+  if history == :clashing {
+    other = office.draft("Other", [])
+    resize(office, other, 35)
+    office.submit_and_publish(other)
+  }
+
+  id
+}
+
+// The officer types a new end for the restriction, having first brought it back if it was removed.
+fn resize(office: Office, id: Str, end: Meter) {
+  shown = office.officer.send(Server.drafts.one(id))
+  proposed = changes.apply(shown.base, shown.changes)
+  if proposed.is_empty() {
+    office.officer.send(Server.drafting.undo(id, shown.base.keys()[0]))
+    return resize(office, id, end)
+  }
+
+  change = Edit.of(proposed.values()[0], covering(30, end, loading_period()))
+  _ = office.officer.send(Server.drafting.change_restriction(id, proposed.keys()[0], change))
+}
+
+fn typed_in(office: Office, id: Str) -> List<Restriction> {
+  office.officer.send(Server.drafts.one(id)).changes.values().filter_map(it => it.after)
+}
+
+// Tries each of the row's buttons, apart from Change.
+fn each_button(tab: BrowserTab) -> Text {
+  buttons = `.row-buttons > :not([aria-label^="Change"])`
+  css("{buttons}:nth-child({1 + each(0..tab.count(css(buttons)))} of {buttons})")
+}
+
+fn is_asking(tab: BrowserTab) -> Bool { tab.count(css("dialog")) > 0 }
+fn agree(tab: BrowserTab) { tab.click(css("dialog button:last-child")) }
+
+test "a row's button asks first just if it would lose what was typed, and declining keeps that" {
+  play(() => {
+    office = open_office()
+    id = draft_with(office, each(History.all))
+    tab = office.officer.open_tab("/drafts/{id}")
+    (before, typed, name) = (office.seen(id).value, typed_in(office, id), listed(tab)[0])
+    button = each_button(tab)
+    tab.click(button)
+    was_asked = is_asking(tab)
+    if was_asked {
+      expect tab.has_text(css("dialog"), name)
+      if each(true, false) { tab.click("Cancel") } else { tab.press("escape") }
+      expect office.seen(id).value == before
+      tab.click(button)
+      agree(tab)
+    }
+
+    expect office.seen(id).value != before
+    expect was_asked == (typed_in(office, id) != typed)
+  })
+}
+
+test "a press doesn't lose what the officer has typed elsewhere since that screen was drawn" {
+  play(() => {
+    office = open_office()
+    id = draft_with(office, each(History.all))
+    tab = office.officer.open_tab("/drafts/{id}")
+    button = each_button(tab)
+    tab.set_network(:late_request(1s))
+    tab.click(button)
+    resize(office, id, 50)
+    if is_asking(tab) {
+      wait(each(0s, 5s))
+      agree(tab)
+    }
+
+    wait(10s)
+    expect typed_in(office, id) == [covering(30, 50, loading_period())]
   })
 }

@@ -14,8 +14,6 @@ The brief is silent on these. Each says what the program does today.
   restriction for a holiday with a higher one that allows anyone on that date.
 - **Should a resident be mailed when new rules spoil a saved stay?** They aren't, so someone who
   has parked and doesn't open the app can still be fined.
-- **Should removing or undoing a restriction in a draft ask first?** It takes one press, and what the
-  officer had typed for that restriction is gone.
 - **Should one caller's share of the server be limited?** It isn't. An open page asks again every
   two seconds, so with 500 streets about ten open 31-day searches fill a core, and they need no
   account. So does one resident with 30 such stays on a street that has 60 overlapping restrictions.
@@ -67,6 +65,9 @@ The brief is silent on these. Each says what the program does today.
 - A restriction that has ended is left out of the drawings, and stays in a draft's list until an
   officer removes it. One with no day still to come can't be added.
 - Choosing a new restriction's kind fills in its priority and who may park, but never a permit.
+- An officer is asked first before removing a restriction that their draft adds or changes, or
+  undoing a change. Removing an untouched one, or undoing a removal, takes one press. Either is
+  refused if they've since changed that restriction on another screen.
 - A street has up to 60 restrictions, 30 landmarks and 5,000 meters. Each side of a road is a street
   of its own.
 - Street names are compared by their words, so case, accents, spacing and punctuation make no

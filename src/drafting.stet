@@ -1,7 +1,7 @@
 // An officer's work on a draft. Nothing here touches what's published.
 import calls { Edit, Seen }
 import server/backend { Staff, Tx }
-import ../share/changes
+import ../share/changes { Change }
 import ../share/clock { Weekday }
 import ../share/restriction { Holders, Restriction }
 import ../share/schedule { Days, Schedule }
@@ -100,9 +100,27 @@ export mutation remove_restriction(
   record(edit db, id, saved, restriction_id, none, tx.now)
 }
 
-// Leaves a restriction as it's published now. That's also how a clash is settled.
-export mutation undo(staff: Staff, edit db: State, edit tx: Tx, id: Text, restriction_id: Text) {
+// Leaves a restriction as it's published now. That's also how a clash is settled. The page sends
+// the change that it showed, since the officer may have typed another elsewhere.
+export mutation undo(
+  staff: Staff,
+  edit db: State,
+  edit tx: Tx,
+  id: Text,
+  restriction_id: Text,
+  shown: Change? = none,
+) {
+  claim if succeeds
+      and shown is not none
+      and (old db).draft(id)?.changes.get(restriction_id) is some(undone) {
+    shown == undone
+  }
+
   var saved = access.draft_for(db, staff, tx, id, :change)
+  if shown is some(seen) and saved.changes.get(restriction_id) is some(change) {
+    Seen.of(seen).check_unchanged(change)
+  }
+
   _ = saved.changes.swap_remove(restriction_id)
   db.save_draft(id, saved, tx.now)
 }

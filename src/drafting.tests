@@ -167,6 +167,7 @@ test "an officer changes, removes and restores published restrictions" with test
     tab.click("Remove Loading only, 30–40 m")
     expect tab.texts(css(".restrictions :is(.badge, small)")) == ["Changed", "Removed"]
     tab.click("Undo Permit bay, 10–60 m")
+    tab.click("Undo")
     expect tab.texts(css(".restrictions :is(strong, .badge)"))
       == ["Loading only, 30–40 m", "Removed", "Permit bay, 10–60 m"]
     expect tab.texts(css(".effects > *")) == [

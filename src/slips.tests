@@ -133,7 +133,7 @@ test "a press doesn't lose what the officer has typed elsewhere since that scree
     id = draft_with(office, each(History.all))
     tab = office.officer.open_tab("/drafts/{id}")
     button = each_button(tab)
-    tab.set_network(:late_request(1s))
+    tab.set_network(:late_request(1s), optional: true)  // The page may stop the press itself.
     tab.click(button)
     resize(office, id, 50)
     if is_asking(tab) {

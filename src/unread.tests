@@ -208,6 +208,7 @@ test "a manager's own work on a draft doesn't hide someone else's change to its 
       happen(others, id, event)
       wait(each(3s, 11m))
       tab.click("Remove Loading only, 30–40 m")
+      tab.click("Remove")
     }
 
     wait(3s)

@@ -1,7 +1,8 @@
 // A street's restrictions as a draft would leave them, with the buttons that its author has.
 import calls
 import icons { Icon }
-import ../../share/changes
+import widgets/dialog
+import ../../share/changes { Change }
 import ../../share/clock
 import ../../share/impact
 import ../../share/permit { Permit }
@@ -68,7 +69,7 @@ pub view RestrictionList(draft: ShownDraft, permits: [Permit]) {
           </div>
           <FateBadge draft={draft} row={row}/>
           if draft.actions.has(:change) {
-            <RowButtons draft_id={draft.summary.id} row={row} on.change={@changing = row.id}/>
+            <RowButtons draft_id={draft.summary.id} row={row} change={draft.changes.get(row.id)} on.change={@changing = row.id}/>
           }
         </li>
       }
@@ -122,9 +123,26 @@ view Warnings(draft: ShownDraft, row: Row, proposed: [Restriction]) {
   }
 }
 
-view RowButtons(draft_id: Text, row: Row, on.change) {
+view RowButtons(draft_id: Text, row: Row, change: Change?, on.change) {
   live name: Text = "{row.restriction.rule.kind.label}, {words.span(row.restriction.span)}"
   live decision = calls.deciding_on(row.restriction)
+
+  fn may_go_ahead(question: Str, accept: Str) -> Bool {
+    if row.fate is :kept | :removed { return true }  // Nothing was typed for it.
+    await dialog.confirm(question, detail: "What you typed for it in this draft will be lost.", accept: accept, is_destructive: true)
+  }
+
+  fn undo() {
+    if await may_go_ahead("Undo your change to {@name}?", "Undo") {
+      await Server.drafting.undo(draft_id, row.id, change)
+    }
+  }
+
+  fn remove() {
+    if await may_go_ahead("Remove {@name}?", "Remove") {
+      await Server.drafting.remove_restriction(draft_id, row.id, @decision.seen)
+    }
+  }
 
   <span class="row row-buttons">
     if row.fate is :changed | :removed {
@@ -132,7 +150,7 @@ view RowButtons(draft_id: Text, row: Row, on.change) {
         class="ghost icon"
         aria-label="Undo {@name}"
         data-tip="Undo"
-        on.click={await Server.drafting.undo(draft_id, row.id)}
+        on.click={await undo()}
       >
         <Icon name={icons.undo_2}/>
       </button>
@@ -150,7 +168,7 @@ view RowButtons(draft_id: Text, row: Row, on.change) {
         class="ghost icon"
         aria-label="Remove {@name}"
         data-tip="Remove"
-        on.click={await Server.drafting.remove_restriction(draft_id, row.id, @decision.seen)}
+        on.click={await remove()}
       >
         <Icon name={icons.trash_2}/>
       </button>

@@ -2,39 +2,9 @@
 // checks that a visitor's longest texts cost no more than with one street, and checks a 31-day
 // search, before and after the server is killed.
 import assert from "node:assert/strict";
-import { spawn } from "node:child_process";
-import { once } from "node:events";
-import { mkdtempSync, rmSync } from "node:fs";
-import { tmpdir } from "node:os";
-import { join } from "node:path";
+import { call, kill, publish, start, withServer } from "./server.mjs";
 
-const data = mkdtempSync(join(tmpdir(), "borough-"));
-const manager = { email: "manager@example.com", password: "a-long-password" };
 const everyDay = ["monday", "tuesday", "wednesday", "thursday", "friday", "saturday", "sunday"];
-let server, port, cookie = "";
-
-async function start() {
-  const env = { PORT: "0", DATA: data, ADMIN_EMAIL: manager.email, ADMIN_PASSWORD: manager.password };
-  server = spawn(process.argv[2], { env, stdio: ["ignore", "pipe", "ignore"], timeout: 300_000 });
-  port = String((await once(server.stdout, "data"))[0]).match(/ready (\d+)/)[1];
-}
-
-async function kill() {
-  server.kill("SIGKILL");
-  await once(server, "exit");
-}
-
-async function call(name, args, status = 200) {
-  const reply = await fetch(`http://127.0.0.1:${port}/_calls/${name}`, {
-    method: "POST",
-    headers: { "content-type": "application/json", cookie },
-    body: JSON.stringify(args),
-  });
-  const text = await reply.text();
-  assert.equal(reply.status, status, `${name}: ${text}`);
-  cookie ||= reply.headers.getSetCookie().map(line => line.split(";")[0]).join("; ");
-  return JSON.parse(text);
-}
 
 // Each `number` gives different hours, so that a search can skip as little as possible.
 function restriction(start, end, number, allows) {
@@ -42,15 +12,6 @@ function restriction(start, end, number, allows) {
   const schedule = { days: everyDay, starts: `07:${minute}:00`, ends: `18:${minute}:00` };
   const rule = { kind: "permit_bay", note: "", priority: number + 1, schedule, allows };
   return { span: { start, end }, rule };
-}
-
-async function publish(name, length, restrictions) {
-  const street_id = await call("streets/add", { name, side: "West side", length });
-  const id = await call("drafting/start", { street_id, title: "First rules" });
-  for (const added of restrictions) await call("drafting/add_restriction", { id, restriction: added });
-  for (const step of ["submit", "publish"]) {
-    await call(`review/${step}`, { seen: (await call("drafts/one", { id })).version });
-  }
 }
 
 async function checkSearch() {
@@ -92,10 +53,7 @@ const ordinary = [
   restriction(100, 110, 50, "nobody"),
 ];
 
-try {
-  await start();
-  await call("account/sign_in", manager);
-  await call("permits/add", { code: "R1", name: "Resident" });
+await withServer(async () => {
   await publish("Long Road", 5_000, numbers(60).map(i => restriction(i, 5_000 - i, i, residents)));
   const withOneStreet = await timeLongCalls();
   await Promise.all(numbers(10).map(async worker => {
@@ -107,7 +65,4 @@ try {
   await kill();
   await start();
   await checkSearch();
-} finally {
-  if (server.exitCode === null && server.signalCode === null) await kill();
-  rmSync(data, { recursive: true });
-}
+});

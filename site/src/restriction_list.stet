@@ -123,7 +123,7 @@ view Warnings(draft: ShownDraft, row: Row, proposed: [Restriction]) {
   }
 }
 
-view RowButtons(draft_id: Text, row: Row, change: Change?, on.change) {
+view RowButtons(draft_id: Text, row: Row, change: read Change?, on.change) {
   live name: Text = "{row.restriction.rule.kind.label}, {words.span(row.restriction.span)}"
   live decision = calls.deciding_on(row.restriction)
 

@@ -39,6 +39,8 @@ The brief is silent on these. Each says what the program does today.
 - A time to move by, or a refusal, gives the first minute at which parking is forbidden, and a rule
   that forbids it.
 - The time shown to move by is never later than the published rules allow.
+- Curb or hours where parking is forbidden, or would be lost, are never drawn in green. Offered,
+  allowed and gained ones are.
 - A drawing never leaves out a restriction that's still to come in force.
 
 ### Drafts

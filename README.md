@@ -47,7 +47,8 @@ The rules about how saved data may change are proved for every mutation, and are
 - Who may call what, such as that a resident can't open a draft. The compiler does check that only src/access.stet and the rules can unlock a draft or someone's stays.
 - London's clocks. src/london.tests compares them with the law at every change from 2000 to 2199, and checks that a stay takes in every minute that they show during it.
 - Races, lost replies and crashes. src/office_model.tests also compares two officers' work, in any order, with a plain model.
-- The accounts, and everything that the page draws. The tests read back its words, positions and classes. Nothing checks which color site/style.css gives a class.
+- The accounts, and everything that the page draws. The tests read back its words, positions and classes.
+- Colors. test/colors.sh reads the pixels of a search, a saved stay and a street's and a draft's week in Chromium, light and dark, and checks that they're green just where parking is allowed. Nothing checks the other colors. It needs Chromium on the PATH or in CHROME_PATH.
 - Size. test/borough.sh searches 501 streets for a 31-day stay, which took 0.13 to 0.25 seconds when it was written. It also checks that a very long name costs no more with that many streets.
 
 ## Parts of Stet's that it doesn't use

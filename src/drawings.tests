@@ -2,7 +2,7 @@
 import calls { Edit, Seen }
 import test_tabs { BrowserTab, css }
 import server/scenarios { anonymous }
-import ../share/examples { covering, suspension }
+import ../share/examples { covering, march, suspension }
 import ../share/street { Details, Landmark, Landmarks }
 import ./drafting
 import ./drafts
@@ -59,6 +59,32 @@ test "what a draft adds is green, and what it takes away is red" with test_tabs 
       == ["May park", "May not", "Newly allowed", "Newly forbidden"]
     expect each_child(tab, ".week .legend", "class", inside: "i")
       == ["allowed", "forbidden", "gained", "lost"]
+  })
+}
+
+// test/colors.sh checks which of these classes are drawn in green.
+test "offered curb and gained hours have their classes, and refused curb has its own"
+    with test_tabs {
+  play(() => {
+    office = open_office()
+    office.publish(usual_rules())
+    search = anonymous().open_tab("/?start={march(8, "10:00")}&end={march(8, "11:00")}")
+    expect each_child(search, ".answers", "aria-label")
+      == ["0–10 m: May park", "10–60 m: May not", "60–80 m: May park"]
+    expect each_child(search, ".answers", "class")
+      == ["piece offered", "piece forbidden", "piece offered"]
+
+    id = office.draft("No bay", [])
+    base = office.officer.send(Server.drafts.one(id)).base
+    office.officer.send(
+      Server.drafting.remove_restriction(id, base.keys()[0], Seen.of(usual_rules()[0]))
+    )
+
+    tab = office.officer.open_tab("/drafts/{id}")
+    expect tab.texts(css("[role=tab][aria-selected=true]")) == ["10–30 m"]
+      and tab.value("Permit for the week") == "none"
+    expect tab.attribute(css(`[aria-label="Mon 1 Mar"] .gained`), "aria-label")
+      == "08:30–18:30: Newly allowed"
   })
 }
 

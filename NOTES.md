@@ -1,23 +1,13 @@
 # Notes
 
 ## Open questions
-The brief is silent on these. Each says what the program does today.
+The brief and the tickets are silent on these. Each says what the program does today.
 
-- **What if two restrictions with the same priority disagree?** The stricter one wins, since a
-  wrong "yes" costs a fine and a wrong "no" costs a walk.
-- **May a manager publish a draft that they wrote?** Yes, so that a small office isn't stuck.
-- **Does the app know who holds which permit?** No. It answers for whichever permit is entered, and
-  it doesn't know whether a space is empty.
-- **Do residents need an account?** Not to look, since the rules are on the street's signs anyway.
-  They need one to save a stay.
 - **Are there longest stays, payments or bank holidays?** Not as such. An officer can lift a
   restriction for a holiday with a higher one that allows anyone on that date.
-- **Should a resident be mailed when new rules spoil a saved stay?** They aren't, so someone who
-  has parked and doesn't open the app can still be fined.
-- **Should one caller's share of the server be limited?** It isn't. An open page asks again every
-  two seconds, so with 500 streets about ten open 31-day searches fill a core, and they need no
-  account. So does one resident with 30 such stays on a street that has 60 overlapping restrictions.
-  `calls_per_tenant` in src/routes.stet is the place to start, but people may share an address.
+- **Does the rule about green cover the stripes that show kinds of restriction?** It's taken not to,
+  since they answer for no permit or time. Free parking's stripe is green, even where a higher
+  restriction overrides it for some hours.
 
 ## Rules that always hold
 
@@ -26,12 +16,13 @@ The brief is silent on these. Each says what the program does today.
 - A **resident** is anyone who joins. They may also save stays and a usual permit, which nobody
   else can see or change, not even a manager.
 - An **officer** may also read every draft, and write, submit and discard their own.
-- A **manager** may also publish a draft, send it back or discard it, keep the lists of streets and
-  permits, and see and change people's accounts.
+- A **manager** may also publish a draft, even their own, send it back or discard it, keep the lists
+  of streets and permits, and see and change people's accounts.
 
 ### The curb
 - Every meter of curb has one answer for a given permit and minute. The restriction in force with
-  the highest priority decides. Where none is in force, anyone may park.
+  the highest priority decides, and the stricter one wins a tie. Where none is in force, anyone may
+  park.
 - A street is drawn as stretches with no gap or overlap. The rules are the same all along a
   stretch, and differ from its neighbors'.
 - A stretch is offered if parking is allowed on every meter of it for every minute of the stay, and
@@ -60,6 +51,8 @@ The brief is silent on these. Each says what the program does today.
 
 ## Other rules that a user would notice
 - All times are London's, wherever the device is.
+- A search needs no account, and answers for whichever permit is entered. The app doesn't know who
+  holds a permit, or whether a space is empty.
 - Meters and minutes include their start and not their end. A car that leaves at 08:30 is clear of
   a restriction that starts at 08:30.
 - Hours that end at or before their start run into the next day, and belong to the day and date on

@@ -20,7 +20,7 @@ Each point ends with where its proof stops. All of them take Stet's store and it
 
 **Answers**
 - A search gives every meter of each street that it shows exactly one answer, by that street's published rules. A meter is offered if parking is allowed for every minute of the stay, and otherwise refused (share/parking.stet, src/search.stet). Which minutes a stay takes in when the clocks change is only tested, though none that was entered is ever left out. So is filling in a usual permit or the current time.
-- "Move by" is the first minute after the stay at which parking is forbidden, and "No need to move" means that there's none for a week. A refusal gives the first forbidden minute of the stay. Either names a rule that's in force on that meter then, refuses the permit, and has none above it. Putting those into words is only tested.
+- "Move by" is the first minute after the stay at which parking is forbidden, and "No need to move" means that there's none for a week. A refusal gives the first forbidden minute of the stay. Either names a rule that's in force on that meter then, refuses the permit, and has none above it. Putting those into words is only tested, and so is the time that's shown when the clocks change.
 - A search that has no mistake is answered. It shows no hidden or unpublished street, and leaves out no other that matches unless it shows 20. Which names match, which 20 are shown, their order and the totals are only tested.
 - A saved stay is marked "Allowed" just when its street is in the guide and all its meters are allowed for all that's left of it. Only such a stay can be saved, and it's listed until it's over (src/stays.stet). That a good stay is accepted, and that saving or removing one keeps the others, is only tested.
 
@@ -33,7 +33,8 @@ Each point ends with where its proof stops. All of them take Stet's store and it
 - A street's published rules change only when a manager publishes a submitted draft, and by exactly what it says. In turn, a draft that's marked as published has changed its street, and records truly what it replaced, when, and who published it.
 - Only its author changes what a draft says, and not while it's submitted or once it's published. After they change or remove a restriction, it says just what they were told was saved. That what's saved is what they typed, there or in an addition, is only tested.
 - A draft is never published over a restriction that differs from the one that it remembers, and no edit changes what it remembers, short of undoing that change. What it remembers is the version that came with the officer's change or removal (share/changes.stet, src/drafting.stet).
-- Publishing succeeds just when a manager names the current version of a submitted draft and of its street, and the draft has no clash, isn't needlessly empty and fits the limit (src/review.stet). Each change to a draft gives it a new version. Here and above, that the page sends the version that it showed is only tested.
+- Publishing succeeds just when a manager names the current version of a submitted draft and of its street, and the draft has no clash, isn't needlessly empty and fits the limit, and the page reports no unread change (src/review.stet). Each change to a draft gives it a new version. Here and above, that the page sends the version that it showed is only tested. So is its noticing someone else's change, and so stopping a manager once (site/src/unread.stet).
+- An undo that names the change that was shown never undoes a different one (src/drafting.stet). That the page names it, and asks before typing is lost, is only tested.
 - Only a manager changes streets and permits, none is removed, and a street keeps its length. Nobody changes another's stays.
 
 The rules about how saved data may change are proved for every mutation, and are also checked as each is saved (src/rules.stet). They don't look at rows that an earlier release saved.
@@ -45,7 +46,7 @@ The rules about how saved data may change are proved for every mutation, and are
 
 ## What's only tested
 - Who may call what, such as that a resident can't open a draft. The compiler does check that only src/access.stet and the rules can unlock a draft or someone's stays.
-- London's clocks. src/london.tests compares them with the law at every change from 2000 to 2199, and checks that a stay takes in every minute that they show during it.
+- London's clocks. src/london.tests compares them with the law at every change from 2000 to 2199, and checks that a stay takes in every minute that they show during it. src/move_by.tests checks that a time to move by means just one moment, which is when the restriction starts.
 - Races, lost replies and crashes. src/office_model.tests also compares two officers' work, in any order, with a plain model.
 - The accounts, and everything that the page draws. The tests read back its words, positions and classes.
 - Colors. test/colors.sh reads the pixels of a search, a saved stay and a street's and a draft's week in Chromium, light and dark, and checks that they're green just where parking is allowed. Nothing checks the other colors. It needs Chromium on the PATH or in CHROME_PATH.
@@ -58,6 +59,8 @@ The rules about how saved data may change are proved for every mutation, and are
 
 ## Putting it online
 Stet's pages are experimental, and `stet doc KNOWN.pages` lists their known bugs.
+
+The app doesn't limit one caller's share of the server, since people may share an address. So limit requests at the proxy, and give a borough at least two cores. With 501 streets and 100 front pages open, searches took about half a second on two cores, and up to ten seconds on one.
 
 For a hosting service, run `stet release --verify --target x86_64-linux-gnu` and then `stet deploy docker`, which adds a Dockerfile and out/backup. Ship everything in out/, and give it these settings. `stet doc DEPLOY BACKUPS` has the rest.
 - HOST=0.0.0.0 serves other machines, and PORT is 8080 by default. HOSTS lists the names that people call it by, separated by commas, such as notes.example.com or a router's nas.lan or nas.fritz.box. The server refuses any other, apart from an address or a local name such as localhost.

@@ -69,7 +69,12 @@ pub view RestrictionList(draft: ShownDraft, permits: [Permit]) {
           </div>
           <FateBadge draft={draft} row={row}/>
           if draft.actions.has(:change) {
-            <RowButtons draft_id={draft.summary.id} row={row} change={draft.changes.get(row.id)} on.change={@changing = row.id}/>
+            <RowButtons
+              draft_id={draft.summary.id}
+              row={row}
+              change={draft.changes.get(row.id)}
+              on.change={@changing = row.id}
+            />
           }
         </li>
       }
@@ -129,7 +134,12 @@ view RowButtons(draft_id: Text, row: Row, change: read Change?, on.change) {
 
   fn may_go_ahead(question: Str, accept: Str) -> Bool {
     if row.fate is :kept | :removed { return true }  // Nothing was typed for it.
-    await dialog.confirm(question, detail: "What you typed for it in this draft will be lost.", accept: accept, is_destructive: true)
+    await dialog.confirm(
+      question,
+      detail: "What you typed for it in this draft will be lost.",
+      accept: accept,
+      is_destructive: true,
+    )
   }
 
   fn undo() {
@@ -146,12 +156,7 @@ view RowButtons(draft_id: Text, row: Row, change: read Change?, on.change) {
 
   <span class="row row-buttons">
     if row.fate is :changed | :removed {
-      <button
-        class="ghost icon"
-        aria-label="Undo {@name}"
-        data-tip="Undo"
-        on.click={await undo()}
-      >
+      <button class="ghost icon" aria-label="Undo {@name}" data-tip="Undo" on.click={await undo()}>
         <Icon name={icons.undo_2}/>
       </button>
     }

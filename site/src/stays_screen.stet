@@ -73,7 +73,9 @@ view StayCard(checked: CheckedStay, now: Minute) {
             <div>
               <Place street={street} answer={answer} permit={@stay.permit}/>
               match answer.verdict {
-                :offered(move_by) => <small>{answers.deadline(move_by, checked.clock_change, @today)}</small>
+                :offered(move_by) => <small>
+                  {answers.deadline(move_by, checked.clock_change, @today)}
+                </small>
                 :refused(refusal) => <small class="danger">{answers.reason(refusal, @today)}</small>
               }
             </div>

@@ -31,8 +31,10 @@ pub fn day_and_time(minute: Minute, today: Day) -> Text {
 // that comes twice means the first.
 pub fn time_to_move(minute: Minute, change: ClockChange?, today: Day) -> Text {
   match change {
-    some(:forward(hour)) if hour <= minute < hour + 60 => "{day_and_time(hour, today)}, when the clocks go forward"
-    some(:back(hour)) if hour <= minute < hour + 60 => "{day_and_time(minute, today)}, before the clocks go back"
+    some(:forward(hour)) if hour <= minute < hour + 60 =>
+      "{day_and_time(hour, today)}, when the clocks go forward"
+    some(:back(hour)) if hour <= minute < hour + 60 =>
+      "{day_and_time(minute, today)}, before the clocks go back"
     else => day_and_time(minute, today)
   }
 }

@@ -90,3 +90,19 @@ test "a time to move by means just one moment, when the clocks first reach the r
     expect tab.texts(css(".stay li small")) == in_search
   })
 }
+
+test "a phone wraps a long time to move by, and doesn't cut off what it says of the clocks" {
+  play(() => {
+    no_waiting = rule(:no_waiting, 70, hours([:sunday], "01:30", "06:00"), :nobody)
+    open_office().publish([covering(0, 80, no_waiting)])
+    tab = search(joined("ann"), at("2027-10-30", "20:00"), at("2027-10-30", "23:00"))
+    tab.click("Save Amwell Street, 0–80 m")
+    if each(true, false) { tab.click("Saved") }
+
+    words = css(".result li small")
+    one_line = tab.bounding_box(words).height
+    tab.resize(360, 800)
+    expect tab.bounding_box(words).height > one_line * 1.5
+    expect not tab.overflows_horizontally(words)
+  })
+}

@@ -71,8 +71,9 @@ The brief and the tickets are silent on these. Each says what the program does t
   street's first draft may be empty, which says that it has no restrictions.
 - If someone else changes a draft's title or restrictions, or its street's rules or details, after a
   manager has opened it at any stage, their next try at publishing is stopped once. That's so even
-  if the change has been undone, or has already stopped another decision. A draft that's taken back
-  and submitted again stops them too. A first submission doesn't, and nor do their own edits on that
+  if the change has already stopped another decision, or has been undone, apart from a street's
+  details that were put back before the screen showed them. A draft that someone else takes back and
+  submits again stops them too. A first submission doesn't, and nor do their own edits on that
   screen. Reloading the page counts as opening it afresh.
 - A hidden street's drafts can still be published, and each says that residents won't get its rules.
 - Two drafts for one street can both be published, unless they change the same restriction. Then the

@@ -1,13 +1,7 @@
 # Notes
 
 ## Open questions
-The brief and the tickets are silent on these. Each says what the program does today.
-
-- **Are there longest stays, payments or bank holidays?** Not as such. An officer can lift a
-  restriction for a holiday with a higher one that allows anyone on that date.
-- **Does the rule about green cover the stripes that show kinds of restriction?** It's taken not to,
-  since they answer for no permit or time. Free parking's stripe is green, even where a higher
-  restriction overrides it for some hours.
+None.
 
 ## Rules that always hold
 
@@ -20,22 +14,31 @@ The brief and the tickets are silent on these. Each says what the program does t
   of streets and permits, and see and change people's accounts.
 
 ### The curb
-- Every meter of curb has one answer for a given permit and minute. The restriction in force with
-  the highest priority decides, and the stricter one wins a tie. Where none is in force, anyone may
-  park.
+- Every meter of curb has one answer for a given permit and minute. Strictest first, it's forbidden,
+  a shorter limit, a longer limit or unlimited. The restriction in force with the highest priority
+  decides, and the stricter one wins a tie. Where none is in force, anyone may park without a limit.
+- A car's time is counted from its arrival. The count goes back to zero in any minute whose answer
+  is unlimited, and only then. A minute is forbidden to that car if it would take the count past
+  that minute's limit, so staying for exactly the limit is allowed.
+- A driver who arrives when they said, and leaves by the end of an offered stay or by the time to
+  move by, never overstays a published limit.
+- Where no restriction allows short stays, a car's count makes no difference to any answer.
 - A street is drawn as stretches with no gap or overlap. The rules are the same all along a
   stretch, and differ from its neighbors'.
 - A stretch is offered if parking is allowed on every meter of it for every minute of the stay, and
-  never otherwise. A saved stay is marked as allowed on the same terms, for what's left of it.
+  never otherwise. A saved stay is marked as allowed on the same terms, for what's left of it. It's
+  still counted from its arrival, by the rules that are published now.
 - A time to move by, or a refusal, gives the first minute at which parking is forbidden, and a rule
   that forbids it.
 - The time shown to move by is never later than the published rules allow.
 - Curb or hours where parking is forbidden, or would be lost, are never drawn in green. Offered,
-  allowed and gained ones are.
+  allowed and gained ones are. That covers answers, and not the stripes for kinds of restriction.
 - A drawing never leaves out a restriction that's still to come in force.
 
 ### Drafts
 - A draft never affects residents' answers until a manager publishes it, and they can't read it.
+- A draft never says "No change" for drivers whose limit it would change. Any stricter answer is
+  parking lost, and any looser one is parking gained.
 - A street's rules change only when a manager publishes a submitted draft, and then by exactly what
   that draft says.
 - A manager publishes what they saw. If the draft, or its street's rules or details, have changed
@@ -57,6 +60,16 @@ The brief and the tickets are silent on these. Each says what the program does t
   a restriction that starts at 08:30.
 - Hours that end at or before their start run into the next day, and belong to the day and date on
   which they start. So 00:00 to 00:00 is all day.
+- "Who may park" means without a limit. Unless that's anyone, a restriction may also allow short
+  stays of 5 to 1,440 minutes, to anyone else or to holders of chosen permits. A permit can't be in
+  both lists. A limit of whole hours is written in hours, and any other in minutes.
+- A refusal or a time to move by that comes from a limit gives the limit and the restriction's note.
+- A week marks limited hours "Up to 2 hours", in a green of their own. Where a draft's new answer is
+  a limit, it says "Now up to 1 hour".
+- A draft warns of restrictions that meet with the same priority and disagree, even if it's only
+  about short stays.
+- Bank holidays are like any other day. An officer can lift a restriction for one with a higher
+  restriction that allows anyone on that date.
 - A restriction that has ended is left out of the drawings, and stays in a draft's list until an
   officer removes it. One with no day still to come can't be added.
 - Choosing a new restriction's kind fills in its priority and who may park, but never a permit.
@@ -83,8 +96,9 @@ The brief and the tickets are silent on these. Each says what the program does t
 - A search is for up to 31 days, and can't be for a stay that's over. It shows the 20 streets with
   the most room, and looks a week past the stay for when the car would have to move.
 - When the clocks go back, a stay that starts or ends in the hour that comes twice is taken to
-  include all of that hour. When they go forward, a stay can't start or end in the skipped hour, and
-  one that spans it is checked as if the hour were there.
+  include all of that hour, each minute of which counts as two toward a limit. When they go forward,
+  a stay can't start or end in the skipped hour, and one that spans it is checked and counted as if
+  the hour were there.
 - A time to move by in the skipped hour is shown as "01:00, when the clocks go forward". One in the
   hour that comes twice is followed by ", before the clocks go back". A refusal's reason gives the
   time on the sign.

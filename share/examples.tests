@@ -1,7 +1,9 @@
 // Short ways for tests to write times and restrictions.
 import time
 import ./clock { CalendarDate, ClockTime, Minute, Weekday }
-import ./restriction { Allowed, Kind, Meter, Priority, Restriction, Rule, Span }
+import ./restriction {
+  Allowed, Kind, Limit, Meter, Priority, Restriction, Rule, ShortStayers, ShortStays, Span,
+}
 import ./schedule { Days, Schedule }
 
 pub const weekdays: Days = [:monday, :tuesday, :wednesday, :thursday, :friday]
@@ -48,4 +50,18 @@ pub fn loading_period() -> Rule {
 pub fn suspension() -> Rule {
   dates = between(hours(every_day, "00:00", "00:00"), "2027-03-10", "2027-03-12")
   rule(:suspension, 90, dates, :nobody)
+}
+
+pub fn with_limit(usual: Rule, limit: Limit, allows: ShortStayers = :anyone_else) -> Rule {
+  Rule { ..usual, short_stays: ShortStays { allows, limit } }
+}
+
+// Resident hours, during which anyone else may make a short stay.
+pub fn shared_bay(limit: Limit = 120) -> Rule {
+  Rule { ..with_limit(resident_hours(), limit), note: "No return within 1 hour" }
+}
+
+pub fn disabled_bay() -> Rule {
+  closed = rule(:disabled_bay, 30, hours(every_day, "00:00", "00:00"), :nobody)
+  with_limit(closed, 180, allows: :holders(["BLUE"]))
 }

@@ -28,7 +28,22 @@ pub type Note = Text where it.char_count() <= 80, "Keep the note to 80 character
 pub type Holders = List<PermitCode> where not it.is_empty(), "Choose at least one permit."
 pub type Allowed = nobody | holders(Holders) | everyone
 
-pub data Rule { kind: Kind, note: Note, priority: Priority, schedule: Schedule, allows: Allowed }
+pub const longest_limit = 1_440
+
+pub type Limit = Int where 5 <= it <= longest_limit, "Enter whole minutes, from 5 to 1,440."
+pub type ShortStayers = anyone_else | holders(Holders)
+pub data ShortStays { allows: ShortStayers, limit: Limit }
+
+// `allows` says who may park without a limit.
+pub data Rule {
+  kind: Kind,
+  note: Note,
+  priority: Priority,
+  schedule: Schedule,
+  allows: Allowed,
+  short_stays: ShortStays? = none,
+}
+
 pub data Restriction { span: Span, rule: Rule }
 
 pub fn not_ended(restrictions: [Restriction], today: Day) -> List<Restriction> {

@@ -3,7 +3,7 @@ import calls { Edit, Seen }
 import server/backend { Staff, Tx }
 import ../share/changes { Change }
 import ../share/clock { Weekday }
-import ../share/restriction { Holders, Restriction }
+import ../share/restriction { Allowed, Holders, Restriction, ShortStays }
 import ../share/schedule { Days, Schedule }
 import ./access
 import ./draft { Draft, Title }
@@ -182,6 +182,7 @@ fn accepted(
     result.span == old typed.span
       and result.rule.kind == was.kind
       and result.rule.priority == was.priority
+      and result.rule.short_stays?.limit == was.short_stays?.limit
       and result.rule.schedule == Schedule { ..was.schedule, days: result.rule.schedule.days }
   }
 
@@ -196,7 +197,24 @@ fn accepted(
   typed.rule.schedule.days = Days.of(days) else panic("it has the same days")
   if typed.rule.note.is_blank() { typed.rule.note = "" }
   if typed.rule.allows is :holders(codes) { typed.rule.allows = :holders(known_permits(db, codes)) }
+  if typed.rule.short_stays is some(short) {
+    typed.rule.short_stays = accepted_short_stays(db, typed.rule.allows, short)
+  }
+
   typed
+}
+
+fn accepted_short_stays(db: State, unlimited: Allowed, typed: ShortStays) -> ShortStays {
+  if unlimited is :everyone {
+    fail calls.invalid("Anyone may park without a limit, so there can't be short stays too.")
+  }
+
+  :holders(codes) = typed.allows else return typed
+  if unlimited is :holders(others) and codes.first_where(it => others.has(it)) is some(code) {
+    fail calls.invalid("{code} can't both park without a limit and have short stays.")
+  }
+
+  ShortStays { ..typed, allows: :holders(known_permits(db, codes)) }
 }
 
 fn check_dates(schedule: Schedule, now: Moment) {

@@ -1,7 +1,9 @@
 import test_tabs { css }
 import server/scenarios { wait }
-import ../share/examples { between, covering, hours, resident_hours, rule, suspension, weekdays }
-import ../share/restriction { Kind }
+import ../share/examples {
+  between, covering, hours, resident_hours, rule, shared_bay, suspension, weekdays, with_limit,
+}
+import ../share/restriction { Kind, Rule }
 import ./account { joined }
 import ./drafts
 import ./main { play }
@@ -22,6 +24,12 @@ test "a restriction that can't be meant is refused, with the reason" {
       (dated("2027-02-01", "2027-02-28"), "None of its days is still to come between those dates."),
       (dated("2027-03-06", "2027-03-07"), "None of its days is still to come between those dates."),
       (for_holders(weekdays, ["R1", "R9"]), "There's no permit R9."),
+      (short_stays_for(["B", "R9"]), "There's no permit R9."),
+      (short_stays_for(["B", "R1"]), "R1 can't both park without a limit and have short stays."),
+      (
+        covering(0, 9, Rule { ..shared_bay(), allows: :everyone }),
+        "Anyone may park without a limit, so there can't be short stays too.",
+      ),
     ] {
       expect office.officer.send(Server.drafting.add_restriction(id, restriction)) fails e
         and e.message == reason
@@ -41,6 +49,20 @@ fn dated(first: Str, last: Str) -> Restriction {
 
 fn for_holders(days: Days, codes: Holders) -> Restriction {
   covering(0, 9, rule(:permit_bay, 10, hours(days, "08:00", "10:00"), :holders(codes)))
+}
+
+fn short_stays_for(codes: Holders) -> Restriction {
+  covering(0, 9, with_limit(resident_hours(), 60, allows: :holders(codes)))
+}
+
+test "the permits for short stays are saved in one order, without repeats" {
+  play(() => {
+    office = open_office()
+    office.manager.send(Server.permits.add("BLUE", "Blue Badge"))
+    id = office.draft("Bay", [short_stays_for(["BLUE", "B", "BLUE"])])
+    saved = office.officer.send(Server.drafts.one(id)).changes.values()
+    expect saved[0].after == short_stays_for(["B", "BLUE"])
+  })
 }
 
 test "days and permits are saved in one order, without repeats" {

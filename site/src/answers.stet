@@ -140,5 +140,5 @@ pub fn deadline(move_by: Refusal?, change: ClockChange?, today: Day) -> Text {
 pub fn reason(refusal: Refusal, today: Day) -> Text {
   Refusal { minute, rule } = refusal
   note: Text = if rule.note.is_empty() { "" } else { " “{rule.note}”" }
-  "{rule.kind.label} on {words.day_and_time(minute, today)}. {words.allowed(rule.allows)}.{note}"
+  "{rule.kind.label} on {words.day_and_time(minute, today)}. {words.allowed(rule)}.{note}"
 }

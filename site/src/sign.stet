@@ -12,7 +12,7 @@ pub view Sign(rule: Rule, place: Str? = none) {
         if place is some(span) { ", {span}" }
       </strong>
       <span>{words.schedule(rule.schedule)}</span>
-      <span>"{words.allowed(rule.allows)} · Priority {rule.priority}"</span>
+      <span>"{words.allowed(rule)} · Priority {rule.priority}"</span>
       if not rule.note.is_empty() { <em>{rule.note}</em> }
     </div>
   </div>

@@ -2,7 +2,7 @@
 // device's time zone.
 import time
 import ../../share/clock { ClockChange, Day, Minute, Period, Weekday }
-import ../../share/restriction { Allowed, Span }
+import ../../share/restriction { Holders, Limit, Rule, ShortStays, Span }
 import ../../share/schedule { Schedule }
 import ../../share/street { Landmark }
 
@@ -92,12 +92,26 @@ pub fn schedule(it: Schedule) -> Text {
   "{days(it.days)}, {hours(it)}{dates}"
 }
 
-pub fn allowed(it: Allowed) -> Text {
-  match it {
-    :nobody => "Nobody may park"
-    :holders(codes) => "{codes.map(code => Text(code)).join(", ")} permit holders only"
-    :everyone => "Anyone may park"
+pub fn limit(minutes: Limit) -> Text {
+  if minutes % 60 == 0 { return (minutes / 60).with_noun("hour", "hours") }
+  "{minutes.with_commas()} minutes"
+}
+
+fn holders(codes: Holders) -> Text { "{codes.map(code => Text(code)).join(", ")} permit holders" }
+
+pub fn allowed(rule: Rule) -> Text {
+  match (rule.allows, rule.short_stays) {
+    (:everyone, _) => "Anyone may park"
+    (:nobody, none) => "Nobody may park"
+    (:holders(codes), none) => "{holders(codes)} only"
+    (:nobody, some(short)) => short_stays(short, "Anyone")
+    (:holders(codes), some(short)) => "{holders(codes)}, or {short_stays(short, "anyone")}"
   }
+}
+
+fn short_stays(it: ShortStays, anyone: Str) -> Text {
+  who: Text = if it.allows is :holders(codes) { holders(codes) } else { anyone }
+  "{who} for {limit(it.limit)}"
 }
 
 pub fn landmark(it: Landmark) -> Text { "{it.name}, at {it.meter} m" }

@@ -1,4 +1,7 @@
-import ../../share/examples { between, every_day, march, weekdays }
+import ../../share/examples {
+  between, disabled_bay, every_day, loading_period, march, resident_hours, shared_bay, weekdays,
+  with_limit,
+}
 
 test "a schedule reads as a sign does" {
   expect schedule(examples.hours(weekdays, "08:30", "18:30")) == "Mon–Fri, 08:30–18:30"
@@ -8,6 +11,15 @@ test "a schedule reads as a sign does" {
     == "Mon–Wed, Fri, 18:00–00:00"
   expect schedule(between(examples.hours(every_day, "00:00", "00:00"), "2027-12-30", "2028-01-02"))
     == "Every day, all day, 30 Dec 2027 to 2 Jan 2028"
+}
+
+test "short stays are described after those who have no limit, and whole hours as hours" {
+  expect allowed(shared_bay()) == "R1 permit holders, or anyone for 2 hours"
+  expect allowed(with_limit(loading_period(), 90)) == "Anyone for 90 minutes"
+  expect allowed(disabled_bay()) == "BLUE permit holders for 3 hours"
+  expect allowed(with_limit(resident_hours(), 60, allows: :holders(["B", "BLUE"])))
+    == "R1 permit holders, or B, BLUE permit holders for 1 hour"
+  expect [limit(5), limit(1_439), limit(1_440)] == ["5 minutes", "1,439 minutes", "24 hours"]
 }
 
 test "a span is placed by the landmarks on it, or else by the nearest" {

@@ -5,7 +5,7 @@ import widgets/dialog
 import ../../share/changes
 import ../../share/clock { Weekday }
 import ../../share/permit { Permit }
-import ../../share/restriction { Kind, Priority, Restriction, Rule, Span }
+import ../../share/restriction { Holders, Kind, Priority, Restriction, Rule, Span }
 import ../../share/schedule { Schedule }
 import ../../share/street { Length }
 import ../../src/drafting
@@ -39,6 +39,13 @@ fn follow_kind(edit rule: Draft<Rule>) {
     }
     :loading | :no_waiting | :suspension => rule.allows.set(:nobody)
   }
+
+  follow_allows(edit rule)
+}
+
+// If anyone may park without a limit, nobody is left to make a short stay.
+fn follow_allows(edit rule: Draft<Rule>) {
+  if rule.allows.value() is some(:everyone) { rule.short_stays.switch(false) }
 }
 
 table usual_priority(kind: Kind) -> Priority {
@@ -50,9 +57,10 @@ table usual_priority(kind: Kind) -> Priority {
   :suspension   => 90
 }
 
-// A bay is drawn before its permits are chosen.
+// A bay is drawn before its permits or its limit are chosen.
 fn to_draw(take typed: Draft<Restriction>) -> Restriction? {
   if typed.rule.allows.value() is none { typed.rule.allows.set(:nobody) }
+  if typed.rule.short_stays.value() is none { typed.rule.short_stays.switch(false) }
   typed.value()
 }
 
@@ -147,7 +155,7 @@ view Fields(edit typed: Draft<Restriction>, permits: [Permit], on.choose_kind) {
   <div class="fields">
     <label>
       "Who may park"
-      <select value={edit @typed.rule.allows}>
+      <select value={edit @typed.rule.allows} on.change={follow_allows(edit @typed.rule)}>
         <option value="nobody">"Nobody"</option>
         <option value="holders">"Holders of certain permits"</option>
         <option value="everyone">"Anyone"</option>
@@ -156,16 +164,60 @@ view Fields(edit typed: Draft<Restriction>, permits: [Permit], on.choose_kind) {
     <Field label="Note for residents" placeholder="Optional" value={edit @typed.rule.note}/>
   </div>
   if @typed.rule.allows.holders.is_on() {
-    <fieldset class="choices">
-      <legend>"Permits"</legend>
-      for permit in permits {
-        <label>
-          <input type="checkbox" value={permit.code} checked={edit @typed.rule.allows.holders}/>
-          "{permit.code} · {permit.name}"
-        </label>
-      }
-    </fieldset>
+    <PermitChoices legend="Permits" chosen={edit @typed.rule.allows.holders} permits={permits}/>
   }
+  if @typed.rule.allows.value() != :everyone or @typed.rule.short_stays.is_on() {
+    <ShortStayFields rule={edit @typed.rule} permits={permits}/>
+  }
+}
+
+view ShortStayFields(edit rule: Draft<Rule>, permits: [Permit]) {
+  fn suggest_anyone_else() {
+    if @rule.short_stays.is_on() and not @rule.short_stays.allows.holders.is_on() {
+      @rule.short_stays.allows.set(:anyone_else)
+    }
+  }
+
+  <label>
+    <input type="checkbox" checked={edit @rule.short_stays} on.change={suggest_anyone_else()}/>
+    "Also allow short stays"
+  </label>
+  if @rule.short_stays.is_on() {
+    <div class="fields">
+      <label>
+        "Short stays for"
+        <select value={edit @rule.short_stays.allows}>
+          <option value="anyone_else">"Anyone else"</option>
+          <option value="holders">"Holders of certain permits"</option>
+        </select>
+      </label>
+      <Field
+        label="Longest stay, in minutes"
+        inputmode="numeric"
+        value={edit @rule.short_stays.limit}
+        required
+      />
+    </div>
+    if @rule.short_stays.allows.holders.is_on() {
+      <PermitChoices
+        legend="Permits for short stays"
+        chosen={edit @rule.short_stays.allows.holders}
+        permits={permits}
+      />
+    }
+  }
+}
+
+view PermitChoices(legend: Str, edit chosen: Draft<Holders>, permits: [Permit]) {
+  <fieldset class="choices">
+    <legend>{legend}</legend>
+    for permit in permits {
+      <label>
+        <input type="checkbox" value={permit.code} checked={edit @chosen}/>
+        "{permit.code} · {permit.name}"
+      </label>
+    }
+  </fieldset>
 }
 
 view ScheduleFields(edit schedule: Draft<Schedule>) {

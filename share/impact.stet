@@ -47,12 +47,16 @@ pub fn Difference.named_permits(self) -> List<PermitCode> {
     if rule.allows is :holders(named) {
       for code in named { codes.add(code) }
     }
+
+    if rule.short_stays is some(short) and short.allows is :holders(named) {
+      for code in named { codes.add(code) }
+    }
   }
 
   codes.keys().sorted()
 }
 
-// The first minutes at which parking would be newly forbidden, and newly allowed.
+// The first minutes at which the answer would be stricter, and looser.
 pub data Effect { lost: Minute? = none, gained: Minute? = none }
 
 pub fn Difference.effect(self, permit: Str?, now: Minute) -> Effect {
@@ -69,20 +73,22 @@ pub fn Difference.effect(self, permit: Str?, now: Minute) -> Effect {
 
 // Whether the two ever meet with the same priority and disagree, so that neither simply wins.
 pub fn are_tied(first: Restriction, second: Restriction, now: Minute) -> Bool {
-  if first.rule.priority != second.rule.priority or first.rule.allows == second.rule.allows {
+  if first.rule.priority != second.rule.priority { return false }
+  if first.rule.allows == second.rule.allows and first.rule.short_stays == second.rule.short_stays {
     return false
   }
 
   if first.span.end <= second.span.start or second.span.end <= first.span.start { return false }
 
-  // A rule that admits nobody refuses parking exactly when it's in force.
-  (one, other) =
-    ([Rule { ..first.rule, allows: :nobody }], [Rule { ..second.rule, allows: :nobody }])
+  (one, other) = ([closing(first.rule)], [closing(second.rule)])
   telling_periods([first.rule, second.rule], now).any(period => {
     timeline.runs(one, other, none, period)
-      .any(run => run.before is not none and run.after is not none)
+      .any(run => run.before is :forbidden(_) and run.after is :forbidden(_))
   })
 }
+
+// A rule that forbids parking exactly when this one is in force.
+fn closing(rule: Rule) -> Rule { Rule { ..rule, allows: :nobody, short_stays: none } }
 
 // Rules repeat weekly until one reaches its first or last date. So whatever they ever do, they
 // first do within a week of now or of such a date. The eighth day is for hours that run past

@@ -1,5 +1,6 @@
 import ./examples {
-  between, covering, every_day, hours, loading_period, march, resident_hours, rule, suspension,
+  between, covering, every_day, hours, loading_period, march, resident_hours, rule, shared_bay,
+  suspension, with_limit,
 }
 import ./schedule { Days }
 
@@ -54,7 +55,7 @@ data Sketch {
   first: DayInMarch?,
   last: DayInMarch?,
   priority: Quarter,
-  is_open: Bool,
+  hours_allowed: Quarter,  // 3 is without a limit.
 }
 
 fn rule_from(it: Sketch) -> Rule {
@@ -62,7 +63,12 @@ fn rule_from(it: Sketch) -> Rule {
     hours(it.days, "{(it.starts * 6).zero_pad(2)}:00", "{(it.ends * 6).zero_pad(2)}:00")
   schedule.first_date = it.first.map(day => examples.date("2027-03-{day.zero_pad(2)}"))
   schedule.last_date = it.last.map(day => examples.date("2027-03-{day.zero_pad(2)}"))
-  rule(:permit_bay, it.priority + 1, schedule, if it.is_open { :everyone } else { :nobody })
+  closed = rule(:permit_bay, it.priority + 1, schedule, :nobody)
+  match it.hours_allowed {
+    0 => closed
+    3 => Rule { ..closed, allows: :everyone }
+    else => with_limit(closed, it.hours_allowed * 60)
+  }
 }
 
 test "skipping the weeks that repeat finds what trying every hour does" (
@@ -73,13 +79,24 @@ test "skipping the weeks that repeat finds what trying every hour does" (
   (before, after) = ([rule_from(kept), rule_from(removed)], [rule_from(kept), rule_from(added)])
   every_hour = List.filled_by(60 * 24, hour => march(1, "00:00") + hour * 60)
   expect change(before, after).effect(none, first_of_march()) == Effect {
-    lost: every_hour.first_where(it => is_open(before, it) and not is_open(after, it)),
-    gained: every_hour.first_where(it => is_open(after, it) and not is_open(before, it)),
+    lost: every_hour.first_where(
+      it => hours_allowed([kept, added], it) < hours_allowed([kept, removed], it)
+    ),
+    gained: every_hour.first_where(
+      it => hours_allowed([kept, added], it) > hours_allowed([kept, removed], it)
+    ),
   }
 }
 
-fn is_open(rules: [Rule], minute: Minute) -> Bool {
-  restriction.refusing(rules, none, minute) is none
+fn hours_allowed(sketches: [Sketch], minute: Minute) -> Int {
+  in_force = sketches.filter(it => rule_from(it).schedule.is_in_force(minute))
+  in_force.min_by(it => (-it.priority, it.hours_allowed))?.hours_allowed else 3
+}
+
+test "a permit is named whichever list it's in, and on whichever side" {
+  for_b = with_limit(resident_hours(), 30, allows: :holders(["B"]))
+  expect change([for_b], []).named_permits() == ["B", "R1"]
+  expect change([shared_bay()], [for_b]).named_permits() == ["B", "R1"]
 }
 
 test "two restrictions are tied only if they meet, disagree and have the same priority" {
@@ -91,4 +108,11 @@ test "two restrictions are tied only if they meet, disagree and have the same pr
   expect not are_tied(bay, covering(0, 10, resident_hours()), now)
   early = Rule { ..loading, schedule: hours(every_day, "07:00", "08:30") }
   expect not are_tied(bay, covering(0, 10, early), now)
+}
+
+test "two restrictions that differ only in their short stays are tied" {
+  (bay, now) = (covering(0, 10, shared_bay()), first_of_march())
+  for_b = with_limit(shared_bay(), 120, allows: :holders(["B"]))
+  expect are_tied(bay, covering(0, 10, each(resident_hours(), shared_bay(30), for_b)), now)
+  expect not are_tied(bay, bay, now)
 }

@@ -1,6 +1,6 @@
 // Where a permit lets someone stay for a whole visit.
 import ./clock { Day, Minute, Period, minutes_per_day }
-import ./restriction { Meter, Restriction, Rule, Span, permits_parking }
+import ./restriction { Meter, Restriction, Rule, Span, is_unlimited }
 import ./stretches { Stretch }
 
 // How long after a stay ends the search goes on, to say when the car would have to move.
@@ -197,12 +197,12 @@ fn verdict_on(
 pub fn first_refusal(rules: [Rule], permit: Str?, period: Period) -> Refusal? {
   claim if result is some(refusal) {
     period.start <= refusal.minute < period.end
-      and not permits_parking(rules, permit, refusal.minute)
+      and not is_unlimited(rules, permit, refusal.minute)
       and refusal.rule.forbids(rules, permit, refusal.minute)
   }
 
   claim every minute in period.start..(result?.minute else period.end) {
-    permits_parking(rules, permit, minute)
+    is_unlimited(rules, permit, minute)
   }
 
   var minute = period.start

@@ -59,7 +59,7 @@ pub fn not_ended(restrictions: [Restriction], today: Day) -> List<Restriction> {
   restrictions.filter(it => not it.rule.schedule.has_ended(today))
 }
 
-// `permit` is none for a driver who has no permit.
+// Whether the permit may park without a limit. `permit` is none for a driver who has no permit.
 pub fn Rule.admits(self, permit: Str?) -> Bool {
   claim result
     == (@allows is :everyone
@@ -74,9 +74,41 @@ pub fn Rule.admits(self, permit: Str?) -> Bool {
   }
 }
 
-// Of two rules with the same priority, one that refuses the permit outranks one that admits it.
+// Whether a car with this permit may be here until its count of minutes reaches `count`.
+pub spec fn Rule.lets_stay(self, permit: Str?, count: Int) -> Bool {
+  @admits(permit)
+    or (@short_stays is some(short)
+      and count <= short.limit
+      and (if short.allows is :holders(codes) {
+        any code in codes { permit == code }
+      }))
+}
+
+// The answer for one minute. A forbidden one has the kind of rule that forbids it.
+pub type Allowance = forbidden(Kind) | up_to(Limit) | unlimited
+
+// The lower this is, the stricter the answer.
+pub fn Allowance.rank(self) -> Int {
+  match self {
+    :forbidden(_) => 0
+    :up_to(limit) => limit
+    :unlimited => longest_limit + 1
+  }
+}
+
+pub fn Rule.allowance(self, permit: Str?) -> Allowance {
+  if @admits(permit) { return :unlimited }
+  short = @short_stays else return :forbidden(@kind)
+  if short.allows is :holders(codes) and not codes.any(code => permit == code) {
+    return :forbidden(@kind)
+  }
+
+  :up_to(short.limit)
+}
+
+// Of two rules with the same priority, the stricter outranks the other.
 fn Rule.weight(self, permit: Str?) -> Int {
-  2 * @priority + (if @admits(permit) { 0 } else { 1 })
+  (longest_limit + 2) * @priority - @allowance(permit).rank()
 }
 
 // Returns the position of the rule that has the last word, or none if no rule is in force.
@@ -99,9 +131,25 @@ pub fn deciding(rules: [Rule], permit: Str?, minute: Minute) -> Size? {
   best
 }
 
+pub fn allowance_at(rules: [Rule], permit: Str?, minute: Minute) -> Allowance {
+  claim result.is_true_at(rules, permit, minute)
+
+  at = deciding(rules, permit, minute) else return :unlimited
+  rules[at].allowance(permit)
+}
+
+pub spec fn Allowance.is_true_at(self, rules: [Rule], permit: Str?, minute: Int) -> Bool {
+  match self {
+    :forbidden(_) => not permits_parking(rules, permit, minute, 1)
+    :up_to(limit) => permits_parking(rules, permit, minute, limit)
+      and not permits_parking(rules, permit, minute, limit + 1)
+    :unlimited => is_unlimited(rules, permit, minute)
+  }
+}
+
 // Returns the position of the rule that forbids parking, or none if it's allowed.
 pub fn refusing(rules: [Rule], permit: Str?, minute: Minute) -> Size? {
-  claim (result is none) == permits_parking(rules, permit, minute)
+  claim (result is none) == is_unlimited(rules, permit, minute)
   claim if result is some(at) { at < rules.size and rules[at].forbids(rules, permit, minute) }
 
   at = try deciding(rules, permit, minute)
@@ -118,15 +166,28 @@ pub spec fn Rule.forbids(self, rules: [Rule], permit: Str?, minute: Int) -> Bool
     }
 }
 
-// Parking is allowed unless a rule that's in force refuses it, and no higher one is in force. This
-// doesn't depend on the rules' order, so there's only one answer.
-pub spec fn permits_parking(rules: [Rule], permit: Str?, minute: Int) -> Bool {
+// A minute that brings a car's count to `count` is allowed unless a rule that's in force refuses
+// that, and no higher one is in force. This doesn't depend on the rules' order, so there's only one
+// answer.
+pub spec fn permits_parking(rules: [Rule], permit: Str?, minute: Int, count: Int) -> Bool {
+  every rule in rules {
+    if rule.schedule.is_in_force(minute) and not rule.lets_stay(permit, count) {
+      is_outranked(rule, rules, minute)
+    }
+  }
+}
+
+pub spec fn is_unlimited(rules: [Rule], permit: Str?, minute: Int) -> Bool {
   every rule in rules {
     if rule.schedule.is_in_force(minute) and not rule.admits(permit) {
-      any higher in rules {
-        higher.priority > rule.priority and higher.schedule.is_in_force(minute)
-      }
+      is_outranked(rule, rules, minute)
     }
+  }
+}
+
+spec fn is_outranked(rule: Rule, rules: [Rule], minute: Int) -> Bool {
+  any higher in rules {
+    higher.priority > rule.priority and higher.schedule.is_in_force(minute)
   }
 }
 

@@ -1,13 +1,12 @@
 // What one stretch allows as time passes, under two sets of rules at once. That's how a draft is
 // compared with what's published.
 import ./clock { Minute, Period }
-import ./restriction { Kind, Rule, permits_parking }
+import ./restriction { Allowance, Rule }
 
-// `before` and `after` are the kinds of rule that forbid parking, and none where it's allowed.
-pub data Run { period: Period, before: Kind?, after: Kind? }
+pub data Run { period: Period, before: Allowance, after: Allowance }
 
-pub fn Run.is_lost(self) -> Bool { @before is none and @after is not none }
-pub fn Run.is_gained(self) -> Bool { @before is not none and @after is none }
+pub fn Run.is_lost(self) -> Bool { @after.rank() < @before.rank() }
+pub fn Run.is_gained(self) -> Bool { @after.rank() > @before.rank() }
 
 pub fn runs(before: [Rule], after: [Rule], permit: Str?, period: Period) -> List<Run> {
   require period.start < period.end
@@ -29,8 +28,7 @@ pub fn runs(before: [Rule], after: [Rule], permit: Str?, period: Period) -> List
 
 spec fn Run.is_true_to(self, before: [Rule], after: [Rule], permit: Str?) -> Bool {
   every minute in @period.start..@period.end {
-    (@before is none) == permits_parking(before, permit, minute)
-      and (@after is none) == permits_parking(after, permit, minute)
+    @before.is_true_at(before, permit, minute) and @after.is_true_at(after, permit, minute)
   }
 }
 
@@ -58,13 +56,7 @@ fn steady_from(start: Minute, limit: Minute, before: [Rule], after: [Rule], perm
   end = restriction.steady_until(after, start, restriction.steady_until(before, start, limit))
   Run {
     period: Period { start, end },
-    before: refusing_kind(before, permit, start),
-    after: refusing_kind(after, permit, start),
+    before: restriction.allowance_at(before, permit, start),
+    after: restriction.allowance_at(after, permit, start),
   }
-}
-
-fn refusing_kind(rules: [Rule], permit: Str?, minute: Minute) -> Kind? {
-  claim (result is none) == permits_parking(rules, permit, minute)
-
-  rules[try restriction.refusing(rules, permit, minute)].kind
 }

@@ -83,11 +83,13 @@ fieldset[name=code] { display: contents }
 
 /* Whether parking is allowed, and how a draft would change that. */
 .allowed { --kind: light-dark(#bfe8cb, #1f5c38) }
+.limited { --kind: light-dark(#5fc486, #3f9e66); color: #04200f }
 .forbidden { --kind: light-dark(#cdd3dc, #454e5c) }
-.gained { --kind: repeating-linear-gradient(45deg, #22c55e 0 6px, #16a34a 6px 12px) }
+.gained { --kind: repeating-linear-gradient(45deg, #22c55e 0 6px, #16a34a 6px 12px); color: #04200f }
 .lost { --kind: repeating-linear-gradient(135deg, #c62828 0 6px, #ad1f1f 6px 12px); color: white }
-.bar > .piece:is(.allowed, .forbidden, .gained, .lost) { background: var(--kind) }
+.bar > .piece:is(.allowed, .limited, .forbidden, .gained, .lost) { background: var(--kind) }
 .piece small { place-self: center; white-space: nowrap; font-size: .7rem; color: inherit }
+.piece small.limit { white-space: normal; line-height: 1; text-align: center }
 @container (width < 4.5rem) { .piece > small { display: none } }
 
 .days { display: grid; grid-template-columns: auto 1fr; gap: .25rem .75rem; align-items: center; font-size: .8rem; print-color-adjust: exact }

@@ -1,12 +1,12 @@
 // Bays that have a longest stay, from an officer's form to what a driver is told.
 import test_tabs { BrowserTab, css }
-import server/scenarios
+import server/scenarios { anonymous }
 import ../share/examples { covering, resident_hours, shared_bay }
-import ../share/restriction { Restriction }
+import ../share/restriction { Restriction, Rule }
 import ./main { play }
 import ./office { Office, open_office }
 import ./permits
-import ./streets
+import ./streets { day_row }
 
 with scenarios, test_tabs
 
@@ -94,5 +94,74 @@ test "a new bay is drawn before it has its limit, and may be for short stays alo
     tab.type(limit_field, "180")
     tab.click("Add to draft")
     expect who_may_park(tab) == "BLUE permit holders for 3 hours · Priority 30"
+  })
+}
+
+// What the week says of the bay's hours on Monday, and the class that colors them.
+fn monday_hours(tab: BrowserTab) -> (Text, Text?) {
+  piece = css(`[aria-label="Mon 1 Mar"] [aria-label^="08:30–18:30"]`)
+  (tab.texts(piece)[0], tab.attribute(piece, "class"))
+}
+
+test "a street's week marks limited hours, for those whom the limit is for" {
+  play(() => {
+    office = office_with([covering(10, 60, shared_bay())])
+    tab = anonymous().open_tab("/streets/{office.street_id}?meter=10")
+    expect tab.is_visible("R1 permit holders, or anyone for 2 hours · Priority 10")
+    expect day_row(tab, "Mon 1 Mar")[1]
+      == "08:30–18:30: Up to 2 hours | left: 35.41%; width: 41.66%;"
+    expect monday_hours(tab) == ("Up to 2 hours", "piece limited")
+    expect tab.texts(css(".week .legend li")) == ["May park", "Up to a limit", "May not"]
+    tab.type("Permit for the week", "R1 · Resident")
+    expect day_row(tab, "Mon 1 Mar") == ["00:00–24:00: May park | left: 0%; width: 100%;"]
+  })
+}
+
+const lost = "Parking lost, first on Mon 1 Mar, 09:00"
+const gained = "Parking gained, first on Mon 1 Mar, 09:00"
+
+test "a draft that cuts a limit loses parking, and one that raises or brings one in gains it" {
+  play(() => {
+    (published, minutes, effect, marked, tone): (Rule, Str, Str, Str, Str) = each(
+      (shared_bay(), "60", lost, "Now up to 1 hour", "lost"),
+      (shared_bay(), "180", gained, "Now up to 3 hours", "gained"),
+      (resident_hours(), "120", gained, "Now up to 2 hours", "gained"),
+    )
+    (_, tab) = change_bay(office_with([covering(10, 60, published)]))
+    if published.short_stays is none { tab.click("Also allow short stays") }
+    tab.type(limit_field, minutes)
+    tab.click("Save to draft")
+    expect tab.texts(css(".effects > *"))
+      == ["R1 permit holders", "No change", "Everyone else", effect]
+    expect monday_hours(tab) == (marked, "piece {tone}")
+    expect tab.texts(css(".week .legend li"))[3..]
+      == ["Newly allowed, or for longer", "Newly forbidden, or for less time"]
+  })
+}
+
+test "a draft that keeps short stays for one permit changes nothing for its holders" {
+  play(() => {
+    (_, tab) = change_bay(office_with([covering(10, 60, shared_bay())]))
+    tab.type("Short stays for", "Holders of certain permits")
+    tick_for_short_stays(tab, "BLUE")
+    tab.click("Save to draft")
+    expect tab.texts(css(".effects > *")) == [
+      "BLUE permit holders", "No change",
+      "R1 permit holders", "No change",
+      "Everyone else", lost,
+    ]
+    expect monday_hours(tab) == ("Permit bay", "piece lost")
+    tab.type("Permit for the week", "BLUE · Blue Badge")
+    expect monday_hours(tab) == ("Up to 2 hours", "piece limited")
+  })
+}
+
+test "a draft warns of a bay that has the same priority and another limit" {
+  play(() => {
+    office = office_with([covering(10, 60, shared_bay())])
+    id = office.draft("Shorter", [covering(10, 20, shared_bay(30))])
+    expect office.officer.open_tab("/drafts/{id}").texts(css(".restrictions small")) == [
+      "It has the same priority as Permit bay, 10–60 m. Where they disagree, the stricter one decides.",
+    ]
   })
 }

@@ -122,8 +122,10 @@ view Warnings(draft: ShownDraft, row: Row, proposed: [Restriction]) {
   if row.fate is :added | :changed
       and proposed.first_where(it => impact.are_tied(it, row.restriction, draft.now))
         is some(other) {
+    has_limit = other.rule.short_stays is not none or row.restriction.rule.short_stays is not none
+    outcome = if has_limit { "the stricter one decides" } else { "parking is refused" }
     <small class="warning">
-      "It has the same priority as {other.rule.kind.label}, {words.span(other.span)}. Where they disagree, parking is refused."
+      "It has the same priority as {other.rule.kind.label}, {words.span(other.span)}. Where they disagree, {outcome}."
     </small>
   }
 }

@@ -29,6 +29,8 @@ pub view Week(
   edit permit: Text,
   edit first_day: Day,
 ) {
+  live has_limits = (before + after).any(rule => rule.short_stays is not none)
+
   <div class="stack week">
     <div class="row">
       <select aria-label="Permit for the week" value={edit @permit}>
@@ -59,10 +61,15 @@ pub view Week(
     </div>
     <ul class="legend">
       <li><i class="allowed"></i>"May park"</li>
+      if @has_limits { <li><i class="limited"></i>"Up to a limit"</li> }
       <li><i class="forbidden"></i>"May not"</li>
       if before != after {
-        <li><i class="gained"></i>"Newly allowed"</li>
-        <li><i class="lost"></i>"Newly forbidden"</li>
+        <li>
+          <i class="gained"></i>"Newly allowed{if @has_limits { ", or for longer" } else { "" }}"
+        </li>
+        <li>
+          <i class="lost"></i>"Newly forbidden{if @has_limits { ", or for less time" } else { "" }}"
+        </li>
       }
     </ul>
   </div>
@@ -83,7 +90,11 @@ view DayRow(before: [Rule], after: [Rule], permit: Str?, day: Day) {
         aria-label={label}
         data-tip={label}
       >
-        if run.after is some(kind) { <small>{kind.label}</small> }
+        match run.after {
+          :forbidden(kind) => <small>{kind.label}</small>
+          :up_to(_) => <small class="limit">{outcome(run)}</small>
+          :unlimited => {}
+        }
       </div>
     }
   </div>
@@ -92,12 +103,19 @@ view DayRow(before: [Rule], after: [Rule], permit: Str?, day: Day) {
 fn tone(run: Run) -> Literal {
   if run.is_lost() { return "lost" }
   if run.is_gained() { return "gained" }
-  if run.after is none { "allowed" } else { "forbidden" }
+  match run.after {
+    :forbidden(_) => "forbidden"
+    :up_to(_) => "limited"
+    :unlimited => "allowed"
+  }
 }
 
 fn outcome(run: Run) -> Text {
   match run.after {
-    none => if run.is_gained() { "Newly allowed" } else { "May park" }
-    some(kind) => "{if run.is_lost() { "Newly forbidden" } else { "May not park" }} ({kind.label})"
+    :unlimited => if run.is_gained() { "Newly allowed" } else { "May park" }
+    :up_to(limit) =>
+      "{if run.before == run.after { "Up" } else { "Now up" }} to {words.limit(limit)}"
+    :forbidden(kind) =>
+      "{if run.is_lost() { "Newly forbidden" } else { "May not park" }} ({kind.label})"
   }
 }

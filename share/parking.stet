@@ -1,36 +1,47 @@
 // Where a permit lets someone stay for a whole visit.
-import ./clock { Day, Minute, Period, minutes_per_day }
-import ./restriction { Meter, Restriction, Rule, Span, is_unlimited }
+import ./clock { Day, Minute, minutes_per_day }
+import ./counting { Refusal, Visit }
+import ./restriction { Meter, Restriction, Rule, Span, is_unlimited, permits_parking }
 import ./stretches { Stretch }
 
 // How long after a stay ends the search goes on, to say when the car would have to move.
 pub const look_ahead = 7 * minutes_per_day
 
-// The first minute at which parking is forbidden, and the rule that forbids it.
-pub data Refusal { minute: Minute, rule: Rule }
-
 pub type Verdict = offered(move_by: Refusal?) | refused(Refusal)
 
 pub data Answer { span: Span, verdict: Verdict }
 
-// The meaning of a street's restrictions. A permit may park unless one that refuses it covers that
-// meter and minute, and no higher one does.
-pub spec fn may_park(restrictions: [Restriction], permit: Str?, meter: Int, minute: Int) -> Bool {
-  every it in restrictions {
-    if applies(it, meter, minute) and not it.rule.admits(permit) {
-      any higher in restrictions {
-        higher.rule.priority > it.rule.priority and applies(higher, meter, minute)
-      }
-    }
-  }
+// The meaning of a street's restrictions: a car on a meter answers to the rules that cover it.
+pub spec fn may_park(
+  restrictions: [Restriction],
+  permit: Str?,
+  meter: Int,
+  visit: Visit,
+  minute: Int,
+) -> Bool {
+  counting.may_be_parked(rules_on(restrictions, meter), permit, visit, minute)
+}
+
+spec fn rules_on(restrictions: [Restriction], meter: Int) -> [Rule] {
+  restrictions.filter(it => it.span.start <= meter < it.span.end).map(it => it.rule)
 }
 
 spec fn applies(it: Restriction, meter: Int, minute: Int) -> Bool {
   it.span.start <= meter < it.span.end and it.rule.schedule.is_in_force(minute)
 }
 
-pub spec fn may_stay(restrictions: [Restriction], permit: Str?, meter: Int, stay: Period) -> Bool {
-  every minute in stay.start..stay.end { may_park(restrictions, permit, meter, minute) }
+pub spec fn may_stay(restrictions: [Restriction], permit: Str?, meter: Int, visit: Visit) -> Bool {
+  may_stay_until(restrictions, permit, meter, visit, visit.period.end)
+}
+
+spec fn may_stay_until(
+  restrictions: [Restriction],
+  permit: Str?,
+  meter: Int,
+  visit: Visit,
+  end: Int,
+) -> Bool {
+  every minute in visit.period.start..end { may_park(restrictions, permit, meter, visit, minute) }
 }
 
 // Whether all that a driver is told about this meter is so: that they may stay and until when, or
@@ -40,37 +51,30 @@ pub spec fn Verdict.is_true_at(
   restrictions: [Restriction],
   permit: Str?,
   meter: Int,
-  stay: Period,
+  visit: Visit,
 ) -> Bool {
+  stay = visit.period
   week_later = stay.end + 7 * 24 * 60
   match self {
     :refused(refusal) => stay.start <= refusal.minute < stay.end
-      and refusal.is_first_from(stay.start, restrictions, permit, meter)
-    :offered(some(move_by)) => may_stay(restrictions, permit, meter, stay)
-      and stay.end <= move_by.minute < week_later
-      and move_by.is_first_from(stay.end, restrictions, permit, meter)
-    :offered(none) => may_stay(restrictions, permit, meter, stay) and every minute: Minute {
-      if stay.end <= minute < week_later { may_park(restrictions, permit, meter, minute) }
-    }
+      and is_first(refusal, restrictions, permit, meter, visit)
+    :offered(some(move_by)) => stay.end <= move_by.minute < week_later
+      and is_first(move_by, restrictions, permit, meter, visit)
+    :offered(none) => may_stay_until(restrictions, permit, meter, visit, week_later)
   }
 }
 
-// Parking is allowed from `start` until the refusal's minute. Its rule then applies on this meter,
-// refuses the permit, and is outranked by none.
-pub spec fn Refusal.is_first_from(
-  self,
-  start: Minute,
+// Parking is allowed until the refusal's minute, when its rule forbids it on this meter.
+spec fn is_first(
+  refusal: Refusal,
   restrictions: [Restriction],
   permit: Str?,
   meter: Int,
+  visit: Visit,
 ) -> Bool {
-  (every minute in start..@minute { may_park(restrictions, permit, meter, minute) })
-    and not may_park(restrictions, permit, meter, @minute)
-    and not @rule.admits(permit)
-    and (any it in restrictions { applies(it, meter, @minute) and it.rule == @rule })
-    and every it in restrictions {
-      if applies(it, meter, @minute) { it.rule.priority <= @rule.priority }
-    }
+  may_stay_until(restrictions, permit, meter, visit, refusal.minute)
+    and not may_park(restrictions, permit, meter, visit, refusal.minute)
+    and refusal.names_its_cause(rules_on(restrictions, meter), permit)
 }
 
 // The answers follow one another from meter `start` to `end`, so each of those has exactly one.
@@ -85,12 +89,12 @@ pub spec fn are_true(
   found: [Answer],
   restrictions: [Restriction],
   permit: Str?,
-  stay: Period,
+  visit: Visit,
 ) -> Bool {
   every answer in found {
     every meter in answer.span.start..answer.span.end {
-      (answer.verdict is :offered(_)) == may_stay(restrictions, permit, meter, stay)
-        and answer.verdict.is_true_at(restrictions, permit, meter, stay)
+      (answer.verdict is :offered(_)) == may_stay(restrictions, permit, meter, visit)
+        and answer.verdict.is_true_at(restrictions, permit, meter, visit)
     }
   }
 }
@@ -100,7 +104,7 @@ pub fn answers(
   length: Meter,
   restrictions: [Restriction],
   permit: Str?,
-  stay: Period,
+  visit: Visit,
 ) -> List<Answer> {
   // Every meter has exactly one answer.
   claim (result.last()?.span.end else 0) == length and (result.first()?.span.start else 0) == 0
@@ -109,20 +113,20 @@ pub fn answers(
   // A meter is offered if parking is allowed for the entire stay, and only then.
   claim every answer in result {
     every meter in answer.span.start..answer.span.end {
-      (answer.verdict is :offered(_)) == may_stay(restrictions, permit, meter, stay)
+      (answer.verdict is :offered(_)) == may_stay(restrictions, permit, meter, visit)
     }
   }
 
   // The time to move by, and the reason for a refusal, are right on each of its meters.
   claim every answer in result {
     every meter in answer.span.start..answer.span.end {
-      answer.verdict.is_true_at(restrictions, permit, meter, stay)
+      answer.verdict.is_true_at(restrictions, permit, meter, visit)
     }
   }
 
   var found = List<Answer>()
   for stretch in stretches.along(length, restrictions) {
-    verdict = verdict_on(stretch, restrictions, permit, stay)
+    verdict = verdict_on(stretch, restrictions, permit, visit)
     if found.last() is some(previous) and previous.verdict == verdict {
       span = Span { start: previous.span.start, end: stretch.span.end }
       found[found.size - 1].span = span
@@ -179,42 +183,18 @@ fn verdict_on(
   stretch: Stretch,
   restrictions: [Restriction],
   permit: Str?,
-  stay: Period,
+  visit: Visit,
 ) -> Verdict {
   proved require stretch.is_true_to(restrictions)
   claim every meter in stretch.span.start..stretch.span.end {
-    (result is :offered(_)) == may_stay(restrictions, permit, meter, stay)
-      and result.is_true_at(restrictions, permit, meter, stay)
+    (result is :offered(_)) == may_stay(restrictions, permit, meter, visit)
+      and result.is_true_at(restrictions, permit, meter, visit)
   }
 
-  if first_refusal(stretch.rules, permit, stay) is some(refusal) { return :refused(refusal) }
-  :offered(first_refusal(stretch.rules, permit, Period {
-    start: stay.end,
-    end: stay.end + look_ahead,
-  }))
-}
-
-pub fn first_refusal(rules: [Rule], permit: Str?, period: Period) -> Refusal? {
-  claim if result is some(refusal) {
-    period.start <= refusal.minute < period.end
-      and not is_unlimited(rules, permit, refusal.minute)
-      and refusal.rule.forbids(rules, permit, refusal.minute)
+  match counting.first_refusal(stretch.rules, permit, visit, visit.period.end + look_ahead) {
+    some(refusal) if refusal.minute < visit.period.end => :refused(refusal)
+    move_by => :offered(move_by)
   }
-
-  claim every minute in period.start..(result?.minute else period.end) {
-    is_unlimited(rules, permit, minute)
-  }
-
-  var minute = period.start
-  while minute < period.end {
-    if restriction.refusing(rules, permit, minute) is some(at) {
-      return Refusal { minute, rule: rules[at] }
-    }
-
-    minute = restriction.steady_until(rules, minute, period.end)
-  }
-
-  none
 }
 
 // What `tile` comes to: no meter is missed, none is answered twice, and none is outside.
@@ -241,13 +221,13 @@ pub proof fn all_meters_are_offered_just_if_allowed(
   end: Int,
   restrictions: [Restriction],
   permit: Str?,
-  stay: Period,
+  visit: Visit,
 ) {
   require tile(found, span.start, end) and end <= span.end
-  require are_true(found, restrictions, permit, stay)
+  require are_true(found, restrictions, permit, visit)
   claim (meters_offered(found) == span.length())
     == (end == span.end
-      and every meter in span.start..span.end { may_stay(restrictions, permit, meter, stay) })
+      and every meter in span.start..span.end { may_stay(restrictions, permit, meter, visit) })
 
   each_meter_has_one_answer(found, span.start, end)
 }
@@ -258,15 +238,16 @@ pub proof fn a_closed_meter_is_never_offered(
   length: Meter,
   restrictions: [Restriction],
   permit: Str?,
-  stay: Period,
+  visit: Visit,
   closure: Restriction,
   meter: Int,
   minute: Int,
 ) {
   require restrictions.has(closure) and closure.rule.allows is :nobody
+  require closure.rule.short_stays is none
   require every other in restrictions { other.rule.priority <= closure.rule.priority }
-  require applies(closure, meter, minute) and stay.start <= minute < stay.end
-  claim every answer in answers(length, restrictions, permit, stay) {
+  require applies(closure, meter, minute) and visit.period.start <= minute < visit.period.end
+  claim every answer in answers(length, restrictions, permit, visit) {
     if answer.span.has(meter) { answer.verdict is :refused(_) }
   }
 }
@@ -277,15 +258,16 @@ pub proof fn a_driver_is_told_to_move_before_a_meter_closes(
   length: Meter,
   restrictions: [Restriction],
   permit: Str?,
-  stay: Period,
+  visit: Visit,
   closure: Restriction,
   meter: Int,
   minute: Int,
 ) {
-  require restrictions.has(closure) and not closure.rule.admits(permit)
+  require restrictions.has(closure) and not closure.rule.lets_stay(permit, 1)
   require every other in restrictions { other.rule.priority <= closure.rule.priority }
-  require applies(closure, meter, minute) and stay.end <= minute < stay.end + 7 * 24 * 60
-  claim every answer in answers(length, restrictions, permit, stay) {
+  require applies(closure, meter, minute)
+  require visit.period.start <= visit.period.end <= minute < visit.period.end + 7 * 24 * 60
+  claim every answer in answers(length, restrictions, permit, visit) {
     if answer.span.has(meter) and answer.verdict is :offered(move_by) {
       move_by is some(refusal) and refusal.minute <= minute
     }
@@ -293,7 +275,7 @@ pub proof fn a_driver_is_told_to_move_before_a_meter_closes(
 }
 
 // The page leaves out restrictions that have ended, and the search doesn't. From that day on, it
-// makes no difference to who may park.
+// makes no difference to who may park, or for how long.
 pub proof fn leaving_out_what_has_ended_changes_nothing(
   restrictions: [Restriction],
   today: Day,
@@ -302,6 +284,11 @@ pub proof fn leaving_out_what_has_ended_changes_nothing(
   minute: Minute,
 ) {
   require minute >= today * 1_440
-  claim may_park(restriction.not_ended(restrictions, today), permit, meter, minute)
-    == may_park(restrictions, permit, meter, minute)
+
+  spec all = rules_on(restrictions, meter)
+  spec current = rules_on(restriction.not_ended(restrictions, today), meter)
+  claim is_unlimited(current, permit, minute) == is_unlimited(all, permit, minute)
+  claim every count: Int {
+    permits_parking(current, permit, minute, count) == permits_parking(all, permit, minute, count)
+  }
 }

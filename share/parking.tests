@@ -1,4 +1,4 @@
-import ./clock { Weekday }
+import ./clock { Period, Weekday }
 import ./examples { covering, hours, loading_period, march, resident_hours, rule, suspension }
 import ./restriction { Allowed }
 import ./schedule { Days }
@@ -11,8 +11,12 @@ fn street() -> List<Restriction> {
   ]
 }
 
+fn arriving(start: Minute, end: Minute) -> Visit {
+  Visit { arrival: start, period: Period { start, end } }
+}
+
 fn offered(permit: Str?, start: Minute, end: Minute) -> List<Text> {
-  answers(80, street(), permit, Period { start, end })
+  answers(80, street(), permit, arriving(start, end))
     .filter(answer => answer.verdict is :offered(_))
     .map(answer => "{answer.span.start}-{answer.span.end}")
 }
@@ -28,7 +32,7 @@ test "a restriction in the middle of a stay counts, though both ends are clear" 
 }
 
 test "an answer says why it's refused, or when the car has to move" {
-  stay = Period { start: march(5, "09:30"), end: march(5, "12:00") }
+  stay = arriving(march(5, "09:30"), march(5, "12:00"))
   expect answers(80, street(), "R1", stay).map(answer => answer.verdict) == [
     :offered(none),
     :refused(Refusal { minute: march(5, "09:30"), rule: loading_period() }),
@@ -41,13 +45,13 @@ test "an answer says why it's refused, or when the car has to move" {
 test "a driver is told to move for a rule that starts in the last minute of the week after" {
   works = [covering(0, 9, suspension())]
   end = march(3, "00:00")
-  expect answers(9, works, none, Period { start: end - 60, end })[0].verdict == :offered(none)
-  expect answers(9, works, none, Period { start: end - 60, end: end + 1 })[0].verdict
+  expect answers(9, works, none, arriving(end - 60, end))[0].verdict == :offered(none)
+  expect answers(9, works, none, arriving(end - 60, end + 1))[0].verdict
     == :offered(Refusal { minute: march(10, "00:00"), rule: suspension() })
 }
 
 test "answers are cut to fit a part of the street, and only offered meters are counted" {
-  found = answers(80, street(), "R1", Period { start: march(5, "09:30"), end: march(5, "12:00") })
+  found = answers(80, street(), "R1", arriving(march(5, "09:30"), march(5, "12:00")))
   expect meters_offered(found) == 70
   part = within(found, Span { start: 25, end: 50 })
   expect part.map(it => "{it.span.start}-{it.span.end}") == ["25-30", "30-40", "40-50"]
@@ -126,7 +130,7 @@ test "the answers agree with a plain model" (
   sketches = drawn[..min(drawn.size, 6)]
   first_slot = (day - 1) * 4 + quarter
   end_slot = first_slot + extra * 2 + 1
-  stay = Period { start: start_of(first_slot), end: start_of(end_slot) }
+  stay = arriving(start_of(first_slot), start_of(end_slot))
   found = answers(8, sketches.map(restriction_from), "A", stay)
   with_week_after = List.filled_by(end_slot - first_slot + 7 * 4, i => first_slot + i)
   for meter in 0..8 {

@@ -147,23 +147,15 @@ pub spec fn Allowance.is_true_at(self, rules: [Rule], permit: Str?, minute: Int)
   }
 }
 
-// Returns the position of the rule that forbids parking, or none if it's allowed.
-pub fn refusing(rules: [Rule], permit: Str?, minute: Minute) -> Size? {
-  claim (result is none) == is_unlimited(rules, permit, minute)
-  claim if result is some(at) { at < rules.size and rules[at].forbids(rules, permit, minute) }
-
-  at = try deciding(rules, permit, minute)
-  if rules[at].admits(permit) { none } else { at }
-}
-
-// Whether this is one of the rules, is in force with none above it, and refuses the permit.
-pub spec fn Rule.forbids(self, rules: [Rule], permit: Str?, minute: Int) -> Bool {
-  rules.has(self)
-    and @schedule.is_in_force(minute)
-    and not @admits(permit)
-    and every other in rules {
-      if other.schedule.is_in_force(minute) { other.priority <= @priority }
+// Whether this is one of the rules, is in force with none above it, and is the strictest of a tie.
+pub spec fn Rule.decides(self, rules: [Rule], permit: Str?, minute: Int) -> Bool {
+  rules.has(self) and @schedule.is_in_force(minute) and every other in rules {
+    if other.schedule.is_in_force(minute) {
+      other.priority < @priority
+        or (other.priority == @priority
+          and other.allowance(permit).rank() >= @allowance(permit).rank())
     }
+  }
 }
 
 // A minute that brings a car's count to `count` is allowed unless a rule that's in force refuses

@@ -2,6 +2,8 @@
 import tzdata
 import zone { LocalResult, LocalTime, Zone }
 import ../share/clock { ClockChange, Day, Minute, Period }
+import ../share/counting { Visit }
+import ../share/parking { look_ahead }
 
 fn london_zone() -> Zone { tzdata.load("Europe/London") else panic("tzdata has London") }
 
@@ -46,4 +48,22 @@ pub fn minutes_passed(stay: Period) -> Period {
   if moments_at(stay.start) is :ambiguous(_, _) { passed.start -= stay.start.floor_mod(60) }
   if moments_at(stay.end) is :ambiguous(_, _) { passed.end += 60 - stay.end.floor_mod(60) }
   passed
+}
+
+// A car that arrives as the stay starts. A stay and its week are too short for two clock changes.
+pub fn visit(stay: Period) -> Visit {
+  claim result.period == minutes_passed(stay) and result.arrival == result.period.start
+
+  period = minutes_passed(stay)
+  clock_change = change_around(Period { start: stay.start, end: stay.end + look_ahead })
+  Visit { arrival: period.start, period, clock_change }
+}
+
+// Minutes that have passed can no longer earn a fine, but they still count toward a limit.
+pub fn rest_of_visit(stay: Period, now: Minute) -> Visit {
+  spec rest = Period { start: if now > stay.start { now } else { stay.start }, end: stay.end }
+  claim result.period == minutes_passed(rest)
+  claim result.arrival == visit(stay).arrival and result.clock_change == visit(stay).clock_change
+
+  Visit { ..visit(stay), period: minutes_passed(Period { ..stay, start: max(stay.start, now) }) }
 }

@@ -2,6 +2,7 @@
 // alone, even for staff.
 import server/backend { Now, User }
 import ../share/clock { CalendarMinute, ClockChange, Minute, Period, minutes_per_day }
+import ../share/counting { Visit }
 import ../share/parking { Answer }
 import ../share/street { Details, Length }
 import ./access
@@ -24,7 +25,7 @@ pub data Search {
   stay: Period,
   now: Minute,
   outcome: Outcome,
-  clock_change: ClockChange?,
+  clock_change: ClockChange?,  // for wording a time to move by, which may fall in its hour
 }
 
 const longest_stay_in_days = 31
@@ -50,7 +51,7 @@ export query find(
 
   claim if succeeds and result.outcome is :found(found) {
     result.stay.start < result.stay.end and every street in found.streets {
-      street.is_true_to(db, result.permit, london.minutes_passed(result.stay))
+      street.is_true_to(db, result.permit, london.visit(result.stay))
     }
   }
 
@@ -64,17 +65,13 @@ export query find(
   soon = two_hours_from(now)
   minute = soon.start
   stay = Period { start: start else soon.start, end: end else soon.end }
-  outcome: Outcome = match mistake_in(db, permit, stay, minute) {
-    some(message) => :mistake(message)
-    none => :found(on_streets(db, permit, london.minutes_passed(stay), street_name))
+  if mistake_in(db, permit, stay, minute) is some(message) {
+    return Search { permit, stay, now: minute, outcome: :mistake(message), clock_change: none }
   }
 
-  Search { permit, stay, now: minute, outcome, clock_change: clock_change_after(stay) }
-}
-
-// The page needs this to word a time to move by, which may fall in the hour of the change.
-pub fn clock_change_after(stay: Period) -> ClockChange? {
-  london.change_around(Period { start: stay.end, end: stay.end + parking.look_ahead })
+  visit = london.visit(stay)
+  found = on_streets(db, permit, visit, street_name)
+  Search { permit, stay, now: minute, outcome: :found(found), clock_change: visit.clock_change }
 }
 
 // The page can't add the two hours itself, since the clocks may change in them.
@@ -106,11 +103,11 @@ pub fn mistake_in(db: State, permit: Str?, stay: Period, now: Minute) -> Text? {
   none
 }
 
-fn on_streets(db: State, permit: Str?, stay: Period, name: Str) -> Found {
-  claim every street in result.streets { street.is_true_to(db, permit, stay) }
+fn on_streets(db: State, permit: Str?, visit: Visit, name: Str) -> Found {
+  claim every street in result.streets { street.is_true_to(db, permit, visit) }
   claim result.is_complete(db, name)
 
-  all = streets.with_name(db, name).filter_map(id => on_street(db, id, permit, stay))
+  all = streets.with_name(db, name).filter_map(id => on_street(db, id, permit, visit))
   best_first =
     all.sorted_by(it => (-parking.meters_offered(it.answers), streets.sort_key(it.details)))
   Found {
@@ -121,12 +118,12 @@ fn on_streets(db: State, permit: Str?, stay: Period, name: Str) -> Found {
   }
 }
 
-pub fn on_street(db: State, id: Str, permit: Str?, stay: Period) -> StreetAnswers? {
+pub fn on_street(db: State, id: Str, permit: Str?, visit: Visit) -> StreetAnswers? {
   claim (result is not none) == is_in_guide(db, id)
-  claim if result is some(it) { it.id == id and it.is_true_to(db, permit, stay) }
+  claim if result is some(it) { it.id == id and it.is_true_to(db, permit, visit) }
 
   street = try access.public_street(db, id)
-  answers = parking.answers(street.length, db.published(id).values(), permit, stay)
+  answers = parking.answers(street.length, db.published(id).values(), permit, visit)
   StreetAnswers { id, details: street.details, length: street.length, answers }
 }
 
@@ -135,14 +132,14 @@ pub spec fn is_in_guide(db: State, id: Str) -> Bool {
 }
 
 // These are the answers for every meter of a street that's in the guide, by its published rules.
-pub spec fn StreetAnswers.is_true_to(self, db: State, permit: Str?, stay: Period) -> Bool {
+pub spec fn StreetAnswers.is_true_to(self, db: State, permit: Str?, visit: Visit) -> Bool {
   db.streets.row(@id) is some(street)
     and db.plans.row(@id) is some(plan)
     and not street.details.is_hidden
     and @details == street.details
     and @length == street.length
     and parking.tile(@answers, 0, street.length)
-    and parking.are_true(@answers, plan.restrictions.values(), permit, stay)
+    and parking.are_true(@answers, plan.restrictions.values(), permit, visit)
 }
 
 // A street with that name is only left out if it isn't in the guide, or if 20 others are shown.

@@ -1,11 +1,17 @@
 // Bays that have a longest stay, from an officer's form to what a driver is told.
 import test_tabs { BrowserTab, css }
-import server/scenarios { anonymous }
-import ../share/examples { covering, resident_hours, shared_bay }
+import server/scenarios { anonymous, wait }
+import ../share/clock { Minute }
+import ../share/examples {
+  clock_time, covering, date, disabled_bay, hours, march, resident_hours, rule, shared_bay,
+  weekdays, with_limit,
+}
 import ../share/restriction { Restriction, Rule }
+import ./account { joined, signed_in }
 import ./main { play }
 import ./office { Office, open_office }
 import ./permits
+import ./review
 import ./streets { day_row }
 
 with scenarios, test_tabs
@@ -163,5 +169,174 @@ test "a draft warns of a bay that has the same priority and another limit" {
     expect office.officer.open_tab("/drafts/{id}").texts(css(".restrictions small")) == [
       "It has the same priority as Permit bay, 10–60 m. Where they disagree, the stricter one decides.",
     ]
+  })
+}
+
+fn search(permit: Str, from: Minute, to: Minute) -> BrowserTab {
+  anonymous().open_tab("/?permit={permit}&start={from}&end={to}")
+}
+
+// What a search says of one span, after "Offered" or "Refused".
+fn told(permit: Str, from: Minute, to: Minute, meter: Int = 10) -> List<Text> {
+  tab = search(permit, from, to)
+  if tab.count(css(".refusals")) > 0 { tab.click("Where you can't park, and why") }
+  row = `li:has(a[href*="meter=` + "{meter}&" + `"])`
+  verdict = if tab.count(css(".offers {row}")) == 1 { "Offered" } else { "Refused" }
+  said = ["{verdict} {tab.texts(css("{row} div a"))[0]}"] + tab.texts(css("{row} small"))
+  tab.close()
+  said
+}
+
+const no_return = "“No return within 1 hour”"
+
+fn offered_until(time: Str) -> List<Text> {
+  ["Offered 10–60 m", "Move by {time} (limit of 2 hours)", no_return]
+}
+
+fn over_at(time: Str) -> List<Text> {
+  ["Refused 10–60 m", "Over the limit of 2 hours on {time}. {no_return}"]
+}
+
+test "a visitor is offered a bay once its short stays are published, and not before" {
+  play(() => {
+    office = office_with([covering(10, 60, resident_hours())])
+    (id, tab) = change_bay(office)
+    tab.click("Also allow short stays")
+    tab.type(limit_field, "120")
+    tab.type("Note for residents", "No return within 1 hour")
+    tab.click("Save to draft")
+    office.submit(id)
+    (from, to) = (march(8, "10:00"), march(8, "11:00"))
+    expect told("none", from, to)
+      == ["Refused 10–60 m", "Permit bay on Mon 8 Mar, 10:00. R1 permit holders only."]
+    office.manager.send(Server.review.publish(office.seen(id)))
+    expect told("none", from, to) == offered_until("Mon 8 Mar, 12:00")
+  })
+}
+
+test "a stay may last exactly the limit, which is counted only in the bay's hours" {
+  play(() => {
+    _ = office_with([covering(10, 60, shared_bay())])
+    for (from, to, expected) in [
+      (march(8, "10:00"), march(8, "12:00"), offered_until("Mon 8 Mar, 12:00")),
+      (march(8, "10:00"), march(8, "12:01"), over_at("Mon 8 Mar, 12:00")),
+      (march(8, "07:00"), march(8, "10:00"), offered_until("Mon 8 Mar, 10:30")),
+      (march(8, "16:30"), march(9, "09:00"), offered_until("Tue 9 Mar, 10:30")),
+      (march(8, "16:29"), march(9, "09:00"), over_at("Mon 8 Mar, 18:29")),
+      (march(12, "17:00"), march(12, "18:00"), offered_until("Mon 15 Mar, 10:30")),
+    ] {
+      expect told("none", from, to) == expected
+    }
+
+    expect told("R1", march(8, "10:00"), march(8, "17:00"), meter: 0)
+      == ["Offered 0–80 m", "No need to move for a week afterward"]
+  })
+}
+
+test "the count goes on from one limit to another, and only unlimited hours restart it" {
+  play(() => {
+    lunch = hours(weekdays, "12:00", "14:00")
+    _ = office_with([
+      covering(10, 60, shared_bay()),
+      covering(10, 20, shared_bay(30)),
+      covering(20, 30, rule(:free_parking, 20, lunch, :everyone)),
+      covering(30, 40, with_limit(rule(:free_parking, 20, lunch, :nobody), 30)),
+      covering(40, 50, Rule {
+        ..rule(:loading, 50, hours(weekdays, "12:45", "14:00"), :nobody),
+        note: "Vans",
+      }),
+    ])
+    (from, to) = (march(8, "11:00"), march(8, "12:30"))
+    expect [10, 20, 30, 40, 50].flat_map(meter => told("none", from, to, meter: meter)) == [
+      "Refused 10–20 m",
+      "Over the limit of 30 minutes on Mon 8 Mar, 11:30. {no_return}",
+      "Offered 20–30 m",
+      "Move by Mon 8 Mar, 16:00 (limit of 2 hours)",
+      no_return,
+      "Refused 30–40 m",
+      "Over the limit of 30 minutes on Mon 8 Mar, 12:00.",
+      "Offered 40–50 m",
+      "Move by Mon 8 Mar, 12:45 (Loading only)",
+      "Offered 50–60 m",
+      "Move by Mon 8 Mar, 13:00 (limit of 2 hours)",
+      no_return,
+    ]
+    expect told("R1", from, to, meter: 30)
+      == ["Offered 30–40 m", "Move by Mon 8 Mar, 12:30 (limit of 30 minutes)"]
+  })
+}
+
+test "midnight doesn't restart the count, and a permit that has no short stays is told who has" {
+  play(() => {
+    _ = office_with([covering(60, 70, disabled_bay())])
+    (from, to) = (march(8, "23:00"), march(9, "02:01"))
+    expect told("BLUE", from, to, meter: 60)
+      == ["Refused 60–70 m", "Over the limit of 3 hours on Tue 9 Mar, 02:00."]
+    expect told("R1", from, to, meter: 60)
+      == ["Refused 60–70 m", "Disabled bay on Mon 8 Mar, 23:00. BLUE permit holders for 3 hours."]
+  })
+}
+
+fn at(day: Str, time: Str) -> Minute { clock.minute_at(date("2027-{day}"), clock_time(time)) }
+
+test "the hour that comes twice counts twice, and the one that's skipped counts once" {
+  play(() => {
+    _ = office_with([covering(60, 70, disabled_bay())])
+    for (from, to, expected) in [
+      (at("10-31", "00:00"), at("10-31", "02:00"), "Move by Sun 31 Oct, 02:00 (limit of 3 hours)"),
+      (
+        at("10-31", "00:00"),
+        at("10-31", "02:01"),
+        "Over the limit of 3 hours on Sun 31 Oct, 02:00.",
+      ),
+      (
+        at("10-30", "23:00"),
+        at("10-31", "00:30"),
+        "Move by Sun 31 Oct, 01:30, before the clocks go back (limit of 3 hours)",
+      ),
+      (at("10-31", "01:59"), at("10-31", "02:30"), "Move by Sun 31 Oct, 03:00 (limit of 3 hours)"),
+      (at("03-27", "23:30"), at("03-28", "00:30"), "Move by Sun 28 Mar, 02:30 (limit of 3 hours)"),
+    ] {
+      expect told("BLUE", from, to, meter: 60)[1..] == [expected]
+    }
+  })
+}
+
+const stay_says = ".stay :is(.badge, li small)"
+
+test "a saved stay that's under way is counted from its arrival, by the rules now published" {
+  play(() => {
+    office = office_with([covering(10, 60, shared_bay())])
+    (id, form) = change_bay(office)
+    form.type(limit_field, "60")
+    form.click("Save to draft")
+    form.close()
+    office.submit(id)
+    found =
+      joined("ann").open_tab("/?permit=none&start={march(8, "10:00")}&end={march(8, "12:00")}")
+    found.click("Save Amwell Street, 10–60 m")
+    found.close()
+
+    wait(7 * 24h + 2h + 30m)
+    tab = signed_in("ann").open_tab("/stays")
+    expect tab.texts(css(stay_says))
+      == ["Allowed", "Move by Mon 8 Mar, 12:00 (limit of 2 hours)", no_return]
+    office.manager.send(Server.review.publish(office.seen(id)))
+    wait(2s)
+    expect tab.texts(css(stay_says))
+      == ["Check this", "Over the limit of 1 hour on Mon 8 Mar, 11:30. {no_return}"]
+  })
+}
+
+test "a saved stay still counts the hour that came twice, once that's over" {
+  play(() => {
+    _ = office_with([covering(60, 70, disabled_bay())])
+    found = joined("ann")
+      .open_tab("/?permit=BLUE&start={at("10-31", "00:30")}&end={at("10-31", "02:20")}")
+    found.click("Save Amwell Street, 60–70 m")
+    found.close()
+    wait(243 * 24h + 17h + 10m)  // until 02:10
+    expect signed_in("ann").open_tab("/stays").texts(css(stay_says))
+      == ["Allowed", "Move by Sun 31 Oct, 02:30 (limit of 3 hours)"]
   })
 }

@@ -2,7 +2,7 @@
 // published rules each time that it's shown, so a new suspension is noticed.
 import calls
 import server/backend { Now, Tx, User }
-import ../share/clock { ClockChange, Minute, Period }
+import ../share/clock { ClockChange, Minute }
 import ../share/parking
 import ../share/permit { PermitCode }
 import ../share/stay { Stay }
@@ -109,15 +109,13 @@ spec fn is_allowed(db: State, stay: Stay, now: Minute) -> Bool {
     and db.plans.row(stay.street_id) is some(plan)
     and stay.span.end <= street.length
     and every meter in stay.span.start..stay.span.end {
-      parking.may_stay(plan.restrictions.values(), stay.permit, meter, what_is_left(stay, now))
+      parking.may_stay(
+        plan.restrictions.values(),
+        stay.permit,
+        meter,
+        london.rest_of_visit(stay.period(), now),
+      )
     }
-}
-
-spec fn what_is_left(stay: Stay, now: Minute) -> Period {
-  london.minutes_passed(Period {
-    start: if now > stay.start { now } else { stay.start },
-    end: stay.end,
-  })
 }
 
 // The badge is right, and so are the reasons and the times to move by that are listed under it.
@@ -134,7 +132,7 @@ spec fn CheckedStay.is_true_to(self, db: State, now: Minute) -> Bool {
         street.answers,
         plan.restrictions.values(),
         @stay.permit,
-        what_is_left(@stay, now),
+        london.rest_of_visit(@stay.period(), now),
       )
   }
 }
@@ -147,11 +145,10 @@ fn to_come(stays: [Stay], now: Minute) -> List<Stay> {
   stays.filter(it => london.minutes_passed(it.period()).end > now)
 }
 
-// Minutes that have passed can no longer earn a fine, so only the rest of the stay is checked.
 fn checked(db: State, stay: Stay, now: Minute) -> CheckedStay {
   claim result.stay == stay and result.is_true_to(db, now)
 
-  rest = london.minutes_passed(Period { start: max(stay.start, now), end: stay.end })
+  rest = london.rest_of_visit(stay.period(), now)
   var street = search.on_street(db, stay.street_id, stay.permit, rest)
     else return CheckedStay { stay, street: none, is_allowed: false, clock_change: none }
   street.answers = parking.within(street.answers, stay.span)
@@ -168,6 +165,6 @@ fn checked(db: State, stay: Stay, now: Minute) -> CheckedStay {
     stay,
     is_allowed: parking.meters_offered(street.answers) == stay.span.length(),
     street,
-    clock_change: search.clock_change_after(stay.period()),
+    clock_change: rest.clock_change,
   }
 }

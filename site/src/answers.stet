@@ -2,7 +2,8 @@
 import icons { Icon }
 import widgets/toasts
 import ../../share/clock { CalendarMinute, ClockChange, Day }
-import ../../share/parking { Answer, Refusal }
+import ../../share/counting { Refusal }
+import ../../share/parking { Answer }
 import ../../share/permit { PermitCode }
 import ../../share/stay { Stay }
 import ../../src/search { Search, StreetAnswers }
@@ -35,7 +36,7 @@ pub view StreetResult(street: StreetAnswers, search: Search, saved: List<Stay>?)
         <li>
           <div>
             <Place street={street} answer={answer} permit={search.permit}/>
-            <small>{deadline(move_by, search.clock_change, @today)}</small>
+            <Deadline move_by={move_by} change={search.clock_change} today={@today}/>
           </div>
           if saved is some(stays) and stay_for(street, answer, search) is some(stay) {
             <SaveButton stay={stay} name={street.details.name} is_saved={stays.has(stay)}/>
@@ -132,13 +133,28 @@ view Refusals(street: StreetAnswers, permit: Str?, today: Day) {
   </details>
 }
 
-pub fn deadline(move_by: Refusal?, change: ClockChange?, today: Day) -> Text {
-  refusal = move_by else return "No need to move for a week afterward"
-  "Move by {words.time_to_move(refusal.minute, change, today)} ({refusal.rule.kind.label})"
+// A limit's note is shown too, since that's where a charge or a "no return" time is.
+pub view Deadline(move_by: read Refusal?, change: ClockChange?, today: Day) {
+  if move_by is some(refusal) {
+    cause: Text = if refusal.limit is some(limit) {
+      "limit of {words.limit(limit)}"
+    } else {
+      refusal.rule.kind.label
+    }
+    <small>"Move by {words.time_to_move(refusal.minute, change, today)} ({cause})"</small>
+    if refusal.limit is not none and not refusal.rule.note.is_empty() {
+      <small>"“{refusal.rule.note}”"</small>
+    }
+  } else {
+    <small>"No need to move for a week afterward"</small>
+  }
 }
 
 pub fn reason(refusal: Refusal, today: Day) -> Text {
-  Refusal { minute, rule } = refusal
+  (rule, time) = (refusal.rule, words.day_and_time(refusal.minute, today))
   note: Text = if rule.note.is_empty() { "" } else { " “{rule.note}”" }
-  "{rule.kind.label} on {words.day_and_time(minute, today)}. {words.allowed(rule)}.{note}"
+  match refusal.limit {
+    some(limit) => "Over the limit of {words.limit(limit)} on {time}.{note}"
+    none => "{rule.kind.label} on {time}. {words.allowed(rule)}.{note}"
+  }
 }

@@ -5,7 +5,7 @@ import ../../share/clock { Minute, Period }
 import ../../share/permit { PermitCode }
 import ../../src/permits
 import ../../src/stays { CheckedStay }
-import ./answers { AnswerBar, Place }
+import ./answers { AnswerBar, Deadline, Place }
 import ./layout { Narrow }
 import ./search_form
 import ./week { PermitOptions }
@@ -73,9 +73,11 @@ view StayCard(checked: CheckedStay, now: Minute) {
             <div>
               <Place street={street} answer={answer} permit={@stay.permit}/>
               match answer.verdict {
-                :offered(move_by) => <small>
-                  {answers.deadline(move_by, checked.clock_change, @today)}
-                </small>
+                :offered(move_by) => <Deadline
+                  move_by={move_by}
+                  change={checked.clock_change}
+                  today={@today}
+                />
                 :refused(refusal) => <small class="danger">{answers.reason(refusal, @today)}</small>
               }
             </div>

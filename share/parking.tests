@@ -1,6 +1,8 @@
 import ./clock { Period, Weekday }
-import ./examples { covering, hours, loading_period, march, resident_hours, rule, suspension }
-import ./restriction { Allowed }
+import ./examples {
+  covering, hours, loading_period, march, resident_hours, rule, suspension, with_limit,
+}
+import ./restriction { Allowed, ShortStayers }
 import ./schedule { Days }
 
 fn street() -> List<Restriction> {
@@ -66,6 +68,10 @@ test "answers are cut to fit a part of the street, and only offered meters are c
 type Few = Int where 0 <= it <= 3
 type DayInMarch = Int where 2 <= it <= 12
 
+// Its limit is one more than `slots`, so up to a day.
+data ShortSketch { slots: Few, only_for: OnePermit? }
+type OnePermit = a | b
+
 data Sketch {
   start: Few,
   length: Few,
@@ -77,6 +83,7 @@ data Sketch {
   last: DayInMarch?,
   admits_a: Bool,
   admits_b: Bool,
+  short: ShortSketch?,
 }
 
 // The model's unit of time is six hours, counted from the start of March.
@@ -95,12 +102,32 @@ fn slots_of(sketch: Sketch) -> List<Int> {
   slots
 }
 
-// The sketches that keep permit A off this meter, which is none if it may park.
-fn model_refusers(sketches: [Sketch], meter: Int, slot: Int) -> List<Sketch> {
+const no_limit = 999
+
+fn slots_for_a(sketch: Sketch) -> Int {
+  if sketch.admits_a { return no_limit }
+  if sketch.short is some(short) and short.only_for != :b { short.slots + 1 } else { 0 }
+}
+
+// The sketches that have the last word for permit A, which is more than one if they agree.
+fn model_deciders(sketches: [Sketch], meter: Int, slot: Int) -> List<Sketch> {
   in_force =
     sketches.filter(it => it.start <= meter <= it.start + it.length and slots_of(it).has(slot))
   top = in_force.map(it => it.priority).max()
-  in_force.filter(it => it.priority == top and not it.admits_a)
+  tied = in_force.filter(it => it.priority == top)
+  tied.filter(it => slots_for_a(it) == tied.map(slots_for_a).min())
+}
+
+// The first of `slots` that's forbidden to a car that has been there since `arrival`.
+fn model_closes(sketches: [Sketch], meter: Int, arrival: Int, slots: Period) -> Int? {
+  var count = 0
+  for slot in arrival..slots.end {
+    limit = model_deciders(sketches, meter, slot).first().map(slots_for_a) else no_limit
+    count = if limit == no_limit { 0 } else { count + 1 }
+    if slot >= slots.start and count > limit { return slot }
+  }
+
+  none
 }
 
 fn start_of(slot: Int) -> Minute { march(1, "00:00") + slot * 360 }
@@ -117,7 +144,17 @@ fn restriction_from(sketch: Sketch) -> Restriction {
     (false, false) => :nobody
   }
 
-  what = rule(:permit_bay, sketch.priority + 1, schedule, allows)
+  var what = rule(:permit_bay, sketch.priority + 1, schedule, allows)
+  if sketch.short is some(short) {
+    stayers: ShortStayers = match short.only_for {
+      none => :anyone_else
+      some(:a) => :holders(["A"])
+      some(:b) => :holders(["B"])
+    }
+
+    what = with_limit(what, (short.slots + 1) * 360, allows: stayers)
+  }
+
   covering(sketch.start, sketch.start + sketch.length + 1, what)
 }
 
@@ -126,17 +163,18 @@ test "the answers agree with a plain model" (
   day: DayInMarch,
   quarter: Few,
   extra: Few,
+  already_there: Few,
 ) {
   sketches = drawn[..min(drawn.size, 6)]
   first_slot = (day - 1) * 4 + quarter
   end_slot = first_slot + extra * 2 + 1
-  stay = arriving(start_of(first_slot), start_of(end_slot))
+  arrival = first_slot - already_there
+  stay = Visit { ..arriving(start_of(first_slot), start_of(end_slot)), arrival: start_of(arrival) }
   found = answers(8, sketches.map(restriction_from), "A", stay)
-  with_week_after = List.filled_by(end_slot - first_slot + 7 * 4, i => first_slot + i)
+  with_week_after = Period { start: first_slot, end: end_slot + 7 * 4 }
   for meter in 0..8 {
     [answer] = found.filter(it => it.span.has(meter)) else panic("it hasn't just one answer")
-    closes =
-      with_week_after.first_where(slot => not model_refusers(sketches, meter, slot).is_empty())
+    closes = model_closes(sketches, meter, arrival, with_week_after)
     expect (answer.verdict is :offered(_)) == ((closes else end_slot) >= end_slot)
 
     told = match answer.verdict {
@@ -146,8 +184,10 @@ test "the answers agree with a plain model" (
 
     expect told?.minute == closes.map(start_of)
     if told is some(refusal) and closes is some(slot) {
-      expect model_refusers(sketches, meter, slot)
-        .any(it => restriction_from(it).rule == refusal.rule)
+      expect model_deciders(sketches, meter, slot).any(it => {
+        restriction_from(it).rule == refusal.rule
+          and slots_for_a(it) * 360 == (refusal.limit else 0)
+      })
     }
   }
 }

@@ -1,7 +1,12 @@
 # Notes
 
 ## Open questions
-None.
+- **Should a car be held to the time that it has really been there, on the nights that the clocks
+  change?** It is. The ticket's way of counting can let a driver overstay, if a restriction starts or
+  ends between 01:00 and 02:00 that night. A shorter limit that ends at 01:30 comes round again when
+  the clocks go back, and unlimited minutes that are skipped would restart a count that never
+  stopped. Only then is the answer stricter than the count's: it gives the minute on the sign at
+  which the car would really be over the limit.
 
 ## Rules that always hold
 

@@ -31,6 +31,20 @@ pub data Period { start: Minute, end: Minute }
 // Each has the start of the hour that's skipped, or that comes twice.
 pub type ClockChange = forward(Minute) | back(Minute)
 
+pub fn ClockChange.hour(self) -> Minute {
+  match self {
+    :forward(hour) | :back(hour) => hour
+  }
+}
+
+// The times that the clocks jump from, and to.
+pub fn ClockChange.jump(self) -> (Minute, Minute) {
+  match self {
+    :forward(hour) => (hour, hour + 60)
+    :back(hour) => (hour + 60, hour)
+  }
+}
+
 pub fn day_of(minute: Minute) -> Day { minute.floor_div(minutes_per_day) }
 pub fn midnight(day: Day) -> Minute { day * minutes_per_day }
 pub fn minute_of_day(clock: time.TimeOfDay) -> Int { clock.hour * 60 + clock.minute }

@@ -1,6 +1,9 @@
 // How a car's time is counted on one stretch, and the first minute at which it can't be there.
-import ./clock { ClockChange, Minute, Period }
+import ./clock { ClockChange, Minute, Period, minutes_per_day }
 import ./restriction { Limit, Rule, is_unlimited, permits_parking }
+
+// How long after a stay ends the search goes on, to say when the car would have to move.
+pub const look_ahead = 7 * minutes_per_day
 
 // `period` is the part of a stay that's to be checked, which may begin after the car has arrived.
 // `clock_change` is any that comes between its arrival and the week after it's to leave.
@@ -29,10 +32,37 @@ spec fn count(
   count(rules, permit, change, start, carried, previous) + (if comes_twice { 2 } else { 1 })
 }
 
-// A minute is forbidden to a car if it would take its count past that minute's limit.
+// A minute is forbidden to a car if it would take its count past that minute's limit. If the count
+// forbids the rest of an hour that comes twice, the car is gone before that hour comes again.
 pub spec fn may_be_parked(rules: [Rule], permit: Str?, visit: Visit, minute: Int) -> Bool {
+  is_within_count(rules, permit, visit, minute)
+    and if visit.clock_change is some(change) {
+      is_within_real_time(rules, permit, visit.arrival, change, minute)
+        or any later in minute..min(change.hour() + 60, visit.period.end + 7 * 24 * 60) {
+          not is_within_count(rules, permit, visit, later)
+        }
+    }
+}
+
+spec fn is_within_count(rules: [Rule], permit: Str?, visit: Visit, minute: Int) -> Bool {
   counted = count(rules, permit, visit.clock_change, visit.arrival, 0, minute + 1)
   permits_parking(rules, permit, minute, counted)
+}
+
+// If a rule starts or ends in the hour that the clocks skip or repeat, the count can fall short of
+// the time that the car has really been there. So after they jump, it's held to that time too.
+spec fn is_within_real_time(
+  rules: [Rule],
+  permit: Str?,
+  arrival: Minute,
+  change: ClockChange,
+  minute: Int,
+) -> Bool {
+  (from, to) = change.jump()
+  at_jump = count(rules, permit, none, arrival, 0, from)
+  if arrival < from and minute >= to {
+    permits_parking(rules, permit, minute, count(rules, permit, none, to, at_jump, minute + 1))
+  }
 }
 
 // Its rule has the last word at that minute, and gives the permit just that limit or no time at
@@ -44,21 +74,29 @@ pub spec fn Refusal.names_its_cause(self, rules: [Rule], permit: Str?) -> Bool {
   }
 }
 
-// Looks from the start of the visit's period until `end`.
-pub fn first_refusal(rules: [Rule], permit: Str?, visit: Visit, end: Minute) -> Refusal? {
+// Looks through the visit's period and the week after it.
+pub fn first_refusal(rules: [Rule], permit: Str?, visit: Visit) -> Refusal? {
+  spec week_later = visit.period.end + 7 * 24 * 60
   claim if result is some(refusal) {
-    visit.period.start <= refusal.minute < end
+    visit.period.start <= refusal.minute < week_later
       and not may_be_parked(rules, permit, visit, refusal.minute)
       and refusal.names_its_cause(rules, permit)
   }
 
-  claim every minute in visit.period.start..(result?.minute else end) {
+  claim every minute in visit.period.start..(result?.minute else week_later) {
     may_be_parked(rules, permit, visit, minute)
   }
 
-  (start, change) = (visit.period.start, visit.clock_change)
-  so_far = count_after(rules, permit, change, 0, Period { start: visit.arrival, end: start })
-  refusal_in(rules, permit, change, so_far, Period { start, end })
+  period = Period { ..visit.period, end: visit.period.end + look_ahead }
+  by_count = refusal_from(rules, permit, visit.clock_change, visit.arrival, 0, period)
+  change = visit.clock_change else return by_count
+  (from, to) = change.jump()
+  if visit.arrival >= from or rules.all(rule => rule.short_stays is none) { return by_count }
+  if by_count is some(refusal) and refusal.minute < change.hour() + 60 { return by_count }
+
+  at_jump = count_after(rules, permit, none, 0, Period { start: visit.arrival, end: from })
+  after_jump = Period { start: max(to, period.start), end: by_count?.minute else period.end }
+  refusal_from(rules, permit, none, to, at_jump, after_jump) else by_count
 }
 
 // Minutes that are forbidden count too, since a car may have been there before they were.
@@ -82,14 +120,17 @@ fn count_after(
   so_far
 }
 
-fn refusal_in(
+// The first refusal in `period`, for a car whose count was `carried` at `start`.
+fn refusal_from(
   rules: [Rule],
   permit: Str?,
   change: ClockChange?,
+  start: Minute,
   carried: Int,
   period: Period,
 ) -> Refusal? {
-  var minute = period.start, so_far = carried
+  var minute = period.start
+  var so_far = count_after(rules, permit, change, carried, Period { start, end: period.start })
   while minute < period.end {
     (until, pace) = steady_until(rules, change, minute, period.end)
     if restriction.deciding(rules, permit, minute) is some(at) and not rules[at].admits(permit) {

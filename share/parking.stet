@@ -1,11 +1,8 @@
 // Where a permit lets someone stay for a whole visit.
-import ./clock { Day, Minute, minutes_per_day }
+import ./clock { Day, Minute }
 import ./counting { Refusal, Visit }
 import ./restriction { Meter, Restriction, Rule, Span, is_unlimited, permits_parking }
 import ./stretches { Stretch }
-
-// How long after a stay ends the search goes on, to say when the car would have to move.
-pub const look_ahead = 7 * minutes_per_day
 
 pub type Verdict = offered(move_by: Refusal?) | refused(Refusal)
 
@@ -191,7 +188,7 @@ fn verdict_on(
       and result.is_true_at(restrictions, permit, meter, visit)
   }
 
-  match counting.first_refusal(stretch.rules, permit, visit, visit.period.end + look_ahead) {
+  match counting.first_refusal(stretch.rules, permit, visit) {
     some(refusal) if refusal.minute < visit.period.end => :refused(refusal)
     move_by => :offered(move_by)
   }

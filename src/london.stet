@@ -2,8 +2,7 @@
 import tzdata
 import zone { LocalResult, LocalTime, Zone }
 import ../share/clock { ClockChange, Day, Minute, Period }
-import ../share/counting { Visit }
-import ../share/parking { look_ahead }
+import ../share/counting { Visit, look_ahead }
 
 fn london_zone() -> Zone { tzdata.load("Europe/London") else panic("tzdata has London") }
 

@@ -1,6 +1,7 @@
 // Publishes 500 ordinary streets and one that's as long and as crowded as a street can be. Then it
 // checks that a visitor's longest texts cost no more than with one street, and checks a 31-day
-// search, before and after the server is killed.
+// search, before and after the server is killed. The longest street's limits have to be counted
+// through all of that, and through a night when the clocks go back.
 import assert from "node:assert/strict";
 import { call, kill, publish, start, withServer } from "./server.mjs";
 
@@ -14,8 +15,12 @@ function restriction(start, end, number, allows) {
   return { span: { start, end }, rule };
 }
 
+function withShortStays({ span, rule }) {
+  return { span, rule: { ...rule, short_stays: { allows: { holders: ["R1"] }, limit: 720 } } };
+}
+
 async function checkSearch() {
-  const start = Date.UTC(2150, 0, 1, 12) / 60_000;
+  const start = Date.UTC(2150, 9, 20, 12) / 60_000;
   const stay = { start, end: start + 31 * 1_440 };
   const began = performance.now();
   const { found } = (await call("search/find", { choice: { chosen: "R1" }, ...stay, street_name: "" })).outcome;
@@ -54,7 +59,7 @@ const ordinary = [
 ];
 
 await withServer(async () => {
-  await publish("Long Road", 5_000, numbers(60).map(i => restriction(i, 5_000 - i, i, residents)));
+  await publish("Long Road", 5_000, numbers(60).map(i => withShortStays(restriction(i, 5_000 - i, i, "nobody"))));
   const withOneStreet = await timeLongCalls();
   await Promise.all(numbers(10).map(async worker => {
     for (const i of numbers(50)) await publish(`Road ${worker * 50 + i}`, 200, ordinary);

@@ -37,14 +37,6 @@ pub fn ClockChange.hour(self) -> Minute {
   }
 }
 
-// The times that the clocks jump from, and to.
-pub fn ClockChange.jump(self) -> (Minute, Minute) {
-  match self {
-    :forward(hour) => (hour, hour + 60)
-    :back(hour) => (hour + 60, hour)
-  }
-}
-
 pub fn day_of(minute: Minute) -> Day { minute.floor_div(minutes_per_day) }
 pub fn midnight(day: Day) -> Minute { day * minutes_per_day }
 pub fn minute_of_day(clock: time.TimeOfDay) -> Int { clock.hour * 60 + clock.minute }

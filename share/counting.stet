@@ -24,6 +24,7 @@ spec fn count(
   minute: Int,
 ) -> Int {
   decreases minute - start
+  claim if carried >= 0 { result >= 0 }
 
   if minute <= start { return carried }
   previous = minute - 1
@@ -35,6 +36,8 @@ spec fn count(
 // A minute is forbidden to a car if it would take its count past that minute's limit. If the count
 // forbids the rest of an hour that comes twice, the car is gone before that hour comes again.
 pub spec fn may_be_parked(rules: [Rule], permit: Str?, visit: Visit, minute: Int) -> Bool {
+  opaque
+
   is_within_count(rules, permit, visit, minute)
     and if visit.clock_change is some(change) {
       is_within_real_time(rules, permit, visit.arrival, change, minute)
@@ -58,7 +61,8 @@ spec fn is_within_real_time(
   change: ClockChange,
   minute: Int,
 ) -> Bool {
-  (from, to) = change.jump()
+  from = if change is :back(hour) { hour + 60 } else { change.hour() }
+  to = if change is :forward(hour) { hour + 60 } else { change.hour() }
   at_jump = count(rules, permit, none, arrival, 0, from)
   if arrival < from and minute >= to {
     permits_parking(rules, permit, minute, count(rules, permit, none, to, at_jump, minute + 1))
@@ -90,7 +94,11 @@ pub fn first_refusal(rules: [Rule], permit: Str?, visit: Visit) -> Refusal? {
   period = Period { ..visit.period, end: visit.period.end + look_ahead }
   by_count = refusal_from(rules, permit, visit.clock_change, visit.arrival, 0, period)
   change = visit.clock_change else return by_count
-  (from, to) = change.jump()
+  (from, to) = match change {
+    :forward(hour) => (hour, hour + 60)
+    :back(hour) => (hour + 60, hour)
+  }
+
   if visit.arrival >= from or rules.all(rule => rule.short_stays is none) { return by_count }
   if by_count is some(refusal) and refusal.minute < change.hour() + 60 { return by_count }
 
@@ -111,7 +119,11 @@ fn count_after(
 
   var minute = period.start, so_far = carried
   while minute < period.end {
+    invariant period.start <= minute <= max(period.start, period.end)
+    invariant so_far == count(rules, permit, change, period.start, carried, minute)
+
     (until, pace) = steady_until(rules, change, minute, period.end)
+    proof counts_steadily(rules, permit, change, period.start, carried, minute, until, pace)
     is_reset = restriction.allowance_at(rules, permit, minute) is :unlimited
     so_far = if is_reset { 0 } else { so_far + pace * (until - minute) }
     minute = until
@@ -129,10 +141,38 @@ fn refusal_from(
   carried: Int,
   period: Period,
 ) -> Refusal? {
+  proved require start <= period.start and carried >= 0
+  claim if result is some(refusal) {
+    period.start <= refusal.minute < period.end
+      and not permits_parking(
+        rules,
+        permit,
+        refusal.minute,
+        count(rules, permit, change, start, carried, refusal.minute + 1),
+      )
+      and refusal.names_its_cause(rules, permit)
+  }
+
+  claim every minute in period.start..(result?.minute else period.end) {
+    permits_parking(rules, permit, minute, count(rules, permit, change, start, carried, minute + 1))
+  }
+
   var minute = period.start
   var so_far = count_after(rules, permit, change, carried, Period { start, end: period.start })
   while minute < period.end {
+    invariant period.start <= minute
+      and so_far == count(rules, permit, change, start, carried, minute)
+    invariant every earlier in period.start..minute {
+      permits_parking(
+        rules,
+        permit,
+        earlier,
+        count(rules, permit, change, start, carried, earlier + 1),
+      )
+    }
+
     (until, pace) = steady_until(rules, change, minute, period.end)
+    proof counts_steadily(rules, permit, change, start, carried, minute, until, pace)
     if restriction.deciding(rules, permit, minute) is some(at) and not rules[at].admits(permit) {
       :up_to(limit) = rules[at].allowance(permit) else return Refusal { minute, rule: rules[at] }
 
@@ -154,11 +194,89 @@ fn refusal_from(
 // ends in between.
 fn steady_until(rules: [Rule], change: ClockChange?, minute: Minute, end: Minute) -> (Minute, Int) {
   require minute < end
+  claim minute < result.0 <= end and is_steady(rules, change, minute, result.0, result.1)
 
   until = restriction.steady_until(rules, minute, end)
   match change {
     some(:back(hour)) if minute < hour => (min(until, hour), 1)
     some(:back(hour)) if minute < hour + 60 => (min(until, hour + 60), 2)
     else => (until, 1)
+  }
+}
+
+spec fn is_steady(rules: [Rule], change: ClockChange?, from: Int, until: Int, pace: Int) -> Bool {
+  (pace == 1 or pace == 2) and every minute in from..until {
+    (pace == 2) == (change is some(:back(hour)) and hour <= minute < hour + 60)
+      and every rule in rules {
+        rule.schedule.includes(minute) == rule.schedule.includes(from)
+      }
+  }
+}
+
+// So the code can count from one rule's start or end to the next in a single step.
+proof fn counts_steadily(
+  rules: [Rule],
+  permit: Str?,
+  change: ClockChange?,
+  start: Int,
+  carried: Int,
+  from: Int,
+  until: Int,
+  pace: Int,
+) {
+  require start <= from <= until and is_steady(rules, change, from, until, pace)
+  decreases until - from
+
+  spec so_far = count(rules, permit, change, start, carried, from)
+  claim every minute in from..until {
+    count(rules, permit, change, start, carried, minute + 1)
+      == (if is_unlimited(rules, permit, from) { 0 } else { so_far + pace * (minute + 1 - from) })
+  }
+
+  if from < until {
+    counts_steadily(rules, permit, change, start, carried, from, until - 1, pace)
+    prove is_unlimited(rules, permit, until - 1) == is_unlimited(rules, permit, from)
+  }
+}
+
+pub spec fn answer_alike(first: [Rule], second: [Rule], permit: Str?, visit: Visit) -> Bool {
+  every minute in visit.period.start..visit.period.end + 7 * 24 * 60 {
+    may_be_parked(first, permit, visit, minute) == may_be_parked(second, permit, visit, minute)
+  }
+}
+
+// A stretch has its rules in the order of its first meter, and without repeats.
+pub proof fn order_makes_no_difference(first: [Rule], second: [Rule], permit: Str?, visit: Visit) {
+  require (every rule in first { second.has(rule) }) and every rule in second { first.has(rule) }
+  claim answer_alike(first, second, permit, visit)
+
+  prove every minute in visit.period.start..visit.period.end + 7 * 24 * 60 {
+    may_be_parked(first, permit, visit, minute) == may_be_parked(second, permit, visit, minute)
+  } by {
+    unfold may_be_parked(first, permit, visit, minute)
+    unfold may_be_parked(second, permit, visit, minute)
+  }
+}
+
+proof fn counts_alike(
+  first: [Rule],
+  second: [Rule],
+  permit: Str?,
+  change: ClockChange?,
+  start: Int,
+  carried: Int,
+  minute: Int,
+) {
+  about count(first, permit, change, start, carried, minute),
+    count(second, permit, change, start, carried, minute)
+
+  require (every rule in first { second.has(rule) }) and every rule in second { first.has(rule) }
+  decreases minute - start
+
+  claim count(first, permit, change, start, carried, minute)
+    == count(second, permit, change, start, carried, minute)
+
+  if minute > start {
+    counts_alike(first, second, permit, change, start, carried, minute - 1)
   }
 }

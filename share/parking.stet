@@ -20,11 +20,15 @@ pub spec fn may_park(
 }
 
 spec fn rules_on(restrictions: [Restriction], meter: Int) -> [Rule] {
+  opaque
+
+  claim stretches.are_rules_at(result, restrictions, meter)
+
   restrictions.filter(it => it.span.start <= meter < it.span.end).map(it => it.rule)
 }
 
 spec fn applies(it: Restriction, meter: Int, minute: Int) -> Bool {
-  it.span.start <= meter < it.span.end and it.rule.schedule.is_in_force(minute)
+  it.span.start <= meter < it.span.end and it.rule.schedule.includes(minute)
 }
 
 pub spec fn may_stay(restrictions: [Restriction], permit: Str?, meter: Int, visit: Visit) -> Bool {
@@ -186,6 +190,12 @@ fn verdict_on(
   claim every meter in stretch.span.start..stretch.span.end {
     (result is :offered(_)) == may_stay(restrictions, permit, meter, visit)
       and result.is_true_at(restrictions, permit, meter, visit)
+  }
+
+  prove every meter in stretch.span.start..stretch.span.end {
+    counting.answer_alike(stretch.rules, rules_on(restrictions, meter), permit, visit)
+  } by {
+    counting.order_makes_no_difference(stretch.rules, rules_on(restrictions, meter), permit, visit)
   }
 
   match counting.first_refusal(stretch.rules, permit, visit) {

@@ -52,7 +52,7 @@ pub fn not_ended(restrictions: [Restriction], today: Day) -> List<Restriction> {
   // It never hides a restriction that's still to come in force.
   claim every it in restrictions {
     every minute: Minute {
-      if minute >= today * 1_440 and it.rule.schedule.is_in_force(minute) { result.has(it) }
+      if minute >= today * 1_440 and it.rule.schedule.includes(minute) { result.has(it) }
     }
   }
 
@@ -114,11 +114,11 @@ fn Rule.weight(self, permit: Str?) -> Int {
 // Returns the position of the rule that has the last word, or none if no rule is in force.
 pub fn deciding(rules: [Rule], permit: Str?, minute: Minute) -> Size? {
   claim if result is some(at) {
-    at < rules.size and rules[at].schedule.is_in_force(minute) and every rule in rules {
-      if rule.schedule.is_in_force(minute) { rule.weight(permit) <= rules[at].weight(permit) }
+    at < rules.size and rules[at].schedule.includes(minute) and every rule in rules {
+      if rule.schedule.includes(minute) { rule.weight(permit) <= rules[at].weight(permit) }
     }
   } else {
-    every rule in rules { not rule.schedule.is_in_force(minute) }
+    every rule in rules { not rule.schedule.includes(minute) }
   }
 
   var best: Size? = none
@@ -149,8 +149,8 @@ pub spec fn Allowance.is_true_at(self, rules: [Rule], permit: Str?, minute: Int)
 
 // Whether this is one of the rules, is in force with none above it, and is the strictest of a tie.
 pub spec fn Rule.decides(self, rules: [Rule], permit: Str?, minute: Int) -> Bool {
-  rules.has(self) and @schedule.is_in_force(minute) and every other in rules {
-    if other.schedule.is_in_force(minute) {
+  rules.has(self) and @schedule.includes(minute) and every other in rules {
+    if other.schedule.includes(minute) {
       other.priority < @priority
         or (other.priority == @priority
           and other.allowance(permit).rank() >= @allowance(permit).rank())
@@ -163,7 +163,7 @@ pub spec fn Rule.decides(self, rules: [Rule], permit: Str?, minute: Int) -> Bool
 // answer.
 pub spec fn permits_parking(rules: [Rule], permit: Str?, minute: Int, count: Int) -> Bool {
   every rule in rules {
-    if rule.schedule.is_in_force(minute) and not rule.lets_stay(permit, count) {
+    if rule.schedule.includes(minute) and not rule.lets_stay(permit, count) {
       is_outranked(rule, rules, minute)
     }
   }
@@ -171,7 +171,7 @@ pub spec fn permits_parking(rules: [Rule], permit: Str?, minute: Int, count: Int
 
 pub spec fn is_unlimited(rules: [Rule], permit: Str?, minute: Int) -> Bool {
   every rule in rules {
-    if rule.schedule.is_in_force(minute) and not rule.admits(permit) {
+    if rule.schedule.includes(minute) and not rule.admits(permit) {
       is_outranked(rule, rules, minute)
     }
   }
@@ -179,7 +179,7 @@ pub spec fn is_unlimited(rules: [Rule], permit: Str?, minute: Int) -> Bool {
 
 spec fn is_outranked(rule: Rule, rules: [Rule], minute: Int) -> Bool {
   any higher in rules {
-    higher.priority > rule.priority and higher.schedule.is_in_force(minute)
+    higher.priority > rule.priority and higher.schedule.includes(minute)
   }
 }
 
@@ -189,7 +189,7 @@ pub fn steady_until(rules: [Rule], minute: Minute, limit: Minute) -> Minute {
   claim minute < result <= limit
   claim every rule in rules {
     every later in minute..result {
-      rule.schedule.is_in_force(later) == rule.schedule.is_in_force(minute)
+      rule.schedule.includes(later) == rule.schedule.includes(minute)
     }
   }
 

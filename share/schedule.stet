@@ -22,13 +22,19 @@ pub fn Schedule.starts_on(self, day: Day) -> Bool {
 }
 
 pub fn Schedule.is_in_force(self, minute: Minute) -> Bool {
-  claim result
-    == (@run_has(clock.day_of(minute), minute) or @run_has(clock.day_of(minute) - 1, minute))
+  claim result == @includes(minute)
 
   (starts, ends) = (clock.minute_of_day(@starts), clock.minute_of_day(@ends))
   (day, time) = (clock.day_of(minute), minute.floor_mod(minutes_per_day))
   if starts < ends { return starts <= time < ends and @starts_on(day) }
   (time >= starts and @starts_on(day)) or (time < ends and @starts_on(day - 1))
+}
+
+pub spec fn Schedule.includes(self, minute: Int) -> Bool {
+  opaque
+
+  day = minute.floor_div(1_440)
+  @run_has(day, minute) or @run_has(day - 1, minute)
 }
 
 // Whether a run of the schedule starts on `day`, and lasts through `minute`.
@@ -54,7 +60,7 @@ spec fn Schedule.run_end(self, day: Int) -> Int {
 // it.
 pub fn Schedule.steady_until(self, minute: Minute) -> Minute {
   claim result > minute
-  claim every later in minute..result { @is_in_force(later) == @is_in_force(minute) }
+  claim every later in minute..result { @includes(later) == @includes(minute) }
 
   time = minute.floor_mod(minutes_per_day)
   (starts, ends) = (clock.minute_of_day(@starts), clock.minute_of_day(@ends))
@@ -69,7 +75,7 @@ pub fn Schedule.has_ended(self, today: Day) -> Bool {
   claim result == not any day: Day { @has_run_on(day) and @run_end(day) > today * 1_440 }
   claim if result {
     every minute: Minute {
-      if minute >= today * 1_440 { not @is_in_force(minute) }
+      if minute >= today * 1_440 { not @includes(minute) }
     }
   }
 

@@ -280,3 +280,36 @@ proof fn counts_alike(
     counts_alike(first, second, permit, change, start, carried, minute - 1)
   }
 }
+
+// While one of the highest rules gives a car only a short stay, its count keeps up with the time.
+pub proof fn a_limit_is_enforced(
+  rules: [Rule],
+  permit: Str?,
+  visit: Visit,
+  bay: Rule,
+  from: Int,
+  to: Int,
+) {
+  spec extra = if visit.clock_change is some(:back(hour)) and from <= hour and hour + 60 <= to {
+    60
+  } else {
+    0
+  }
+
+  require rules.has(bay) and not bay.lets_stay(permit, to - from + extra)
+  require every other in rules { other.priority <= bay.priority }
+  require visit.arrival <= from < to and every minute in from..to { bay.schedule.includes(minute) }
+
+  claim not may_be_parked(rules, permit, visit, to - 1)
+
+  prove every minute in from..=to {
+    count(rules, permit, visit.clock_change, visit.arrival, 0, minute)
+      >= minute
+        - from
+        + (if visit.clock_change is some(:back(hour)) and from <= hour {
+          (minute - hour).clamp(0, 60)
+        } else {
+          0
+        })
+  }
+}

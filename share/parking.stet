@@ -281,6 +281,62 @@ pub proof fn a_driver_is_told_to_move_before_a_meter_closes(
   }
 }
 
+// Nor for overstaying. Say that one of the highest restrictions gives the permit only a short stay,
+// and applies from `from` until `to`, which is longer than that by a stopwatch. A driver who is
+// there by `from` is told to be gone before `to`, however much of their stay has passed.
+pub proof fn a_driver_never_overstays_a_limit(
+  length: Meter,
+  restrictions: [Restriction],
+  permit: Str?,
+  visit: Visit,
+  bay: Restriction,
+  meter: Int,
+  from: Minute,
+  to: Minute,
+) {
+  spec extra = if visit.clock_change is some(:back(hour)) and from <= hour and hour + 60 <= to {
+    60
+  } else {
+    0
+  }
+
+  require restrictions.has(bay) and not bay.rule.admits(permit)
+  require bay.rule.short_stays is some(short) and to - from + extra > short.limit
+  require every other in restrictions { other.rule.priority <= bay.rule.priority }
+  require every minute in from..to { applies(bay, meter, minute) }
+  require visit.arrival <= from < to and visit.period.start < to
+
+  claim every answer in answers(length, restrictions, permit, visit) {
+    if answer.span.has(meter) and answer.verdict is :offered(move_by) {
+      visit.period.end < to and (move_by?.minute else visit.period.end + 7 * 24 * 60) < to
+    }
+  }
+
+  counting.a_limit_is_enforced(rules_on(restrictions, meter), permit, visit, bay.rule, from, to)
+  prove not may_park(restrictions, permit, meter, visit, to - 1)
+}
+
+// Where no restriction allows short stays, the count and the clocks make no difference.
+pub proof fn without_short_stays_only_the_minute_matters(
+  restrictions: [Restriction],
+  permit: Str?,
+  meter: Int,
+  visit: Visit,
+  minute: Minute,
+) {
+  require every it in restrictions {
+    if it.span.has(meter) { it.rule.short_stays is none }
+  }
+
+  claim may_park(restrictions, permit, meter, visit, minute) == every it in restrictions {
+    if applies(it, meter, minute) and not it.rule.admits(permit) {
+      any higher in restrictions {
+        higher.rule.priority > it.rule.priority and applies(higher, meter, minute)
+      }
+    }
+  }
+}
+
 // The page leaves out restrictions that have ended, and the search doesn't. From that day on, it
 // makes no difference to who may park, or for how long.
 pub proof fn leaving_out_what_has_ended_changes_nothing(

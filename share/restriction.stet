@@ -106,6 +106,16 @@ pub fn Rule.allowance(self, permit: Str?) -> Allowance {
   :up_to(short.limit)
 }
 
+// The permits in either of its lists.
+pub fn Rule.named_permits(self) -> List<PermitCode> {
+  claim every code: PermitCode { result.has(code) or @allowance(code) == @allowance(none) }
+
+  var codes = List<PermitCode>()
+  if @allows is :holders(named) { codes.extend(named) }
+  if @short_stays is some(short) and short.allows is :holders(named) { codes.extend(named) }
+  codes
+}
+
 // Of two rules with the same priority, the stricter outranks the other.
 fn Rule.weight(self, permit: Str?) -> Int {
   (longest_limit + 2) * @priority - @allowance(permit).rank()

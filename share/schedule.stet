@@ -107,3 +107,14 @@ fn Schedule.runs_from(self, day: Day) -> Bool {
 
   false
 }
+
+// Whether it begins or has just ended on this day, or on one of the seven before it.
+pub spec fn Schedule.has_date_before(self, day: Int) -> Bool {
+  (@first_date is some(first) and day - 8 < first.day_number() <= day)
+    or (@last_date is some(last) and day - 8 < last.day_number() + 1 <= day)
+}
+
+pub proof fn repeats_weekly(it: Schedule, minute: Int) {
+  require not it.has_date_before(minute.floor_div(1_440))
+  claim it.includes(minute) == it.includes(minute - 7 * 1_440)
+}

@@ -15,9 +15,16 @@ pub fn runs(before: [Rule], after: [Rule], permit: Str?, period: Period) -> List
   claim result.first()?.period.start == period.start and result.last()?.period.end == period.end
   claim every i in 1..result.size { result[i].period.start == result[i - 1].period.end }
   claim every run in result { run.is_true_to(before, after, permit) }
+  claim every minute in period.start..period.end {
+    any run in result { run.period.start <= minute < run.period.end }
+  }
 
   var found = List<Run>(), start = period.start
   while start < period.end {
+    invariant every minute in period.start..start {
+      any run in found { run.period.start <= minute < run.period.end }
+    }
+
     run = starting_at(start, period.end, before, after, permit)
     start = run.period.end
     found.push(run)
@@ -26,7 +33,7 @@ pub fn runs(before: [Rule], after: [Rule], permit: Str?, period: Period) -> List
   found
 }
 
-spec fn Run.is_true_to(self, before: [Rule], after: [Rule], permit: Str?) -> Bool {
+pub spec fn Run.is_true_to(self, before: [Rule], after: [Rule], permit: Str?) -> Bool {
   every minute in @period.start..@period.end {
     @before.is_true_at(before, permit, minute) and @after.is_true_at(after, permit, minute)
   }

@@ -33,8 +33,9 @@ spec fn count(
   count(rules, permit, change, start, carried, previous) + (if comes_twice { 2 } else { 1 })
 }
 
-// A minute is forbidden to a car if it would take its count past that minute's limit. If the count
-// forbids the rest of an hour that comes twice, the car is gone before that hour comes again.
+// A minute is forbidden to a car if it would take its count, or its real time, past that minute's
+// limit. But if the count forbids a later minute of the hour that comes twice, the car is to be
+// gone before the clocks go back, so real time doesn't come into it.
 pub spec fn may_be_parked(rules: [Rule], permit: Str?, visit: Visit, minute: Int) -> Bool {
   opaque
 
@@ -99,6 +100,7 @@ pub fn first_refusal(rules: [Rule], permit: Str?, visit: Visit) -> Refusal? {
     :back(hour) => (hour + 60, hour)
   }
 
+  // Real time only matters to a car that has a limit, and is still there after the clocks jump.
   if visit.arrival >= from or rules.all(rule => rule.short_stays is none) { return by_count }
   if by_count is some(refusal) and refusal.minute < change.hour() + 60 { return by_count }
 

@@ -117,16 +117,15 @@ pub fn Rule.named_permits(self) -> List<PermitCode> {
 }
 
 // Of two rules with the same priority, the stricter outranks the other.
-fn Rule.weight(self, permit: Str?) -> Int {
-  (longest_limit + 2) * @priority - @allowance(permit).rank()
+fn Rule.outranks(self, other: Rule, permit: Str?) -> Bool {
+  if @priority != other.priority { return @priority > other.priority }
+  @allowance(permit).rank() < other.allowance(permit).rank()
 }
 
 // Returns the position of the rule that has the last word, or none if no rule is in force.
 pub fn deciding(rules: [Rule], permit: Str?, minute: Minute) -> Size? {
   claim if result is some(at) {
-    at < rules.size and rules[at].schedule.includes(minute) and every rule in rules {
-      if rule.schedule.includes(minute) { rule.weight(permit) <= rules[at].weight(permit) }
-    }
+    at < rules.size and rules[at].decides(rules, permit, minute)
   } else {
     every rule in rules { not rule.schedule.includes(minute) }
   }
@@ -134,7 +133,7 @@ pub fn deciding(rules: [Rule], permit: Str?, minute: Minute) -> Size? {
   var best: Size? = none
   for at, rule in rules {
     if not rule.schedule.is_in_force(minute) { continue }
-    if best is some(so_far) and rules[so_far].weight(permit) >= rule.weight(permit) { continue }
+    if best is some(so_far) and not rule.outranks(rules[so_far], permit) { continue }
     best = at
   }
 

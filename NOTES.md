@@ -67,7 +67,8 @@
   which they start. So 00:00 to 00:00 is all day.
 - "Who may park" means without a limit. Unless that's anyone, a restriction may also allow short
   stays of 5 to 1,440 minutes, to anyone else or to holders of chosen permits. A permit can't be in
-  both lists. A limit of whole hours is written in hours, and any other in minutes.
+  both lists, and choosing "Anyone" in the form takes short stays off. A limit of whole hours is written
+  in hours, and any other in minutes.
 - A refusal or a time to move by that comes from a limit gives the limit and the restriction's note.
 - A week marks limited hours "Up to 2 hours", in a green of their own. Where a draft's new answer is
   a limit, it says "Now up to 1 hour".

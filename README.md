@@ -2,6 +2,8 @@
 
 A guide to parking on London streets. Officers draft restrictions by meters, days and hours, and see what a draft would change. A manager publishes it. Anyone can then enter a permit and a stay, and is shown the curb that's allowed for all of it, when they'd have to move, and why the rest isn't. Residents who sign in can save a stay, which is marked if new rules spoil it. NOTES.md has the rules.
 
+A bay can have a longest stay, as in "R1 permit holders, or anyone for 2 hours". A search takes the car as newly arrived, and doesn't apply "no return" times. That goes for "Find somewhere else" too, so it may offer the bay that the car is already in. Those times and any charges go in the restriction's note, and the app takes no payments.
+
 ## Starting it
 
     ADMIN_EMAIL=you@example.com ADMIN_PASSWORD=a-long-password stet run --watch
@@ -19,15 +21,16 @@ share/ works out the answers, src/ is the server, and site/ is the page.
 Each point ends with where its proof stops. All of them take Stet's store and its calendar on trust.
 
 **Answers**
-- A search gives every meter of each street that it shows exactly one answer, by that street's published rules. A meter is offered if parking is allowed for every minute of the stay, and otherwise refused (share/parking.stet, src/search.stet). Which minutes a stay takes in when the clocks change is only tested, though none that was entered is ever left out. So is filling in a usual permit or the current time.
-- "Move by" is the first minute after the stay at which parking is forbidden, and "No need to move" means that there's none for a week. A refusal gives the first forbidden minute of the stay. Either names a rule that's in force on that meter then, refuses the permit, and has none above it. Putting those into words is only tested, and so is the time that's shown when the clocks change.
+- A search gives every meter of each street that it shows exactly one answer, by that street's published rules. A meter is offered if parking is allowed for every minute of the stay, within any limit, and otherwise refused (share/parking.stet, share/counting.stet, src/search.stet). Finding the night on which the clocks change, and which minutes a stay takes in then, is only tested, though none that was entered is ever left out. So is filling in a usual permit or the current time.
+- "Move by" is the first minute after the stay at which parking is forbidden, and "No need to move" means that there's none for a week. A refusal gives the first forbidden minute of the stay. Either names a rule that's in force on that meter then, has none above it and is the strictest of a tie, and gives its limit for that permit if it has one. Putting those into words is only tested, and so is the time that's shown when the clocks change.
+- While a restriction with the street's highest priority limits a permit, no offered stay or time to move by keeps a car there for longer than that limit, even across the hour that comes twice. Where no restriction allows short stays, the count changes no answer (share/parking.stet). That NOTES.md's way of counting is safe for any mix of restrictions when the clocks change is only tested.
 - A search that has no mistake is answered. It shows no hidden or unpublished street, and leaves out no other that matches unless it shows 20. Which names match, which 20 are shown, their order and the totals are only tested.
-- A saved stay is marked "Allowed" just when its street is in the guide and all its meters are allowed for all that's left of it. Only such a stay can be saved, and it's listed until it's over (src/stays.stet). That a good stay is accepted, and that saving or removing one keeps the others, is only tested.
+- A saved stay is marked "Allowed" just when its street is in the guide and all its meters are allowed for all that's left of it, counted from its arrival. Only such a stay can be saved, and it's listed until it's over (src/stays.stet). That a good stay is accepted, and that saving or removing one keeps the others, is only tested.
 
 **Drawings**
 - A street's stretches cover it with no gap or overlap. Each has just the rules of its meters, and differs from its neighbors (share/stretches.stet).
 - A restriction counts as ended just when none of its hours falls on that day or later, so leaving it out changes nobody's answer from then on (share/schedule.stet, share/parking.stet). That each screen passes the right day is only tested.
-- Comparing two sets of restrictions finds every meter whose rules differ, with the right rules on each side (share/impact.stet). A day's timeline is right about whether parking is allowed at each minute (share/timeline.stet). The kind of rule that it names, who is first affected and when, and the warning about equal priorities are only tested.
+- Comparing two sets of restrictions finds every meter whose rules differ, with the right rules on each side (share/impact.stet). A day's timeline is right about whether parking is allowed at each minute, and for how long (share/timeline.stet). A stretch has "No change" for a permit only if its answers there, limits included, stay the same from now on, and a permit that isn't listed is treated as no permit is (share/impact.stet). That the page lists those, whether a change is called lost or gained, the kind of rule that it names, who is first affected and when, and the warning about equal priorities are only tested.
 
 **Drafts**
 - A street's published rules change only when a manager publishes a submitted draft, and by exactly what it says. In turn, a draft that's marked as published has changed its street, and records truly what it replaced, when, and who published it.
@@ -46,11 +49,12 @@ The rules about how saved data may change are proved for every mutation, and are
 
 ## What's only tested
 - Who may call what, such as that a resident can't open a draft. The compiler does check that only src/access.stet and the rules can unlock a draft or someone's stays.
-- London's clocks. src/london.tests compares them with the law at every change from 2000 to 2199, and checks that a stay takes in every minute that they show during it. src/move_by.tests checks that a time to move by means just one moment, which is when the restriction starts.
+- London's clocks. src/london.tests compares them with the law at every change from 2000 to 2199, and checks that a stay takes in every minute that they show during it. src/move_by.tests checks that a time to move by means just one moment, which is when the restriction starts. src/nights.tests lives through both nights in real time, and checks that nobody overstays, and that an answer is stricter than the count only where someone would.
+- That a draft refuses short stays that can't be meant, such as a permit in both lists.
 - Races, lost replies and crashes. src/office_model.tests also compares two officers' work, in any order, with a plain model.
 - The accounts, and everything that the page draws. The tests read back its words, positions and classes.
-- Colors. test/colors.sh reads the pixels of a search, a saved stay and a street's and a draft's week in Chromium, light and dark, and checks that they're green just where parking is allowed. Nothing checks the other colors. It needs Chromium on the PATH or in CHROME_PATH.
-- Size. test/borough.sh searches 501 streets for a 31-day stay, which took 0.13 to 0.25 seconds when it was written. It also checks that a very long name costs no more with that many streets.
+- Colors. test/colors.sh reads the pixels of a search, a saved stay and a street's and a draft's week in Chromium, light and dark, and checks that they're green just where parking is allowed or gained, and that limited hours are lighter or darker than unlimited ones. Nothing checks the other colors. It needs Chromium on the PATH or in CHROME_PATH.
+- Size. test/borough.sh searches 501 streets for a 31-day stay, with limits to count on the most crowded one, which took 0.16 to 0.25 seconds when it was last changed. It also checks that a very long name costs no more with that many streets.
 
 ## Parts of Stet's that it doesn't use
 - diff_view compares text, and a draft's changes are meters and hours.

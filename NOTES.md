@@ -1,12 +1,9 @@
 # Notes
 
 ## Open questions
-- **Should a car be held to the time that it has really been there, on the nights that the clocks
-  change?** It is. The ticket's way of counting can let a driver overstay, if a restriction starts or
-  ends between 01:00 and 02:00 that night. A shorter limit that ends at 01:30 comes round again when
-  the clocks go back, and unlimited minutes that are skipped would restart a count that never
-  stopped. Only then is the answer stricter than the count's: it gives the minute on the sign at
-  which the car would really be over the limit.
+- **Should a draft be answered for if its street would have more than 60 restrictions?** It is, though
+  it can't be published until some are removed. The ticket only withholds answers from a draft that
+  changes a restriction that another has changed since.
 
 ## Rules that always hold
 
@@ -14,7 +11,7 @@
 - A **visitor** may search for parking and read the published streets.
 - A **resident** is anyone who joins. They may also save stays and a usual permit, which nobody
   else can see or change, not even a manager.
-- An **officer** may also read every draft, and write, submit and discard their own.
+- An **officer** may also read and try every draft, and write, submit and discard their own.
 - A **manager** may also publish a draft, even their own, send it back or discard it, keep the lists
   of streets and permits, and see and change people's accounts.
 
@@ -25,6 +22,9 @@
 - A car's time is counted from its arrival. The count goes back to zero in any minute whose answer
   is unlimited, and only then. A minute is forbidden to that car if it would take the count past
   that minute's limit, so staying for exactly the limit is allowed.
+- On the nights that the clocks change, a car is also held to the time that it has really been there.
+  That's only stricter than the count if a restriction starts or ends between 01:00 and 02:00, and
+  the answer then gives the minute on the sign at which the car would really be over the limit.
 - A driver who arrives when they said, and leaves by the end of an offered stay or by the time to
   move by, never overstays a published limit.
 - Where no restriction allows short stays, a car's count makes no difference to any answer.
@@ -42,6 +42,9 @@
 
 ### Drafts
 - A draft never affects residents' answers until a manager publishes it, and they can't read it.
+- Trying a draft gives just the answers that a search would give for that street, if it were in the
+  guide and the draft were published at that moment.
+- Trying a search never changes the draft.
 - A draft never says "No change" for drivers whose limit it would change. Any stricter answer is
   parking lost, and any looser one is parking gained.
 - A street's rules change only when a manager publishes a submitted draft, and then by exactly what
@@ -71,7 +74,8 @@
   in hours, and any other in minutes.
 - A refusal or a time to move by that comes from a limit gives the limit and the restriction's note.
 - A week marks limited hours "Up to 2 hours", in a green of their own. Where a draft's new answer is
-  a limit, it says "Now up to 1 hour".
+  a limit, it says "Now up to 1 hour". Each day's limits and their hours are also written under it, so
+  they can be read on any screen without pointing or tapping.
 - A draft warns of restrictions that meet with the same priority and disagree, even if it's only
   about short stays.
 - Bank holidays are like any other day. An officer can lift a restriction for one with a higher
@@ -93,10 +97,18 @@
   if the change has already stopped another decision, or has been undone, apart from a street's
   details that were put back before the screen showed them. A draft that someone else takes back and
   submits again stops them too. A first submission doesn't, and nor do their own edits on that
-  screen. Reloading the page counts as opening it afresh.
+  screen. A draft stays open while they try a search against it. Reloading the page counts as opening
+  it afresh.
 - A hidden street's drafts can still be published, and each says that residents won't get its rules.
 - Two drafts for one street can both be published, unless they change the same restriction. Then the
   later one's author has to undo that change, and may make it again.
+- Every draft that isn't yet published has "Try a search", which is the front page's search for its
+  street alone. Its address keeps the draft, the permit and the times, and only opens for staff. The
+  answers follow later edits, and whatever else is published for the street.
+- A draft that changes a restriction that another has changed since gets no answers, and is said not
+  to be publishable as it is. One that has been published or discarded is said to be no longer open.
+- A stay that's tried against a draft can't be saved, and its meters don't link to the street's week,
+  since both of those go by the published rules.
 - Until times are entered, the front page answers for the next two hours, which move with the clock.
   So a minute after a stay is saved from there, the page offers to save the later one.
 - A search is for up to 31 days, and can't be for a stay that's over. It shows the 20 streets with

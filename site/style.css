@@ -94,6 +94,9 @@ fieldset[name=code] { display: contents }
 
 .days { display: grid; grid-template-columns: auto 1fr; gap: .25rem .75rem; align-items: center; font-size: .8rem; print-color-adjust: exact }
 .days .bar { height: 1.5rem }
+.days .limit-hours { grid-column: 2; margin: -.15rem 0 0; font-size: .75rem; line-height: 1.3 }
+.days .limit-hours b { font-weight: 600 }
+.days .limit-hours + span, .days .limit-hours + span + .bar { margin-top: .35rem }
 .days .hours { grid-column: 2; display: grid; grid-template-columns: repeat(4, 1fr); color: var(--muted-foreground); font-size: .7rem }
 .days .hours span { border-left: 1px solid; padding-left: .25rem }
 .week select { width: auto }

@@ -9,7 +9,7 @@ import ../share/examples {
 import ../share/restriction { Restriction, Rule }
 import ./account { joined, signed_in }
 import ./main { play }
-import ./office { Office, open_office }
+import ./office { Office, open_office, usual_rules }
 import ./permits
 import ./review
 import ./streets { day_row }
@@ -120,6 +120,62 @@ test "a street's week marks limited hours, for those whom the limit is for" {
     expect tab.texts(css(".week .legend li")) == ["May park", "Up to a limit", "May not"]
     tab.type("Permit for the week", "R1 · Resident")
     expect day_row(tab, "Mon 1 Mar") == ["00:00–24:00: May park | left: 0%; width: 100%;"]
+  })
+}
+
+// The days of the week, each followed by what's written under it.
+fn written_week(tab: BrowserTab) -> List<Text> { tab.texts(css(".days > :is(span, p)")) }
+
+fn lunchtime_limit() -> Restriction {
+  covering(
+    10,
+    20,
+    with_limit(rule(:free_parking, 20, hours(weekdays, "12:00", "14:00"), :nobody), 30),
+  )
+}
+
+test "every limit in a week can be read with its hours, on a phone and on a wide screen" {
+  play(() => {
+    office = office_with(usual_rules()[1..] + [covering(10, 60, shared_bay()), lunchtime_limit()])
+    tab = anonymous().open_tab("/streets/{office.street_id}?meter=10&permit=none")
+    width = each(390, 1_280)
+    tab.resize(width, 800)
+    limits: List<Text> = [
+      "Up to 2 hours: 08:30–12:00, 14:00–18:30",
+      "Up to 30 minutes: 12:00–14:00",
+    ]
+    days: List<Text> = ["Mon 1 Mar", "Tue 2 Mar", "Wed 3 Mar", "Thu 4 Mar", "Fri 5 Mar"]
+    expect written_week(tab)
+      == days.flat_map(day => [copy day] + limits) + ["Sat 6 Mar", "Sun 7 Mar"]
+
+    // Monday's lines are between its bar and Tuesday's, and none is cut off.
+    (bars, lines) = (tab.bounding_boxes(css(".days .bar")), tab.bounding_boxes(css(".days p")))
+    expect bars[0].y + bars[0].height <= lines[0].y and lines[1].y + lines[1].height <= bars[1].y
+    expect not tab.overflows_horizontally(css("html, .days p"))
+
+    tab.type("Permit for the week", "R1 · Resident")
+    expect written_week(tab)[..3] == ["Mon 1 Mar", "Up to 30 minutes: 12:00–14:00", "Tue 2 Mar"]
+  })
+}
+
+test "a draft's week writes out the limits that are new, and one that runs past midnight" {
+  play(() => {
+    office = office_with([covering(10, 60, shared_bay())])
+    overnight = with_limit(rule(:free_parking, 20, hours([:monday], "23:55", "00:05"), :nobody), 5)
+    id = office.draft("Short stays", [lunchtime_limit(), covering(10, 20, overnight)])
+    tab = office.officer.open_tab("/drafts/{id}")
+    tab.type("Permit for the week", "No permit")
+    expect written_week(tab)[..9] == [
+      "Mon 1 Mar",
+      "Up to 2 hours: 08:30–12:00, 14:00–18:30",
+      "Now up to 30 minutes: 12:00–14:00",
+      "Now up to 5 minutes: 23:55–24:00",
+      "Tue 2 Mar",
+      "Now up to 5 minutes: 00:00–00:05",
+      "Up to 2 hours: 08:30–12:00, 14:00–18:30",
+      "Now up to 30 minutes: 12:00–14:00",
+      "Wed 3 Mar",
+    ]
   })
 }
 

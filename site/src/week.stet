@@ -77,10 +77,11 @@ pub view Week(
 
 view DayRow(before: [Rule], after: [Rule], permit: Str?, day: Day) {
   live period = Period { start: clock.midnight(day), end: clock.midnight(day + 1) }
+  live runs = timeline.runs(before, after, permit, @period)
 
   <span>{words.day(day)}</span>
   <div class="bar" role="group" aria-label={words.day(day)}>
-    for run in timeline.runs(before, after, permit, @period) key run.period.start {
+    for run in @runs key run.period.start {
       label: Text = "{words.hours_of(run.period)}: {outcome(run)}"
       <div
         class="piece {tone(run)}"
@@ -98,6 +99,22 @@ view DayRow(before: [Rule], after: [Rule], permit: Str?, day: Day) {
       </div>
     }
   </div>
+
+  // A piece may be too narrow for its words, and never has room for its hours.
+  for limit, hours in hours_by_limit(@runs) key limit {
+    <p class="limit-hours"><b>"{limit}:"</b> " {hours.join(", ")}"</p>
+  }
+}
+
+fn hours_by_limit(runs: [Run]) -> Map<Text, List<Text>> {
+  var found = Map<Text, List<Text>>()
+  for run in runs {
+    if run.after is :up_to(_) {
+      found.get_or_insert(outcome(run), []).push(words.hours_of(run.period))
+    }
+  }
+
+  found
 }
 
 fn tone(run: Run) -> Literal {

@@ -54,6 +54,16 @@ pub fn draft(db: State, _staff: Staff, id: Str) -> Draft {
   stored.read(private_rows.read_as(state.office)) else panic("drafts belong to the office")
 }
 
+// A draft that hasn't been published or discarded.
+pub fn open_draft(db: State, staff: Staff, id: Str) -> Draft {
+  if db.drafts.has(id) {
+    saved = draft(db, staff, id)
+    if not saved.is_published() { return saved }
+  }
+
+  fail calls.not_found("That draft is no longer open.")
+}
+
 pub type DraftAction = change | submit | take_back | discard | send_back | publish
 
 // Returns the draft if they may do `action` to it. Otherwise the page shows why they may not.

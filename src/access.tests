@@ -19,6 +19,7 @@ import ./sample
 import ./stays
 import ./streets
 import ./permits
+import ./trial
 
 // This fails if a user can see or change what's another's, or use what's only for staff. It finds
 // each export by itself, and lists those that are meant for everyone.
@@ -65,6 +66,7 @@ test "a resident can't tell what a draft says, or that it changes anything" with
       office.officer.post_call(Server.review.submit(office.seen(id)))
     })
 
+    _ = ann.post_call(Server.trial.find(id, :usual, none, none))
     try_hard_writes(office, [ann])
   })
 }
@@ -141,7 +143,7 @@ fn set_up_users(name: Str) -> Customer {
     staff_only: [
       "/_calls/people/*", "/_calls/drafting/*", "/_calls/drafts/*", "/_calls/review/*",
       "/_calls/sample/*", "/_calls/permits/add", "/_calls/permits/rename", "/_calls/streets/add",
-      "/_calls/streets/describe", "/_calls/streets/to_describe",
+      "/_calls/streets/describe", "/_calls/streets/to_describe", "/_calls/trial/*",
     ],
     refused: [(signed_out, "/_calls/account/my_name"), (onlooker, only_for_managers)],
     leavers: [(leaver, manager.new_call(Server.people.set_disabled(leaver_id, true)))],

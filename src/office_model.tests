@@ -11,7 +11,8 @@ import ./main { play }
 import ./office { Office, open_office }
 import ./people { invited }
 import ./review
-import ./search { offered }
+import ./search { offered, offered_in }
+import ./trial { tried }
 
 // Few of each, so that the officers often meet. A closure is known by the meter where it starts.
 type Who = Int where 0 <= it <= 1
@@ -45,9 +46,11 @@ fn Model.wish(edit self, who: Who, place: Int, wants: Int) {
   if wants != saw or wants != @lengths[place] { @wishes[who][place] = Wish { saw, wants } }
 }
 
-fn Model.may_publish(self, who: Who) -> Bool {
-  not @wishes[who].is_empty() and @wishes[who].all((place, it) => it.saw == @lengths[place])
+fn Model.has_clash(self, who: Who) -> Bool {
+  @wishes[who].any((place, it) => it.saw != @lengths[place])
 }
+
+fn Model.may_publish(self, who: Who) -> Bool { not @wishes[who].is_empty() and not @has_clash(who) }
 
 fn closure(place: Int, length: Int) -> Restriction {
   always = rule(:no_waiting, 9, hours(every_day, "00:00", "00:00"), :nobody)
@@ -126,15 +129,26 @@ fn check_against_model(steps: [Step]) {
 }
 
 fn compare(model: Model, officer: TestClient, draft_ids: [Text]) {
-  spans = offered(anonymous(), none, march(2, "09:00"), march(2, "10:00"))
-  for meter in 0..80 {
-    expect spans.any(((from, to)) => from <= meter < to) == (meter % 5 >= model.lengths[meter / 5])
-  }
+  (from, to) = (march(2, "09:00"), march(2, "10:00"))
+  check_offers(offered(anonymous(), none, from, to), model.lengths)
 
   for who, id in draft_ids {
+    proposed = List.filled_by(16, place => model.proposed(Who(who), place))
+    outcome = tried(officer, id, none, from, to).outcome
+    if model.has_clash(Who(who)) {
+      expect outcome is :mistake(why) and why.contains("can't be published as it is")
+    } else {
+      check_offers(offered_in(outcome), proposed)
+    }
+
     shown = officer.send(Server.drafts.one(id))
-    expect in_order(changes.apply(shown.base, shown.changes))
-      == closures(List.filled_by(16, place => model.proposed(Who(who), place)))
+    expect in_order(changes.apply(shown.base, shown.changes)) == closures(proposed)
+  }
+}
+
+fn check_offers(spans: [(Int, Int)], lengths: [Int]) {
+  for meter in 0..80 {
+    expect spans.any(((from, to)) => from <= meter < to) == (meter % 5 >= lengths[meter / 5])
   }
 }
 

@@ -14,6 +14,7 @@ import ./search
 import ./state { database }
 import ./stays
 import ./streets
+import ./trial
 
 // To keep one user from filling the server, add `calls_per_tenant` (`stet doc OVERLOAD`).
 pub fn config() -> http.Config {
@@ -35,6 +36,7 @@ pub fn add(edit router: backend.Router) {
   search.add_routes(edit router)
   stays.add_routes(edit router)
   streets.add_routes(edit router)
+  trial.add_routes(edit router)
   backend.add_sign_out(edit router, database)
   router.background(() => account_mail.send_codes(database))
   router.background(() => account_mail.send_links(database))

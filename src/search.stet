@@ -1,13 +1,14 @@
 // A driver's question: where may this permit park for this stay? It's answered from published plans
-// alone, even for staff.
+// alone, even for staff. src/trial.stet asks the same question of a draft.
 import server/backend { Now, User }
 import ../share/clock { CalendarMinute, ClockChange, Minute, Period, minutes_per_day }
 import ../share/counting { Visit }
 import ../share/parking { Answer }
+import ../share/restriction { Restriction }
 import ../share/street { Details, Length }
 import ./access
 import ./london
-import ./state { State }
+import ./state { State, Street }
 import ./streets
 
 pub data StreetAnswers { key id: Text, details: Details, length: Length, answers: List<Answer> }
@@ -31,7 +32,6 @@ pub data Search {
 const longest_stay_in_days = 31
 const most_shown = 20
 
-// With no times, it answers for the next two hours.
 export query find(
   user: User?,
   db: State,
@@ -57,6 +57,27 @@ export query find(
 
   claim if succeeds and result.outcome is :found(found) { found.is_complete(db, street_name) }
 
+  answer(
+    user,
+    db,
+    now,
+    choice,
+    start,
+    end,
+    (permit, visit) => on_streets(db, permit, visit, street_name),
+  )
+}
+
+// With no times, it answers for the next two hours. `look` isn't called if there's a mistake.
+pub fn answer(
+  user: User?,
+  db: State,
+  now: Moment,
+  choice: PermitChoice,
+  start: CalendarMinute?,
+  end: CalendarMinute?,
+  look: fn(Str?, Visit) -> Found,
+) -> Search {
   permit: Text? = match choice {
     :usual => access.usual_permit(db, user)
     :chosen(code) => code
@@ -70,7 +91,7 @@ export query find(
   }
 
   visit = london.visit(stay)
-  found = on_streets(db, permit, visit, street_name)
+  found = look(permit, visit)
   Search { permit, stay, now: minute, outcome: :found(found), clock_change: visit.clock_change }
 }
 
@@ -107,7 +128,10 @@ fn on_streets(db: State, permit: Str?, visit: Visit, name: Str) -> Found {
   claim every street in result.streets { street.is_true_to(db, permit, visit) }
   claim result.is_complete(db, name)
 
-  all = streets.with_name(db, name).filter_map(id => on_street(db, id, permit, visit))
+  Found.of(streets.with_name(db, name).filter_map(id => on_street(db, id, permit, visit)))
+}
+
+pub fn Found.of(all: [StreetAnswers]) -> Found {
   best_first =
     all.sorted_by(it => (-parking.meters_offered(it.answers), streets.sort_key(it.details)))
   Found {
@@ -123,7 +147,17 @@ pub fn on_street(db: State, id: Str, permit: Str?, visit: Visit) -> StreetAnswer
   claim if result is some(it) { it.id == id and it.is_true_to(db, permit, visit) }
 
   street = try access.public_street(db, id)
-  answers = parking.answers(street.length, db.published(id).values(), permit, visit)
+  StreetAnswers.of(id, street, db.published(id).values(), permit, visit)
+}
+
+pub fn StreetAnswers.of(
+  id: Str,
+  street: Street,
+  restrictions: [Restriction],
+  permit: Str?,
+  visit: Visit,
+) -> StreetAnswers {
+  answers = parking.answers(street.length, restrictions, permit, visit)
   StreetAnswers { id, details: street.details, length: street.length, answers }
 }
 

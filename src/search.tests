@@ -17,7 +17,11 @@ fn ask(who: TestClient, permit: Text?, from: Minute, to: Minute) -> Outcome {
 
 // The meters that are offered on every street.
 pub fn offered(who: TestClient, permit: Text?, from: Minute, to: Minute) -> List<(Int, Int)> {
-  :found(found) = ask(who, permit, from, to) else panic("the search has a mistake")
+  offered_in(ask(who, permit, from, to))
+}
+
+pub fn offered_in(outcome: Outcome) -> List<(Int, Int)> {
+  :found(found) = outcome else panic("the search has a mistake")
   answers = found.streets.flat_map(it => it.answers).filter(it => it.verdict is :offered(_))
   answers.map(it => (Int(it.span.start), Int(it.span.end)))
 }

@@ -1,21 +1,29 @@
 import calls { Edit }
-import server/scenarios { TestClient, anonymous }
+import test_tabs { BrowserTab, css, role }
+import server/scenarios { TestClient, anonymous, wait }
 import ../share/clock { Minute }
-import ../share/examples { covering, loading_period, march, shared_bay, suspension }
-import ../share/restriction { Limit }
+import ../share/examples {
+  between, covering, every_day, hours, loading_period, march, resident_hours, rule, suspension,
+  with_limit,
+}
+import ../share/restriction { Limit, Restriction }
 import ./account { joined }
 import ./drafting
 import ./drafts
 import ./main { play }
 import ./office { Office, open_office }
+import ./review
+import ./streets
 import ./search { offered_in }
 
-with scenarios
+with scenarios, test_tabs
+
+fn bay(limit: Limit) -> Restriction { covering(10, 60, with_limit(resident_hours(), limit)) }
 
 // The bay at 10–60 m has a limit of two hours, and the draft that's returned cuts that to one.
 fn shorter_stays() -> (Office, Text) {
   office = open_office()
-  office.publish([covering(10, 60, shared_bay()), covering(30, 40, loading_period())])
+  office.publish([bay(120), covering(30, 40, loading_period())])
   id = office.draft("Shorter stays", [])
   set_limit(office, id, 60)
   (office, id)
@@ -23,10 +31,11 @@ fn shorter_stays() -> (Office, Text) {
 
 fn set_limit(office: Office, id: Str, limit: Limit) {
   shown = office.officer.send(Server.drafts.one(id))
-  for bay_id, bay in changes.apply(shown.base, shown.changes) {
-    if bay.rule.kind == :permit_bay {
-      change = Edit.of(bay, covering(10, 60, shared_bay(limit)))
-      _ = office.officer.send(Server.drafting.change_restriction(id, bay_id, change))
+  for bay_id, it in changes.apply(shown.base, shown.changes) {
+    if it.rule.kind == :permit_bay {
+      _ = office.officer.send(
+        Server.drafting.change_restriction(id, bay_id, Edit.of(it, bay(limit)))
+      )
     }
   }
 }
@@ -75,5 +84,216 @@ test "only staff can try a draft, and nobody else can tell whether it exists" {
     expect joined("ann").send(call) fails e and e.kind is :forbidden
     expect anonymous().send(call) fails e and e.kind is :signed_out
     expect office.manager.send(Server.trial.find(id, :usual, none, none)).title == "Shorter stays"
+  })
+}
+
+fn start_trying(office: Office, id: Str) -> BrowserTab {
+  tab = office.officer.open_tab("/drafts/{id}")
+  tab.click("Try a search")
+  tab
+}
+
+fn enter(tab: BrowserTab, day: Int, from: Str, to: Str) {
+  for field in ["Arrive on", "Leave on"] { tab.type(field, "2027-03-{day.zero_pad(2)}") }
+  tab.type("Arrive at", from)
+  tab.type("Leave at", to)
+  tab.click(role(:button, "Find parking"))
+}
+
+// How much is offered, and then each span and what's said of it, with the refused ones last.
+fn results(tab: BrowserTab) -> List<Text> {
+  if tab.count(css(".result details:not([open])")) > 0 {
+    tab.click("Where you can't park, and why")
+  }
+
+  tab.texts(css(".result .badge, .result li div > *"))
+}
+
+const no_need = "No need to move for a week afterward"
+const no_longer_open = "That draft is no longer open."
+
+fn check_limit_of_an_hour(tab: BrowserTab) {
+  enter(tab, 8, "10:00", "11:00")
+  expect results(tab) == [
+    "80 of 80 m",
+    "0–10 m",
+    no_need,
+    "10–60 m",
+    "Move by Mon 8 Mar, 11:00 (limit of 1 hour)",
+    "60–80 m",
+    no_need,
+  ]
+
+  enter(tab, 8, "10:00", "11:30")
+  expect results(tab) == [
+    "30 of 80 m",
+    "0–10 m",
+    no_need,
+    "60–80 m",
+    no_need,
+    "10–60 m",
+    "Over the limit of 1 hour on Mon 8 Mar, 11:00.",
+  ]
+
+  tab.type("Your permit", "R1 · Resident")
+  tab.click(role(:button, "Find parking"))
+  expect results(tab) == [
+    "80 of 80 m",
+    "0–30 m",
+    no_need,
+    "30–40 m",
+    "Move by Tue 9 Mar, 07:00 (Loading only)",
+    "40–80 m",
+    no_need,
+  ]
+}
+
+test "an officer tries stays against a draft, but can't name a street or save one" {
+  play(() => {
+    (office, id) = shorter_stays()
+    tab = start_trying(office, id)
+    expect tab.texts(css(".totals > *"))
+      == ["30 m of curb on 1 street", "No permit · Mon 1 Mar, 09:00 to 11:00"]
+    expect tab.count(role(:field, "Street")) == 0
+      and tab.count(css(".result li :is(a, button)")) == 0
+    check_limit_of_an_hour(tab)
+  })
+}
+
+test "a preset, a reload and a mistake all stay with the draft" {
+  play(() => {
+    (office, id) = shorter_stays()
+    tab = start_trying(office, id)
+    heading = "Trying the draft “Shorter stays”"
+    tab.type("Your permit", "R1 · Resident")
+    tab.click("Tomorrow, 9 to 5")
+    for _ in 0..2 {
+      expect tab.texts(css("h1, .totals p")) == [heading, "Permit R1 · Tue 2 Mar, 09:00 to 17:00"]
+      expect results(tab) == [
+        "70 of 80 m",
+        "0–30 m",
+        no_need,
+        "40–80 m",
+        no_need,
+        "30–40 m",
+        "Loading only on Tue 2 Mar, 09:00. Nobody may park.",
+      ]
+      tab.reload()
+    }
+
+    enter(tab, 2, "09:00", "08:00")
+    expect tab.texts(css("h1, .alert")) == [heading, "You have to leave after you arrive."]
+    expect results(tab).is_empty()
+    tab.click("Back to the draft")
+    expect tab.address() == "/drafts/{id}" and tab.texts(css("h1")) == ["Shorter stays"]
+  })
+}
+
+test "a copied address follows the draft's edits, until the draft is published" {
+  play(() => {
+    (office, id) = shorter_stays()
+    left_open = start_trying(office, id)
+    enter(left_open, 8, "10:00", "11:30")
+    address = left_open.address()
+    set_limit(office, id, 90)
+    office.submit(id)
+    wait(2s)
+    tab = office.manager.open_tab(address)
+    answers = results(tab)
+    expect answers[3..5] == ["10–60 m", "Move by Mon 8 Mar, 11:30 (limit of 90 minutes)"]
+    expect results(left_open) == answers
+
+    tab.click("Back to the draft")
+    tab.click("Publish")
+    tab.click("Publish now")
+    expect tab.texts(css("main > header .badge")) == ["Published"]
+    expect not tab.is_visible("Try a search")
+    wait(2s)
+    expect left_open.texts(css("main > *")) == [no_longer_open, "Find parking"]
+
+    tab.visit(address)
+    expect tab.texts(css("h1")) == [no_longer_open]
+    tab.click("Find parking")
+    expect tab.address() == "/"
+    enter(tab, 8, "10:00", "11:30")
+    expect results(tab) == answers
+  })
+}
+
+test "a copied address tells a visitor or a resident nothing of the draft" {
+  play(() => {
+    (office, id) = shorter_stays()
+    address = start_trying(office, id).address()
+    (visitor, resident) = (anonymous().open_tab(address), joined("ann").open_tab(address))
+    expect visitor.is_visible("Password")
+    for tab in [visitor, resident] {
+      expect results(tab).is_empty() and not tab.screen().contains("Shorter stays")
+    }
+  })
+}
+
+test "a draft is tried with whatever else has been published for its street" {
+  play(() => {
+    (office, id) = shorter_stays()
+    tab = start_trying(office, id)
+    enter(tab, 9, "10:00", "11:00")
+    dates = between(hours(every_day, "00:00", "00:00"), "2027-03-09", "2027-03-10")
+    office.publish([covering(50, 70, rule(:suspension, 90, dates, :nobody))])
+    wait(2s)
+    expect results(tab) == [
+      "60 of 80 m",
+      "0–10 m",
+      no_need,
+      "10–50 m",
+      "Move by Tue 9 Mar, 11:00 (limit of 1 hour)",
+      "70–80 m",
+      no_need,
+      "50–70 m",
+      "Suspension on Tue 9 Mar, 10:00. Nobody may park.",
+    ]
+  })
+}
+
+test "a draft that clashes gets no answers, until its change is undone and made again" {
+  play(() => {
+    (office, id) = shorter_stays()
+    other = office.draft("Longer stays", [])
+    set_limit(office, other, 180)
+    office.submit_and_publish(other)
+    tab = start_trying(office, id)
+    enter(tab, 8, "10:00", "11:00")
+    expect tab.has_text(role(:alert), "This draft can't be published as it is")
+    expect tab.count(css(".totals, .result")) == 0
+
+    tab.click("Back to the draft")
+    tab.click("Undo Permit bay, 10–60 m")
+    tab.click(css("dialog button", text: "Undo"))
+    set_limit(office, id, 60)
+    tab.click("Try a search")
+    check_limit_of_an_hour(tab)
+  })
+}
+
+test "a street's first draft is tried by itself, until it's discarded" {
+  play(() => {
+    (amwell, _) = shorter_stays()
+    street_id = amwell.manager.send(Server.streets.add("Candle Lane", "North side", 40))
+    office = Office { ..amwell, street_id }
+    always = rule(:no_waiting, 70, hours(every_day, "00:00", "00:00"), :nobody)
+    id = office.draft("First rules", [covering(0, 10, always)])
+    tab = start_trying(office, id)
+    enter(tab, 8, "10:00", "11:00")
+    expect tab.texts(css(".result h3")) == ["Candle Lane"]
+    expect results(tab) == [
+      "30 of 40 m",
+      "10–40 m",
+      no_need,
+      "0–10 m",
+      "No waiting on Mon 8 Mar, 10:00. Nobody may park.",
+    ]
+
+    office.officer.send(Server.review.discard(office.seen(id)))
+    tab.reload()
+    expect tab.texts(css("main > *")) == [no_longer_open, "Find parking"]
   })
 }

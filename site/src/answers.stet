@@ -12,8 +12,14 @@ import ./curb { Curb, Piece }
 import ./week { no_permit }
 import ./words
 
-// `saved` is the user's stays, and none for a visitor.
-pub view StreetResult(street: StreetAnswers, search: Search, saved: List<Stay>?) {
+// `saved` is the user's stays, and none where no stay can be saved. `is_published` is false for a
+// draft's answers.
+pub view StreetResult(
+  street: StreetAnswers,
+  search: Search,
+  saved: List<Stay>?,
+  is_published: Bool = true,
+) {
   live meters = parking.meters_offered(street.answers)
   live today = clock.day_of(search.now)
 
@@ -35,7 +41,12 @@ pub view StreetResult(street: StreetAnswers, search: Search, saved: List<Stay>?)
         :offered(move_by) = answer.verdict else continue
         <li>
           <div>
-            <Place street={street} answer={answer} permit={search.permit}/>
+            <Place
+              street={street}
+              answer={answer}
+              permit={search.permit}
+              is_published={is_published}
+            />
             <Deadline move_by={move_by} change={search.clock_change} today={@today}/>
           </div>
           if saved is some(stays) and stay_for(street, answer, search) is some(stay) {
@@ -45,7 +56,7 @@ pub view StreetResult(street: StreetAnswers, search: Search, saved: List<Stay>?)
       }
     </ul>
     if @meters < street.length {
-      <Refusals street={street} permit={search.permit} today={@today}/>
+      <Refusals street={street} permit={search.permit} today={@today} is_published={is_published}/>
     }
   </article>
 }
@@ -106,16 +117,21 @@ view AnswerPiece(answer: Answer, length: Int) {
   </Piece>
 }
 
-pub view Place(street: StreetAnswers, answer: Answer, permit: Str?) {
+// The street's week shows what's published, so it wouldn't explain a draft's answer.
+pub view Place(street: StreetAnswers, answer: Answer, permit: Str?, is_published: Bool = true) {
   <span>
-    <a href="/streets/{street.id}?meter={answer.span.start}&permit={permit else no_permit}">
+    if is_published {
+      <a href="/streets/{street.id}?meter={answer.span.start}&permit={permit else no_permit}">
+        {words.span(answer.span)}
+      </a>
+    } else {
       {words.span(answer.span)}
-    </a>
+    }
     if words.place(answer.span, street.details.landmarks) is some(place) { " · {place}" }
   </span>
 }
 
-view Refusals(street: StreetAnswers, permit: Str?, today: Day) {
+view Refusals(street: StreetAnswers, permit: Str?, today: Day, is_published: Bool) {
   <details>
     <summary>"Where you can't park, and why"</summary>
     <ul class="list refusals">
@@ -123,7 +139,7 @@ view Refusals(street: StreetAnswers, permit: Str?, today: Day) {
         if answer.verdict is :refused(refusal) {
           <li>
             <div>
-              <Place street={street} answer={answer} permit={permit}/>
+              <Place street={street} answer={answer} permit={permit} is_published={is_published}/>
               <small>{reason(refusal, today)}</small>
             </div>
           </li>

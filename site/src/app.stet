@@ -14,6 +14,7 @@ import ./stays_screen
 import ./street_details_screen
 import ./street_screen
 import ./streets_screen
+import ./trial_screen
 
 const config = site.Config {}
 

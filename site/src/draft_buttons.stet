@@ -66,6 +66,11 @@ pub view DraftButtons(draft: ShownDraft) {
         <menus.MenuItem on.click={await discard()}>"Discard draft"</menus.MenuItem>
       </menus.Menu>
     }
+    if draft.summary.status != :published {
+      <a class="button" href="/drafts/{draft.summary.id}/try">
+        <Icon name={icons.search}/>"Try a search"
+      </a>
+    }
     if draft.actions.has(:take_back) {
       <button on.click={await Server.review.take_back(@decision.seen)}>"Take back"</button>
     }

@@ -11,7 +11,13 @@ pub fn address(permit: Str, stay: Period, street: Str) -> Href {
   "/?permit={permit}&start={stay.start}&end={stay.end}&street={street}"
 }
 
+fn go_to(draft_id: Str?, permit: Str, stay: Period, street: Str) {
+  id = draft_id else return router.push(address(permit, stay, street))
+  router.push("/drafts/{id}/try?permit={permit}&start={stay.start}&end={stay.end}")
+}
+
 fn ask(
+  draft_id: Text?,
   permit: Text,
   street: Text,
   arrive_on: CalendarDate,
@@ -24,7 +30,7 @@ fn ask(
     end: clock.minute_at(leave_on, leave_at),
   }
 
-  router.push(address(permit, stay, street))
+  go_to(draft_id, permit, stay, street)
 }
 
 table Preset | label: Str {
@@ -51,7 +57,8 @@ fn Preset.stay(self, next_two_hours: Period) -> Period {
 
 fn at(day: clock.Day, hour: Int) -> Minute { clock.midnight(day) + hour * 60 }
 
-pub view SearchForm(search: Search, street: Str, permits: [Permit]) {
+// With `draft_id`, the search is tried against that draft, so there's no street to name.
+pub view SearchForm(search: Search, permits: [Permit], street: Str = "", draft_id: Text? = none) {
   var permit: Text = search.permit else week.no_permit
   var name: Text = street
 
@@ -62,10 +69,10 @@ pub view SearchForm(search: Search, street: Str, permits: [Permit]) {
   fn choose(preset: Preset) {
     soon = await Server.search.next_two_hours()
     @presets_chosen += 1
-    router.push(address(@permit, preset.stay(soon), @name))
+    go_to(draft_id, @permit, preset.stay(soon), @name)
   }
 
-  <form class="card search" on.submit={ask(@permit, @name, form)}>
+  <form class="card search" on.submit={ask(draft_id, @permit, @name, form)}>
     <label>
       "Your permit"
       <select value={edit @permit}><PermitOptions permits={permits}/></select>
@@ -109,7 +116,9 @@ pub view SearchForm(search: Search, street: Str, permits: [Permit]) {
         <button type="button" class="small" on.click={await choose(preset)}>{preset.label}</button>
       }
     </div>
-    <Field label="Street" type="search" placeholder="Any street" value={edit @name}/>
+    if draft_id is none {
+      <Field label="Street" type="search" placeholder="Any street" value={edit @name}/>
+    }
     <button class="primary"><Icon name={icons.search}/>"Find parking"</button>
   </form>
 }

@@ -10,7 +10,7 @@ import ./search_form { SearchForm }
 import ./week
 import ./words
 
-fn choice(permit: Text?) -> PermitChoice {
+pub fn choice(permit: Text?) -> PermitChoice {
   :chosen(week.held(permit else return :usual).map(it => Text(it)))
 }
 
@@ -53,8 +53,6 @@ view SearchScreen(
 }
 
 view Results(search: Search, found: Found, saved: List<Stay>?, is_filtered: Bool) {
-  live today = clock.day_of(search.now)
-
   if found.searched == 0 {
     <p class="empty">
       if is_filtered {
@@ -64,16 +62,7 @@ view Results(search: Search, found: Found, saved: List<Stay>?, is_filtered: Bool
       }
     </p>
   } else {
-    <hgroup class="totals" role="status">
-      <h2>
-        if found.meters == 0 {
-          "There's nowhere for the whole stay"
-        } else {
-          "{found.meters.with_commas()} m of curb on {found.with_space.with_noun("street", "streets")}"
-        }
-      </h2>
-      <p>"{words.holder(search.permit)} · {words.period(search.stay, @today)}"</p>
-    </hgroup>
+    <Totals search={search} found={found}/>
     for street in found.streets {
       <StreetResult street={street} search={search} saved={saved}/>
     }
@@ -88,4 +77,19 @@ view Results(search: Search, found: Found, saved: List<Stay>?, is_filtered: Bool
       </p>
     }
   }
+}
+
+pub view Totals(search: Search, found: Found) {
+  live today = clock.day_of(search.now)
+
+  <hgroup class="totals" role="status">
+    <h2>
+      if found.meters == 0 {
+        "There's nowhere for the whole stay"
+      } else {
+        "{found.meters.with_commas()} m of curb on {found.with_space.with_noun("street", "streets")}"
+      }
+    </h2>
+    <p>"{words.holder(search.permit)} · {words.period(search.stay, @today)}"</p>
+  </hgroup>
 }

@@ -1,0 +1,48 @@
+// The front page's search, answered for one street as a draft would leave it.
+import icons { Icon }
+import ../../share/clock { CalendarMinute }
+import ../../src/permits
+import ../../src/trial
+import ./answers { StreetResult }
+import ./layout { Wide }
+import ./search_form { SearchForm }
+import ./search_screen { Totals, choice }
+
+view TrialScreen(
+  id: Text,
+  permit: Text?,
+  start: CalendarMinute?,
+  end: CalendarMinute?,
+) at "/drafts/{id}/try" in Wide {
+  live tried = await Server.trial.find(id, choice(permit), start, end)
+  live all_permits = await Server.permits.list()
+  live heading: Text = "Trying the draft “{@tried.title}”"
+
+  <title>{@heading}</title>
+  <header>
+    <hgroup>
+      <h1>{@heading}</h1>
+      <p>"These are the answers as if it were published. Times are London's."</p>
+    </hgroup>
+    <a class="button" href="/drafts/{id}"><Icon name={icons.arrow_left}/>"Back to the draft"</a>
+  </header>
+  <div class="finder">
+    <SearchForm
+      key={(permit, start, end)}
+      search={@tried.search}
+      draft_id={id}
+      permits={@all_permits}
+    />
+    <div class="stack">
+      match @tried.search.outcome {
+        :mistake(message) => <p class="alert danger" role="alert">{message}</p>
+        :found(found) => {
+          <Totals search={@tried.search} found={found}/>
+          for street in found.streets {
+            <StreetResult street={street} search={@tried.search} saved={none} is_published={false}/>
+          }
+        }
+      }
+    </div>
+  </div>
+}

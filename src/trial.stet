@@ -3,11 +3,11 @@ import server/backend { Now, Staff, User }
 import ../share/changes
 import ../share/clock { CalendarMinute }
 import ./access
-import ./draft { Title }
+import ./drafts { ShownDraft }
 import ./search { Found, PermitChoice, Search, StreetAnswers }
 import ./state { State }
 
-pub data Trial { title: Title, search: Search }
+pub data Trial { draft: ShownDraft, search: Search }
 
 const clash_message = "This draft can't be published as it is, so there are no answers. Another draft has since changed the same restriction."
 
@@ -30,5 +30,5 @@ export query find(
   })
 
   if changes.any_clash(published, saved.changes) { tried.outcome = :mistake(clash_message) }
-  Trial { title: saved.title, search: tried }
+  Trial { draft: drafts.one(staff, db, now, id), search: tried }
 }

@@ -83,7 +83,8 @@ test "only staff can try a draft, and nobody else can tell whether it exists" {
     call = Server.trial.find(each(copy id, "no-such-draft"), :usual, none, none)
     expect joined("ann").send(call) fails e and e.kind is :forbidden
     expect anonymous().send(call) fails e and e.kind is :signed_out
-    expect office.manager.send(Server.trial.find(id, :usual, none, none)).title == "Shorter stays"
+    expect office.manager.send(Server.trial.find(id, :usual, none, none)).draft.summary.title
+      == "Shorter stays"
   })
 }
 

@@ -274,3 +274,58 @@ test "a manager who has just been stopped can send the draft back at once" {
     expect tab.texts(css("main > header .badge")) == ["Needs changes"]
   })
 }
+
+type Timing = before_trying | while_trying | while_trying_from_a_mail
+
+test "a manager who tries a search is still told of someone else's change, and only of that" {
+  set_time_limit(2m)
+  play(() => {
+    office = open_office()
+    (others, id) = (with_colleagues(office), office.draft("First rules", usual_rules()))
+    (timing, event): (Timing, Event) = (each(Timing.all), each(:nothing, :add, :publish_another))
+    is_mailed = timing == :while_trying_from_a_mail
+    tab = office.manager.open_tab("/drafts/{id}{if is_mailed { "/try" } else { "" }}")
+    if timing == :while_trying { tab.click("Try a search") }
+    happen(others, id, event)
+    others.submit(id)
+    wait(3s)
+    if timing == :before_trying { tab.click("Try a search") }
+    tab.click("Overnight")
+    tab.click("Back to the draft")
+    if event.is_a_change { expect not publishes(office, tab, id) }
+    expect publishes(office, tab, id)
+  })
+}
+
+test "a manager who leaves a draft opens it afresh, and its change doesn't stop another" {
+  play(() => {
+    office = open_office()
+    ids = [office.draft("First rules", usual_rules()), office.draft("Other rules", usual_rules())]
+    tab = office.manager.open_tab("/drafts/{ids[0]}")
+    happen(office, ids[0], :add)
+    for id in ids { office.submit(id) }
+    wait(3s)
+    tab.click(css(`nav a[href="/drafts"]`))
+    (title, id) = each(("First rules", copy ids[0]), ("Other rules", copy ids[1]))
+    tab.click(title)
+    expect publishes(office, tab, id)
+  })
+}
+
+test "a link that's given up before its screen comes doesn't count as leaving the draft" {
+  play(() => {
+    office = open_office()
+    id = office.draft("First rules", usual_rules())
+    tab = office.manager.open_tab("/drafts/{id}")
+    tab.set_network(:offline)
+    tab.click("Streets")
+    wait(1s)
+    expect tab.texts(css("h1")) == ["First rules"]
+    tab.back()
+    tab.set_network(:ok)
+    wait(1m)
+    happen(office, id, :add)
+    office.submit(id)
+    expect not publishes(office, tab, id)
+  })
+}

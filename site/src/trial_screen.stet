@@ -7,6 +7,7 @@ import ./answers { StreetResult }
 import ./layout { Wide }
 import ./search_form { SearchForm }
 import ./search_screen { Totals, choice }
+import ./unread
 
 view TrialScreen(
   id: Text,
@@ -16,7 +17,8 @@ view TrialScreen(
 ) at "/drafts/{id}/try" in Wide {
   live tried = await Server.trial.find(id, choice(permit), start, end)
   live all_permits = await Server.permits.list()
-  live heading: Text = "Trying the draft “{@tried.title}”"
+  live _watch = unread.watching(@tried.draft)
+  live heading: Text = "Trying the draft “{@tried.draft.summary.title}”"
 
   <title>{@heading}</title>
   <header>

@@ -1,23 +1,36 @@
 // A draft's screen follows other people's changes, which a manager may not notice. deciding_on
 // isn't enough for Publish: it lets off a button that a change has brought, and a change that comes
 // with the answer to the person's own save.
+import router
 import ../../src/drafts { ShownDraft }
 
+// These outlast a screen, since a draft stays open while a search is tried against it.
+var last_drawn: ShownDraft? = none
+var is_unread = false  // It stays set even if the change is undone.
+
+task forget_a_draft_that_was_left {
+  restart on router.shown_url()
+
+  id = @last_drawn?.summary.id else return
+  if not router.shown_url().starts_with("/drafts/{id}") { @last_drawn = none }
+}
+
 pub helper watching(draft: ShownDraft) {
-  var last_drawn = draft
-  pub var has_unread_change = false  // It stays set even if the change is undone.
+  pub live has_unread_change = @is_unread
 
   task follow {
     restart on draft.version
 
-    if has_changed(@last_drawn, draft) { @has_unread_change = true }
+    @is_unread = @last_drawn is some(earlier)
+      and earlier.summary.id == draft.summary.id
+      and (@is_unread or has_changed(earlier, draft))
     @last_drawn = draft
   }
 
   // The refusal that tells them may bring a change with it, so that's drawn first.
   pub fn mark_told() {
     await next_draw()
-    @has_unread_change = false
+    @is_unread = false
   }
 }
 

@@ -13,6 +13,7 @@ import ./search { PermitChoice }
 import ./state { Resident, State }
 import ./stays
 import ./streets
+import ./trial
 
 // What a visitor or a resident may ask, with its arguments.
 pub type Query =
@@ -106,6 +107,25 @@ pub fn staff_queries_ignore_stays(
     :draft(id) => agree(db, other, it => drafts.one(staff, it, now, id))
     :to_describe(id) => agree(db, other, it => streets.to_describe(staff, it, id))
   }
+}
+
+// Nor does a search that's tried against a draft, though it may use the caller's own usual permit.
+pub fn trying_ignores_others_stays(
+  db: State,
+  owner_id: Text,
+  any_stays: Private<Resident>?,
+  staff: Staff,
+  now: Now,
+  id: Text,
+  choice: PermitChoice,
+  start: CalendarMinute?,
+  end: CalendarMinute?,
+) -> ProofOnly<Bool> fails nothing {
+  claim result
+
+  if User.of_staff(staff).id == owner_id { return proof_only(true) }
+  other = with_resident(copy db, owner_id, any_stays)
+  agree(db, other, it => trial.find(staff, it, now, id, choice, start, end))
 }
 
 fn same_reply(db: State, other: State, user: User?, now: Now, query: Query) -> ProofOnly<Bool> {

@@ -53,6 +53,14 @@ export mutation publish(
     == (tx.role >= Role.manager.rank() and is_ready(old db, seen.value) and not has_unread_change)
   claim if succeeds { db.draft(seen.value.id)?.stage is some(:published(_)) }
 
+  // The order is the same too, since it chooses which of two equal rules an answer names.
+  claim if succeeds and (old db).draft(seen.value.id) is some(it) {
+    identical(
+      db.published(it.street_id),
+      changes.apply((old db).published(it.street_id), it.changes),
+    )
+  }
+
   id = seen.value.id
   saved = as_seen(db, staff, tx, seen, :publish)
   if has_unread_change {

@@ -55,6 +55,12 @@ export query find(
     }
   }
 
+  claim if succeeds and result.outcome is :found(found) {
+    every street in found.streets {
+      on_street(db, street.id, result.permit, london.visit(result.stay)) == street
+    }
+  }
+
   claim if succeeds and result.outcome is :found(found) { found.is_complete(db, street_name) }
 
   answer(
@@ -126,6 +132,7 @@ pub fn mistake_in(db: State, permit: Str?, stay: Period, now: Minute) -> Text? {
 
 fn on_streets(db: State, permit: Str?, visit: Visit, name: Str) -> Found {
   claim every street in result.streets { street.is_true_to(db, permit, visit) }
+  claim every street in result.streets { on_street(db, street.id, permit, visit) == street }
   claim result.is_complete(db, name)
 
   Found.of(streets.with_name(db, name).filter_map(id => on_street(db, id, permit, visit)))

@@ -1,9 +1,14 @@
 // A search that staff try against a draft, to see what drivers would be told once it's published.
-import server/backend { Now, Staff, User }
+import calls { Seen }
+import server/backend { Now, Staff, Tx, User }
 import ../share/changes
 import ../share/clock { CalendarMinute }
+import ../share/parking
 import ./access
-import ./drafts { ShownDraft }
+import ./draft { Draft }
+import ./drafts { ShownDraft, Version }
+import ./london
+import ./review
 import ./search { Found, PermitChoice, Search, StreetAnswers }
 import ./state { State }
 
@@ -21,6 +26,30 @@ export query find(
   start: CalendarMinute?,
   end: CalendarMinute?,
 ) -> Trial {
+  claim succeeds
+    == (db.draft(id) is some(it)
+      and not it.is_published()
+      and db.streets.row(it.street_id) is not none)
+
+  // It answers the question that was asked, unless that has a mistake or the draft has a clash.
+  claim if succeeds and db.draft(id) is some(it) {
+    (if choice is :chosen(code) { result.search.permit == code })
+      and (if start is some(entered) { result.search.stay.start == entered })
+      and (if end is some(entered) { result.search.stay.end == entered })
+      and (result.search.outcome is :found(_))
+        == (search.mistake_in(db, result.search.permit, result.search.stay, result.search.now)
+            is none
+          and every key, change in it.changes {
+            change.before == db.published(it.street_id).get(key)
+          })
+  }
+
+  claim if succeeds and result.search.outcome is :found(found) {
+    db.draft(id) is some(it)
+      and found.streets.size == 1
+      and is_true_to(found.streets[0], db, it, result.search)
+  }
+
   saved = access.open_draft(db, staff, id)
   street = access.any_street(db, staff, saved.street_id)
   published = db.published(saved.street_id)
@@ -31,4 +60,83 @@ export query find(
 
   if changes.any_clash(published, saved.changes) { tried.outcome = :mistake(clash_message) }
   Trial { draft: drafts.one(staff, db, now, id), search: tried }
+}
+
+// These are the answers for every meter of the draft's street, by its published rules with the
+// draft's changes.
+spec fn is_true_to(it: StreetAnswers, db: State, saved: Draft, asked: Search) -> Bool {
+  proposed = changes.apply(db.published(saved.street_id), saved.changes).values()
+  it.id == saved.street_id
+    and db.streets.row(it.id) is some(street)
+    and it.details == street.details
+    and it.length == street.length
+    and parking.tile(it.answers, 0, street.length)
+    and parking.are_true(it.answers, proposed, asked.permit, london.visit(asked.stay))
+}
+
+// The harm to avoid is publishing on the strength of an answer that drivers then don't get. Nothing
+// calls this. It tries a draft, publishes it, and asks the front page the same question.
+pub fn drivers_get_what_was_tried(
+  edit db: State,
+  staff: Staff,
+  edit tx: Tx,
+  seen: Seen<Version>,
+  now: Now,
+  choice: PermitChoice,
+  start: CalendarMinute?,
+  end: CalendarMinute?,
+  street_name: Text,
+) -> ProofOnly<Bool> fails nothing {
+  claim result
+
+  trial = find(staff, db, now, seen.value.id, choice, start, end) catch _ {
+    return proof_only(true)
+  }
+
+  spec saved = db.draft(seen.value.id)
+  spec street_id = saved?.street_id else ""
+  spec proposed = changes.apply(db.published(street_id), saved?.changes else trial.draft.changes)
+  prove if trial.search.outcome is :found(tried) {
+    db.streets.row(street_id) is some(street)
+      and identical(
+        tried.streets[0],
+        StreetAnswers.of(
+          street_id,
+          street,
+          proposed.values(),
+          trial.search.permit,
+          london.visit(trial.search.stay),
+        ),
+      )
+  }
+
+  review.publish(staff, edit db, edit tx, seen) catch _ { return proof_only(true) }
+  prove identical(db.published(street_id), proposed)
+  prove identical(db.streets, old db.streets)
+    and identical(db.permits, old db.permits)
+    and identical(db.residents, old db.residents)
+  real = search.find(User.of_staff(staff), db, now, choice, start, end, street_name) catch _ {
+    return proof_only(false)
+  }
+
+  prove real.permit == trial.search.permit
+    and real.stay == trial.search.stay
+    and real.now == trial.search.now
+  prove (real.outcome is :found(_)) == (trial.search.outcome is :found(_))
+  match (trial.search.outcome, real.outcome) {
+    (:found(tried), :found(found)) => {
+      prove tried.streets.size == 1 and tried.streets[0].id == street_id
+      prove if search.on_street(db, street_id, real.permit, london.visit(real.stay)) is some(it) {
+        identical(it, tried.streets[0])
+      }
+
+      prove every it in found.streets {
+        if it.id == street_id { it == tried.streets[0] }
+      }
+
+      proof_only(found.streets.all(it => it.id != tried.streets[0].id or it == tried.streets[0]))
+    }
+    (:mistake(_), :mistake(_)) => proof_only(true)
+    else => proof_only(false)
+  }
 }

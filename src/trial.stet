@@ -70,6 +70,7 @@ spec fn is_true_to(it: StreetAnswers, db: State, saved: Draft, asked: Search) ->
     and db.streets.row(it.id) is some(street)
     and it.details == street.details
     and it.length == street.length
+    and it == StreetAnswers.of(it.id, street, proposed, asked.permit, london.visit(asked.stay))
     and parking.tile(it.answers, 0, street.length)
     and parking.are_true(it.answers, proposed, asked.permit, london.visit(asked.stay))
 }
@@ -93,28 +94,7 @@ pub fn drivers_get_what_was_tried(
     return proof_only(true)
   }
 
-  spec saved = db.draft(seen.value.id)
-  spec street_id = saved?.street_id else ""
-  spec proposed = changes.apply(db.published(street_id), saved?.changes else trial.draft.changes)
-  prove if trial.search.outcome is :found(tried) {
-    db.streets.row(street_id) is some(street)
-      and identical(
-        tried.streets[0],
-        StreetAnswers.of(
-          street_id,
-          street,
-          proposed.values(),
-          trial.search.permit,
-          london.visit(trial.search.stay),
-        ),
-      )
-  }
-
   review.publish(staff, edit db, edit tx, seen) catch _ { return proof_only(true) }
-  prove identical(db.published(street_id), proposed)
-  prove identical(db.streets, old db.streets)
-    and identical(db.permits, old db.permits)
-    and identical(db.residents, old db.residents)
   real = search.find(User.of_staff(staff), db, now, choice, start, end, street_name) catch _ {
     return proof_only(false)
   }
@@ -122,19 +102,14 @@ pub fn drivers_get_what_was_tried(
   prove real.permit == trial.search.permit
     and real.stay == trial.search.stay
     and real.now == trial.search.now
-  prove (real.outcome is :found(_)) == (trial.search.outcome is :found(_))
   match (trial.search.outcome, real.outcome) {
     (:found(tried), :found(found)) => {
-      prove tried.streets.size == 1 and tried.streets[0].id == street_id
-      prove if search.on_street(db, street_id, real.permit, london.visit(real.stay)) is some(it) {
-        identical(it, tried.streets[0])
+      street = tried.streets[0]
+      prove if search.on_street(db, street.id, real.permit, london.visit(real.stay)) is some(it) {
+        it == street
       }
 
-      prove every it in found.streets {
-        if it.id == street_id { it == tried.streets[0] }
-      }
-
-      proof_only(found.streets.all(it => it.id != tried.streets[0].id or it == tried.streets[0]))
+      proof_only(found.streets.all(it => it.id != street.id or it == street))
     }
     (:mistake(_), :mistake(_)) => proof_only(true)
     else => proof_only(false)

@@ -1,9 +1,10 @@
 // Publishes 500 ordinary streets and one that's as long and as crowded as a street can be. Then it
 // checks that a visitor's longest texts cost no more than with one street, and checks a 31-day
 // search, before and after the server is killed. The longest street's limits have to be counted
-// through all of that, and through a night when the clocks go back.
+// through all of that, and through a night when the clocks go back. Last, it tries that search
+// against a draft that would double such a street's restrictions.
 import assert from "node:assert/strict";
-import { call, kill, publish, start, withServer } from "./server.mjs";
+import { call, draft, kill, publish, start, submitAndPublish, withServer } from "./server.mjs";
 
 const everyDay = ["monday", "tuesday", "wednesday", "thursday", "friday", "saturday", "sunday"];
 
@@ -19,9 +20,10 @@ function withShortStays({ span, rule }) {
   return { span, rule: { ...rule, short_stays: { allows: { holders: ["R1"] }, limit: 720 } } };
 }
 
+const arrival = Date.UTC(2150, 9, 20, 12) / 60_000;
+const stay = { start: arrival, end: arrival + 31 * 1_440 };
+
 async function checkSearch() {
-  const start = Date.UTC(2150, 9, 20, 12) / 60_000;
-  const stay = { start, end: start + 31 * 1_440 };
   const began = performance.now();
   const { found } = (await call("search/find", { choice: { chosen: "R1" }, ...stay, street_name: "" })).outcome;
   console.log(`The search took ${Math.round(performance.now() - began)} ms.`);
@@ -58,8 +60,21 @@ const ordinary = [
   restriction(100, 110, 50, "nobody"),
 ];
 
+const crowded = inset => numbers(60).map(i => withShortStays(restriction(inset + i, 5_000 - inset - i, i, "nobody")));
+
+// A draft can add 60 restrictions before another 60 are published.
+async function checkTrial() {
+  const street_id = await call("streets/add", { name: "Long Road", side: "East side", length: 5_000 });
+  const id = await draft(street_id, [...crowded(60).slice(1), restriction(100, 110, 59, "nobody")]);
+  await submitAndPublish(await draft(street_id, crowded(0)));
+  const began = performance.now();
+  const { found } = (await call("trial/find", { id, choice: { chosen: "R1" }, ...stay })).search.outcome;
+  console.log(`Trying the draft took ${Math.round(performance.now() - began)} ms.`);
+  assert.deepEqual([found.searched, found.meters], [1, 4_990]);
+}
+
 await withServer(async () => {
-  await publish("Long Road", 5_000, numbers(60).map(i => withShortStays(restriction(i, 5_000 - i, i, "nobody"))));
+  await publish("Long Road", 5_000, crowded(0));
   const withOneStreet = await timeLongCalls();
   await Promise.all(numbers(10).map(async worker => {
     for (const i of numbers(50)) await publish(`Road ${worker * 50 + i}`, 200, ordinary);
@@ -70,4 +85,5 @@ await withServer(async () => {
   await kill();
   await start();
   await checkSearch();
+  await checkTrial();
 });

@@ -96,6 +96,7 @@ fieldset[name=code] { display: contents }
 .days .bar { height: 1.5rem }
 .days .limit-hours { grid-column: 2; margin: -.15rem 0 0; font-size: .75rem; line-height: 1.3 }
 .days .limit-hours b { font-weight: 600 }
+.days .limit-hours span { white-space: nowrap }
 .days .limit-hours + span, .days .limit-hours + span + .bar { margin-top: .35rem }
 .days .hours { grid-column: 2; display: grid; grid-template-columns: repeat(4, 1fr); color: var(--muted-foreground); font-size: .7rem }
 .days .hours span { border-left: 1px solid; padding-left: .25rem }
@@ -136,6 +137,7 @@ dialog.editor { width: 52rem }
 }
 .search fieldset { display: grid; grid-template-columns: minmax(0, 4fr) minmax(0, 3fr); gap: .5rem; border: 0; padding: 0; margin: 0; align-items: start }
 .search :is(input, select), .search > button { width: 100% }
+.trial-title { overflow-wrap: anywhere }
 .presets { --gap: .4rem }
 .bar > .offered { background: #15803d; color: white }
 .answers { height: 2.25rem }

@@ -23,7 +23,7 @@ view TrialScreen(
   <title>{@heading}</title>
   <header>
     <hgroup>
-      <h1>{@heading}</h1>
+      <h1 class="trial-title">{@heading}</h1>
       <p>"These are the answers as if it were published. Times are London's."</p>
     </hgroup>
     <a class="button" href="/drafts/{id}"><Icon name={icons.arrow_left}/>"Back to the draft"</a>

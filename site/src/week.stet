@@ -102,7 +102,12 @@ view DayRow(before: [Rule], after: [Rule], permit: Str?, day: Day) {
 
   // A piece may be too narrow for its words, and never has room for its hours.
   for limit, hours in hours_by_limit(@runs) key limit {
-    <p class="limit-hours"><b>"{limit}:"</b> " {hours.join(", ")}"</p>
+    <p class="limit-hours">
+      <b>"{limit}:"</b>
+      for i, range in hours key i {
+        {if i == 0 { " " } else { ", " }} <span>{range}</span>
+      }
+    </p>
   }
 }
 

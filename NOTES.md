@@ -105,8 +105,9 @@
 - Every draft that isn't yet published has "Try a search", which is the front page's search for its
   street alone. Its address keeps the draft, the permit and the times, and only opens for staff. The
   answers follow later edits, and whatever else is published for the street.
-- A draft that changes a restriction that another has changed since gets no answers, and is said not
-  to be publishable as it is. One that has been published or discarded is said to be no longer open.
+- If a draft changes a restriction that another has changed since, trying it gives no answers, and
+  says that it can't be published as it is. Once it's published or discarded, its address says that
+  it's no longer open.
 - A stay that's tried against a draft can't be saved, and its meters don't link to the street's week,
   since both of those go by the published rules.
 - Until times are entered, the front page answers for the next two hours, which move with the clock.

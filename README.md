@@ -1,6 +1,6 @@
 # What the Curb Allows
 
-A guide to parking on London streets. Officers draft restrictions by meters, days and hours, and see what a draft would change. A manager publishes it. Anyone can then enter a permit and a stay, and is shown the curb that's allowed for all of it, when they'd have to move, and why the rest isn't. Residents who sign in can save a stay, which is marked if new rules spoil it. NOTES.md has the rules.
+A guide to parking on London streets. Officers draft restrictions by meters, days and hours, see what a draft would change, and try a search against it. A manager publishes it. Anyone can then enter a permit and a stay, and is shown the curb that's allowed for all of it, when they'd have to move, and why the rest isn't. Residents who sign in can save a stay, which is marked if new rules spoil it. NOTES.md has the rules.
 
 A bay can have a longest stay, as in "R1 permit holders, or anyone for 2 hours". A search takes the car as newly arrived, and doesn't apply "no return" times. That goes for "Find somewhere else" too, so it may offer the bay that the car is already in. Those times and any charges go in the restriction's note, and the app takes no payments.
 
@@ -38,23 +38,24 @@ Each point ends with where its proof stops. All of them take Stet's store and it
 - A draft is never published over a restriction that differs from the one that it remembers, and no edit changes what it remembers, short of undoing that change. What it remembers is the version that came with the officer's change or removal (share/changes.stet, src/drafting.stet).
 - Publishing succeeds just when a manager names the current version of a submitted draft and of its street, and the draft has no clash, isn't needlessly empty and fits the limit, and the page reports no unread change (src/review.stet). Each change to a draft gives it a new version. Here and above, that the page sends the version that it showed is only tested. So is its noticing someone else's change, and so stopping a manager once (site/src/unread.stet).
 - An undo that names the change that was shown never undoes a different one (src/drafting.stet). That the page names it, and asks before typing is lost, is only tested.
+- Trying a draft answers for its street alone, in the guide or not, and for every meter of it as a search does, by the published rules with the draft's changes. It's refused once the draft is published or discarded, and otherwise gives answers just when the search has no mistake and the draft has no clash. If the draft is then published, and the front page shows that street for the same question, it has the very same answers (src/trial.stet). Trying can't change anything, since the compiler only lets a query read. That the screen keeps to its draft and follows later edits is only tested, and so are its totals.
 - Only a manager changes streets and permits, none is removed, and a street keeps its length. Nobody changes another's stays.
 
 The rules about how saved data may change are proved for every mutation, and are also checked as each is saved (src/rules.stet). They don't look at rows that an earlier release saved.
 
 **Secrets** (src/privacy.stet)
 - Adding, changing or discarding a draft makes no difference to the reply to a search, to the streets, to saved stays or to saving one, even in a refusal.
-- A resident's stays and usual permit make no difference to those replies for anyone else, or to the staff's replies about drafts and streets.
+- A resident's stays and usual permit make no difference to those replies for anyone else, or to the staff's replies about drafts and streets. A search that's tried against a draft may only use the caller's own.
 - These cover the calls that the file lists, and not how long a reply takes. The other mutations and the list of people are only tested.
 
 ## What's only tested
-- Who may call what, such as that a resident can't open a draft. The compiler does check that only src/access.stet and the rules can unlock a draft or someone's stays.
+- Who may call what, such as that a resident can't open or try a draft. The compiler does check that only src/access.stet and the rules can unlock a draft or someone's stays.
 - London's clocks. src/london.tests compares them with the law at every change from 2000 to 2199, and checks that a stay takes in every minute that they show during it. src/move_by.tests checks that a time to move by means just one moment, which is when the restriction starts. src/nights.tests lives through both nights in real time, and checks that nobody overstays, and that an answer is stricter than the count only where someone would.
 - That a draft refuses short stays that can't be meant, such as a permit in both lists.
-- Races, lost replies and crashes. src/office_model.tests also compares two officers' work, in any order, with a plain model.
-- The accounts, and everything that the page draws. The tests read back its words, positions and classes.
+- Races, lost replies and crashes. src/office_model.tests also compares two officers' work, in any order, and what trying their drafts answers, with a plain model.
+- The accounts, and everything that the page draws. The tests read back its words, positions and classes, and check in Chromium that a week's limits can be read at 390 and 1,280 pixels wide.
 - Colors. test/colors.sh reads the pixels of a search, a saved stay and a street's and a draft's week in Chromium, light and dark, and checks that they're green just where parking is allowed or gained, and that limited hours are lighter or darker than unlimited ones. Nothing checks the other colors. It needs Chromium on the PATH or in CHROME_PATH.
-- Size. test/borough.sh searches 501 streets for a 31-day stay, with limits to count on the most crowded one, which took 0.16 to 0.25 seconds when it was last changed. It also checks that a very long name costs no more with that many streets.
+- Size. test/borough.sh searches 501 streets for a 31-day stay, with limits to count on the most crowded one, which took 0.15 to 0.25 seconds when it was last changed. Trying that stay against a draft with 120 restrictions took 0.13 seconds. It also checks that a very long name costs no more with that many streets.
 
 ## Parts of Stet's that it doesn't use
 - diff_view compares text, and a draft's changes are meters and hours.

@@ -18,34 +18,51 @@ Open http://127.0.0.1:8081 and sign in, which makes you the manager. Under Stree
 share/ works out the answers, src/ is the server, and site/ is the page.
 
 ## What's proved
-Each point ends with where its proof stops. All of them take Stet's store and its calendar on trust.
+The proofs take Stet's store and its calendar on trust. They also share two gaps:
+- They cover the answers that are worked out, and not the page. That it sends what was typed or shown, words and draws the answers rightly, and keeps them up to date is only tested.
+- London's clocks are only tested: what time it is, which nights they change on, and which extra minutes a stay takes in then.
 
-**Answers**
-- A search gives every meter of each street that it shows exactly one answer, by that street's published rules. A meter is offered if parking is allowed for every minute of the stay, within any limit, and otherwise refused (share/parking.stet, share/counting.stet, src/search.stet). Finding the night on which the clocks change, and which minutes a stay takes in then, is only tested, though none that was entered is ever left out. So is filling in a usual permit or the current time.
-- "Move by" is the first minute after the stay at which parking is forbidden, and "No need to move" means that there's none for a week. A refusal gives the first forbidden minute of the stay. Either names a rule that's in force on that meter then, has none above it and is the strictest of a tie, and gives its limit for that permit if it has one. Putting those into words is only tested, and so is the time that's shown when the clocks change.
-- While a restriction with the street's highest priority limits a permit, no offered stay or time to move by keeps a car there for longer than that limit, even across the hour that comes twice. Where no restriction allows short stays, the count changes no answer (share/parking.stet). That NOTES.md's way of counting is safe for any mix of restrictions when the clocks change is only tested.
-- A search that has no mistake is answered. It shows no hidden or unpublished street, and leaves out no other that matches unless it shows 20. Which names match, which 20 are shown, their order and the totals are only tested.
-- A saved stay is marked "Allowed" just when its street is in the guide and all its meters are allowed for all that's left of it, counted from its arrival. Only such a stay can be saved, and it's listed until it's over (src/stays.stet). That a good stay is accepted, and that saving or removing one keeps the others, is only tested.
+**Answers** (share/parking.stet, share/counting.stet, src/search.stet, src/stays.stet)
+- Every meter of a street in the results has exactly one answer, by that street's published rules. It's offered if parking is allowed for every minute of the stay, within any limit, and is otherwise refused. Filling in a usual permit is only tested.
+- A refusal gives the first forbidden minute of the stay, and "Move by" gives the first one after it. "No need to move" means that there's none for a week.
+- A refusal or a "Move by" names the rule that decides that minute, and its limit for that permit if it has one. That rule is the highest in force on that meter, and the strictest of a tie.
+- A driver who arrives when they said is never told that they can overstay the limit of a restriction with the street's highest priority, even in the hour that comes twice. That this holds for lower restrictions when the clocks change is only tested.
+- Where no restriction allows short stays, how long a car has been there changes no answer.
+- A search that has no mistake is answered, and shows no hidden or unpublished street. Unless it shows 20, it shows every other street that matches. Which names match, which 20 are shown, their order and the totals are only tested.
+- A saved stay is marked "Allowed" just when its street is in the guide and all its meters are allowed for the rest of the stay, with limits counted from its arrival. Only such a stay can be saved, and it's listed until it's over. That a good stay is accepted, and that saving or removing one keeps the others, is only tested.
 
-**Drawings**
-- A street's stretches cover it with no gap or overlap. Each has just the rules of its meters, and differs from its neighbors (share/stretches.stet).
-- A restriction counts as ended just when none of its hours falls on that day or later, so leaving it out changes nobody's answer from then on (share/schedule.stet, share/parking.stet). That each screen passes the right day is only tested.
-- Comparing two sets of restrictions finds every meter whose rules differ, with the right rules on each side (share/impact.stet). A day's timeline is right about whether parking is allowed at each minute, and for how long (share/timeline.stet). A stretch has "No change" for a permit only if its answers there, limits included, stay the same from now on, and a permit that isn't listed is treated as no permit is (share/impact.stet). That the page lists those, whether a change is called lost or gained, the kind of rule that it names, who is first affected and when, and the warning about equal priorities are only tested.
+**Stretches, weeks and comparisons** (share/stretches.stet, share/schedule.stet, share/timeline.stet, share/impact.stet)
+- A street's stretches cover it with no gap or overlap. Each has just the rules of its meters, and differs from its neighbors.
+- A restriction counts as ended just when it has no hours today or later, so leaving it out changes no minute's answer from today on.
+- Each minute of a week has the right answer: forbidden, unlimited, or up to its limit.
+- Comparing a draft with what's published finds every meter whose rules differ, with the right rules on each side.
+- A stretch has "No change" for a permit only if its answers there, limits included, stay the same from now on. A permit that the rules don't name gets the same answers as having no permit.
+- The rest is only tested: whether a change is called lost or gained, who is first affected and when, the kind of rule that a week names, and the warning about equal priorities.
 
-**Drafts**
-- A street's published rules change only when a manager publishes a submitted draft, and by exactly what it says. In turn, a draft that's marked as published has changed its street, and records truly what it replaced, when, and who published it.
-- Only its author changes what a draft says, and not while it's submitted or once it's published. After they change or remove a restriction, it says just what they were told was saved. That what's saved is what they typed, there or in an addition, is only tested.
-- A draft is never published over a restriction that differs from the one that it remembers, and no edit changes what it remembers, short of undoing that change. What it remembers is the version that came with the officer's change or removal (share/changes.stet, src/drafting.stet).
-- Publishing succeeds just when a manager names the current version of a submitted draft and of its street, and the draft has no clash, isn't needlessly empty and fits the limit, and the page reports no unread change (src/review.stet). Each change to a draft gives it a new version. Here and above, that the page sends the version that it showed is only tested. So is its noticing someone else's change, and so stopping a manager once (site/src/unread.stet).
-- An undo that names the change that was shown never undoes a different one (src/drafting.stet). That the page names it, and asks before typing is lost, is only tested.
-- Trying a draft answers for its street alone, in the guide or not, and for every meter of it as a search does, by the published rules with the draft's changes. It's refused once the draft is published or discarded, and otherwise gives answers just when the search has no mistake and the draft has no clash. If the draft is then published, and the front page shows that street for the same question, it has the very same answers (src/trial.stet). Trying can't change anything, since the compiler only lets a query read. That the screen keeps to its draft and follows later edits is only tested, and so are its totals.
+**Drafts** (src/rules.stet, src/drafting.stet, src/review.stet, share/changes.stet)
+- A street's published rules change only when a manager publishes a submitted draft, and by exactly what it says. A draft that's marked as published has changed its street, and truly records what it replaced, when, and who published it.
+- Only its author changes what a draft says, and not while it's submitted or once it's published.
+- When an officer changes or removes a restriction, the draft has that restriction just as they're told it was saved. An undo is refused if the change that it would undo isn't the one that was shown. That what's saved is what they typed, and that an edit or an undo leaves the draft's other changes alone, is only tested.
+- A draft remembers each restriction as the officer saw it when they first changed or removed it, until they undo that. If the published one is now different, that's a *clash*, and the draft can't be published.
+- A manager can publish a submitted draft just when all of these hold:
+  - Neither the draft nor its street has changed since the version that their screen showed.
+  - It has no clash, and leaves the street with at most 60 restrictions.
+  - It changes something, or is the street's first.
+  - Their screen doesn't report a change by someone else that they haven't been told of.
+- That the screen notices such a change is only tested (site/src/unread.stet). So is stopping any other decision about a draft that has changed, such as discarding it.
 - Only a manager changes streets and permits, none is removed, and a street keeps its length. Nobody changes another's stays.
 
-The rules about how saved data may change are proved for every mutation, and are also checked as each is saved (src/rules.stet). They don't look at rows that an earlier release saved.
+The rules in src/rules.stet about how saved data may change are proved for every mutation, and are also checked as each is saved. They don't look at rows that an earlier release saved.
+
+**Trying a draft** (src/trial.stet)
+- It answers for every meter of the draft's street as a search does, by the published rules with the draft's changes, whether or not the street is in the guide. Its totals are only tested.
+- It gives answers just when the draft is still open, the draft has no clash, and the search has no mistake.
+- If the draft is published with nothing changed in between, the front page has the very same answers to that question, whenever it shows that street.
+- Trying can't change anything, since the compiler only lets a query read.
 
 **Secrets** (src/privacy.stet)
-- Adding, changing or discarding a draft makes no difference to the reply to a search, to the streets, to saved stays or to saving one, even in a refusal.
-- A resident's stays and usual permit make no difference to those replies for anyone else, or to the staff's replies about drafts and streets. A search that's tried against a draft may only use the caller's own.
+- Adding, changing or discarding a draft makes no difference to the reply when someone searches, reads the streets, or lists or saves their stays, even if that reply is a refusal.
+- A resident's stays and usual permit make no difference to those replies for anyone else, or to what staff are told about drafts, streets and searches that they try.
 - These cover the calls that the file lists, and not how long a reply takes. The other mutations and the list of people are only tested.
 
 ## What's only tested

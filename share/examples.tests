@@ -61,6 +61,12 @@ pub fn shared_bay(limit: Limit = 120) -> Rule {
   Rule { ..with_limit(resident_hours(), limit), note: "No return within 1 hour" }
 }
 
+pub fn paid_bay() -> Rule { Rule { ..shared_bay(), note: "Pay at the machine, £5 an hour" } }
+
+pub fn phone_bay() -> Rule {
+  Rule { ..resident_hours(), kind: :free_parking, allows: :everyone, note: "Pay by phone" }
+}
+
 pub fn disabled_bay() -> Rule {
   closed = rule(:disabled_bay, 30, hours(every_day, "00:00", "00:00"), :nobody)
   with_limit(closed, 180, allows: :holders(["BLUE"]))

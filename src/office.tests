@@ -1,7 +1,7 @@
 // Most scenes start with a parking office that has two permits and one street.
 import calls { Edit, Seen }
 import server/scenarios { TestClient }
-import ../share/examples { covering, loading_period, resident_hours }
+import ../share/examples { covering, loading_period, paid_bay, phone_bay, resident_hours }
 import ../share/restriction { Restriction }
 import ../share/street { Details }
 import ./account { signed_in }
@@ -57,4 +57,9 @@ pub fn Office.hide_street(self) {
 // Resident hours from 10 to 60 m, with a loading period from 30 to 40 m.
 pub fn usual_rules() -> List<Restriction> {
   [covering(10, 60, resident_hours()), covering(30, 40, loading_period())]
+}
+
+// The same, but with short stays and charges, and a bay for anyone from 70 to 80 m.
+pub fn paid_rules() -> List<Restriction> {
+  [covering(10, 60, paid_bay()), covering(30, 40, loading_period()), covering(70, 80, phone_bay())]
 }

@@ -1,0 +1,87 @@
+// "Find somewhere else" searches on behalf of a saved stay, whose car may already be parked.
+import calls { Edit }
+import test_tabs { BrowserTab, css, role }
+import server/scenarios { TestClient, anonymous, wait }
+import ../share/clock { Minute }
+import ../share/examples { between, covering, every_day, hours, march, paid_bay, rule, with_limit }
+import ../share/restriction { Meter }
+import ../share/stay { Stay }
+import ./account { joined }
+import ./drafting
+import ./drafts
+import ./main { play }
+import ./office { Office, open_office, paid_rules }
+import ./stays { stay_on }
+
+with scenarios, test_tabs
+
+const is_here = "Your saved stay is here. See My stays."
+
+fn save(who: TestClient, office: Office, first: Meter, last: Meter, from: Minute, to: Minute) {
+  who.send(Server.stays.save(Stay { ..stay_on(office, first, last, from, to), permit: none }))
+}
+
+fn cut_limit_to_an_hour(office: Office) {
+  id = office.draft("Shorter stays", [])
+  base = office.officer.send(Server.drafts.one(id)).base
+  cut = Edit.of(base.values()[0], covering(10, 60, with_limit(paid_bay(), 60)))
+  _ = office.officer.send(Server.drafting.change_restriction(id, base.keys()[0], cut))
+  office.submit_and_publish(id)
+}
+
+fn refusals(tab: BrowserTab) -> List<Text> {
+  for _ in 0..tab.count(css(".result details:not([open])")) {
+    tab.click(css(".result details:not([open]) summary"))
+  }
+
+  tab.texts(css(".refusals li div > *"))
+}
+
+test "a driver who has to leave a bay isn't offered it, though a visitor is" {
+  play(() => {
+    (office, ann) = (open_office(), joined("ann"))
+    office.publish(paid_rules())
+    save(ann, office, 10, 60, march(1, "10:00"), march(1, "11:30"))
+    wait(1h + 50m)
+    cut_limit_to_an_hour(office)
+
+    tab = ann.open_tab("/stays")
+    tab.click("Find somewhere else")
+    for round in 0..3 {
+      if round == 1 { tab.reload() }
+      if round == 2 {
+        tab.type("Street", "Amwell")
+        tab.click(role(:button, "Find parking"))
+      }
+
+      expect tab.texts(css(".totals > *"))
+        == ["30 m of curb on 1 street", "No permit · Mon 1 Mar, 10:50 to 11:30"]
+      expect tab.texts(css(".offers div a")) == ["0–10 m", "60–80 m"]
+      expect tab.attribute(css(".answers .forbidden"), "aria-label") == "10–60 m: May not"
+      expect tab.count(css(".result button")) == 2 and refusals(tab) == ["10–60 m", is_here]
+    }
+
+    visitor = anonymous().open_tab("/?start={march(1, "10:50")}&end={march(1, "11:30")}")
+    expect visitor.texts(css(".totals h2")) == ["80 m of curb on 1 street"]
+    expect visitor.texts(css(".offers li:nth-child(2) :is(a, small)"))[..2]
+      == ["10–60 m", "Move by Mon 1 Mar, 11:50 (limit of 1 hour)"]
+  })
+}
+
+test "the meters of a stay that hasn't begun are still offered" {
+  play(() => {
+    (office, ann) = (open_office(), joined("ann"))
+    office.publish(paid_rules())
+    save(ann, office, 10, 60, march(8, "10:00"), march(8, "12:00"))
+    that_day = between(hours(every_day, "00:00", "00:00"), "2027-03-08", "2027-03-08")
+    office.publish([covering(10, 20, rule(:suspension, 90, that_day, :nobody))])
+
+    tab = ann.open_tab("/stays")
+    tab.click("Find somewhere else")
+    expect tab.texts(css(".totals h2")) == ["70 m of curb on 1 street"]
+    expect tab.texts(css(".offers li:nth-child(2) :is(a, small)"))[..2]
+      == ["20–60 m", "Move by Mon 8 Mar, 12:00 (limit of 2 hours)"]
+    tab.click("Save Amwell Street, 20–60 m")
+    expect ann.send(Server.stays.mine()).stays.map(it => it.is_allowed) == [false, true]
+  })
+}

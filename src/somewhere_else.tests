@@ -12,6 +12,7 @@ import ./drafts
 import ./main { play }
 import ./office { Office, open_office, paid_rules }
 import ./stays { stay_on }
+import ./streets
 
 with scenarios, test_tabs
 
@@ -83,5 +84,75 @@ test "the meters of a stay that hasn't begun are still offered" {
       == ["20–60 m", "Move by Mon 8 Mar, 12:00 (limit of 2 hours)"]
     tab.click("Save Amwell Street, 20–60 m")
     expect ann.send(Server.stays.mine()).stays.map(it => it.is_allowed) == [false, true]
+  })
+}
+
+// The meters that are offered on one side of the street, one by one.
+fn offered_meters(tab: BrowserTab, street_id: Str) -> List<Int> {
+  tab.texts(css(`.offers a[href^="/streets/` + street_id + `"]`)).flat_map(words => {
+    (first, last) = words.replace(" m", "").cut_text("–")
+    range(first.to_int() else panic("no start"), last?.to_int() else panic("no end"))
+  })
+}
+
+fn range(start: Int, end: Int) -> List<Int> { List.filled_by(end - start, i => start + i) }
+
+type Step = reload | name_the_street | change_permit | leave_later | preset | linger
+type Steps = List<Step> where it.size <= 4
+type Tens = Int where 0 <= it <= 7
+
+fn take_step(tab: BrowserTab, step: Step) {
+  match step {
+    :reload => tab.reload()
+    :name_the_street => tab.type("Street", "amwell")
+    :change_permit => tab.type("Your permit", "R1 · Resident")
+    :leave_later => tab.type("Leave at", "19:00")
+    :preset => tab.click("Next 2 hours")
+    :linger => wait(1m)
+  }
+
+  if step is :name_the_street | :change_permit | :leave_later {
+    tab.click(role(:button, "Find parking"))
+  }
+
+  wait(3s)
+}
+
+test "somewhere else is all that a visitor is offered, less the meters of a stay that has begun" (
+  first: Tens,
+  last: Tens,
+  closed: Tens,
+  steps: Steps,
+) {
+  set_time_limit(3m)
+  play(() => {
+    (west, ann) = (open_office(), joined("ann"))
+    street_id = west.manager.send(Server.streets.add("Amwell Street", "East side", 80))
+    east = Office { ..west, street_id }
+    for office in [west, east] { office.publish(paid_rules()) }
+
+    // Her other stay is under way too, but it isn't the one that she's asking about.
+    (start, end) = (Meter(min(first, last) * 10 + 1), Meter(max(first, last) * 10 + 9))
+    save(ann, west, start, end, march(1, "10:00"), march(1, "11:30"))
+    save(ann, east, 60, 80, march(1, "09:00"), march(1, "12:00"))
+    works = rule(:suspension, 90, hours(every_day, "11:20", "11:25"), :nobody)
+    west.publish([start, Meter(closed * 10)].map(it => covering(it, it + 1, works)))
+
+    wait(each(59m, 60m, 110m))
+    tab = ann.open_tab("/stays")
+    tab.click("Find somewhere else")
+    for done in 0..=steps.size {
+      if done > 0 { take_step(tab, steps[done - 1]) }
+      visitor = anonymous().open_tab(tab.address())
+      has_begun = ann.send(Server.stays.mine()).now >= march(1, "10:00")
+      on_west = offered_meters(visitor, west.street_id)
+        .filter(meter => not (has_begun and start <= meter < end))
+      on_east = offered_meters(visitor, east.street_id)
+      expect offered_meters(tab, west.street_id) == on_west
+      expect offered_meters(tab, east.street_id) == on_east
+      expect tab.texts(css(".totals h2"))[0].starts_with("{on_west.size + on_east.size} m of curb")
+      expect tab.count(css(".refusals small", text: is_here)) == if has_begun { 1 } else { 0 }
+      visitor.close()
+    }
   })
 }

@@ -33,6 +33,8 @@
 - A stretch is offered if parking is allowed on every meter of it for every minute of the stay, and
   never otherwise. A saved stay is marked as allowed on the same terms, for what's left of it. It's
   still counted from its arrival, by the rules that are published now.
+- Once a saved stay has begun, its "Find somewhere else" never offers or counts its meters. That's the
+  one exception to offering all curb that's allowed.
 - A time to move by, or a refusal, gives the first minute at which parking is forbidden, and a rule
   that forbids it.
 - The time shown to move by is never later than the published rules allow.
@@ -126,5 +128,9 @@
 - A resident can save up to 30 stays, each of which has to be offered at the time. Saving reserves
   nothing. What's left of a stay is checked whenever it's shown, and no mail is sent if it's spoiled.
   "Find somewhere else" searches for what's left of it.
+- That search's address names the stay's street, meters and start, and its form and presets keep
+  them. From the stay's start, those meters are refused with "Your saved stay is here. See My stays.",
+  whatever their rules say. That goes on after the stay's end, until it's removed, as one that's over
+  is when another is saved. For anyone else, or a resident who is signed out, it's an ordinary search.
 - The sample streets can only be loaded into a guide that has none. They can be hidden afterward,
   but not removed.

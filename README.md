@@ -2,7 +2,9 @@
 
 A guide to parking on London streets. Officers draft restrictions by meters, days and hours, see what a draft would change, and try a search against it. A manager publishes it. Anyone can then enter a permit and a stay, and is shown the curb that's allowed for all of it, when they'd have to move, and why the rest isn't. Residents who sign in can save a stay, which is marked if new rules spoil it. NOTES.md has the rules.
 
-A bay can have a longest stay, as in "R1 permit holders, or anyone for 2 hours". A search takes the car as newly arrived, and doesn't apply "no return" times. That goes for "Find somewhere else" too, so it may offer the bay that the car is already in. Those times and any charges go in the restriction's note, and the app takes no payments.
+A bay can have a longest stay, as in "R1 permit holders, or anyone for 2 hours". A search takes the car as newly arrived, and doesn't apply "no return" times. Those times and any charges go in the restriction's note, and the app takes no payments.
+
+The app can't know where a car is. Once a saved stay has begun, its "Find somewhere else" refuses that stay's meters. Other meters, even in the same bay, and every other search, still take the car as newly arrived.
 
 ## Starting it
 
@@ -24,6 +26,7 @@ The proofs take Stet's store and its calendar on trust. They also share two gaps
 
 **Answers** (share/parking.stet, share/counting.stet, src/search.stet, src/stays.stet)
 - Every meter of a street in the results has exactly one answer, by that street's published rules. It's offered if parking is allowed for every minute of the stay, within any limit, and is otherwise refused. Filling in a usual permit is only tested.
+- The one exception is a search for somewhere else than one of the caller's saved stays. Once that stay has begun, none of its meters is offered, and every other meter is answered as usual. That the button, the address and the form pass on which stay it is, is only tested.
 - A refusal gives the first forbidden minute of the stay, and "Move by" gives the first one after it. "No need to move" means that there's none for a week.
 - A refusal or a "Move by" names the rule that decides that minute, and its limit for that permit if it has one. That rule is the highest in force on that meter, and the strictest of a tie.
 - A driver who arrives when they said is never told that they can overstay the limit of a restriction with the street's highest priority, even in the hour that comes twice. That this holds for lower restrictions when the clocks change is only tested.

@@ -61,7 +61,9 @@ pub fn shared_bay(limit: Limit = 120) -> Rule {
   Rule { ..with_limit(resident_hours(), limit), note: "No return within 1 hour" }
 }
 
-pub fn paid_bay() -> Rule { Rule { ..shared_bay(), note: "Pay at the machine, £5 an hour" } }
+pub fn paid_bay() -> Rule {
+  Rule { ..shared_bay(), note: "Pay at the machine, £5 an hour" }
+}
 
 pub fn phone_bay() -> Rule {
   Rule { ..resident_hours(), kind: :free_parking, allows: :everyone, note: "Pay by phone" }

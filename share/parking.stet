@@ -4,7 +4,8 @@ import ./counting { Refusal, Visit }
 import ./restriction { Meter, Restriction, Rule, Span, is_unlimited, permits_parking }
 import ./stretches { Stretch }
 
-pub type Verdict = offered(move_by: Refusal?) | refused(Refusal)
+// `to_leave` is for the meters that a driver is looking to move from, whatever their rules say.
+pub type Verdict = offered(move_by: Refusal?) | refused(Refusal) | to_leave
 
 pub data Answer { span: Span, verdict: Verdict }
 
@@ -62,6 +63,7 @@ pub spec fn Verdict.is_true_at(
     :offered(some(move_by)) => stay.end <= move_by.minute < week_later
       and is_first(move_by, restrictions, permit, meter, visit)
     :offered(none) => may_stay_until(restrictions, permit, meter, visit, week_later)
+    :to_leave => false
   }
 }
 
@@ -85,17 +87,23 @@ pub spec fn tile(found: [Answer], start: Int, end: Int) -> Bool {
     and every i in 1..found.size { found[i].span.start == found[i - 1].span.end }
 }
 
-// Each answer is true of all its meters, and offers them just if the whole stay is allowed.
+// Each answer is true of all its meters, and offers them just if the whole stay is allowed. The one
+// exception is any meters that are to be `left`, which say so.
 pub spec fn are_true(
   found: [Answer],
   restrictions: [Restriction],
   permit: Str?,
   visit: Visit,
+  left: Span?,
 ) -> Bool {
   every answer in found {
     every meter in answer.span.start..answer.span.end {
-      (answer.verdict is :offered(_)) == may_stay(restrictions, permit, meter, visit)
-        and answer.verdict.is_true_at(restrictions, permit, meter, visit)
+      if left is some(span) and span.start <= meter < span.end {
+        answer.verdict is :to_leave
+      } else {
+        (answer.verdict is :offered(_)) == may_stay(restrictions, permit, meter, visit)
+          and answer.verdict.is_true_at(restrictions, permit, meter, visit)
+      }
     }
   }
 }
@@ -139,14 +147,16 @@ pub fn answers(
   found
 }
 
+spec fn Answer.is_cut_from(self, found: [Answer]) -> Bool {
+  any whole in found {
+    whole.verdict == @verdict and whole.span.start <= @span.start and @span.end <= whole.span.end
+  }
+}
+
 // The answers for part of a street, cut to fit it.
 pub fn within(found: [Answer], part: Span) -> List<Answer> {
   claim every cut in result {
-    any whole in found {
-      whole.verdict == cut.verdict
-        and whole.span.start <= cut.span.start
-        and cut.span.end <= whole.span.end
-    }
+    cut.is_cut_from(found) and part.start <= cut.span.start and cut.span.end <= part.end
   }
 
   // Each meter of the part has one answer, as far as the street goes.
@@ -161,6 +171,39 @@ pub fn within(found: [Answer], part: Span) -> List<Answer> {
 
     (start, end) = (max(answer.span.start, part.start), min(answer.span.end, part.end))
     if start < end { cuts.push(Answer { ..answer, span: Span { start, end } }) }
+  }
+
+  cuts
+}
+
+// A whole street's answers, for a driver who is to leave one part of it.
+pub fn leaving(found: [Answer], part: Span) -> List<Answer> {
+  spec end = found.last()?.span.end else 0
+  claim if tile(found, 0, end) { tile(result, 0, end) }
+  claim if tile(found, 0, end) {
+    every cut in result {
+      if cut.span.end <= part.start or part.end <= cut.span.start {
+        cut.is_cut_from(found)
+      } else {
+        cut.verdict is :to_leave and part.start <= cut.span.start and cut.span.end <= part.end
+      }
+    }
+  }
+
+  length = found.last()?.span.end else 0
+  prove if tile(found, 0, length) {
+    every it in found { it.span.end <= length }
+  } by {
+    each_meter_has_one_answer(found, 0, length)
+  }
+
+  if part.start >= length { return found }
+
+  var cuts = List<Answer>()
+  if part.start > 0 { cuts = within(found, Span { start: 0, end: part.start }) }
+  cuts.push(Answer { span: Span { ..part, end: min(part.end, length) }, verdict: :to_leave })
+  if part.end < length {
+    cuts.extend(within(found, Span { start: part.end, end: length }))
   }
 
   cuts
@@ -231,7 +274,7 @@ pub proof fn all_meters_are_offered_just_if_allowed(
   visit: Visit,
 ) {
   require tile(found, span.start, end) and end <= span.end
-  require are_true(found, restrictions, permit, visit)
+  require are_true(found, restrictions, permit, visit, none)
   claim (meters_offered(found) == span.length())
     == (end == span.end
       and every meter in span.start..span.end { may_stay(restrictions, permit, meter, visit) })

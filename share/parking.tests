@@ -180,6 +180,7 @@ test "the answers agree with a plain model" (
     told = match answer.verdict {
       :offered(move_by) => move_by
       :refused(refusal) => some(refusal)
+      :to_leave => panic("no stay is being left")
     }
 
     expect told?.minute == closes.map(start_of)

@@ -4,7 +4,7 @@
 import server/backend { Now, Staff, Tx, User }
 import server/private_rows { Private }
 import ../share/clock { CalendarMinute }
-import ../share/stay { Stay }
+import ../share/stay { Spot, Stay }
 import ./account
 import ./draft { Draft }
 import ./drafts
@@ -17,7 +17,7 @@ import ./trial
 
 // What a visitor or a resident may ask, with its arguments.
 pub type Query =
-  | find(PermitChoice, CalendarMinute?, CalendarMinute?, Text)
+  | find(PermitChoice, CalendarMinute?, CalendarMinute?, Text, Spot?)
   | street_list(Text)
   | street(Text)
   | permit_list
@@ -130,8 +130,8 @@ pub fn trying_ignores_others_stays(
 
 fn same_reply(db: State, other: State, user: User?, now: Now, query: Query) -> ProofOnly<Bool> {
   match query {
-    :find(choice, start, end, name) =>
-      agree(db, other, it => search.find(user, it, now, choice, start, end, name))
+    :find(choice, start, end, name, leaving) =>
+      agree(db, other, it => search.find(user, it, now, choice, start, end, name, leaving: leaving))
     :street_list(name) => agree(db, other, it => streets.list(user, it, name))
     :street(id) => agree(db, other, it => streets.one(user, it, id))
     :permit_list => agree(db, other, it => permits.list(user, it))

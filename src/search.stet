@@ -4,11 +4,13 @@ import server/backend { Now, User }
 import ../share/clock { CalendarMinute, ClockChange, Minute, Period, minutes_per_day }
 import ../share/counting { Visit }
 import ../share/parking { Answer }
-import ../share/restriction { Restriction }
+import ../share/restriction { Restriction, Span }
+import ../share/stay { Spot, Stay }
 import ../share/street { Details, Length }
 import ./access
 import ./london
 import ./state { State, Street }
+import ./stays
 import ./streets
 
 pub data StreetAnswers { key id: Text, details: Details, length: Length, answers: List<Answer> }
@@ -32,6 +34,7 @@ pub data Search {
 const longest_stay_in_days = 31
 const most_shown = 20
 
+// `leaving` names the saved stay that the user wants somewhere else for.
 export query find(
   user: User?,
   db: State,
@@ -40,7 +43,10 @@ export query find(
   start: CalendarMinute?,
   end: CalendarMinute?,
   street_name: Text,
+  leaving: Spot? = none,
 ) -> Search by anyone {
+  spec left = spot_to_leave(db, user, leaving, now)
+
   // It answers the question that was asked, unless that has a mistake.
   claim succeeds
     and (if choice is :chosen(code) { result.permit == code })
@@ -51,18 +57,26 @@ export query find(
 
   claim if succeeds and result.outcome is :found(found) {
     result.stay.start < result.stay.end and every street in found.streets {
-      street.is_true_to(db, result.permit, london.visit(result.stay))
+      street.is_true_to(db, result.permit, london.visit(result.stay), meters_on(street.id, left))
     }
   }
 
   claim if succeeds and result.outcome is :found(found) {
     every street in found.streets {
-      on_street(db, street.id, result.permit, london.visit(result.stay)) == street
+      for_driver(db, street.id, result.permit, london.visit(result.stay), left) == street
     }
   }
 
   claim if succeeds and result.outcome is :found(found) { found.is_complete(db, street_name) }
 
+  // The harm to avoid is a fine for staying put, on being offered the curb that the car is on.
+  claim if succeeds and result.outcome is :found(found) and user is some(driver) {
+    every stay in stays.stays_of(db, driver.id) {
+      if leaving == stay.spot() and stay.start <= result.now { not found.offers_any_of(stay) }
+    }
+  }
+
+  to_leave = spot_to_leave(db, user, leaving, now)
   answer(
     user,
     db,
@@ -70,8 +84,26 @@ export query find(
     choice,
     start,
     end,
-    (permit, visit) => on_streets(db, permit, visit, street_name),
+    (permit, visit) => on_streets(db, permit, visit, street_name, to_leave),
   )
+}
+
+// Once a saved stay has begun, its car may be there, and wouldn't be newly arrived.
+fn spot_to_leave(db: State, user: User?, leaving: Spot?, now: Moment) -> Spot? {
+  spec is_under_way = user is some(driver) and any stay in stays.stays_of(db, driver.id) {
+    leaving == stay.spot() and london.visit(stay.period()).arrival <= london.minute_at(now)
+  }
+
+  claim if is_under_way { result == leaving } else { result is none }
+
+  spot = try leaving
+  saved = access.resident(db, try user).stays.filter(it => it.spot() == spot)
+  has_begun = saved.any(it => london.visit(it.period()).arrival <= london.minute_at(now))
+  if has_begun { spot } else { none }
+}
+
+fn meters_on(street_id: Str, spot: Spot?) -> Span? {
+  if spot is some(it) and it.street_id == street_id { it.span } else { none }
 }
 
 // With no times, it answers for the next two hours. `look` isn't called if there's a mistake.
@@ -130,12 +162,15 @@ pub fn mistake_in(db: State, permit: Str?, stay: Period, now: Minute) -> Text? {
   none
 }
 
-fn on_streets(db: State, permit: Str?, visit: Visit, name: Str) -> Found {
-  claim every street in result.streets { street.is_true_to(db, permit, visit) }
-  claim every street in result.streets { on_street(db, street.id, permit, visit) == street }
+fn on_streets(db: State, permit: Str?, visit: Visit, name: Str, left: Spot?) -> Found {
+  claim every street in result.streets {
+    street.is_true_to(db, permit, visit, meters_on(street.id, left))
+  }
+
+  claim every street in result.streets { for_driver(db, street.id, permit, visit, left) == street }
   claim result.is_complete(db, name)
 
-  Found.of(streets.with_name(db, name).filter_map(id => on_street(db, id, permit, visit)))
+  Found.of(streets.with_name(db, name).filter_map(id => for_driver(db, id, permit, visit, left)))
 }
 
 pub fn Found.of(all: [StreetAnswers]) -> Found {
@@ -149,9 +184,20 @@ pub fn Found.of(all: [StreetAnswers]) -> Found {
   }
 }
 
+pub fn for_driver(db: State, id: Str, permit: Str?, visit: Visit, left: Spot?) -> StreetAnswers? {
+  claim (result is not none) == is_in_guide(db, id)
+  claim if result is some(it) {
+    it.id == id and it.is_true_to(db, permit, visit, meters_on(id, left))
+  }
+
+  var street = try on_street(db, id, permit, visit)
+  if meters_on(id, left) is some(span) { street.answers = parking.leaving(street.answers, span) }
+  street
+}
+
 pub fn on_street(db: State, id: Str, permit: Str?, visit: Visit) -> StreetAnswers? {
   claim (result is not none) == is_in_guide(db, id)
-  claim if result is some(it) { it.id == id and it.is_true_to(db, permit, visit) }
+  claim if result is some(it) { it.id == id and it.is_true_to(db, permit, visit, none) }
 
   street = try access.public_street(db, id)
   StreetAnswers.of(id, street, db.published(id).values(), permit, visit)
@@ -173,14 +219,20 @@ pub spec fn is_in_guide(db: State, id: Str) -> Bool {
 }
 
 // These are the answers for every meter of a street that's in the guide, by its published rules.
-pub spec fn StreetAnswers.is_true_to(self, db: State, permit: Str?, visit: Visit) -> Bool {
+pub spec fn StreetAnswers.is_true_to(
+  self,
+  db: State,
+  permit: Str?,
+  visit: Visit,
+  left: Span?,
+) -> Bool {
   db.streets.row(@id) is some(street)
     and db.plans.row(@id) is some(plan)
     and not street.details.is_hidden
     and @details == street.details
     and @length == street.length
     and parking.tile(@answers, 0, street.length)
-    and parking.are_true(@answers, plan.restrictions.values(), permit, visit)
+    and parking.are_true(@answers, plan.restrictions.values(), permit, visit, left)
 }
 
 // A street with that name is only left out if it isn't in the guide, or if 20 others are shown.
@@ -188,6 +240,14 @@ spec fn Found.is_complete(self, db: State, name: Str) -> Bool {
   @streets.size == 20 or every id: Text {
     if is_in_guide(db, id) and streets.is_named(db, id, name) {
       any it in @streets { it.id == id }
+    }
+  }
+}
+
+spec fn Found.offers_any_of(self, stay: Stay) -> Bool {
+  any street in @streets {
+    street.id == stay.street_id and any it in street.answers {
+      it.verdict is :offered(_) and it.span.start < stay.span.end and stay.span.start < it.span.end
     }
   }
 }

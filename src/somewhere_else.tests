@@ -31,8 +31,9 @@ fn cut_limit_to_an_hour(office: Office) {
 }
 
 fn refusals(tab: BrowserTab) -> List<Text> {
-  for _ in 0..tab.count(css(".result details:not([open])")) {
-    tab.click(css(".result details:not([open]) summary"))
+  for position in 1..=tab.count(css(".result")) {
+    closed = css(".result:nth-of-type({position}) details:not([open]) summary")
+    if tab.count(closed) > 0 { tab.click(closed) }
   }
 
   tab.texts(css(".refusals li div > *"))
@@ -151,8 +152,31 @@ test "somewhere else is all that a visitor is offered, less the meters of a stay
       expect offered_meters(tab, west.street_id) == on_west
       expect offered_meters(tab, east.street_id) == on_east
       expect tab.texts(css(".totals h2"))[0].starts_with("{on_west.size + on_east.size} m of curb")
-      expect tab.count(css(".refusals small", text: is_here)) == if has_begun { 1 } else { 0 }
+      expect refusals(tab).count(it => it == is_here) == if has_begun { 1 } else { 0 }
       visitor.close()
     }
+  })
+}
+
+test "a stay's meters are kept out even after its end, but only for its owner while it's saved" {
+  play(() => {
+    (office, ann) = (open_office(), joined("ann"))
+    office.publish(paid_rules())
+    save(ann, office, 10, 60, march(1, "10:00"), march(1, "11:30"))
+    cut_limit_to_an_hour(office)
+    stay = ann.send(Server.stays.mine()).stays[0].stay
+    wait(3h)
+
+    address: Text =
+      "/?start={march(1, "12:00")}&end={march(1, "12:30")}&leaving={stay.spot().text()}"
+    tab = ann.open_tab(address)
+    expect refusals(tab) == ["10–60 m", is_here]
+    expect refusals(joined("bo").open_tab(address)).is_empty()
+    expect refusals(ann.open_tab(address.replace("-10-60-", "-60-10-"))).is_empty()
+    tab.click("Find")
+    expect not tab.screen().contains(is_here) and not tab.address().contains("leaving")
+
+    ann.send(Server.stays.remove(stay))
+    expect refusals(ann.open_tab(address)).is_empty()
   })
 }

@@ -99,7 +99,7 @@ export mutation set_usual_permit(user: User, edit db: State, permit: PermitCode?
   db.save_resident(user.id, resident)
 }
 
-spec fn stays_of(db: State, user_id: Str) -> [Stay] { db.resident(user_id)?.stays else [] }
+pub spec fn stays_of(db: State, user_id: Str) -> [Stay] { db.resident(user_id)?.stays else [] }
 
 // Whether the street is in the guide, and its published rules allow every meter of the stay for
 // all that's left of it.
@@ -133,6 +133,7 @@ spec fn CheckedStay.is_true_to(self, db: State, now: Minute) -> Bool {
         plan.restrictions.values(),
         @stay.permit,
         london.rest_of_visit(@stay.period(), now),
+        none,
       )
   }
 }

@@ -72,7 +72,7 @@ spec fn is_true_to(it: StreetAnswers, db: State, saved: Draft, asked: Search) ->
     and it.length == street.length
     and it == StreetAnswers.of(it.id, street, proposed, asked.permit, london.visit(asked.stay))
     and parking.tile(it.answers, 0, street.length)
-    and parking.are_true(it.answers, proposed, asked.permit, london.visit(asked.stay))
+    and parking.are_true(it.answers, proposed, asked.permit, london.visit(asked.stay), none)
 }
 
 // The harm to avoid is publishing on the strength of an answer that drivers then don't get. Nothing
@@ -105,7 +105,8 @@ pub fn drivers_get_what_was_tried(
   match (trial.search.outcome, real.outcome) {
     (:found(tried), :found(found)) => {
       street = tried.streets[0]
-      prove if search.on_street(db, street.id, real.permit, london.visit(real.stay)) is some(it) {
+      prove if search.for_driver(db, street.id, real.permit, london.visit(real.stay), none)
+          is some(it) {
         it == street
       }
 

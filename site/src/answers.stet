@@ -136,14 +136,17 @@ view Refusals(street: StreetAnswers, permit: Str?, today: Day, is_published: Boo
     <summary>"Where you can't park, and why"</summary>
     <ul class="list refusals">
       for answer in street.answers key answer.span.start {
-        if answer.verdict is :refused(refusal) {
-          <li>
-            <div>
-              <Place street={street} answer={answer} permit={permit} is_published={is_published}/>
-              <small>{reason(refusal, today)}</small>
-            </div>
-          </li>
+        why: Text = match answer.verdict {
+          :offered(_) => continue
+          :refused(refusal) => reason(refusal, today)
+          :to_leave => "Your saved stay is here. See My stays."
         }
+        <li>
+          <div>
+            <Place street={street} answer={answer} permit={permit} is_published={is_published}/>
+            <small>{why}</small>
+          </div>
+        </li>
       }
     </ul>
   </details>

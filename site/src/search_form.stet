@@ -3,16 +3,19 @@ import icons { Icon }
 import router
 import ../../share/clock { CalendarDate, ClockTime, Minute, Period }
 import ../../share/permit { Permit }
+import ../../share/stay { Spot }
 import ../../src/search { Search }
 import ./layout { Field }
 import ./week { PermitOptions }
 
-pub fn address(permit: Str, stay: Period, street: Str) -> Href {
-  "/?permit={permit}&start={stay.start}&end={stay.end}&street={street}"
+// `leaving` names a saved stay that the search is to find somewhere else for.
+pub fn address(permit: Str, stay: Period, street: Str, leaving: Spot?) -> Href {
+  spot = leaving else return "/?permit={permit}&start={stay.start}&end={stay.end}&street={street}"
+  "/?permit={permit}&start={stay.start}&end={stay.end}&street={street}&leaving={spot.text()}"
 }
 
-fn go_to(draft_id: Str?, permit: Str, stay: Period, street: Str) {
-  id = draft_id else return router.push(address(permit, stay, street))
+fn go_to(draft_id: Str?, permit: Str, stay: Period, street: Str, leaving: Spot?) {
+  id = draft_id else return router.push(address(permit, stay, street, leaving))
   router.push("/drafts/{id}/try?permit={permit}&start={stay.start}&end={stay.end}")
 }
 
@@ -20,6 +23,7 @@ fn ask(
   draft_id: Text?,
   permit: Text,
   street: Text,
+  leaving: Spot?,
   arrive_on: CalendarDate,
   arrive_at: ClockTime,
   leave_on: CalendarDate,
@@ -30,7 +34,7 @@ fn ask(
     end: clock.minute_at(leave_on, leave_at),
   }
 
-  go_to(draft_id, permit, stay, street)
+  go_to(draft_id, permit, stay, street, leaving)
 }
 
 table Preset | label: Str {
@@ -58,7 +62,13 @@ fn Preset.stay(self, next_two_hours: Period) -> Period {
 fn at(day: clock.Day, hour: Int) -> Minute { clock.midnight(day) + hour * 60 }
 
 // With `draft_id`, the search is tried against that draft, so there's no street to name.
-pub view SearchForm(search: Search, permits: [Permit], street: Str = "", draft_id: Text? = none) {
+pub view SearchForm(
+  search: Search,
+  permits: [Permit],
+  street: Str = "",
+  leaving: Spot? = none,
+  draft_id: Text? = none,
+) {
   var permit: Text = search.permit else week.no_permit
   var name: Text = street
 
@@ -69,10 +79,10 @@ pub view SearchForm(search: Search, permits: [Permit], street: Str = "", draft_i
   fn choose(preset: Preset) {
     soon = await Server.search.next_two_hours()
     @presets_chosen += 1
-    go_to(draft_id, @permit, preset.stay(soon), @name)
+    go_to(draft_id, @permit, preset.stay(soon), @name, leaving)
   }
 
-  <form class="card search" on.submit={ask(draft_id, @permit, @name, form)}>
+  <form class="card search" on.submit={ask(draft_id, @permit, @name, leaving, form)}>
     <label>
       "Your permit"
       <select value={edit @permit}><PermitOptions permits={permits}/></select>

@@ -1,6 +1,6 @@
 // The front page, where anyone can ask where to park.
 import ../../share/clock { CalendarMinute }
-import ../../share/stay { Stay }
+import ../../share/stay { Spot, Stay }
 import ../../src/permits
 import ../../src/search { Found, PermitChoice, Search }
 import ../../src/stays
@@ -19,8 +19,10 @@ view SearchScreen(
   start: CalendarMinute?,
   end: CalendarMinute?,
   street: Text = "",
+  leaving: Text = "",
 ) at "/" in Wide {
-  live search = await Server.search.find(choice(permit), start, end, street)
+  live search =
+    await Server.search.find(choice(permit), start, end, street, leaving: Spot.parse(leaving))
   live saved = await Server.stays.saved()
   live all_permits = await Server.permits.list()
 
@@ -36,6 +38,7 @@ view SearchScreen(
       key={(permit, start, end, street)}
       search={@search}
       street={street}
+      leaving={Spot.parse(leaving)}
       permits={@all_permits}
     />
     <div class="stack">

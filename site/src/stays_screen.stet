@@ -79,6 +79,7 @@ view StayCard(checked: CheckedStay, now: Minute) {
                   today={@today}
                 />
                 :refused(refusal) => <small class="danger">{answers.reason(refusal, @today)}</small>
+                :to_leave => {}  // Only a search says this.
               }
             </div>
           </li>
@@ -95,6 +96,7 @@ view StayCard(checked: CheckedStay, now: Minute) {
             @stay.permit else week.no_permit,
             still_to_come(@stay.period(), now),
             "",
+            @stay.spot(),
           )}
         >
           "Find somewhere else"

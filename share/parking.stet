@@ -7,7 +7,8 @@ import ./stretches { Stretch }
 // `to_leave` is for the meters that a driver is looking to move from, whatever their rules say.
 pub type Verdict = offered(move_by: Refusal?) | refused(Refusal) | to_leave
 
-pub data Answer { span: Span, verdict: Verdict }
+// `notes` has the restrictions whose notes go with an offer.
+pub data Answer { span: Span, verdict: Verdict, notes: List<Restriction> = [] }
 
 // The meaning of a street's restrictions: a car on a meter answers to the rules that cover it.
 pub spec fn may_park(
@@ -28,7 +29,7 @@ spec fn rules_on(restrictions: [Restriction], meter: Int) -> [Rule] {
   restrictions.filter(it => it.span.start <= meter < it.span.end).map(it => it.rule)
 }
 
-spec fn applies(it: Restriction, meter: Int, minute: Int) -> Bool {
+pub spec fn applies(it: Restriction, meter: Int, minute: Int) -> Bool {
   it.span.start <= meter < it.span.end and it.rule.schedule.includes(minute)
 }
 

@@ -3,6 +3,7 @@
 import server/backend { Now, User }
 import ../share/clock { CalendarMinute, ClockChange, Minute, Period, minutes_per_day }
 import ../share/counting { Visit }
+import ../share/notes
 import ../share/parking { Answer }
 import ../share/restriction { Restriction, Span }
 import ../share/stay { Spot, Stay }
@@ -68,6 +69,12 @@ export query find(
   }
 
   claim if succeeds and result.outcome is :found(found) { found.is_complete(db, street_name) }
+
+  claim if succeeds and result.outcome is :found(found) {
+    every street in found.streets {
+      notes.are_given(street.answers, db.published(street.id).values(), london.visit(result.stay))
+    }
+  }
 
   // The harm to avoid is a fine for staying put, on being offered the curb that the car is on.
   claim if succeeds and result.outcome is :found(found) and user is some(driver) {

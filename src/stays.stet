@@ -3,6 +3,7 @@
 import calls
 import server/backend { Now, Tx, User }
 import ../share/clock { ClockChange, Minute }
+import ../share/notes
 import ../share/parking
 import ../share/permit { PermitCode }
 import ../share/stay { Stay }
@@ -118,7 +119,8 @@ spec fn is_allowed(db: State, stay: Stay, now: Minute) -> Bool {
     }
 }
 
-// The badge is right, and so are the reasons and the times to move by that are listed under it.
+// The badge is right, and so are the reasons, the times to move by and the notes that are listed
+// under it.
 spec fn CheckedStay.is_true_to(self, db: State, now: Minute) -> Bool {
   @is_allowed == is_allowed(db, @stay, now) and match @street {
     none => not search.is_in_guide(db, @stay.street_id)
@@ -134,6 +136,11 @@ spec fn CheckedStay.is_true_to(self, db: State, now: Minute) -> Bool {
         @stay.permit,
         london.rest_of_visit(@stay.period(), now),
         none,
+      )
+      and notes.are_given(
+        street.answers,
+        plan.restrictions.values(),
+        london.rest_of_visit(@stay.period(), now),
       )
   }
 }

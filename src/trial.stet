@@ -3,6 +3,7 @@ import calls { Seen }
 import server/backend { Now, Staff, Tx, User }
 import ../share/changes
 import ../share/clock { CalendarMinute }
+import ../share/notes
 import ../share/parking
 import ./access
 import ./draft { Draft }
@@ -73,6 +74,7 @@ spec fn is_true_to(it: StreetAnswers, db: State, saved: Draft, asked: Search) ->
     and it == StreetAnswers.of(it.id, street, proposed, asked.permit, london.visit(asked.stay))
     and parking.tile(it.answers, 0, street.length)
     and parking.are_true(it.answers, proposed, asked.permit, london.visit(asked.stay), none)
+    and notes.are_given(it.answers, proposed, london.visit(asked.stay))
 }
 
 // The harm to avoid is publishing on the strength of an answer that drivers then don't get. Nothing

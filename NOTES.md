@@ -37,6 +37,8 @@
   one exception to offering all curb that's allowed.
 - A time to move by, or a refusal, gives the first minute at which parking is forbidden, and a rule
   that forbids it.
+- An offer never leaves out the note of a restriction that decides its meters before the car has to
+  move. That goes for a search, a tried draft and what's left of a saved stay.
 - The time shown to move by is never later than the published rules allow.
 - Curb or hours where parking is forbidden, or would be lost, are never drawn in green. Offered,
   allowed and gained ones are. That covers answers, and not the stripes for kinds of restriction.
@@ -75,6 +77,10 @@
   both lists, and choosing "Anyone" in the form takes short stays off. A limit of whole hours is written
   in hours, and any other in minutes.
 - A refusal or a time to move by that comes from a limit gives the limit and the restriction's note.
+- An offer gives the note of each restriction that has the highest priority in force, alone or tied,
+  on any of its meters, at any minute from arrival until the time to move by, or else until a week
+  past the stay. Each comes once, with its restriction's own meters, days and hours. A limit's note
+  comes first, under its "Move by". Notes never split a stretch.
 - A week marks limited hours "Up to 2 hours", in a green of their own. Where a draft's new answer is
   a limit, it says "Now up to 1 hour". Each day's limits and their hours are also written under it, so
   they can be read on any screen without pointing or tapping.

@@ -2,7 +2,7 @@
 
 A guide to parking on London streets. Officers draft restrictions by meters, days and hours, see what a draft would change, and try a search against it. A manager publishes it. Anyone can then enter a permit and a stay, and is shown the curb that's allowed for all of it, when they'd have to move, and why the rest isn't. Residents who sign in can save a stay, which is marked if new rules spoil it. NOTES.md has the rules.
 
-A bay can have a longest stay, as in "R1 permit holders, or anyone for 2 hours". A search takes the car as newly arrived, and doesn't apply "no return" times. Those times and any charges go in the restriction's note, and the app takes no payments.
+A bay can have a longest stay, as in "R1 permit holders, or anyone for 2 hours". A search takes the car as newly arrived, and doesn't apply "no return" times. Those times and any charges go in the restriction's note, and the app takes no payments. An offer shows the notes of the restrictions that decide its meters until the car has to move. They're shown whatever the permit, so a permit holder also sees a charge that's meant for visitors.
 
 The app can't know where a car is. Once a saved stay has begun, its "Find somewhere else" refuses that stay's meters. Other meters, even in the same bay, and every other search, still take the car as newly arrived.
 
@@ -24,11 +24,12 @@ The proofs take Stet's store and its calendar on trust. They also share two gaps
 - They cover the answers that are worked out, and not the page. That it sends what was typed or shown, words and draws the answers rightly, and keeps them up to date is only tested.
 - London's clocks are only tested: what time it is, which nights they change on, and which extra minutes a stay takes in then.
 
-**Answers** (share/parking.stet, share/counting.stet, src/search.stet, src/stays.stet)
+**Answers** (share/parking.stet, share/counting.stet, share/notes.stet, src/search.stet, src/stays.stet)
 - Every meter of a street in the results has exactly one answer, by that street's published rules. It's offered if parking is allowed for every minute of the stay, within any limit, and is otherwise refused. Filling in a usual permit is only tested.
 - The one exception is a search for somewhere else than one of the caller's saved stays. Once that stay has begun, none of its meters is offered, and every other meter is answered as usual. That the button, the address and the form pass on which stay it is, is only tested.
 - A refusal gives the first forbidden minute of the stay, and "Move by" gives the first one after it. "No need to move" means that there's none for a week.
 - A refusal or a "Move by" names the rule that decides that minute, and its limit for that permit if it has one. That rule is the highest in force on that meter, and the strictest of a tie.
+- An offer has the note of each restriction that's highest, alone or tied, on any of its meters before the car has to move, and of the limit that it has to move for. It has each once, and no others. With no time to move by, that covers the week after the stay. A saved stay has the notes for its own meters and the time that's left.
 - A driver who arrives when they said is never told that they can overstay the limit of a restriction with the street's highest priority, even in the hour that comes twice. That this holds for lower restrictions when the clocks change is only tested.
 - Where no restriction allows short stays, how long a car has been there changes no answer.
 - A search that has no mistake is answered, and shows no hidden or unpublished street. Unless it shows 20, it shows every other street that matches. Which names match, which 20 are shown, their order and the totals are only tested.
@@ -58,7 +59,7 @@ The proofs take Stet's store and its calendar on trust. They also share two gaps
 The rules in src/rules.stet about how saved data may change are proved for every mutation, and are also checked as each is saved. They don't look at rows that an earlier release saved.
 
 **Trying a draft** (src/trial.stet)
-- It answers for every meter of the draft's street as a search does, by the published rules with the draft's changes, whether or not the street is in the guide. Its totals are only tested.
+- It answers for every meter of the draft's street as a search does, notes included, by the published rules with the draft's changes, whether or not the street is in the guide. Its totals are only tested.
 - It gives answers just when the draft is still open, the draft has no clash, and the search has no mistake.
 - If the draft is published with nothing changed in between, the front page has the very same answers to that question, whenever it shows that street.
 - Trying can't change anything, since the compiler only lets a query read.

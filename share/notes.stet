@@ -1,37 +1,182 @@
 // Which restrictions' notes go with an offer. A note is where a charge is written.
-import ./counting { Visit }
+import ./clock { Period }
+import ./counting { Refusal, Visit, look_ahead }
 import ./parking { Answer }
 import ./restriction { Restriction, Span }
+import ./stretches { Stretch }
 
-// Each answer has the notes that are due, once each, and no others.
 pub spec fn are_given(found: [Answer], restrictions: [Restriction], visit: Visit) -> Bool {
-  every answer in found {
-    (every it in restrictions {
-      answer.notes.has(it) == is_due(it, restrictions, answer, visit)
-    })
-      and (every it in answer.notes { restrictions.has(it) })
-      and every j in 0..answer.notes.size {
-        every i in 0..j { answer.notes[i] != answer.notes[j] }
-      }
-  }
+  every answer in found { are_right(answer.notes, restrictions, answer, visit) }
+}
+
+// These are the notes that are due, once each, and no others.
+spec fn are_right(
+  notes: [Restriction],
+  restrictions: [Restriction],
+  answer: Answer,
+  visit: Visit,
+) -> Bool {
+  (every it in restrictions { notes.has(it) == is_due(it, restrictions, answer, visit) })
+    and (every it in notes { restrictions.has(it) })
+    and every j in 0..notes.size {
+      every i in 0..j { notes[i] != notes[j] }
+    }
 }
 
 // A note is due if its restriction decides any offered meter before the car has to move, or if its
 // limit is why the car has to.
 spec fn is_due(it: Restriction, restrictions: [Restriction], answer: Answer, visit: Visit) -> Bool {
   :offered(move_by) = answer.verdict else return false
+  Span { start, end } = answer.span
   until = move_by?.minute else visit.period.end + 7 * 24 * 60
   is_the_limit = move_by is some(refusal) and refusal.limit is not none and refusal.rule == it.rule
-  not it.rule.note.is_empty() and any meter in answer.span.start..answer.span.end {
-    it.span.start <= meter < it.span.end
-      and (is_the_limit
-        or any minute in visit.period.start..until { is_highest(it, restrictions, meter, minute) })
+  not it.rule.note.is_empty()
+    and (decides(it, restrictions, start, end, visit.period.start, until)
+      or (is_the_limit and it.span.start < end and start < it.span.end))
+}
+
+// On one of these meters, at one of these minutes, it's in force and no higher restriction is.
+spec fn decides(
+  it: Restriction,
+  restrictions: [Restriction],
+  start: Int,
+  end: Int,
+  from: Int,
+  until: Int,
+) -> Bool {
+  any meter in start..end {
+    any minute in from..until {
+      parking.applies(it, meter, minute) and every other in restrictions {
+        if parking.applies(other, meter, minute) { other.rule.priority <= it.rule.priority }
+      }
+    }
   }
 }
 
-// It's in force, and no restriction on that meter that's in force has a higher priority.
-spec fn is_highest(it: Restriction, restrictions: [Restriction], meter: Int, minute: Int) -> Bool {
-  it.rule.schedule.includes(minute) and every other in restrictions {
-    if parking.applies(other, meter, minute) { other.rule.priority <= it.rule.priority }
+// Notes depend on an answer's meters, so they're added once those have been joined or cut.
+pub fn added_to(found: [Answer], restrictions: [Restriction], visit: Visit) -> List<Answer> {
+  claim are_given(result, restrictions, visit)
+  claim result.size == found.size and every i in 0..found.size {
+    result[i].span == found[i].span and result[i].verdict == found[i].verdict
+  }
+
+  found.map(it => Answer { ..it, notes: due(it, restrictions, visit) })
+}
+
+pub fn is_limit_of(it: Restriction, move_by: read Refusal?) -> Bool {
+  move_by is some(refusal) and refusal.limit is not none and refusal.rule == it.rule
+}
+
+fn due(answer: Answer, restrictions: [Restriction], visit: Visit) -> List<Restriction> {
+  claim are_right(result, restrictions, answer, visit)
+
+  :offered(move_by) = answer.verdict else return []
+  period = Period { ..visit.period, end: move_by?.minute else visit.period.end + look_ahead }
+  noted = restrictions.filter(it => not it.rule.note.is_empty() and it.span.overlaps(answer.span))
+  var left_out = noted.filter(it => not is_limit_of(it, move_by)), meter = answer.span.start
+  while meter < answer.span.end and not left_out.is_empty() {
+    invariant answer.span.start <= meter <= answer.span.end
+    invariant every it in left_out { noted.has(it) and restrictions.has(it) }
+    invariant every it in noted {
+      left_out.has(it)
+        == (not is_limit_of(it, move_by)
+          and not decides(it, restrictions, answer.span.start, meter, period.start, period.end))
+    }
+
+    stretch = stretches.starting_at(meter, answer.span.end, restrictions)
+    left_out = never_highest(left_out, stretch, restrictions, period)
+    meter = stretch.span.end
+  }
+
+  var notes = List<Restriction>()
+  for at, it in noted {
+    invariant every given in notes { noted.has(given) and not left_out.has(given) }
+    invariant every earlier in noted[..at] { left_out.has(earlier) or notes.has(earlier) }
+
+    if not left_out.has(it) and not notes.has(it) { notes.push(it) }
+  }
+
+  notes
+}
+
+// Those of `candidates` that don't decide any of the stretch during the period.
+fn never_highest(
+  candidates: [Restriction],
+  stretch: Stretch,
+  restrictions: [Restriction],
+  period: Period,
+) -> List<Restriction> {
+  proved require stretch.is_true_to(restrictions)
+    and every it in candidates { restrictions.has(it) }
+  claim every it in result { candidates.has(it) }
+  claim every it in candidates {
+    result.has(it)
+      != decides(it, restrictions, stretch.span.start, stretch.span.end, period.start, period.end)
+  }
+
+  var rest: List<Restriction> = candidates, minute = period.start
+  while minute < period.end and rest.any(it => it.span.overlaps(stretch.span)) {
+    invariant period.start <= minute <= max(period.start, period.end)
+    invariant every it in rest { candidates.has(it) }
+    invariant every it in candidates {
+      rest.has(it)
+        != decides(it, restrictions, stretch.span.start, stretch.span.end, period.start, minute)
+    }
+
+    until = restriction.steady_until(stretch.rules, minute, period.end)
+    prove every it in candidates {
+      decides(it, restrictions, stretch.span.start, stretch.span.end, minute, until)
+        == is_highest(it, stretch, minute)
+    } by {
+      decides_steadily(it, restrictions, stretch, minute, until)
+    }
+
+    if restriction.deciding(stretch.rules, none, minute) is some(at) {
+      highest = stretch.rules[at].priority
+      rest.retain(it => {
+        it.rule.priority < highest
+          or not it.span.overlaps(stretch.span)
+          or not it.rule.schedule.is_in_force(minute)
+      })
+    }
+
+    minute = until
+  }
+
+  rest
+}
+
+spec fn is_highest(it: Restriction, stretch: Stretch, minute: Int) -> Bool {
+  it.span.overlaps(stretch.span)
+    and it.rule.schedule.includes(minute)
+    and every rule in stretch.rules {
+      if rule.schedule.includes(minute) { rule.priority <= it.rule.priority }
+    }
+}
+
+// While no rule starts or ends, one minute speaks for the rest, and for all of a stretch's meters.
+proof fn decides_steadily(
+  it: Restriction,
+  restrictions: [Restriction],
+  stretch: Stretch,
+  from: Int,
+  until: Int,
+) {
+  require stretch.is_true_to(restrictions) and restrictions.has(it) and from < until
+  require every rule in stretch.rules {
+    every minute in from..until {
+      rule.schedule.includes(minute) == rule.schedule.includes(from)
+    }
+  }
+
+  claim decides(it, restrictions, stretch.span.start, stretch.span.end, from, until)
+    == is_highest(it, stretch, from)
+
+  if is_highest(it, stretch, from) {
+    meter = max(it.span.start, stretch.span.start)
+    prove stretches.are_rules_at(stretch.rules, restrictions, meter)
+    prove parking.applies(it, meter, from) and every other in restrictions {
+      if parking.applies(other, meter, from) { other.rule.priority <= it.rule.priority }
+    }
   }
 }

@@ -2,6 +2,7 @@ import ./clock { Period, Weekday }
 import ./examples {
   covering, hours, loading_period, march, resident_hours, rule, suspension, with_limit,
 }
+import ./notes
 import ./restriction { Allowed, ShortStayers }
 import ./schedule { Days }
 
@@ -84,6 +85,7 @@ data Sketch {
   admits_a: Bool,
   admits_b: Bool,
   short: ShortSketch?,
+  has_note: Bool,
 }
 
 // The model's unit of time is six hours, counted from the start of March.
@@ -109,12 +111,16 @@ fn slots_for_a(sketch: Sketch) -> Int {
   if sketch.short is some(short) and short.only_for != :b { short.slots + 1 } else { 0 }
 }
 
-// The sketches that have the last word for permit A, which is more than one if they agree.
-fn model_deciders(sketches: [Sketch], meter: Int, slot: Int) -> List<Sketch> {
+fn model_highest(sketches: [Sketch], meter: Int, slot: Int) -> List<Sketch> {
   in_force =
     sketches.filter(it => it.start <= meter <= it.start + it.length and slots_of(it).has(slot))
   top = in_force.map(it => it.priority).max()
-  tied = in_force.filter(it => it.priority == top)
+  in_force.filter(it => it.priority == top)
+}
+
+// The sketches that have the last word for permit A, which is more than one if they agree.
+fn model_deciders(sketches: [Sketch], meter: Int, slot: Int) -> List<Sketch> {
+  tied = model_highest(sketches, meter, slot)
   tied.filter(it => slots_for_a(it) == tied.map(slots_for_a).min())
 }
 
@@ -155,6 +161,7 @@ fn restriction_from(sketch: Sketch) -> Restriction {
     what = with_limit(what, (short.slots + 1) * 360, allows: stayers)
   }
 
+  if sketch.has_note { what.note = "Pay here" }
   covering(sketch.start, sketch.start + sketch.length + 1, what)
 }
 
@@ -189,6 +196,35 @@ test "the answers agree with a plain model" (
         restriction_from(it).rule == refusal.rule
           and slots_for_a(it) * 360 == (refusal.limit else 0)
       })
+    }
+  }
+}
+
+test "the notes agree with a plain model" (drawn: List<Sketch>, day: DayInMarch, quarter: Few) {
+  (sketches, first_slot) = (drawn[..min(drawn.size, 6)], (day - 1) * 4 + quarter)
+  (all, stay) =
+    (sketches.map(restriction_from), arriving(start_of(first_slot), start_of(first_slot + 1)))
+  for answer in notes.added_to(answers(8, all, "A", stay), all, stay) {
+    var expected = List<Restriction>()
+    for meter in answer.span.start..answer.span.end {
+      :offered(move_by) = answer.verdict else continue
+      until = model_closes(sketches, meter, first_slot, Period {
+        start: first_slot,
+        end: first_slot + 29,
+      })
+
+      for slot in first_slot..(until else first_slot + 29) {
+        expected.extend(model_highest(sketches, meter, slot).map(restriction_from))
+      }
+
+      if move_by?.limit is not none {
+        expected.extend(all.filter(it => it.span.has(meter) and it.rule == move_by?.rule))
+      }
+    }
+
+    for it in all {
+      is_due = expected.has(it) and it.rule.note != ""
+      expect answer.notes.count(given => given == it) == if is_due { 1 } else { 0 }
     }
   }
 }

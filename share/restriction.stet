@@ -11,6 +11,7 @@ pub type Meter = Int where 0 <= it <= longest_street, "Enter whole meters, from 
 pub data Span { start: Meter, end: Meter } where start < end, "It has to end after it starts."
 
 pub fn Span.has(self, meter: Int) -> Bool { @start <= meter < @end }
+pub fn Span.overlaps(self, other: Span) -> Bool { @start < other.end and other.start < @end }
 pub fn Span.length(self) -> Int { @end - @start }
 
 // A kind only names and colors a rule. It has no say in who may park.

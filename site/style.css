@@ -151,7 +151,7 @@ dialog.editor { width: 52rem }
 .result summary, .was summary { padding-block: .25rem; color: var(--muted-foreground); width: fit-content; gap: .5rem }
 .result h3 a { color: inherit; text-decoration: none }
 .offers:empty { display: none }
-.result li small { white-space: normal }  /* The look would cut off a long time to move by. */
+.result li small { white-space: normal; overflow-wrap: anywhere }  /* The look would cut off a long time to move by, or a note. */
 .stay .answers { border-radius: 4px; background: color-mix(in srgb, var(--bare-curb) 35%, transparent) }
 .stay .answers .forbidden { --kind: #c62828 }
 .stay .answers .forbidden b { color: white }

@@ -6,7 +6,7 @@ import ../share/counting { Visit }
 import ../share/notes
 import ../share/parking { Answer }
 import ../share/restriction { Restriction, Span }
-import ../share/stay { Spot, Stay }
+import ../share/stay { Spot }
 import ../share/street { Details, Length }
 import ./access
 import ./london
@@ -64,7 +64,7 @@ export query find(
 
   claim if succeeds and result.outcome is :found(found) {
     every street in found.streets {
-      for_driver(db, street.id, result.permit, london.visit(result.stay), left) == street
+      street.is_as_found(db, result.permit, london.visit(result.stay), left)
     }
   }
 
@@ -79,7 +79,9 @@ export query find(
   // The harm to avoid is a fine for staying put, on being offered the curb that the car is on.
   claim if succeeds and result.outcome is :found(found) and user is some(driver) {
     every stay in stays.stays_of(db, driver.id) {
-      if leaving == stay.spot() and stay.start <= result.now { not found.offers_any_of(stay) }
+      if leaving == stay.spot() and stay.start <= result.now {
+        every street in found.streets { not street.offers_any_of(stay.spot()) }
+      }
     }
   }
 
@@ -172,8 +174,24 @@ pub fn mistake_in(db: State, permit: Str?, stay: Period, now: Minute) -> Text? {
 fn on_streets(db: State, permit: Str?, visit: Visit, name: Str, left: Spot?) -> Found {
   claim every street in result.streets {
     street.is_true_to(db, permit, visit, meters_on(street.id, left))
+      and notes.are_given(street.answers, db.published(street.id).values(), visit)
   }
 
+  claim every street in result.streets { street.is_as_found(db, permit, visit, left) }
+  claim if left is some(spot) {
+    every street in result.streets { not street.offers_any_of(spot) }
+  }
+
+  claim result.is_complete(db, name)
+
+  // Notes take time to find, so only the streets that are shown get them.
+  found = best_streets(db, permit, visit, name, left)
+  shown = found.streets.map(it => it.with_notes(db.published(it.id).values(), visit))
+  prove every i in 0..shown.size { shown[i].id == found.streets[i].id }
+  Found { ..found, streets: shown }
+}
+
+fn best_streets(db: State, permit: Str?, visit: Visit, name: Str, left: Spot?) -> Found {
   claim every street in result.streets { for_driver(db, street.id, permit, visit, left) == street }
   claim result.is_complete(db, name)
 
@@ -196,6 +214,8 @@ pub fn for_driver(db: State, id: Str, permit: Str?, visit: Visit, left: Spot?) -
   claim if result is some(it) {
     it.id == id and it.is_true_to(db, permit, visit, meters_on(id, left))
   }
+
+  claim if result is some(it) and left is some(spot) { not it.offers_any_of(spot) }
 
   var street = try on_street(db, id, permit, visit)
   if meters_on(id, left) is some(span) { street.answers = parking.leaving(street.answers, span) }
@@ -221,6 +241,11 @@ pub fn StreetAnswers.of(
   StreetAnswers { id, details: street.details, length: street.length, answers }
 }
 
+// This comes last, once the answers have been cut to their meters.
+pub fn StreetAnswers.with_notes(self, restrictions: [Restriction], visit: Visit) -> StreetAnswers {
+  StreetAnswers { ..self, answers: notes.added_to(@answers, restrictions, visit) }
+}
+
 pub spec fn is_in_guide(db: State, id: Str) -> Bool {
   db.plans.row(id) is not none and db.streets.row(id)?.details.is_hidden == false
 }
@@ -242,6 +267,18 @@ pub spec fn StreetAnswers.is_true_to(
     and parking.are_true(@answers, plan.restrictions.values(), permit, visit, left)
 }
 
+// A street's answers are exactly these, whichever other streets are searched.
+spec fn StreetAnswers.is_as_found(
+  self,
+  db: State,
+  permit: Str?,
+  visit: Visit,
+  left: Spot?,
+) -> Bool {
+  for_driver(db, @id, permit, visit, left) is some(it)
+    and it.with_notes(db.published(@id).values(), visit) == self
+}
+
 // A street with that name is only left out if it isn't in the guide, or if 20 others are shown.
 spec fn Found.is_complete(self, db: State, name: Str) -> Bool {
   @streets.size == 20 or every id: Text {
@@ -251,10 +288,7 @@ spec fn Found.is_complete(self, db: State, name: Str) -> Bool {
   }
 }
 
-spec fn Found.offers_any_of(self, stay: Stay) -> Bool {
-  any street in @streets {
-    street.id == stay.street_id and any it in street.answers {
-      it.verdict is :offered(_) and it.span.start < stay.span.end and stay.span.start < it.span.end
-    }
-  }
+spec fn StreetAnswers.offers_any_of(self, spot: Spot) -> Bool {
+  @id == spot.street_id
+    and any it in @answers { it.verdict is :offered(_) and it.span.overlaps(spot.span) }
 }

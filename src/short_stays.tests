@@ -244,9 +244,10 @@ fn told(permit: Str, from: Minute, to: Minute, meter: Int = 10) -> List<Text> {
 }
 
 const no_return = "“No return within 1 hour”"
+const bay_note = "{no_return} · 10–60 m, Mon–Fri, 08:30–18:30"
 
 fn offered_until(time: Str) -> List<Text> {
-  ["Offered 10–60 m", "Move by {time} (limit of 2 hours)", no_return]
+  ["Offered 10–60 m", "Move by {time} (limit of 2 hours)", bay_note]
 }
 
 fn over_at(time: Str) -> List<Text> {
@@ -285,7 +286,7 @@ test "a stay may last exactly the limit, which is counted only in the bay's hour
     }
 
     expect told("R1", march(8, "10:00"), march(8, "17:00"), meter: 0)
-      == ["Offered 0–80 m", "No need to move for a week afterward"]
+      == ["Offered 0–80 m", "No need to move for a week afterward", bay_note]
   })
 }
 
@@ -308,17 +309,18 @@ test "the count goes on from one limit to another, and only unlimited hours rest
       "Over the limit of 30 minutes on Mon 8 Mar, 11:30. {no_return}",
       "Offered 20–30 m",
       "Move by Mon 8 Mar, 16:00 (limit of 2 hours)",
-      no_return,
+      bay_note,
       "Refused 30–40 m",
       "Over the limit of 30 minutes on Mon 8 Mar, 12:00.",
       "Offered 40–50 m",
       "Move by Mon 8 Mar, 12:45 (Loading only)",
+      bay_note,
       "Offered 50–60 m",
       "Move by Mon 8 Mar, 13:00 (limit of 2 hours)",
-      no_return,
+      bay_note,
     ]
     expect told("R1", from, to, meter: 30)
-      == ["Offered 30–40 m", "Move by Mon 8 Mar, 12:30 (limit of 30 minutes)"]
+      == ["Offered 30–40 m", "Move by Mon 8 Mar, 12:30 (limit of 30 minutes)", bay_note]
   })
 }
 
@@ -376,7 +378,7 @@ test "a saved stay that's under way is counted from its arrival, by the rules no
     wait(7 * 24h + 2h + 30m)
     tab = signed_in("ann").open_tab("/stays")
     expect tab.texts(css(stay_says))
-      == ["Allowed", "Move by Mon 8 Mar, 12:00 (limit of 2 hours)", no_return]
+      == ["Allowed", "Move by Mon 8 Mar, 12:00 (limit of 2 hours)", bay_note]
     office.manager.send(Server.review.publish(office.seen(id)))
     wait(2s)
     expect tab.texts(css(stay_says))

@@ -159,12 +159,13 @@ fn checked(db: State, stay: Stay, now: Minute) -> CheckedStay {
   rest = london.rest_of_visit(stay.period(), now)
   var street = search.on_street(db, stay.street_id, stay.permit, rest)
     else return CheckedStay { stay, street: none, is_allowed: false, clock_change: none }
-  street.answers = parking.within(street.answers, stay.span)
+  published = db.published(stay.street_id).values()
+  street.answers = notes.added_to(parking.within(street.answers, stay.span), published, rest)
   proof parking.all_meters_are_offered_just_if_allowed(
     street.answers,
     stay.span,
     street.length.clamp(stay.span.start, stay.span.end),
-    db.published(stay.street_id).values(),
+    published,
     stay.permit,
     rest,
   )

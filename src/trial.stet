@@ -56,7 +56,10 @@ export query find(
   published = db.published(saved.street_id)
   proposed = changes.apply(published, saved.changes).values()
   var tried = search.answer(User.of_staff(staff), db, now, choice, start, end, (permit, visit) => {
-    Found.of([StreetAnswers.of(saved.street_id, street, proposed, permit, visit)])
+    Found.of([
+      StreetAnswers.of(saved.street_id, street, proposed, permit, visit)
+        .with_notes(proposed, visit),
+    ])
   })
 
   if changes.any_clash(published, saved.changes) { tried.outcome = :mistake(clash_message) }
@@ -71,7 +74,9 @@ spec fn is_true_to(it: StreetAnswers, db: State, saved: Draft, asked: Search) ->
     and db.streets.row(it.id) is some(street)
     and it.details == street.details
     and it.length == street.length
-    and it == StreetAnswers.of(it.id, street, proposed, asked.permit, london.visit(asked.stay))
+    and it
+      == StreetAnswers.of(it.id, street, proposed, asked.permit, london.visit(asked.stay))
+        .with_notes(proposed, london.visit(asked.stay))
     and parking.tile(it.answers, 0, street.length)
     and parking.are_true(it.answers, proposed, asked.permit, london.visit(asked.stay), none)
     and notes.are_given(it.answers, proposed, london.visit(asked.stay))
@@ -109,7 +114,7 @@ pub fn drivers_get_what_was_tried(
       street = tried.streets[0]
       prove if search.for_driver(db, street.id, real.permit, london.visit(real.stay), none)
           is some(it) {
-        it == street
+        it.with_notes(db.published(street.id).values(), london.visit(real.stay)) == street
       }
 
       proof_only(found.streets.all(it => it.id != street.id or it == street))

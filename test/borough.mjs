@@ -1,8 +1,8 @@
 // Publishes 500 ordinary streets and one that's as long and as crowded as a street can be. Then it
 // checks that a visitor's longest texts cost no more than with one street, and checks a 31-day
 // search, before and after the server is killed. The longest street's limits have to be counted
-// through all of that, and through a night when the clocks go back. Last, it tries that search
-// against a draft that would double such a street's restrictions.
+// through all of that, and through a night when the clocks go back. Every restriction has a note.
+// Last, it tries that search against a draft that would double such a street's restrictions.
 import assert from "node:assert/strict";
 import { call, draft, kill, publish, start, submitAndPublish, withServer } from "./server.mjs";
 
@@ -12,7 +12,7 @@ const everyDay = ["monday", "tuesday", "wednesday", "thursday", "friday", "satur
 function restriction(start, end, number, allows) {
   const minute = String(number).padStart(2, "0");
   const schedule = { days: everyDay, starts: `07:${minute}:00`, ends: `18:${minute}:00` };
-  const rule = { kind: "permit_bay", note: "", priority: number + 1, schedule, allows };
+  const rule = { kind: "permit_bay", note: `Note ${number}`, priority: number + 1, schedule, allows };
   return { span: { start, end }, rule };
 }
 
@@ -29,6 +29,7 @@ async function checkSearch() {
   console.log(`The search took ${Math.round(performance.now() - began)} ms.`);
   assert.deepEqual([found.searched, found.meters], [501, 500 * 190 + 5_000]);
   assert.equal(found.streets[0].details.name, "Long Road");
+  assert.deepEqual(found.streets[0].answers.map(it => it.notes.length), [60]);
 }
 
 // Each text that a visitor can send to a query, as long as a request can hold.

@@ -3,8 +3,10 @@ import icons { Icon }
 import widgets/toasts
 import ../../share/clock { CalendarMinute, ClockChange, Day }
 import ../../share/counting { Refusal }
+import ../../share/notes
 import ../../share/parking { Answer }
 import ../../share/permit { PermitCode }
+import ../../share/restriction { Restriction }
 import ../../share/stay { Stay }
 import ../../src/search { Search, StreetAnswers }
 import ../../src/stays
@@ -47,7 +49,12 @@ pub view StreetResult(
               permit={search.permit}
               is_published={is_published}
             />
-            <Deadline move_by={move_by} change={search.clock_change} today={@today}/>
+            <Terms
+              move_by={move_by}
+              noted={answer.notes}
+              change={search.clock_change}
+              today={@today}
+            />
           </div>
           if saved is some(stays) and stay_for(street, answer, search) is some(stay) {
             <SaveButton stay={stay} name={street.details.name} is_saved={stays.has(stay)}/>
@@ -152,8 +159,11 @@ view Refusals(street: StreetAnswers, permit: Str?, today: Day, is_published: Boo
   </details>
 }
 
-// A limit's note is shown too, since that's where a charge or a "no return" time is.
-pub view Deadline(move_by: read Refusal?, change: ClockChange?, today: Day) {
+// When to move, and the notes, since that's where a charge or a "no return" time is.
+pub view Terms(move_by: read Refusal?, noted: [Restriction], change: ClockChange?, today: Day) {
+  // A limit's note goes next to its time to move by.
+  live in_order = noted.sorted_by(it => (not notes.is_limit_of(it, move_by), it.span.start))
+
   if move_by is some(refusal) {
     cause: Text = if refusal.limit is some(limit) {
       "limit of {words.limit(limit)}"
@@ -161,11 +171,11 @@ pub view Deadline(move_by: read Refusal?, change: ClockChange?, today: Day) {
       refusal.rule.kind.label
     }
     <small>"Move by {words.time_to_move(refusal.minute, change, today)} ({cause})"</small>
-    if refusal.limit is not none and not refusal.rule.note.is_empty() {
-      <small>"“{refusal.rule.note}”"</small>
-    }
   } else {
     <small>"No need to move for a week afterward"</small>
+  }
+  for i, it in @in_order key i {
+    <small>"“{it.rule.note}” · {words.span(it.span)}, {words.schedule(it.rule.schedule)}"</small>
   }
 }
 

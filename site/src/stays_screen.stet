@@ -5,7 +5,7 @@ import ../../share/clock { Minute, Period }
 import ../../share/permit { PermitCode }
 import ../../src/permits
 import ../../src/stays { CheckedStay }
-import ./answers { AnswerBar, Deadline, Place }
+import ./answers { AnswerBar, Place, Terms }
 import ./layout { Narrow }
 import ./search_form
 import ./week { PermitOptions }
@@ -73,8 +73,9 @@ view StayCard(checked: CheckedStay, now: Minute) {
             <div>
               <Place street={street} answer={answer} permit={@stay.permit}/>
               match answer.verdict {
-                :offered(move_by) => <Deadline
+                :offered(move_by) => <Terms
                   move_by={move_by}
+                  noted={answer.notes}
                   change={checked.clock_change}
                   today={@today}
                 />

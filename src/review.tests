@@ -366,9 +366,9 @@ test "a manager doesn't send back a draft that was put right while they were rea
   })
 }
 
-type Decision = submit | take_back | send_back | discard | publish
+pub type Decision = submit | take_back | send_back | discard | publish
 
-fn decide(tab: BrowserTab, decision: Decision) {
+pub fn decide(tab: BrowserTab, decision: Decision) {
   match decision {
     :submit => tab.click("Submit for review")
     :take_back => tab.click("Take back")

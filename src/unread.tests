@@ -7,7 +7,7 @@ import ./drafts
 import ./main { play }
 import ./office { Office, open_office, usual_rules }
 import ./people { invited }
-import ./review
+import ./review { Decision, decide }
 import ./search { offered }
 import ./streets
 import ../share/street { Details, Label }
@@ -327,5 +327,54 @@ test "a link that's given up before its screen comes doesn't count as leaving th
     happen(office, id, :add)
     office.submit(id)
     expect not publishes(office, tab, id)
+  })
+}
+
+// Whether the decision is made. If it isn't, they have to be told why.
+fn decides(office: Office, tab: BrowserTab, id: Str, decision: Decision) -> Bool {
+  wait(3s)
+  before = office.seen(id).value
+  decide(tab, decision)
+  is_made = (office.seen(id).value != before) catch _ { true }
+  if not is_made {
+    expect tab.screen().contains("this has changed since you opened it")
+  }
+
+  is_made
+}
+
+// The author adds a restriction, and leaves the draft at the stage that it was at.
+fn amend(office: Office, id: Str) {
+  is_submitted = office.officer.send(Server.drafts.one(id)).summary.status == :submitted
+  if is_submitted {
+    office.officer.send(Server.review.take_back(office.seen(id)))
+  }
+
+  happen(office, id, :add)
+  if is_submitted { office.submit(id) }
+  wait(3s)
+}
+
+type Amended = not_at_all | before_leaving | while_away
+
+test "a manager who tries a search is stopped once from discarding or sending back new work" {
+  set_time_limit(2m)
+  play(() => {
+    office = open_office()
+    id = office.draft("First rules", usual_rules())
+    (decision, amended): (Decision, Amended) = (each(:discard, :send_back), each(Amended.all))
+    if decision == :send_back { office.submit(id) }
+    tab = office.manager.open_tab("/drafts/{id}")
+    if amended == :before_leaving { amend(office, id) }
+    tab.click("Try a search")
+    if amended == :while_away { amend(office, id) }
+    tab.click("Back to the draft")
+
+    if amended != :not_at_all {
+      expect not decides(office, tab, id, decision)
+      expect office.manager.send(Server.drafts.one(id)).changes.size == 3
+    }
+
+    expect decides(office, tab, id, decision)
   })
 }

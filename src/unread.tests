@@ -74,7 +74,7 @@ test "a first submission doesn't stop a manager" {
   })
 }
 
-fn add_a_suspension(tab: BrowserTab) {
+pub fn add_a_suspension(tab: BrowserTab) {
   tab.click("Add a restriction")
   tab.type("Kind", "Suspension")
   tab.click("Add to draft")
@@ -93,7 +93,7 @@ test "a manager's own edits don't stop them" {
 }
 
 // What someone else does while the manager has the draft open.
-table Event          | is_a_change: Bool {
+pub table Event | is_a_change: Bool {
   nothing            | false
   save_as_it_was     | false
   work_elsewhere     | false
@@ -109,7 +109,7 @@ table Event          | is_a_change: Bool {
 }
 
 // `office` has the people who do it, and the draft is with its author.
-fn happen(office: Office, id: Str, event: Event) {
+pub fn happen(office: Office, id: Str, event: Event) {
   author = office.officer
   added = author.send(Server.drafts.one(id)).changes
   (bay_id, bay) = (added.keys()[0], usual_rules()[0])
@@ -331,13 +331,13 @@ test "a link that's given up before its screen comes doesn't count as leaving th
 }
 
 // Whether the decision is made. If it isn't, they have to be told why.
-fn decides(office: Office, tab: BrowserTab, id: Str, decision: Decision) -> Bool {
+pub fn decides(office: Office, tab: BrowserTab, id: Str, decision: Decision) -> Bool {
   wait(3s)
   before = office.seen(id).value
   decide(tab, decision)
   is_made = (office.seen(id).value != before) catch _ { true }
   if not is_made {
-    expect tab.screen().contains("this has changed since you opened it")
+    expect tab.has_text(role(:alert), "this has changed since you opened it")
   }
 
   is_made

@@ -57,6 +57,8 @@
   since, they're asked to look again. So is anyone who makes any other decision about a draft.
 - A manager never publishes a change that someone else made while the draft was open on their screen
   without first being told.
+- Trying a search never loses a warning about a draft. Every decision is stopped just as it would
+  have been on the draft's own screen.
 - Publishing a draft never overwrites a change to a restriction that its author hasn't seen.
 - Only its author changes what a draft says, and not while it's waiting for a manager. An edit that's
   accepted is never dropped.
@@ -105,8 +107,12 @@
   if the change has already stopped another decision, or has been undone, apart from a street's
   details that were put back before the screen showed them. A draft that someone else takes back and
   submits again stops them too. A first submission doesn't, and nor do their own edits on that
-  screen. A draft stays open while they try a search against it. Reloading the page counts as opening
-  it afresh.
+  screen.
+- Any decision is also stopped once by a save of an open draft from anywhere but that tab, or a change
+  to its street. One stop serves for all of them, apart from Publish as above. A change doesn't stop
+  the Submit, Take back or Publish button that it has brought for the first time.
+- A draft stays open while a search is tried against it. Going anywhere else, or reloading, opens it
+  afresh. If Back then shows it out of date for over two seconds, the update counts as a change.
 - A hidden street's drafts can still be published, and each says that residents won't get its rules.
 - Two drafts for one street can both be published, unless they change the same restriction. Then the
   later one's author has to undo that change, and may make it again.

@@ -1,5 +1,7 @@
 // A draft's way to the street: its author submits it, and a manager publishes it or sends it back.
-// Each step names the version that the person saw, and is refused if that's out of date.
+// Each step names the version that the person saw, and is refused if that's out of date. It's also
+// refused with `has_unread_change`, which the page sets if it has drawn a change that they haven't
+// been told of.
 import calls { Seen }
 import server/backend { Staff, Tx }
 import ../share/changes
@@ -9,18 +11,29 @@ import ./drafts { Version }
 import ./roles { Role }
 import ./state { Plan, State, most_restrictions }
 
-// The page stops other decisions with the same words.
 const unread_message =
   "That wasn't saved, because this has changed since you opened it. Please check it and try again."
 
-export mutation submit(staff: Staff, edit db: State, edit tx: Tx, seen: Seen<Version>) {
-  saved = as_seen(db, staff, tx, seen, :submit)
+export mutation submit(
+  staff: Staff,
+  edit db: State,
+  edit tx: Tx,
+  seen: Seen<Version>,
+  has_unread_change: Bool = false,
+) {
+  saved = as_seen(db, staff, tx, seen, has_unread_change, :submit)
   check_publishable(db, saved)
   db.save_draft(seen.value.id, Draft { ..saved, stage: :submitted }, tx.now)
 }
 
-export mutation take_back(staff: Staff, edit db: State, edit tx: Tx, seen: Seen<Version>) {
-  saved = as_seen(db, staff, tx, seen, :take_back)
+export mutation take_back(
+  staff: Staff,
+  edit db: State,
+  edit tx: Tx,
+  seen: Seen<Version>,
+  has_unread_change: Bool = false,
+) {
+  saved = as_seen(db, staff, tx, seen, has_unread_change, :take_back)
   db.save_draft(seen.value.id, Draft { ..saved, stage: :drafting }, tx.now)
 }
 
@@ -30,18 +43,23 @@ export mutation send_back(
   edit tx: Tx,
   seen: Seen<Version>,
   reason: Reason,
+  has_unread_change: Bool = false,
 ) {
-  saved = as_seen(db, staff, tx, seen, :send_back)
+  saved = as_seen(db, staff, tx, seen, has_unread_change, :send_back)
   db.save_draft(seen.value.id, Draft { ..saved, stage: :sent_back(reason) }, tx.now)
 }
 
-export mutation discard(staff: Staff, edit db: State, edit tx: Tx, seen: Seen<Version>) {
-  _ = as_seen(db, staff, tx, seen, :discard)
+export mutation discard(
+  staff: Staff,
+  edit db: State,
+  edit tx: Tx,
+  seen: Seen<Version>,
+  has_unread_change: Bool = false,
+) {
+  _ = as_seen(db, staff, tx, seen, has_unread_change, :discard)
   db.drafts.remove(seen.value.id)
 }
 
-// The page sets `has_unread_change` if it has drawn someone else's change that the manager hasn't
-// been told of.
 export mutation publish(
   staff: Staff,
   edit db: State,
@@ -62,11 +80,7 @@ export mutation publish(
   }
 
   id = seen.value.id
-  saved = as_seen(db, staff, tx, seen, :publish)
-  if has_unread_change {
-    fail calls.invalid(unread_message).with_code("changed_elsewhere")
-  }
-
+  saved = as_seen(db, staff, tx, seen, has_unread_change, :publish)
   check_publishable(db, saved)
 
   replaced = db.published(saved.street_id)
@@ -89,12 +103,24 @@ spec fn is_ready(db: State, version: Version) -> Bool {
     and changes.apply(published, saved.changes).size <= 60
 }
 
-fn as_seen(db: State, staff: Staff, tx: Tx, seen: Seen<Version>, action: DraftAction) -> Draft {
+fn as_seen(
+  db: State,
+  staff: Staff,
+  tx: Tx,
+  seen: Seen<Version>,
+  has_unread_change: Bool,
+  action: DraftAction,
+) -> Draft {
   saved = access.draft_for(db, staff, tx, seen.value.id, action)
   seen.check_unchanged(
     drafts.version_of(db, seen.value.id, saved),
     message: "This draft or its street has changed since you saw it. Look it over, and try again.",
   )
+
+  if has_unread_change {
+    fail calls.invalid(unread_message).with_code("changed_elsewhere")
+  }
+
   saved
 }
 

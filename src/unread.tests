@@ -93,7 +93,7 @@ test "a manager's own edits don't stop them" {
 }
 
 // What someone else does while the manager has the draft open.
-pub table Event | is_a_change: Bool {
+pub table Event      | is_a_change: Bool {
   nothing            | false
   save_as_it_was     | false
   work_elsewhere     | false
@@ -212,8 +212,8 @@ test "a manager's own work on a draft doesn't hide someone else's change to its 
     }
 
     wait(3s)
-    tab.click("Submit for review")
-    if not tab.is_visible("Publish") { tab.click("Submit for review") }
+    expect not decides(office, tab, id, :submit)
+    expect decides(office, tab, id, :submit)
     expect not publishes(office, tab, id)
     expect publishes(office, tab, id)
   })
@@ -375,6 +375,58 @@ test "a manager who tries a search is stopped once from discarding or sending ba
       expect office.manager.send(Server.drafts.one(id)).changes.size == 3
     }
 
+    expect decides(office, tab, id, decision)
+  })
+}
+
+// Each of an author's ways to edit a draft on its screen. Two of them save it as it was.
+const own_edits: List<List<Str>> = [
+  ["Add a restriction", "Add to draft"],
+  ["Change Loading only, 30–40 m", "Save to draft"],
+  ["Remove Loading only, 30–40 m", "Remove"],
+  ["Undo Suspension, 0–9 m"],
+  ["More", "Rename", "Save"],
+]
+
+test "an author's own edit neither stops their decision nor hides a change from another screen" {
+  set_time_limit(2m)
+  play(() => {
+    office = open_office()
+    office.publish([covering(0, 9, suspension())])
+    id = office.draft("First rules", usual_rules())
+    (old_id, old_rule) =
+      office.officer.send(Server.drafts.one(id)).base.map((k, v) => (copy k, copy v))[0]
+    office.officer.send(Server.drafting.remove_restriction(id, old_id, Seen.of(old_rule)))
+    tab = office.officer.open_tab("/drafts/{id}")
+    is_amended = each(false, true)
+    if is_amended { amend(office, id) }
+    for label in own_edits[each(0..own_edits.size)] {
+      if label == "Add to draft" { tab.type("Kind", "Suspension") }
+      tab.click(label)
+    }
+
+    if is_amended { expect not decides(office, tab, id, :submit) }
+    expect decides(office, tab, id, :submit)
+  })
+}
+
+test "going back to a draft from the list opens it afresh, unless it stays out of date a while" {
+  set_time_limit(2m)
+  play(() => {
+    office = open_office()
+    id = office.draft("First rules", usual_rules())
+    office.submit(id)
+    tab = office.manager.open_tab("/drafts/{id}")
+    tab.click(css(`nav a[href="/drafts"]`))
+    amend(office, id)
+    (is_slow, decision): (Bool, Decision) =
+      (each(false, true), each(:discard, :send_back, :publish))
+    if is_slow { tab.set_network(:offline) }
+    tab.back()
+    wait(10s)
+    tab.set_network(:ok)
+    wait(1m)
+    if is_slow { expect not decides(office, tab, id, decision) }
     expect decides(office, tab, id, decision)
   })
 }

@@ -1,11 +1,11 @@
 // The steps that someone may take with a draft. The server says which those are.
-import calls { Seen }
 import editing { Draft }
 import icons { Icon }
 import router
 import widgets/dialog
 import widgets/menus
 import widgets/toasts
+import ../../src/draft { Reason }
 import ../../src/drafting
 import ../../src/drafts { ShownDraft, Summary, Version }
 import ../../src/review
@@ -15,10 +15,25 @@ import ./unread
 const unseen = "Residents won't get these rules while the street is hidden."
 
 pub view DraftButtons(draft: ShownDraft) {
-  live decision = calls.deciding_on(draft.version)
-  live watch = unread.watching(draft)
+  live _watch = unread.watching(draft)
   var is_retitling = false
   var is_sending_back = false
+
+  fn submit() {
+    await unread.decide(
+      draft.version,
+      :submit,
+      (seen, is_stopped) => await Server.review.submit(seen, has_unread_change: is_stopped),
+    )
+  }
+
+  fn take_back() {
+    await unread.decide(
+      draft.version,
+      :take_back,
+      (seen, is_stopped) => await Server.review.take_back(seen, has_unread_change: is_stopped),
+    )
+  }
 
   fn publish() {
     is_hidden = draft.street.details.is_hidden
@@ -31,11 +46,11 @@ pub view DraftButtons(draft: ShownDraft) {
       return
     }
 
-    // The server does the refusing, so that one try settles both `decision` and `watch`.
-    await Server.review.publish(@decision.seen, @watch.has_unread_change) catch refusal {
-      if refusal.code == "changed_elsewhere" { await @watch.mark_told() }
-      fail refusal
-    }
+    await unread.decide(
+      draft.version,
+      :publish,
+      (seen, is_stopped) => await Server.review.publish(seen, has_unread_change: is_stopped),
+    )
 
     outcome = if is_hidden { unseen } else { "Residents now get these rules." }
     toasts.show("Published. {outcome}", kind: :success)
@@ -52,7 +67,11 @@ pub view DraftButtons(draft: ShownDraft) {
       return
     }
 
-    await Server.review.discard(@decision.seen)
+    await unread.decide(
+      draft.version,
+      :discard,
+      (seen, is_stopped) => await Server.review.discard(seen, has_unread_change: is_stopped),
+    )
     router.replace("/drafts")
   }
 
@@ -72,15 +91,13 @@ pub view DraftButtons(draft: ShownDraft) {
       </a>
     }
     if draft.actions.has(:take_back) {
-      <button on.click={await Server.review.take_back(@decision.seen)}>"Take back"</button>
+      <button on.click={await take_back()}>"Take back"</button>
     }
     if draft.actions.has(:send_back) {
       <button on.click={@is_sending_back = true}>"Send back"</button>
     }
     if draft.actions.has(:submit) {
-      <button class="primary" on.click={await Server.review.submit(@decision.seen)}>
-        "Submit for review"
-      </button>
+      <button class="primary" on.click={await submit()}>"Submit for review"</button>
     }
     if draft.actions.has(:publish) {
       <button class="primary" on.click={await publish()}>"Publish"</button>
@@ -90,11 +107,7 @@ pub view DraftButtons(draft: ShownDraft) {
     <RetitleDialog summary={draft.summary} on.close={@is_retitling = false}/>
   }
   if @is_sending_back {
-    <SendBackDialog
-      author={draft.summary.author}
-      seen={@decision.seen}
-      on.close={@is_sending_back = false}
-    />
+    <SendBackDialog author={draft.summary.author} version={draft.version} on.close={@is_sending_back = false}/>
   }
 }
 
@@ -107,6 +120,7 @@ view RetitleDialog(summary: Summary, on.close) {
       key={summary.id}
       on.submit={
         await Server.drafting.retitle(summary.id, form)
+        await unread.count_own_save()
         await on.close()
       }
     >
@@ -120,12 +134,23 @@ view RetitleDialog(summary: Summary, on.close) {
   </dialog.Dialog>
 }
 
-// It's given `seen`, since a decision that began here would miss a change from before it opened.
-view SendBackDialog(author: Str, seen: Seen<Version>, on.close) {
+view SendBackDialog(author: Str, version: Version, on.close) {
+  fn send_back(reason: Reason) {
+    await unread.decide(
+      version,
+      :send_back,
+      (seen, is_stopped) => await Server.review.send_back(
+        seen,
+        reason,
+        has_unread_change: is_stopped,
+      ),
+    )
+  }
+
   <dialog.Dialog aria-label="Send the draft back" on.close={on.close()}>
     <form
       on.submit={
-        await Server.review.send_back(seen, form)
+        await send_back(form)
         await on.close()
       }
     >

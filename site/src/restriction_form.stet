@@ -12,6 +12,7 @@ import ../../src/drafting
 import ../../src/drafts { ShownDraft }
 import ./comparison { BeforeAndAfter }
 import ./layout { Field }
+import ./unread
 
 // A new restriction starts out as resident hours along the whole street.
 fn suggest(edit new: Draft<Restriction>, length: Length) {
@@ -74,6 +75,7 @@ pub view AddDialog(draft: ShownDraft, permits: [Permit], on.close) {
       key={draft.summary.id}
       on.submit={
         await Server.drafting.add_restriction(draft.summary.id, form)
+        await unread.count_own_save()
         await on.close()
       }
     >
@@ -103,6 +105,7 @@ pub view ChangeDialog(
       key={id}
       on.submit={
         await Server.drafting.change_restriction(draft.summary.id, id, form)
+        await unread.count_own_save()
         await on.close()
       }
     >

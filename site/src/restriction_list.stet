@@ -12,6 +12,7 @@ import ../../src/drafts { ShownDraft }
 import ./restriction_form { AddDialog, ChangeDialog }
 import ./sign { Sign }
 import ./words
+import ./unread
 
 type Fate = kept | added | changed | removed
 
@@ -147,12 +148,14 @@ view RowButtons(draft_id: Text, row: Row, change: read Change?, on.change) {
   fn undo() {
     if await may_go_ahead("Undo your change to {@name}?", "Undo") {
       await Server.drafting.undo(draft_id, row.id, change)
+      await unread.count_own_save()
     }
   }
 
   fn remove() {
     if await may_go_ahead("Remove {@name}?", "Remove") {
       await Server.drafting.remove_restriction(draft_id, row.id, @decision.seen)
+      await unread.count_own_save()
     }
   }
 

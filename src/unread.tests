@@ -430,3 +430,43 @@ test "going back to a draft from the list opens it afresh, unless it stays out o
     expect decides(office, tab, id, decision)
   })
 }
+
+test "a manager who looks at the street is stopped once if the draft has changed" {
+  set_time_limit(2m)
+  play(() => {
+    office = open_office()
+    id = office.draft("First rules", usual_rules())
+    office.submit(id)
+    (decision, amended): (Decision, Amended) = (each(:publish, :discard), each(Amended.all))
+    tab = office.manager.open_tab("/drafts/{id}")
+    if amended == :before_leaving { amend(office, id) }
+    tab.click("Amwell Street, West side")
+    if amended == :while_away { amend(office, id) }
+    tab.back()
+
+    if amended != :not_at_all { expect not decides(office, tab, id, decision) }
+    expect decides(office, tab, id, decision)
+  })
+}
+
+test "a manager who goes on from the street to anywhere else, or reloads, opens the draft afresh" {
+  set_time_limit(2m)
+  play(() => {
+    office = open_office()
+    id = office.draft("First rules", usual_rules())
+    office.submit(id)
+    tab = office.manager.open_tab("/drafts/{id}")
+    amend(office, id)
+    tab.click("Amwell Street, West side")
+    elsewhere = each(css(`nav a[href="/drafts"]`), "Edit details", "Streets", "")
+    if elsewhere == "" {
+      tab.reload()
+    } else {
+      tab.click(elsewhere)
+      tab.back()
+    }
+
+    tab.click("First rules")
+    expect decides(office, tab, id, each(:publish, :discard))
+  })
+}

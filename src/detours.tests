@@ -1,5 +1,5 @@
 // A draft stays open during a detour, so its decisions are stopped just as if there had been none.
-import test_tabs { BrowserTab, role }
+import test_tabs { BrowserTab, css, role }
 import server/scenarios { wait }
 import ../share/street { Label }
 import ./drafts
@@ -15,7 +15,7 @@ with scenarios, test_tabs
 // What's done anywhere but on the screen that's watched, even if it's by the same person.
 type Elsewhere = edit_draft | submit | take_back | send_back | publish_another | rename_and_restore
 
-type Detour = try_a_search
+type Detour = try_a_search | look_at_street | street_from_a_search
 type Return = by_link | by_going_back
 type Step = elsewhere(Elsewhere) | edit_here | decide(Decision) | leave(Detour)
 
@@ -68,13 +68,17 @@ fn Desk.try_to(self, decision: Decision) -> Bool? {
 fn Desk.leave(self, detour: Detour) {
   match detour {
     :try_a_search => @tab.click("Try a search")
+    :look_at_street => @tab.click(css("main hgroup a"))
+    :street_from_a_search => for target in ["Try a search", css(".result h3 a")] {
+      @tab.click(target)
+    }
   }
 }
 
 fn Desk.come_back(self, how: Return) {
   match how {
-    :by_link => @tab.click("Back to the draft")
-    :by_going_back => @tab.back()
+    :by_link => @tab.click(css(`main a[href="/drafts/` + @id + `"]`))
+    :by_going_back => while @tab.address() != "/drafts/{@id}" { @tab.back() }
   }
 
   wait(3s)

@@ -57,8 +57,8 @@
   since, they're asked to look again. So is anyone who makes any other decision about a draft.
 - A manager never publishes a change that someone else made while the draft was open on their screen
   without first being told.
-- Trying a search never loses a warning about a draft. Every decision is stopped just as it would
-  have been on the draft's own screen.
+- Trying a search, or looking at the street, never loses a warning about a draft. Every decision is
+  stopped just as it would have been on the draft's own screen.
 - Publishing a draft never overwrites a change to a restriction that its author hasn't seen.
 - Only its author changes what a draft says, and not while it's waiting for a manager. An edit that's
   accepted is never dropped.
@@ -111,8 +111,9 @@
 - Any decision is also stopped once by a save of an open draft from anywhere but that tab, or a change
   to its street. One stop serves for all of them, apart from Publish as above. A change doesn't stop
   the Submit, Take back or Publish button that it has brought for the first time.
-- A draft stays open while a search is tried against it. Going anywhere else, or reloading, opens it
-  afresh. If Back then shows it out of date for over two seconds, the update counts as a change.
+- A draft stays open while a search is tried against it, or its street's screen is shown. Going
+  anywhere else, even to "Edit details", or reloading, opens it afresh. If Back then shows it out of
+  date for over two seconds, the update counts as a change.
 - A hidden street's drafts can still be published, and each says that residents won't get its rules.
 - Two drafts for one street can both be published, unless they change the same restriction. Then the
   later one's author has to undo that change, and may make it again.

@@ -53,7 +53,7 @@ The proofs take Stet's store and its calendar on trust. They also share two gaps
   - It has no clash, and leaves the street with at most 60 restrictions.
   - It changes something, or is the street's first.
   - Their screen doesn't report a change by someone else that they haven't been told of.
-- That the screen notices such a change is only tested (site/src/unread.stet). So is stopping any other decision about a draft that has changed, such as discarding it.
+- That the screen notices such a change is only tested (site/src/unread.stet). So is stopping any other decision about a draft that has changed, such as discarding it. src/detours.tests checks that trying a search, or looking at the street, makes no difference to which decisions are stopped.
 - Only a manager changes streets and permits, none is removed, and a street keeps its length. Nobody changes another's stays.
 
 The rules in src/rules.stet about how saved data may change are proved for every mutation, and are also checked as each is saved. They don't look at rows that an earlier release saved.

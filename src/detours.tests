@@ -126,12 +126,26 @@ test "every decision is stopped after a detour just if it would have been withou
   detour: Detour,
   while_away: Elsewhere?,
   how: Return,
+  decision: Decision,
 ) {
   set_time_limit(5m)
   play(() => {
     var steps: List<Step> = before + [:leave(detour)]
     if while_away is some(event) { steps.push(:elsewhere(event)) }
-    decision = each(Decision.all)
-    compare(is_own, is_submitted, steps + [:decide(decision), :decide(decision)], how)
+
+    // The draft may have no button for the decision that's drawn, but it can always be discarded.
+    steps.extend([:decide(decision), :decide(:discard), :decide(:discard)])
+    compare(is_own, is_submitted, steps, how)
+  })
+}
+
+test "a change that brings a button stops the same decisions after a detour" {
+  set_time_limit(5m)
+  play(() => {
+    (is_own, is_submitted, event): (Bool, Bool, Elsewhere) =
+      each((false, false, :submit), (true, true, :send_back))
+    decision: Decision = if is_own { :submit } else { each(:publish, :send_back) }
+    steps: List<Step> = [:leave(each(Detour.all)), :elsewhere(event), :decide(decision)]
+    compare(is_own, is_submitted, steps, each(Return.all))
   })
 }

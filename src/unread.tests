@@ -470,3 +470,15 @@ test "a manager who goes on from the street to anywhere else, or reloads, opens 
     expect decides(office, tab, id, each(:publish, :discard))
   })
 }
+
+test "a draft that's discarded while a manager looks at its street doesn't disturb them" {
+  play(() => {
+    office = open_office()
+    id = office.draft("First rules", usual_rules())
+    tab = office.manager.open_tab("/drafts/{id}")
+    tab.click("Amwell Street, West side")
+    office.officer.send(Server.review.discard(office.seen(id)))
+    wait(3s)
+    expect tab.texts(css("h1")) == ["Amwell Street"] and tab.texts(role(:alert)) == []
+  })
+}

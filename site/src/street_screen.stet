@@ -13,6 +13,7 @@ import ./curb { Curb, Legend, StretchBar }
 import ./drafts_screen { StartDraft, StreetDrafts }
 import ./layout { Wide }
 import ./sign { Sign }
+import ./unread
 import ./week { Week }
 import ./words
 
@@ -87,7 +88,10 @@ view StreetScreen(id: Text, edit meter: Int = 0, permit: Text?) at "/streets/{id
   if not @street.details.landmarks.is_empty() {
     <LandmarkList landmarks={@street.details.landmarks}/>
   }
-  if @is_staff { <StreetDrafts street_id={id}/> }
+  if @is_staff {
+    <StreetDrafts street_id={id}/>
+    <unread.FollowOpenDraft/>
+  }
 }
 
 view StreetHeading(street: ShownStreet) {

@@ -20,14 +20,15 @@ data OpenDraft {
   is_new: Bool,
 }
 
-// This outlasts a screen, since a draft stays open while a search is tried against it.
+// This outlasts a screen, since a draft stays open while a search is tried against it, or its
+// street is looked at.
 var open: OpenDraft? = none
 
 task forget_a_draft_that_was_left {
   restart on router.shown_url()
 
   edit it = @open else return
-  if is_at("/drafts/{it.drawn.summary.id}/try") {
+  if is_at("/drafts/{it.drawn.summary.id}/try") or is_at("/streets/{it.drawn.street.id}") {
     it.is_new = false
   } else if not is_at("/drafts/{it.drawn.summary.id}") {
     @open = none
@@ -40,7 +41,7 @@ pub helper watching(draft: ShownDraft) {
   // Back draws a screen's old result, and starts it over if there's a newer one. If that comes
   // before the old one could be read, it counts as opening the draft.
   task start_over {
-    if router.arrival == :back_forward and @open?.is_new == true { @open = none }
+    if router.arrival == :back_forward and @open?.is_new == true and is_at("/drafts/{draft.summary.id}") { @open = none }
     await sleep(2s)
     if edit @open is some(it) { it.is_new = false }
   }
@@ -54,6 +55,23 @@ pub helper watching(draft: ShownDraft) {
 
     if edit @open is some(it) { it.draw(draft) }
   }
+}
+
+// This draws nothing. It follows any open draft for a screen that doesn't show it, so that a change
+// is noticed even if it's undone before they return.
+pub view FollowOpenDraft() {
+  if @open?.drawn.summary.id is some(id) { <FetchAndWatch id={id}/> }
+}
+
+view FetchAndWatch(id: Text) {
+  live fetched = Server.drafts.one(id)
+
+  // Reading the failure keeps it off the screen. The draft says that it's gone if they return.
+  if @fetched.failure is none and @fetched is some(draft) { <Watch draft={draft}/> }
+}
+
+view Watch(draft: ShownDraft) {
+  live _watch = watching(draft)
 }
 
 fn OpenDraft.draw(edit self, draft: ShownDraft) {

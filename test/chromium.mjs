@@ -43,14 +43,17 @@ async function untilDrawn(selector) {
   }
 }
 
-// The [red, green, blue] of each pixel inside an element's edges.
-async function pixelsIn(png, selector) {
+// Rows of the [red, green, blue] of each pixel, from `inset` pixels inside an element's edges.
+async function rowsIn(png, selector, inset) {
   const picture = await createImageBitmap(new Blob([Uint8Array.from(atob(png), it => it.charCodeAt(0))]));
   const context = new OffscreenCanvas(picture.width, picture.height).getContext("2d");
   context.drawImage(picture, 0, 0);
   const { x, y, width, height } = document.querySelector(selector).getBoundingClientRect();
-  const { data } = context.getImageData(x + 2, y + 2, width - 4, height - 4);
-  return Array.from({ length: data.length / 4 }, (_, i) => [...data.slice(i * 4, i * 4 + 3)]);
+  const [left, top, right, bottom] = [x + inset, y + inset, x + width - inset, y + height - inset].map(Math.round);
+  return Array.from({ length: bottom - top }, (_, row) => {
+    const { data } = context.getImageData(left, top + row, right - left, 1);
+    return Array.from({ length: right - left }, (_, i) => [...data.slice(i * 4, i * 4 + 3)]);
+  });
 }
 
 export async function withTab(work) {
@@ -78,18 +81,23 @@ export async function withTab(work) {
     };
 
     // The window is tall enough that nothing has to be scrolled to.
-    await send("Emulation.setDeviceMetricsOverride", { width: 1_200, height: 1_600, deviceScaleFactor: 1, mobile: false });
+    const resize = width => send("Emulation.setDeviceMetricsOverride", { width, height: 2_400, deviceScaleFactor: 1, mobile: false });
+    const rows = async (selector, inset = 0) => {
+      await run(untilDrawn, selector);
+      return run(rowsIn, (await send("Page.captureScreenshot", {})).data, selector, inset);
+    };
+
+    await resize(1_200);
     await work({
+      resize,
+      rows,
+      pixels: async selector => (await rows(selector, 2)).flat(),
       async visit(url, cookies, scheme) {
         for (const [, name, value] of cookies.matchAll(/([^=; ]+)=([^;]*)/g)) {
           await send("Network.setCookie", { url, name, value });
         }
         await send("Emulation.setEmulatedMedia", { features: [{ name: "prefers-color-scheme", value: scheme }] });
         await send("Page.navigate", { url });
-      },
-      async pixels(selector) {
-        await run(untilDrawn, selector);
-        return run(pixelsIn, (await send("Page.captureScreenshot", {})).data, selector);
       },
     });
   } finally {

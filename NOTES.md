@@ -42,7 +42,9 @@
 - The time shown to move by is never later than the published rules allow.
 - Curb or hours where parking is forbidden, or would be lost, are never drawn in green. Offered,
   allowed and gained ones are. That covers answers, and not the stripes for kinds of restriction.
-- A drawing never leaves out a restriction that's still to come in force.
+- A drawing never leaves out a restriction that's still to come in force. Restrictions, refused meters,
+  and forbidden or lost hours get at least 3 pixels of their own color, over a neighbor if need be.
+  Where several would share those pixels, one will do.
 
 ### Drafts
 - A draft never affects residents' answers until a manager publishes it, and they can't read it.

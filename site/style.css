@@ -39,16 +39,30 @@ fieldset[name=code] { display: contents }
 /* The drawing of a street. */
 .curb { display: grid; gap: .25rem; font-size: .75rem; direction: ltr; print-color-adjust: exact }
 .bar, .axis, .landmarks { position: relative }
-.bar { height: 2.75rem }
-.piece { position: absolute; inset-block: 0; min-width: 2px; display: grid; overflow: hidden; container-type: inline-size }
-.bar > .piece { background: var(--bare-curb); border-inline: 1px solid var(--card); border-radius: 4px }
+.bar { height: 2.75rem; isolation: isolate }
+.piece { position: absolute; inset-block: 0; display: grid; overflow: hidden; container-type: inline-size }
+.bar > .piece { background: var(--bare-curb); border-radius: 4px }
+
+/* A narrow piece is widened to the right, or to the left at the bar's end, and has no joins. Whatever
+   restricts parking goes over whatever doesn't, and then the narrower goes on top. */
+.piece { min-width: 3px; right: 0; justify-self: start }
+.piece:is(.limited, .gained) { z-index: 1 }
+.piece:is(.forbidden, .lost, :has(> i)) { z-index: calc(2 + var(--layer)) }
+@container (width >= 8px) {
+  .bar > .piece::after { content: ""; position: absolute; inset: 0; border-inline: 1px solid var(--card); border-radius: inherit; pointer-events: none }
+}
+
 .stretches i { background: var(--kind) }
 .stretches b {
   position: absolute; inset: 0; margin: auto; width: 1.4rem; height: 1.4rem; display: grid; place-items: center;
   border-radius: 50%; background: var(--card); color: var(--foreground);
 }
 .stretches span { position: absolute; inset: 0; cursor: pointer }
-.stretches .selected { outline: 3px solid var(--foreground); z-index: 1 }
+
+/* The chosen stretch's frame stays off its neighbors, and a letter leaves room for every stripe. */
+.stretches .selected { box-shadow: 0 -3px var(--foreground), 0 3px var(--foreground) }
+@container (width >= 1rem) { .stretches > .piece.selected::after { border-inline: 3px solid var(--foreground) } }
+@container (width < 2.25rem) { .stretches i:nth-child(3) ~ span b { display: none } }
 .stretches .selected b { background: var(--foreground); color: var(--card) }
 @container (width < 1.5rem) { .piece b { display: none } }
 .street-card .bar { height: 1.75rem }

@@ -66,7 +66,8 @@ test "only a manager adds or describes a street, and only staff see one that isn
 pub fn drawn(tab: BrowserTab, bar: Str) -> List<Text> {
   List.filled_by(tab.count(css("{bar} > .piece")), i => {
     piece = css("{bar} > .piece:nth-child({i + 1})")
-    "{tab.attribute(piece, "aria-label") else ""} | {tab.attribute(piece, "style") else ""}"
+    position = (tab.attribute(piece, "style") else "").cut_text(" --layer").0
+    "{tab.attribute(piece, "aria-label") else ""} | {position}"
   })
 }
 

@@ -111,8 +111,9 @@ view AnswerPiece(answer: Answer, length: Int) {
   live label: Text = "{words.span(answer.span)}: {if @is_offered { "May park" } else { "May not" }}"
 
   <Piece
-    span={answer.span}
-    length={length}
+    start={answer.span.start}
+    end={answer.span.end}
+    whole={length}
     class={if @is_offered { "offered" } else { "forbidden" }}
     role="img"
     aria-label={@label}

@@ -22,8 +22,9 @@ pub view BeforeAndAfter(street: ShownStreet, before: [Restriction], after: [Rest
     <div class="changed">
       for it in impact.differences(@length, before, after) key it.span.start {
         <Piece
-          span={it.span}
-          length={@length}
+          start={it.span.start}
+          end={it.span.end}
+          whole={@length}
           role="img"
           aria-label="{words.span(it.span)} changes"
         >

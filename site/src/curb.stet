@@ -1,11 +1,11 @@
 // The drawing of a street: landmarks above, meters below, and bars in between that share their
 // scale.
-import ../../share/restriction { Kind, Restriction, Rule, Span }
+import ../../share/restriction { Kind, Restriction, Rule }
 import ../../share/street { Landmark }
 import ../../share/stretches { Stretch }
 import ./words
 
-pub fn percent(part: Int, whole: Int) -> F64 { F64(part * 10_000 / whole) / 100.0 }
+fn percent(part: Int, whole: Int) -> F64 { F64(part * 10_000 / whole) / 100.0 }
 
 pub view Curb(length: Int, landmarks: [Landmark], children: view()) {
   <div class="curb">
@@ -57,12 +57,14 @@ fn room_for_label(in_order: [Landmark], at: Int, length: Int) -> Int {
   if (neighbor.meter * 2 > length) == leans_left { gap } else { gap / 2 }
 }
 
-// A box that covers a span of the bar that it's in.
-pub view Piece(span: Span, length: Int, children: view(), ...div) {
+// A box that covers some meters or minutes of a bar that has `whole` of them. The style sheet
+// widens one that's too narrow to see, and uses `--layer` to put it over wider ones.
+pub view Piece(start: Int, end: Int, whole: Int, children: view(), ...div) {
   <div
     class="piece"
-    style.left="{percent(span.start, length)}%"
-    style.width="{percent(span.length(), length)}%"
+    style.left="{percent(start, whole)}%"
+    style.width="{percent(end - start, whole)}%"
+    style.--layer="{whole - (end - start)}"
     ...
   >
     children()
@@ -75,8 +77,9 @@ pub view StretchBar(length: Int, stretches: [Stretch], selected: Int? = none, on
     for i, stretch in stretches key i {
       label: Text = "{words.span(stretch.span)}: {summary(stretch.rules)}"
       <Piece
-        span={stretch.span}
-        length={length}
+        start={stretch.span.start}
+        end={stretch.span.end}
+        whole={length}
         role="img"
         aria-label={label}
         data-tip={label}

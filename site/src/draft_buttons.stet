@@ -107,7 +107,11 @@ pub view DraftButtons(draft: ShownDraft) {
     <RetitleDialog summary={draft.summary} on.close={@is_retitling = false}/>
   }
   if @is_sending_back {
-    <SendBackDialog author={draft.summary.author} version={draft.version} on.close={@is_sending_back = false}/>
+    <SendBackDialog
+      author={draft.summary.author}
+      version={draft.version}
+      on.close={@is_sending_back = false}
+    />
   }
 }
 

@@ -41,7 +41,12 @@ pub helper watching(draft: ShownDraft) {
   // Back draws a screen's old result, and starts it over if there's a newer one. If that comes
   // before the old one could be read, it counts as opening the draft.
   task start_over {
-    if router.arrival == :back_forward and @open?.is_new == true and is_at("/drafts/{draft.summary.id}") { @open = none }
+    if router.arrival == :back_forward
+        and @open?.is_new == true
+        and is_at("/drafts/{draft.summary.id}") {
+      @open = none
+    }
+
     await sleep(2s)
     if edit @open is some(it) { it.is_new = false }
   }
@@ -70,9 +75,7 @@ view FetchAndWatch(id: Text) {
   if @fetched.failure is none and @fetched is some(draft) { <Watch draft={draft}/> }
 }
 
-view Watch(draft: ShownDraft) {
-  live _watch = watching(draft)
-}
+view Watch(draft: ShownDraft) { live _watch = watching(draft) }
 
 fn OpenDraft.draw(edit self, draft: ShownDraft) {
   saves = draft.version.revision - @drawn.version.revision

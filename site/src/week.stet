@@ -4,7 +4,7 @@ import ../../share/clock { Day, Period, minutes_per_day }
 import ../../share/permit { Permit }
 import ../../share/restriction { Rule }
 import ../../share/timeline { Run }
-import ./curb { percent }
+import ./curb { Piece }
 import ./words
 
 // A select holds this for a driver who has no permit. No code is in lower case.
@@ -83,10 +83,11 @@ view DayRow(before: [Rule], after: [Rule], permit: Str?, day: Day) {
   <div class="bar" role="group" aria-label={words.day(day)}>
     for run in @runs key run.period.start {
       label: Text = "{words.hours_of(run.period)}: {outcome(run)}"
-      <div
-        class="piece {tone(run)}"
-        style.left="{percent(run.period.start - @period.start, minutes_per_day)}%"
-        style.width="{percent(run.period.end - run.period.start, minutes_per_day)}%"
+      <Piece
+        start={run.period.start - @period.start}
+        end={run.period.end - @period.start}
+        whole={minutes_per_day}
+        class={tone(run)}
         role="img"
         aria-label={label}
         data-tip={label}
@@ -96,7 +97,7 @@ view DayRow(before: [Rule], after: [Rule], permit: Str?, day: Day) {
           :up_to(_) => <small class="limit">{outcome(run)}</small>
           :unlimited => {}
         }
-      </div>
+      </Piece>
     }
   </div>
 

@@ -1,9 +1,8 @@
 # Notes
 
 ## Open questions
-- **Should a draft be answered for if its street would have more than 60 restrictions?** It is, though
-  it can't be published until some are removed. The ticket only withholds answers from a draft that
-  changes a restriction that another has changed since.
+- **Should "Find somewhere else" go on refusing a stay's meters after the stay has ended?** It does,
+  since the car may still be there, though My stays no longer lists it. The ticket gives no end.
 
 ## Rules that always hold
 
@@ -125,6 +124,7 @@
 - If a draft changes a restriction that another has changed since, trying it gives no answers, and
   says that it can't be published as it is. Once it's published or discarded, its address says that
   it's no longer open.
+- A draft that would take its street past 60 restrictions can be tried, though it can't be published.
 - A stay that's tried against a draft can't be saved, and its meters don't link to the street's week,
   since both of those go by the published rules.
 - Until times are entered, the front page answers for the next two hours, which move with the clock.

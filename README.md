@@ -14,6 +14,8 @@ Drawings are to scale, except that a restriction, refused meters, or forbidden o
 
 Open http://127.0.0.1:8081 and sign in, which makes you the manager. Under Streets, add a street or load the samples, and then publish their drafts. Invite officers under People. Mail is printed and not sent. You need Node 22.15 or later.
 
+An invitation still works after its sender is disabled or demoted. So when you disable or demote a manager, check People, and withdraw any invitation that you don't expect.
+
     stet prove             # proves the claims
     stet test --scripts    # runs the tests, and tries the built server
     stet accept            # records the stored types, after they change

@@ -1,7 +1,10 @@
 // A draft stays open during a detour, so its decisions are stopped just as if there had been none.
+import calls { Edit }
 import test_tabs { BrowserTab, css, role }
 import server/scenarios { wait }
+import ../share/examples { covering }
 import ../share/street { Label }
+import ./drafting
 import ./drafts
 import ./main { play }
 import ./office { Office, open_office, usual_rules }
@@ -147,5 +150,37 @@ test "a change that brings a button stops the same decisions after a detour" {
     decision: Decision = if is_own { :submit } else { each(:publish, :send_back) }
     steps: List<Step> = [:leave(each(Detour.all)), :elsewhere(event), :decide(decision)]
     compare(is_own, is_submitted, steps, each(Return.all))
+  })
+}
+
+test "removing a restriction that a colleague has republished is stopped once, even after a detour" {
+  set_time_limit(3m)
+  play(() => {
+    office = open_office()
+    office.publish(usual_rules())
+    (id, theirs) = (office.draft("Mine", []), office.draft("Theirs", []))
+    base = office.officer.send(Server.drafts.one(id)).base
+    later = Edit.of(base.values()[0], covering(10, 60, examples.shared_bay()))
+    _ = office.officer.send(Server.drafting.change_restriction(theirs, base.keys()[0], later))
+
+    desk = Desk { others: office, id, tab: office.officer.open_tab("/drafts/{id}") }
+    (detour, is_before) = (each([none] + Detour.all.map(it => some(it))), each(true, false))
+    if is_before { office.submit_and_publish(theirs) }
+    wait(3s)
+    if detour is some(it) { desk.leave(it) }
+    if not is_before { office.submit_and_publish(theirs) }
+    wait(3s)
+    if detour is not none { desk.come_back(each(Return.all)) }
+
+    // The loading period hasn't changed, so that goes at once.
+    for (name, removed) in [
+      ("Loading only, 30–40 m", 1),
+      ("Permit bay, 10–60 m", 1),
+      ("Permit bay, 10–60 m", 2),
+    ] {
+      desk.tab.click("Remove {name}")
+      wait(3s)
+      expect office.officer.send(Server.drafts.one(id)).changes.size == removed
+    }
   })
 }

@@ -96,7 +96,8 @@
 - Choosing a new restriction's kind fills in its priority and who may park, but never a permit.
 - An officer is asked first before removing a restriction that their draft adds or changes, or
   undoing a change. Removing an untouched one, or undoing a removal, takes one press. Either is
-  refused if they've since changed that restriction on another screen.
+  refused if they've since changed that restriction on another screen. A removal is also stopped once
+  if the restriction has been republished while the draft was open.
 - A street has up to 60 restrictions, 30 landmarks and 5,000 meters. Each side of a road is a street
   of its own.
 - Street names are compared by their words, so case, accents, spacing and punctuation make no

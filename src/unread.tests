@@ -482,3 +482,25 @@ test "a draft that's discarded while a manager looks at its street doesn't distu
     expect tab.texts(css("h1")) == ["Amwell Street"] and tab.texts(role(:alert)) == []
   })
 }
+
+test "an officer who has just changed a restriction, or undone that, removes it at once" {
+  play(() => {
+    office = open_office()
+    office.publish(usual_rules())
+    id = office.draft("No bay", [])
+    tab = office.officer.open_tab("/drafts/{id}")
+    tab.click("Change Permit bay, 10–60 m")
+    tab.type("Note for residents", "Pay by phone")
+    tab.click("Save to draft")
+    is_undone = each(false, true)
+    if is_undone {
+      tab.click("Undo Permit bay, 10–60 m")
+      tab.click(css("dialog button", text: "Undo"))
+    }
+
+    tab.click("Remove Permit bay, 10–60 m")
+    if not is_undone { tab.click("Remove") }
+    expect office.officer.send(Server.drafts.one(id)).changes.values().map(it => it.after) == [none]
+    expect decides(office, tab, id, :submit)
+  })
+}

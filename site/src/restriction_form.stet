@@ -105,7 +105,7 @@ pub view ChangeDialog(
       key={id}
       on.submit={
         await Server.drafting.change_restriction(draft.summary.id, id, form)
-        await unread.count_own_save()
+        await unread.count_own_save(restriction_id: id)
         await on.close()
       }
     >

@@ -1,5 +1,4 @@
 // A street's restrictions as a draft would leave them, with the buttons that its author has.
-import calls
 import icons { Icon }
 import widgets/dialog
 import ../../share/changes { Change }
@@ -11,8 +10,8 @@ import ../../src/drafting
 import ../../src/drafts { ShownDraft }
 import ./restriction_form { AddDialog, ChangeDialog }
 import ./sign { Sign }
-import ./words
 import ./unread
+import ./words
 
 type Fate = kept | added | changed | removed
 
@@ -133,7 +132,6 @@ view Warnings(draft: ShownDraft, row: Row, proposed: [Restriction]) {
 
 view RowButtons(draft_id: Text, row: Row, change: read Change?, on.change) {
   live name: Text = "{row.restriction.rule.kind.label}, {words.span(row.restriction.span)}"
-  live decision = calls.deciding_on(row.restriction)
 
   fn may_go_ahead(question: Str, accept: Str) -> Bool {
     if row.fate is :kept | :removed { return true }  // Nothing was typed for it.
@@ -148,14 +146,17 @@ view RowButtons(draft_id: Text, row: Row, change: read Change?, on.change) {
   fn undo() {
     if await may_go_ahead("Undo your change to {@name}?", "Undo") {
       await Server.drafting.undo(draft_id, row.id, change)
-      await unread.count_own_save()
+      await unread.count_own_save(restriction_id: row.id)
     }
   }
 
   fn remove() {
     if await may_go_ahead("Remove {@name}?", "Remove") {
-      await Server.drafting.remove_restriction(draft_id, row.id, @decision.seen)
-      await unread.count_own_save()
+      await unread.decide_on_restriction(
+        row.id,
+        row.restriction,
+        seen => await Server.drafting.remove_restriction(draft_id, row.id, seen),
+      )
     }
   }
 

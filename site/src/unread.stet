@@ -3,6 +3,8 @@
 // and lets off a change that comes with the answer to the person's own save.
 import calls { CallError, Seen }
 import router
+import ../../share/changes { Restrictions }
+import ../../share/restriction { Restriction }
 import ../../src/access { DraftAction }
 import ../../src/drafts { ShownDraft, Version }
 
@@ -15,6 +17,9 @@ data OpenDraft {
 
   // This stops Publish, even once the change has stopped another decision or has been undone.
   is_unread: Bool = false,
+
+  // Each restriction as it was first drawn, or when they last edited it or were told of its change.
+  as_read: Restrictions = Restrictions(),
 
   // It has only just been opened, and no screen but its own has been shown.
   is_new: Bool,
@@ -81,18 +86,41 @@ fn OpenDraft.draw(edit self, draft: ShownDraft) {
   saves = draft.version.revision - @drawn.version.revision
   if saves < 0 { return }  // It's an old result that Back has drawn.
 
-  changes = saves + if has_street_changed(@drawn, draft) { 1 } else { 0 }
-  for action in @untold.keys() { @untold[action] += changes }
+  count = saves + if has_street_changed(@drawn, draft) { 1 } else { 0 }
+  for action in @untold.keys() { @untold[action] += count }
   for action in draft.actions { _ = @untold.get_or_insert(action, 0) }
+  for id, it in changes.apply(draft.base, draft.changes) { _ = @as_read.get_or_insert(id, it) }
   @is_unread = @is_unread or has_changed(@drawn, draft)
   @drawn = draft
 }
 
 // Call this after each edit of the open draft, so that it isn't taken for someone else's.
-pub fn count_own_save() {
+pub fn count_own_save(restriction_id: Text? = none) {
   await next_draw()
   edit it = @open else return
   for action in it.untold.keys() { it.untold[action] = max(it.untold[action] - 1, 0) }
+  if restriction_id is some(id) { it.mark_read(id) }
+}
+
+fn OpenDraft.mark_read(edit self, id: Str) {
+  _ = @as_read.swap_remove(id)
+  if changes.apply(@drawn.base, @drawn.changes).get(id) is some(it) { @as_read[id] = it }
+}
+
+// `send` is given the restriction as they last read it, so it's refused once if that has changed.
+pub fn decide_on_restriction(
+  id: Text,
+  shown: Restriction,
+  send: fn(Seen<Restriction>) fails CallError,
+) {
+  // allow(unchecked-edit): `as_read` doesn't follow a refresh.
+  await send(Seen.of(@open?.as_read.get(id) else shown)) catch refusal {
+    await next_draw()
+    if refusal.code == "changed_elsewhere" and edit @open is some(it) { it.mark_read(id) }
+    fail refusal
+  }
+
+  await count_own_save(restriction_id: id)
 }
 
 // `send` is told whether there's a change that they haven't been told of. The server does the

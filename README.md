@@ -80,7 +80,7 @@ The rules in src/rules.stet about how saved data may change are proved for every
 - Races, lost replies and crashes. src/office_model.tests also compares two officers' work, in any order, and what trying their drafts answers, with a plain model.
 - The accounts, and everything that the page draws. The tests read back its words, positions and classes, and check in Chromium that a week's limits can be read at 390 and 1,280 pixels wide.
 - Colors. test/colors.sh reads the pixels of a search, a saved stay and a street's and a draft's week in Chromium, light and dark, and checks that they're green just where parking is allowed or gained, and that limited hours are lighter or darker than unlimited ones. test/narrow.sh counts the pixels of short restrictions, refusals and closed hours at 390 and 1,280 pixels wide, in the light colors only. Nothing checks the other colors. Both need Chromium on the PATH or in CHROME_PATH.
-- Size. test/borough.sh searches 501 streets for a 31-day stay, with limits to count on the most crowded one, which took 0.15 to 0.25 seconds when it was last changed. Trying that stay against a draft with 120 restrictions took 0.13 seconds. It also checks that a very long name costs no more with that many streets.
+- Size. test/borough.sh searches 501 streets for a 31-day stay, with limits to count and notes to find on the most crowded one, which took 0.15 to 0.3 seconds when it was last changed. Trying that stay against a draft with 120 restrictions took 0.15 to 0.25 seconds. It also checks that a very long name costs no more with that many streets.
 
 ## Parts of Stet's that it doesn't use
 - diff_view compares text, and a draft's changes are meters and hours.

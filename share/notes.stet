@@ -1,8 +1,8 @@
 // Which restrictions' notes go with an offer. A note is where a charge is written.
-import ./clock { Period }
+import ./clock { Minute, Period }
 import ./counting { Refusal, Visit, look_ahead }
 import ./parking { Answer }
-import ./restriction { Restriction, Span }
+import ./restriction { Restriction, Rule, Span }
 import ./stretches { Stretch }
 
 pub spec fn are_given(found: [Answer], restrictions: [Restriction], visit: Visit) -> Bool {
@@ -123,21 +123,25 @@ fn never_highest(
         != decides(it, restrictions, stretch.span.start, stretch.span.end, period.start, minute)
     }
 
-    until = restriction.steady_until(stretch.rules, minute, period.end)
-    prove every it in candidates {
-      decides(it, restrictions, stretch.span.start, stretch.span.end, minute, until)
-        == is_highest(it, stretch, minute)
-    } by {
-      decides_steadily(it, restrictions, stretch, minute, until)
+    top = restriction.deciding(stretch.rules, none, minute).map(at => stretch.rules[at])
+    rest.retain(it => not is_highest(it, stretch, top, minute))
+
+    // Each of the rest stays out of force or outranked, until it or the top rule starts or ends.
+    var until = min(period.end, top?.schedule.steady_until(minute) else period.end)
+    for it in rest {
+      if it.span.overlaps(stretch.span) {
+        until = min(until, it.rule.schedule.steady_until(minute))
+      }
     }
 
-    if restriction.deciding(stretch.rules, none, minute) is some(at) {
-      highest = stretch.rules[at].priority
-      rest.retain(it => {
-        it.rule.priority < highest
-          or not it.span.overlaps(stretch.span)
-          or not it.rule.schedule.is_in_force(minute)
-      })
+    prove every it in candidates {
+      if is_highest(it, stretch, top, minute) {
+        decides(it, restrictions, stretch.span.start, stretch.span.end, minute, until)
+      } else if rest.has(it) {
+        not decides(it, restrictions, stretch.span.start, stretch.span.end, minute, until)
+      }
+    } by {
+      one_minute_speaks_for_the_rest(it, restrictions, stretch, top, minute, until)
     }
 
     minute = until
@@ -146,33 +150,43 @@ fn never_highest(
   rest
 }
 
-spec fn is_highest(it: Restriction, stretch: Stretch, minute: Int) -> Bool {
-  it.span.overlaps(stretch.span)
-    and it.rule.schedule.includes(minute)
-    and every rule in stretch.rules {
-      if rule.schedule.includes(minute) { rule.priority <= it.rule.priority }
-    }
+// `top` is the rule that has the last word on the stretch at that minute.
+fn is_highest(it: Restriction, stretch: Stretch, top: Rule?, minute: Minute) -> Bool {
+  top is some(rule)
+    and it.rule.priority >= rule.priority
+    and it.span.overlaps(stretch.span)
+    and it.rule.schedule.is_in_force(minute)
 }
 
-// While no rule starts or ends, one minute speaks for the rest, and for all of a stretch's meters.
-proof fn decides_steadily(
+proof fn one_minute_speaks_for_the_rest(
   it: Restriction,
   restrictions: [Restriction],
   stretch: Stretch,
-  from: Int,
-  until: Int,
+  top: Rule?,
+  from: Minute,
+  until: Minute,
 ) {
   require stretch.is_true_to(restrictions) and restrictions.has(it) and from < until
-  require every rule in stretch.rules {
-    every minute in from..until {
-      rule.schedule.includes(minute) == rule.schedule.includes(from)
-    }
+  require if top is some(rule) {
+    rule.decides(stretch.rules, none, from)
+      and every minute in from..until { rule.schedule.includes(minute) }
+  } else {
+    every rule in stretch.rules { not rule.schedule.includes(from) }
   }
 
-  claim decides(it, restrictions, stretch.span.start, stretch.span.end, from, until)
-    == is_highest(it, stretch, from)
+  spec start = stretch.span.start
+  spec end = stretch.span.end
+  spec is_steady = every minute in from..until {
+    it.rule.schedule.includes(minute) == it.rule.schedule.includes(from)
+  }
 
-  if is_highest(it, stretch, from) {
+  claim if is_highest(it, stretch, top, from) {
+    decides(it, restrictions, start, end, from, until)
+  } else if is_steady or not it.span.overlaps(stretch.span) {
+    not decides(it, restrictions, start, end, from, until)
+  }
+
+  if is_highest(it, stretch, top, from) {
     meter = max(it.span.start, stretch.span.start)
     prove stretches.are_rules_at(stretch.rules, restrictions, meter)
     prove parking.applies(it, meter, from) and every other in restrictions {

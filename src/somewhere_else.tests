@@ -102,6 +102,12 @@ type Step = reload | name_the_street | change_permit | leave_later | preset | li
 type Steps = List<Step> where it.size <= 4
 type Tens = Int where 0 <= it <= 7
 
+table Opened   | after: Duration {
+  just_before  | 59m
+  as_it_begins | 60m
+  under_way    | 110m
+}
+
 fn take_step(tab: BrowserTab, step: Step) {
   match step {
     :reload => tab.reload()
@@ -123,6 +129,7 @@ test "somewhere else is all that a visitor is offered, less the meters of a stay
   first: Tens,
   last: Tens,
   closed: Tens,
+  opened: Opened,
   steps: Steps,
 ) {
   set_time_limit(3m)
@@ -139,7 +146,7 @@ test "somewhere else is all that a visitor is offered, less the meters of a stay
     works = rule(:suspension, 90, hours(every_day, "11:20", "11:25"), :nobody)
     west.publish([start, Meter(closed * 10)].map(it => covering(it, it + 1, works)))
 
-    wait(each(59m, 60m, 110m))
+    wait(opened.after)
     tab = ann.open_tab("/stays")
     tab.click("Find somewhere else")
     for done in 0..=steps.size {

@@ -127,13 +127,8 @@ fn never_highest(
     rest.retain(it => not is_highest(it, stretch, top, minute))
 
     // Each of the rest stays out of force or outranked, until it or the top rule starts or ends.
-    var until = min(period.end, top?.schedule.steady_until(minute) else period.end)
-    for it in rest {
-      if it.span.overlaps(stretch.span) {
-        until = min(until, it.rule.schedule.steady_until(minute))
-      }
-    }
-
+    top_until = min(period.end, top?.schedule.steady_until(minute) else period.end)
+    until = steady_until(rest, stretch.span, minute, top_until)
     prove every it in candidates {
       if is_highest(it, stretch, top, minute) {
         decides(it, restrictions, stretch.span.start, stretch.span.end, minute, until)
@@ -148,6 +143,28 @@ fn never_highest(
   }
 
   rest
+}
+
+// Returns a later minute, up to `limit`, before which none of these starts or ends on the span.
+fn steady_until(restrictions: [Restriction], span: Span, minute: Minute, limit: Minute) -> Minute {
+  require minute < limit
+  claim minute < result <= limit
+  claim every it in restrictions {
+    if it.span.overlaps(span) { is_steady(it, minute, result) }
+  }
+
+  var until = limit
+  for it in restrictions {
+    if it.span.overlaps(span) { until = min(until, it.rule.schedule.steady_until(minute)) }
+  }
+
+  until
+}
+
+spec fn is_steady(it: Restriction, from: Int, until: Int) -> Bool {
+  every minute in from..until {
+    it.rule.schedule.includes(minute) == it.rule.schedule.includes(from)
+  }
 }
 
 // `top` is the rule that has the last word on the stretch at that minute.
@@ -176,13 +193,10 @@ proof fn one_minute_speaks_for_the_rest(
 
   spec start = stretch.span.start
   spec end = stretch.span.end
-  spec is_steady = every minute in from..until {
-    it.rule.schedule.includes(minute) == it.rule.schedule.includes(from)
-  }
 
   claim if is_highest(it, stretch, top, from) {
     decides(it, restrictions, start, end, from, until)
-  } else if is_steady or not it.span.overlaps(stretch.span) {
+  } else if is_steady(it, from, until) or not it.span.overlaps(stretch.span) {
     not decides(it, restrictions, start, end, from, until)
   }
 

@@ -1,4 +1,4 @@
-import test_tabs { css }
+import test_tabs { css, role }
 import server/scenarios { wait }
 import ../share/examples {
   between, covering, hours, resident_hours, rule, shared_bay, suspension, weekdays, with_limit,
@@ -235,5 +235,21 @@ test "a new restriction of any kind is drawn as it's typed, and names only permi
     tab.click("Add to draft")
     added = office.officer.send(Server.drafts.one(id)).changes.values()
     expect added.map(it => it.after?.rule.allows) == [some(:holders(["R1"]))]
+  })
+}
+
+test "a note of only spaces is no note, so it doesn't change a restriction" with test_tabs {
+  play(() => {
+    office = open_office()
+    office.publish(usual_rules())
+    tab = office.officer.open_tab("/drafts/{office.draft("Blank note", [])}")
+    tab.click("Change Permit bay, 10–60 m")
+    tab.type("Note for residents", "   ")
+    tab.click("Save to draft")
+    expect tab.count(css("dialog, .restrictions .badge")) == 0
+    expect tab.is_visible("The rules are the same on every meter.")
+    tab.click("Submit for review")
+    expect tab.has_text(role(:alert), "This draft doesn't change anything.")
+    expect tab.texts(css("main > header .badge")) == ["Drafting"]
   })
 }

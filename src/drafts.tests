@@ -86,3 +86,25 @@ test "staff start and list drafts, and a resident is offered none of that" with 
     expect not outsider.screen().contains("raft")
   })
 }
+
+test "the list has the last 20 drafts that were published, and their street has them all"
+    with test_tabs {
+  play(() => {
+    office = open_office()
+    office.publish(usual_rules())
+    for number in 1..=20 {
+      scenarios.wait(1m)
+      office.submit_and_publish(office.draft(Title("Works {number}"), [
+        covering(0, 9, suspension()),
+      ]))
+    }
+
+    scenarios.wait(1m)
+    _ = office.draft("Open", [])
+    newest_first = [Text("Open")] + List.filled_by(20, i => Text("Works {20 - i}"))
+    tab = office.officer.open_tab("/drafts")
+    expect tab.texts(css("tbody a")) == newest_first
+    tab.visit("/streets/{office.street_id}")
+    expect tab.texts(css(".history a")) == newest_first + ["New rules"]
+  })
+}

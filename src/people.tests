@@ -1,6 +1,6 @@
-import test_tabs { open_tab }
+import test_tabs { css, open_tab }
 import server/scenarios { TestClient, anonymous, checkpoint }
-import ./account { mailed_code, signed_in }
+import ./account { mailed_code, sign_in_by_form, signed_in }
 import ./main { play }
 import ./people
 import ./reset
@@ -61,5 +61,36 @@ test "a manager can disable another, even the first, but not themselves" with sc
     ann.send(Server.people.set_disabled(id_of(ann, "manager"), true))
     expect first.send(Server.people.list()) fails e and e.kind is :signed_out
     expect ann.send(Server.people.set_disabled(ann_id, true)) fails e and e.kind is :forbidden
+  })
+}
+
+test "an invitation outlasts its sender's account, until it's withdrawn" with scenarios, test_tabs {
+  play(() => {
+    ((max, max_id), first) = (invited("max", :manager), signed_in("manager"))
+    since = checkpoint()
+    max.send(Server.people.invite("pat", "pat@example.com", :officer))
+    code = mailed_code("pat", since)
+    first.send(Server.people.set_disabled(max_id, true))
+    people = first.open_tab("/people")
+    expect people.texts(css("tbody tr")).has("pat pat@example.com Officer Invited")
+
+    is_withdrawn = each(false, true)
+    if is_withdrawn {
+      people.click("Change pat@example.com")
+      people.click("Withdraw invitation")
+      expect not people.screen().contains("pat@example.com")
+    }
+
+    tab = anonymous().open_tab("/reset#{code}")
+    tab.type("Password", "a-password")
+    tab.click("Set password")
+    if is_withdrawn {
+      expect tab.is_visible("This link has been used or has expired.")
+    } else {
+      tab.click("Sign in with it")
+      sign_in_by_form(tab, "pat", "a-password")
+      expect tab.is_visible("Drafts")
+        and signed_in("pat").send(Server.account.me())?.role == :officer
+    }
   })
 }

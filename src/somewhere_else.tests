@@ -10,7 +10,7 @@ import ./account { joined }
 import ./drafting
 import ./drafts
 import ./main { play }
-import ./office { Office, open_office, paid_rules }
+import ./office { Office, open_office, paid_rules, usual_rules }
 import ./stays { stay_on }
 import ./streets
 
@@ -185,5 +185,31 @@ test "a stay's meters are kept out even after its end, but only for its owner wh
 
     ann.send(Server.stays.remove(stay))
     expect refusals(ann.open_tab(address)).is_empty()
+  })
+}
+
+test "the street that a driver has to leave is ranked and counted without their meters" {
+  play(() => {
+    (amwell, ann) = (open_office(), joined("ann"))
+    amwell.publish(usual_rules())
+    street_id = amwell.manager.send(Server.streets.add("Candle Lane", "North side", 40))
+    Office { ..amwell, street_id }.publish([])
+    tab = ann.open_tab("/?permit=R1&start={march(1, "10:00")}&end={march(1, "12:00")}")
+    expect tab.texts(css(".totals h2, .result h3"))
+      == ["120 m of curb on 2 streets", "Amwell Street", "Candle Lane"]
+    ann.send(Server.stays.save(stay_on(amwell, 0, 80, march(1, "10:00"), march(1, "12:00"))))
+
+    wait(1h + 30m)
+    today = between(hours(every_day, "11:00", "12:00"), "2027-03-01", "2027-03-01")
+    amwell.publish([covering(0, 5, rule(:suspension, 90, today, :nobody))])
+    tab.visit("/stays")
+    tab.click("Find somewhere else")
+    expect tab.texts(css(".totals h2, .result :is(h3, .badge)"))
+      == ["40 m of curb on 1 street", "Candle Lane", "40 of 40 m", "Amwell Street", "Nowhere"]
+    expect refusals(tab) == ["0–80 m", is_here]
+
+    tab.type("Street", "Amwell")
+    tab.click(role(:button, "Find parking"))
+    expect tab.texts(css(".totals h2")) == ["There's nowhere for the whole stay"]
   })
 }

@@ -222,3 +222,26 @@ test "at any time, the search for somewhere else offers just what would be marke
     expect tab.texts(css(".offers div a")) == allowed and allowed.has("64–80 m")
   })
 }
+
+test "an open list of stays follows their street as it's hidden and shown again" with test_tabs {
+  play(() => {
+    (office, ann) = (open_office(), joined("ann"))
+    office.publish(usual_rules())
+    stay = stay_on(office, 60, 80, march(2, "10:00"), march(2, "12:00"))
+    ann.send(Server.stays.save(Stay { ..stay, permit: none }))
+    tab = ann.open_tab("/stays")
+    office.hide_street()
+    wait(2s)
+    expect tab.texts(css(".stay .danger"))
+      == ["Check this", "That street is no longer in the guide, so go by its signs."]
+    expect tab.texts(css(`nav a[href="/stays"] .badge`)) == ["1"]
+
+    details = office.manager.open_tab("/streets/{office.street_id}/details")
+    details.click("Hide from residents")
+    details.click("Save")
+    wait(2s)
+    expect tab.texts(css(".stay :is(.badge, li small)"))
+      == ["Allowed", "No need to move for a week afterward"]
+    expect tab.count(css("nav .badge")) == 0
+  })
+}

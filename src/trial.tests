@@ -11,8 +11,9 @@ import ./account { joined }
 import ./drafting
 import ./drafts
 import ./main { play }
-import ./office { Office, open_office }
+import ./office { Office, open_office, usual_rules }
 import ./review
+import ./stays
 import ./streets
 import ./search { offered_in }
 
@@ -296,5 +297,27 @@ test "a street's first draft is tried by itself, until it's discarded" {
     office.officer.send(Server.review.discard(office.seen(id)))
     tab.reload()
     expect tab.texts(css("main > *")) == [no_longer_open, "Find parking"]
+  })
+}
+
+test "a draft is tried with the officer's usual permit, until they choose another" {
+  play(() => {
+    office = open_office()
+    office.publish(usual_rules())
+    office.officer.send(Server.stays.set_usual_permit("R1"))
+    tab = start_trying(office, office.draft("Nothing", []))
+    expect tab.texts(css(".totals > *"))
+      == ["70 m of curb on 1 street", "Permit R1 · Mon 1 Mar, 09:00 to 11:00"]
+    tab.click("Amwell Street")
+    expect tab.value("Permit for the week") == "R1"
+
+    tab.back()
+    tab.type("Your permit", "No permit")
+    tab.click(role(:button, "Find parking"))
+    for _ in 0..2 {
+      expect tab.texts(css(".totals > *"))
+        == ["30 m of curb on 1 street", "No permit · Mon 1 Mar, 09:00 to 11:00"]
+      tab.reload()
+    }
   })
 }

@@ -504,3 +504,21 @@ test "an officer who has just changed a restriction, or undone that, removes it 
     expect decides(office, tab, id, :submit)
   })
 }
+
+test "a change that has stopped Discard still stops Publish once, but not Send back" {
+  play(() => {
+    office = open_office()
+    office.publish(usual_rules())
+    id = office.draft("Gas works", [covering(0, 9, suspension())])
+    office.submit(id)
+    tab = office.manager.open_tab("/drafts/{id}")
+    amend(office, id)
+    expect not decides(office, tab, id, :discard)
+
+    decision: Decision = each(:publish, :send_back)
+    if decision == :publish { expect not decides(office, tab, id, :publish) }
+    expect decides(office, tab, id, decision)
+    expect tab.texts(css("main > header .badge"))
+      == [if decision == :publish { "Published" } else { "Needs changes" }]
+  })
+}

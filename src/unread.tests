@@ -74,6 +74,18 @@ test "a first submission doesn't stop a manager" {
   })
 }
 
+test "a first submission does stop Send back once, since an edit may have come before it" {
+  play(() => {
+    office = open_office()
+    id = office.draft("First rules", usual_rules())
+    tab = office.manager.open_tab("/drafts/{id}")
+    happen(office, id, each(:nothing, :add))
+    office.submit(id)
+    expect not decides(office, tab, id, :send_back)
+    expect decides(office, tab, id, :send_back)
+  })
+}
+
 pub fn add_a_suspension(tab: BrowserTab) {
   tab.click("Add a restriction")
   tab.type("Kind", "Suspension")

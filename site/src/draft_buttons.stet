@@ -6,34 +6,16 @@ import widgets/dialog
 import widgets/menus
 import widgets/toasts
 import ../../src/draft { Reason }
-import ../../src/drafting
 import ../../src/drafts { ShownDraft, Summary, Version }
-import ../../src/review
 import ./layout { Field }
-import ./unread
+import ./open_draft
 
 const unseen = "Residents won't get these rules while the street is hidden."
 
 pub view DraftButtons(draft: ShownDraft) {
-  live _watch = unread.watching(draft)
+  live _watch = open_draft.watching(draft)
   var is_retitling = false
   var is_sending_back = false
-
-  fn submit() {
-    await unread.decide(
-      draft.version,
-      :submit,
-      (seen, is_stopped) => await Server.review.submit(seen, has_unread_change: is_stopped),
-    )
-  }
-
-  fn take_back() {
-    await unread.decide(
-      draft.version,
-      :take_back,
-      (seen, is_stopped) => await Server.review.take_back(seen, has_unread_change: is_stopped),
-    )
-  }
 
   fn publish() {
     is_hidden = draft.street.details.is_hidden
@@ -46,12 +28,7 @@ pub view DraftButtons(draft: ShownDraft) {
       return
     }
 
-    await unread.decide(
-      draft.version,
-      :publish,
-      (seen, is_stopped) => await Server.review.publish(seen, has_unread_change: is_stopped),
-    )
-
+    await open_draft.decide(draft.version, :publish)
     outcome = if is_hidden { unseen } else { "Residents now get these rules." }
     toasts.show("Published. {outcome}", kind: :success)
   }
@@ -67,11 +44,7 @@ pub view DraftButtons(draft: ShownDraft) {
       return
     }
 
-    await unread.decide(
-      draft.version,
-      :discard,
-      (seen, is_stopped) => await Server.review.discard(seen, has_unread_change: is_stopped),
-    )
+    await open_draft.decide(draft.version, :discard)
     router.replace("/drafts")
   }
 
@@ -91,13 +64,15 @@ pub view DraftButtons(draft: ShownDraft) {
       </a>
     }
     if draft.actions.has(:take_back) {
-      <button on.click={await take_back()}>"Take back"</button>
+      <button on.click={await open_draft.decide(draft.version, :take_back)}>"Take back"</button>
     }
     if draft.actions.has(:send_back) {
       <button on.click={@is_sending_back = true}>"Send back"</button>
     }
     if draft.actions.has(:submit) {
-      <button class="primary" on.click={await submit()}>"Submit for review"</button>
+      <button class="primary" on.click={await open_draft.decide(draft.version, :submit)}>
+        "Submit for review"
+      </button>
     }
     if draft.actions.has(:publish) {
       <button class="primary" on.click={await publish()}>"Publish"</button>
@@ -123,8 +98,7 @@ view RetitleDialog(summary: Summary, on.close) {
       edits={edit @title}
       key={summary.id}
       on.submit={
-        await Server.drafting.retitle(summary.id, form)
-        await unread.count_own_save()
+        await open_draft.retitle(summary.id, form)
         await on.close()
       }
     >
@@ -139,17 +113,7 @@ view RetitleDialog(summary: Summary, on.close) {
 }
 
 view SendBackDialog(author: Str, version: Version, on.close) {
-  fn send_back(reason: Reason) {
-    await unread.decide(
-      version,
-      :send_back,
-      (seen, is_stopped) => await Server.review.send_back(
-        seen,
-        reason,
-        has_unread_change: is_stopped,
-      ),
-    )
-  }
+  fn send_back(reason: Reason) { await open_draft.decide(version, :send_back(reason)) }
 
   <dialog.Dialog aria-label="Send the draft back" on.close={on.close()}>
     <form

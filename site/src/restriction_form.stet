@@ -8,11 +8,10 @@ import ../../share/permit { Permit }
 import ../../share/restriction { Holders, Kind, Priority, Restriction, Rule, Span }
 import ../../share/schedule { Schedule }
 import ../../share/street { Length }
-import ../../src/drafting
 import ../../src/drafts { ShownDraft }
 import ./comparison { BeforeAndAfter }
 import ./layout { Field }
-import ./unread
+import ./open_draft
 
 // A new restriction starts out as resident hours along the whole street.
 fn suggest(edit new: Draft<Restriction>, length: Length) {
@@ -74,8 +73,7 @@ pub view AddDialog(draft: ShownDraft, permits: [Permit], on.close) {
       edits={edit @typed}
       key={draft.summary.id}
       on.submit={
-        await Server.drafting.add_restriction(draft.summary.id, form)
-        await unread.count_own_save()
+        await open_draft.add_restriction(draft.summary.id, form)
         await on.close()
       }
     >
@@ -104,8 +102,7 @@ pub view ChangeDialog(
       edits={edit @typed}
       key={id}
       on.submit={
-        await Server.drafting.change_restriction(draft.summary.id, id, form)
-        await unread.count_own_save(restriction_id: id)
+        await open_draft.change_restriction(draft.summary.id, id, form)
         await on.close()
       }
     >

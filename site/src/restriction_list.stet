@@ -6,11 +6,10 @@ import ../../share/clock
 import ../../share/impact
 import ../../share/permit { Permit }
 import ../../share/restriction { Restriction }
-import ../../src/drafting
 import ../../src/drafts { ShownDraft }
+import ./open_draft
 import ./restriction_form { AddDialog, ChangeDialog }
 import ./sign { Sign }
-import ./unread
 import ./words
 
 type Fate = kept | added | changed | removed
@@ -145,18 +144,13 @@ view RowButtons(draft_id: Text, row: Row, change: read Change?, on.change) {
 
   fn undo() {
     if await may_go_ahead("Undo your change to {@name}?", "Undo") {
-      await Server.drafting.undo(draft_id, row.id, change)
-      await unread.count_own_save(restriction_id: row.id)
+      await open_draft.undo(draft_id, row.id, change)
     }
   }
 
   fn remove() {
     if await may_go_ahead("Remove {@name}?", "Remove") {
-      await unread.decide_on_restriction(
-        row.id,
-        row.restriction,
-        seen => await Server.drafting.remove_restriction(draft_id, row.id, seen),
-      )
+      await open_draft.remove_restriction(draft_id, row.id, row.restriction)
     }
   }
 

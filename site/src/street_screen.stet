@@ -12,8 +12,8 @@ import ../../src/streets { ShownStreet }
 import ./curb { Curb, Legend, StretchBar }
 import ./drafts_screen { StartDraft, StreetDrafts }
 import ./layout { Wide }
+import ./open_draft
 import ./sign { Sign }
-import ./unread
 import ./week { Week }
 import ./words
 
@@ -90,7 +90,7 @@ view StreetScreen(id: Text, edit meter: Int = 0, permit: Text?) at "/streets/{id
   }
   if @is_staff {
     <StreetDrafts street_id={id}/>
-    <unread.FollowOpenDraft/>
+    <open_draft.FollowOpenDraft/>
   }
 }
 

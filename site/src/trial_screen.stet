@@ -5,9 +5,9 @@ import ../../src/permits
 import ../../src/trial
 import ./answers { StreetResult }
 import ./layout { Wide }
+import ./open_draft
 import ./search_form { SearchForm }
 import ./search_screen { Totals, choice }
-import ./unread
 
 view TrialScreen(
   id: Text,
@@ -17,7 +17,7 @@ view TrialScreen(
 ) at "/drafts/{id}/try" in Wide {
   live tried = await Server.trial.find(id, choice(permit), start, end)
   live all_permits = await Server.permits.list()
-  live _watch = unread.watching(@tried.draft)
+  live _watch = open_draft.watching(@tried.draft)
   live heading: Text = "Trying the draft “{@tried.draft.summary.title}”"
 
   <title>{@heading}</title>

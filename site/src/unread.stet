@@ -1,152 +1,96 @@
-// A draft's screen follows other people's changes, which whoever has it open may not notice. So
-// their next decision is stopped once. calls.deciding_on would forget that when the screen goes,
-// and lets off a change that comes with the answer to the person's own save.
-import calls { CallError, Seen }
-import router
+// A draft's screen follows other people's changes, which whoever has it open may not notice. This
+// says which changes those are, which decisions each stops, and when it has been read.
 import ../../share/changes { Restrictions }
 import ../../share/restriction { Restriction }
 import ../../src/access { DraftAction }
-import ../../src/drafts { ShownDraft, Version }
+import ../../src/drafts { ShownDraft }
 
-data OpenDraft {
-  drawn: ShownDraft,
+type UnreadChange =
+  // One save of the draft, or a change to its street, and the decisions that were on offer by then.
+  | update(on_offer: List<DraftAction>)
+  // What publishing would do has changed, even if that has been undone since.
+  | content
+  // A restriction is no longer as they last read it.
+  | restriction(id: Text, as_read: Restriction)
 
-  // For each decision, the changes that this tab didn't make, and that came after its button did.
-  // Send back counts them from the start.
-  untold: Map<DraftAction, Int> = Map.of([DraftAction.send_back], it => (it, 0)),
-
-  // This stops Publish, even once the change has stopped another decision or has been undone.
-  is_unread: Bool = false,
-
-  // Each restriction as it was first drawn, or when they last edited it or were told of its change.
-  as_read: Restrictions = Restrictions(),
-
-  // It has only just been opened, and no screen but its own has been shown.
-  is_new: Bool,
-}
-
-// This outlasts a screen, since a draft stays open while a search is tried against it, or its
-// street is looked at.
-var open: OpenDraft? = none
-
-task forget_a_draft_that_was_left {
-  restart on router.shown_url()
-
-  edit it = @open else return
-  if is_at("/drafts/{it.drawn.summary.id}/try") or is_at("/streets/{it.drawn.street.id}") {
-    it.is_new = false
-  } else if not is_at("/drafts/{it.drawn.summary.id}") {
-    @open = none
+fn UnreadChange.stops(self, decision: DraftAction) -> Bool {
+  match self {
+    :update(on_offer) => on_offer.has(decision)
+    :content => decision == :publish
+    :restriction(_, _) => false  // It only stops that restriction's removal, by `as_read`.
   }
 }
 
-fn is_at(path: Str) -> Bool { router.shown_url().cut('#').0.cut('?').0 == path }
-
-pub helper watching(draft: ShownDraft) {
-  // Back draws a screen's old result, and starts it over if there's a newer one. If that comes
-  // before the old one could be read, it counts as opening the draft.
-  task start_over {
-    if router.arrival == :back_forward
-        and @open?.is_new == true
-        and is_at("/drafts/{draft.summary.id}") {
-      @open = none
-    }
-
-    await sleep(2s)
-    if edit @open is some(it) { it.is_new = false }
-  }
-
-  task follow {
-    restart on draft.version
-
-    if @open?.drawn.summary.id != draft.summary.id {
-      @open = OpenDraft { drawn: draft, is_new: is_at("/drafts/{draft.summary.id}") }
-    }
-
-    if edit @open is some(it) { it.draw(draft) }
+// Whether trying this decision counts as reading the change.
+fn UnreadChange.is_read_by(self, decision: DraftAction) -> Bool {
+  match self {
+    :update(_) => true
+    :content => decision == :publish
+    :restriction(_, _) => false
   }
 }
 
-// This draws nothing. It follows any open draft for a screen that doesn't show it, so that a change
-// is noticed even if it's undone before they return.
-pub view FollowOpenDraft() {
-  if @open?.drawn.summary.id is some(id) { <FetchAndWatch id={id}/> }
+// One person's reading of one draft, from when they opened it.
+pub type Reading {
+  pub readonly drawn: ShownDraft,
+  on_offer: List<DraftAction>,      // Each decision whose button has been shown.
+  unread: List<UnreadChange> = [],  // Oldest first.
 }
 
-view FetchAndWatch(id: Text) {
-  live fetched = Server.drafts.one(id)
-
-  // Reading the failure keeps it off the screen. The draft says that it's gone if they return.
-  if @fetched.failure is none and @fetched is some(draft) { <Watch draft={draft}/> }
+// An update doesn't stop a button that it brings, so a first submission doesn't stop Publish, which
+// `content` guards from any edit before that. Send back comes with the submission too, but has no
+// such guard, so it counts as on offer from the start.
+pub fn Reading.new(draft: ShownDraft) -> Reading {
+  Reading { drawn: draft, on_offer: draft.actions + [:send_back] }
 }
 
-view Watch(draft: ShownDraft) { live _watch = watching(draft) }
-
-fn OpenDraft.draw(edit self, draft: ShownDraft) {
+// The screen now shows this version of the draft.
+pub fn Reading.draw(edit self, draft: ShownDraft) {
   saves = draft.version.revision - @drawn.version.revision
   if saves < 0 { return }  // It's an old result that Back has drawn.
 
-  count = saves + if has_street_changed(@drawn, draft) { 1 } else { 0 }
-  for action in @untold.keys() { @untold[action] += count }
-  for action in draft.actions { _ = @untold.get_or_insert(action, 0) }
-  for id, it in changes.apply(draft.base, draft.changes) { _ = @as_read.get_or_insert(id, it) }
-  @is_unread = @is_unread or has_changed(@drawn, draft)
+  for _ in 0..saves { @unread.push(:update(@on_offer)) }
+  if has_street_changed(@drawn, draft) { @unread.push(:update(@on_offer)) }
+  if has_content_changed(@drawn, draft) { @unread.push(:content) }
+
+  now_proposed = proposed(draft)
+  for id, it in proposed(@drawn) {
+    if now_proposed.get(id) != it { @unread.push(:restriction(id, it)) }
+  }
+
+  @on_offer = DraftAction.all.filter(it => @on_offer.has(it) or draft.actions.has(it))
   @drawn = draft
 }
 
-// Call this after each edit of the open draft, so that it isn't taken for someone else's.
-pub fn count_own_save(restriction_id: Text? = none) {
-  await next_draw()
-  edit it = @open else return
-  for action in it.untold.keys() { it.untold[action] = max(it.untold[action] - 1, 0) }
-  if restriction_id is some(id) { it.mark_read(id) }
+// A decision that no drawn version has offered is stopped too, since nothing was watched for it.
+pub fn Reading.has_unread_change(self, decision: DraftAction) -> Bool {
+  not @on_offer.has(decision) or @unread.any(it => it.stops(decision))
 }
 
-fn OpenDraft.mark_read(edit self, id: Str) {
-  _ = @as_read.swap_remove(id)
-  if changes.apply(@drawn.base, @drawn.changes).get(id) is some(it) { @as_read[id] = it }
+// They've made this decision, or been told why it was stopped.
+pub fn Reading.tried(edit self, decision: DraftAction) {
+  @unread.retain(it => not it.is_read_by(decision))
 }
 
-// `send` is given the restriction as they last read it, so it's refused once if that has changed.
-pub fn decide_on_restriction(
-  id: Text,
-  shown: Restriction,
-  send: fn(Seen<Restriction>) fails CallError,
-) {
-  // allow(unchecked-edit): `as_read` doesn't follow a refresh.
-  await send(Seen.of(@open?.as_read.get(id) else shown)) catch refusal {
-    await next_draw()
-    if refusal.code == "changed_elsewhere" and edit @open is some(it) { it.mark_read(id) }
-    fail refusal
+// The latest update was this tab's own save.
+pub fn Reading.saved_here(edit self) {
+  if @unread.find_last_where(it => it is :update(_)) is some(at) { @unread.remove(at) }
+}
+
+pub fn Reading.as_read(self, restriction_id: Str) -> Restriction? {
+  for it in @unread {
+    if it is :restriction(id, as_read) and id == restriction_id { return as_read }
   }
 
-  await count_own_save(restriction_id: id)
+  proposed(@drawn).get(restriction_id)
 }
 
-// `send` is told whether there's a change that they haven't been told of. The server does the
-// refusing, so a try that never arrives tells them nothing.
-pub fn decide(shown: Version, action: DraftAction, send: fn(Seen<Version>, Bool) fails CallError) {
-  is_clear = @open is some(it)
-    and it.drawn.summary.id == shown.id
-    and it.untold.get(action) == 0
-    and not (action == :publish and it.is_unread)
-
-  // allow(unchecked-edit): `is_clear` says whether it has changed since they read it.
-  await send(Seen.of(shown), not is_clear) catch refusal {
-    if refusal.code == "changed_elsewhere" { await mark_told(action) }
-    fail refusal
-  }
-
-  await mark_told(action)
+// They've edited this restriction, or been told that it has changed.
+pub fn Reading.read_restriction(edit self, restriction_id: Str) {
+  @unread.retain(it => not (it is :restriction(id, _) and id == restriction_id))
 }
 
-// The answer may bring a change with it, so that's drawn first.
-fn mark_told(decided: DraftAction) {
-  await next_draw()
-  edit it = @open else return
-  for action in it.untold.keys() { it.untold[action] = 0 }
-  if decided == :publish { it.is_unread = false }
-}
+fn proposed(draft: ShownDraft) -> Restrictions { changes.apply(draft.base, draft.changes) }
 
 fn has_street_changed(earlier: ShownDraft, later: ShownDraft) -> Bool {
   later.version.edition != earlier.version.edition or later.version.street != earlier.version.street
@@ -154,7 +98,7 @@ fn has_street_changed(earlier: ShownDraft, later: ShownDraft) -> Bool {
 
 // Whether someone else has changed the street or what the draft says. Only its author edits a
 // draft, and nothing on its screen changes the street.
-fn has_changed(earlier: ShownDraft, later: ShownDraft) -> Bool {
+fn has_content_changed(earlier: ShownDraft, later: ShownDraft) -> Bool {
   if has_street_changed(earlier, later) { return true }
   if later.actions.has(:change) or later.actions.has(:take_back) { return false }
 

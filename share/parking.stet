@@ -89,17 +89,17 @@ pub spec fn tile(found: [Answer], start: Int, end: Int) -> Bool {
 }
 
 // Each answer is true of all its meters, and offers them just if the whole stay is allowed. The one
-// exception is any meters that are to be `left`, which say so.
+// exception is any meters that the driver is `to_leave`, which say so.
 pub spec fn are_true(
   found: [Answer],
   restrictions: [Restriction],
   permit: Str?,
   visit: Visit,
-  left: Span?,
+  to_leave: Span?,
 ) -> Bool {
   every answer in found {
     every meter in answer.span.start..answer.span.end {
-      if left is some(span) and span.start <= meter < span.end {
+      if to_leave is some(span) and span.start <= meter < span.end {
         answer.verdict is :to_leave
       } else {
         (answer.verdict is :offered(_)) == may_stay(restrictions, permit, meter, visit)
@@ -178,7 +178,7 @@ pub fn within(found: [Answer], part: Span) -> List<Answer> {
 }
 
 // A whole street's answers, for a driver who is to leave one part of it.
-pub fn leaving(found: [Answer], part: Span) -> List<Answer> {
+pub fn marked_to_leave(found: [Answer], part: Span) -> List<Answer> {
   spec end = found.last()?.span.end else 0
   claim if tile(found, 0, end) { tile(result, 0, end) }
   claim if tile(found, 0, end) {

@@ -18,6 +18,10 @@ pub data Spot { street_id: Text, span: Span, start: CalendarMinute }
 
 pub fn Stay.spot(self) -> Spot { Spot { street_id: @street_id, span: @span, start: @start } }
 
+pub fn Spot.meters_on(self, street_id: Str) -> Span? {
+  if @street_id == street_id { @span } else { none }
+}
+
 pub fn Spot.text(self) -> Text { "{@start}-{@span.start}-{@span.end}-{@street_id}" }
 
 pub fn Spot.parse(text: Str) -> Spot? {

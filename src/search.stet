@@ -4,17 +4,13 @@ import server/backend { Now, User }
 import ../share/clock { CalendarMinute, ClockChange, Minute, Period, minutes_per_day }
 import ../share/counting { Visit }
 import ../share/notes
-import ../share/parking { Answer }
-import ../share/restriction { Restriction, Span }
 import ../share/stay { Spot }
-import ../share/street { Details, Length }
 import ./access
 import ./london
-import ./state { State, Street }
+import ./state { State }
 import ./stays
+import ./street_answers { StreetAnswers, Verdicts, is_in_guide }
 import ./streets
-
-pub data StreetAnswers { key id: Text, details: Details, length: Length, answers: List<Answer> }
 
 // `streets` has only the best few, and the totals count them all.
 pub data Found { streets: List<StreetAnswers>, searched: Int, with_space: Int, meters: Int }
@@ -46,8 +42,6 @@ export query find(
   street_name: Text,
   leaving: Spot? = none,
 ) -> Search by anyone {
-  spec left = spot_to_leave(db, user, leaving, now)
-
   // It answers the question that was asked, unless that has a mistake.
   claim succeeds
     and (if choice is :chosen(code) { result.permit == code })
@@ -58,13 +52,24 @@ export query find(
 
   claim if succeeds and result.outcome is :found(found) {
     result.stay.start < result.stay.end and every street in found.streets {
-      street.is_true_to(db, result.permit, london.visit(result.stay), meters_on(street.id, left))
+      street.is_true_to(
+        db,
+        result.permit,
+        london.visit(result.stay),
+        once_begun(db, user, now, leaving),
+      )
     }
   }
 
   claim if succeeds and result.outcome is :found(found) {
     every street in found.streets {
-      street.is_as_found(db, result.permit, london.visit(result.stay), left)
+      is_as_if_alone(
+        street,
+        db,
+        result.permit,
+        london.visit(result.stay),
+        once_begun(db, user, now, leaving),
+      )
     }
   }
 
@@ -85,38 +90,28 @@ export query find(
     }
   }
 
-  to_leave = spot_to_leave(db, user, leaving, now)
-  answer(
-    user,
-    db,
-    now,
-    choice,
-    start,
-    end,
-    (permit, visit) => on_streets(db, permit, visit, street_name, to_leave),
-  )
+  Search.of(user, db, now, choice, start, end, (permit, visit) => {
+    search_the_guide(db, street_name, permit, visit, once_begun(db, user, now, leaving))
+  })
 }
 
-// Once a saved stay has begun, its car may be there, and wouldn't be newly arrived.
-fn spot_to_leave(db: State, user: User?, leaving: Spot?, now: Moment) -> Spot? {
+// `leaving` only counts once it names a saved stay of theirs that has begun. Its car may then be
+// there, and wouldn't be newly arrived.
+fn once_begun(db: State, user: User?, now: Moment, leaving: Spot?) -> Spot? {
   spec is_under_way = user is some(driver) and any stay in stays.stays_of(db, driver.id) {
     leaving == stay.spot() and london.visit(stay.period()).arrival <= london.minute_at(now)
   }
 
   claim if is_under_way { result == leaving } else { result is none }
 
-  spot = try leaving
-  saved = access.resident(db, try user).stays.filter(it => it.spot() == spot)
+  if leaving is none { return none }
+  saved = access.resident(db, try user).stays.filter(it => leaving == it.spot())
   has_begun = saved.any(it => london.visit(it.period()).arrival <= london.minute_at(now))
-  if has_begun { spot } else { none }
-}
-
-fn meters_on(street_id: Str, spot: Spot?) -> Span? {
-  if spot is some(it) and it.street_id == street_id { it.span } else { none }
+  if has_begun { leaving } else { none }
 }
 
 // With no times, it answers for the next two hours. `look` isn't called if there's a mistake.
-pub fn answer(
+pub fn Search.of(
   user: User?,
   db: State,
   now: Moment,
@@ -171,112 +166,69 @@ pub fn mistake_in(db: State, permit: Str?, stay: Period, now: Minute) -> Text? {
   none
 }
 
-fn on_streets(db: State, permit: Str?, visit: Visit, name: Str, left: Spot?) -> Found {
+fn search_the_guide(db: State, name: Str, permit: Str?, visit: Visit, leaving: Spot?) -> Found {
   claim every street in result.streets {
-    street.is_true_to(db, permit, visit, meters_on(street.id, left))
+    street.is_true_to(db, permit, visit, leaving)
       and notes.are_given(street.answers, db.published(street.id).values(), visit)
   }
 
-  claim every street in result.streets { street.is_as_found(db, permit, visit, left) }
-  claim if left is some(spot) {
+  claim every street in result.streets { is_as_if_alone(street, db, permit, visit, leaving) }
+  claim if leaving is some(spot) {
     every street in result.streets { not street.offers_any_of(spot) }
   }
 
   claim result.is_complete(db, name)
 
-  // Notes take time to find, so only the streets that are shown get them.
-  found = best_streets(db, permit, visit, name, left)
-  shown = found.streets.map(it => it.with_notes(db.published(it.id).values(), visit))
-  prove every i in 0..shown.size { shown[i].id == found.streets[i].id }
-  Found { ..found, streets: shown }
-}
-
-fn best_streets(db: State, permit: Str?, visit: Visit, name: Str, left: Spot?) -> Found {
-  claim every street in result.streets { for_driver(db, street.id, permit, visit, left) == street }
-  claim result.is_complete(db, name)
-
-  Found.of(streets.with_name(db, name).filter_map(id => for_driver(db, id, permit, visit, left)))
-}
-
-pub fn Found.of(all: [StreetAnswers]) -> Found {
-  best_first =
-    all.sorted_by(it => (-parking.meters_offered(it.answers), streets.sort_key(it.details)))
-  Found {
-    streets: best_first[..min(all.size, most_shown)],
-    searched: all.size,
-    with_space: all.count(it => parking.meters_offered(it.answers) > 0),
-    meters: all.sum(it => parking.meters_offered(it.answers)),
+  named = streets.with_name(db, name)
+  searched = named.filter_map(id => search_one_street(db, id, permit, visit, leaving))
+  prove every it in searched {
+    identical(search_one_street(db, it.street.id, permit, visit, leaving), some(it))
   }
+
+  Found.of(searched)
 }
 
-pub fn for_driver(db: State, id: Str, permit: Str?, visit: Visit, left: Spot?) -> StreetAnswers? {
+fn search_one_street(db: State, id: Str, permit: Str?, visit: Visit, leaving: Spot?) -> Verdicts? {
   claim (result is not none) == is_in_guide(db, id)
   claim if result is some(it) {
-    it.id == id and it.is_true_to(db, permit, visit, meters_on(id, left))
+    it.street.id == id
+      and it.with_notes().is_true_to(db, permit, visit, leaving)
+      and notes.are_given(it.with_notes().answers, db.published(id).values(), visit)
   }
 
-  claim if result is some(it) and left is some(spot) { not it.offers_any_of(spot) }
+  claim if result is some(it) and leaving is some(spot) { not it.with_notes().offers_any_of(spot) }
 
-  var street = try on_street(db, id, permit, visit)
-  if meters_on(id, left) is some(span) { street.answers = parking.leaving(street.answers, span) }
-  street
+  (try Verdicts.as_published(db, id, permit, visit)).leaving(leaving)
 }
 
-pub fn on_street(db: State, id: Str, permit: Str?, visit: Visit) -> StreetAnswers? {
-  claim (result is not none) == is_in_guide(db, id)
-  claim if result is some(it) { it.id == id and it.is_true_to(db, permit, visit, none) }
+// Counts all these streets, and shows those with the most room.
+pub fn Found.of(take all: List<Verdicts>) -> Found {
+  claim every street in result.streets {
+    any it in old all { identical(it.with_notes(), street) }
+  }
 
-  street = try access.public_street(db, id)
-  StreetAnswers.of(id, street, db.published(id).values(), permit, visit)
-}
+  claim result.streets.size == 20 or every it in old all {
+    any street in result.streets { street.id == it.street.id }
+  }
 
-pub fn StreetAnswers.of(
-  id: Str,
-  street: Street,
-  restrictions: [Restriction],
-  permit: Str?,
-  visit: Visit,
-) -> StreetAnswers {
-  answers = parking.answers(street.length, restrictions, permit, visit)
-  StreetAnswers { id, details: street.details, length: street.length, answers }
-}
-
-// This comes last, once the answers have been cut to their meters.
-pub fn StreetAnswers.with_notes(self, restrictions: [Restriction], visit: Visit) -> StreetAnswers {
-  StreetAnswers { ..self, answers: notes.added_to(@answers, restrictions, visit) }
-}
-
-pub spec fn is_in_guide(db: State, id: Str) -> Bool {
-  db.plans.row(id) is not none and db.streets.row(id)?.details.is_hidden == false
-}
-
-// These are the answers for every meter of a street that's in the guide, by its published rules.
-pub spec fn StreetAnswers.is_true_to(
-  self,
-  db: State,
-  permit: Str?,
-  visit: Visit,
-  left: Span?,
-) -> Bool {
-  db.streets.row(@id) is some(street)
-    and db.plans.row(@id) is some(plan)
-    and not street.details.is_hidden
-    and @details == street.details
-    and @length == street.length
-    and parking.tile(@answers, 0, street.length)
-    and parking.are_true(@answers, plan.restrictions.values(), permit, visit, left)
+  all.sort_by(it => (-it.meters_offered(), streets.sort_key(it.street.details)))
+  Found {
+    streets: all[..min(all.size, most_shown)].map(it => it.with_notes()),
+    searched: all.size,
+    with_space: all.count(it => it.meters_offered() > 0),
+    meters: all.sum(it => it.meters_offered()),
+  }
 }
 
 // A street's answers are exactly these, whichever other streets are searched.
-spec fn StreetAnswers.is_as_found(
-  self,
+spec fn is_as_if_alone(
+  street: StreetAnswers,
   db: State,
   permit: Str?,
   visit: Visit,
-  left: Spot?,
+  leaving: Spot?,
 ) -> Bool {
-  for_driver(db, @id, permit, visit, left) is some(it)
-    and it.with_notes(db.published(@id).values(), visit) == self
+  search_one_street(db, street.id, permit, visit, leaving)?.with_notes() == street
 }
 
 // A street with that name is only left out if it isn't in the guide, or if 20 others are shown.
@@ -286,9 +238,4 @@ spec fn Found.is_complete(self, db: State, name: Str) -> Bool {
       any it in @streets { it.id == id }
     }
   }
-}
-
-spec fn StreetAnswers.offers_any_of(self, spot: Spot) -> Bool {
-  @id == spot.street_id
-    and any it in @answers { it.verdict is :offered(_) and it.span.overlaps(spot.span) }
 }

@@ -1,7 +1,7 @@
 import test_tabs { css, role }
 import server/scenarios { TestClient, anonymous, kill, start, wait }
 import ../share/examples { clock_time, covering, date, every_day, hours, march, rule, suspension }
-import ../share/street { Label }
+import ../share/street { Label, Length }
 import ./main { play }
 import ./office { Office, open_office, usual_rules }
 import ./review

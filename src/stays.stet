@@ -9,8 +9,9 @@ import ../share/permit { PermitCode }
 import ../share/stay { Stay }
 import ./access
 import ./london
-import ./search { StreetAnswers }
+import ./search
 import ./state { State }
+import ./street_answers { StreetAnswers, Verdicts, is_in_guide }
 
 // `street` has only the answers for the stay's meters. It's none if the street has been hidden.
 pub data CheckedStay {
@@ -105,7 +106,7 @@ pub spec fn stays_of(db: State, user_id: Str) -> [Stay] { db.resident(user_id)?.
 // Whether the street is in the guide, and its published rules allow every meter of the stay for
 // all that's left of it.
 spec fn is_allowed(db: State, stay: Stay, now: Minute) -> Bool {
-  search.is_in_guide(db, stay.street_id)
+  is_in_guide(db, stay.street_id)
     and db.streets.row(stay.street_id) is some(street)
     and db.plans.row(stay.street_id) is some(plan)
     and stay.span.end <= street.length
@@ -123,7 +124,7 @@ spec fn is_allowed(db: State, stay: Stay, now: Minute) -> Bool {
 // under it.
 spec fn CheckedStay.is_true_to(self, db: State, now: Minute) -> Bool {
   @is_allowed == is_allowed(db, @stay, now) and match @street {
-    none => not search.is_in_guide(db, @stay.street_id)
+    none => not is_in_guide(db, @stay.street_id)
     some(street) => db.plans.row(@stay.street_id) is some(plan)
       and parking.tile(
         street.answers,
@@ -157,15 +158,15 @@ fn checked(db: State, stay: Stay, now: Minute) -> CheckedStay {
   claim result.stay == stay and result.is_true_to(db, now)
 
   rest = london.rest_of_visit(stay.period(), now)
-  var street = search.on_street(db, stay.street_id, stay.permit, rest)
+  verdicts = Verdicts.as_published(db, stay.street_id, stay.permit, rest)
     else return CheckedStay { stay, street: none, is_allowed: false, clock_change: none }
-  published = db.published(stay.street_id).values()
-  street.answers = notes.added_to(parking.within(street.answers, stay.span), published, rest)
+  street = verdicts.within(stay.span).with_notes()
+  prove notes.are_given(street.answers, db.published(stay.street_id).values(), rest)
   proof parking.all_meters_are_offered_just_if_allowed(
     street.answers,
     stay.span,
     street.length.clamp(stay.span.start, stay.span.end),
-    published,
+    db.published(stay.street_id).values(),
     stay.permit,
     rest,
   )

@@ -10,8 +10,9 @@ import ./draft { Draft }
 import ./drafts { ShownDraft, Version }
 import ./london
 import ./review
-import ./search { Found, PermitChoice, Search, StreetAnswers }
+import ./search { Found, PermitChoice, Search }
 import ./state { State }
+import ./street_answers { StreetAnswers, Verdicts }
 
 pub data Trial { draft: ShownDraft, search: Search }
 
@@ -55,11 +56,8 @@ export query find(
   street = access.any_street(db, staff, saved.street_id)
   published = db.published(saved.street_id)
   proposed = changes.apply(published, saved.changes).values()
-  var tried = search.answer(User.of_staff(staff), db, now, choice, start, end, (permit, visit) => {
-    Found.of([
-      StreetAnswers.of(saved.street_id, street, proposed, permit, visit)
-        .with_notes(proposed, visit),
-    ])
+  var tried = Search.of(User.of_staff(staff), db, now, choice, start, end, (permit, visit) => {
+    Found.of([Verdicts.by_restrictions(saved.street_id, street, proposed, permit, visit)])
   })
 
   if changes.any_clash(published, saved.changes) { tried.outcome = :mistake(clash_message) }
@@ -75,8 +73,8 @@ spec fn is_true_to(it: StreetAnswers, db: State, saved: Draft, asked: Search) ->
     and it.details == street.details
     and it.length == street.length
     and it
-      == StreetAnswers.of(it.id, street, proposed, asked.permit, london.visit(asked.stay))
-        .with_notes(proposed, london.visit(asked.stay))
+      == Verdicts.by_restrictions(it.id, street, proposed, asked.permit, london.visit(asked.stay))
+        .with_notes()
     and parking.tile(it.answers, 0, street.length)
     and parking.are_true(it.answers, proposed, asked.permit, london.visit(asked.stay), none)
     and notes.are_given(it.answers, proposed, london.visit(asked.stay))
@@ -112,9 +110,9 @@ pub fn drivers_get_what_was_tried(
   match (trial.search.outcome, real.outcome) {
     (:found(tried), :found(found)) => {
       street = tried.streets[0]
-      prove if search.for_driver(db, street.id, real.permit, london.visit(real.stay), none)
+      prove if Verdicts.as_published(db, street.id, real.permit, london.visit(real.stay))
           is some(it) {
-        it.with_notes(db.published(street.id).values(), london.visit(real.stay)) == street
+        it.with_notes() == street
       }
 
       proof_only(found.streets.all(it => it.id != street.id or it == street))

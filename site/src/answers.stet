@@ -8,8 +8,9 @@ import ../../share/parking { Answer }
 import ../../share/permit { PermitCode }
 import ../../share/restriction { Restriction }
 import ../../share/stay { Stay }
-import ../../src/search { Search, StreetAnswers }
+import ../../src/search { Search }
 import ../../src/stays
+import ../../src/street_answers { StreetAnswers }
 import ./curb { Curb, Piece }
 import ./week { no_permit }
 import ./words

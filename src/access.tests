@@ -11,14 +11,14 @@ import ../share/street { Label }
 import ./account { joined, signed_in }
 import ./drafting
 import ./drafts
+import ./helpers/office { Office, open_office, usual_rules }
 import ./main { play }
-import ./office { Office, open_office, usual_rules }
 import ./people { invited }
+import ./permits
 import ./review
 import ./sample
 import ./stays
 import ./streets
-import ./permits
 import ./trial
 
 // This fails if a user can see or change what's another's, or use what's only for staff. It finds

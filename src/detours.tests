@@ -6,12 +6,12 @@ import ../share/examples { covering }
 import ../share/street { Label }
 import ./drafting
 import ./drafts
+import ./helpers/deciding { Decision, add_a_suspension, decides, happen }
+import ./helpers/office { Office, open_office, usual_rules }
 import ./main { play }
-import ./office { Office, open_office, usual_rules }
 import ./people { invited }
-import ./review { Decision }
+import ./review
 import ./streets
-import ./unread { add_a_suspension, decides, happen }
 
 with scenarios, test_tabs
 

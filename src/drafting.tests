@@ -6,11 +6,11 @@ import ../share/examples {
 import ../share/restriction { Kind, Rule }
 import ./account { joined }
 import ./drafts
+import ./helpers/drawing { drawn }
+import ./helpers/office { open_office, usual_rules }
 import ./main { play }
-import ./office { open_office, usual_rules }
 import ./people { invited }
 import ./permits
-import ./streets { drawn }
 
 with scenarios
 

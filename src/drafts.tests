@@ -2,9 +2,9 @@ import test_tabs { css }
 import server/scenarios
 import ../share/examples { covering, suspension }
 import ./account { joined }
+import ./helpers/drawing { day_row, drawn }
+import ./helpers/office { open_office, usual_rules }
 import ./main { play }
-import ./office { open_office, usual_rules }
-import ./streets { day_row, drawn }
 
 with scenarios
 

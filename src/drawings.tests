@@ -6,8 +6,8 @@ import ../share/examples { covering, march, suspension }
 import ../share/street { Details, Landmark, Landmarks }
 import ./drafting
 import ./drafts
+import ./helpers/office { open_office, usual_rules }
 import ./main { play }
-import ./office { open_office, usual_rules }
 import ./streets
 
 with scenarios

@@ -2,9 +2,9 @@
 import test_tabs { css }
 import server/scenarios { wait }
 import ../share/examples { between, covering, every_day, hours, rule }
+import ./helpers/drawing { drawn }
+import ./helpers/office { Office, open_office }
 import ./main { play }
-import ./office { Office, open_office }
-import ./streets { drawn }
 
 with scenarios
 

@@ -1,23 +1,6 @@
-// These check London's clocks against the law, which shares nothing with tzdata: summer time runs
-// from 01:00 UTC on the last Sunday of March to 01:00 UTC on the last Sunday of October.
+// These check London's clocks against the law.
 import ../share/clock { CalendarMinute }
-import ../share/examples { date }
-
-// Both count minutes in UTC.
-pub data Summer { start: Int, end: Int }
-
-pub fn summer_of(year: Int) -> Summer {
-  Summer { start: last_sunday("{year}-03-31") + 60, end: last_sunday("{year}-10-31") + 60 }
-}
-
-fn last_sunday(last_date: Str) -> Int {
-  day = date(last_date).day_number()
-  (day - (day - 3) % 7) * 1_440  // Day 3 was a Sunday.
-}
-
-pub fn Summer.shown(self, utc: Int) -> Minute {
-  if @start <= utc < @end { utc + 60 } else { utc }
-}
+import ./helpers/summer_time { Summer, summer_of }
 
 // Minutes on either side of a change, and of the hours that it skips or repeats.
 const offsets: List<Int> = [-1_500, -121, -61, -60, -59, -30, -1, 0, 1, 30, 59, 60, 61, 121, 1_500]

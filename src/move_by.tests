@@ -6,9 +6,9 @@ import ../share/examples { clock_time, covering, date, hours, rule }
 import ../share/restriction { Meter }
 import ../share/schedule { Schedule }
 import ./account { joined }
-import ./london { Summer, summer_of }
+import ./helpers/office { open_office }
+import ./helpers/summer_time { Summer, summer_of }
 import ./main { play }
-import ./office { open_office }
 
 with scenarios, test_tabs
 

@@ -4,7 +4,8 @@ import ../share/clock { Minute, Period }
 import ../share/counting
 import ../share/examples { every_day, hours, rule, with_limit }
 import ../share/restriction { Rule }
-import ./london { Summer, summer_of }
+import ./helpers/summer_time { Summer, summer_of }
+import ./london
 
 // A night has six parts, which start at these minutes after midnight. The last runs until 22:00.
 const edges: List<Int> = [-120, 0, 60, 75, 105, 120, 1_320]

@@ -4,9 +4,10 @@ import server/scenarios { wait }
 import ../share/examples { between, covering, every_day, hours, march, paid_bay, rule }
 import ../share/restriction { Rule }
 import ./account { joined }
+import ./helpers/driver { stay_on }
+import ./helpers/office { Office, open_office, paid_rules }
 import ./main { play }
-import ./office { Office, open_office, paid_rules }
-import ./stays { stay_on }
+import ./stays
 
 with scenarios, test_tabs
 

@@ -7,12 +7,11 @@ import ../share/examples { covering, every_day, hours, march, rule }
 import ../share/restriction { Meter, Restriction }
 import ./drafting
 import ./drafts
+import ./helpers/driver { offered, offered_in, tried }
+import ./helpers/office { Office, open_office }
 import ./main { play }
-import ./office { Office, open_office }
 import ./people { invited }
 import ./review
-import ./search { offered, offered_in }
-import ./trial { tried }
 
 // Few of each, so that the officers often meet. A closure is known by the meter where it starts.
 type Who = Int where 0 <= it <= 1

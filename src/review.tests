@@ -6,8 +6,9 @@ import ../share/examples { covering, resident_hours, suspension }
 import ../share/restriction { Meter, Restriction }
 import ../share/street { Details }
 import ./drafting
+import ./helpers/deciding { Decision, decide }
+import ./helpers/office { Office, open_office, usual_rules }
 import ./main { play }
-import ./office { Office, open_office, usual_rules }
 import ./people { invited }
 import ./streets
 
@@ -364,22 +365,6 @@ test "a manager doesn't send back a draft that was put right while they were rea
     expect tab.has_text(css("dialog"), "this has changed since you opened it")
     expect tab.value("What should change?") == "Add the suspension."
   })
-}
-
-pub type Decision = submit | take_back | send_back | discard | publish
-
-pub fn decide(tab: BrowserTab, decision: Decision) {
-  match decision {
-    :submit => tab.click("Submit for review")
-    :take_back => tab.click("Take back")
-    :send_back => {
-      if tab.count(css("textarea")) == 0 { tab.click("Send back") }
-      tab.type("What should change?", "Name the zone.")
-      tab.click("Send")
-    }
-    :discard => for label in ["More", "Discard draft", "Discard"] { tab.click(label) }
-    :publish => for label in ["Publish", "Publish now"] { tab.click(label) }
-  }
 }
 
 test "every decision is stopped once if the draft's street changed while it was shown"

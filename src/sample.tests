@@ -4,14 +4,14 @@ import server/scenarios { TestClient, anonymous }
 import ../share/examples { march }
 import ./account { signed_in }
 import ./drafts
+import ./helpers/driver { offered }
 import ./main { play }
 import ./people { invited }
 import ./review
-import ./search { offered }
 
 with scenarios
 
-pub fn publish_all(manager: TestClient) {
+fn publish_all(manager: TestClient) {
   for summary in manager.send(Server.drafts.list()) {
     manager.send(
       Server.review.publish(Seen.of(manager.send(Server.drafts.one(summary.id)).version))

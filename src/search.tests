@@ -2,29 +2,13 @@ import test_tabs { css, role }
 import server/scenarios { TestClient, anonymous, kill, start, wait }
 import ../share/examples { clock_time, covering, date, every_day, hours, march, rule, suspension }
 import ../share/street { Label, Length }
+import ./helpers/drawing { drawn }
+import ./helpers/driver { ask, offered }
+import ./helpers/office { Office, open_office, usual_rules }
 import ./main { play }
-import ./office { Office, open_office, usual_rules }
 import ./review
-import ./streets { drawn }
 
 with scenarios
-
-fn ask(who: TestClient, permit: Text?, from: Minute, to: Minute) -> Outcome {
-  who.send(
-    Server.search.find(:chosen(permit), CalendarMinute(from), CalendarMinute(to), "")
-  ).outcome
-}
-
-// The meters that are offered on every street.
-pub fn offered(who: TestClient, permit: Text?, from: Minute, to: Minute) -> List<(Int, Int)> {
-  offered_in(ask(who, permit, from, to))
-}
-
-pub fn offered_in(outcome: Outcome) -> List<(Int, Int)> {
-  :found(found) = outcome else panic("the search has a mistake")
-  answers = found.streets.flat_map(it => it.answers).filter(it => it.verdict is :offered(_))
-  answers.map(it => (Int(it.span.start), Int(it.span.end)))
-}
 
 test "a draft affects nobody's answers until it's published, and they survive a restart" {
   play(() => {

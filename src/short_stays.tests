@@ -8,11 +8,11 @@ import ../share/examples {
 }
 import ../share/restriction { Restriction, Rule }
 import ./account { joined, signed_in }
+import ./helpers/drawing { day_row }
+import ./helpers/office { Office, open_office, usual_rules }
 import ./main { play }
-import ./office { Office, open_office, usual_rules }
 import ./permits
 import ./review
-import ./streets { day_row }
 
 with scenarios, test_tabs
 

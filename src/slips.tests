@@ -7,8 +7,8 @@ import ../share/examples { covering, loading_period }
 import ../share/restriction { Meter, Restriction }
 import ./drafting
 import ./drafts
+import ./helpers/office { Office, open_office, usual_rules }
 import ./main { play }
-import ./office { Office, open_office, usual_rules }
 
 with scenarios, test_tabs
 

@@ -9,9 +9,10 @@ import ../share/stay { Stay }
 import ./account { joined }
 import ./drafting
 import ./drafts
+import ./helpers/driver { stay_on }
+import ./helpers/office { Office, open_office, paid_rules, usual_rules }
 import ./main { play }
-import ./office { Office, open_office, paid_rules, usual_rules }
-import ./stays { stay_on }
+import ./stays
 import ./streets
 
 with scenarios, test_tabs

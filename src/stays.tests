@@ -4,21 +4,11 @@ import ../share/clock { CalendarMinute }
 import ../share/examples { between, covering, every_day, hours, march, rule, suspension }
 import ../share/restriction { Meter, Rule, Span }
 import ./account { joined }
+import ./helpers/driver { stay_on }
+import ./helpers/office { Office, open_office, usual_rules }
 import ./main { play }
-import ./office { Office, open_office, usual_rules }
 
 with scenarios
-
-pub fn stay_on(office: Office, first: Meter, last: Meter, from: Minute, to: Minute) -> Stay {
-  span = Span { start: first, end: last }
-  Stay {
-    street_id: office.street_id,
-    span,
-    permit: "R1",
-    start: CalendarMinute(from),
-    end: CalendarMinute(to),
-  }
-}
 
 fn standing(who: TestClient) -> List<Bool> {
   who.send(Server.stays.mine()).stays.map(it => it.is_allowed)

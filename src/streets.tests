@@ -4,8 +4,9 @@ import server/scenarios { anonymous, wait }
 import ../share/examples { covering, suspension }
 import ../share/street { Landmark, Landmarks }
 import ./account { joined, signed_in }
+import ./helpers/drawing { day_row, drawn }
+import ./helpers/office { Office, open_office, usual_rules }
 import ./main { play }
-import ./office { Office, open_office, usual_rules }
 import ./people { invited }
 import ./search
 
@@ -62,15 +63,6 @@ test "only a manager adds or describes a street, and only staff see one that isn
   })
 }
 
-// The label of each piece of a bar, and where it's drawn.
-pub fn drawn(tab: BrowserTab, bar: Str) -> List<Text> {
-  List.filled_by(tab.count(css("{bar} > .piece")), i => {
-    piece = css("{bar} > .piece:nth-child({i + 1})")
-    position = (tab.attribute(piece, "style") else "").cut_text(" --layer").0
-    "{tab.attribute(piece, "aria-label") else ""} | {position}"
-  })
-}
-
 test "a street is drawn to scale as stretches, each with its rules" with test_tabs {
   play(() => {
     office = open_office()
@@ -97,11 +89,6 @@ test "a street is drawn to scale as stretches, each with its rules" with test_ta
     expect drawn(anonymous().open_tab("/streets/{office.street_id}"), ".stretches").last()
       == "60–80 m: No restrictions | left: 75%; width: 25%;"
   })
-}
-
-// What a week's drawing says about one day, piece by piece.
-pub fn day_row(tab: BrowserTab, day: Str) -> List<Text> {
-  drawn(tab, `.week [aria-label="` + day + `"]`)
 }
 
 test "a stretch's week shows when the chosen permit may park" with test_tabs {

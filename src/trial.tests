@@ -10,12 +10,12 @@ import ../share/restriction { Limit, Restriction }
 import ./account { joined }
 import ./drafting
 import ./drafts
+import ./helpers/driver { offered_in, tried }
+import ./helpers/office { Office, open_office, usual_rules }
 import ./main { play }
-import ./office { Office, open_office, usual_rules }
 import ./review
 import ./stays
 import ./streets
-import ./search { offered_in }
 
 with scenarios, test_tabs
 
@@ -39,10 +39,6 @@ fn set_limit(office: Office, id: Str, limit: Limit) {
       )
     }
   }
-}
-
-pub fn tried(who: TestClient, id: Str, permit: Text?, from: Minute, to: Minute) -> Search {
-  who.send(Server.trial.find(id, :chosen(permit), CalendarMinute(from), CalendarMinute(to))).search
 }
 
 test "trying a draft changes nothing, and gives the replies that a search does once it's published" {

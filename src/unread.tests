@@ -3,15 +3,15 @@ import calls { Edit, Seen }
 import test_tabs { BrowserTab, css, role }
 import server/scenarios { anonymous, wait }
 import ../share/examples { covering, march, suspension }
-import ./drafts
-import ./main { play }
-import ./office { Office, open_office, usual_rules }
-import ./people { invited }
-import ./review { Decision, decide }
-import ./search { offered }
-import ./streets
-import ../share/street { Details, Label }
 import ./drafting
+import ./drafts
+import ./helpers/deciding { Decision, Event, add_a_suspension, decides, happen }
+import ./helpers/driver { offered }
+import ./helpers/office { Office, open_office, usual_rules }
+import ./main { play }
+import ./people { invited }
+import ./review
+import ./streets
 
 with scenarios, test_tabs
 
@@ -86,12 +86,6 @@ test "a first submission does stop Send back once, since an edit may have come b
   })
 }
 
-pub fn add_a_suspension(tab: BrowserTab) {
-  tab.click("Add a restriction")
-  tab.type("Kind", "Suspension")
-  tab.click("Add to draft")
-}
-
 test "a manager's own edits don't stop them" {
   play(() => {
     office = open_office()
@@ -102,64 +96,6 @@ test "a manager's own edits don't stop them" {
     expect publishes(office, tab, id)
     expect published_spans(office) == [(0, 80), (10, 60), (30, 40)]
   })
-}
-
-// What someone else does while the manager has the draft open.
-pub table Event      | is_a_change: Bool {
-  nothing            | false
-  save_as_it_was     | false
-  work_elsewhere     | false
-  add                | true
-  resize             | true
-  remove             | true
-  retitle            | true
-  add_and_undo       | true
-  publish_another    | true
-  rename_street      | true
-  rename_and_restore | true
-  hide_street        | true
-}
-
-// `office` has the people who do it, and the draft is with its author.
-pub fn happen(office: Office, id: Str, event: Event) {
-  author = office.officer
-  added = author.send(Server.drafts.one(id)).changes
-  (bay_id, bay) = (added.keys()[0], usual_rules()[0])
-  match event {
-    :nothing => {}
-    :save_as_it_was =>
-      _ = author.send(Server.drafting.change_restriction(id, bay_id, Edit.of(bay, bay)))
-    :work_elsewhere => {
-      office.submit(office.draft("Not yet published", [bay]))
-      street_id = office.manager.send(Server.streets.add("Amwell Street", "East side", 80))
-      Office { ..office, street_id }.publish([bay])
-    }
-    :add => author.send(Server.drafting.add_restriction(id, covering(0, 80, suspension())))
-    :resize => {
-      longer = Edit.of(bay, covering(10, 61, bay.rule))
-      _ = author.send(Server.drafting.change_restriction(id, bay_id, longer))
-    }
-    :remove => author.send(Server.drafting.remove_restriction(id, bay_id, Seen.of(bay)))
-    :retitle => _ = author.send(Server.drafting.retitle(id, Edit.of("First rules", "Zone R1")))
-    :add_and_undo => {
-      happen(office, id, :add)
-      newest = author.send(Server.drafts.one(id)).changes.keys()[added.size]
-      author.send(Server.drafting.undo(id, newest))
-    }
-    :publish_another => office.publish([covering(0, 9, suspension())])
-    :rename_street => rename_street(office, "River Street")
-    :rename_and_restore => for name in ["River Street", "Amwell Street"] {
-      rename_street(office, Label(name))
-      wait(3s)
-    }
-    :hide_street => office.hide_street()
-  }
-}
-
-fn rename_street(office: Office, name: Label) {
-  details = office.manager.send(Server.streets.one(office.street_id)).details
-  change = Edit.of(details, Details { ..details, name })
-  _ = office.manager.send(Server.streets.describe(office.street_id, change))
 }
 
 fn with_colleagues(office: Office) -> Office {
@@ -340,19 +276,6 @@ test "a link that's given up before its screen comes doesn't count as leaving th
     office.submit(id)
     expect not publishes(office, tab, id)
   })
-}
-
-// Whether the decision is made. If it isn't, they have to be told why.
-pub fn decides(office: Office, tab: BrowserTab, id: Str, decision: Decision) -> Bool {
-  wait(3s)
-  before = office.seen(id).value
-  decide(tab, decision)
-  is_made = (office.seen(id).value != before) catch _ { true }
-  if not is_made {
-    expect tab.has_text(role(:alert), "this has changed since you opened it")
-  }
-
-  is_made
 }
 
 // The author adds a restriction, and leaves the draft at the stage that it was at.

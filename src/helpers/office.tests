@@ -1,17 +1,17 @@
 // Most scenes start with a parking office that has two permits and one street.
 import calls { Edit, Seen }
 import server/scenarios { TestClient }
-import ../share/examples { covering, loading_period, paid_bay, phone_bay, resident_hours }
-import ../share/restriction { Restriction }
-import ../share/street { Details }
-import ./account { signed_in }
-import ./draft { Title }
-import ./drafting
-import ./drafts { Version }
-import ./people { invited }
-import ./permits
-import ./review
-import ./streets
+import ../../share/examples { covering, loading_period, paid_bay, phone_bay, resident_hours }
+import ../../share/restriction { Restriction }
+import ../../share/street { Details }
+import ../account { signed_in }
+import ../draft { Title }
+import ../drafting
+import ../drafts { Version }
+import ../people { invited }
+import ../permits
+import ../review
+import ../streets
 
 pub data Office { manager: TestClient, officer: TestClient, street_id: Text }
 

@@ -1,0 +1,40 @@
+// A driver's searches and stays.
+import server/scenarios { TestClient }
+import ../../share/clock { CalendarMinute, Minute }
+import ../../share/restriction { Meter, Span }
+import ../../share/stay { Stay }
+import ../search { Outcome, Search }
+import ../trial
+import ./office { Office }
+
+pub fn ask(who: TestClient, permit: Text?, from: Minute, to: Minute) -> Outcome {
+  who.send(
+    Server.search.find(:chosen(permit), CalendarMinute(from), CalendarMinute(to), "")
+  ).outcome
+}
+
+pub fn tried(who: TestClient, id: Str, permit: Text?, from: Minute, to: Minute) -> Search {
+  who.send(Server.trial.find(id, :chosen(permit), CalendarMinute(from), CalendarMinute(to))).search
+}
+
+// The meters that are offered on every street.
+pub fn offered(who: TestClient, permit: Text?, from: Minute, to: Minute) -> List<(Int, Int)> {
+  offered_in(ask(who, permit, from, to))
+}
+
+pub fn offered_in(outcome: Outcome) -> List<(Int, Int)> {
+  :found(found) = outcome else panic("the search has a mistake")
+  answers = found.streets.flat_map(it => it.answers).filter(it => it.verdict is :offered(_))
+  answers.map(it => (Int(it.span.start), Int(it.span.end)))
+}
+
+pub fn stay_on(office: Office, first: Meter, last: Meter, from: Minute, to: Minute) -> Stay {
+  span = Span { start: first, end: last }
+  Stay {
+    street_id: office.street_id,
+    span,
+    permit: "R1",
+    start: CalendarMinute(from),
+    end: CalendarMinute(to),
+  }
+}

@@ -1,17 +1,12 @@
 // A draft stays open during a detour, so its decisions are stopped just as if there had been none.
-import calls { Edit }
 import test_tabs { BrowserTab, css, role }
 import server/scenarios { wait }
 import ../share/examples { covering }
 import ../share/street { Label }
-import ./drafting
-import ./drafts
 import ./helpers/deciding { Decision, add_a_suspension, decides, happen }
 import ./helpers/office { Office, open_office, usual_rules }
 import ./main { play }
-import ./people { invited }
 import ./review
-import ./streets
 
 with scenarios, test_tabs
 
@@ -26,8 +21,7 @@ type Step = elsewhere(Elsewhere) | edit_here | decide(Decision) | leave(Detour)
 data Desk { others: Office, id: Text, tab: BrowserTab }
 
 fn open_desk(office: Office, others: Office, side: Label, is_submitted: Bool) -> Desk {
-  street_id = office.manager.send(Server.streets.add("Amwell Street", side, 80))
-  on_street = Office { ..others, street_id }
+  on_street = others.on_new_street("Amwell Street", side, 80)
   id = on_street.draft("First rules", usual_rules())
   if is_submitted { on_street.submit(id) }
   Desk { others: on_street, id, tab: office.manager.open_tab("/drafts/{id}") }
@@ -36,7 +30,7 @@ fn open_desk(office: Office, others: Office, side: Label, is_submitted: Bool) ->
 // Does nothing if the draft isn't at a stage that allows it.
 fn Desk.meanwhile(self, event: Elsewhere) {
   seen = @others.seen(@id)
-  is_submitted = @others.officer.send(Server.drafts.one(@id)).summary.status == :submitted
+  is_submitted = @others.shown(@id).summary.status == :submitted
   match event {
     :edit_draft if not is_submitted => happen(@others, @id, :add)
     :submit if not is_submitted => @others.submit(@id)
@@ -91,7 +85,7 @@ fn Desk.come_back(self, how: Return) {
 fn compare(is_own: Bool, is_submitted: Bool, steps: [Step], how: Return) {
   office = open_office()
   author = if is_own { office.manager } else { office.officer }
-  others = Office { ..office, officer: author, manager: invited("max", :manager).0 }
+  others = Office { ..office.with_another_manager(), officer: author }
   stayer = open_desk(office, others, "North side", is_submitted)
   rover = open_desk(office, others, "South side", is_submitted)
   var is_away = false
@@ -158,10 +152,8 @@ test "removing a restriction that a colleague has republished is stopped once, e
   play(() => {
     office = open_office()
     office.publish(usual_rules())
-    (id, theirs) = (office.draft("Mine", []), office.draft("Theirs", []))
-    base = office.officer.send(Server.drafts.one(id)).base
-    later = Edit.of(base.values()[0], covering(10, 60, examples.shared_bay()))
-    _ = office.officer.send(Server.drafting.change_restriction(theirs, base.keys()[0], later))
+    id = office.draft("Mine", [])
+    theirs = office.draft_change("Theirs", covering(10, 60, examples.shared_bay()))
 
     desk = Desk { others: office, id, tab: office.officer.open_tab("/drafts/{id}") }
     (detour, is_before) = (each([none] + Detour.all.map(it => some(it))), each(true, false))
@@ -180,7 +172,7 @@ test "removing a restriction that a colleague has republished is stopped once, e
     ] {
       desk.tab.click("Remove {name}")
       wait(3s)
-      expect office.officer.send(Server.drafts.one(id)).changes.size == removed
+      expect office.shown(id).changes.size == removed
     }
   })
 }

@@ -60,7 +60,7 @@ test "the permits for short stays are saved in one order, without repeats" {
     office = open_office()
     office.manager.send(Server.permits.add("BLUE", "Blue Badge"))
     id = office.draft("Bay", [short_stays_for(["BLUE", "B", "BLUE"])])
-    saved = office.officer.send(Server.drafts.one(id)).changes.values()
+    saved = office.shown(id).changes.values()
     expect saved[0].after == short_stays_for(["B", "BLUE"])
   })
 }
@@ -69,7 +69,7 @@ test "days and permits are saved in one order, without repeats" {
   play(() => {
     office = open_office()
     id = office.draft("Bay", [for_holders([:friday, :monday, :friday], ["R1", "B", "R1"])])
-    saved = office.officer.send(Server.drafts.one(id)).changes.values()
+    saved = office.shown(id).changes.values()
     expect saved[0].after == for_holders([:monday, :friday], ["B", "R1"])
   })
 }
@@ -89,7 +89,7 @@ test "a screen that's out of date can't overwrite or remove a restriction" {
     office = open_office()
     (was, now) = (covering(0, 9, resident_hours()), covering(0, 20, resident_hours()))
     id = office.draft("Bay", [was])
-    bay = office.officer.send(Server.drafts.one(id)).changes.keys()[0]
+    bay = office.shown(id).changes.keys()[0]
     _ = office.officer.send(Server.drafting.change_restriction(id, bay, Edit.of(was, now)))
 
     late = Edit.of(was, covering(5, 9, resident_hours()))
@@ -233,7 +233,7 @@ test "a new restriction of any kind is drawn as it's typed, and names only permi
     expect tab.texts(css("dialog .field-error")) == ["Choose at least one permit."]
     tab.click("R1 · Resident")
     tab.click("Add to draft")
-    added = office.officer.send(Server.drafts.one(id)).changes.values()
+    added = office.shown(id).changes.values()
     expect added.map(it => it.after?.rule.allows) == [some(:holders(["R1"]))]
   })
 }

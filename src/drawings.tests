@@ -1,14 +1,10 @@
 // People go by a drawing's colors and positions before its words, so these read those back.
-import calls { Edit, Seen }
 import test_tabs { BrowserTab, css }
 import server/scenarios { anonymous }
 import ../share/examples { covering, march, suspension }
-import ../share/street { Details, Landmark, Landmarks }
-import ./drafting
-import ./drafts
+import ../share/street { Landmark, Landmarks }
 import ./helpers/office { open_office, usual_rules }
 import ./main { play }
-import ./streets
 
 with scenarios
 
@@ -45,10 +41,7 @@ test "what a draft adds is green, and what it takes away is red" with test_tabs 
     office = open_office()
     office.publish([usual_rules()[1]])
     id = office.draft("Works", [covering(30, 40, suspension())])
-    base = office.officer.send(Server.drafts.one(id)).base
-    office.officer.send(
-      Server.drafting.remove_restriction(id, base.keys()[0], Seen.of(base.values()[0]))
-    )
+    office.remove(id, :loading)
 
     tab = office.manager.open_tab("/drafts/{id}")
     expect tab.texts(css("main .success"))
@@ -75,10 +68,7 @@ test "offered curb and gained hours have their classes, and refused curb has its
       == ["piece offered", "piece forbidden", "piece offered"]
 
     id = office.draft("No bay", [])
-    base = office.officer.send(Server.drafts.one(id)).base
-    office.officer.send(
-      Server.drafting.remove_restriction(id, base.keys()[0], Seen.of(usual_rules()[0]))
-    )
+    office.remove(id, :permit_bay)
 
     tab = office.officer.open_tab("/drafts/{id}")
     expect tab.texts(css("[role=tab][aria-selected=true]")) == ["10–30 m"]
@@ -93,15 +83,13 @@ test "landmarks that are close take turns in two rows, and stop short of each ot
   play(() => {
     office = open_office()
     office.publish([])
-    details = office.manager.send(Server.streets.one(office.street_id)).details
     marks: Landmarks = [
       Landmark { id: 1, meter: 0, name: "A" },
       Landmark { id: 2, meter: 4, name: "B" },
       Landmark { id: 3, meter: 8, name: "C" },
       Landmark { id: 4, meter: 76, name: "D" },
     ]
-    change = Edit.of(details, Details { ..details, landmarks: marks })
-    _ = office.manager.send(Server.streets.describe(office.street_id, change))
+    office.describe_street(it => { it.landmarks = marks })
 
     tab = anonymous().open_tab("/streets/{office.street_id}")
     expect tab.texts(css(".landmarks .upper")) == ["B", "D"]
@@ -117,14 +105,12 @@ test "landmarks that are close take turns in two rows, and stop short of each ot
 test "all that the landmarks' tooltips say can be read with only a keyboard" with test_tabs {
   play(() => {
     office = open_office()
-    details = office.manager.send(Server.streets.one(office.street_id)).details
     marks: Landmarks = [
       Landmark { id: 1, meter: 42, name: "No. 12" },
       Landmark { id: 2, meter: 3, name: "The Worshipful Company of Bellfounders" },
       Landmark { id: 3, meter: 4, name: "Bakery" },
     ]
-    change = Edit.of(details, Details { ..details, landmarks: marks })
-    _ = office.manager.send(Server.streets.describe(office.street_id, change))
+    office.describe_street(it => { it.landmarks = marks })
 
     // An officer needs them before the street is published, to write its first draft.
     is_published = each(true, false)

@@ -1,10 +1,9 @@
 import calls { Edit }
 import tasks
-import test_tabs { BrowserTab, css }
+import test_tabs { css }
 import server/scenarios { anonymous, kill, start, wait }
 import ../share/examples { covering, resident_hours, suspension }
 import ../share/restriction { Meter, Restriction }
-import ../share/street { Details }
 import ./drafting
 import ./helpers/deciding { Decision, decide }
 import ./helpers/office { Office, open_office, usual_rules }
@@ -20,14 +19,7 @@ fn on_street(office: Office) -> List<Restriction> {
   street.restrictions.sorted_by(it => it.span.start)
 }
 
-// Drafts a new end for the resident bay, which is the street's only restriction.
-fn draft_longer_bay(office: Office, end: Meter) -> Text {
-  id = office.draft("Longer bay", [])
-  base = office.officer.send(Server.drafts.one(id)).base
-  change = Edit.of(base.values()[0], covering(10, end, resident_hours()))
-  _ = office.officer.send(Server.drafting.change_restriction(id, base.keys()[0], change))
-  id
-}
+fn bay_to(end: Meter) -> Restriction { covering(10, end, resident_hours()) }
 
 test "a street appears when its first draft is published, and is still there after a restart" {
   play(() => {
@@ -102,9 +94,7 @@ test "a manager is asked to look again if the street has been renamed since they
     id = office.draft("First", usual_rules())
     office.submit(id)
     seen = office.seen(id)
-    details = office.manager.send(Server.streets.one(office.street_id)).details
-    other_side = Edit.of(details, Details { ..details, side: "East side" })
-    _ = office.manager.send(Server.streets.describe(office.street_id, other_side))
+    office.describe_street(it => { it.side = "East side" })
 
     expect office.manager.send(Server.review.publish(seen)) fails e
       and e.message.contains("has changed since you saw it")
@@ -115,28 +105,29 @@ test "a manager is asked to look again if the street has been renamed since they
 test "a draft doesn't overwrite a change that was published while it waited" {
   play(() => {
     office = open_office()
-    office.publish([covering(10, 60, resident_hours())])
-    (first, second) = (draft_longer_bay(office, 70), draft_longer_bay(office, 80))
+    office.publish([bay_to(60)])
+    (first, second) =
+      (office.draft_change("Longer bay", bay_to(70)), office.draft_change("Longer bay", bay_to(80)))
     office.submit(second)
     office.submit_and_publish(first)
     expect office.manager.send(Server.review.publish(office.seen(second))) fails e
       and e.message.contains("changed the same restriction")
-    expect on_street(office) == [covering(10, 70, resident_hours())]
+    expect on_street(office) == [bay_to(70)]
   })
 }
 
 test "an officer who types back a version that has since been replaced doesn't lose that edit" {
   play(() => {
     office = open_office()
-    first = covering(10, 60, resident_hours())
+    first = bay_to(60)
     office.publish([first])
-    id = draft_longer_bay(office, 70)
-    office.submit_and_publish(draft_longer_bay(office, 50))
+    id = office.draft_change("Longer bay", bay_to(70))
+    office.submit_and_publish(office.draft_change("Longer bay", bay_to(50)))
 
-    bay_id = office.officer.send(Server.drafts.one(id)).changes.keys()[0]
-    back = Edit.of(covering(10, 70, resident_hours()), first)
+    bay_id = office.shown(id).changes.keys()[0]
+    back = Edit.of(bay_to(70), first)
     expect office.officer.send(Server.drafting.change_restriction(id, bay_id, back)) == first
-    shown = office.officer.send(Server.drafts.one(id))
+    shown = office.shown(id)
     expect changes.apply(shown.base, shown.changes).values() == [first]
     expect office.submit(id) fails e and e.message.contains("changed the same restriction")
   })
@@ -145,11 +136,11 @@ test "an officer who types back a version that has since been replaced doesn't l
 test "an officer can't change or remove a restriction that was republished since they saw it" {
   play(() => {
     office = open_office()
-    office.publish([covering(10, 60, resident_hours())])
+    office.publish([bay_to(60)])
     id = office.draft("Late", [])
-    base = office.officer.send(Server.drafts.one(id)).base
+    base = office.shown(id).base
     (bay_id, shown) = (base.keys()[0], base.values()[0])
-    office.submit_and_publish(draft_longer_bay(office, 70))
+    office.submit_and_publish(office.draft_change("Longer bay", bay_to(70)))
 
     late = Edit.of(shown, covering(0, 60, resident_hours()))
     expect office.officer.send(Server.drafting.change_restriction(id, bay_id, late)) fails e
@@ -157,7 +148,7 @@ test "an officer can't change or remove a restriction that was republished since
     expect office.officer.send(
       Server.drafting.remove_restriction(id, bay_id, Seen.of(shown))
     ) fails e and e.code == "changed_elsewhere"
-    expect office.officer.send(Server.drafts.one(id)).changes.is_empty()
+    expect office.shown(id).changes.is_empty()
   })
 }
 
@@ -178,8 +169,11 @@ test "only a street's first draft may be empty, and two can't take it over the l
 test "of several decisions that race, exactly one is made" {
   play(() => {
     office = open_office()
-    office.publish([covering(10, 60, resident_hours())])
-    ids = [draft_longer_bay(office, 70), draft_longer_bay(office, 80)]
+    office.publish([bay_to(60)])
+    ids = [
+      office.draft_change("Longer bay", bay_to(70)),
+      office.draft_change("Longer bay", bay_to(80)),
+    ]
     for id in ids { office.submit(id) }
     seen = [office.seen(ids[0]), office.seen(ids[1]), office.seen(ids[1])]
     simulate(only: [], () => {
@@ -194,8 +188,8 @@ test "of several decisions that race, exactly one is made" {
 test "a draft that's taken back just as it's published ends up one or the other" {
   play(() => {
     office = open_office()
-    office.publish([covering(10, 60, resident_hours())])
-    id = draft_longer_bay(office, 70)
+    office.publish([bay_to(60)])
+    id = office.draft_change("Longer bay", bay_to(70))
     office.submit(id)
     seen = office.seen(id)
     simulate(only: [], () => {
@@ -283,12 +277,7 @@ test "a clash is shown to the draft's author, who can discard the draft" with te
     office = open_office()
     office.publish(usual_rules())
     ids = [office.draft("One", []), office.draft("Other", [])]
-    (bay_id, bay) =
-      office.officer.send(Server.drafts.one(ids[0])).base.map((id, it) => (copy id, copy it))[0]
-    for id in ids {
-      office.officer.send(Server.drafting.remove_restriction(id, bay_id, Seen.of(bay)))
-    }
-
+    for id in ids { office.remove(id, :permit_bay) }
     office.submit_and_publish(ids[0])
 
     tab = office.officer.open_tab("/drafts/{ids[1]}")
@@ -309,8 +298,7 @@ test "a manager isn't told that residents get the rules of a street that has bee
     id = office.draft("Gas works", [covering(0, 80, suspension())])
     office.submit(id)
     office.hide_street()
-    street_id = office.manager.send(Server.streets.add("Amwell Street", "West side", 90))
-    Office { ..office, street_id }.publish([])
+    office.on_new_street("Amwell Street", "West side", 90).publish([])
 
     tab = office.manager.open_tab("/drafts/{id}")
     tab.click("Publish")

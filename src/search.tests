@@ -1,10 +1,10 @@
 import test_tabs { css, role }
-import server/scenarios { TestClient, anonymous, kill, start, wait }
+import server/scenarios { anonymous, kill, start, wait }
 import ../share/examples { clock_time, covering, date, every_day, hours, march, rule, suspension }
 import ../share/street { Label, Length }
 import ./helpers/drawing { drawn }
 import ./helpers/driver { ask, offered }
-import ./helpers/office { Office, open_office, usual_rules }
+import ./helpers/office { open_office, usual_rules }
 import ./main { play }
 import ./review
 
@@ -123,10 +123,8 @@ test "the streets with the most room come first, and any other is found by name"
   play(() => {
     office = open_office()
     for length in 1..=22 {
-      street_id = office.manager.send(
-        Server.streets.add(Label("Road & {length}"), "North side", Length(length))
-      )
-      Office { ..office, street_id }.publish([covering(0, 1, examples.resident_hours())])
+      office.on_new_street(Label("Road & {length}"), "North side", Length(length))
+        .publish([covering(0, 1, examples.resident_hours())])
     }
 
     tab = anonymous().open_tab("/")

@@ -1,12 +1,9 @@
 // One press mustn't lose what an officer has typed into a draft.
-import calls { Edit, Seen }
 import test_tabs { BrowserTab, css }
 import server/scenarios { wait }
-import ../share/changes
 import ../share/examples { covering, loading_period }
 import ../share/restriction { Meter, Restriction }
 import ./drafting
-import ./drafts
 import ./helpers/office { Office, open_office, usual_rules }
 import ./main { play }
 
@@ -59,41 +56,23 @@ test "an officer is asked before undoing a change, but not about an untouched re
 // What a draft has done to its street's only restriction. It clashes if another has changed that.
 type History = untouched | added | added_and_changed | changed | removed | clashing
 
-fn draft_with(office: Office, history: History) -> Text {
-  loading = [covering(30, 40, loading_period())]
-  is_added = history is :added | :added_and_changed
-  if not is_added { office.publish(loading) }
-  id = office.draft("Loading", if is_added { loading } else { [] })
-  if history is :added_and_changed | :changed | :clashing { resize(office, id, 45) }
-  if history == :removed {
-    base = office.officer.send(Server.drafts.one(id)).base
-    office.officer.send(Server.drafting.remove_restriction(id, base.keys()[0], Seen.of(loading[0])))
-  }
+fn loading_to(end: Meter) -> Restriction { covering(30, end, loading_period()) }
 
+fn draft_with(office: Office, history: History) -> Text {
+  is_added = history is :added | :added_and_changed
+  if not is_added { office.publish([loading_to(40)]) }
+  id = office.draft("Loading", if is_added { [loading_to(40)] } else { [] })
+  if history is :added_and_changed | :changed | :clashing { office.change(id, loading_to(45)) }
+  if history == :removed { office.remove(id, :loading) }
   if history == :clashing {
-    other = office.draft("Other", [])
-    resize(office, other, 35)
-    office.submit_and_publish(other)
+    office.submit_and_publish(office.draft_change("Other", loading_to(35)))
   }
 
   id
 }
 
-// The officer types a new end for the restriction, having first brought it back if it was removed.
-fn resize(office: Office, id: Str, end: Meter) {
-  shown = office.officer.send(Server.drafts.one(id))
-  proposed = changes.apply(shown.base, shown.changes)
-  if proposed.is_empty() {
-    office.officer.send(Server.drafting.undo(id, shown.base.keys()[0]))
-    return resize(office, id, end)
-  }
-
-  change = Edit.of(proposed.values()[0], covering(30, end, loading_period()))
-  _ = office.officer.send(Server.drafting.change_restriction(id, proposed.keys()[0], change))
-}
-
 fn typed_in(office: Office, id: Str) -> List<Restriction> {
-  office.officer.send(Server.drafts.one(id)).changes.values().filter_map(it => it.after)
+  office.shown(id).changes.values().filter_map(it => it.after)
 }
 
 // Tries each of the row's buttons, apart from Change.
@@ -135,13 +114,19 @@ test "a press doesn't lose what the officer has typed elsewhere since that scree
     button = each_button(tab)
     tab.set_network(:late_request(1s), optional: true)  // The page may stop the press itself.
     tab.click(button)
-    resize(office, id, 50)
+
+    // On another screen, they bring the restriction back if it's removed, and type a new end.
+    for removed_id, change in office.shown(id).changes {
+      if change.after is none { office.officer.send(Server.drafting.undo(id, removed_id)) }
+    }
+
+    office.change(id, loading_to(50))
     if is_asking(tab) {
       wait(each(0s, 5s))
       agree(tab)
     }
 
     wait(10s)
-    expect typed_in(office, id) == [covering(30, 50, loading_period())]
+    expect typed_in(office, id) == [loading_to(50)]
   })
 }

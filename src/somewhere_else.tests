@@ -1,19 +1,15 @@
 // "Find somewhere else" searches on behalf of a saved stay, whose car may already be parked.
-import calls { Edit }
 import test_tabs { BrowserTab, css, role }
 import server/scenarios { TestClient, anonymous, wait }
 import ../share/clock { Minute }
 import ../share/examples { between, covering, every_day, hours, march, paid_bay, rule, with_limit }
-import ../share/restriction { Meter }
+import ../share/restriction { Meter, Restriction }
 import ../share/stay { Stay }
 import ./account { joined }
-import ./drafting
-import ./drafts
 import ./helpers/driver { stay_on }
 import ./helpers/office { Office, open_office, paid_rules, usual_rules }
 import ./main { play }
 import ./stays
-import ./streets
 
 with scenarios, test_tabs
 
@@ -23,13 +19,7 @@ fn save(who: TestClient, office: Office, first: Meter, last: Meter, from: Minute
   who.send(Server.stays.save(Stay { ..stay_on(office, first, last, from, to), permit: none }))
 }
 
-fn cut_limit_to_an_hour(office: Office) {
-  id = office.draft("Shorter stays", [])
-  base = office.officer.send(Server.drafts.one(id)).base
-  cut = Edit.of(base.values()[0], covering(10, 60, with_limit(paid_bay(), 60)))
-  _ = office.officer.send(Server.drafting.change_restriction(id, base.keys()[0], cut))
-  office.submit_and_publish(id)
-}
+fn bay_for_an_hour() -> Restriction { covering(10, 60, with_limit(paid_bay(), 60)) }
 
 fn refusals(tab: BrowserTab) -> List<Text> {
   for position in 1..=tab.count(css(".result")) {
@@ -46,7 +36,7 @@ test "a driver who has to leave a bay isn't offered it, though a visitor is" {
     office.publish(paid_rules())
     save(ann, office, 10, 60, march(1, "10:00"), march(1, "11:30"))
     wait(1h + 50m)
-    cut_limit_to_an_hour(office)
+    office.submit_and_publish(office.draft_change("Shorter stays", bay_for_an_hour()))
 
     tab = ann.open_tab("/stays")
     tab.click("Find somewhere else")
@@ -136,8 +126,7 @@ test "somewhere else is all that a visitor is offered, less the meters of a stay
   set_time_limit(3m)
   play(() => {
     (west, ann) = (open_office(), joined("ann"))
-    street_id = west.manager.send(Server.streets.add("Amwell Street", "East side", 80))
-    east = Office { ..west, street_id }
+    east = west.on_new_street("Amwell Street", "East side", 80)
     for office in [west, east] { office.publish(paid_rules()) }
 
     // Her other stay is under way too, but it isn't the one that she's asking about.
@@ -171,7 +160,7 @@ test "a stay's meters are kept out even after its end, but only for its owner wh
     (office, ann) = (open_office(), joined("ann"))
     office.publish(paid_rules())
     save(ann, office, 10, 60, march(1, "10:00"), march(1, "11:30"))
-    cut_limit_to_an_hour(office)
+    office.submit_and_publish(office.draft_change("Shorter stays", bay_for_an_hour()))
     stay = ann.send(Server.stays.mine()).stays[0].stay
     wait(3h)
 
@@ -193,8 +182,7 @@ test "the street that a driver has to leave is ranked and counted without their 
   play(() => {
     (amwell, ann) = (open_office(), joined("ann"))
     amwell.publish(usual_rules())
-    street_id = amwell.manager.send(Server.streets.add("Candle Lane", "North side", 40))
-    Office { ..amwell, street_id }.publish([])
+    amwell.on_new_street("Candle Lane", "North side", 40).publish([])
     tab = ann.open_tab("/?permit=R1&start={march(1, "10:00")}&end={march(1, "12:00")}")
     expect tab.texts(css(".totals h2, .result h3"))
       == ["120 m of curb on 2 streets", "Amwell Street", "Candle Lane"]

@@ -1,11 +1,11 @@
 import test_tabs { css }
 import server/scenarios { TestClient, anonymous, wait }
-import ../share/clock { CalendarMinute }
+import ../share/clock
 import ../share/examples { between, covering, every_day, hours, march, rule, suspension }
-import ../share/restriction { Meter, Rule, Span }
+import ../share/restriction { Meter, Rule }
 import ./account { joined }
 import ./helpers/driver { stay_on }
-import ./helpers/office { Office, open_office, usual_rules }
+import ./helpers/office { open_office, usual_rules }
 import ./main { play }
 
 with scenarios

@@ -1,5 +1,5 @@
 import calls { Edit }
-import test_tabs { BrowserTab, css }
+import test_tabs { css }
 import server/scenarios { anonymous, wait }
 import ../share/examples { covering, suspension }
 import ../share/street { Landmark, Landmarks }
@@ -37,14 +37,11 @@ test "a manager adds a street, and marks landmarks that are on it" with test_tab
 
 test "a side of a street is listed once, however it's spelled, unless the first is hidden" {
   play(() => {
-    manager = signed_in("manager")
-    id = manager.send(Server.streets.add("Amwell Street", "West side", 80))
+    office = open_office()
     again = Server.streets.add("amwell  street", "WEST SIDE", 90)
-    expect manager.send(again) fails e and e.message.contains("already listed")
-    details = manager.send(Server.streets.one(id)).details
-    hiding = Edit.of(details, Details { ..details, is_hidden: true })
-    _ = manager.send(Server.streets.describe(id, hiding))
-    _ = manager.send(again)
+    expect office.manager.send(again) fails e and e.message.contains("already listed")
+    office.hide_street()
+    _ = office.manager.send(again)
   })
 }
 
@@ -136,15 +133,11 @@ test "each landmark's label starts or ends at its meter" with test_tabs {
   play(() => {
     office = open_office()
     office.publish([])
-    details = office.manager.send(Server.streets.one(office.street_id)).details
     marks: Landmarks = [
       Landmark { id: 1, meter: 60, name: "School" },
       Landmark { id: 2, meter: 8, name: "No. 2" },
     ]
-    _ = office.manager.send(Server.streets.describe(office.street_id, Edit.of(details, Details {
-      ..details,
-      landmarks: marks,
-    })))
+    office.describe_street(it => { it.landmarks = marks })
 
     tab = anonymous().open_tab("/streets/{office.street_id}")
     expect tab.attribute(css(".landmarks :not(.leans-left)", text: "No. 2"), "style")

@@ -1,6 +1,5 @@
-import calls { Edit }
 import test_tabs { BrowserTab, css, role }
-import server/scenarios { TestClient, anonymous, wait }
+import server/scenarios { anonymous, wait }
 import ../share/clock { Minute }
 import ../share/examples {
   between, covering, every_day, hours, loading_period, march, resident_hours, rule, suspension,
@@ -9,13 +8,11 @@ import ../share/examples {
 import ../share/restriction { Limit, Restriction }
 import ./account { joined }
 import ./drafting
-import ./drafts
 import ./helpers/driver { offered_in, tried }
 import ./helpers/office { Office, open_office, usual_rules }
 import ./main { play }
 import ./review
 import ./stays
-import ./streets
 
 with scenarios, test_tabs
 
@@ -25,20 +22,8 @@ fn bay(limit: Limit) -> Restriction { covering(10, 60, with_limit(resident_hours
 fn shorter_stays() -> (Office, Text) {
   office = open_office()
   office.publish([bay(120), covering(30, 40, loading_period())])
-  id = office.draft("Shorter stays", [])
-  set_limit(office, id, 60)
+  id = office.draft_change("Shorter stays", bay(60))
   (office, id)
-}
-
-fn set_limit(office: Office, id: Str, limit: Limit) {
-  shown = office.officer.send(Server.drafts.one(id))
-  for bay_id, it in changes.apply(shown.base, shown.changes) {
-    if it.rule.kind == :permit_bay {
-      _ = office.officer.send(
-        Server.drafting.change_restriction(id, bay_id, Edit.of(it, bay(limit)))
-      )
-    }
-  }
 }
 
 test "trying a draft changes nothing, and gives the replies that a search does once it's published" {
@@ -53,9 +38,9 @@ test "trying a draft changes nothing, and gives the replies that a search does o
       (none, march(8, "10:00"), march(8, "09:00")),
     ]
 
-    before = office.officer.send(Server.drafts.one(id))
+    before = office.shown(id)
     replies = questions.map(((permit, from, to)) => tried(office.officer, id, permit, from, to))
-    expect office.officer.send(Server.drafts.one(id)) == before
+    expect office.shown(id) == before
 
     office.submit_and_publish(id)
     expect replies == questions.map(((permit, from, to)) => {
@@ -193,7 +178,7 @@ test "a copied address follows the draft's edits, until the draft is published" 
     left_open = start_trying(office, id)
     enter(left_open, 8, "10:00", "11:30")
     address = left_open.address()
-    set_limit(office, id, 90)
+    office.change(id, bay(90))
     office.submit(id)
     wait(2s)
     tab = office.manager.open_tab(address)
@@ -255,9 +240,7 @@ test "a draft is tried with whatever else has been published for its street" {
 test "a draft that clashes gets no answers, until its change is undone and made again" {
   play(() => {
     (office, id) = shorter_stays()
-    other = office.draft("Longer stays", [])
-    set_limit(office, other, 180)
-    office.submit_and_publish(other)
+    office.submit_and_publish(office.draft_change("Longer stays", bay(180)))
     tab = start_trying(office, id)
     enter(tab, 8, "10:00", "11:00")
     expect tab.has_text(role(:alert), "This draft can't be published as it is")
@@ -266,7 +249,7 @@ test "a draft that clashes gets no answers, until its change is undone and made 
     tab.click("Back to the draft")
     tab.click("Undo Permit bay, 10–60 m")
     tab.click(css("dialog button", text: "Undo"))
-    set_limit(office, id, 60)
+    office.change(id, bay(60))
     tab.click("Try a search")
     check_limit_of_an_hour(tab)
   })
@@ -275,8 +258,7 @@ test "a draft that clashes gets no answers, until its change is undone and made 
 test "a street's first draft is tried by itself, until it's discarded" {
   play(() => {
     (amwell, _) = shorter_stays()
-    street_id = amwell.manager.send(Server.streets.add("Candle Lane", "North side", 40))
-    office = Office { ..amwell, street_id }
+    office = amwell.on_new_street("Candle Lane", "North side", 40)
     always = rule(:no_waiting, 70, hours(every_day, "00:00", "00:00"), :nobody)
     id = office.draft("First rules", [covering(0, 10, always)])
     tab = start_trying(office, id)

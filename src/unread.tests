@@ -1,5 +1,5 @@
 // A manager's screen follows other people's changes, but that doesn't mean that they've read them.
-import calls { Edit, Seen }
+import calls { Edit }
 import test_tabs { BrowserTab, css, role }
 import server/scenarios { anonymous, wait }
 import ../share/examples { covering, march, suspension }
@@ -9,7 +9,6 @@ import ./helpers/deciding { Decision, Event, add_a_suspension, decides, happen }
 import ./helpers/driver { offered }
 import ./helpers/office { Office, open_office, usual_rules }
 import ./main { play }
-import ./people { invited }
 import ./review
 import ./streets
 
@@ -55,7 +54,7 @@ test "a manager who opened a draft before it was submitted is told of its street
     office = open_office()
     id = office.draft("First rules", usual_rules())
     tab = office.manager.open_tab("/drafts/{id}")
-    with_colleagues(office).publish([covering(0, 9, suspension())])
+    office.with_another_manager().publish([covering(0, 9, suspension())])
     office.submit(id)
 
     expect not publishes(office, tab, id)
@@ -98,17 +97,13 @@ test "a manager's own edits don't stop them" {
   })
 }
 
-fn with_colleagues(office: Office) -> Office {
-  Office { ..office, manager: invited("max", :manager).0 }
-}
-
 type Opened = drafting | sent_back | submitted
 
 test "whenever it was opened, publishing is stopped once just if someone else changed something" {
   set_time_limit(3m)
   play(() => {
     office = open_office()
-    (others, id) = (with_colleagues(office), office.draft("First rules", usual_rules()))
+    (others, id) = (office.with_another_manager(), office.draft("First rules", usual_rules()))
     opened = each(Opened.all)
     if opened != :drafting { others.submit(id) }
     if opened == :sent_back {
@@ -143,7 +138,7 @@ test "a manager's own work on a draft doesn't hide someone else's change to its 
     office = open_office()
     id = Office { ..office, officer: office.manager }.draft("First rules", usual_rules())
     tab = office.manager.open_tab("/drafts/{id}")
-    others = with_colleagues(office)
+    others = office.with_another_manager()
     event: Event = each(:publish_another, :rename_street, :hide_street)
 
     // It comes with the answer to their own save, or else a while before that.
@@ -170,7 +165,7 @@ test "a manager's own work on a draft doesn't hide someone else's change to its 
 test "each further change stops a manager again, and a try that never arrived tells them nothing" {
   play(() => {
     office = open_office()
-    (others, id) = (with_colleagues(office), office.draft("First rules", usual_rules()))
+    (others, id) = (office.with_another_manager(), office.draft("First rules", usual_rules()))
     tab = office.manager.open_tab("/drafts/{id}")
     happen(others, id, :add)
     others.submit(id)
@@ -192,7 +187,7 @@ test "each further change stops a manager again, and a try that never arrived te
 test "a change that the server is the first to report stops a manager only once" {
   play(() => {
     office = open_office()
-    (others, id) = (with_colleagues(office), office.draft("First rules", usual_rules()))
+    (others, id) = (office.with_another_manager(), office.draft("First rules", usual_rules()))
     tab = office.manager.open_tab("/drafts/{id}")
     happen(others, id, each(:nothing, :add))
     others.submit(id)
@@ -211,7 +206,7 @@ test "a change that the server is the first to report stops a manager only once"
 test "a manager who has just been stopped can send the draft back at once" {
   play(() => {
     office = open_office()
-    (others, id) = (with_colleagues(office), office.draft("First rules", usual_rules()))
+    (others, id) = (office.with_another_manager(), office.draft("First rules", usual_rules()))
     others.submit(id)
     tab = office.manager.open_tab("/drafts/{id}")
     happen(others, id, :publish_another)
@@ -229,7 +224,7 @@ test "a manager who tries a search is still told of someone else's change, and o
   set_time_limit(2m)
   play(() => {
     office = open_office()
-    (others, id) = (with_colleagues(office), office.draft("First rules", usual_rules()))
+    (others, id) = (office.with_another_manager(), office.draft("First rules", usual_rules()))
     (timing, event): (Timing, Event) = (each(Timing.all), each(:nothing, :add, :publish_another))
     is_mailed = timing == :while_trying_from_a_mail
     tab = office.manager.open_tab("/drafts/{id}{if is_mailed { "/try" } else { "" }}")
@@ -280,7 +275,7 @@ test "a link that's given up before its screen comes doesn't count as leaving th
 
 // The author adds a restriction, and leaves the draft at the stage that it was at.
 fn amend(office: Office, id: Str) {
-  is_submitted = office.officer.send(Server.drafts.one(id)).summary.status == :submitted
+  is_submitted = office.shown(id).summary.status == :submitted
   if is_submitted {
     office.officer.send(Server.review.take_back(office.seen(id)))
   }
@@ -329,9 +324,7 @@ test "an author's own edit neither stops their decision nor hides a change from 
     office = open_office()
     office.publish([covering(0, 9, suspension())])
     id = office.draft("First rules", usual_rules())
-    (old_id, old_rule) =
-      office.officer.send(Server.drafts.one(id)).base.map((k, v) => (copy k, copy v))[0]
-    office.officer.send(Server.drafting.remove_restriction(id, old_id, Seen.of(old_rule)))
+    office.remove(id, :suspension)
     tab = office.officer.open_tab("/drafts/{id}")
     is_amended = each(false, true)
     if is_amended { amend(office, id) }
@@ -435,7 +428,7 @@ test "an officer who has just changed a restriction, or undone that, removes it 
 
     tab.click("Remove Permit bay, 10–60 m")
     if not is_undone { tab.click("Remove") }
-    expect office.officer.send(Server.drafts.one(id)).changes.values().map(it => it.after) == [none]
+    expect office.shown(id).changes.values().map(it => it.after) == [none]
     expect decides(office, tab, id, :submit)
   })
 }

@@ -1,12 +1,10 @@
 // Decisions on a draft's screen, and what others may do while it's open.
-import calls { Edit, Seen }
+import calls { Edit }
 import test_tabs { BrowserTab, css, role }
 import server/scenarios { wait }
 import ../../share/examples { covering, suspension }
-import ../../share/street { Details, Label }
+import ../../share/street { Label }
 import ../drafting
-import ../drafts
-import ../streets
 import ./office { Office, usual_rules }
 
 pub type Decision = submit | take_back | send_back | discard | publish
@@ -63,41 +61,29 @@ pub table Event      | is_a_change: Bool {
 // `office` has the people who do it, and the draft is with its author.
 pub fn happen(office: Office, id: Str, event: Event) {
   author = office.officer
-  added = author.send(Server.drafts.one(id)).changes
-  (bay_id, bay) = (added.keys()[0], usual_rules()[0])
+  bay = usual_rules()[0]
   match event {
     :nothing => {}
-    :save_as_it_was =>
-      _ = author.send(Server.drafting.change_restriction(id, bay_id, Edit.of(bay, bay)))
+    :save_as_it_was => office.change(id, bay)
     :work_elsewhere => {
       office.submit(office.draft("Not yet published", [bay]))
-      street_id = office.manager.send(Server.streets.add("Amwell Street", "East side", 80))
-      Office { ..office, street_id }.publish([bay])
+      office.on_new_street("Amwell Street", "East side", 80).publish([bay])
     }
     :add => author.send(Server.drafting.add_restriction(id, covering(0, 80, suspension())))
-    :resize => {
-      longer = Edit.of(bay, covering(10, 61, bay.rule))
-      _ = author.send(Server.drafting.change_restriction(id, bay_id, longer))
-    }
-    :remove => author.send(Server.drafting.remove_restriction(id, bay_id, Seen.of(bay)))
+    :resize => office.change(id, covering(10, 61, bay.rule))
+    :remove => office.remove(id, :permit_bay)
     :retitle => _ = author.send(Server.drafting.retitle(id, Edit.of("First rules", "Zone R1")))
     :add_and_undo => {
+      position = office.shown(id).changes.size
       happen(office, id, :add)
-      newest = author.send(Server.drafts.one(id)).changes.keys()[added.size]
-      author.send(Server.drafting.undo(id, newest))
+      author.send(Server.drafting.undo(id, office.shown(id).changes.keys()[position]))
     }
     :publish_another => office.publish([covering(0, 9, suspension())])
-    :rename_street => rename_street(office, "River Street")
+    :rename_street => office.describe_street(it => { it.name = "River Street" })
     :rename_and_restore => for name in ["River Street", "Amwell Street"] {
-      rename_street(office, Label(name))
+      office.describe_street(it => { it.name = Label(name) })
       wait(3s)
     }
     :hide_street => office.hide_street()
   }
-}
-
-fn rename_street(office: Office, name: Label) {
-  details = office.manager.send(Server.streets.one(office.street_id)).details
-  change = Edit.of(details, Details { ..details, name })
-  _ = office.manager.send(Server.streets.describe(office.street_id, change))
 }

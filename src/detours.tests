@@ -44,19 +44,11 @@ fn Desk.meanwhile(self, event: Elsewhere) {
   wait(3s)
 }
 
-table button_for(decision: Decision) -> Str {
-  :submit    => "Submit for review"
-  :take_back => "Take back"
-  :send_back => "Send back"
-  :discard   => "More"
-  :publish   => "Publish"
-}
-
 fn Desk.has_button(self, label: Str) -> Bool { @tab.count(role(:button, label)) > 0 }
 
 // Whether it's made, or none if there's no button for it.
 fn Desk.try_to(self, decision: Decision) -> Bool? {
-  if not @has_button(button_for(decision)) { return none }
+  if not @has_button(decision.button) { return none }
   is_made = decides(@others, @tab, @id, decision)
   if @has_button("Cancel") { @tab.click("Cancel") }
   is_made

@@ -5,7 +5,7 @@ import server/scenarios { anonymous, kill, start, wait }
 import ../share/examples { covering, resident_hours, suspension }
 import ../share/restriction { Meter, Restriction }
 import ./drafting
-import ./helpers/deciding { Decision, decide }
+import ./helpers/deciding { Decision, decides }
 import ./helpers/office { Office, open_office, usual_rules }
 import ./main { play }
 import ./people { invited }
@@ -364,12 +364,7 @@ test "every decision is stopped once if the draft's street changed while it was 
     if decision != :submit { own.submit(id) }
     tab = office.manager.open_tab("/drafts/{id}")
     office.publish([covering(0, 9, suspension())])
-    wait(3s)
-
-    before = office.manager.send(Server.drafts.list())
-    decide(tab, decision)
-    expect office.manager.send(Server.drafts.list()) == before
-    decide(tab, decision)
-    expect office.manager.send(Server.drafts.list()) != before
+    expect not decides(office, tab, id, decision)
+    expect decides(office, tab, id, decision)
   })
 }

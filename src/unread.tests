@@ -1,6 +1,6 @@
 // A manager's screen follows other people's changes, but that doesn't mean that they've read them.
 import calls { Edit }
-import test_tabs { BrowserTab, css, role }
+import test_tabs { css, role }
 import server/scenarios { anonymous, wait }
 import ../share/examples { covering, march, suspension }
 import ./drafting
@@ -13,19 +13,6 @@ import ./review
 import ./streets
 
 with scenarios, test_tabs
-
-// Presses Publish and confirms. If that doesn't publish the draft, the manager has to be told why.
-fn publishes(office: Office, tab: BrowserTab, id: Str) -> Bool {
-  wait(3s)
-  tab.click("Publish")
-  tab.click("Publish now")
-  status = office.manager.send(Server.drafts.one(id)).summary.status
-  if status == :published { return true }
-
-  expect status == :submitted
-  expect tab.has_text(role(:alert), "this has changed since you opened it")
-  false
-}
 
 fn published_spans(office: Office) -> List<(Int, Int)> {
   street = anonymous().send(Server.streets.one(office.street_id))
@@ -41,10 +28,10 @@ test "a manager who opened a draft before it was submitted is told of a later ed
     office.officer.send(Server.drafting.add_restriction(id, covering(0, 80, suspension())))
     office.submit(id)
 
-    expect not publishes(office, tab, id)
+    expect not decides(office, tab, id, :publish)
     expect tab.texts(css("main > header .badge")) == ["Awaiting review"]
     expect offered(anonymous(), none, march(10, "10:00"), march(10, "11:00")) == [(0, 80)]
-    expect publishes(office, tab, id)
+    expect decides(office, tab, id, :publish)
     expect published_spans(office) == [(0, 80), (10, 60), (30, 40)]
   })
 }
@@ -57,8 +44,8 @@ test "a manager who opened a draft before it was submitted is told of its street
     office.with_another_manager().publish([covering(0, 9, suspension())])
     office.submit(id)
 
-    expect not publishes(office, tab, id)
-    expect publishes(office, tab, id)
+    expect not decides(office, tab, id, :publish)
+    expect decides(office, tab, id, :publish)
     expect published_spans(office) == [(0, 9), (10, 60), (30, 40)]
   })
 }
@@ -69,7 +56,7 @@ test "a first submission doesn't stop a manager" {
     id = office.draft("First rules", usual_rules())
     tab = office.manager.open_tab("/drafts/{id}")
     office.submit(id)
-    expect publishes(office, tab, id)
+    expect decides(office, tab, id, :publish)
   })
 }
 
@@ -92,7 +79,7 @@ test "a manager's own edits don't stop them" {
     tab = office.manager.open_tab("/drafts/{id}")
     add_a_suspension(tab)
     tab.click("Submit for review")
-    expect publishes(office, tab, id)
+    expect decides(office, tab, id, :publish)
     expect published_spans(office) == [(0, 80), (10, 60), (30, 40)]
   })
 }
@@ -127,8 +114,8 @@ test "whenever it was opened, publishing is stopped once just if someone else ch
 
     // Taking a draft back from under a manager is itself a change.
     is_stopped = event.is_a_change or opened == :submitted
-    if is_stopped { expect not publishes(office, tab, id) }
-    expect publishes(office, tab, id)
+    if is_stopped { expect not decides(office, tab, id, :publish) }
+    expect decides(office, tab, id, :publish)
   })
 }
 
@@ -157,8 +144,8 @@ test "a manager's own work on a draft doesn't hide someone else's change to its 
     wait(3s)
     expect not decides(office, tab, id, :submit)
     expect decides(office, tab, id, :submit)
-    expect not publishes(office, tab, id)
-    expect publishes(office, tab, id)
+    expect not decides(office, tab, id, :publish)
+    expect decides(office, tab, id, :publish)
   })
 }
 
@@ -176,11 +163,11 @@ test "each further change stops a manager again, and a try that never arrived te
     wait(1m)
     tab.set_network(:ok)
     wait(1m)
-    expect not publishes(office, tab, id)
+    expect not decides(office, tab, id, :publish)
 
     happen(others, id, each(:publish_another, :rename_street))
-    expect not publishes(office, tab, id)
-    expect publishes(office, tab, id)
+    expect not decides(office, tab, id, :publish)
+    expect decides(office, tab, id, :publish)
   })
 }
 
@@ -199,7 +186,7 @@ test "a change that the server is the first to report stops a manager only once"
     tab.set_network(:ok)
     wait(3s)
     expect published_spans(office) == [(0, 9)] and tab.has_text(role(:alert), "has changed since")
-    expect publishes(office, tab, id)
+    expect decides(office, tab, id, :publish)
   })
 }
 
@@ -210,7 +197,7 @@ test "a manager who has just been stopped can send the draft back at once" {
     others.submit(id)
     tab = office.manager.open_tab("/drafts/{id}")
     happen(others, id, :publish_another)
-    expect not publishes(office, tab, id)
+    expect not decides(office, tab, id, :publish)
     tab.click("Send back")
     tab.type("What should change?", "Mind the suspension.")
     tab.click("Send")
@@ -218,7 +205,11 @@ test "a manager who has just been stopped can send the draft back at once" {
   })
 }
 
-type Timing = before_trying | while_trying | while_trying_from_a_mail
+// When someone else's change comes, for a person who makes a detour.
+type Timing = before_leaving | while_away
+
+// It may also not come at all.
+fn each_timing() -> Timing? { each(none, :before_leaving, :while_away) }
 
 test "a manager who tries a search is still told of someone else's change, and only of that" {
   set_time_limit(2m)
@@ -226,17 +217,17 @@ test "a manager who tries a search is still told of someone else's change, and o
     office = open_office()
     (others, id) = (office.with_another_manager(), office.draft("First rules", usual_rules()))
     (timing, event): (Timing, Event) = (each(Timing.all), each(:nothing, :add, :publish_another))
-    is_mailed = timing == :while_trying_from_a_mail
+    is_mailed = timing == :while_away and each(false, true)  // A link in a mail opens the search.
     tab = office.manager.open_tab("/drafts/{id}{if is_mailed { "/try" } else { "" }}")
-    if timing == :while_trying { tab.click("Try a search") }
+    if timing == :while_away and not is_mailed { tab.click("Try a search") }
     happen(others, id, event)
     others.submit(id)
     wait(3s)
-    if timing == :before_trying { tab.click("Try a search") }
+    if timing == :before_leaving { tab.click("Try a search") }
     tab.click("Overnight")
     tab.click("Back to the draft")
-    if event.is_a_change { expect not publishes(office, tab, id) }
-    expect publishes(office, tab, id)
+    if event.is_a_change { expect not decides(office, tab, id, :publish) }
+    expect decides(office, tab, id, :publish)
   })
 }
 
@@ -251,7 +242,7 @@ test "a manager who leaves a draft opens it afresh, and its change doesn't stop 
     tab.click(css(`nav a[href="/drafts"]`))
     (title, id) = each(("First rules", copy ids[0]), ("Other rules", copy ids[1]))
     tab.click(title)
-    expect publishes(office, tab, id)
+    expect decides(office, tab, id, :publish)
   })
 }
 
@@ -269,7 +260,7 @@ test "a link that's given up before its screen comes doesn't count as leaving th
     wait(1m)
     happen(office, id, :add)
     office.submit(id)
-    expect not publishes(office, tab, id)
+    expect not decides(office, tab, id, :publish)
   })
 }
 
@@ -285,14 +276,12 @@ fn amend(office: Office, id: Str) {
   wait(3s)
 }
 
-type Amended = not_at_all | before_leaving | while_away
-
 test "a manager who tries a search is stopped once from discarding or sending back new work" {
   set_time_limit(2m)
   play(() => {
     office = open_office()
     id = office.draft("First rules", usual_rules())
-    (decision, amended): (Decision, Amended) = (each(:discard, :send_back), each(Amended.all))
+    (decision, amended): (Decision, Timing?) = (each(:discard, :send_back), each_timing())
     if decision == :send_back { office.submit(id) }
     tab = office.manager.open_tab("/drafts/{id}")
     if amended == :before_leaving { amend(office, id) }
@@ -300,7 +289,7 @@ test "a manager who tries a search is stopped once from discarding or sending ba
     if amended == :while_away { amend(office, id) }
     tab.click("Back to the draft")
 
-    if amended != :not_at_all {
+    if amended is not none {
       expect not decides(office, tab, id, decision)
       expect office.manager.send(Server.drafts.one(id)).changes.size == 3
     }
@@ -365,14 +354,14 @@ test "a manager who looks at the street is stopped once if the draft has changed
     office = open_office()
     id = office.draft("First rules", usual_rules())
     office.submit(id)
-    (decision, amended): (Decision, Amended) = (each(:publish, :discard), each(Amended.all))
+    (decision, amended): (Decision, Timing?) = (each(:publish, :discard), each_timing())
     tab = office.manager.open_tab("/drafts/{id}")
     if amended == :before_leaving { amend(office, id) }
     tab.click("Amwell Street, West side")
     if amended == :while_away { amend(office, id) }
     tab.back()
 
-    if amended != :not_at_all { expect not decides(office, tab, id, decision) }
+    if amended is not none { expect not decides(office, tab, id, decision) }
     expect decides(office, tab, id, decision)
   })
 }

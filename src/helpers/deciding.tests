@@ -5,36 +5,49 @@ import server/scenarios { wait }
 import ../../share/examples { covering, suspension }
 import ../../share/street { Label }
 import ../drafting
+import ../drafts { Status, Summary }
 import ./office { Office, usual_rules }
 
-pub type Decision = submit | take_back | send_back | discard | publish
+// Each has the button that starts it, and the status that it leaves, if the draft is still there.
+pub table Decision | button: Str | leaves: Status? {
+  submit    | "Submit for review" | :submitted
+  take_back | "Take back"         | :drafting
+  send_back | "Send back"         | :sent_back
+  discard   | "More"              | none
+  publish   | "Publish"           | :published
+}
 
-pub fn decide(tab: BrowserTab, decision: Decision) {
+// Whether the decision is made. If it isn't, nothing may change, and they have to be told why.
+pub fn decides(office: Office, tab: BrowserTab, id: Str, decision: Decision) -> Bool {
+  wait(3s)
+  (version, listed) = (office.shown(id).version, all_drafts(office))
+  press(tab, decision)
+  now_listed = all_drafts(office)
+  if now_listed == listed {
+    expect office.shown(id).version == version
+    expect tab.has_text(role(:alert), "this has changed since you opened it")
+    return false
+  }
+
+  expect now_listed.first_where(it => it.id == id)?.status == decision.leaves
+  true
+}
+
+fn press(tab: BrowserTab, decision: Decision) {
+  // Send back's dialog is still open after it has been stopped.
+  if tab.count(css("textarea")) == 0 { tab.click(decision.button) }
   match decision {
-    :submit => tab.click("Submit for review")
-    :take_back => tab.click("Take back")
+    :submit | :take_back => {}
     :send_back => {
-      if tab.count(css("textarea")) == 0 { tab.click("Send back") }
       tab.type("What should change?", "Name the zone.")
       tab.click("Send")
     }
-    :discard => for label in ["More", "Discard draft", "Discard"] { tab.click(label) }
-    :publish => for label in ["Publish", "Publish now"] { tab.click(label) }
+    :discard => for label in ["Discard draft", "Discard"] { tab.click(label) }
+    :publish => tab.click("Publish now")
   }
 }
 
-// Whether the decision is made. If it isn't, they have to be told why.
-pub fn decides(office: Office, tab: BrowserTab, id: Str, decision: Decision) -> Bool {
-  wait(3s)
-  before = office.seen(id).value
-  decide(tab, decision)
-  is_made = (office.seen(id).value != before) catch _ { true }
-  if not is_made {
-    expect tab.has_text(role(:alert), "this has changed since you opened it")
-  }
-
-  is_made
-}
+fn all_drafts(office: Office) -> List<Summary> { office.manager.send(Server.drafts.list()) }
 
 pub fn add_a_suspension(tab: BrowserTab) {
   tab.click("Add a restriction")

@@ -17,10 +17,10 @@ pub fn clock_time(text: Str) -> ClockTime {
   ClockTime.of(time.TimeOfDay.parse(text) else panic("not a time")) else panic("has seconds")
 }
 
+pub fn at(day: Str, time_text: Str) -> Minute { clock.minute_at(date(day), clock_time(time_text)) }
+
 // A time in March 2027, whose first day is a Monday.
-pub fn march(day: Int, time_text: Str) -> Minute {
-  clock.minute_at(date("2027-03-{day.zero_pad(2)}"), clock_time(time_text))
-}
+pub fn march(day: Int, time_text: Str) -> Minute { at("2027-03-{day.zero_pad(2)}", time_text) }
 
 pub fn hours(days: Days, starts: Str, ends: Str) -> Schedule {
   Schedule { days, starts: clock_time(starts), ends: clock_time(ends) }

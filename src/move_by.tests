@@ -1,22 +1,17 @@
 // What a driver is told about when to move, on the nights that the clocks change.
-import test_tabs { BrowserTab, css }
-import server/scenarios { TestClient }
+import test_tabs { css }
+import server/scenarios
 import ../share/clock { CalendarDate, Minute }
-import ../share/examples { clock_time, covering, date, hours, rule }
+import ../share/examples { at, clock_time, covering, hours, rule }
 import ../share/restriction { Meter }
 import ../share/schedule { Schedule }
 import ./account { joined }
+import ./helpers/driver { open_search }
 import ./helpers/office { open_office }
 import ./helpers/summer_time { Summer, summer_of }
 import ./main { play }
 
 with scenarios, test_tabs
-
-fn at(day: Str, time_text: Str) -> Minute { clock.minute_at(date(day), clock_time(time_text)) }
-
-fn search(who: TestClient, from: Minute, to: Minute) -> BrowserTab {
-  who.open_tab("/?permit=none&start={from}&end={to}")
-}
 
 test "a time to move by says when it's in an hour that the clocks skip or repeat" {
   play(() => {
@@ -30,7 +25,7 @@ test "a time to move by says when it's in an hour that the clocks skip or repeat
     no_waiting = rule(:no_waiting, 70, hours([:sunday], starts, "06:00"), :nobody)
     open_office().publish([covering(10, 60, no_waiting)])
 
-    tab = search(joined("ann"), at(saturday, "20:00"), at(saturday, "23:00"))
+    tab = open_search(joined("ann"), "none", at(saturday, "20:00"), at(saturday, "23:00"))
     said: List<Text> = ["10–60 m", "Move by {expected} (No waiting)"]
     expect tab.texts(css(".offers li:nth-child(2) div :is(a, small)")) == said
     tab.click("Save Amwell Street, 10–60 m")
@@ -76,7 +71,7 @@ test "a time to move by means just one moment, when the clocks first reach the r
 
     // The stay ends just before the first closes, or as early as it can for the last to be named.
     end = midnight + each(59, 122 - 7 * 1_440)
-    tab = search(ann, end - 600, end)
+    tab = open_search(ann, "none", end - 600, end)
     in_search = tab.texts(css(".offers small"))[..times.size]
     for i, words in in_search {
       closes = midnight + clock.minute_of_day(clock_time(times[i]))
@@ -95,7 +90,7 @@ test "a phone wraps a long time to move by, and doesn't cut off what it says of 
   play(() => {
     no_waiting = rule(:no_waiting, 70, hours([:sunday], "01:30", "06:00"), :nobody)
     open_office().publish([covering(0, 80, no_waiting)])
-    tab = search(joined("ann"), at("2027-10-30", "20:00"), at("2027-10-30", "23:00"))
+    tab = open_search(joined("ann"), "none", at("2027-10-30", "20:00"), at("2027-10-30", "23:00"))
     tab.click("Save Amwell Street, 0–80 m")
     if each(true, false) { tab.click("Saved") }
 

@@ -1,10 +1,10 @@
 // A restriction's note is where its charge is, so an offer has to show it.
-import test_tabs { BrowserTab, css }
+import test_tabs { css }
 import server/scenarios { wait }
 import ../share/examples { between, covering, every_day, hours, march, paid_bay, rule }
 import ../share/restriction { Rule }
 import ./account { joined }
-import ./helpers/driver { stay_on }
+import ./helpers/driver { open_search, results, stay_on }
 import ./helpers/office { Office, open_office, paid_rules }
 import ./main { play }
 import ./stays
@@ -23,52 +23,44 @@ fn paid_street() -> Office {
   office
 }
 
-fn on_monday(from: Str, to: Str, permit: Str = "none") -> Text {
-  "?permit={permit}&start={march(8, from)}&end={march(8, to)}"
-}
-
-// Each offer's meters, and then all that's said under them.
-fn offers(tab: BrowserTab) -> List<List<Text>> {
-  rows = ":is(.offers, .stay .list) > li"
-  List.filled_by(tab.count(css(rows)), i => tab.texts(css("{rows}:nth-child({i + 1}) > div > *")))
-}
-
 test "every offer in a paid bay shows its charge once, in a search and when a draft is tried" {
   play(() => {
     office = paid_street()
     path: Text = each("/", "/drafts/{office.draft("Nothing", [])}/try")
-    expect offers(office.officer.open_tab(path + on_monday("17:00", "18:00"))) == [
+    visitor = open_search(office.officer, "none", march(8, "17:00"), march(8, "18:00"), path: path)
+    expect results(visitor).offered == [
       ["0–10 m", no_need],
       ["10–30 m", limit, machine],
       ["30–40 m", loading, machine],
       ["40–60 m", limit, machine],
       ["60–80 m", no_need, phone],
     ]
-    expect offers(office.officer.open_tab(path + on_monday("17:00", "18:00", permit: "R1")))[2]
-      == ["40–80 m", no_need, machine, phone]
+    holder = open_search(office.officer, "R1", march(8, "17:00"), march(8, "18:00"), path: path)
+    expect results(holder).offered[2] == ["40–80 m", no_need, machine, phone]
   })
 }
 
 test "a note is left out if the car has to go before its hours, or it's outranked until then" {
   play(() => {
     office = paid_street()
-    evening = offers(office.officer.open_tab("/" + on_monday("19:00", "20:00")))
+    tab = open_search(office.officer, "none", march(8, "19:00"), march(8, "20:00"))
+    evening = results(tab).offered
     expect evening[2] == ["30–40 m", loading] and evening[4] == ["60–80 m", no_need, phone]
 
     that_day = between(hours(every_day, "00:00", "00:00"), "2027-03-08", "2027-03-08")
     office.publish([covering(30, 40, rule(:free_parking, 60, that_day, :everyone))])
-    expect offers(office.officer.open_tab("/" + on_monday("17:00", "18:00")))[2]
-      == ["30–40 m", loading]
+    afternoon = open_search(office.officer, "none", march(8, "17:00"), march(8, "18:00"))
+    expect results(afternoon).offered[2] == ["30–40 m", loading]
   })
 }
 
 test "a saved stay shows the notes for its own meters, and for the time that's left" {
   play(() => {
     (office, ann) = (paid_street(), joined("ann"))
-    tab = ann.open_tab("/" + on_monday("17:00", "18:00"))
+    tab = open_search(ann, "none", march(8, "17:00"), march(8, "18:00"))
     tab.click("Save Amwell Street, 30–40 m")
     tab.click("Saved")
-    expect offers(tab) == [["30–40 m", loading, machine]]
+    expect tab.texts(css(".stay li > div > *")) == ["30–40 m", loading, machine]
     tab.close()
 
     bo = joined("bo")
@@ -90,7 +82,8 @@ test "a limit's note comes next to its time to move by, even if its hours only s
       covering(10, 20, Rule { ..lunch, note: "No return" }),
       covering(10, 60, paid_bay()),
     ])
-    expect offers(office.officer.open_tab("/" + on_monday("11:00", "11:30")))[1] == [
+    tab = open_search(office.officer, "none", march(8, "11:00"), march(8, "11:30"))
+    expect results(tab).offered[1] == [
       "10–20 m",
       "Move by Mon 8 Mar, 12:00 (limit of 30 minutes)",
       "“No return” · 10–20 m, Every day, 12:00–14:00",

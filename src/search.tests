@@ -1,6 +1,6 @@
 import test_tabs { css, role }
 import server/scenarios { anonymous, kill, start, wait }
-import ../share/examples { clock_time, covering, date, every_day, hours, march, rule, suspension }
+import ../share/examples { at, covering, every_day, hours, march, rule, suspension }
 import ../share/street { Label, Length }
 import ./helpers/drawing { drawn }
 import ./helpers/driver { ask, offered }
@@ -63,7 +63,7 @@ test "when the clocks go back, a time that comes twice is answered for both" {
       covering(0, 10, rule(:no_waiting, 9, hours(every_day, "01:30", "01:45"), :nobody)),
     ])
     for (day, is_offered) in [("2027-10-30", true), ("2027-10-31", false)] {
-      midnight = clock.minute_at(date(day), clock_time("00:00"))
+      midnight = at(day, "00:00")
       expect offered(anonymous(), none, midnight, midnight + 75).has((0, 10)) == is_offered
       expect offered(anonymous(), none, midnight + 110, midnight + 180).has((0, 10)) == is_offered
     }

@@ -3,12 +3,12 @@ import test_tabs { BrowserTab, css }
 import server/scenarios { anonymous, wait }
 import ../share/clock { Minute }
 import ../share/examples {
-  clock_time, covering, date, disabled_bay, hours, march, resident_hours, rule, shared_bay,
-  weekdays, with_limit,
+  at, covering, disabled_bay, hours, march, resident_hours, rule, shared_bay, weekdays, with_limit,
 }
 import ../share/restriction { Restriction, Rule }
 import ./account { joined, signed_in }
 import ./helpers/drawing { day_row }
+import ./helpers/driver { open_search, results }
 import ./helpers/office { Office, open_office, usual_rules }
 import ./main { play }
 import ./permits
@@ -228,19 +228,14 @@ test "a draft warns of a bay that has the same priority and another limit" {
   })
 }
 
-fn search(permit: Str, from: Minute, to: Minute) -> BrowserTab {
-  anonymous().open_tab("/?permit={permit}&start={from}&end={to}")
-}
-
-// What a search says of one span, after "Offered" or "Refused".
-fn told(permit: Str, from: Minute, to: Minute, meter: Int = 10) -> List<Text> {
-  tab = search(permit, from, to)
-  if tab.count(css(".refusals")) > 0 { tab.click("Where you can't park, and why") }
-  row = `li:has(a[href*="meter=` + "{meter}&" + `"])`
-  verdict = if tab.count(css(".offers {row}")) == 1 { "Offered" } else { "Refused" }
-  said = ["{verdict} {tab.texts(css("{row} div a"))[0]}"] + tab.texts(css("{row} small"))
+// A visitor's row for the span that links to this meter, starting with "Offered" or "Refused".
+fn row_for(permit: Str, from: Minute, to: Minute, meter: Int = 10) -> List<Text> {
+  tab = open_search(anonymous(), permit, from, to)
+  found = results(tab)
+  span = copy tab.texts(css(`.result a[href*="meter=` + "{meter}&" + `"]`))[0]
   tab.close()
-  said
+  row = (found.offered + found.refused).first_where(it => it[0] == span) else panic("it has no row")
+  ["{if found.offered.has(row) { "Offered" } else { "Refused" }} {span}"] + row[1..]
 }
 
 const no_return = "“No return within 1 hour”"
@@ -264,10 +259,10 @@ test "a visitor is offered a bay once its short stays are published, and not bef
     tab.click("Save to draft")
     office.submit(id)
     (from, to) = (march(8, "10:00"), march(8, "11:00"))
-    expect told("none", from, to)
+    expect row_for("none", from, to)
       == ["Refused 10–60 m", "Permit bay on Mon 8 Mar, 10:00. R1 permit holders only."]
     office.manager.send(Server.review.publish(office.seen(id)))
-    expect told("none", from, to) == offered_until("Mon 8 Mar, 12:00")
+    expect row_for("none", from, to) == offered_until("Mon 8 Mar, 12:00")
   })
 }
 
@@ -282,10 +277,10 @@ test "a stay may last exactly the limit, which is counted only in the bay's hour
       (march(8, "16:29"), march(9, "09:00"), over_at("Mon 8 Mar, 18:29")),
       (march(12, "17:00"), march(12, "18:00"), offered_until("Mon 15 Mar, 10:30")),
     ] {
-      expect told("none", from, to) == expected
+      expect row_for("none", from, to) == expected
     }
 
-    expect told("R1", march(8, "10:00"), march(8, "17:00"), meter: 0)
+    expect row_for("R1", march(8, "10:00"), march(8, "17:00"), meter: 0)
       == ["Offered 0–80 m", "No need to move for a week afterward", bay_note]
   })
 }
@@ -304,7 +299,7 @@ test "the count goes on from one limit to another, and only unlimited hours rest
       }),
     ])
     (from, to) = (march(8, "11:00"), march(8, "12:30"))
-    expect [10, 20, 30, 40, 50].flat_map(meter => told("none", from, to, meter: meter)) == [
+    expect [10, 20, 30, 40, 50].flat_map(meter => row_for("none", from, to, meter: meter)) == [
       "Refused 10–20 m",
       "Over the limit of 30 minutes on Mon 8 Mar, 11:30. {no_return}",
       "Offered 20–30 m",
@@ -319,7 +314,7 @@ test "the count goes on from one limit to another, and only unlimited hours rest
       "Move by Mon 8 Mar, 13:00 (limit of 2 hours)",
       bay_note,
     ]
-    expect told("R1", from, to, meter: 30)
+    expect row_for("R1", from, to, meter: 30)
       == ["Offered 30–40 m", "Move by Mon 8 Mar, 12:30 (limit of 30 minutes)", bay_note]
   })
 }
@@ -328,34 +323,44 @@ test "midnight doesn't restart the count, and a permit that has no short stays i
   play(() => {
     _ = office_with([covering(60, 70, disabled_bay())])
     (from, to) = (march(8, "23:00"), march(9, "02:01"))
-    expect told("BLUE", from, to, meter: 60)
+    expect row_for("BLUE", from, to, meter: 60)
       == ["Refused 60–70 m", "Over the limit of 3 hours on Tue 9 Mar, 02:00."]
-    expect told("R1", from, to, meter: 60)
+    expect row_for("R1", from, to, meter: 60)
       == ["Refused 60–70 m", "Disabled bay on Mon 8 Mar, 23:00. BLUE permit holders for 3 hours."]
   })
 }
-
-fn at(day: Str, time: Str) -> Minute { clock.minute_at(date("2027-{day}"), clock_time(time)) }
 
 test "the hour that comes twice counts twice, and the one that's skipped counts once" {
   play(() => {
     _ = office_with([covering(60, 70, disabled_bay())])
     for (from, to, expected) in [
-      (at("10-31", "00:00"), at("10-31", "02:00"), "Move by Sun 31 Oct, 02:00 (limit of 3 hours)"),
       (
-        at("10-31", "00:00"),
-        at("10-31", "02:01"),
+        at("2027-10-31", "00:00"),
+        at("2027-10-31", "02:00"),
+        "Move by Sun 31 Oct, 02:00 (limit of 3 hours)",
+      ),
+      (
+        at("2027-10-31", "00:00"),
+        at("2027-10-31", "02:01"),
         "Over the limit of 3 hours on Sun 31 Oct, 02:00.",
       ),
       (
-        at("10-30", "23:00"),
-        at("10-31", "00:30"),
+        at("2027-10-30", "23:00"),
+        at("2027-10-31", "00:30"),
         "Move by Sun 31 Oct, 01:30, before the clocks go back (limit of 3 hours)",
       ),
-      (at("10-31", "01:59"), at("10-31", "02:30"), "Move by Sun 31 Oct, 03:00 (limit of 3 hours)"),
-      (at("03-27", "23:30"), at("03-28", "00:30"), "Move by Sun 28 Mar, 02:30 (limit of 3 hours)"),
+      (
+        at("2027-10-31", "01:59"),
+        at("2027-10-31", "02:30"),
+        "Move by Sun 31 Oct, 03:00 (limit of 3 hours)",
+      ),
+      (
+        at("2027-03-27", "23:30"),
+        at("2027-03-28", "00:30"),
+        "Move by Sun 28 Mar, 02:30 (limit of 3 hours)",
+      ),
     ] {
-      expect told("BLUE", from, to, meter: 60)[1..] == [expected]
+      expect row_for("BLUE", from, to, meter: 60)[1..] == [expected]
     }
   })
 }
@@ -370,8 +375,7 @@ test "a saved stay that's under way is counted from its arrival, by the rules no
     form.click("Save to draft")
     form.close()
     office.submit(id)
-    found =
-      joined("ann").open_tab("/?permit=none&start={march(8, "10:00")}&end={march(8, "12:00")}")
+    found = open_search(joined("ann"), "none", march(8, "10:00"), march(8, "12:00"))
     found.click("Save Amwell Street, 10–60 m")
     found.close()
 
@@ -389,8 +393,7 @@ test "a saved stay that's under way is counted from its arrival, by the rules no
 test "a saved stay still counts the hour that came twice, once that's over" {
   play(() => {
     _ = office_with([covering(60, 70, disabled_bay())])
-    found = joined("ann")
-      .open_tab("/?permit=BLUE&start={at("10-31", "00:30")}&end={at("10-31", "02:20")}")
+    found = open_search(joined("ann"), "BLUE", at("2027-10-31", "00:30"), at("2027-10-31", "02:20"))
     found.click("Save Amwell Street, 60–70 m")
     found.close()
     wait(243 * 24h + 17h + 10m)  // until 02:10

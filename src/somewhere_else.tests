@@ -6,7 +6,7 @@ import ../share/examples { between, covering, every_day, hours, march, paid_bay,
 import ../share/restriction { Meter, Restriction }
 import ../share/stay { Stay }
 import ./account { joined }
-import ./helpers/driver { stay_on }
+import ./helpers/driver { open_search, results, stay_on }
 import ./helpers/office { Office, open_office, paid_rules, usual_rules }
 import ./main { play }
 import ./stays
@@ -20,15 +20,6 @@ fn save(who: TestClient, office: Office, first: Meter, last: Meter, from: Minute
 }
 
 fn bay_for_an_hour() -> Restriction { covering(10, 60, with_limit(paid_bay(), 60)) }
-
-fn refusals(tab: BrowserTab) -> List<Text> {
-  for position in 1..=tab.count(css(".result")) {
-    closed = css(".result:nth-of-type({position}) details:not([open]) summary")
-    if tab.count(closed) > 0 { tab.click(closed) }
-  }
-
-  tab.texts(css(".refusals li div > *"))
-}
 
 test "a driver who has to leave a bay isn't offered it, though a visitor is" {
   play(() => {
@@ -51,7 +42,8 @@ test "a driver who has to leave a bay isn't offered it, though a visitor is" {
         == ["30 m of curb on 1 street", "No permit · Mon 1 Mar, 10:50 to 11:30"]
       expect tab.texts(css(".offers div a")) == ["0–10 m", "60–80 m"]
       expect tab.attribute(css(".answers .forbidden"), "aria-label") == "10–60 m: May not"
-      expect tab.count(css(".result button")) == 2 and refusals(tab) == ["10–60 m", is_here]
+      expect tab.count(css(".result button")) == 2
+        and results(tab).refused == [["10–60 m", is_here]]
     }
 
     visitor = anonymous().open_tab("/?start={march(1, "10:50")}&end={march(1, "11:30")}")
@@ -149,7 +141,7 @@ test "somewhere else is all that a visitor is offered, less the meters of a stay
       expect offered_meters(tab, west.street_id) == on_west
       expect offered_meters(tab, east.street_id) == on_east
       expect tab.texts(css(".totals h2"))[0].starts_with("{on_west.size + on_east.size} m of curb")
-      expect refusals(tab).count(it => it == is_here) == if has_begun { 1 } else { 0 }
+      expect results(tab).refused.count(row => row.has(is_here)) == if has_begun { 1 } else { 0 }
       visitor.close()
     }
   })
@@ -167,14 +159,14 @@ test "a stay's meters are kept out even after its end, but only for its owner wh
     address: Text =
       "/?start={march(1, "12:00")}&end={march(1, "12:30")}&leaving={stay.spot().text()}"
     tab = ann.open_tab(address)
-    expect refusals(tab) == ["10–60 m", is_here]
-    expect refusals(joined("bo").open_tab(address)).is_empty()
-    expect refusals(ann.open_tab(address.replace("-10-60-", "-60-10-"))).is_empty()
+    expect results(tab).refused == [["10–60 m", is_here]]
+    expect results(joined("bo").open_tab(address)).refused.is_empty()
+    expect results(ann.open_tab(address.replace("-10-60-", "-60-10-"))).refused.is_empty()
     tab.click("Find")
     expect not tab.screen().contains(is_here) and not tab.address().contains("leaving")
 
     ann.send(Server.stays.remove(stay))
-    expect refusals(ann.open_tab(address)).is_empty()
+    expect results(ann.open_tab(address)).refused.is_empty()
   })
 }
 
@@ -183,7 +175,7 @@ test "the street that a driver has to leave is ranked and counted without their 
     (amwell, ann) = (open_office(), joined("ann"))
     amwell.publish(usual_rules())
     amwell.on_new_street("Candle Lane", "North side", 40).publish([])
-    tab = ann.open_tab("/?permit=R1&start={march(1, "10:00")}&end={march(1, "12:00")}")
+    tab = open_search(ann, "R1", march(1, "10:00"), march(1, "12:00"))
     expect tab.texts(css(".totals h2, .result h3"))
       == ["120 m of curb on 2 streets", "Amwell Street", "Candle Lane"]
     ann.send(Server.stays.save(stay_on(amwell, 0, 80, march(1, "10:00"), march(1, "12:00"))))
@@ -195,7 +187,7 @@ test "the street that a driver has to leave is ranked and counted without their 
     tab.click("Find somewhere else")
     expect tab.texts(css(".totals h2, .result :is(h3, .badge)"))
       == ["40 m of curb on 1 street", "Candle Lane", "40 of 40 m", "Amwell Street", "Nowhere"]
-    expect refusals(tab) == ["0–80 m", is_here]
+    expect results(tab).refused == [["0–80 m", is_here]]
 
     tab.type("Street", "Amwell")
     tab.click(role(:button, "Find parking"))

@@ -1,7 +1,6 @@
 import test_tabs { css }
 import server/scenarios { TestClient, anonymous, wait }
-import ../share/clock
-import ../share/examples { between, covering, every_day, hours, march, rule, suspension }
+import ../share/examples { at, between, covering, every_day, hours, march, rule, suspension }
 import ../share/restriction { Meter, Rule }
 import ./account { joined }
 import ./helpers/driver { stay_on }
@@ -129,7 +128,7 @@ test "in the hour that comes twice, a stay is still shown, and checked for all o
   play(() => {
     office = open_office()
     office.publish([])
-    one_am = clock.minute_at(examples.date("2027-10-31"), examples.clock_time("01:00"))
+    one_am = at("2027-10-31", "01:00")
     joined("ann").send(Server.stays.save(stay_on(office, 0, 10, one_am - 60, one_am + 30)))
     office.publish([
       covering(9, 20, rule(:no_waiting, 9, hours(every_day, "01:05", "01:10"), :nobody)),
@@ -190,7 +189,7 @@ test "at any time, the search for somewhere else offers just what would be marke
 
     // The stays end in the hour that comes twice, and each part of the street closes at another
     // time.
-    one_am = clock.minute_at(examples.date("2027-10-31"), examples.clock_time("01:00"))
+    one_am = at("2027-10-31", "01:00")
     var closures = List<restriction.Restriction>()
     for i, (starts, ends) in [
       ("00:00", "00:00"), ("22:00", "23:00"), ("00:10", "00:20"), ("01:05", "01:10"),

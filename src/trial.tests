@@ -8,7 +8,7 @@ import ../share/examples {
 import ../share/restriction { Limit, Restriction }
 import ./account { joined }
 import ./drafting
-import ./helpers/driver { offered_in, tried }
+import ./helpers/driver { Results, offered_in, results, tried }
 import ./helpers/office { Office, open_office, usual_rules }
 import ./main { play }
 import ./review
@@ -83,52 +83,37 @@ fn enter(tab: BrowserTab, day: Int, from: Str, to: Str) {
   tab.click(role(:button, "Find parking"))
 }
 
-// How much is offered, and then each span and what's said of it, with the refused ones last.
-fn results(tab: BrowserTab) -> List<Text> {
-  if tab.count(css(".result details:not([open])")) > 0 {
-    tab.click("Where you can't park, and why")
-  }
-
-  tab.texts(css(".result .badge, .result li div > *"))
-}
-
 const no_need = "No need to move for a week afterward"
 const no_longer_open = "That draft is no longer open."
 
 fn check_limit_of_an_hour(tab: BrowserTab) {
   enter(tab, 8, "10:00", "11:00")
-  expect results(tab) == [
-    "80 of 80 m",
-    "0–10 m",
-    no_need,
-    "10–60 m",
-    "Move by Mon 8 Mar, 11:00 (limit of 1 hour)",
-    "60–80 m",
-    no_need,
-  ]
+  expect results(tab) == Results {
+    badges: ["80 of 80 m"],
+    offered: [
+      ["0–10 m", no_need],
+      ["10–60 m", "Move by Mon 8 Mar, 11:00 (limit of 1 hour)"],
+      ["60–80 m", no_need],
+    ],
+  }
 
   enter(tab, 8, "10:00", "11:30")
-  expect results(tab) == [
-    "30 of 80 m",
-    "0–10 m",
-    no_need,
-    "60–80 m",
-    no_need,
-    "10–60 m",
-    "Over the limit of 1 hour on Mon 8 Mar, 11:00.",
-  ]
+  expect results(tab) == Results {
+    badges: ["30 of 80 m"],
+    offered: [["0–10 m", no_need], ["60–80 m", no_need]],
+    refused: [["10–60 m", "Over the limit of 1 hour on Mon 8 Mar, 11:00."]],
+  }
 
   tab.type("Your permit", "R1 · Resident")
   tab.click(role(:button, "Find parking"))
-  expect results(tab) == [
-    "80 of 80 m",
-    "0–30 m",
-    no_need,
-    "30–40 m",
-    "Move by Tue 9 Mar, 07:00 (Loading only)",
-    "40–80 m",
-    no_need,
-  ]
+  expect results(tab) == Results {
+    badges: ["80 of 80 m"],
+    offered: [
+      ["0–30 m", no_need],
+      ["30–40 m", "Move by Tue 9 Mar, 07:00 (Loading only)"],
+      ["40–80 m", no_need],
+    ],
+  }
 }
 
 test "an officer tries stays against a draft, but can't name a street or save one" {
@@ -152,21 +137,18 @@ test "a preset, a reload and a mistake all stay with the draft" {
     tab.click("Tomorrow, 9 to 5")
     for _ in 0..2 {
       expect tab.texts(css("h1, .totals p")) == [heading, "Permit R1 · Tue 2 Mar, 09:00 to 17:00"]
-      expect results(tab) == [
-        "70 of 80 m",
-        "0–30 m",
-        no_need,
-        "40–80 m",
-        no_need,
-        "30–40 m",
-        "Loading only on Tue 2 Mar, 09:00. Nobody may park.",
-      ]
+      expect results(tab) == Results {
+        badges: ["70 of 80 m"],
+        offered: [["0–30 m", no_need], ["40–80 m", no_need]],
+        refused: [["30–40 m", "Loading only on Tue 2 Mar, 09:00. Nobody may park."]],
+      }
+
       tab.reload()
     }
 
     enter(tab, 2, "09:00", "08:00")
     expect tab.texts(css("h1, .alert")) == [heading, "You have to leave after you arrive."]
-    expect results(tab).is_empty()
+    expect results(tab) == Results {}
     tab.click("Back to the draft")
     expect tab.address() == "/drafts/{id}" and tab.texts(css("h1")) == ["Shorter stays"]
   })
@@ -183,7 +165,7 @@ test "a copied address follows the draft's edits, until the draft is published" 
     wait(2s)
     tab = office.manager.open_tab(address)
     answers = results(tab)
-    expect answers[3..5] == ["10–60 m", "Move by Mon 8 Mar, 11:30 (limit of 90 minutes)"]
+    expect answers.offered[1] == ["10–60 m", "Move by Mon 8 Mar, 11:30 (limit of 90 minutes)"]
     expect results(left_open) == answers
 
     tab.click("Back to the draft")
@@ -210,7 +192,7 @@ test "a copied address tells a visitor or a resident nothing of the draft" {
     (visitor, resident) = (anonymous().open_tab(address), joined("ann").open_tab(address))
     expect visitor.is_visible("Password")
     for tab in [visitor, resident] {
-      expect results(tab).is_empty() and not tab.screen().contains("Shorter stays")
+      expect results(tab) == Results {} and not tab.screen().contains("Shorter stays")
     }
   })
 }
@@ -223,17 +205,15 @@ test "a draft is tried with whatever else has been published for its street" {
     dates = between(hours(every_day, "00:00", "00:00"), "2027-03-09", "2027-03-10")
     office.publish([covering(50, 70, rule(:suspension, 90, dates, :nobody))])
     wait(2s)
-    expect results(tab) == [
-      "60 of 80 m",
-      "0–10 m",
-      no_need,
-      "10–50 m",
-      "Move by Tue 9 Mar, 11:00 (limit of 1 hour)",
-      "70–80 m",
-      no_need,
-      "50–70 m",
-      "Suspension on Tue 9 Mar, 10:00. Nobody may park.",
-    ]
+    expect results(tab) == Results {
+      badges: ["60 of 80 m"],
+      offered: [
+        ["0–10 m", no_need],
+        ["10–50 m", "Move by Tue 9 Mar, 11:00 (limit of 1 hour)"],
+        ["70–80 m", no_need],
+      ],
+      refused: [["50–70 m", "Suspension on Tue 9 Mar, 10:00. Nobody may park."]],
+    }
   })
 }
 
@@ -264,13 +244,11 @@ test "a street's first draft is tried by itself, until it's discarded" {
     tab = start_trying(office, id)
     enter(tab, 8, "10:00", "11:00")
     expect tab.texts(css(".result h3")) == ["Candle Lane"]
-    expect results(tab) == [
-      "30 of 40 m",
-      "10–40 m",
-      no_need,
-      "0–10 m",
-      "No waiting on Mon 8 Mar, 10:00. Nobody may park.",
-    ]
+    expect results(tab) == Results {
+      badges: ["30 of 40 m"],
+      offered: [["10–40 m", no_need]],
+      refused: [["0–10 m", "No waiting on Mon 8 Mar, 10:00. Nobody may park."]],
+    }
 
     office.officer.send(Server.review.discard(office.seen(id)))
     tab.reload()

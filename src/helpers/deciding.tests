@@ -9,12 +9,12 @@ import ../drafts { Status, Summary }
 import ./office { Office, usual_rules }
 
 // Each has the button that starts it, and the status that it leaves, if the draft is still there.
-pub table Decision | button: Str | leaves: Status? {
-  submit    | "Submit for review" | :submitted
-  take_back | "Take back"         | :drafting
-  send_back | "Send back"         | :sent_back
-  discard   | "More"              | none
-  publish   | "Publish"           | :published
+pub table Decision | button: Str         | leaves: Status? {
+  submit           | "Submit for review" | :submitted
+  take_back        | "Take back"         | :drafting
+  send_back        | "Send back"         | :sent_back
+  discard          | "More"              | none
+  publish          | "Publish"           | :published
 }
 
 // Whether the decision is made. If it isn't, nothing may change, and they have to be told why.

@@ -57,7 +57,7 @@ The proofs take Stet's store and its calendar on trust. They also share two gaps
   - It has no clash, and leaves the street with at most 60 restrictions.
   - It changes something, or is the street's first.
   - Their screen doesn't report a change by someone else that they haven't been told of.
-- That the screen notices such a change is only tested (site/src/unread.stet). So is stopping any other decision about a draft that has changed, such as discarding it. src/detours.tests checks that trying a search, or looking at the street, makes no difference to which decisions are stopped.
+- That the screen notices such a change is only tested (site/src/unread.stet). So is stopping any other decision about a draft that has changed, such as discarding it. src/draft_warnings.tests checks that trying a search, or looking at the street, makes no difference to which decisions are stopped.
 - Only a manager changes streets and permits, none is removed, and a street keeps its length. Nobody changes another's stays.
 
 The rules in src/rules.stet about how saved data may change are proved for every mutation, and are also checked as each is saved. They don't look at rows that an earlier release saved.
@@ -75,7 +75,7 @@ The rules in src/rules.stet about how saved data may change are proved for every
 
 ## What's only tested
 - Who may call what, such as that a resident can't open or try a draft. The compiler does check that only src/access.stet and the rules can unlock a draft or someone's stays.
-- London's clocks. src/london.tests compares them with the law at every change from 2000 to 2199, and checks that a stay takes in every minute that they show during it. src/move_by.tests checks that a time to move by means just one moment, which is when the restriction starts. src/nights.tests lives through both nights in real time, and checks that nobody overstays, and that an answer is stricter than the count only where someone would.
+- London's clocks. src/london.tests compares them with the law at every change from 2000 to 2199, and checks that a stay takes in every minute that they show during it. src/clock_change_wording.tests checks that a time to move by means just one moment, which is when the restriction starts. src/clock_change_limits.tests lives through both nights in real time, and checks that nobody overstays, and that an answer is stricter than the count only where someone would.
 - That a draft refuses short stays that can't be meant, such as a permit in both lists.
 - Races, lost replies and crashes. src/office_model.tests also compares two officers' work, in any order, and what trying their drafts answers, with a plain model.
 - The accounts, and everything that the page draws. The tests read back its words, positions and classes, and check in Chromium that a week's limits can be read at 390 and 1,280 pixels wide.

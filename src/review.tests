@@ -5,7 +5,6 @@ import server/scenarios { anonymous, kill, start, wait }
 import ../share/examples { covering, resident_hours, suspension }
 import ../share/restriction { Meter, Restriction }
 import ./drafting
-import ./helpers/deciding { Decision, decides }
 import ./helpers/office { Office, open_office, usual_rules }
 import ./main { play }
 import ./people { invited }
@@ -255,23 +254,6 @@ test "a draft is sent back, renamed, submitted again and published, on two scree
   })
 }
 
-test "a manager who is asked to confirm doesn't publish what has changed meanwhile" with test_tabs {
-  play(() => {
-    office = open_office()
-    id = office.draft("First rules", usual_rules())
-    office.submit(id)
-    tab = office.manager.open_tab("/drafts/{id}")
-    tab.click("Publish")
-    office.officer.send(Server.review.take_back(office.seen(id)))
-    office.officer.send(Server.drafting.add_restriction(id, covering(0, 80, suspension())))
-    office.submit(id)
-    wait(2s)
-    tab.click("Publish now")
-    expect tab.screen().contains("changed")
-    expect anonymous().send(Server.streets.list("")).streets.is_empty()
-  })
-}
-
 test "a clash is shown to the draft's author, who can discard the draft" with test_tabs {
   play(() => {
     office = open_office()
@@ -331,40 +313,5 @@ test "wherever a draft names its street, it says just when residents can't see t
     expect said.map(words => words.contains("hidden")) == List.filled(5, is_unseen)
     expect said.any(words => words.contains("puts it there") or words.contains("at once"))
       == not is_unseen
-  })
-}
-
-test "a manager doesn't send back a draft that was put right while they were reading"
-    with test_tabs {
-  play(() => {
-    office = open_office()
-    id = office.draft("First rules", usual_rules())
-    office.submit(id)
-    tab = office.manager.open_tab("/drafts/{id}")
-    office.officer.send(Server.review.take_back(office.seen(id)))
-    office.officer.send(Server.drafting.add_restriction(id, covering(0, 80, suspension())))
-    office.submit(id)
-    wait(3s)
-
-    tab.click("Send back")
-    tab.type("What should change?", "Add the suspension.")
-    tab.click("Send")
-    expect office.manager.send(Server.drafts.one(id)).summary.status == :submitted
-    expect tab.has_text(css("dialog"), "this has changed since you opened it")
-    expect tab.value("What should change?") == "Add the suspension."
-  })
-}
-
-test "every decision is stopped once if the draft's street changed while it was shown"
-    with test_tabs {
-  play(() => {
-    office = open_office()
-    own = Office { ..office, officer: office.manager }  // A manager's own draft has every button.
-    (id, decision) = (own.draft("First rules", usual_rules()), each(Decision.all))
-    if decision != :submit { own.submit(id) }
-    tab = office.manager.open_tab("/drafts/{id}")
-    office.publish([covering(0, 9, suspension())])
-    expect not decides(office, tab, id, decision)
-    expect decides(office, tab, id, decision)
   })
 }

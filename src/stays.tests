@@ -1,7 +1,6 @@
 import test_tabs { css }
 import server/scenarios { TestClient, anonymous, wait }
 import ../share/examples { at, between, covering, every_day, hours, march, rule, suspension }
-import ../share/restriction { Meter, Rule }
 import ./account { joined }
 import ./helpers/driver { stay_on }
 import ./helpers/office { open_office, usual_rules }
@@ -140,75 +139,6 @@ test "in the hour that comes twice, a stay is still shown, and checked for all o
     expect ann.send(Server.stays.mine()).now == one_am + 45 and standing(ann) == [false]
     wait(1h + 15m)
     expect standing(ann).is_empty()
-  })
-}
-
-test "a saved stay says when to move, and a spoiled one leads to the same search" with test_tabs {
-  play(() => {
-    (office, ann) = (open_office(), joined("ann"))
-    office.publish(usual_rules())
-    ann.send(Server.stays.save(stay_on(office, 30, 35, march(1, "18:00"), march(2, "06:00"))))
-    tab = ann.open_tab("/stays")
-    expect tab.texts(css(".stay :is(.success, li small)"))
-      == ["Allowed", "Move by Tue 2 Mar, 07:00 (Loading only)"]
-
-    works = rule(:suspension, 90, hours(every_day, "05:00", "06:00"), :nobody)
-    office.publish([covering(0, 80, Rule { ..works, note: "Gas main" })])
-    wait(2s)
-    expect tab.texts(css(".stay .danger"))
-      == ["Check this", "Suspension on Tue 2 Mar, 05:00. Nobody may park. “Gas main”"]
-    tab.click("Find somewhere else")
-    expect tab.texts(css(".totals p")) == ["Permit R1 · Mon 1 Mar, 18:00 to Tue 2 Mar, 06:00"]
-    expect tab.texts(css(".result .badge")) == ["Nowhere"]
-      and tab.count(css(".result .success")) == 0
-  })
-}
-
-test "a resident who has to move is offered curb whose restriction is already over" with test_tabs {
-  play(() => {
-    (office, ann) = (open_office(), joined("ann"))
-    office.publish([covering(10, 80, examples.loading_period())])
-    ann.send(Server.stays.save(stay_on(office, 0, 10, march(1, "09:00"), march(2, "06:00"))))
-    wait(3h)
-    office.publish([
-      covering(0, 10, rule(:suspension, 90, hours(every_day, "13:00", "18:00"), :nobody)),
-    ])
-
-    tab = ann.open_tab("/stays")
-    tab.click("Find somewhere else")
-    expect tab.texts(css(".totals > *"))
-      == ["70 m of curb on 1 street", "Permit R1 · Mon 1 Mar, 12:00 to Tue 2 Mar, 06:00"]
-  })
-}
-
-test "at any time, the search for somewhere else offers just what would be marked as allowed"
-    with test_tabs {
-  play(() => {
-    (office, ann) = (open_office(), joined("ann"))
-    office.publish([])
-
-    // The stays end in the hour that comes twice, and each part of the street closes at another
-    // time.
-    one_am = at("2027-10-31", "01:00")
-    var closures = List<restriction.Restriction>()
-    for i, (starts, ends) in [
-      ("00:00", "00:00"), ("22:00", "23:00"), ("00:10", "00:20"), ("01:05", "01:10"),
-      ("03:00", "04:00"),
-    ] {
-      (first, last) = (Meter(i * 16), Meter(i * 16 + 16))
-      ann.send(Server.stays.save(stay_on(office, first, last, one_am - 180, one_am + 30)))
-      closures.push(
-        covering(first, last, rule(:no_waiting, 9, hours(every_day, starts, ends), :nobody))
-      )
-    }
-
-    office.publish(closures)
-    until_one_am = 243 * 24h + 15h
-    wait(until_one_am + 1m * each(-240, -121, -120, -1, 15, 45, 75))
-    tab = account.signed_in("ann").open_tab("/stays")
-    allowed = tab.texts(css(".stay:has(.badge.success) li a"))
-    tab.click(css(".stay:first-of-type a.button"))
-    expect tab.texts(css(".offers div a")) == allowed and allowed.has("64–80 m")
   })
 }
 

@@ -12,7 +12,7 @@ import ../../src/search { Search }
 import ../../src/stays
 import ../../src/street_answers { StreetAnswers }
 import ./curb { Curb, Piece }
-import ./week { no_permit }
+import ./permit_choice { no_permit }
 import ./words
 
 // `saved` is the user's stays, and none where no stay can be saved. `is_published` is false for a

@@ -7,6 +7,7 @@ import ../../share/restriction { Restriction }
 import ../../share/stretches
 import ../../src/streets { ShownStreet }
 import ./curb { Curb, Legend, Piece, StretchBar }
+import ./permit_choice { no_permit }
 import ./sign { Sign }
 import ./week { Week }
 import ./words
@@ -85,7 +86,7 @@ fn affected(difference: Difference, now: Minute) -> List<Drivers> {
   })
 
   name = if named.is_empty() { "Everyone" } else { "Everyone else" }
-  named + [Drivers { permit: week.no_permit, name, effect: difference.effect(none, now) }]
+  named + [Drivers { permit: no_permit, name, effect: difference.effect(none, now) }]
 }
 
 fn first_change(effect: Effect) -> Day? {
@@ -97,7 +98,7 @@ view OneDifference(difference: Difference, permits: [Permit], now: Minute) {
   live today = clock.day_of(now)
   live groups = affected(difference, now)
   live first_affected = @groups.first_where(it => it.effect != Effect {})
-  var permit: Text = @first_affected?.permit else week.no_permit
+  var permit: Text = @first_affected?.permit else no_permit
   var first_day = first_change(@first_affected?.effect else Effect {}) else @today
 
   <div class="stack stretch-rules">

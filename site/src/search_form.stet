@@ -6,7 +6,7 @@ import ../../share/permit { Permit }
 import ../../share/stay { Spot }
 import ../../src/search { Search }
 import ./layout { Field }
-import ./week { PermitOptions }
+import ./permit_choice { PermitOptions, no_permit }
 
 // `leaving` names a saved stay that the search is to find somewhere else for.
 pub fn address(permit: Str, stay: Period, street: Str, leaving: Spot?) -> Href {
@@ -69,7 +69,7 @@ pub view SearchForm(
   leaving: Spot? = none,
   draft_id: Text? = none,
 ) {
-  var permit: Text = search.permit else week.no_permit
+  var permit: Text = search.permit else no_permit
   var name: Text = street
 
   // The times start afresh at each preset, even one that leaves the address as it was.

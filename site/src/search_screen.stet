@@ -2,17 +2,13 @@
 import ../../share/clock { CalendarMinute }
 import ../../share/stay { Spot, Stay }
 import ../../src/permits
-import ../../src/search { Found, PermitChoice, Search }
+import ../../src/search { Found, Search }
 import ../../src/stays
 import ./answers { StreetResult }
 import ./layout { Wide }
+import ./permit_choice
 import ./search_form { SearchForm }
-import ./week
 import ./words
-
-pub fn choice(permit: Text?) -> PermitChoice {
-  :chosen(week.held(permit else return :usual).map(it => Text(it)))
-}
 
 view SearchScreen(
   permit: Text?,
@@ -22,7 +18,7 @@ view SearchScreen(
   leaving: Text = "",
 ) at "/" in Wide {
   live search =
-    await Server.search.find(choice(permit), start, end, street, leaving: Spot.parse(leaving))
+    await Server.search.find(permit_choice.from_address(permit), start, end, street, leaving: Spot.parse(leaving))
   live saved = await Server.stays.saved()
   live all_permits = await Server.permits.list()
 

@@ -7,8 +7,8 @@ import ../../src/permits
 import ../../src/stays { CheckedStay }
 import ./answers { AnswerBar, Place, Terms }
 import ./layout { Narrow }
+import ./permit_choice { PermitOptions, no_permit }
 import ./search_form
-import ./week { PermitOptions }
 import ./words
 
 view StaysScreen() at "/stays" in Narrow {
@@ -37,7 +37,7 @@ view StaysScreen() at "/stays" in Narrow {
   <section>
     <label>
       "Your usual permit"
-      <select value={Text(@usual else week.no_permit)} on.change={await choose(value)}>
+      <select value={Text(@usual else no_permit)} on.change={await choose(value)}>
         <PermitOptions permits={@all_permits}/>
       </select>
     </label>
@@ -94,7 +94,7 @@ view StayCard(checked: CheckedStay, now: Minute) {
         <a
           class="button small"
           href={search_form.address(
-            @stay.permit else week.no_permit,
+            @stay.permit else no_permit,
             still_to_come(@stay.period(), now),
             "",
             @stay.spot(),

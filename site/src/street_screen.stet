@@ -13,6 +13,7 @@ import ./curb { Curb, Legend, StretchBar }
 import ./drafts_screen { StartDraft, StreetDrafts }
 import ./layout { Wide }
 import ./open_draft
+import ./permit_choice { no_permit }
 import ./sign { Sign }
 import ./week { Week }
 import ./words
@@ -28,7 +29,7 @@ view StreetScreen(id: Text, edit meter: Int = 0, permit: Text?) at "/streets/{id
   live current = restriction.not_ended(@street.restrictions, @today)
   live all_stretches = stretches.along(@street.length, @current)
   live selected = @all_stretches.find_where(it => it.span.has(@meter)) else 0
-  var week_permit: Text = permit else @usual else week.no_permit
+  var week_permit: Text = permit else @usual else no_permit
   var first_day = @today
 
   fn select(position: Int) { @meter = @all_stretches[position].span.start }

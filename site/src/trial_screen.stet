@@ -6,8 +6,9 @@ import ../../src/trial
 import ./answers { StreetResult }
 import ./layout { Wide }
 import ./open_draft
+import ./permit_choice
 import ./search_form { SearchForm }
-import ./search_screen { Totals, choice }
+import ./search_screen { Totals }
 
 view TrialScreen(
   id: Text,
@@ -15,7 +16,7 @@ view TrialScreen(
   start: CalendarMinute?,
   end: CalendarMinute?,
 ) at "/drafts/{id}/try" in Wide {
-  live tried = await Server.trial.find(id, choice(permit), start, end)
+  live tried = await Server.trial.find(id, permit_choice.from_address(permit), start, end)
   live all_permits = await Server.permits.list()
   live _watch = open_draft.watching(@tried.draft)
   live heading: Text = "Trying the draft “{@tried.draft.summary.title}”"

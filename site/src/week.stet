@@ -5,21 +5,8 @@ import ../../share/permit { Permit }
 import ../../share/restriction { Rule }
 import ../../share/timeline { Run }
 import ./curb { Piece }
+import ./permit_choice { PermitOptions, held }
 import ./words
-
-// A select holds this for a driver who has no permit. No code is in lower case.
-pub const no_permit = "none"
-
-pub fn held(choice: Str) -> Str? {
-  if choice == no_permit { none } else { choice }
-}
-
-pub view PermitOptions(permits: [Permit]) {
-  <option value={no_permit}>"No permit"</option>
-  for permit in permits {
-    <option value={permit.code}>"{permit.code} · {permit.name}"</option>
-  }
-}
 
 pub view Week(
   before: [Rule],

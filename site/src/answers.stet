@@ -1,28 +1,19 @@
 // One street's answers for a stay: drawn along the curb, and then in words.
 import icons { Icon }
-import widgets/toasts
-import ../../share/clock { CalendarMinute, ClockChange, Day }
+import ../../share/clock { ClockChange, Day }
 import ../../share/counting { Refusal }
 import ../../share/notes
 import ../../share/parking { Answer }
-import ../../share/permit { PermitCode }
 import ../../share/restriction { Restriction }
-import ../../share/stay { Stay }
 import ../../src/search { Search }
-import ../../src/stays
 import ../../src/street_answers { StreetAnswers }
 import ./curb { Curb, Piece }
 import ./permit_choice { no_permit }
+import ./question { Scope, whole_guide }
 import ./words
 
-// `saved` is the user's stays, and none where no stay can be saved. `is_published` is false for a
-// draft's answers.
-pub view StreetResult(
-  street: StreetAnswers,
-  search: Search,
-  saved: List<Stay>?,
-  is_published: Bool = true,
-) {
+// `button` draws whatever goes beside an offer.
+pub view StreetResult(street: StreetAnswers, search: Search, scope: Scope, button: view(Answer)) {
   live meters = parking.meters_offered(street.answers)
   live today = clock.day_of(search.now)
 
@@ -44,12 +35,7 @@ pub view StreetResult(
         :offered(move_by) = answer.verdict else continue
         <li>
           <div>
-            <Place
-              street={street}
-              answer={answer}
-              permit={search.permit}
-              is_published={is_published}
-            />
+            <Place street={street} answer={answer} permit={search.permit} scope={scope}/>
             <Terms
               move_by={move_by}
               noted={answer.notes}
@@ -57,44 +43,14 @@ pub view StreetResult(
               today={@today}
             />
           </div>
-          if saved is some(stays) and stay_for(street, answer, search) is some(stay) {
-            <SaveButton stay={stay} name={street.details.name} is_saved={stays.has(stay)}/>
-          }
+          button(answer)
         </li>
       }
     </ul>
     if @meters < street.length {
-      <Refusals street={street} permit={search.permit} today={@today} is_published={is_published}/>
+      <Refusals street={street} permit={search.permit} today={@today} scope={scope}/>
     }
   </article>
-}
-
-fn stay_for(street: StreetAnswers, answer: Answer, search: Search) -> Stay? {
-  Stay {
-    street_id: street.id,
-    span: answer.span,
-    permit: PermitCode.of(search.permit else ""),
-    start: try CalendarMinute.of(search.stay.start),
-    end: try CalendarMinute.of(search.stay.end),
-  }
-}
-
-view SaveButton(stay: Stay, name: Str, is_saved: Bool) {
-  if is_saved {
-    <a class="button ghost small" href="/stays"><Icon name={icons.bookmark_check}/>"Saved"</a>
-  } else {
-    <button
-      class="small"
-      aria-label="Save {name}, {words.span(stay.span)}"
-      on.click={
-        await Server.stays.save(stay)
-        toasts.show("Saved to My stays.", kind: :success)
-      }
-    >
-      <Icon name={icons.bookmark}/>
-      "Save"
-    </button>
-  }
 }
 
 pub view AnswerBar(street: StreetAnswers) {
@@ -127,9 +83,9 @@ view AnswerPiece(answer: Answer, length: Int) {
 }
 
 // The street's week shows what's published, so it wouldn't explain a draft's answer.
-pub view Place(street: StreetAnswers, answer: Answer, permit: Str?, is_published: Bool = true) {
+pub view Place(street: StreetAnswers, answer: Answer, permit: Str?, scope: Scope = whole_guide) {
   <span>
-    if is_published {
+    if scope is :guide(_, _) {
       <a href="/streets/{street.id}?meter={answer.span.start}&permit={permit else no_permit}">
         {words.span(answer.span)}
       </a>
@@ -140,7 +96,7 @@ pub view Place(street: StreetAnswers, answer: Answer, permit: Str?, is_published
   </span>
 }
 
-view Refusals(street: StreetAnswers, permit: Str?, today: Day, is_published: Bool) {
+view Refusals(street: StreetAnswers, permit: Str?, today: Day, scope: Scope) {
   <details>
     <summary>"Where you can't park, and why"</summary>
     <ul class="list refusals">
@@ -152,7 +108,7 @@ view Refusals(street: StreetAnswers, permit: Str?, today: Day, is_published: Boo
         }
         <li>
           <div>
-            <Place street={street} answer={answer} permit={permit} is_published={is_published}/>
+            <Place street={street} answer={answer} permit={permit} scope={scope}/>
             <small>{why}</small>
           </div>
         </li>

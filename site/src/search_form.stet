@@ -3,39 +3,11 @@ import icons { Icon }
 import router
 import ../../share/clock { CalendarDate, ClockTime, Minute, Period }
 import ../../share/permit { Permit }
-import ../../share/stay { Spot }
+import ../../share/stay
 import ../../src/search { Search }
 import ./layout { Field }
 import ./permit_choice { PermitOptions, no_permit }
-
-// `leaving` names a saved stay that the search is to find somewhere else for.
-pub fn address(permit: Str, stay: Period, street: Str, leaving: Spot?) -> Href {
-  spot = leaving else return "/?permit={permit}&start={stay.start}&end={stay.end}&street={street}"
-  "/?permit={permit}&start={stay.start}&end={stay.end}&street={street}&leaving={spot.text()}"
-}
-
-fn go_to(draft_id: Str?, permit: Str, stay: Period, street: Str, leaving: Spot?) {
-  id = draft_id else return router.push(address(permit, stay, street, leaving))
-  router.push("/drafts/{id}/try?permit={permit}&start={stay.start}&end={stay.end}")
-}
-
-fn ask(
-  draft_id: Text?,
-  permit: Text,
-  street: Text,
-  leaving: Spot?,
-  arrive_on: CalendarDate,
-  arrive_at: ClockTime,
-  leave_on: CalendarDate,
-  leave_at: ClockTime,
-) {
-  stay = Period {
-    start: clock.minute_at(arrive_on, arrive_at),
-    end: clock.minute_at(leave_on, leave_at),
-  }
-
-  go_to(draft_id, permit, stay, street, leaving)
-}
+import ./question { Question, Scope }
 
 table Preset | label: Str {
   two_hours  | "Next 2 hours"
@@ -61,28 +33,38 @@ fn Preset.stay(self, next_two_hours: Period) -> Period {
 
 fn at(day: clock.Day, hour: Int) -> Minute { clock.midnight(day) + hour * 60 }
 
-// With `draft_id`, the search is tried against that draft, so there's no street to name.
-pub view SearchForm(
-  search: Search,
-  permits: [Permit],
-  street: Str = "",
-  leaving: Spot? = none,
-  draft_id: Text? = none,
-) {
+pub view SearchForm(search: Search, scope: Scope, permits: [Permit]) {
   var permit: Text = search.permit else no_permit
-  var name: Text = street
+  var name: Text = if scope is :guide(street, _) { street } else { "" }
 
   // The times start afresh at each preset, even one that leaves the address as it was.
   var presets_chosen = 0
+
+  fn go_to(stay: Period) {
+    as_typed: Scope = if scope is :guide(_, leaving) { :guide(@name, leaving) } else { scope }
+    router.push(Question { scope: as_typed, permit: @permit, stay }.address())
+  }
+
+  fn ask(
+    arrive_on: CalendarDate,
+    arrive_at: ClockTime,
+    leave_on: CalendarDate,
+    leave_at: ClockTime,
+  ) {
+    go_to(Period {
+      start: clock.minute_at(arrive_on, arrive_at),
+      end: clock.minute_at(leave_on, leave_at),
+    })
+  }
 
   // The screen may have been open for hours, so this asks what the time is.
   fn choose(preset: Preset) {
     soon = await Server.search.next_two_hours()
     @presets_chosen += 1
-    go_to(draft_id, @permit, preset.stay(soon), @name, leaving)
+    go_to(preset.stay(soon))
   }
 
-  <form class="card search" on.submit={ask(draft_id, @permit, @name, leaving, form)}>
+  <form class="card search" on.submit={ask(form)}>
     <label>
       "Your permit"
       <select value={edit @permit}><PermitOptions permits={permits}/></select>
@@ -126,7 +108,7 @@ pub view SearchForm(
         <button type="button" class="small" on.click={await choose(preset)}>{preset.label}</button>
       }
     </div>
-    if draft_id is none {
+    if scope is :guide(_, _) {
       <Field label="Street" type="search" placeholder="Any street" value={edit @name}/>
     }
     <button class="primary"><Icon name={icons.search}/>"Find parking"</button>

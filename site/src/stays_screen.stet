@@ -3,12 +3,13 @@ import icons { Icon }
 import widgets/toasts
 import ../../share/clock { Minute, Period }
 import ../../share/permit { PermitCode }
+import ../../share/stay { Stay }
 import ../../src/permits
 import ../../src/stays { CheckedStay }
 import ./answers { AnswerBar, Place, Terms }
 import ./layout { Narrow }
 import ./permit_choice { PermitOptions, no_permit }
-import ./search_form
+import ./question { Question }
 import ./words
 
 view StaysScreen() at "/stays" in Narrow {
@@ -42,6 +43,14 @@ view StaysScreen() at "/stays" in Narrow {
       </select>
     </label>
   </section>
+}
+
+fn somewhere_else(stay: Stay, now: Minute) -> Question {
+  Question {
+    scope: :guide("", stay.spot()),
+    permit: stay.permit else no_permit,
+    stay: still_to_come(stay.period(), now),
+  }
 }
 
 // In the hour that comes twice, the clock can be past the end of a stay that isn't over. A search
@@ -91,15 +100,7 @@ view StayCard(checked: CheckedStay, now: Minute) {
     }
     <div class="row">
       if not checked.is_allowed {
-        <a
-          class="button small"
-          href={search_form.address(
-            @stay.permit else no_permit,
-            still_to_come(@stay.period(), now),
-            "",
-            @stay.spot(),
-          )}
-        >
+        <a class="button small" href={somewhere_else(@stay, now).address()}>
           "Find somewhere else"
         </a>
       }

@@ -3,12 +3,11 @@ import icons { Icon }
 import ../../share/clock { CalendarMinute }
 import ../../src/permits
 import ../../src/trial
-import ./answers { StreetResult }
+import ./finder { Finder, FoundStreets }
 import ./layout { Wide }
 import ./open_draft
 import ./permit_choice
 import ./search_form { SearchForm }
-import ./search_screen { Totals }
 
 view TrialScreen(
   id: Text,
@@ -29,23 +28,15 @@ view TrialScreen(
     </hgroup>
     <a class="button" href="/drafts/{id}"><Icon name={icons.arrow_left}/>"Back to the draft"</a>
   </header>
-  <div class="finder">
+  <Finder search={@tried.search}>
     <SearchForm
       key={(permit, start, end)}
       search={@tried.search}
-      draft_id={id}
+      scope={:draft(id)}
       permits={@all_permits}
     />
-    <div class="stack">
-      match @tried.search.outcome {
-        :mistake(message) => <p class="alert danger" role="alert">{message}</p>
-        :found(found) => {
-          <Totals search={@tried.search} found={found}/>
-          for street in found.streets {
-            <StreetResult street={street} search={@tried.search} saved={none} is_published={false}/>
-          }
-        }
-      }
-    </div>
-  </div>
+    view results(found) {
+      <FoundStreets search={@tried.search} found={found} scope={:draft(id)}/>
+    }
+  </Finder>
 }

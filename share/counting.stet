@@ -124,7 +124,7 @@ fn count_after(
     invariant period.start <= minute <= max(period.start, period.end)
     invariant so_far == count(rules, permit, change, period.start, carried, minute)
 
-    (until, pace) = steady_until(rules, change, minute, period.end)
+    Stride { until, pace } = stride_from(rules, change, minute, period.end)
     proof counts_steadily(rules, permit, change, period.start, carried, minute, until, pace)
     is_reset = restriction.allowance_at(rules, permit, minute) is :unlimited
     so_far = if is_reset { 0 } else { so_far + pace * (until - minute) }
@@ -173,7 +173,7 @@ fn refusal_from(
       )
     }
 
-    (until, pace) = steady_until(rules, change, minute, period.end)
+    Stride { until, pace } = stride_from(rules, change, minute, period.end)
     proof counts_steadily(rules, permit, change, start, carried, minute, until, pace)
     if restriction.deciding(rules, permit, minute) is some(at) and not rules[at].admits(permit) {
       :up_to(limit) = rules[at].allowance(permit) else return Refusal { minute, rule: rules[at] }
@@ -192,17 +192,19 @@ fn refusal_from(
   none
 }
 
-// Returns a later minute, up to `end`, and what each minute until then counts as. No rule starts or
-// ends in between.
-fn steady_until(rules: [Rule], change: ClockChange?, minute: Minute, end: Minute) -> (Minute, Int) {
-  require minute < end
-  claim minute < result.0 <= end and is_steady(rules, change, minute, result.0, result.1)
+// Some minutes that can be counted in one step. No rule starts or ends before `until`, and each
+// minute until then counts as `pace`.
+data Stride { until: Minute, pace: Int }
 
-  until = restriction.steady_until(rules, minute, end)
+fn stride_from(rules: [Rule], change: ClockChange?, minute: Minute, end: Minute) -> Stride {
+  require minute < end
+  claim minute < result.until <= end and is_steady(rules, change, minute, result.until, result.pace)
+
+  until = restriction.all_steady_until(rules, minute, end)
   match change {
-    some(:back(hour)) if minute < hour => (min(until, hour), 1)
-    some(:back(hour)) if minute < hour + 60 => (min(until, hour + 60), 2)
-    else => (until, 1)
+    some(:back(hour)) if minute < hour => Stride { until: min(until, hour), pace: 1 }
+    some(:back(hour)) if minute < hour + 60 => Stride { until: min(until, hour + 60), pace: 2 }
+    else => Stride { until, pace: 1 }
   }
 }
 

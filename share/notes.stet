@@ -101,38 +101,48 @@ fn due(answer: Answer, restrictions: [Restriction], visit: Visit) -> List<Restri
 
 // Those of `candidates` that don't decide any of the stretch during the period.
 fn never_highest(
-  candidates: [Restriction],
+  take candidates: List<Restriction>,
   stretch: Stretch,
   restrictions: [Restriction],
   period: Period,
 ) -> List<Restriction> {
   proved require stretch.is_true_to(restrictions)
     and every it in candidates { restrictions.has(it) }
-  claim every it in result { candidates.has(it) }
-  claim every it in candidates {
+  claim every it in result { (old candidates).has(it) }
+  claim every it in old candidates {
     result.has(it)
       != decides(it, restrictions, stretch.span.start, stretch.span.end, period.start, period.end)
   }
 
-  var rest: List<Restriction> = candidates, minute = period.start
-  while minute < period.end and rest.any(it => it.span.overlaps(stretch.span)) {
+  // The rules of the candidates on the stretch move from `rest` to `highest` as they come out on
+  // top.
+  var rest =
+    candidates.filter_map(it => if it.span.overlaps(stretch.span) { copy it.rule } else { none })
+  var highest = List<Rule>(), minute = period.start
+  while minute < period.end and not rest.is_empty() {
     invariant period.start <= minute <= max(period.start, period.end)
-    invariant every it in rest { candidates.has(it) }
     invariant every it in candidates {
-      rest.has(it)
-        != decides(it, restrictions, stretch.span.start, stretch.span.end, period.start, minute)
+      if it.span.overlaps(stretch.span) { rest.has(it.rule) != highest.has(it.rule) }
+    }
+
+    invariant every it in candidates {
+      (it.span.overlaps(stretch.span) and highest.has(it.rule))
+        == decides(it, restrictions, stretch.span.start, stretch.span.end, period.start, minute)
     }
 
     top = restriction.deciding(stretch.rules, none, minute).map(at => stretch.rules[at])
-    rest.retain(it => not is_highest(it, stretch, top, minute))
+    if rest.any(rule => is_highest(rule, top, minute)) {
+      highest.extend(rest.filter(rule => is_highest(rule, top, minute)))
+      rest.retain(rule => not is_highest(rule, top, minute))
+    }
 
     // Each of the rest stays out of force or outranked, until it or the top rule starts or ends.
     top_until = min(period.end, top?.schedule.steady_until(minute) else period.end)
-    until = steady_until(rest, stretch.span, minute, top_until)
+    until = restriction.all_steady_until(rest, minute, top_until)
     prove every it in candidates {
-      if is_highest(it, stretch, top, minute) {
+      if it.span.overlaps(stretch.span) and is_highest(it.rule, top, minute) {
         decides(it, restrictions, stretch.span.start, stretch.span.end, minute, until)
-      } else if rest.has(it) {
+      } else if rest.has(it.rule) {
         not decides(it, restrictions, stretch.span.start, stretch.span.end, minute, until)
       }
     } by {
@@ -142,23 +152,8 @@ fn never_highest(
     minute = until
   }
 
-  rest
-}
-
-// Returns a later minute, up to `limit`, before which none of these starts or ends on the span.
-fn steady_until(restrictions: [Restriction], span: Span, minute: Minute, limit: Minute) -> Minute {
-  require minute < limit
-  claim minute < result <= limit
-  claim every it in restrictions {
-    if it.span.overlaps(span) { is_steady(it, minute, result) }
-  }
-
-  var until = limit
-  for it in restrictions {
-    if it.span.overlaps(span) { until = min(until, it.rule.schedule.steady_until(minute)) }
-  }
-
-  until
+  candidates.retain(it => not (it.span.overlaps(stretch.span) and highest.has(it.rule)))
+  candidates
 }
 
 spec fn is_steady(it: Restriction, from: Int, until: Int) -> Bool {
@@ -168,11 +163,8 @@ spec fn is_steady(it: Restriction, from: Int, until: Int) -> Bool {
 }
 
 // `top` is the rule that has the last word on the stretch at that minute.
-fn is_highest(it: Restriction, stretch: Stretch, top: Rule?, minute: Minute) -> Bool {
-  top is some(rule)
-    and it.rule.priority >= rule.priority
-    and it.span.overlaps(stretch.span)
-    and it.rule.schedule.is_in_force(minute)
+fn is_highest(rule: Rule, top: Rule?, minute: Minute) -> Bool {
+  top is some(it) and rule.priority >= it.priority and rule.schedule.is_in_force(minute)
 }
 
 proof fn one_minute_speaks_for_the_rest(
@@ -194,13 +186,13 @@ proof fn one_minute_speaks_for_the_rest(
   spec start = stretch.span.start
   spec end = stretch.span.end
 
-  claim if is_highest(it, stretch, top, from) {
+  claim if it.span.overlaps(stretch.span) and is_highest(it.rule, top, from) {
     decides(it, restrictions, start, end, from, until)
   } else if is_steady(it, from, until) or not it.span.overlaps(stretch.span) {
     not decides(it, restrictions, start, end, from, until)
   }
 
-  if is_highest(it, stretch, top, from) {
+  if it.span.overlaps(stretch.span) and is_highest(it.rule, top, from) {
     meter = max(it.span.start, stretch.span.start)
     prove stretches.are_rules_at(stretch.rules, restrictions, meter)
     prove parking.applies(it, meter, from) and every other in restrictions {

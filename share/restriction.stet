@@ -193,17 +193,17 @@ spec fn is_outranked(rule: Rule, rules: [Rule], minute: Int) -> Bool {
   }
 }
 
-// Returns a later minute, up to `limit`, before which no rule starts or ends.
-pub fn steady_until(rules: [Rule], minute: Minute, limit: Minute) -> Minute {
-  require minute < limit
-  claim minute < result <= limit
+// Returns a later minute, up to `end`, before which none of the rules starts or ends.
+pub fn all_steady_until(rules: [Rule], minute: Minute, end: Minute) -> Minute {
+  require minute < end
+  claim minute < result <= end
   claim every rule in rules {
     every later in minute..result {
       rule.schedule.includes(later) == rule.schedule.includes(minute)
     }
   }
 
-  var until = limit
+  var until = end
   for rule in rules { until = min(until, rule.schedule.steady_until(minute)) }
   until
 }

@@ -40,14 +40,14 @@ pub spec fn Run.is_true_to(self, before: [Rule], after: [Rule], permit: Str?) ->
 }
 
 // A rule may start or end without changing either answer, so a run can go on past that.
-fn starting_at(start: Minute, limit: Minute, before: [Rule], after: [Rule], permit: Str?) -> Run {
-  require start < limit
-  claim result.period.start == start and start < result.period.end <= limit
+fn starting_at(start: Minute, end: Minute, before: [Rule], after: [Rule], permit: Str?) -> Run {
+  require start < end
+  claim result.period.start == start and start < result.period.end <= end
   claim result.is_true_to(before, after, permit)
 
-  var run = steady_from(start, limit, before, after, permit)
-  while run.period.end < limit {
-    next = steady_from(run.period.end, limit, before, after, permit)
+  var run = steady_from(start, end, before, after, permit)
+  while run.period.end < end {
+    next = steady_from(run.period.end, end, before, after, permit)
     if next.before != run.before or next.after != run.after { break }
     run.period.end = next.period.end
   }
@@ -55,14 +55,15 @@ fn starting_at(start: Minute, limit: Minute, before: [Rule], after: [Rule], perm
   run
 }
 
-fn steady_from(start: Minute, limit: Minute, before: [Rule], after: [Rule], permit: Str?) -> Run {
-  require start < limit
-  claim result.period.start == start and start < result.period.end <= limit
+fn steady_from(start: Minute, end: Minute, before: [Rule], after: [Rule], permit: Str?) -> Run {
+  require start < end
+  claim result.period.start == start and start < result.period.end <= end
   claim result.is_true_to(before, after, permit)
 
-  end = restriction.steady_until(after, start, restriction.steady_until(before, start, limit))
+  until =
+    restriction.all_steady_until(after, start, restriction.all_steady_until(before, start, end))
   Run {
-    period: Period { start, end },
+    period: Period { start, end: until },
     before: restriction.allowance_at(before, permit, start),
     after: restriction.allowance_at(after, permit, start),
   }

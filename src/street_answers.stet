@@ -43,7 +43,10 @@ pub fn Verdicts.as_published(db: State, id: Str, permit: Str?, visit: Visit) -> 
   }
 
   street = try access.public_street(db, id)
-  Verdicts.by_restrictions(id, street, db.published(id).values(), permit, visit)
+
+  // `db.published` would copy them once more, for every street in a search.
+  published = try db.plans.read(id, plan => plan.restrictions.values())
+  Verdicts.by_restrictions(id, street, published, permit, visit)
 }
 
 // Refuses the spot's meters, if it's on this street.

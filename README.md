@@ -1,86 +1,98 @@
 # What the Curb Allows
 
-A guide to parking on London streets. Officers draft restrictions by meters, days and hours, see what a draft would change, and try a search against it. A manager publishes it. Anyone can then enter a permit and a stay, and is shown the curb that's allowed for all of it, when they'd have to move, and why the rest isn't. Residents who sign in can save a stay, which is marked if new rules spoil it. NOTES.md has the rules.
+This is a web app that tells drivers where they can park on London streets. One stretch of curb may have resident hours, a loading period and a suspension all at once, and the app works out what those come to.
 
-A bay can have a longest stay, as in "R1 permit holders, or anyone for 2 hours". A search takes the car as newly arrived, and doesn't apply "no return" times. Those times and any charges go in the restriction's note, and the app takes no payments. An offer shows the notes of the restrictions that decide its meters until the car has to move. They're shown whatever the permit, so a permit holder also sees a charge that's meant for visitors.
+Officers draft restrictions by meters, days and hours, and can see what a draft would change or try a search against it. A manager publishes the draft. Anyone can then enter a permit and a stay, and is shown the curb that's allowed for all of it, when they'd have to move, and why the rest is refused. Residents who sign in can save a stay, which is marked if new rules spoil it. NOTES.md has the rules in full.
 
-The app can't know where a car is. Once a saved stay has begun, its "Find somewhere else" refuses that stay's meters. Other meters, even in the same bay, and every other search, still take the car as newly arrived.
-
-Drawings are to scale, except that a restriction, refused meters, or forbidden or lost hours always get at least 3 pixels, over a neighbor if need be. Where several would share those pixels, only one may show. The tabs and the words still have them all.
-
-## Starting it
+## An example
+You need Stet, and Node 22.15 or later. In a new copy of this folder, start the server:
 
     ADMIN_EMAIL=you@example.com ADMIN_PASSWORD=a-long-password stet run --watch
 
-Open http://127.0.0.1:8081 and sign in, which makes you the manager. Under Streets, add a street or load the samples, and then publish their drafts. Invite officers under People. Mail is printed and not sent. You need Node 22.15 or later.
+1. Open http://127.0.0.1:8081, and sign in with that address and password. You're the manager.
+2. Under **Permits**, enter the code `R1` and the name `Resident`, and press **Add permit**.
+3. Under **Streets**, press **Add a street**, and enter `Amwell Street`, `West side` and `80`. Press **Add street**, and then **Save**.
+4. Press **Start a draft**, call it `Resident bay`, and press **Start**.
+5. Press **Add a restriction**. It starts as a permit bay for Monday to Friday, 08:30 to 18:30. Make it run from meter `10` to meter `60`, tick **Sat**, **Sun** and **R1 · Resident**, and press **Add to draft**.
+6. Press **Submit for review**, **Publish** and **Publish now**.
+7. Under **Find**, press **Tomorrow, 9 to 5**.
+
+The answer is "30 m of curb on 1 street", which offers 0–10 m and 60–80 m. Under "Where you can't park, and why", 10–60 m is refused from 09:00 with "R1 permit holders only." Choose **R1 · Resident** as your permit and press **Find parking**, and the answer becomes "80 m of curb on 1 street".
+
+For more to look at, you can load the sample streets under Streets in place of adding the first one, and publish their drafts.
+
+## Inviting staff
+A manager invites officers and other managers under People. Until you name a mail relay, the invitation is printed by the server and isn't sent.
 
 An invitation still works after its sender is disabled or demoted. So when you disable or demote a manager, check People, and withdraw any invitation that you don't expect.
+
+## Limits
+- A bay can have a longest stay, as in "R1 permit holders, or anyone for 2 hours". A search takes the car as newly arrived, and doesn't apply "no return" times. Those times and any charges go in the restriction's note, and the app takes no payments.
+- An offer's notes are shown whatever the permit, so a permit holder also sees a charge that's meant for visitors.
+- The app can't know where a car is. Once a saved stay has begun, its "Find somewhere else" refuses that stay's meters. Other meters, even in the same bay, and every other search, still take the car as newly arrived.
+- Drawings are to scale, except that a restriction, refused meters, or forbidden or lost hours always get at least 3 pixels, over a neighbor if need be. Where several would share those pixels, only one may show. The tabs and the words still have them all.
+- My stays is slow at the limits. With 30 stays of 31 days on a street that has 60 overlapping limits, it takes 3 to 7 seconds, and the server stops a request at 10.
+
+## Known bugs
+- If you choose a usual permit in another tab, an open front page answers for that permit while its form still shows the old one.
+- A restriction that has the same priority as two others is only warned about one of them.
+- A street's week that's left open past midnight still starts on the day that has passed, and draws that day in green if its restriction has just ended.
+- A street isn't found if the apostrophe in its name is typed as ´ or \`, and a manager can add those spellings as further streets.
+- A street can be added twice on one side if its name is pasted with a zero-width space (U+200B) in it.
+- The tooltip for when a draft was saved gives the time in the device's zone, and not London's.
+- A draft's title with a very long word runs off a phone's screen.
+- On a phone, the labels "800" and "1000 m" overlap on the scale of a 1,000 m street.
+- An officer who is made a manager while someone's submitted draft is open on their screen is stopped at every try to publish it, until they reload.
+
+## Working on it
+share/ works out the answers, src/ is the server, and site/ is the page. AGENTS.md says where to start.
 
     stet prove             # proves the claims
     stet test --scripts    # runs the tests, and tries the built server
     stet accept            # records the stored types, after they change
     stet release           # writes the server, with the page in it, to out/
 
-share/ works out the answers, src/ is the server, and site/ is the page.
+The tests need Chromium on the PATH or in CHROME_PATH.
 
 ## What's proved
-The proofs take Stet's store and its calendar on trust. They also share two gaps:
-- They cover the answers that are worked out, and not the page. That it sends what was typed or shown, words and draws the answers rightly, and keeps them up to date is only tested.
-- London's clocks are only tested: what time it is, which nights they change on, and which extra minutes a stay takes in then.
+A proof covers every input, where a test tries only some. These proofs take Stet's store and calendar on trust, and cover neither the page nor London's clocks.
 
-**Answers** (share/parking.stet, share/counting.stet, share/notes.stet, src/search.stet, src/stays.stet)
-- Every meter of a street in the results has exactly one answer, by that street's published rules. It's offered if parking is allowed for every minute of the stay, within any limit, and is otherwise refused. Filling in a usual permit is only tested.
-- The one exception is a search for somewhere else than one of the caller's saved stays. Once that stay has begun, none of its meters is offered, and every other meter is answered as usual. That the button, the address and the form pass on which stay it is, is only tested.
-- A refusal gives the first forbidden minute of the stay, and "Move by" gives the first one after it. "No need to move" means that there's none for a week.
-- A refusal or a "Move by" names the rule that decides that minute, and its limit for that permit if it has one. That rule is the highest in force on that meter, and the strictest of a tie.
-- An offer has the note of each restriction that's highest, alone or tied, on any of its meters before the car has to move, and of the limit that it has to move for. It has each once, and no others. With no time to move by, that covers the week after the stay. A saved stay has the notes for its own meters and the time that's left.
-- A driver who arrives when they said is never told that they can overstay the limit of a restriction with the street's highest priority, even in the hour that comes twice. That this holds for lower restrictions when the clocks change is only tested.
-- Where no restriction allows short stays, how long a car has been there changes no answer.
-- A search that has no mistake is answered, and shows no hidden or unpublished street. Unless it shows 20, it shows every other street that matches. Which names match, which 20 are shown, their order and the totals are only tested.
-- A saved stay is marked "Allowed" just when its street is in the guide and all its meters are allowed for the rest of the stay, with limits counted from its arrival. Only such a stay can be saved, and it's listed until it's over. That a good stay is accepted, and that saving or removing one keeps the others, is only tested.
+**Searches and saved stays**
+- A search with no mistake is answered. It shows no hidden or unpublished street, and shows every other match unless it shows 20.
+- Each meter has exactly one answer, and is offered just if the published rules allow the whole stay. The exception is "Find somewhere else", which never offers the meters of the stay once it has begun.
+- A refusal or a "Move by" gives the first forbidden minute, the rule that decides it and any limit. "No need to move" holds for a week. An offer has just the notes that NOTES.md calls for, once each.
+- A driver who arrives when they said is never told that they can overstay the limit of a restriction with the street's highest priority, even when the clocks go back. Without short stays, the time that a car has been there changes no answer.
+- A saved stay is "Allowed" just when its street is in the guide and the rest of it is allowed. Only such a stay can be saved, and it's listed until it's over.
 
-**Stretches, weeks and comparisons** (share/stretches.stet, share/schedule.stet, share/timeline.stet, share/impact.stet)
-- A street's stretches cover it with no gap or overlap. Each has just the rules of its meters, and differs from its neighbors.
-- A restriction counts as ended just when it has no hours today or later, so leaving it out changes no minute's answer from today on.
-- Each minute of a week has the right answer: forbidden, unlimited, or up to its limit.
-- Comparing a draft with what's published finds every meter whose rules differ, with the right rules on each side.
-- A stretch has "No change" for a permit only if its answers there, limits included, stay the same from now on. A permit that the rules don't name gets the same answers as having no permit.
-- The rest is only tested: whether a change is called lost or gained, who is first affected and when, the kind of rule that a week names, and the warning about equal priorities.
+Only tests cover which names match, which 20 streets are shown, their order, the totals, filling in a usual permit, and the limits of lower restrictions when the clocks change. It's also only tested that a good stay is accepted, and that saving or removing one keeps the others.
 
-**Drafts** (src/rules.stet, src/drafting.stet, src/review.stet, share/changes.stet)
-- A street's published rules change only when a manager publishes a submitted draft, and by exactly what it says. A draft that's marked as published has changed its street, and truly records what it replaced, when, and who published it.
-- Only its author changes what a draft says, and not while it's submitted or once it's published.
-- When an officer changes or removes a restriction, the draft has that restriction just as they're told it was saved. An undo is refused if the change that it would undo isn't the one that was shown. That what's saved is what they typed, and that an edit or an undo leaves the draft's other changes alone, is only tested.
-- A draft remembers each restriction as the officer saw it when they first changed or removed it, until they undo that. If the published one is now different, that's a *clash*, and the draft can't be published.
-- A manager can publish a submitted draft just when all of these hold:
-  - Neither the draft nor its street has changed since the version that their screen showed.
-  - It has no clash, and leaves the street with at most 60 restrictions.
-  - It changes something, or is the street's first.
-  - Their screen doesn't report a change by someone else that they haven't been told of.
-- That the screen notices such a change is only tested (site/src/unread.stet). So is stopping any other decision about a draft that has changed, such as discarding it. src/draft_warnings.tests checks that trying a search, or looking at the street, makes no difference to which decisions are stopped.
+**Stretches, weeks and comparisons**
+- A street's stretches cover it exactly, and each has just the rules of its meters and differs from its neighbors. Each minute of a week has the right answer, and leaving out a restriction that has ended changes no minute's answer from today on.
+- A draft's comparison finds every meter whose rules differ. It says "No change" for a permit only if its answers there stay the same from now on.
+
+Only tests cover whether a change is called lost or gained, who is first affected and when, the kind of rule that a week names, and the warning about equal priorities.
+
+**Drafts**
+- A street's rules change only when a manager publishes a submitted draft, and by exactly what it says. Its history is recorded truly.
+- Only its author changes what a draft says, and not while it's submitted or once it's published. It holds a changed or removed restriction just as they were told, and an undo is refused if it isn't of the change that they were shown.
+- A draft *clashes* if a published restriction now differs from what its author saw when they first changed it. A manager can publish a submitted draft just when it has no clash, it and its street are as their screen showed, their screen reports no unread change, it leaves at most 60 restrictions, and it changes something or is the street's first.
+- Trying an open draft changes nothing, and is answered unless there's a clash or a mistake. If the draft is then published with nothing changed in between, a search that shows that street gives the very same answers.
 - Only a manager changes streets and permits, none is removed, and a street keeps its length. Nobody changes another's stays.
 
-The rules in src/rules.stet about how saved data may change are proved for every mutation, and are also checked as each is saved. They don't look at rows that an earlier release saved.
+Only tests cover the screen's noticing a change, stopping any decision other than Publish, a tried draft's totals, and refusing short stays that can't be meant. It's also only tested that what's saved is what was typed, and that an edit or an undo leaves the other changes alone. The rules for saved data in src/rules.stet are also checked at each save, but don't look at rows that an earlier release saved.
 
-**Trying a draft** (src/trial.stet)
-- It answers for every meter of the draft's street as a search does, notes included, by the published rules with the draft's changes, whether or not the street is in the guide. Its totals are only tested.
-- It gives answers just when the draft is still open, the draft has no clash, and the search has no mistake.
-- If the draft is published with nothing changed in between, the front page has the very same answers to that question, whenever it shows that street.
-- Trying can't change anything, since the compiler only lets a query read.
+**Secrets**
+- A draft makes no difference to the reply when someone searches, reads the streets, or lists or saves their stays. A resident's stays and usual permit make no difference to those replies for anyone else, or to what staff are told about drafts, streets and tried searches.
 
-**Secrets** (src/privacy.stet)
-- Adding, changing or discarding a draft makes no difference to the reply when someone searches, reads the streets, or lists or saves their stays, even if that reply is a refusal.
-- A resident's stays and usual permit make no difference to those replies for anyone else, or to what staff are told about drafts, streets and searches that they try.
-- These cover the calls that the file lists, and not how long a reply takes. The other mutations and the list of people are only tested.
+This covers the calls that src/privacy.stet lists, and not how long a reply takes. The other mutations and the list of people are only tested.
 
-## What's only tested
-- Who may call what, such as that a resident can't open or try a draft. The compiler does check that only src/access.stet and the rules can unlock a draft or someone's stays.
-- London's clocks. src/london.tests compares them with the law at every change from 2000 to 2199, and checks that a stay takes in every minute that they show during it. src/clock_change_wording.tests checks that a time to move by means just one moment, which is when the restriction starts. src/clock_change_limits.tests lives through both nights in real time, and checks that nobody overstays, and that an answer is stricter than the count only where someone would.
-- That a draft refuses short stays that can't be meant, such as a permit in both lists.
-- Races, lost replies and crashes. src/office_model.tests also compares two officers' work, in any order, and what trying their drafts answers, with a plain model.
-- The accounts, and everything that the page draws. The tests read back its words, positions and classes, and check in Chromium that a week's limits can be read at 390 and 1,280 pixels wide.
-- Colors. test/colors.sh reads the pixels of a search, a saved stay and a street's and a draft's week in Chromium, light and dark, and checks that they're green just where parking is allowed or gained, and that limited hours are lighter or darker than unlimited ones. test/narrow.sh counts the pixels of short restrictions, refusals and closed hours at 390 and 1,280 pixels wide, in the light colors only. Nothing checks the other colors. Both need Chromium on the PATH or in CHROME_PATH.
-- Size. test/borough.sh searches 501 streets for a 31-day stay, with limits to count and notes to find on the most crowded one, which took 0.15 to 0.3 seconds when it was last changed. Trying that stay against a draft with 120 restrictions took 0.15 to 0.25 seconds. It also checks that a very long name costs no more with that many streets.
+## What else is only tested
+- The tests check who may call what, and the accounts. The compiler does check that only src/access.stet and the rules can unlock a draft or someone's stays.
+- The page is tested in scenes, which check that it sends what was typed or shown, including which stay is to be left, and that it words, draws and updates the answers rightly.
+- London's clocks are compared with the law at every change from 2000 to 2199. Other tests live through both nights in real time, and check that nobody overstays and that a time to move by means just one moment.
+- Races, lost replies and crashes are simulated, and two officers' work in any order is compared with a plain model.
+- Scripts read the pixels in Chromium. They check that green means allowed or gained and that limited hours have their own shade, in light and dark, and that short restrictions get their 3 pixels, in light only. Nothing checks the other colors.
+- A script searches 501 streets for a 31-day stay, and tries that stay against a draft with 120 restrictions. Each takes about 0.1 to 0.3 seconds.
 
 ## Parts of Stet's that it doesn't use
 - diff_view compares text, and a draft's changes are meters and hours.
@@ -88,7 +100,7 @@ The rules in src/rules.stet about how saved data may change are proved for every
 - MultiSelect would hide the choices. There are only seven days and a few permits, so those are checkboxes.
 
 ## Putting it online
-Stet's pages are experimental, and `stet doc KNOWN.pages` lists their known bugs.
+Stet's pages are experimental.
 
 The app doesn't limit one caller's share of the server, since people may share an address. So limit requests at the proxy, and give a borough at least two cores. With 501 streets and 100 front pages open, searches took about half a second on two cores, and up to ten seconds on one.
 
